@@ -1,0 +1,17 @@
+# Notes
+
+## Open questions
+SPEC.md leaves these open. Each has the answer that the package gives today.
+
+- **Which of two crossing choices wins,** such as "no SMS at all" and a later "offers on every channel"? The refusal. An acceptance only lifts a refusal if it's no broader in either tree.
+- **Which wins at the same instant?** The refusal, unless the acceptance is strictly narrower. So one form can save "nothing but offers".
+- **Does turning everything back on restore the exceptions that turning it off canceled?** No. After "no marketing", "yes offers", "no to all" and "yes to all", offers are off with the rest of marketing.
+- **What is a merged topic when its sources disagree?** Off, until the person accepts it.
+
+## Rules that must always hold
+1. When I turn a branch off, everything beneath it is off, whatever I accepted before and whatever is added to it later.
+2. When I turn a branch on, the narrower things that I turned off stay off.
+3. I never get a topic that requires confirmation unless I accepted it and my confirmation is still good.
+4. Reorganizing topics never turns my refusal into an acceptance.
+5. I get nothing that I've paused until the pause ends.
+6. The choice that an answer cites is one that I really made, and had made by then.
