@@ -1,0 +1,45 @@
+// A tree of names. A catalog has one for its topics and one for its channels.
+
+// The name of every tree's root.
+pub const root = "all"
+
+// The path runs from the root down to the node, and includes both.
+type Node { path: List<Text>, children: List<Text> = [] }
+
+pub type Tree { nodes: Map<Text, Node> }
+
+pub fn Tree.new() -> Tree {
+  Tree { nodes: Map.of_pairs([(root, Node { path: [root] })]) }
+}
+
+pub fn Tree.has(self, name: Str) -> Bool { @nodes.has(name) }
+
+// Returns the names from the root down to this one.
+pub fn Tree.path(self, name: Str) -> [Text] { @nodes[name].path }
+
+pub fn Tree.children(self, name: Str) -> [Text] { @nodes[name].children }
+
+pub fn Tree.is_leaf(self, name: Str) -> Bool { @children(name).is_empty() }
+
+// Returns a node and all that's beneath it, with each branch just before its own contents.
+pub fn Tree.branch(self, top: Str) -> List<Text> {
+  var found = List<Text>(), waiting: List<Text> = [top]
+  for _ in 0..@nodes.size {
+    name = waiting.pop() else break
+    waiting.append(@children(name).reversed())
+    found.push(name)
+  }
+
+  found
+}
+
+// Returns the leaves beneath a node, or the node itself if it's a leaf.
+pub fn Tree.leaves(self, top: Str) -> List<Text> { @branch(top).filter(name => @is_leaf(name)) }
+
+// Adds a leaf after its parent's other children.
+pub fn Tree.add(edit self, name: Str, parent: Str) {
+  require not @has(name) and @has(parent)
+
+  @nodes[parent].children.push(name)
+  @nodes[name] = Node { path: @path(parent) + [name] }
+}
