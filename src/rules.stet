@@ -1,0 +1,70 @@
+// Decides one leaf topic, by one of its lineages, on one leaf channel.
+
+import ./decision { Decision }
+import ./history { Entry }
+import ./lineage { Lineage }
+
+// An entry that bears on the question. A greater depth means a narrower name.
+type Mark { entry: read Entry, topic_depth: Int, channel_depth: Int }
+
+type Stance = accepted(Entry) | refused(Entry) | silent
+
+pub fn decide(lineage: Lineage, channel_path: [Text], history: [Entry], now: Moment) -> Decision {
+  marks = history.filter_map(entry => mark(lineage, channel_path, entry))
+  match stance(marks, now) {
+    :refused(refusal) => :refused(refusal)
+    :accepted(acceptance) => :accepted(acceptance)
+    :silent => if lineage.is_on_by_default(channel_path) { :on_by_default } else { :off_by_default }
+  }
+}
+
+fn mark(lineage: Lineage, channel_path: [Text], entry: Entry) -> Mark? {
+  topic_depth = try lineage.depth(entry)
+  channel_depth = try channel_path.find(entry.channel)
+  Mark { entry, topic_depth, channel_depth }
+}
+
+// Says where the person's acceptances and refusals left things at a given time.
+fn stance(marks: [Mark], now: Moment) -> Stance {
+  refusals = marks.filter(mark => mark.entry.act is :refuse and mark.entry.at <= now)
+  acceptances = marks.filter(mark => mark.entry.act is :accept and mark.entry.at <= now)
+  last_refusal = refusals.map(refusal => refusal.entry.at).max() else {
+    return if acceptances.max_by(recency) is some(latest) {
+      :accepted(latest.entry)
+    } else {
+      :silent
+    }
+  }
+
+  standing = refusals.filter(
+    refusal => not acceptances.any(acceptance => lifts(acceptance, refusal, last_refusal))
+  )
+
+  if standing.max_by(recency) is some(refusal) { return :refused(refusal.entry) }
+
+  // A later, broader acceptance isn't cited, since it wouldn't have turned this on.
+  lifting = acceptances.filter(
+    acceptance => refusals.any(refusal => lifts(acceptance, refusal, last_refusal))
+  )
+
+  latest = lifting.max_by(recency) else panic("a refusal that doesn't stand has been lifted")
+  :accepted(latest.entry)
+}
+
+// Accepting just what was refused withdraws that refusal for good. Accepting something narrower
+// makes an exception, which any later refusal cancels. Nothing broader has any effect on it.
+fn lifts(acceptance: Mark, refusal: Mark, last_refusal: Moment) -> Bool {
+  same_topic = acceptance.entry.topic == refusal.entry.topic
+  if same_topic and acceptance.channel_depth == refusal.channel_depth {
+    return acceptance.entry.at > refusal.entry.at
+  }
+
+  (same_topic or acceptance.topic_depth > refusal.topic_depth)
+    and acceptance.channel_depth >= refusal.channel_depth
+    and acceptance.entry.at >= last_refusal
+}
+
+// Ties are broken fully, so that the order of a history doesn't change what's cited.
+fn recency(mark: Mark) -> (Moment, Int, Int, Str) {
+  (mark.entry.at, mark.topic_depth, mark.channel_depth, mark.entry.id)
+}
