@@ -18,3 +18,20 @@ pub fn Decision.cited(self) -> Entry? {
     :on_by_default | :off_by_default => none
   }
 }
+
+// Returns the decision that speaks for several things at once, which is a no if any of them is.
+// Among those of one kind, it's the one that cites the latest entry.
+internal fn combined(decisions: [Decision]) -> Decision {
+  require not decisions.is_empty()
+
+  decisions.max_by(each => (weight(each), each.cited()?.at else Moment.epoch()))
+    else panic("the list isn't empty")
+}
+
+// Every no outweighs every yes, and the person's own choice outweighs a default.
+table weight(decision: Decision) -> Int {
+  :on_by_default  => 0
+  :accepted(_)    => 1
+  :off_by_default => 2
+  :refused(_)     => 3
+}

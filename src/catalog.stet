@@ -1,0 +1,48 @@
+// The topics and channels that people choose among. A call that fails changes nothing.
+
+part questions
+
+import ./decision { Decision }
+import ./history { Entry }
+import ./lineage { Lineage, Link, Topic }
+import ./problem { Problem }
+import ./rules
+import ./tree { Tree, root }
+
+pub type Catalog { topics: Tree, channels: Tree, lineages: Map<Text, List<Lineage>> }
+
+// Returns a catalog with one topic and one channel, both named "all", and off by default.
+pub fn Catalog.new() -> Catalog {
+  lineage = Lineage { links: [Link { topic: Topic { name: root } }] }
+  Catalog { topics: Tree.new(), channels: Tree.new(), lineages: Map.of_pairs([(root, [lineage])]) }
+}
+
+// Adds a channel. The choices and defaults for the channels above it apply to it.
+pub fn Catalog.add_channel(edit self, name: Str, under: Str = root) fails Problem {
+  @check_channel(under)
+  if @channels.has(name) { fail :name_taken(name) }
+  @channels.add(name, under)
+}
+
+// Adds a topic. The choices that were made about the topics above it apply to it.
+pub fn Catalog.add_topic(edit self, topic: Topic, under: Str = root) fails Problem {
+  @check_topic(under)
+  @check_new(topic)
+  @topics.add(topic.name, under)
+  @lineages[topic.name] = @lineages[under].map(lineage => lineage.with_subtopic(topic))
+}
+
+fn Catalog.check_topic(self, name: Str) fails Problem {
+  if not @topics.has(name) { fail :unknown_topic(name) }
+}
+
+fn Catalog.check_channel(self, name: Str) fails Problem {
+  if not @channels.has(name) { fail :unknown_channel(name) }
+}
+
+fn Catalog.check_new(self, topic: Topic) fails Problem {
+  if @topics.has(topic.name) { fail :name_taken(topic.name) }
+  if topic.on_by_default is some(channels) {
+    for channel in channels { @check_channel(channel) }
+  }
+}

@@ -1,0 +1,42 @@
+// What a catalog can say about a person's history.
+
+part of catalog
+
+// Says whether the person wants a topic on a channel at a given time, and why. Entries dated after
+// that time don't count. For a branch of either tree, the answer is yes only if it's yes for
+// everything beneath.
+pub fn Catalog.decide(self, history: [Entry], topic: Str, channel: Str, now: Moment) -> Decision
+    fails Problem {
+  @check_question(history, topic, channel)
+  decision.combined(@decide_leaves(history, topic, channel, now))
+}
+
+// Fails unless the catalog knows an entry's topic and channel. Call it before you store an entry.
+// Every question fails on a history that has such an entry, since it may be a misspelled refusal.
+pub fn Catalog.check_entry(self, entry: Entry) fails Problem {
+  @check_topic(entry.topic)
+  @check_channel(entry.channel)
+}
+
+fn Catalog.check_question(self, history: [Entry], topic: Str, channel: Str) fails Problem {
+  @check_topic(topic)
+  @check_channel(channel)
+  for entry in history { @check_entry(entry) }
+}
+
+// Returns a decision for each pair of leaves beneath a topic and a channel.
+fn Catalog.decide_leaves(
+  self,
+  history: [Entry],
+  topic: Str,
+  channel: Str,
+  now: Moment,
+) -> List<Decision> {
+  channels = @channels.leaves(channel)
+  @topics.leaves(topic).flat_map(leaf => channels.map(way => @decide_leaf(history, leaf, way, now)))
+}
+
+fn Catalog.decide_leaf(self, history: [Entry], topic: Str, channel: Str, now: Moment) -> Decision {
+  path = @channels.path(channel)
+  decision.combined(@lineages[topic].map(lineage => rules.decide(lineage, path, history, now)))
+}
