@@ -15,3 +15,7 @@ SPEC.md leaves these open. Each has the answer that the package gives today.
 4. Reorganizing topics never turns my refusal into an acceptance.
 5. I get nothing that I've paused until the pause ends.
 6. The choice that an answer cites is one that I really made, and had made by then.
+
+## Other rules
+- A pause is cited only if the answer would be yes without it. Of several, the one that ends last is cited.
+- A pause stands against a resume at the same instant. An acceptance doesn't end a pause.

@@ -2,19 +2,24 @@
 
 import ./history { Entry }
 
-pub type Decision = accepted(Entry) | on_by_default | refused(Entry) | off_by_default
+pub type Decision =
+  | accepted(Entry)
+  | on_by_default
+  | refused(Entry)
+  | off_by_default
+  | paused(Entry)
 
 pub fn Decision.is_yes(self) -> Bool {
   match self {
     :accepted(_) | :on_by_default => true
-    :refused(_) | :off_by_default => false
+    :refused(_) | :off_by_default | :paused(_) => false
   }
 }
 
 // Returns the entry that's responsible, or none if a default is.
 pub fn Decision.cited(self) -> Entry? {
   match self {
-    :accepted(entry) | :refused(entry) => entry
+    :accepted(entry) | :refused(entry) | :paused(entry) => entry
     :on_by_default | :off_by_default => none
   }
 }
@@ -28,10 +33,11 @@ internal fn combined(decisions: [Decision]) -> Decision {
     else panic("the list isn't empty")
 }
 
-// Every no outweighs every yes, and the person's own choice outweighs a default.
+// Every no outweighs every yes. The more that it would take to undo a no, the more it weighs.
 table weight(decision: Decision) -> Int {
   :on_by_default  => 0
   :accepted(_)    => 1
-  :off_by_default => 2
-  :refused(_)     => 3
+  :paused(_)      => 2
+  :off_by_default => 3
+  :refused(_)     => 4
 }

@@ -2,7 +2,9 @@
 
 import json { Json }
 
-pub type Act = accept | refuse
+// A pause silences what it names up to a given time, and leaves the person's choices as they are.
+// A resume ends every earlier pause, for just what it names.
+pub type Act = accept | refuse | pause(until: Moment) | resume
 
 // The topic and the channel may each be a leaf or a branch. The id is the caller's own, such as a
 // row's key, and comes back when the entry is cited.

@@ -11,11 +11,14 @@ type Stance = accepted(Entry) | refused(Entry) | silent
 
 pub fn decide(lineage: Lineage, channel_path: [Text], history: [Entry], now: Moment) -> Decision {
   marks = history.filter_map(entry => mark(lineage, channel_path, entry))
-  match stance(marks, now) {
+  wish: Decision = match stance(marks, now) {
     :refused(refusal) => :refused(refusal)
     :accepted(acceptance) => :accepted(acceptance)
     :silent => if lineage.is_on_by_default(channel_path) { :on_by_default } else { :off_by_default }
   }
+
+  // A pause is only cited if the answer would be yes without it.
+  if wish.is_yes() and longest_pause(marks, now) is some(pause) { :paused(pause) } else { wish }
 }
 
 fn mark(lineage: Lineage, channel_path: [Text], entry: Entry) -> Mark? {
@@ -62,6 +65,23 @@ fn lifts(acceptance: Mark, refusal: Mark, last_refusal: Moment) -> Bool {
   (same_topic or acceptance.topic_depth > refusal.topic_depth)
     and acceptance.channel_depth >= refusal.channel_depth
     and acceptance.entry.at >= last_refusal
+}
+
+// Of the pauses that are in force, returns the one that ends last.
+fn longest_pause(marks: [Mark], now: Moment) -> Entry? {
+  last_resume = marks
+    .filter(mark => mark.entry.act is :resume and mark.entry.at <= now)
+    .map(resume => resume.entry.at)
+    .max()
+
+  in_force = marks.filter_map(mark => {
+    :pause(until) = mark.entry.act else return none
+    is_resumed = last_resume is some(resumed) and resumed > mark.entry.at
+    if mark.entry.at <= now < until and not is_resumed { (until, mark) } else { none }
+  })
+
+  (_, longest) = try in_force.max_by(((until, mark)) => (until, recency(mark)))
+  longest.entry
 }
 
 // Ties are broken fully, so that the order of a history doesn't change what's cited.
