@@ -6,6 +6,7 @@ SPEC.md leaves these open. Each has the answer that the package gives today.
 - **Which of two crossing choices wins,** such as "no SMS at all" and a later "offers on every channel"? The refusal. An acceptance only lifts a refusal if it's no broader in either tree.
 - **Which wins at the same instant?** The refusal, unless the acceptance is strictly narrower. So one form can save "nothing but offers".
 - **Does turning everything back on restore the exceptions that turning it off canceled?** No. After "no marketing", "yes offers", "no to all" and "yes to all", offers are off with the rest of marketing.
+- **What does a confirmation have to name?** The topic that requires it, or one beneath that. Confirming "all" would otherwise confirm topics that are added later. The acceptance that it backs up may be broad.
 - **What is a merged topic when its sources disagree?** Off, until the person accepts it.
 
 ## Rules that must always hold
@@ -19,3 +20,5 @@ SPEC.md leaves these open. Each has the answer that the package gives today.
 ## Other rules
 - A pause is cited only if the answer would be yes without it. Of several, the one that ends last is cited.
 - A pause stands against a resume at the same instant. An acceptance doesn't end a pause.
+- A confirmation counts only if an acceptance was in force at its date, and no refusal that covers the question has come since. One that's good for 30 days has expired at exactly 30 days.
+- Where several reasons apply, a refusal is given first, then the default, a missing confirmation, an expired one and a pause.

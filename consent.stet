@@ -17,6 +17,7 @@ pub const all: Str = tree.root
 
 pub type Catalog = catalog.Catalog
 pub type Topic = lineage.Topic
+pub type Confirmation = lineage.Confirmation
 
 pub type Entry = history.Entry
 pub type Act = history.Act

@@ -42,6 +42,7 @@ fn Catalog.check_channel(self, name: Str) fails Problem {
 
 fn Catalog.check_new(self, topic: Topic) fails Problem {
   if @topics.has(topic.name) { fail :name_taken(topic.name) }
+  if topic.confirmation is :good_for(span) and span <= 0s { fail :expires_at_once(topic.name) }
   if topic.on_by_default is some(channels) {
     for channel in channels { @check_channel(channel) }
   }

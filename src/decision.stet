@@ -4,22 +4,26 @@ import ./history { Entry }
 
 pub type Decision =
   | accepted(Entry)
+  | confirmed(acceptance: Entry, confirmation: Entry)
   | on_by_default
   | refused(Entry)
   | off_by_default
+  | unconfirmed(acceptance: Entry)
+  | expired(confirmation: Entry)
   | paused(Entry)
 
 pub fn Decision.is_yes(self) -> Bool {
   match self {
-    :accepted(_) | :on_by_default => true
-    :refused(_) | :off_by_default | :paused(_) => false
+    :accepted(_) | :confirmed(_, _) | :on_by_default => true
+    :refused(_) | :off_by_default | :unconfirmed(_) | :expired(_) | :paused(_) => false
   }
 }
 
 // Returns the entry that's responsible, or none if a default is.
 pub fn Decision.cited(self) -> Entry? {
   match self {
-    :accepted(entry) | :refused(entry) | :paused(entry) => entry
+    :accepted(entry) | :confirmed(entry, _) => entry
+    :refused(entry) | :unconfirmed(entry) | :expired(entry) | :paused(entry) => entry
     :on_by_default | :off_by_default => none
   }
 }
@@ -35,9 +39,12 @@ internal fn combined(decisions: [Decision]) -> Decision {
 
 // Every no outweighs every yes. The more that it would take to undo a no, the more it weighs.
 table weight(decision: Decision) -> Int {
-  :on_by_default  => 0
-  :accepted(_)    => 1
-  :paused(_)      => 2
-  :off_by_default => 3
-  :refused(_)     => 4
+  :on_by_default   => 0
+  :accepted(_)     => 1
+  :confirmed(_, _) => 2
+  :paused(_)       => 3
+  :expired(_)      => 4
+  :unconfirmed(_)  => 5
+  :off_by_default  => 6
+  :refused(_)      => 7
 }

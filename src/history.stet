@@ -3,8 +3,9 @@
 import json { Json }
 
 // A pause silences what it names up to a given time, and leaves the person's choices as they are.
-// A resume ends every earlier pause, for just what it names.
-pub type Act = accept | refuse | pause(until: Moment) | resume
+// A resume ends every earlier pause, for just what it names. A confirmation backs up an acceptance
+// that's in force, and isn't one itself.
+pub type Act = accept | refuse | confirm | pause(until: Moment) | resume
 
 // The topic and the channel may each be a leaf or a branch. The id is the caller's own, such as a
 // row's key, and comes back when the entry is cited.

@@ -2,9 +2,17 @@
 
 import ./history { Entry }
 
+// Whether an acceptance has to be confirmed, and if so, for how long a confirmation is good.
+pub type Confirmation = not_needed | once | good_for(Duration)
+
 // A topic is on by default for the channels that it lists, and all those beneath them. With none in
-// place of a list, it has the default of the topic above it.
-pub data Topic { name: Text, on_by_default: List<Text>? = none }
+// place of a list, it has the default of the topic above it. If it requires confirmation, so does
+// everything beneath it, and no default applies.
+pub data Topic {
+  name: Text,
+  on_by_default: List<Text>? = none,
+  confirmation: Confirmation = :not_needed,
+}
 
 // The links run from the broadest name to the narrowest.
 pub data Lineage { links: List<Link> }
@@ -21,8 +29,13 @@ pub fn Lineage.with_subtopic(self, topic: Topic) -> Lineage {
   Lineage { links: @links + [Link { topic }] }
 }
 
+pub fn Lineage.requires_confirmation(self) -> Bool {
+  @links.any(link => link.topic.confirmation is not :not_needed)
+}
+
 // The narrowest topic that has a default decides, and if none has one the topic is off.
 pub fn Lineage.is_on_by_default(self, channel_path: [Text]) -> Bool {
+  if @requires_confirmation() { return false }
   for link in reverse @links {
     if link.topic.on_by_default is some(channels) {
       return channels.any(channel => channel_path.has(channel))

@@ -2,7 +2,7 @@
 
 import ./decision { Decision }
 import ./history { Entry }
-import ./lineage { Lineage }
+import ./lineage { Lineage, Topic }
 
 // An entry that bears on the question. A greater depth means a narrower name.
 type Mark { entry: read Entry, topic_depth: Int, channel_depth: Int }
@@ -13,7 +13,7 @@ pub fn decide(lineage: Lineage, channel_path: [Text], history: [Entry], now: Mom
   marks = history.filter_map(entry => mark(lineage, channel_path, entry))
   wish: Decision = match stance(marks, now) {
     :refused(refusal) => :refused(refusal)
-    :accepted(acceptance) => :accepted(acceptance)
+    :accepted(acceptance) => confirmed(lineage, marks, acceptance, now)
     :silent => if lineage.is_on_by_default(channel_path) { :on_by_default } else { :off_by_default }
   }
 
@@ -65,6 +65,39 @@ fn lifts(acceptance: Mark, refusal: Mark, last_refusal: Moment) -> Bool {
   (same_topic or acceptance.topic_depth > refusal.topic_depth)
     and acceptance.channel_depth >= refusal.channel_depth
     and acceptance.entry.at >= last_refusal
+}
+
+// Says what an acceptance that's in force amounts to. Each link that requires confirmation has to
+// be satisfied, by its own time limit.
+fn confirmed(lineage: Lineage, marks: [Mark], acceptance: Entry, now: Moment) -> Decision {
+  var decision = Decision.accepted(acceptance)
+  for depth, link in lineage.links {
+    if link.topic.confirmation is :not_needed { continue }
+    confirmation =
+      last_confirmation(marks, link.topic, depth, now) else return :unconfirmed(acceptance)
+    if link.topic.confirmation is :good_for(span) and now - confirmation.at >= span {
+      return :expired(confirmation)
+    }
+
+    decision = :confirmed(acceptance, confirmation)
+  }
+
+  decision
+}
+
+// Returns the latest confirmation of a topic that requires one, unless there was no acceptance for
+// it to back up or a refusal has come since. One that names a broader topic doesn't count, or it
+// would confirm topics that didn't exist yet.
+fn last_confirmation(marks: [Mark], topic: Topic, depth: Int, now: Moment) -> Entry? {
+  confirmations = marks.filter(
+    mark => mark.entry.act is :confirm
+      and mark.entry.at <= now
+      and (mark.entry.topic == topic.name or mark.topic_depth > depth)
+  )
+
+  latest = (try confirmations.max_by(recency)).entry
+  is_canceled = marks.any(mark => mark.entry.act is :refuse and latest.at < mark.entry.at <= now)
+  if not is_canceled and stance(marks, latest.at) is :accepted(_) { latest } else { none }
 }
 
 // Of the pauses that are in force, returns the one that ends last.
