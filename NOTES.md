@@ -22,3 +22,4 @@ SPEC.md leaves these open. Each has the answer that the package gives today.
 - A pause stands against a resume at the same instant. An acceptance doesn't end a pause.
 - A confirmation counts only if an acceptance was in force at its date, and no refusal that covers the question has come since. One that's good for 30 days has expired at exactly 30 days.
 - Where several reasons apply, a refusal is given first, then the default, a missing confirmation, an expired one and a pause.
+- A branch's state follows the answers at that time, so a paused or unconfirmed topic shows as off.

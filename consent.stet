@@ -9,6 +9,7 @@ import ./src/catalog
 import ./src/decision
 import ./src/history
 import ./src/lineage
+import ./src/overview
 import ./src/problem
 import ./src/tree
 
@@ -23,4 +24,6 @@ pub type Entry = history.Entry
 pub type Act = history.Act
 
 pub type Decision = decision.Decision
+pub type State = overview.State
+pub type Row = overview.Row
 pub type Problem = problem.Problem

@@ -5,6 +5,7 @@ part questions
 import ./decision { Decision }
 import ./history { Entry }
 import ./lineage { Lineage, Link, Topic }
+import ./overview { Row, State }
 import ./problem { Problem }
 import ./rules
 import ./tree { Tree, root }

@@ -28,6 +28,24 @@ pub fn Decision.cited(self) -> Entry? {
   }
 }
 
+pub Decision is Shown {
+  fn text(self) -> Text {
+    match self {
+      :accepted(entry) => "yes: accepted {about(entry)}"
+      :confirmed(entry, confirmation) =>
+        "yes: accepted {about(entry)}, confirmed at {confirmation.at}"
+      :on_by_default => "yes: on by default"
+      :refused(entry) => "no: refused {about(entry)}"
+      :off_by_default => "no: off by default"
+      :unconfirmed(entry) => "no: accepted {about(entry)}, but hasn't confirmed"
+      :expired(entry) => "no: confirmed {about(entry)}, but that has expired"
+      :paused(entry) => "no: paused {about(entry)}"
+    }
+  }
+}
+
+fn about(entry: Entry) -> Text { "{entry.topic} by {entry.channel} at {entry.at}" }
+
 // Returns the decision that speaks for several things at once, which is a no if any of them is.
 // Among those of one kind, it's the one that cites the latest entry.
 internal fn combined(decisions: [Decision]) -> Decision {

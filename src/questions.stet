@@ -11,6 +11,30 @@ pub fn Catalog.decide(self, history: [Entry], topic: Str, channel: Str, now: Mom
   decision.combined(@decide_leaves(history, topic, channel, now))
 }
 
+// Says whether everything beneath a topic and a channel gets a yes, or nothing does, or some of it.
+pub fn Catalog.state(self, history: [Entry], topic: Str, channel: Str, now: Moment) -> State
+    fails Problem {
+  @check_question(history, topic, channel)
+  overview.state_of(@decide_leaves(history, topic, channel, now))
+}
+
+// Returns the state of every topic on a channel, with each branch just before its contents.
+pub fn Catalog.topic_overview(self, history: [Entry], channel: Str, now: Moment) -> List<Row>
+    fails Problem {
+  @check_question(history, root, channel)
+  overview.rows(@topics, topic => overview.state_of(@decide_leaves(history, topic, channel, now)))
+}
+
+// Returns the state of every channel for a topic, with each branch just before its contents.
+pub fn Catalog.channel_overview(self, history: [Entry], topic: Str, now: Moment) -> List<Row>
+    fails Problem {
+  @check_question(history, topic, root)
+  overview.rows(
+    @channels,
+    channel => overview.state_of(@decide_leaves(history, topic, channel, now)),
+  )
+}
+
 // Fails unless the catalog knows an entry's topic and channel. Call it before you store an entry.
 // Every question fails on a history that has such an entry, since it may be a misspelled refusal.
 pub fn Catalog.check_entry(self, entry: Entry) fails Problem {
