@@ -1,6 +1,6 @@
 // The topics and channels that people choose among. A call that fails changes nothing.
 
-part questions
+part questions, reorganizing
 
 import ./decision { Decision }
 import ./history { Entry }
@@ -10,7 +10,14 @@ import ./problem { Problem }
 import ./rules
 import ./tree { Tree, root }
 
-pub type Catalog { topics: Tree, channels: Tree, lineages: Map<Text, List<Lineage>> }
+// A topic that has been replaced is retired. Entries may still name it, so its name is never
+// reused.
+pub type Catalog {
+  topics: Tree,
+  channels: Tree,
+  lineages: Map<Text, List<Lineage>>,
+  retired: Set<Text> = Set(),
+}
 
 // Returns a catalog with one topic and one channel, both named "all", and off by default.
 pub fn Catalog.new() -> Catalog {
@@ -34,6 +41,7 @@ pub fn Catalog.add_topic(edit self, topic: Topic, under: Str = root) fails Probl
 }
 
 fn Catalog.check_topic(self, name: Str) fails Problem {
+  if @retired.has(name) { fail :retired_topic(name) }
   if not @topics.has(name) { fail :unknown_topic(name) }
 }
 
@@ -42,7 +50,7 @@ fn Catalog.check_channel(self, name: Str) fails Problem {
 }
 
 fn Catalog.check_new(self, topic: Topic) fails Problem {
-  if @topics.has(topic.name) { fail :name_taken(topic.name) }
+  if @topics.has(topic.name) or @retired.has(topic.name) { fail :name_taken(topic.name) }
   if topic.confirmation is :good_for(span) and span <= 0s { fail :expires_at_once(topic.name) }
   if topic.on_by_default is some(channels) {
     for channel in channels { @check_channel(channel) }

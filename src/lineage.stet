@@ -29,6 +29,19 @@ pub fn Lineage.with_subtopic(self, topic: Topic) -> Lineage {
   Lineage { links: @links + [Link { topic }] }
 }
 
+// Returns this lineage once a branch above the topic has been replaced. The successor counts as
+// narrower than its source, so accepting it lifts a refusal of the source.
+pub fn Lineage.with_successor(self, source: Str, successor: Topic) -> Lineage {
+  @with_links_after(source, [Link { topic: successor }])
+}
+
+fn Lineage.with_links_after(self, ancestor: Str, added: [Link]) -> Lineage {
+  at = @links.find_where(link => link.topic.name == ancestor)
+    else panic("a lineage has a link for each topic above it")
+
+  Lineage { links: @links[..at + 1] + added + @links[at + 1..] }
+}
+
 pub fn Lineage.requires_confirmation(self) -> Bool {
   @links.any(link => link.topic.confirmation is not :not_needed)
 }

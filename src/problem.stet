@@ -5,6 +5,11 @@ pub type Problem =
   | unknown_channel(Text)
   | name_taken(Text)
   | expires_at_once(Text)
+  | retired_topic(Text)
+  | is_root
+  | no_topics
+  | no_home(Text)
+  | not_a_subtopic(Text)
 
 pub Problem is Shown {
   fn text(self) -> Text {
@@ -13,6 +18,11 @@ pub Problem is Shown {
       :unknown_channel(name) => "there is no channel named {name}"
       :name_taken(name) => "the name {name} has already been used"
       :expires_at_once(name) => "a confirmation of {name} has to be good for some time"
+      :retired_topic(name) => "the topic {name} has been replaced by others"
+      :is_root => "the topic at the root can't be reorganized"
+      :no_topics => "the list of topics is empty"
+      :no_home(name) => "the subtopic {name} hasn't been given to one of the parts"
+      :not_a_subtopic(name) => "{name} isn't directly beneath the topic that's being split"
     }
   }
 }

@@ -38,7 +38,7 @@ pub fn Catalog.channel_overview(self, history: [Entry], topic: Str, now: Moment)
 // Fails unless the catalog knows an entry's topic and channel. Call it before you store an entry.
 // Every question fails on a history that has such an entry, since it may be a misspelled refusal.
 pub fn Catalog.check_entry(self, entry: Entry) fails Problem {
-  @check_topic(entry.topic)
+  if not @retired.has(entry.topic) { @check_topic(entry.topic) }
   @check_channel(entry.channel)
 }
 

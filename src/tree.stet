@@ -17,6 +17,11 @@ pub fn Tree.has(self, name: Str) -> Bool { @nodes.has(name) }
 // Returns the names from the root down to this one.
 pub fn Tree.path(self, name: Str) -> [Text] { @nodes[name].path }
 
+pub fn Tree.parent(self, name: Str) -> Str {
+  path = @path(name)
+  path[path.size - 2]
+}
+
 pub fn Tree.children(self, name: Str) -> [Text] { @nodes[name].children }
 
 pub fn Tree.is_leaf(self, name: Str) -> Bool { @children(name).is_empty() }
@@ -42,4 +47,36 @@ pub fn Tree.add(edit self, name: Str, parent: Str) {
 
   @nodes[parent].children.push(name)
   @nodes[name] = Node { path: @path(parent) + [name] }
+}
+
+// Adds a leaf just before one of its siblings.
+pub fn Tree.add_before(edit self, name: Str, sibling: Str) {
+  require not @has(name) and sibling != root
+
+  parent: Text = @parent(sibling)
+  at = @children(parent).find(sibling) else panic("a node is among its parent's children")
+  @nodes[parent].children.insert(at, name)
+  @nodes[name] = Node { path: @path(parent) + [name] }
+}
+
+// Makes a node the last child of another, and takes its branch along.
+pub fn Tree.move(edit self, name: Str, parent: Str) {
+  require not @path(parent).has(name)
+
+  depth = @path(name).size - 1
+  @detach(name)
+  @nodes[parent].children.push(name)
+  for moved in @branch(name) { @nodes[moved].path = @path(parent) + @path(moved)[depth..] }
+}
+
+pub fn Tree.remove(edit self, name: Str) {
+  require @is_leaf(name) and name != root
+
+  @detach(name)
+  @nodes.swap_remove(name)
+}
+
+fn Tree.detach(edit self, name: Str) {
+  parent: Text = @parent(name)
+  @nodes[parent].children.retain(child => child != name)
 }

@@ -20,6 +20,14 @@ pub fn shop() -> Catalog {
   catalog
 }
 
+pub fn named(names: [Str]) -> List<Topic> { names.map(name => Topic { name }) }
+
+pub fn topic_names(catalog: Catalog) -> Text {
+  catalog.topic_overview([], "all", day(0))
+    .map(row => "{">".repeat(row.depth)}{row.name}")
+    .join(" ")
+}
+
 pub fn day(number: Int) -> Moment { Moment.epoch() + 24h * number }
 
 pub fn said(act: Act, topic: Str, on: Int, channel: Str = "all") -> Entry {
