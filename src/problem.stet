@@ -10,6 +10,9 @@ pub type Problem =
   | no_topics
   | no_home(Text)
   | not_a_subtopic(Text)
+  | listed_twice(Text)
+  | not_siblings(Text, Text)
+  | leaf_and_branch(Text, Text)
 
 pub Problem is Shown {
   fn text(self) -> Text {
@@ -23,6 +26,9 @@ pub Problem is Shown {
       :no_topics => "the list of topics is empty"
       :no_home(name) => "the subtopic {name} hasn't been given to one of the parts"
       :not_a_subtopic(name) => "{name} isn't directly beneath the topic that's being split"
+      :listed_twice(name) => "the topic {name} is listed twice"
+      :not_siblings(one, other) => "{one} and {other} have to be in the same branch to be merged"
+      :leaf_and_branch(one, other) => "{one} and {other} can't be merged, as only one has subtopics"
     }
   }
 }

@@ -36,6 +36,32 @@ fn Catalog.check_split(self, source: Str, into: [Topic], homes: Map<Text, Text>)
   }
 }
 
+// Replaces sibling topics with one. Merged leaves get a yes only where every source would have,
+// until the person chooses again. Merged branches pool their subtopics, whose choices stay their
+// own.
+pub fn Catalog.merge(edit self, sources: [Str], into: Topic) fails Problem {
+  @check_merge(sources, into)
+  @topics.add_before(into.name, sources[0])
+  for source in sources {
+    @hand_over(source, into, copy @topics.children(source))
+    @retire(source)
+  }
+}
+
+fn Catalog.check_merge(self, sources: [Str], into: Topic) fails Problem {
+  first = sources.first() else fail :no_topics
+  for at, source in sources {
+    @check_replaceable(source)
+    if sources[..at].has(source) { fail :listed_twice(source) }
+    if @topics.parent(source) != @topics.parent(first) { fail :not_siblings(first, source) }
+
+    // Only leaves get answers of their own, so the leaf's refusals would be lost in the branch.
+    if @topics.is_leaf(source) != @topics.is_leaf(first) { fail :leaf_and_branch(first, source) }
+  }
+
+  @check_new(into)
+}
+
 fn Catalog.check_replaceable(self, name: Str) fails Problem {
   @check_topic(name)
   if name == root { fail :is_root }

@@ -1,0 +1,82 @@
+import consent { Catalog, Decision, Entry, Topic }
+import ./shop { day, named, said, shop, topic_names }
+
+// Asks about the digest, into which offers and news have been merged.
+fn digest(history: [Entry], channel: Str = "email") -> Decision {
+  var catalog = shop()
+  catalog.merge(["offers", "news"], Topic { name: "digest" })
+  catalog.decide(history, "digest", channel, day(9))
+}
+
+test "a merged topic is on only where both sources were" {
+  offers = said(:accept, "offers", 1)
+  news = said(:accept, "news", 2, "email")
+  expect digest([offers]) == :off_by_default
+  expect digest([offers, news]) == :accepted(news)
+  expect digest([offers, news], "sms") == :off_by_default
+}
+
+test "a refusal of one source stands, even against a later acceptance of the other" {
+  no = said(:refuse, "offers", 1)
+  expect digest([no, said(:accept, each("news", "marketing", "all"), 2)]) == :refused(no)
+}
+
+test "an exception for one source doesn't spread to the other" {
+  no = said(:refuse, "all", 1)
+  expect digest([no, said(:accept, "news", 2)]) == :refused(no)
+}
+
+test "accepting the merged topic lifts the refusals of its sources" {
+  yes = said(:accept, "digest", 2)
+  expect digest([said(:refuse, "offers", 1), said(:refuse, "news", 1), yes]) == :accepted(yes)
+}
+
+test "a pause of one source holds for the merged topic" {
+  pause = said(:pause(day(20)), "news", 2)
+  expect digest([said(:accept, "all", 1), pause]) == :paused(pause)
+}
+
+test "a merged topic requires confirmation if a source did" {
+  var catalog = shop()
+  catalog.add_topic(Topic { name: "health", confirmation: :once }, under: "account")
+  catalog.merge(["tips", "health"], Topic { name: "advice", on_by_default: ["all"] })
+  yes = said(:accept, "advice", 1)
+  confirmation = said(:confirm, "advice", 3)
+  expect catalog.decide([], "advice", "email", day(2)) == :off_by_default
+  expect catalog.decide([yes, confirmation], "advice", "email", day(2)) == :unconfirmed(yes)
+  expect catalog.decide([yes, confirmation], "advice", "email", day(3)).is_yes()
+}
+
+test "splitting a merged topic again doesn't shake off a refusal" {
+  var catalog = shop()
+  catalog.merge(["receipts", "tips"], Topic { name: "help" })
+  catalog.split("help", named(["bills", "hints"]))
+  no = said(:refuse, "tips", 1)
+  expect catalog.decide([no], each("bills", "hints"), "email", day(2)) == :refused(no)
+}
+
+test "merged branches keep their subtopics' answers, and a new subtopic needs both" {
+  var catalog = shop()
+  catalog.merge(["marketing", "account"], Topic { name: "updates" })
+  catalog.add_topic(Topic { name: "events", on_by_default: ["all"] }, under: "updates")
+  expect topic_names(catalog) == "all >updates >>offers >>news >>receipts >>tips >>events"
+  no = said(:refuse, "marketing", 1)
+  expect catalog.decide([no], each("offers", "events"), "email", day(2)) == :refused(no)
+  expect catalog.decide([no], "tips", "email", day(2)) == :on_by_default
+  expect catalog.state([no, said(:accept, "updates", 2)], "updates", "all", day(2)) == :on
+}
+
+test "a bad merge changes nothing" {
+  var catalog = shop()
+  catalog.add_topic(Topic { name: "legal" })
+  before: Catalog = catalog
+  into = Topic { name: "x" }
+  expect catalog.merge([], into) fails :no_topics
+  expect catalog.merge(["all"], into) fails :is_root
+  expect catalog.merge(["news", "y"], into) fails :unknown_topic("y")
+  expect catalog.merge(["news", "news"], into) fails :listed_twice("news")
+  expect catalog.merge(["news", "tips"], into) fails :not_siblings("news", "tips")
+  expect catalog.merge(["legal", "account"], into) fails :leaf_and_branch("legal", "account")
+  expect catalog.merge(["news", "offers"], Topic { name: "news" }) fails :name_taken("news")
+  expect catalog == before
+}
