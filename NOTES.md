@@ -8,6 +8,7 @@ SPEC.md leaves these open. Each has the answer that the package gives today.
 - **Does turning everything back on restore the exceptions that turning it off canceled?** No. After "no marketing", "yes offers", "no to all" and "yes to all", offers are off with the rest of marketing.
 - **What does a confirmation have to name?** The topic that requires it, or one beneath that. Confirming "all" would otherwise confirm topics that are added later. The acceptance that it backs up may be broad.
 - **What is a merged topic when its sources disagree?** Off, until the person accepts it.
+- **What does a moved topic answer to?** Both places. It keeps the choices made about its old branch before the move, and an earlier refusal of its new branch turns it off, unless a later acceptance of something narrower covered it. Accepting the new branch doesn't lift a refusal of the old one.
 
 ## Rules that must always hold
 1. When I turn a branch off, everything beneath it is off, whatever I accepted before and whatever is added to it later.
@@ -23,3 +24,5 @@ SPEC.md leaves these open. Each has the answer that the package gives today.
 - A confirmation counts only if an acceptance was in force at its date, and no refusal that covers the question has come since. One that's good for 30 days has expired at exactly 30 days.
 - Where several reasons apply, a refusal is given first, then the default, a missing confirmation, an expired one and a pause.
 - A branch's state follows the answers at that time, so a paused or unconfirmed topic shows as off.
+- A moved topic keeps its default and its need for confirmation, and gains that of its new branch. An entry dated at the very instant of a move counts as made before it.
+- A question about the past uses today's trees.

@@ -1,10 +1,10 @@
 // The topics and channels that people choose among. A call that fails changes nothing.
 
-part questions, reorganizing
+part questions, reorganizing, moving
 
 import ./decision { Decision }
 import ./history { Entry }
-import ./lineage { Lineage, Link, Topic }
+import ./lineage { Lineage, Link, Route, Topic }
 import ./overview { Row, State }
 import ./problem { Problem }
 import ./rules
@@ -17,6 +17,7 @@ pub type Catalog {
   channels: Tree,
   lineages: Map<Text, List<Lineage>>,
   retired: Set<Text> = Set(),
+  last_move: Moment? = none,
 }
 
 // Returns a catalog with one topic and one channel, both named "all", and off by default.

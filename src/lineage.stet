@@ -1,6 +1,9 @@
-// The names by which a person's choices reach a topic.
+// The names by which a person's choices reach a topic: the branches that it is or was in, the
+// topics that it replaced, and its own. A topic may have several lineages, as a merged one has one
+// for each source, and it gets a yes only if all of them do.
 
 import ./history { Entry }
+import ./tree { root }
 
 // Whether an acceptance has to be confirmed, and if so, for how long a confirmation is good.
 pub type Confirmation = not_needed | once | good_for(Duration)
@@ -14,14 +17,29 @@ pub data Topic {
   confirmation: Confirmation = :not_needed,
 }
 
-// The links run from the broadest name to the narrowest.
+// The links run from the broadest name to the narrowest. A change to the catalog may add links, but
+// never removes or reorders them, which is why it can't lift a refusal.
 pub data Lineage { links: List<Link> }
 
-pub data Link { topic: Topic }
+// A link to a branch that the topic joined or left only carries the entries made while it was
+// there.
+pub data Link { topic: Topic, joined_at: Moment? = none, left_at: Moment? = none }
+
+// The way that a moved topic takes: up out of some branches as far as the fork, and down into
+// others.
+pub data Route { at: Moment, fork: Text, left: List<Text>, joined: List<Topic> }
+
+pub fn Link.carries(self, entry: Entry) -> Bool {
+  @topic.name == entry.topic
+    and not (@joined_at is some(joined) and entry.at <= joined)
+    and not (@left_at is some(left) and entry.at > left)
+}
+
+fn Link.is_open_to(self, name: Str) -> Bool { @topic.name == name and @left_at is none }
 
 // Returns the position of the link by which an entry reaches this topic, if it does.
 pub fn Lineage.depth(self, entry: Entry) -> Int? {
-  @links.find_last_where(link => link.topic.name == entry.topic)
+  @links.find_last_where(link => link.carries(entry))
 }
 
 // Returns the lineage of a new topic beneath this one.
@@ -35,11 +53,46 @@ pub fn Lineage.with_successor(self, source: Str, successor: Topic) -> Lineage {
   @with_links_after(source, [Link { topic: successor }])
 }
 
-fn Lineage.with_links_after(self, ancestor: Str, added: [Link]) -> Lineage {
-  at = @links.find_where(link => link.topic.name == ancestor)
-    else panic("a lineage has a link for each topic above it")
+// Returns this lineage after a move. The branches that are joined count as broader than those that
+// are left, so accepting the new branch doesn't lift a refusal of the old. They bring no defaults.
+pub fn Lineage.moved(self, route: Route) -> Lineage {
+  links = @links.map(link => {
+    is_left = link.left_at is none and route.left.has(link.topic.name)
+    if is_left { Link { ..link, left_at: route.at } } else { link }
+  })
 
-  Lineage { links: @links[..at + 1] + added + @links[at + 1..] }
+  joined = route.joined.map(topic => Link {
+    topic: Topic { ..topic, on_by_default: none },
+    joined_at: route.at,
+  })
+
+  Lineage { links }.with_links_after(route.fork, joined)
+}
+
+// Returns a further lineage for a topic that has just moved, by which earlier refusals, pauses and
+// requirements of its new parent reach it. It's on by default, so that it only objects to those.
+pub fn Lineage.as_if_always_beneath(self, parent: Lineage) -> Lineage {
+  var links = parent.links + @links.filter(link => not parent.shares(link))
+  edit own = links.last() else panic("a lineage isn't empty")
+  own.topic.on_by_default = [root]
+  Lineage { links }
+}
+
+fn Lineage.shares(self, link: Link) -> Bool {
+  @links.any(own => own.topic.name == link.topic.name and own.left_at == link.left_at)
+}
+
+// Returns the settings of this topic or one above it.
+pub fn Lineage.topic_named(self, name: Str) -> Topic { @links[@position(name)].topic }
+
+fn Lineage.position(self, name: Str) -> Int {
+  @links.find_where(link => link.is_open_to(name))
+    else panic("a lineage has an open link for its topic and each one above")
+}
+
+fn Lineage.with_links_after(self, ancestor: Str, added: [Link]) -> Lineage {
+  after = @position(ancestor) + 1
+  Lineage { links: @links[..after] + added + @links[after..] }
 }
 
 pub fn Lineage.requires_confirmation(self) -> Bool {

@@ -13,6 +13,8 @@ pub type Problem =
   | listed_twice(Text)
   | not_siblings(Text, Text)
   | leaf_and_branch(Text, Text)
+  | beneath_itself(Text)
+  | before_last_move(Moment)
 
 pub Problem is Shown {
   fn text(self) -> Text {
@@ -27,8 +29,10 @@ pub Problem is Shown {
       :no_home(name) => "the subtopic {name} hasn't been given to one of the parts"
       :not_a_subtopic(name) => "{name} isn't directly beneath the topic that's being split"
       :listed_twice(name) => "the topic {name} is listed twice"
-      :not_siblings(one, other) => "{one} and {other} have to be in the same branch to be merged"
+      :not_siblings(one, other) => "{one} and {other} have to be moved to one branch to be merged"
       :leaf_and_branch(one, other) => "{one} and {other} can't be merged, as only one has subtopics"
+      :beneath_itself(name) => "the topic {name} can't be moved beneath itself"
+      :before_last_move(last) => "a move can't be dated before the last one, at {last}"
     }
   }
 }

@@ -1,0 +1,39 @@
+// Moving a topic to another branch. Unlike a split or a merge, a move has a date, because it
+// changes what the names of the two branches cover from then on.
+
+part of catalog
+
+// Moves a topic, with all that's beneath it. The choices made up to `at` about the branches that it
+// leaves go with it, and the refusals and pauses of those that it joins apply to it too. A branch
+// that's left empty is retired, since as a leaf it would know nothing of its subtopics' refusals.
+pub fn Catalog.move(edit self, topic: Str, under: Str, at: Moment) fails Problem {
+  @check_move(topic, under, at)
+  if @topics.parent(topic) == under { return }
+  old_path = @topics.path(@topics.parent(topic)).list()
+  new_path = @topics.path(under).list()
+  shared = old_path.common_prefix(new_path).size
+  route = Route {
+    at,
+    fork: old_path[shared - 1],
+    left: old_path[shared..].list(),
+    joined: new_path[shared..].map(name => @lineages[under][0].topic_named(name)),
+  }
+
+  for name in @topics.branch(topic) {
+    moved = @lineages[name].map(lineage => lineage.moved(route))
+    @lineages[name] = moved + @lineages[under].map(host => moved[0].as_if_always_beneath(host))
+  }
+
+  @topics.move(topic, under)
+  @last_move = at
+  for name in reverse route.left {
+    if @topics.is_leaf(name) { @retire(name) }
+  }
+}
+
+fn Catalog.check_move(self, topic: Str, under: Str, at: Moment) fails Problem {
+  @check_replaceable(topic)
+  @check_topic(under)
+  if @topics.path(under).has(topic) { fail :beneath_itself(topic) }
+  if @last_move is some(last) and at < last { fail :before_last_move(last) }
+}

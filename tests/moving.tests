@@ -1,0 +1,102 @@
+import consent { Decision, Entry, Topic }
+import ./shop { day, said, shop, topic_names }
+
+// Asks about tips, which moved from the account to marketing on day 5.
+fn tips(history: [Entry], channel: Str = "email") -> Decision {
+  var catalog = shop()
+  catalog.move("tips", under: "marketing", at: day(5))
+  catalog.decide(history, "tips", channel, day(9))
+}
+
+test "a moved topic keeps its default, and the choices about its old branch" {
+  no = said(:refuse, "account", each(1, 5))
+  yes = said(:accept, "account", 2)
+  expect tips([]) == :on_by_default and tips([], "sms") == :off_by_default
+  expect tips([no]) == :refused(no)
+  expect tips([said(:refuse, "all", 1), yes]) == :accepted(yes)
+}
+
+test "later choices about the old branch don't reach it, and those about the new one do" {
+  yes = said(:accept, "marketing", 6)
+  expect tips([said(:refuse, "account", 6)]) == :on_by_default
+  expect tips([said(:accept, "account", 6)], "sms") == :off_by_default
+  expect tips([said(:refuse, "all", 1), yes], "sms") == :accepted(yes)
+}
+
+test "accepting the new branch doesn't lift a refusal of the old, but accepting the topic does" {
+  no = said(:refuse, "account", 1)
+  yes = said(:accept, "tips", 7)
+  expect tips([no, said(:accept, "marketing", each(2, 6))]) == :refused(no)
+  expect tips([no, yes]) == :accepted(yes)
+}
+
+test "an earlier acceptance of the new branch doesn't turn it on" {
+  no = said(:refuse, "all", 1)
+  yes = said(:accept, "marketing", 2)
+  expect tips([no, yes]) == :refused(no)
+  expect tips([yes], "sms") == :off_by_default
+}
+
+test "an earlier refusal or pause of the new branch holds, unless it was lifted" {
+  no = said(:refuse, "marketing", 1)
+  pause = said(:pause(day(20)), "marketing", 1)
+  expect tips([no]) == :refused(no)
+  expect tips([pause]) == :paused(pause)
+  expect tips([no, said(:accept, each("marketing", "tips"), 2)]).is_yes()
+}
+
+test "a topic that moves back answers to its old branch again" {
+  var catalog = shop()
+  catalog.move("tips", under: "marketing", at: day(2))
+  catalog.move("tips", under: "account", at: day(4))
+  yes = said(:accept, "account", 5)
+  history = [said(:refuse, "account", each(1, 3)), yes]
+  expect catalog.decide(history, "tips", "email", day(4)) is :refused(_)
+  expect catalog.decide(history, "tips", "email", day(5)) == :accepted(yes)
+}
+
+test "a topic needs confirmation in a branch that requires it, and after leaving one" {
+  var catalog = shop()
+  catalog.add_topic(Topic { name: "health", confirmation: :once })
+  catalog.add_topic(Topic { name: "diet", on_by_default: ["all"] }, under: "health")
+  catalog.move("tips", under: "health", at: day(2))
+  catalog.move("diet", under: "account", at: day(2))
+  topic = each("tips", "diet")
+  yes = said(:accept, "all", 1)
+  expect catalog.decide([], topic, "email", day(3)) == :off_by_default
+  expect catalog.decide([yes], topic, "email", day(3)) == :unconfirmed(yes)
+  expect catalog.decide([yes, said(:confirm, topic, 3)], topic, "email", day(3)).is_yes()
+}
+
+test "topics from different branches are merged by moving one first" {
+  var catalog = shop()
+  catalog.move("tips", under: "marketing", at: day(5))
+  catalog.merge(["news", "tips"], Topic { name: "digest" })
+  no = said(:refuse, "account", 1)
+  expect catalog.decide([no, said(:accept, "marketing", 2)], "digest", "email", day(6))
+    == :refused(no)
+}
+
+test "a branch moves with its subtopics, and one that's left empty is retired" {
+  var catalog = shop()
+  catalog.move("account", under: "marketing", at: day(2))
+  no = said(:refuse, "marketing", 1)
+  expect catalog.decide([no], "receipts", "email", day(3)) == :refused(no)
+  catalog.move("tips", under: "all", at: day(2))
+  catalog.move("receipts", under: "marketing", at: day(2))
+  expect topic_names(catalog) == "all >marketing >>offers >>news >>receipts >tips"
+  expect catalog.decide([], "account", "email", day(3)) fails :retired_topic("account")
+}
+
+test "a bad move changes nothing" {
+  var catalog = shop()
+  catalog.move("tips", under: "marketing", at: day(5))
+  before = copy catalog
+  expect catalog.move("all", "news", day(6)) fails :is_root
+  expect catalog.move("news", "x", day(6)) fails :unknown_topic("x")
+  expect catalog.move("marketing", each("marketing", "news"), day(6)) fails :beneath_itself(
+    "marketing"
+  )
+  expect catalog.move("news", "account", day(4)) fails :before_last_move(day(5))
+  expect catalog == before
+}
