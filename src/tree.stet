@@ -15,19 +15,35 @@ pub fn Tree.new() -> Tree {
 pub fn Tree.has(self, name: Str) -> Bool { @nodes.has(name) }
 
 // Returns the names from the root down to this one.
-pub fn Tree.path(self, name: Str) -> [Text] { @nodes[name].path }
+pub fn Tree.path(self, name: Str) -> [Text] {
+  require @has(name)
+
+  @nodes[name].path
+}
 
 pub fn Tree.parent(self, name: Str) -> Str {
+  require @has(name) and name != root
+
   path = @path(name)
   path[path.size - 2]
 }
 
-pub fn Tree.children(self, name: Str) -> [Text] { @nodes[name].children }
+pub fn Tree.children(self, name: Str) -> [Text] {
+  require @has(name)
 
-pub fn Tree.is_leaf(self, name: Str) -> Bool { @children(name).is_empty() }
+  @nodes[name].children
+}
+
+pub fn Tree.is_leaf(self, name: Str) -> Bool {
+  require @has(name)
+
+  @children(name).is_empty()
+}
 
 // Returns a node and all that's beneath it, with each branch just before its own contents.
 pub fn Tree.branch(self, top: Str) -> List<Text> {
+  require @has(top)
+
   var found = List<Text>(), waiting: List<Text> = [top]
   for _ in 0..@nodes.size {
     name = waiting.pop() else break
@@ -39,7 +55,11 @@ pub fn Tree.branch(self, top: Str) -> List<Text> {
 }
 
 // Returns the leaves beneath a node, or the node itself if it's a leaf.
-pub fn Tree.leaves(self, top: Str) -> List<Text> { @branch(top).filter(name => @is_leaf(name)) }
+pub fn Tree.leaves(self, top: Str) -> List<Text> {
+  require @has(top)
+
+  @branch(top).filter(name => @is_leaf(name))
+}
 
 // Adds a leaf after its parent's other children.
 pub fn Tree.add(edit self, name: Str, parent: Str) {
@@ -51,7 +71,7 @@ pub fn Tree.add(edit self, name: Str, parent: Str) {
 
 // Adds a leaf just before one of its siblings.
 pub fn Tree.add_before(edit self, name: Str, sibling: Str) {
-  require not @has(name) and sibling != root
+  require not @has(name) and @has(sibling) and sibling != root
 
   parent: Text = @parent(sibling)
   at = @children(parent).find(sibling) else panic("a node is among its parent's children")
@@ -61,7 +81,7 @@ pub fn Tree.add_before(edit self, name: Str, sibling: Str) {
 
 // Makes a node the last child of another, and takes its branch along.
 pub fn Tree.move(edit self, name: Str, parent: Str) {
-  require not @path(parent).has(name)
+  require @has(name) and @has(parent) and not @path(parent).has(name)
 
   depth = @path(name).size - 1
   @detach(name)
@@ -70,7 +90,7 @@ pub fn Tree.move(edit self, name: Str, parent: Str) {
 }
 
 pub fn Tree.remove(edit self, name: Str) {
-  require @is_leaf(name) and name != root
+  require @has(name) and @is_leaf(name) and name != root
 
   @detach(name)
   @nodes.swap_remove(name)
