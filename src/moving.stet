@@ -35,5 +35,8 @@ fn Catalog.check_move(self, topic: Str, under: Str, at: Moment) fails Problem {
   @check_replaceable(topic)
   @check_topic(under)
   if @topics.path(under).has(topic) { fail :beneath_itself(topic) }
+
+  // The leaf would become a branch, and answer for the newcomer in place of its own refusals.
+  if @topics.is_leaf(under) { fail :beneath_a_leaf(under) }
   if @last_move is some(last) and at < last { fail :before_last_move(last) }
 }

@@ -14,6 +14,7 @@ pub type Problem =
   | not_siblings(Text, Text)
   | leaf_and_branch(Text, Text)
   | beneath_itself(Text)
+  | beneath_a_leaf(Text)
   | before_last_move(Moment)
 
 pub Problem is Shown {
@@ -32,6 +33,7 @@ pub Problem is Shown {
       :not_siblings(one, other) => "{one} and {other} have to be moved to one branch to be merged"
       :leaf_and_branch(one, other) => "{one} and {other} can't be merged, as only one has subtopics"
       :beneath_itself(name) => "the topic {name} can't be moved beneath itself"
+      :beneath_a_leaf(name) => "nothing can be moved into {name}, which isn't a branch"
       :before_last_move(last) => "a move can't be dated before the last one, at {last}"
     }
   }

@@ -62,12 +62,22 @@ fn Catalog.check_merge(self, sources: [Str], into: Topic) fails Problem {
   @check_new(into)
 }
 
+// Adds a branch in the place of a topic, which becomes its first subtopic. Others can then be moved
+// into it.
+pub fn Catalog.add_branch(edit self, branch: Topic, above: Str) fails Problem {
+  @check_replaceable(above)
+  @check_new(branch)
+  @topics.add_before(branch.name, above)
+  parent: Text = @topics.parent(above)
+  @hand_over(parent, branch, [above])
+}
+
 fn Catalog.check_replaceable(self, name: Str) fails Problem {
   @check_topic(name)
   if name == root { fail :is_root }
 }
 
-// Passes a topic's lineages on to a successor beside it, along with some of its subtopics.
+// Passes a topic's lineages on to a successor, along with some of its subtopics.
 fn Catalog.hand_over(edit self, source: Str, successor: Topic, subtopics: [Text]) {
   inherited = @lineages[source].map(lineage => lineage.with_subtopic(successor))
   @lineages.get_or_insert(successor.name, []).append(inherited)

@@ -88,6 +88,27 @@ test "a branch moves with its subtopics, and one that's left empty is retired" {
   expect catalog.decide([], "account", "email", day(3)) fails :retired_topic("account")
 }
 
+// This once made the leaf a branch with nothing refused beneath it, so that it got a yes.
+test "nothing can be moved into a leaf" {
+  var catalog = shop()
+  expect catalog.move("account", under: "offers", at: day(3)) fails :beneath_a_leaf("offers")
+}
+
+test "a new branch is added above one topic, and others are moved into it" {
+  var catalog = shop()
+  catalog.add_branch(Topic { name: "reading" }, above: "news")
+  catalog.move("tips", under: "reading", at: day(3))
+  expect topic_names(catalog)
+    == "all >marketing >>offers >>reading >>>news >>>tips >account >>receipts"
+  yes = said(:accept, "account", 2)
+  no = said(:refuse, "reading", 4)
+  history = [said(:refuse, "all", 1), yes, no]
+  expect catalog.decide(history, "tips", "sms", day(3)) == :accepted(yes)
+  expect catalog.decide(history, "tips", "sms", day(4)) == :refused(no)
+  expect catalog.add_branch(Topic { name: "x" }, above: "all") fails :is_root
+  expect catalog.add_branch(Topic { name: "tips" }, above: "news") fails :name_taken("tips")
+}
+
 test "a bad move changes nothing" {
   var catalog = shop()
   catalog.move("tips", under: "marketing", at: day(5))
