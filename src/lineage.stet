@@ -19,7 +19,7 @@ pub data Topic {
 
 // The links run from the broadest name to the narrowest. A change to the catalog may add links, but
 // never removes or reorders them, which is why it can't lift a refusal.
-pub data Lineage { links: List<Link> }
+pub data Lineage { links: List<Link>, is_from_move: Bool = false }
 
 // A link to a branch that the topic joined or left only carries the entries made while it was
 // there.
@@ -44,7 +44,7 @@ pub fn Lineage.depth(self, entry: Entry) -> Int? {
 
 // Returns the lineage of a new topic beneath this one.
 pub fn Lineage.with_subtopic(self, topic: Topic) -> Lineage {
-  Lineage { links: @links + [Link { topic }] }
+  Lineage { ..self, links: @links + [Link { topic }] }
 }
 
 // Returns this lineage once a branch above the topic has been replaced. The successor counts as
@@ -66,16 +66,17 @@ pub fn Lineage.moved(self, route: Route) -> Lineage {
     joined_at: route.at,
   })
 
-  Lineage { links }.with_links_after(route.fork, joined)
+  Lineage { ..self, links }.with_links_after(route.fork, joined)
 }
 
 // Returns a further lineage for a topic that has just moved, by which earlier refusals, pauses and
 // requirements of its new parent reach it. It's on by default, so that it only objects to those.
 pub fn Lineage.as_if_always_beneath(self, parent: Lineage) -> Lineage {
-  var links = parent.links + @links.filter(link => not parent.shares(link))
+  above = parent.links.map(link => Link { ..link, joined_at: none })
+  var links = above + @links.filter(link => not parent.shares(link))
   edit own = links.last() else panic("a lineage isn't empty")
   own.topic.on_by_default = [root]
-  Lineage { links }
+  Lineage { links, is_from_move: true }
 }
 
 fn Lineage.shares(self, link: Link) -> Bool {
@@ -92,7 +93,7 @@ fn Lineage.position(self, name: Str) -> Int {
 
 fn Lineage.with_links_after(self, ancestor: Str, added: [Link]) -> Lineage {
   after = @position(ancestor) + 1
-  Lineage { links: @links[..after] + added + @links[after..] }
+  Lineage { ..self, links: @links[..after] + added + @links[after..] }
 }
 
 pub fn Lineage.requires_confirmation(self) -> Bool {

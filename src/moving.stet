@@ -19,9 +19,11 @@ pub fn Catalog.move(edit self, topic: Str, under: Str, at: Moment) fails Problem
     joined: new_path[shared..].map(name => @lineages[under][0].topic_named(name)),
   }
 
+  // The parent's lineages from its own moves are left out, or their number would snowball.
+  hosts = @lineages[under].filter(lineage => not lineage.is_from_move)
   for name in @topics.branch(topic) {
     moved = @lineages[name].map(lineage => lineage.moved(route))
-    @lineages[name] = moved + @lineages[under].map(host => moved[0].as_if_always_beneath(host))
+    @lineages[name] = moved + hosts.map(host => moved[0].as_if_always_beneath(host))
   }
 
   @topics.move(topic, under)

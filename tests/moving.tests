@@ -109,6 +109,23 @@ test "a new branch is added above one topic, and others are moved into it" {
   expect catalog.add_branch(Topic { name: "tips" }, above: "news") fails :name_taken("tips")
 }
 
+test "branches that keep changing places stay quick to ask about" {
+  var catalog = shop()
+  for round in 1..=40 {
+    (inner, outer) = if round % 2 == 0 {
+      ("account", "marketing")
+    } else {
+      ("marketing", "account")
+    }
+
+    catalog.move(inner, under: outer, at: day(round))
+    catalog.move(inner, under: "all", at: day(round))
+  }
+
+  no = said(:refuse, "account", 0)
+  expect catalog.decide([no], each("tips", "news"), "email", day(50)) == :refused(no)
+}
+
 test "a bad move changes nothing" {
   var catalog = shop()
   catalog.move("tips", under: "marketing", at: day(5))
