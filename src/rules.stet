@@ -30,7 +30,7 @@ fn mark(lineage: Lineage, channel_path: [Text], entry: Entry) -> Mark? {
 // Says where the person's acceptances and refusals left things at a given time.
 fn stance(marks: [Mark], now: Moment) -> Stance {
   refusals = marks.filter(mark => mark.entry.act is :refuse and mark.entry.at <= now)
-  acceptances = marks.filter(mark => mark.entry.act is :accept and mark.entry.at <= now)
+  acceptances = latest_acceptances(marks, now)
   last_refusal = refusals.map(refusal => refusal.entry.at).max() else {
     return if acceptances.max_by(recency) is some(latest) {
       :accepted(latest.entry)
@@ -52,6 +52,25 @@ fn stance(marks: [Mark], now: Moment) -> Stance {
 
   latest = lifting.max_by(recency) else panic("a refusal that doesn't stand has been lifted")
   :accepted(latest.entry)
+}
+
+// Returns the latest acceptance of each pair of names. It lifts all that an earlier one would, and
+// leaving those out keeps a long history from taking quadratic time.
+fn latest_acceptances(marks: [Mark], now: Moment) -> List<Mark> {
+  var latest = List<Mark>()
+  for mark in marks {
+    if mark.entry.act is not :accept or mark.entry.at > now { continue }
+    match latest.find_where(other => other.has_same_place(mark)) {
+      some(at) => if recency(mark) > recency(latest[at]) { latest[at] = mark }
+      none => latest.push(mark)
+    }
+  }
+
+  latest
+}
+
+fn Mark.has_same_place(self, other: Mark) -> Bool {
+  @topic_depth == other.topic_depth and @channel_depth == other.channel_depth
 }
 
 // Accepting just what was refused withdraws that refusal for good. Accepting something narrower

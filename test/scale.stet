@@ -1,0 +1,72 @@
+// Asks about a catalog and histories far larger than a real service has, and prints the times.
+
+import consent { Act, Catalog, Entry, Topic }
+
+data WrongAnswer { job: Text }
+
+fn minute(number: Int) -> Moment { Moment.epoch() + 1m * number }
+
+fn said(act: Act, topic: Str, at: Int) -> Entry {
+  Entry { act, topic, channel: "all", at: minute(at) }
+}
+
+fn timed(job: Str, is_right: fn() -> Bool fails consent.Problem) {
+  start = Clock.monotonic()
+  if not is_right() { fail WrongAnswer { job } }
+  Console.print("{job}: {Clock.monotonic() - start}")
+}
+
+// It has 100 branches of 100 topics each, and 10 channels.
+fn large_catalog() -> Catalog {
+  var catalog = Catalog.new()
+  for channel in 0..10 { catalog.add_channel("c{channel}") }
+  for branch in 0..100 {
+    catalog.add_topic(Topic { name: "b{branch}", on_by_default: ["all"] })
+    for leaf in 0..100 {
+      catalog.add_topic(Topic { name: "t{branch}.{leaf}" }, under: "b{branch}")
+    }
+  }
+
+  catalog
+}
+
+fn main() {
+  var catalog = large_catalog()
+  now = minute(1_000_000)
+
+  usual = List.filled_by(100, at => said(if at % 2 == 0 { :refuse } else { :accept }, "b{at}", at))
+  timed("100,000 decisions on 100 entries", () => {
+    var yeses = 0
+    for at in 0..100_000 {
+      if catalog.decide(usual, "t{at % 100}.7", "c3", now).is_yes() { yeses += 1 }
+    }
+
+    yeses == 50_000
+  })
+
+  timed(
+    "an overview of 10,000 topics on 10 channels",
+    () => catalog.topic_overview(usual, "all", now).count(row => row.state == :off) == 50 * 101,
+  )
+
+  // No acceptance but the last lifts any of the refusals.
+  toggled = List.filled_by(100_000, at => if at % 2 == 0 {
+    said(:refuse, "t0.0", at)
+  } else {
+    said(:accept, "all", at)
+  }) + [said(:accept, "t0.0", 100_000)]
+
+  timed("a decision on 100,000 entries", () => catalog.decide(toggled, "t0.0", "c0", now).is_yes())
+
+  var name: Text = "t2.0"
+  for round in 0..10 {
+    catalog.split(name, [Topic { name: "left {round}" }, Topic { name: "right {round}" }])
+    name = "whole {round}"
+    catalog.merge(["left {round}", "right {round}"], Topic { name })
+  }
+
+  timed(
+    "a decision on a topic that was split and merged again 10 times",
+    () => catalog.decide(usual, name, "c0", now) == :refused(usual[2]),
+  )
+}
