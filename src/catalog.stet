@@ -7,6 +7,7 @@ import ./history { Entry }
 import ./lineage { Lineage, Link, Route, Topic }
 import ./overview { Row, State }
 import ./problem { Problem }
+import ./promises { Question }
 import ./rules
 import ./tree { Tree, root }
 

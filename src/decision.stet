@@ -51,6 +51,9 @@ fn about(entry: Entry) -> Text { "{entry.topic} by {entry.channel} at {entry.at}
 internal fn combined(decisions: [Decision]) -> Decision {
   require not decisions.is_empty()
 
+  claim decisions.has(result)
+  claim result.is_yes() == every each in decisions { each.is_yes() }
+
   decisions.max_by(each => (weight(each), each.cited()?.at else Moment.epoch()))
     else panic("the list isn't empty")
 }

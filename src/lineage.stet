@@ -39,6 +39,18 @@ fn Link.is_open_to(self, name: Str) -> Bool { @topic.name == name and @left_at i
 
 // Returns the position of the link by which an entry reaches this topic, if it does.
 pub fn Lineage.depth(self, entry: Entry) -> Int? {
+  claim if result is some(at) {
+    0 <= at < @links.size and @links[at].topic.name == entry.topic
+  }
+
+  claim every at, link in @links {
+    if link.topic.name == entry.topic
+        and entry.at > (link.joined_at else entry.at - 1us)
+        and entry.at <= (link.left_at else entry.at) {
+      result is some(depth) and depth >= at
+    }
+  }
+
   @links.find_last_where(link => link.carries(entry))
 }
 
@@ -102,6 +114,10 @@ pub fn Lineage.requires_confirmation(self) -> Bool {
 
 // The narrowest topic that has a default decides, and if none has one the topic is off.
 pub fn Lineage.is_on_by_default(self, channel_path: [Text]) -> Bool {
+  claim if result {
+    every link in @links { link.topic.confirmation is :not_needed }
+  }
+
   if @requires_confirmation() { return false }
   for link in reverse @links {
     if link.topic.on_by_default is some(channels) {

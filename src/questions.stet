@@ -7,6 +7,9 @@ part of catalog
 // everything beneath.
 pub fn Catalog.decide(self, history: [Entry], topic: Str, channel: Str, now: Moment) -> Decision
     fails Problem {
+  claim if succeeds and result.is_yes() { @allows_yes(history, topic, channel, now) }
+  claim if succeeds and result.cited() is some(entry) { history.has(entry) and entry.at <= now }
+
   @check_question(history, topic, channel)
   decision.combined(@decide_leaves(history, topic, channel, now))
 }
@@ -56,11 +59,38 @@ fn Catalog.decide_leaves(
   channel: Str,
   now: Moment,
 ) -> List<Decision> {
+  claim if result.all(each => each.is_yes()) { @allows_yes(history, topic, channel, now) }
+  claim every each in result {
+    if each.cited() is some(entry) { history.has(entry) and entry.at <= now }
+  }
+
   channels = @channels.leaves(channel)
   @topics.leaves(topic).flat_map(leaf => channels.map(way => @decide_leaf(history, leaf, way, now)))
 }
 
 fn Catalog.decide_leaf(self, history: [Entry], topic: Str, channel: Str, now: Moment) -> Decision {
+  claim if result.is_yes() { @leaf_allows_yes(history, topic, channel, now) }
+  claim if result.cited() is some(entry) { history.has(entry) and entry.at <= now }
+
   path = @channels.path(channel)
   decision.combined(@lineages[topic].map(lineage => rules.decide(lineage, path, history, now)))
+}
+
+// Whether the rules allow a yes for every pair of leaves beneath a topic and a channel.
+spec fn Catalog.allows_yes(self, history: [Entry], topic: Str, channel: Str, now: Moment) -> Bool {
+  @topics.has(topic) and @channels.has(channel) and every leaf in @topics.leaves(topic) {
+    every way in @channels.leaves(channel) { @leaf_allows_yes(history, leaf, way, now) }
+  }
+}
+
+spec fn Catalog.leaf_allows_yes(
+  self,
+  history: [Entry],
+  topic: Str,
+  channel: Str,
+  now: Moment,
+) -> Bool {
+  @lineages.has(topic) and @channels.has(channel) and every lineage in @lineages[topic] {
+    Question { lineage, channel_path: @channels.path(channel), now }.allows_yes(history)
+  }
 }

@@ -1,8 +1,11 @@
 // Decides one leaf topic, by one of its lineages, on one leaf channel.
 
+part rules_proof
+
 import ./decision { Decision }
-import ./history { Entry }
+import ./history { Act, Entry }
 import ./lineage { Lineage, Topic }
+import ./promises { Question }
 
 // An entry that bears on the question. A greater depth means a narrower name.
 type Mark { entry: read Entry, topic_depth: Int, channel_depth: Int }
@@ -10,7 +13,16 @@ type Mark { entry: read Entry, topic_depth: Int, channel_depth: Int }
 type Stance = accepted(Entry) | refused(Entry) | silent
 
 pub fn decide(lineage: Lineage, channel_path: [Text], history: [Entry], now: Moment) -> Decision {
+  spec question = Question { lineage, channel_path, now }
+
+  claim (result is :refused(_)) == question.is_refused(history)
+  claim if result.is_yes() { question.allows_yes(history) }
+  claim if question.demands_yes(history) { result.is_yes() }
+  claim if result.cited() is some(entry) { history.has(entry) and question.is_about(entry) }
+
   marks = history.filter_map(entry => mark(lineage, channel_path, entry))
+  prove mirrors(question, history, marks)
+  proof same_refusals(question, history, marks)
   wish: Decision = match stance(marks, now) {
     :refused(refusal) => :refused(refusal)
     :accepted(acceptance) => confirmed(lineage, marks, acceptance, now)
@@ -27,9 +39,25 @@ fn mark(lineage: Lineage, channel_path: [Text], entry: Entry) -> Mark? {
   Mark { entry, topic_depth, channel_depth }
 }
 
+// Whether the entry is of this kind, and has been made by now.
+fn Mark.is_a(self, act: Act, now: Moment) -> Bool { @entry.act == act and @entry.at <= now }
+
 // Says where the person's acceptances and refusals left things at a given time.
 fn stance(marks: [Mark], now: Moment) -> Stance {
-  refusals = marks.filter(mark => mark.entry.act is :refuse and mark.entry.at <= now)
+  claim (result is :refused(_)) == any refusal in marks { stands(marks, refusal, now) }
+  claim if result is :refused(entry) {
+    any mark in marks { mark.entry == entry and stands(marks, mark, now) }
+  }
+
+  claim if result is :accepted(entry) {
+    any mark in marks { mark.entry == entry and mark.is_a(:accept, now) }
+  }
+
+  claim if result is :silent {
+    every mark in marks { not mark.is_a(:accept, now) }
+  }
+
+  refusals = marks.filter(mark => mark.is_a(:refuse, now))
   acceptances = latest_acceptances(marks, now)
   last_refusal = refusals.map(refusal => refusal.entry.at).max() else {
     return if acceptances.max_by(recency) is some(latest) {
@@ -57,9 +85,19 @@ fn stance(marks: [Mark], now: Moment) -> Stance {
 // Returns the latest acceptance of each pair of names. It lifts all that an earlier one would, and
 // leaving those out keeps a long history from taking quadratic time.
 fn latest_acceptances(marks: [Mark], now: Moment) -> List<Mark> {
+  claim every kept in result { marks.has(kept) and kept.is_a(:accept, now) }
+  claim every mark in marks {
+    if mark.is_a(:accept, now) { is_outdone(mark, result) }
+  }
+
   var latest = List<Mark>()
-  for mark in marks {
-    if mark.entry.act is not :accept or mark.entry.at > now { continue }
+  for done, mark in marks {
+    invariant every kept in latest { marks.has(kept) and kept.is_a(:accept, now) }
+    invariant every seen in marks[..done] {
+      if seen.is_a(:accept, now) { is_outdone(seen, latest) }
+    }
+
+    if not mark.is_a(:accept, now) { continue }
     match latest.find_where(other => other.has_same_place(mark)) {
       some(at) => if recency(mark) > recency(latest[at]) { latest[at] = mark }
       none => latest.push(mark)
@@ -70,7 +108,9 @@ fn latest_acceptances(marks: [Mark], now: Moment) -> List<Mark> {
 }
 
 fn Mark.has_same_place(self, other: Mark) -> Bool {
-  @topic_depth == other.topic_depth and @channel_depth == other.channel_depth
+  @topic_depth == other.topic_depth
+    and @channel_depth == other.channel_depth
+    and @entry.topic == other.entry.topic
 }
 
 // Accepting just what was refused withdraws that refusal for good. Accepting something narrower
@@ -89,8 +129,20 @@ fn lifts(acceptance: Mark, refusal: Mark, last_refusal: Moment) -> Bool {
 // Says what an acceptance that's in force amounts to. Each link that requires confirmation has to
 // be satisfied, by its own time limit.
 fn confirmed(lineage: Lineage, marks: [Mark], acceptance: Entry, now: Moment) -> Decision {
+  claim result is :accepted(_) | :confirmed(_, _) | :unconfirmed(_) | :expired(_)
+  claim result.cited() is some(entry)
+    and (entry == acceptance or any mark in marks { mark.entry == entry and entry.at <= now })
+  claim if result.is_yes() {
+    every depth, link in lineage.links { is_satisfied(marks, link.topic, depth, now) }
+  }
+
+  claim if not lineage.requires_confirmation() { result.is_yes() }
+
   var decision = Decision.accepted(acceptance)
   for depth, link in lineage.links {
+    invariant decision is :accepted(_) | :confirmed(_, _) and decision.cited() == acceptance
+    invariant every done in 0..depth { is_satisfied(marks, lineage.links[done].topic, done, now) }
+
     if link.topic.confirmation is :not_needed { continue }
     confirmation =
       last_confirmation(marks, link.topic, depth, now) else return :unconfirmed(acceptance)
@@ -108,6 +160,12 @@ fn confirmed(lineage: Lineage, marks: [Mark], acceptance: Entry, now: Moment) ->
 // it to back up or a refusal has come since. One that names a broader topic doesn't count, or it
 // would confirm topics that didn't exist yet.
 fn last_confirmation(marks: [Mark], topic: Topic, depth: Int, now: Moment) -> Entry? {
+  claim if result is some(entry) {
+    any mark in marks {
+      mark.entry == entry and confirms(marks, mark, topic, depth, now)
+    }
+  }
+
   confirmations = marks.filter(
     mark => mark.entry.act is :confirm
       and mark.entry.at <= now
@@ -121,10 +179,15 @@ fn last_confirmation(marks: [Mark], topic: Topic, depth: Int, now: Moment) -> En
 
 // Of the pauses that are in force, returns the one that ends last.
 fn longest_pause(marks: [Mark], now: Moment) -> Entry? {
-  last_resume = marks
-    .filter(mark => mark.entry.act is :resume and mark.entry.at <= now)
-    .map(resume => resume.entry.at)
-    .max()
+  claim if result is some(entry) {
+    any mark in marks { mark.entry == entry and is_pausing(marks, mark, now) }
+  }
+
+  claim if result is none {
+    every mark in marks { not is_pausing(marks, mark, now) }
+  }
+
+  last_resume = marks.filter(mark => mark.is_a(:resume, now)).map(resume => resume.entry.at).max()
 
   in_force = marks.filter_map(mark => {
     :pause(until) = mark.entry.act else return none

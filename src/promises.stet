@@ -1,0 +1,113 @@
+// The rules as a person would rely on them, for the claims in other modules. Nothing here is
+// compiled, and none of it calls the code that decides.
+
+import ./history { Entry }
+import ./lineage { Lineage, Topic }
+
+// A question about one lineage of a leaf topic, on one leaf channel.
+pub spec data Question { lineage: Lineage, channel_path: List<Text>, now: Moment }
+
+// What has to be true before the answer is yes.
+pub spec fn Question.allows_yes(self, history: [Entry]) -> Bool {
+  not @is_refused(history)
+    and @honors_refusals(history)
+    and @honors_pauses(history)
+    and @honors_confirmations(history)
+}
+
+// When the answer has to be yes, for a topic that needs no confirmation.
+pub spec fn Question.demands_yes(self, history: [Entry]) -> Bool {
+  (every link in @lineage.links { link.topic.confirmation is :not_needed })
+    and (any entry in history { @is_acceptance(entry) })
+    and not @is_refused(history)
+    and @honors_pauses(history)
+}
+
+// Whether an entry has been made by now, and names this topic and channel or something above them.
+pub spec fn Question.is_about(self, entry: Entry) -> Bool {
+  entry.at <= @now and @lineage.depth(entry) is not none and @channel_path.has(entry.channel)
+}
+
+pub spec fn Question.is_refusal(self, entry: Entry) -> Bool {
+  entry.act is :refuse and @is_about(entry)
+}
+
+pub spec fn Question.is_acceptance(self, entry: Entry) -> Bool {
+  entry.act is :accept and @is_about(entry)
+}
+
+// Whether one entry names the same topic as another or a narrower one, and likewise a channel.
+pub spec fn Question.is_within(self, inner: Entry, outer: Entry) -> Bool {
+  (inner.topic == outer.topic or (@lineage.depth(inner) else 0) > (@lineage.depth(outer) else 0))
+    and (@channel_path.find(inner.channel) else 0) >= (@channel_path.find(outer.channel) else 0)
+}
+
+// Whether an acceptance withdraws a refusal, or is an exception to it that hasn't been canceled.
+pub spec fn Question.overrides(self, history: [Entry], acceptance: Entry, refusal: Entry) -> Bool {
+  if acceptance.topic == refusal.topic and acceptance.channel == refusal.channel {
+    acceptance.at > refusal.at
+  } else {
+    @is_within(acceptance, refusal) and every other in history {
+      if @is_refusal(other) { other.at <= acceptance.at }
+    }
+  }
+}
+
+pub spec fn Question.stands(self, history: [Entry], refusal: Entry) -> Bool {
+  @is_refusal(refusal) and every entry in history {
+    not (@is_acceptance(entry) and @overrides(history, entry, refusal))
+  }
+}
+
+pub spec fn Question.is_refused(self, history: [Entry]) -> Bool {
+  any refusal in history { @stands(history, refusal) }
+}
+
+// Whether each refusal was followed by an acceptance that's at least as specific.
+pub spec fn Question.honors_refusals(self, history: [Entry]) -> Bool {
+  every refusal in history {
+    if @is_refusal(refusal) {
+      any entry in history {
+        @is_acceptance(entry) and entry.at >= refusal.at and @is_within(entry, refusal)
+      }
+    }
+  }
+}
+
+// Whether each pause has ended, or been followed by a resume.
+pub spec fn Question.honors_pauses(self, history: [Entry]) -> Bool {
+  every pause in history {
+    if pause.act is :pause(until) and @is_about(pause) and @now < until {
+      any entry in history {
+        entry.act is :resume and @is_about(entry) and entry.at > pause.at
+      }
+    }
+  }
+}
+
+// Whether each topic that requires confirmation has been accepted, and has a confirmation that
+// hasn't expired or been followed by a refusal.
+pub spec fn Question.honors_confirmations(self, history: [Entry]) -> Bool {
+  every depth, link in @lineage.links {
+    if link.topic.confirmation is not :not_needed {
+      (any entry in history { @is_acceptance(entry) })
+        and any entry in history { @confirms(history, entry, link.topic, depth) }
+    }
+  }
+}
+
+pub spec fn Question.confirms(
+  self,
+  history: [Entry],
+  entry: Entry,
+  topic: Topic,
+  depth: Int,
+) -> Bool {
+  entry.act is :confirm
+    and @is_about(entry)
+    and (entry.topic == topic.name or (@lineage.depth(entry) else 0) > depth)
+    and (if topic.confirmation is :good_for(span) { @now - entry.at < span })
+    and every other in history {
+      if @is_refusal(other) { other.at <= entry.at }
+    }
+}
