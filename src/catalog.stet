@@ -7,7 +7,7 @@ import ./history { Entry }
 import ./lineage { Lineage, Link, Route, Topic }
 import ./overview { Row, State }
 import ./problem { Problem }
-import ./promises { Question }
+import ./promises { Person, Question }
 import ./rules
 import ./tree { Tree, root }
 
@@ -36,6 +36,12 @@ pub fn Catalog.add_channel(edit self, name: Str, under: Str = root) fails Proble
 
 // Adds a topic. The choices that were made about the topics above it apply to it.
 pub fn Catalog.add_topic(edit self, topic: Topic, under: Str = root) fails Problem {
+  claim every person: Person {
+    if succeeds and not person.has_named(topic.name) {
+      @is_refused(topic.name, person) == (old self).is_refused(under, person)
+    }
+  }
+
   @check_topic(under)
   @check_new(topic)
   @topics.add(topic.name, under)
@@ -56,5 +62,18 @@ fn Catalog.check_new(self, topic: Topic) fails Problem {
   if topic.confirmation is :good_for(span) and span <= 0s { fail :expires_at_once(topic.name) }
   if topic.on_by_default is some(channels) {
     for channel in channels { @check_channel(channel) }
+  }
+}
+
+// Whether a refusal of the person's stands against a topic.
+spec fn Catalog.is_refused(self, topic: Str, person: Person) -> Bool {
+  @lineages.get(topic) is some(lineages) and any lineage in lineages { person.refuses(lineage) }
+}
+
+// Whether each topic that the person had refused in an earlier catalog is still refused, or
+// retired.
+spec fn Catalog.keeps_refusals(self, before: Catalog, person: Person) -> Bool {
+  every topic: Text {
+    if before.is_refused(topic, person) { @is_refused(topic, person) or @retired.has(topic) }
   }
 }

@@ -53,6 +53,7 @@ internal fn combined(decisions: [Decision]) -> Decision {
 
   claim decisions.has(result)
   claim result.is_yes() == every each in decisions { each.is_yes() }
+  claim (result is :refused(_)) == any each in decisions { each is :refused(_) }
 
   decisions.max_by(each => (weight(each), each.cited()?.at else Moment.epoch()))
     else panic("the list isn't empty")

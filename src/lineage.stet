@@ -2,7 +2,10 @@
 // topics that it replaced, and its own. A topic may have several lineages, as a merged one has one
 // for each source, and it gets a yes only if all of them do.
 
+part lineage_proof
+
 import ./history { Entry }
+import ./promises { Person }
 import ./tree { root }
 
 // Whether an acceptance has to be confirmed, and if so, for how long a confirmation is good.
@@ -56,18 +59,30 @@ pub fn Lineage.depth(self, entry: Entry) -> Int? {
 
 // Returns the lineage of a new topic beneath this one.
 pub fn Lineage.with_subtopic(self, topic: Topic) -> Lineage {
-  Lineage { ..self, links: @links + [Link { topic }] }
+  claim every person: Person {
+    person.has_named(topic.name) or person.refuses(result) == person.refuses(self)
+  }
+
+  @with_links_at(@links.size, [Link { topic }])
 }
 
 // Returns this lineage once a branch above the topic has been replaced. The successor counts as
 // narrower than its source, so accepting it lifts a refusal of the source.
 pub fn Lineage.with_successor(self, source: Str, successor: Topic) -> Lineage {
-  @with_links_after(source, [Link { topic: successor }])
+  claim every person: Person {
+    person.has_named(successor.name) or person.refuses(result) == person.refuses(self)
+  }
+
+  @with_links_at(@position(source) + 1, [Link { topic: successor }])
 }
 
 // Returns this lineage after a move. The branches that are joined count as broader than those that
 // are left, so accepting the new branch doesn't lift a refusal of the old. They bring no defaults.
 pub fn Lineage.moved(self, route: Route) -> Lineage {
+  claim every person: Person {
+    person.has_spoken_after(route.at) or person.refuses(result) == person.refuses(self)
+  }
+
   links = @links.map(link => {
     is_left = link.left_at is none and route.left.has(link.topic.name)
     if is_left { Link { ..link, left_at: route.at } } else { link }
@@ -78,7 +93,9 @@ pub fn Lineage.moved(self, route: Route) -> Lineage {
     joined_at: route.at,
   })
 
-  Lineage { ..self, links }.with_links_after(route.fork, joined)
+  closed = Lineage { ..self, links }
+  proof closed_links(self, closed, route.at)
+  closed.with_links_at(@position(route.fork) + 1, joined)
 }
 
 // Returns a further lineage for a topic that has just moved, by which earlier refusals, pauses and
@@ -103,9 +120,16 @@ fn Lineage.position(self, name: Str) -> Int {
     else panic("a lineage has an open link for its topic and each one above")
 }
 
-fn Lineage.with_links_after(self, ancestor: Str, added: [Link]) -> Lineage {
-  after = @position(ancestor) + 1
-  Lineage { ..self, links: @links[..after] + added + @links[after..] }
+fn Lineage.with_links_at(self, at: Int, added: [Link]) -> Lineage {
+  require 0 <= at <= @links.size
+
+  claim every person: Person {
+    if is_unused(added, person.history) { person.refuses(result) == person.refuses(self) }
+  } by {
+    unused_links(self, result, at, added, person)
+  }
+
+  Lineage { ..self, links: @links[..at] + added + @links[at..] }
 }
 
 pub fn Lineage.requires_confirmation(self) -> Bool {

@@ -7,6 +7,10 @@ part of catalog
 // leaves go with it, and the refusals and pauses of those that it joins apply to it too. A branch
 // that's left empty is retired, since as a leaf it would know nothing of its subtopics' refusals.
 pub fn Catalog.move(edit self, topic: Str, under: Str, at: Moment) fails Problem {
+  claim every person: Person {
+    person.has_spoken_after(at) or @keeps_refusals(old self, person)
+  }
+
   @check_move(topic, under, at)
   if @topics.parent(topic) == under { return }
   old_path = @topics.path(@topics.parent(topic)).list()
@@ -22,6 +26,10 @@ pub fn Catalog.move(edit self, topic: Str, under: Str, at: Moment) fails Problem
   // The parent's lineages from its own moves are left out, or their number would snowball.
   hosts = @lineages[under].filter(lineage => not lineage.is_from_move)
   for name in @topics.branch(topic) {
+    invariant every person: Person {
+      person.has_spoken_after(at) or @has_all_refusals(old self, person)
+    }
+
     moved = @lineages[name].map(lineage => lineage.moved(route))
     @lineages[name] = moved + hosts.map(host => moved[0].as_if_always_beneath(host))
   }
@@ -29,6 +37,10 @@ pub fn Catalog.move(edit self, topic: Str, under: Str, at: Moment) fails Problem
   @topics.move(topic, under)
   @last_move = at
   for name in reverse route.left {
+    invariant every person: Person {
+      person.has_spoken_after(at) or @keeps_refusals(old self, person)
+    }
+
     if @topics.is_leaf(name) { @retire(name) }
   }
 }

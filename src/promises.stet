@@ -111,3 +111,24 @@ pub spec fn Question.confirms(
       if @is_refusal(other) { other.at <= entry.at }
     }
 }
+
+// Someone's history, as it bears on one leaf channel at one time. A claim about every Person covers
+// every history, channel and time.
+pub data Person { history: List<Entry>, channel_path: List<Text>, now: Moment }
+
+pub spec fn Person.question(self, lineage: Lineage) -> Question {
+  Question { lineage, channel_path: @channel_path, now: @now }
+}
+
+pub spec fn Person.refuses(self, lineage: Lineage) -> Bool {
+  opaque
+  @question(lineage).is_refused(@history)
+}
+
+pub spec fn Person.has_named(self, topic: Str) -> Bool {
+  any entry in @history { entry.topic == topic }
+}
+
+pub spec fn Person.has_spoken_after(self, time: Moment) -> Bool {
+  any entry in @history { entry.at > time }
+}

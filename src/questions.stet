@@ -69,6 +69,8 @@ fn Catalog.decide_leaves(
 }
 
 fn Catalog.decide_leaf(self, history: [Entry], topic: Str, channel: Str, now: Moment) -> Decision {
+  claim (result is :refused(_))
+    == @is_refused(topic, Person { history, channel_path: @channels.path(channel), now })
   claim if result.is_yes() { @leaf_allows_yes(history, topic, channel, now) }
   claim if result.cited() is some(entry) { history.has(entry) and entry.at <= now }
 

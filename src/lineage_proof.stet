@@ -1,0 +1,99 @@
+// Shows that adding links to a lineage changes no refusal, if no entry uses them.
+
+part of lineage
+
+// Whether the same entries reach two lineages, in the same order of narrowness.
+spec fn ranks_alike(before: Lineage, after: Lineage, history: [Entry]) -> Bool {
+  (every entry in history {
+    (before.depth(entry) is none) == (after.depth(entry) is none)
+  })
+    and every one in history {
+      every other in history {
+        if before.depth(one) is some(a) and before.depth(other) is some(b) {
+          (a > b) == ((after.depth(one) else 0) > (after.depth(other) else 0))
+        }
+      }
+    }
+}
+
+proof fn refused_alike(before: Lineage, after: Lineage, person: Person) {
+  require ranks_alike(before, after, person.history)
+
+  claim person.refuses(before) == person.refuses(after)
+
+  spec old_question = person.question(before)
+  spec new_question = person.question(after)
+  prove every entry in person.history {
+    old_question.is_about(entry) == new_question.is_about(entry)
+  }
+
+  prove every refusal in person.history {
+    every entry in person.history {
+      if old_question.is_about(entry) and old_question.is_about(refusal) {
+        old_question.overrides(person.history, entry, refusal)
+          == new_question.overrides(person.history, entry, refusal)
+      }
+    }
+  }
+
+  prove every refusal in person.history {
+    old_question.stands(person.history, refusal) == new_question.stands(person.history, refusal)
+  }
+}
+
+proof fn closed_links(before: Lineage, after: Lineage, time: Moment) {
+  require after.links.size == before.links.size
+  require every at, link in before.links {
+    after.links[at] == link
+      or (link.left_at is none and after.links[at] == Link { ..link, left_at: time })
+  }
+
+  claim every person: Person {
+    if not person.has_spoken_after(time) { person.refuses(before) == person.refuses(after) }
+  } by {
+    prove every entry in person.history { after.depth(entry) == before.depth(entry) } by {
+      prove every at, link in before.links { after.links[at].carries(entry) == link.carries(entry) }
+    }
+
+    refused_alike(before, after, person)
+  }
+}
+
+spec fn is_unused(links: [Link], history: [Entry]) -> Bool {
+  every link in links {
+    every entry in history { not link.carries(entry) }
+  }
+}
+
+proof fn unused_links(before: Lineage, after: Lineage, at: Int, added: [Link], person: Person) {
+  require 0 <= at <= before.links.size
+  require after.links == before.links[..at] + added + before.links[at..]
+  require is_unused(added, person.history)
+
+  claim person.refuses(before) == person.refuses(after)
+
+  prove every entry in person.history {
+    match before.depth(entry) {
+      some(depth) => after.depth(entry) == if depth < at { depth } else { depth + added.size }
+      none => after.depth(entry) is none
+    }
+  } by {
+    shifted_depth(before, after, at, added, entry)
+  }
+
+  refused_alike(before, after, person)
+}
+
+proof fn shifted_depth(before: Lineage, after: Lineage, at: Int, added: [Link], entry: Entry) {
+  require 0 <= at <= before.links.size
+  require after.links == before.links[..at] + added + before.links[at..]
+  require every link in added { not link.carries(entry) }
+
+  claim match before.depth(entry) {
+    some(depth) => after.depth(entry) == if depth < at { depth } else { depth + added.size }
+    none => after.depth(entry) is none
+  }
+
+  prove every i in 0..at { after.links[i] == before.links[i] }
+  prove every i in at..before.links.size { after.links[i + added.size] == before.links[i] }
+}
