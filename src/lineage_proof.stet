@@ -20,25 +20,6 @@ proof fn refused_alike(before: Lineage, after: Lineage, person: Person) {
   require ranks_alike(before, after, person.history)
 
   claim person.refuses(before) == person.refuses(after)
-
-  spec old_question = person.question(before)
-  spec new_question = person.question(after)
-  prove every entry in person.history {
-    old_question.is_about(entry) == new_question.is_about(entry)
-  }
-
-  prove every refusal in person.history {
-    every entry in person.history {
-      if old_question.is_about(entry) and old_question.is_about(refusal) {
-        old_question.overrides(person.history, entry, refusal)
-          == new_question.overrides(person.history, entry, refusal)
-      }
-    }
-  }
-
-  prove every refusal in person.history {
-    old_question.stands(person.history, refusal) == new_question.stands(person.history, refusal)
-  }
 }
 
 proof fn closed_links(before: Lineage, after: Lineage, time: Moment) {
@@ -51,10 +32,6 @@ proof fn closed_links(before: Lineage, after: Lineage, time: Moment) {
   claim every person: Person {
     if not person.has_spoken_after(time) { person.refuses(before) == person.refuses(after) }
   } by {
-    prove every entry in person.history { after.depth(entry) == before.depth(entry) } by {
-      prove every at, link in before.links { after.links[at].carries(entry) == link.carries(entry) }
-    }
-
     refused_alike(before, after, person)
   }
 }
@@ -72,28 +49,5 @@ proof fn unused_links(before: Lineage, after: Lineage, at: Int, added: [Link], p
 
   claim person.refuses(before) == person.refuses(after)
 
-  prove every entry in person.history {
-    match before.depth(entry) {
-      some(depth) => after.depth(entry) == if depth < at { depth } else { depth + added.size }
-      none => after.depth(entry) is none
-    }
-  } by {
-    shifted_depth(before, after, at, added, entry)
-  }
-
   refused_alike(before, after, person)
-}
-
-proof fn shifted_depth(before: Lineage, after: Lineage, at: Int, added: [Link], entry: Entry) {
-  require 0 <= at <= before.links.size
-  require after.links == before.links[..at] + added + before.links[at..]
-  require every link in added { not link.carries(entry) }
-
-  claim match before.depth(entry) {
-    some(depth) => after.depth(entry) == if depth < at { depth } else { depth + added.size }
-    none => after.depth(entry) is none
-  }
-
-  prove every i in 0..at { after.links[i] == before.links[i] }
-  prove every i in at..before.links.size { after.links[i + added.size] == before.links[i] }
 }

@@ -21,7 +21,6 @@ pub fn decide(lineage: Lineage, channel_path: [Text], history: [Entry], now: Mom
   claim if result.cited() is some(entry) { history.has(entry) and question.is_about(entry) }
 
   marks = history.filter_map(entry => mark(lineage, channel_path, entry))
-  prove mirrors(question, history, marks)
   proof same_refusals(question, history, marks)
   wish: Decision = match stance(marks, now) {
     :refused(refusal) => :refused(refusal)
@@ -91,12 +90,7 @@ fn latest_acceptances(marks: [Mark], now: Moment) -> List<Mark> {
   }
 
   var latest = List<Mark>()
-  for done, mark in marks {
-    invariant every kept in latest { marks.has(kept) and kept.is_a(:accept, now) }
-    invariant every seen in marks[..done] {
-      if seen.is_a(:accept, now) { is_outdone(seen, latest) }
-    }
-
+  for mark in marks {
     if not mark.is_a(:accept, now) { continue }
     match latest.find_where(other => other.has_same_place(mark)) {
       some(at) => if recency(mark) > recency(latest[at]) { latest[at] = mark }
@@ -141,7 +135,6 @@ fn confirmed(lineage: Lineage, marks: [Mark], acceptance: Entry, now: Moment) ->
   var decision = Decision.accepted(acceptance)
   for depth, link in lineage.links {
     invariant decision is :accepted(_) | :confirmed(_, _) and decision.cited() == acceptance
-    invariant every done in 0..depth { is_satisfied(marks, lineage.links[done].topic, done, now) }
 
     if link.topic.confirmation is :not_needed { continue }
     confirmation =

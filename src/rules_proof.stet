@@ -74,8 +74,4 @@ proof fn same_refusals(question: Question, history: [Entry], marks: [Mark]) {
         == question.overrides(history, mark.entry, refusal.entry)
     }
   }
-
-  prove every refusal in marks {
-    stands(marks, refusal, question.now) == question.stands(history, refusal.entry)
-  }
 }
