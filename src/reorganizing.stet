@@ -1,5 +1,5 @@
-// Splitting and merging topics. No history is rewritten. A new topic inherits the lineages of those
-// that it replaces, so the entries that name them go on reaching it.
+// Splitting, merging and grouping topics. No history is rewritten. A new topic inherits the
+// lineages of those that it replaces, so the entries that name them go on reaching it.
 
 part of catalog
 
@@ -59,8 +59,8 @@ fn Catalog.check_split(self, source: Str, into: [Topic], homes: Map<Text, Text>)
 }
 
 // Replaces sibling topics with one. Merged leaves get a yes only where every source would have,
-// until the person chooses again. Merged branches pool their subtopics, whose choices stay their
-// own.
+// unless the new topic has a default of its own or the person chooses again. Merged branches pool
+// their subtopics, whose choices stay their own.
 pub fn Catalog.merge(edit self, sources: [Str], into: Topic) fails Problem {
   claim every person: Person {
     if succeeds and not person.has_named(into.name) {

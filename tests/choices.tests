@@ -70,3 +70,10 @@ test "a bad addition changes nothing" {
 test "a history reads back from JSON" (history: List<Entry>) {
   expect json.decode<List<Entry>>(json.encode(history)) == history
 }
+
+test "an entry's JSON stays as callers have stored it" {
+  refusal = `{"act":"refuse","topic":"tips","channel":"all","at":"1970-01-02T00:00:00Z"}`
+  pause = `{"act":{"pause":"1970-01-06T00:00:00Z"},"topic":"tips","channel":"all","at":"1970-01-02T00:00:00Z"}`
+  expect json.decode<Entry>(refusal) == said(:refuse, "tips", 1)
+  expect json.decode<Entry>(pause) == said(:pause(day(5)), "tips", 1)
+}
