@@ -1,6 +1,7 @@
 // An answer, with the reason for it.
 
 import ./history { Entry }
+import ./tree { root }
 
 pub type Decision =
   | accepted(Entry)
@@ -44,7 +45,11 @@ pub Decision is Shown {
   }
 }
 
-fn about(entry: Entry) -> Text { "{entry.topic} by {entry.channel} at {entry.at}" }
+fn about(entry: Entry) -> Text {
+  topic: Str = if entry.topic == root { "everything" } else { entry.topic }
+  channel = if entry.channel == root { "" } else { " by {entry.channel}" }
+  "{topic}{channel} at {entry.at}"
+}
 
 // Returns the decision that speaks for several things at once, which is a no if any of them is.
 // Among those of one kind, it's the one that cites the latest entry.

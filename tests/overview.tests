@@ -49,4 +49,6 @@ test "a decision explains itself" {
   expect "{Decision.unconfirmed(entry)}" == "no: accepted {what}, but hasn't confirmed"
   expect "{Decision.expired(entry)}" == "no: confirmed {what}, but that has expired"
   expect "{Decision.paused(entry)}" == "no: paused {what}"
+  expect "{Decision.refused(said(:refuse, "all", 1))}"
+    == "no: refused everything at 1970-01-02T00:00:00.000Z"
 }
