@@ -69,4 +69,20 @@ fn main() {
     "a decision on a topic that was split and merged again 10 times",
     () => catalog.decide(usual, name, "c0", now) == :refused(usual[2]),
   )
+
+  timed("gathering 10,000 topics into one branch", () => {
+    for branch in 2..100 { catalog.move("b{branch}", under: "b1", at: minute(500)) }
+    catalog.merge(["b0", "b1"], Topic { name: "everything" })
+    catalog.topic_overview(usual, "c0", now).count(row => row.state == :off) == 50 * 101 - 1
+  })
+
+  timed("a tree that's 1,000 deep", () => {
+    var parent: Text = "b2"
+    for depth in 0..1000 {
+      catalog.add_topic(Topic { name: "d{depth}" }, under: parent)
+      parent = "d{depth}"
+    }
+
+    catalog.decide(usual, parent, "c0", now) == :refused(usual[2])
+  })
 }
