@@ -24,5 +24,6 @@ SPEC.md leaves these open. Each has the answer that the package gives today.
 - A confirmation counts only if an acceptance was in force at its date, and no refusal that covers the question has come since. One that's good for 30 days has expired at exactly 30 days.
 - Where several reasons apply, a refusal is given first, then the default, a missing confirmation, an expired one and a pause.
 - A branch's state follows the answers at that time, so a paused or unconfirmed topic shows as off.
-- A moved topic keeps its default and its need for confirmation, and gains that of its new branch. An entry dated at the very instant of a move counts as made before it.
+- A moved topic keeps its default. It needs confirmation if its old branch or its new one does. An entry dated at the very instant of a move counts as made before it.
+- A branch that a move leaves empty is retired. Nothing can be moved into a leaf, a leaf can't be merged with a branch, and a move can't be dated before the last one.
 - A question about the past uses today's trees.
