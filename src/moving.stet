@@ -11,6 +11,10 @@ pub fn Catalog.move(edit self, topic: Str, under: Str, at: Moment) fails Problem
     person.has_spoken_after(at) or @keeps_refusals(old self, person)
   }
 
+  claim every branch: Text {
+    if @retired.has(branch) and not (old @retired).has(branch) { @heeds_opt_outs(branch, at) }
+  }
+
   @check_move(topic, under, at)
   if @topics.parent(topic) == under { return }
   old_path = @topics.path(@topics.parent(topic)).list()
@@ -53,4 +57,12 @@ fn Catalog.check_move(self, topic: Str, under: Str, at: Moment) fails Problem {
   // The leaf would become a branch, and answer for the newcomer in place of its own refusals.
   if @topics.is_leaf(under) { fail :beneath_a_leaf(under) }
   if @last_move is some(last) and at < last { fail :before_last_move(last) }
+}
+
+// Whether the refusals and pauses that name a branch after a given time reach every topic that has
+// been in it.
+spec fn Catalog.heeds_opt_outs(self, branch: Str, after: Moment) -> Bool {
+  every _, lineages in @lineages {
+    every lineage in lineages { promises.heeds_opt_outs(lineage, branch, after) }
+  }
 }

@@ -112,6 +112,16 @@ pub spec fn Question.confirms(
     }
 }
 
+// Whether every refusal or pause that names a branch after a given time reaches a lineage, if that
+// has ever run through the branch.
+pub spec fn heeds_opt_outs(lineage: Lineage, branch: Str, after: Moment) -> Bool {
+  (every link in lineage.links { link.topic.name != branch }) or every entry: Entry {
+    if entry.act is :refuse | :pause(_) and entry.topic == branch and entry.at > after {
+      lineage.depth(entry) is not none
+    }
+  }
+}
+
 // Someone's history, as it bears on one leaf channel at one time. A claim about every Person covers
 // every history, channel and time.
 pub data Person { history: List<Entry>, channel_path: List<Text>, now: Moment }

@@ -19,7 +19,23 @@ type Steps = List<Step> where it.size <= 20
 
 const channels: List<Text> = ["all", "email", "phone", "sms"]
 
-type World { catalog: Catalog, history: List<Entry> = [], used_names: List<Text>, today: Int = 0 }
+// A topic's old branches are those that it was moved out of, and those of the topics that it
+// replaced or was put beneath.
+type World {
+  catalog: Catalog,
+  history: List<Entry> = [],
+  used_names: List<Text> = [],
+  old_branches: Map<Text, Set<Text>> = Map(),
+  emptied: List<Text> = [],
+  today: Int = 0,
+}
+
+fn World.new(take catalog: Catalog) -> World {
+  var world = World { catalog }
+  world.used_names = world.topics()
+  for name in world.topics() { world.old_branches[name] = Set() }
+  world
+}
 
 fn pick(names: [Text], number: u8) -> Text { names[Int(number) % names.size] }
 
@@ -33,6 +49,18 @@ fn World.beneath(self, topic: Str) -> List<Row> {
   at = rows.find_where(row => row.name == topic) else panic("no such topic")
   rest = rows[at + 1..]
   rest[..rest.find_where(row => row.depth <= rows[at].depth) else rest.size].list()
+}
+
+// Returns the branches that a topic is in.
+fn World.above(self, topic: Str) -> List<Text> {
+  var path = List<Text>()
+  for row in @rows() {
+    path.truncate(row.depth)
+    if row.name == topic { break }
+    path.push(row.name)
+  }
+
+  path
 }
 
 fn World.leaves(self) -> List<Text> {
@@ -78,11 +106,13 @@ fn World.take_step(edit self, step: Step) {
       }
 
       @catalog.add_topic(topic, under: pick(topics, parent))
+      @old_branches[topic.name] = @old_branches[pick(topics, parent)]
       expect_inherited(before, self, pick(topics, parent), topic.name)
     }
     :add_branch(above) => {
       name = @fresh_name()
       @catalog.add_branch(Topic { name }, above: pick(topics[1..], above))
+      @old_branches[name] = @old_branches[@above(name).last() else panic("it isn't the root")]
       for leaf in before.leaves() {
         for channel in channels { expect @ask(leaf, channel) == before.ask(leaf, channel) }
       }
@@ -111,6 +141,7 @@ fn World.split(edit self, before: World, source: Str) {
   }
 
   @catalog.split(source, named([parts[0], parts[1]]), homes)
+  for part in parts { @old_branches[part] = @old_branches[source] }
   for leaf in before.leaves() {
     for heir in if leaf == source { parts.list() } else { [leaf] } {
       for channel in channels { expect @ask(heir, channel) == before.ask(leaf, channel) }
@@ -126,6 +157,7 @@ fn World.merge(edit self, before: World, one: Str, other: Str) {
   }
 
   @used_names.push(name)
+  @old_branches[name] = @old_branches[one].union(@old_branches[other])
   for channel in channels {
     sources = [before.ask(one, channel), before.ask(other, channel)]
     merged = @ask(name, channel)
@@ -158,9 +190,48 @@ fn World.move(edit self, before: World, topic: Str, parent: Str) {
   }
 
   // Someone who refused any branch above the topic, just before it arrived, doesn't get it.
-  for branch in @topics().filter(name => @beneath(name).any(row => row.name == topic)) {
+  for branch in @above(topic) {
     history = @history + [said(:refuse, branch, @today)]
     expect @catalog.state(history, topic, "all", day(@today)) == :off
+  }
+
+  left = before.above(topic).filter(branch => not @above(topic).has(branch))
+  for name in moved {
+    @old_branches[name].extend(left)
+    @old_branches[name].add_all(before.old_branches[parent])
+  }
+
+  for branch in left.filter(name => not @topics().has(name)) {
+    @emptied.push(branch)
+
+    // Accepting the topic's new branch doesn't lift a refusal of the emptied one.
+    history = @history + [said(:refuse, branch, @today + 1), said(:accept, parent, @today + 2)]
+    expect @catalog.state(history, topic, "sms", day(@today + 2)) == :off
+  }
+}
+
+// An emptied branch's name turns off just what used to be in it, and never turns anything on.
+fn World.expect_old_links_to_work(self) {
+  var later = copy self
+  later.today += 2
+  for leaf in @leaves() {
+    was = later.ask(leaf, "email")
+    for branch in @emptied {
+      no = said(:refuse, branch, @today + 1)
+      pause = said(:pause(day(@today + 9)), branch, @today + 1)
+      yeses = [Act.accept, Act.confirm, Act.resume].map(act => said(act, branch, later.today))
+      expect later.ask(leaf, "email", yeses) == was
+      if @old_branches[leaf].has(branch) {
+        is_wanted = was.is_yes() or was is :paused(_)
+        expect later.ask(leaf, "email", yeses + [no]) == :refused(no)
+        expect later.ask(leaf, "email", yeses + [pause])
+          == if is_wanted { :paused(pause) } else { was }
+        yes = said(:accept, leaf, later.today, "email")
+        expect later.ask(leaf, "email", [no, yes]) is not :refused(_)
+      } else {
+        expect later.ask(leaf, "email", [no, pause]) == was
+      }
+    }
   }
 }
 
@@ -187,8 +258,30 @@ fn World.expect_choices_to_work(self) {
 }
 
 test "no reorganization lifts a refusal, or keeps a later choice from working" (steps: Steps) {
-  var world = World { catalog: shop(), used_names: [] }
-  world.used_names = world.topics()
+  var world = World.new(shop())
   for step in steps { world.take_step(step) }
   world.expect_choices_to_work()
+  world.expect_old_links_to_work()
+}
+
+// Steps alone seldom empty a branch, so each round also moves a topic into a branch.
+type Round { step: Step, topic: u8, branch: u8 }
+type Rounds = List<Round> where it.size <= 12
+
+test "the name of an emptied branch works, however the tree is reorganized" (rounds: Rounds) {
+  var catalog = shop()
+  for leaf in ["offers", "news", "receipts", "tips"] {
+    catalog.add_branch(Topic { name: "all {leaf}" }, above: leaf)
+  }
+
+  var world = World.new(catalog)
+  for round in rounds {
+    world.take_step(round.step)
+    topics = world.topics()
+    leaves = world.leaves()
+    branches = topics.filter(name => not leaves.has(name))
+    world.move(copy world, pick(topics[1..], round.topic), pick(branches, round.branch))
+  }
+
+  world.expect_old_links_to_work()
 }
