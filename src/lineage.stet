@@ -5,7 +5,7 @@
 part lineage_proof
 
 import ./history { Entry }
-import ./promises { Person }
+import ./promises { Person, heeds_opt_outs }
 import ./tree { root }
 
 // Whether an acceptance has to be confirmed, and if so, for how long a confirmation is good.
@@ -25,8 +25,14 @@ pub data Topic {
 pub data Lineage { links: List<Link>, is_from_move: Bool = false }
 
 // A link to a branch that the topic joined or left only carries the entries made while it was
-// there.
-pub data Link { topic: Topic, joined_at: Moment? = none, left_at: Moment? = none }
+// there. A branch that has been emptied gets a further link, which only carries the refusals and
+// pauses made since.
+pub data Link {
+  topic: Topic,
+  joined_at: Moment? = none,
+  left_at: Moment? = none,
+  emptied_at: Moment? = none,
+}
 
 // The way that a moved topic takes: up out of some branches as far as the fork, and down into
 // others.
@@ -36,9 +42,13 @@ pub fn Link.carries(self, entry: Entry) -> Bool {
   @topic.name == entry.topic
     and not (@joined_at is some(joined) and entry.at <= joined)
     and not (@left_at is some(left) and entry.at > left)
+    and not (@emptied_at is some(emptied) and entry.at <= emptied)
+    and (@emptied_at is none or entry.act is :refuse | :pause(_))
 }
 
-fn Link.is_open_to(self, name: Str) -> Bool { @topic.name == name and @left_at is none }
+fn Link.is_open(self) -> Bool { @left_at is none and @emptied_at is none }
+
+fn Link.is_open_to(self, name: Str) -> Bool { @topic.name == name and @is_open() }
 
 // Returns the position of the link by which an entry reaches this topic, if it does.
 pub fn Lineage.depth(self, entry: Entry) -> Int? {
@@ -49,7 +59,9 @@ pub fn Lineage.depth(self, entry: Entry) -> Int? {
   claim every at, link in @links {
     if link.topic.name == entry.topic
         and entry.at > (link.joined_at else entry.at - 1us)
-        and entry.at <= (link.left_at else entry.at) {
+        and entry.at <= (link.left_at else entry.at)
+        and entry.at > (link.emptied_at else entry.at - 1us)
+        and (link.emptied_at is none or entry.act is :refuse | :pause(_)) {
       result is some(depth) and depth >= at
     }
   }
@@ -98,6 +110,49 @@ pub fn Lineage.moved(self, route: Route) -> Lineage {
   closed.with_links_at(@position(route.fork) + 1, joined)
 }
 
+// Returns this lineage once a move has left a branch empty. If the topic has been in that branch,
+// later refusals of it are as narrow as those made just before the topic last left.
+pub fn Lineage.with_emptied(self, branch: Str, at: Moment) -> Lineage {
+  claim heeds_opt_outs(result, branch, at)
+  claim every other: Text {
+    if heeds_opt_outs(self, other, at) { heeds_opt_outs(result, other, at) }
+  }
+
+  claim every person: Person {
+    person.has_spoken_after(at) or person.refuses(result) == person.refuses(self)
+  }
+
+  claim every entry: Entry {
+    if result.depth(entry) is not none and @depth(entry) is none {
+      entry.act is :refuse | :pause(_) and entry.topic == branch and entry.at > at
+    }
+  }
+
+  stay = @last_stay(branch) else return self
+  @with_links_at(stay, [Link { topic: Topic { name: branch }, emptied_at: at }])
+}
+
+pub fn Lineage.has_link_to(self, name: Str) -> Bool { @links.any(link => link.topic.name == name) }
+
+// Returns the position of the link to a branch that ends last, and of several, the narrowest.
+fn Lineage.last_stay(self, branch: Str) -> Int? {
+  claim (result is not none) == @has_link_to(branch)
+  claim if result is some(at) { 0 <= at < @links.size }
+
+  var last: Int? = none
+  for at, link in @links {
+    if link.topic.name == branch and not (last is some(other) and link.ends_before(@links[other])) {
+      last = at
+    }
+  }
+
+  last
+}
+
+fn Link.ends_before(self, other: Link) -> Bool {
+  @left_at is some(left) and not (other.left_at is some(other_left) and other_left <= left)
+}
+
 // Returns a further lineage for a topic that has just moved, by which earlier refusals, pauses and
 // requirements of its new parent reach it. It's on by default, so that it only objects to those.
 pub fn Lineage.as_if_always_beneath(self, parent: Lineage) -> Lineage {
@@ -106,6 +161,23 @@ pub fn Lineage.as_if_always_beneath(self, parent: Lineage) -> Lineage {
   edit own = links.last() else panic("a lineage isn't empty")
   own.topic.on_by_default = [root]
   Lineage { links, is_from_move: true }
+}
+
+// Adds a link to each former branch that only the parent's lineages know of, just above the same
+// topic as there. It carries nothing until that branch has been emptied.
+pub fn Lineage.with_former_branches_of(take self, parent: [Lineage]) -> Lineage {
+  for other in parent {
+    for at, link in other.links {
+      name = link.topic.name
+      if link.is_open() or @has_link_to(name) or other.last_stay(name) != at { continue }
+      below = other.links[at..].first_where(next => next.is_open() and @shares(next))
+        else panic("both lineages have an open link to the parent")
+      former = Link { ..link, topic: Topic { name }, joined_at: link.left_at }
+      @links.insert(@position(below.topic.name), former)
+    }
+  }
+
+  self
 }
 
 fn Lineage.shares(self, link: Link) -> Bool {

@@ -6,6 +6,7 @@ part of catalog
 // Moves a topic, with all that's beneath it. The choices made up to `at` about the branches that it
 // leaves go with it, and the refusals and pauses of those that it joins apply to it too. A branch
 // that's left empty is retired, since as a leaf it would know nothing of its subtopics' refusals.
+// Refusals and pauses that name it after `at` reach every topic that was ever moved out of it.
 pub fn Catalog.move(edit self, topic: Str, under: Str, at: Moment) fails Problem {
   claim every person: Person {
     person.has_spoken_after(at) or @keeps_refusals(old self, person)
@@ -27,15 +28,18 @@ pub fn Catalog.move(edit self, topic: Str, under: Str, at: Moment) fails Problem
     joined: new_path[shared..].map(name => @lineages[under][0].topic_named(name)),
   }
 
-  // The parent's lineages from its own moves are left out, or their number would snowball.
-  hosts = @lineages[under].filter(lineage => not lineage.is_from_move)
+  // The parent's lineages from its own moves are left out, or their number would snowball. Only
+  // their former branches are passed on, as an emptied one has to reach all beneath the parent.
+  parent = @lineages[under]
+  hosts = parent.filter(lineage => not lineage.is_from_move)
   for name in @topics.branch(topic) {
     invariant every person: Person {
       person.has_spoken_after(at) or @has_all_refusals(old self, person)
     }
 
     moved = @lineages[name].map(lineage => lineage.moved(route))
-    @lineages[name] = moved + hosts.map(host => moved[0].as_if_always_beneath(host))
+    @lineages[name] =
+      moved + hosts.map(host => moved[0].as_if_always_beneath(host).with_former_branches_of(parent))
   }
 
   @topics.move(topic, under)
@@ -45,7 +49,46 @@ pub fn Catalog.move(edit self, topic: Str, under: Str, at: Moment) fails Problem
       person.has_spoken_after(at) or @keeps_refusals(old self, person)
     }
 
-    if @topics.is_leaf(name) { @retire(name) }
+    invariant every branch: Text {
+      if @retired.has(branch) and not (old @retired).has(branch) { @heeds_opt_outs(branch, at) }
+    }
+
+    if @topics.is_leaf(name) { @retire_emptied(name, at) }
+  }
+}
+
+// Retires an empty branch, and passes later refusals and pauses of it on to what used to be in it.
+fn Catalog.retire_emptied(edit self, branch: Str, at: Moment) {
+  claim every name: Text {
+    @retired.has(name) == (name == branch or (old @retired).has(name))
+  }
+
+  claim every name: Text {
+    if name == branch or (old self).heeds_opt_outs(name, at) { @heeds_opt_outs(name, at) }
+  }
+
+  claim every person: Person {
+    person.has_spoken_after(at) or @keeps_refusals(old self, person)
+  }
+
+  @retire(branch)
+  spec start = self
+  for _, edit lineages in @lineages {
+    invariant every person: Person {
+      person.has_spoken_after(at) or @has_all_refusals(start, person)
+    }
+
+    invariant every name: Text {
+      if start.heeds_opt_outs(name, at) { @heeds_opt_outs(name, at) }
+    }
+
+    invariant every topic, done in @lineages {
+      _rest.has(topic) or every lineage in done { promises.heeds_opt_outs(lineage, branch, at) }
+    }
+
+    if lineages.any(lineage => lineage.has_link_to(branch)) {
+      lineages = lineages.map(lineage => lineage.with_emptied(branch, at))
+    }
   }
 }
 

@@ -85,4 +85,28 @@ fn main() {
 
     catalog.decide(usual, parent, "c0", now) == :refused(usual[2])
   })
+
+  catalog = large_catalog()
+  timed("emptying 99 branches, one topic at a time", () => {
+    for branch in 1..100 {
+      for leaf in 0..100 {
+        catalog.move("t{branch}.{leaf}", under: "b0", at: minute(500))
+      }
+    }
+
+    late = List.filled_by(99, at => said(:refuse, "b{at + 1}", 501))
+    catalog.topic_overview(late, "c0", now).count(row => row.state == :off) == 99 * 100
+  })
+
+  catalog = large_catalog()
+  timed("emptying 1,000 branches among 10,000 topics", () => {
+    for at in 0..1000 {
+      topic = "t{at / 100}.{at % 100}"
+      catalog.add_branch(Topic { name: "e{at}" }, above: topic)
+      catalog.move(topic, under: "b99", at: minute(500))
+    }
+
+    late = [said(:refuse, "e0", 501)]
+    catalog.decide(late, "t0.0", "c0", now) == :refused(late[0])
+  })
 }

@@ -1,7 +1,7 @@
 // Entries that name a branch after a move has left it empty, as an old unsubscribe link does.
 
 import consent { Catalog, Decision, Entry, Topic }
-import ./shop { day, said, shop }
+import ./shop { day, named, said, shop }
 
 // Tips moved into marketing on day 3, and receipts on day 5, which emptied the account.
 fn emptied() -> Catalog {
@@ -69,4 +69,86 @@ test "refusing a branch that still exists doesn't reach a topic that has left" {
   no = said(:refuse, "account", 6)
   expect catalog.decide([no], "receipts", "email", day(7)) == :refused(no)
   expect catalog.decide([no], "tips", "email", day(7)) == :on_by_default
+}
+
+test "confirming an emptied branch reaches nothing, and refusing it cancels a confirmation" {
+  var catalog = shop()
+  catalog.add_branch(Topic { name: "health", confirmation: :once }, above: "tips")
+  catalog.move("tips", under: "marketing", at: day(3))
+  yes = said(:accept, "tips", 4)
+  again = said(:accept, "tips", 7)
+  expect catalog.decide([yes, said(:confirm, "health", 5)], "tips", "email", day(8))
+    == :unconfirmed(yes)
+  history = [yes, said(:confirm, "tips", 5), said(:refuse, "health", 6), again]
+  expect catalog.decide(history, "tips", "email", day(8)) == :unconfirmed(again)
+}
+
+// The account has tips and billing, which has receipts.
+fn with_billing() -> Catalog {
+  var catalog = shop()
+  catalog.add_branch(Topic { name: "billing" }, above: "receipts")
+  catalog
+}
+
+test "each branch that one move empties reaches its own topics" {
+  var catalog = with_billing()
+  catalog.move("tips", under: "marketing", at: day(3))
+  catalog.split("tips", named(["hints", "guides"]))
+  catalog.move("receipts", under: "marketing", at: day(5))
+  no_account = said(:refuse, "account", 6)
+  no_billing = said(:refuse, "billing", 6)
+  expect catalog.decide([no_account], each("receipts", "hints", "guides"), "email", day(7))
+    == :refused(no_account)
+  expect catalog.decide([no_billing], "receipts", "email", day(7)) == :refused(no_billing)
+  expect catalog.decide([no_billing], "hints", "email", day(7)) == :on_by_default
+}
+
+test "refusing an emptied branch reaches all that has since been put beneath its topics" {
+  var catalog = with_billing()
+  var moves: List<(Str, Str)> = [
+    ("billing", "all"),
+    ("marketing", "billing"),
+    ("legal", "marketing"),
+  ]
+  moves.insert(each(0..=3), ("tips", "all"))
+  catalog.add_topic(Topic { name: "legal" })
+  for on, (topic, under) in moves { catalog.move(topic, under, day(on)) }
+  catalog.add_topic(Topic { name: "refunds" }, under: "billing")
+
+  topic = each("receipts", "refunds", "news", "legal")
+  no = said(:refuse, "account", 6)
+  yes = said(:accept, "billing", 7)
+  expect catalog.decide([no, said(:accept, "all", 7)], topic, "email", day(8)) == :refused(no)
+  expect catalog.decide([no, yes], topic, "email", day(8)) == :accepted(yes)
+}
+
+test "accepting a moved branch lifts the refusal for a subtopic that once left and came back" {
+  var catalog = with_billing()
+  catalog.move("tips", under: "billing", at: day(1))
+  catalog.move("receipts", under: "marketing", at: day(2))
+  catalog.move("receipts", under: "billing", at: day(3))
+  catalog.move("billing", under: "marketing", at: day(5))
+  no = said(:refuse, "account", 6)
+  expect catalog.state([no, said(:accept, "marketing", 7)], "billing", "all", day(8)) == :off
+  expect catalog.state([no, said(:accept, "billing", 7)], "billing", "all", day(8)) == :on
+}
+
+test "a further move doesn't shake off a refusal of an emptied branch, even if it's backdated" {
+  var catalog = emptied()
+  catalog.move("tips", under: "all", at: day(each(5, 7)))
+  no = said(:refuse, "account", 6)
+  expect catalog.decide([no], "tips", "email", day(8)) == :refused(no)
+}
+
+test "when a moved branch is merged with another, the other's subtopics stay out of reach" {
+  var catalog = with_billing()
+  catalog.move("billing", under: "all", at: day(3))
+  catalog.move("tips", under: "all", at: day(5))
+  catalog.merge(["marketing", "billing"], Topic { name: "updates" })
+  catalog.add_topic(Topic { name: "events" }, under: "updates")
+  yes = said(:accept, "all", 1)
+  no = said(:refuse, "account", 6)
+  expect catalog.decide([yes, no], each("updates", "receipts", "events"), "email", day(7))
+    == :refused(no)
+  expect catalog.decide([yes, no], "news", "email", day(7)) == :accepted(yes)
 }

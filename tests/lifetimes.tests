@@ -195,6 +195,7 @@ fn World.move(edit self, before: World, topic: Str, parent: Str) {
     expect @catalog.state(history, topic, "all", day(@today)) == :off
   }
 
+  if before.above(topic) == @above(topic) { return }  // It was already there.
   left = before.above(topic).filter(branch => not @above(topic).has(branch))
   for name in moved {
     @old_branches[name].extend(left)
@@ -280,6 +281,7 @@ test "the name of an emptied branch works, however the tree is reorganized" (rou
     topics = world.topics()
     leaves = world.leaves()
     branches = topics.filter(name => not leaves.has(name))
+    world.today += 1
     world.move(copy world, pick(topics[1..], round.topic), pick(branches, round.branch))
   }
 
