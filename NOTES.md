@@ -1,14 +1,11 @@
 # Notes
 
 ## Open questions
-SPEC.md leaves these open. Each has the answer that the package gives today.
+Each has the answer that the package gives today.
 
-- **Which of two crossing choices wins,** such as "no SMS at all" and a later "offers on every channel"? The refusal. An acceptance only lifts a refusal if it's no broader in either tree.
-- **Which wins at the same instant?** The refusal, unless the acceptance is strictly narrower. So one form can save "nothing but offers".
-- **Does turning everything back on restore the exceptions that turning it off canceled?** No. After "no marketing", "yes offers", "no to all" and "yes to all", offers are off with the rest of marketing.
-- **What does a confirmation have to name?** The topic that requires it, or one beneath that. Confirming "all" would otherwise confirm topics that are added later. The acceptance that it backs up may be broad.
-- **What is a merged topic when its sources disagree?** Off, until the person accepts it.
-- **What does a moved topic answer to?** Both places. It keeps the choices made about its old branch before the move, and an earlier refusal of its new branch turns it off, unless a later acceptance of something narrower covered it. Accepting the new branch doesn't lift a refusal of the old one.
+- **Does an emptied branch reach a topic that was never in it, and is no longer beneath one that was?** Yes. A topic that's added or moved beneath one that it reaches stays in its reach, wherever it goes next.
+- **Is a branch emptied if it's split or merged, and its successor is then left empty?** No, only the successor is. The older name doesn't reach the topics that had left it, and every entry that names it, even an acceptance, goes on reaching those that it still had.
+- **Should a moved topic answer to all the former names above its new branch?** Not all do reach it. If account is merged into admin, marketing moves into admin and legal into marketing, a refusal of account turns off the rest of marketing, but not legal. Only an emptied branch's later refusals and pauses are passed on that far.
 
 ## Rules that must always hold
 1. When I turn a branch off, everything beneath it is off, whatever I accepted before and whatever is added to it later.
@@ -17,8 +14,16 @@ SPEC.md leaves these open. Each has the answer that the package gives today.
 4. Reorganizing topics never turns my refusal into an acceptance.
 5. I get nothing that I've paused until the pause ends.
 6. The choice that an answer cites is one that I really made, and had made by then.
+7. When I unsubscribe by the name of a branch that has been emptied, I stop getting what used to be in it.
+8. An entry that names a branch after it was emptied never turns a no into a yes.
 
 ## Other rules
+- Of two crossing choices, such as "no SMS at all" and a later "offers on every channel", the refusal wins. An acceptance only lifts a refusal if it's no broader in either tree.
+- At the same instant the refusal wins, unless the acceptance is strictly narrower. So one form can save "nothing but offers".
+- Turning everything back on doesn't restore the exceptions that turning it off canceled. After "no marketing", "yes offers", "no to all" and "yes to all", offers are off with the rest of marketing.
+- A confirmation has to name the topic that requires it, or one beneath that. The acceptance that it backs up may be broad.
+- A merged topic whose sources disagree is off, until the person accepts it.
+- A moved topic answers to both places. It keeps the choices made about its old branch before the move, and an earlier refusal of its new branch turns it off, unless a later acceptance of something narrower covered it. An acceptance of the old branch, made before the move, counts as "something narrower". Accepting the new branch doesn't lift a refusal of the old one.
 - A pause is cited only if the answer would be yes without it. Of several, the one that ends last is cited.
 - A pause stands against a resume at the same instant. An acceptance doesn't end a pause.
 - A confirmation counts only if an acceptance was in force at its date, and no refusal that covers the question has come since. One that's good for 30 days has expired at exactly 30 days.
@@ -26,4 +31,5 @@ SPEC.md leaves these open. Each has the answer that the package gives today.
 - A branch's state follows the answers at that time, so a paused or unconfirmed topic shows as off.
 - A moved topic keeps its default. It needs confirmation if its old branch or its new one does. An entry dated at the very instant of a move counts as made before it.
 - A branch that a move leaves empty is retired. Nothing can be moved into a leaf, a leaf can't be merged with a branch, and a move can't be dated before the last one.
+- If a topic that left an emptied branch is merged with another branch, the emptied one doesn't reach the subtopics that the other brought.
 - A question about the past uses today's trees.

@@ -55,12 +55,16 @@ Histories are never rewritten. The catalog remembers where each topic came from,
 |-|-|
 | `split(source, parts, homes)` | Each part starts with all of the source's choices. For a branch, `homes` says which part gets each subtopic. |
 | `merge(sources, into)` | Merges siblings. Leaves become one that's on only where all of them were, and branches pool their subtopics. To merge topics from different branches, move them together first. |
-| `move(topic, under, at)` | Moves a topic into another branch. `at` is when people begin to see the new tree, since later choices about the old branch no longer reach the topic. |
+| `move(topic, under, at)` | Moves a topic into another branch. `at` is when people begin to see the new tree, since later choices about the old branch don't reach the topic while that branch exists. |
 | `add_branch(branch, above)` | Starts a new branch above a topic. |
+
+A branch that a move leaves empty is retired too. A refusal or a pause that names it, dated after that move, reaches every topic that was ever moved out of it, all beneath those, and whatever replaces them. Accepting such a topic later lifts the refusal, and accepting its new branch doesn't. An acceptance, a confirmation or a resume that names the emptied branch after that move reaches nothing.
+
+**A move's date is trusted.** If it's earlier than people really saw the new tree, refusals of the old branch that were made in between can miss the moved topic.
 
 A new topic inherits its sources' defaults unless it has its own, and always inherits their need for confirmation.
 
-A decision takes about 4 µs on a history of 100 entries, and 10 ms on one of 100,000. Splitting a topic and merging the parts again doubles the time for that topic, and ten such rounds made it 2 ms.
+A decision takes about 4 µs on a history of 100 entries, and 10 ms on one of 100,000. Splitting a topic and merging the parts again doubles the time for that topic, and ten such rounds made it 2 ms. A move that empties a branch looks at every topic, which takes about 0.3 ms for 10,000.
 
 ## What's proved
 These hold for every history and time, on calls that return. src/promises.stet has the exact terms.
@@ -70,5 +74,6 @@ These hold for every history and time, on calls that return. src/promises.stet h
 - An accepted topic that needs no confirmation gets a yes, unless a refusal or a pause stands.
 - A cited entry is in the history, and isn't dated after the question.
 - A refusal that stood before a split, a merge, a move or a new branch still stands afterward, against each leaf that remains and each that replaces one. That's until the person makes an entry that names a new topic, or is dated after the move. A refusal that stands against a topic also stands against a subtopic that's added to it.
+- When a move empties a branch, every later refusal or pause that names it reaches each topic that's on record as having been in it. Emptying a branch lets no other entry reach a topic that it didn't already.
 
-The proofs start from the catalog's record of which leaves are beneath a branch, and which names and settings are above a topic. Keeping that record is only tested. So are defaults, that a good confirmation gives a yes, which of several entries is cited, on, off and mixed, and that acceptances, pauses and confirmations survive a reorganization. The tests compare answers with a plain model, and mix random choices with random reorganizations.
+The proofs start from the catalog's record of which leaves are beneath a branch, and which names and settings are or were above a topic. Keeping that record is only tested. So are defaults, that a good confirmation gives a yes, which of several entries is cited, on, off and mixed, and that acceptances, pauses and confirmations survive a reorganization. For an emptied branch, it's only tested that its name keeps working through further reorganizations, which acceptances lift its refusal, and that naming it never turns a no into a yes. The tests compare answers with a plain model, and mix random choices with random reorganizations.

@@ -45,6 +45,13 @@ test "an earlier refusal or pause of the new branch holds, unless it was lifted"
   expect tips([no, said(:accept, each("marketing", "tips"), 2)]).is_yes()
 }
 
+test "accepting the old branch before the move makes an exception to a refusal of the new one" {
+  no = said(:refuse, "marketing", 1)
+  yes = said(:accept, "account", each(2, 5))
+  expect tips([no, yes]) == :accepted(yes)
+  expect tips([no, said(:accept, "account", each(0, 6))]) == :refused(no)
+}
+
 test "a topic that moves back answers to its old branch again" {
   var catalog = shop()
   catalog.move("tips", under: "marketing", at: day(2))
