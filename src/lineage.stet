@@ -163,10 +163,10 @@ pub fn Lineage.as_if_always_beneath(self, parent: Lineage) -> Lineage {
   Lineage { links, is_from_move: true }
 }
 
-// Adds a link to each former branch that only the parent's lineages know of, just above the same
-// topic as there. It carries nothing until that branch has been emptied.
-pub fn Lineage.with_former_branches_of(take self, parent: [Lineage]) -> Lineage {
-  for other in parent {
+// Adds a link to each former branch that only the parent's other lineages know of, just above the
+// same topic as there. It carries nothing until that branch has been emptied.
+pub fn Lineage.with_former_branches_of(take self, others: [Lineage]) -> Lineage {
+  for other in others {
     for at, link in other.links {
       name = link.topic.name
       if link.is_open() or @has_link_to(name) or other.last_stay(name) != at { continue }

@@ -30,8 +30,8 @@ pub fn Catalog.move(edit self, topic: Str, under: Str, at: Moment) fails Problem
 
   // The parent's lineages from its own moves are left out, or their number would snowball. Only
   // their former branches are passed on, as an emptied one has to reach all beneath the parent.
-  parent = @lineages[under]
-  hosts = parent.filter(lineage => not lineage.is_from_move)
+  hosts = @lineages[under].filter(lineage => not lineage.is_from_move)
+  others = @lineages[under].filter(lineage => lineage.is_from_move)
   for name in @topics.branch(topic) {
     invariant every person: Person {
       person.has_spoken_after(at) or @has_all_refusals(old self, person)
@@ -39,7 +39,7 @@ pub fn Catalog.move(edit self, topic: Str, under: Str, at: Moment) fails Problem
 
     moved = @lineages[name].map(lineage => lineage.moved(route))
     @lineages[name] =
-      moved + hosts.map(host => moved[0].as_if_always_beneath(host).with_former_branches_of(parent))
+      moved + hosts.map(host => moved[0].as_if_always_beneath(host).with_former_branches_of(others))
   }
 
   @topics.move(topic, under)
