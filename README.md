@@ -74,6 +74,6 @@ These hold for every history and time, on calls that return. src/promises.stet h
 - An accepted topic that needs no confirmation gets a yes, unless a refusal or a pause stands.
 - A cited entry is in the history, and isn't dated after the question.
 - A refusal that stood before a split, a merge, a move or a new branch still stands afterward, against each leaf that remains and each that replaces one. That's until the person makes an entry that names a new topic, or is dated after the move. A refusal that stands against a topic also stands against a subtopic that's added to it.
-- When a move empties a branch, every later refusal or pause that names it reaches each topic that's on record as having been in it. Emptying a branch lets no other entry reach a topic that it didn't already.
+- When a move empties a branch, every later refusal or pause that names it reaches each topic that's on record as having been in it.
 
-The proofs start from the catalog's record of which leaves are beneath a branch, and which names and settings are or were above a topic. Keeping that record is only tested. So are defaults, that a good confirmation gives a yes, which of several entries is cited, on, off and mixed, and that acceptances, pauses and confirmations survive a reorganization. For an emptied branch, it's only tested that its name keeps working through further reorganizations, which acceptances lift its refusal, and that naming it never turns a no into a yes. The tests compare answers with a plain model, and mix random choices with random reorganizations.
+The proofs start from the catalog's record of which leaves are beneath a branch, and which names and settings are or were above a topic. Keeping that record is only tested. So are defaults, that a good confirmation gives a yes, which of several entries is cited, on, off and mixed, and that acceptances, pauses and confirmations survive a reorganization. For an emptied branch, it's only tested that its name keeps working through further reorganizations, which acceptances lift its refusal, that other entries reach nothing, and that naming it never turns a no into a yes. The tests compare answers with a plain model, and mix random choices with random reorganizations.
