@@ -121,7 +121,7 @@ fn lifts(acceptance: Mark, refusal: Mark, last_refusal: Moment) -> Bool {
 }
 
 // Says what an acceptance that's in force amounts to. Each link that requires confirmation has to
-// be satisfied, by its own time limit.
+// be satisfied, by its own time limit. A missing confirmation is reported before an expired one.
 fn confirmed(lineage: Lineage, marks: [Mark], acceptance: Entry, now: Moment) -> Decision {
   claim result is :accepted(_) | :confirmed(_, _) | :unconfirmed(_) | :expired(_)
   claim result.cited() is some(entry)
@@ -134,16 +134,19 @@ fn confirmed(lineage: Lineage, marks: [Mark], acceptance: Entry, now: Moment) ->
 
   var decision = Decision.accepted(acceptance)
   for depth, link in lineage.links {
-    invariant decision is :accepted(_) | :confirmed(_, _) and decision.cited() == acceptance
+    invariant decision is :expired(_)
+      or every at in 0..depth { is_satisfied(marks, lineage.links[at].topic, at, now) }
 
     if link.topic.confirmation is :not_needed { continue }
     confirmation =
       last_confirmation(marks, link.topic, depth, now) else return :unconfirmed(acceptance)
-    if link.topic.confirmation is :good_for(span) and now - confirmation.at >= span {
-      return :expired(confirmation)
+    if decision is :expired(_) { continue }
+    has_expired = link.topic.confirmation is :good_for(span) and now - confirmation.at >= span
+    decision = if has_expired {
+      :expired(confirmation)
+    } else {
+      :confirmed(acceptance, confirmation)
     }
-
-    decision = :confirmed(acceptance, confirmation)
   }
 
   decision

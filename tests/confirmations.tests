@@ -69,6 +69,11 @@ test "a subtopic's own requirement comes on top of its parent's" {
   expect ask("trials", [yes, own], 32) == :expired(own)
 }
 
+test "a subtopic's missing confirmation is given before its parent's expired one" {
+  yes = said(:accept, "health", 1)
+  expect ask("trials", [yes, said(:confirm, "health", 2)], 32) == :unconfirmed(yes)
+}
+
 test "a confirmation that's needed once never expires" {
   var catalog = shop()
   catalog.add_topic(Topic { name: "partners", confirmation: :once })

@@ -1,7 +1,8 @@
 // Compares the package with a plain model, which replays a history day by day on one pair of
-// leaves. A name in the model is a path, so "is beneath" is "starts with".
+// leaves, and gives the whole answer: its reason and the entries that it cites. A name in the model
+// is a path, so "is beneath" is "starts with".
 
-import consent { Act, Catalog, Entry, Topic }
+import consent { Act, Catalog, Decision, Entry, Topic }
 import ./shop { day }
 
 table Subject | path: Str {
@@ -10,6 +11,9 @@ table Subject | path: Str {
   plain_a     | "/plain/a/"
   strict      | "/strict/"
   strict_a    | "/strict/a/"
+  once        | "/strict/once/"
+  once_a      | "/strict/once/a/"
+  daily       | "/strict/once/daily/"
 }
 
 table Way | path: Str {
@@ -25,11 +29,16 @@ type Deed = accept | refuse | confirm | pause(Day) | resume
 data Scope { subject: Subject, way: Way }
 data Event { deed: Deed, scope: Scope, on: Day }
 
+fn Subject.is_within(self, other: Subject) -> Bool { @path.starts_with(other.path) }
+
 fn Scope.is_within(self, other: Scope) -> Bool {
-  @subject.path.starts_with(other.subject.path) and @way.path.starts_with(other.way.path)
+  @subject.is_within(other.subject) and @way.path.starts_with(other.way.path)
 }
 
-// Plain topics are on by email. Strict ones need a confirmation, which is good for two days.
+// The subjects that require confirmation, broadest first, and for how many days one is good.
+const requirements: List<(Subject, Int)> = [(:strict, 2), (:once, 999), (:daily, 1)]
+
+// Plain topics are on by email.
 fn catalog() -> Catalog {
   var made = Catalog.new()
   made.add_channel("email")
@@ -39,6 +48,9 @@ fn catalog() -> Catalog {
   made.add_topic(Topic { name: "plain_a" }, under: "plain")
   made.add_topic(Topic { name: "strict", on_by_default: ["all"], confirmation: :good_for(48h) })
   made.add_topic(Topic { name: "strict_a" }, under: "strict")
+  made.add_topic(Topic { name: "once", confirmation: :once }, under: "strict")
+  made.add_topic(Topic { name: "once_a" }, under: "once")
+  made.add_topic(Topic { name: "daily", confirmation: :good_for(24h) }, under: "once")
   made
 }
 
@@ -54,37 +66,70 @@ fn Event.entry(self) -> Entry {
   Entry { act, topic: @scope.subject.name, channel: @scope.way.name, at: day(@on) }
 }
 
+// The acceptances and confirmations are those since the last refusal, and the pauses are those
+// since the last resume. Each list has its latest event last.
 type Person {
   refusals: List<Event> = [],
-  acceptances: List<Scope> = [],
-  confirmed_on: Day? = none,
-  paused_until: Day = 0,
+  withdrawn: List<Event> = [],
+  acceptances: List<Event> = [],
+  confirmations: List<Event> = [],
+  pauses: List<(Day, Event)> = [],
 }
 
-fn Person.is_refusing(self) -> Bool {
-  @refusals.any(no => not @acceptances.any(yes => yes != no.scope and yes.is_within(no.scope)))
+fn Event.answers(self, no: Event) -> Bool {
+  @scope.is_within(no.scope) and (@scope != no.scope or @on != no.on)
 }
 
-fn Person.is_accepting(self) -> Bool { not @acceptances.is_empty() and not @is_refusing() }
+fn Person.refusal(self) -> Event? {
+  @refusals.last_where(
+    no => not @withdrawn.has(no) and not @acceptances.any(yes => yes.answers(no))
+  )
+}
+
+fn Person.acceptance(self) -> Event? {
+  if @refusal() is not none { return none }
+  @acceptances.last_where(yes => @refusals.is_empty() or @refusals.any(no => yes.answers(no)))
+}
 
 fn Person.apply(edit self, event: Event) {
   match event.deed {
     :refuse => {
       @refusals.push(event)
       @acceptances.clear()
-      @confirmed_on = none
+      @confirmations.clear()
     }
     :accept => {
-      @refusals.retain(no => no.scope != event.scope or no.on == event.on)
-      @acceptances.push(event.scope)
+      @withdrawn.append(@refusals.filter(no => no.scope == event.scope and no.on != event.on))
+      @acceptances.push(event)
     }
-    :confirm => if @is_accepting() and event.scope.subject != :all { @confirmed_on = event.on }
-    :resume => @paused_until = 0
-    :pause(until) => @paused_until = max(@paused_until, until)
+    :confirm => if @acceptance() is not none { @confirmations.push(event) }
+    :resume => @pauses.clear()
+    :pause(until) => @pauses.push((until, event))
   }
 }
 
-// The order in which the events of one instant take effect.
+// Returns the answer that the person would get if they had paused nothing.
+fn Person.wish(self, leaves: Scope, today: Day) -> Decision {
+  if @refusal() is some(no) { return :refused(no.entry()) }
+  yes = @acceptance() else {
+    is_on = leaves == Scope { subject: :plain_a, way: :email }
+    return if is_on { :on_by_default } else { :off_by_default }
+  }
+
+  var good = List<Event>(), expired = List<Event>()
+  for (subject, days) in requirements {
+    if not leaves.subject.is_within(subject) { continue }
+    latest = @confirmations.last_where(event => event.scope.subject.is_within(subject))
+      else return :unconfirmed(yes.entry())
+    if today < latest.on + days { good.push(latest) } else { expired.push(latest) }
+  }
+
+  if expired.first() is some(event) { return :expired(event.entry()) }
+  if good.last() is some(event) { return :confirmed(yes.entry(), event.entry()) }
+  :accepted(yes.entry())
+}
+
+// The order in which the events of one instant take effect. Of one kind, the narrowest is last.
 table turn(deed: Deed) -> Int {
   :refuse   => 0
   :accept   => 1
@@ -93,36 +138,26 @@ table turn(deed: Deed) -> Int {
   :pause(_) => 4
 }
 
-type Answer = yes | refused | other_no
+fn modeled(events: [Event], leaves: Scope, today: Day) -> Decision {
+  in_order = events.sorted_by(
+    event => (event.on, turn(event.deed), event.scope.subject.path.size, event.scope.way.path.size)
+  )
 
-fn modeled(events: [Event], leaves: Scope, today: Day) -> Answer {
   var person = Person {}
-  for event in events.sorted_by(event => (event.on, turn(event.deed))) {
+  for event in in_order {
     if event.on <= today and leaves.is_within(event.scope) { person.apply(event) }
   }
 
-  if person.is_refusing() { return :refused }
-  is_wanted = if leaves.subject == :strict_a {
-    person.is_accepting() and person.confirmed_on is some(on) and today < on + 2
-  } else {
-    person.is_accepting() or leaves.way == :email
-  }
-
-  if is_wanted and today >= person.paused_until { :yes } else { :other_no }
+  wish = person.wish(leaves, today)
+  pauses = person.pauses.sorted_by(((until, _)) => until)
+  (until, pause) = pauses.last() else return wish
+  if wish.is_yes() and today < until { :paused(pause.entry()) } else { wish }
 }
 
 fn expect_agreement(shop: Catalog, events: [Event], leaves: Scope, today: Day) {
   history = events.map(event => event.entry())
   decision = shop.decide(history, leaves.subject.name, leaves.way.name, day(today))
-  answer: Answer = if decision.is_yes() {
-    :yes
-  } else if decision is :refused(_) {
-    :refused
-  } else {
-    :other_no
-  }
-
-  expect answer == modeled(events, leaves, today)
+  expect decision == modeled(events, leaves, today)
   if decision.cited() is some(entry) { expect history.has(entry) and entry.at <= day(today) }
   expect decision
     == shop.decide(history.reversed(), leaves.subject.name, leaves.way.name, day(today))
@@ -130,7 +165,7 @@ fn expect_agreement(shop: Catalog, events: [Event], leaves: Scope, today: Day) {
 
 test "any history gets the model's answer, in whichever order it's given" (events: List<Event>) {
   shop = catalog()
-  for subject in [Subject.plain_a, Subject.strict_a] {
+  for subject in [Subject.plain_a, Subject.strict_a, Subject.once_a, Subject.daily] {
     for way in [Way.email, Way.sms] {
       for today in 0..=5 {
         expect_agreement(shop, events, Scope { subject, way }, today)
@@ -139,12 +174,13 @@ test "any history gets the model's answer, in whichever order it's given" (event
   }
 }
 
-test "every history of three acceptances, refusals and confirmations gets the model's answer" {
+// Tries every three events of the first three days, and asks about the last subject by SMS.
+fn expect_agreement_on_triples(deeds: [Deed], subjects: [Subject], ways: [Way]) {
   shop = catalog()
   var events = List<Event>()
-  for deed in [Deed.accept, Deed.refuse, Deed.confirm] {
-    for subject in [Subject.all, Subject.strict_a] {
-      for way in [Way.all, Way.sms] {
+  for deed in deeds {
+    for subject in subjects {
+      for way in ways {
         for on in 0..3 {
           events.push(Event { deed, scope: Scope { subject, way }, on })
         }
@@ -152,10 +188,24 @@ test "every history of three acceptances, refusals and confirmations gets the mo
     }
   }
 
-  leaves = Scope { subject: :strict_a, way: :sms }
+  leaves = Scope { subject: subjects[subjects.size - 1], way: :sms }
   for i, first in events {
     for j, second in events[..i] {
       for third in events[..j] { expect_agreement(shop, [first, second, third], leaves, 2) }
     }
   }
+}
+
+test "every history of three acceptances, refusals and confirmations gets the model's answer" {
+  expect_agreement_on_triples([:accept, :refuse, :confirm], [:all, :strict_a], [:all, :sms])
+}
+
+test "so does every history of three acceptances and confirmations of nested requirements" {
+  leaf = each(Subject.once_a, Subject.daily)
+  expect_agreement_on_triples([:accept, :confirm], [:all, :strict, :once, leaf], [:all])
+}
+
+test "so does every history of three acceptances, pauses and resumes" {
+  deeds: List<Deed> = [:accept, :pause(2), :pause(3), :pause(4), :resume]
+  expect_agreement_on_triples(deeds, [:all, :plain_a], [:all])
 }
