@@ -22,6 +22,7 @@ Each has the answer that the package gives today.
 - At the same instant the refusal wins, unless the acceptance is strictly narrower. So one form can save "nothing but offers".
 - Turning everything back on doesn't restore the exceptions that turning it off canceled. After "no marketing", "yes offers", "no to all" and "yes to all", offers are off with the rest of marketing.
 - A confirmation has to name the topic that requires it, or one beneath that. The acceptance that it backs up may be broad.
+- A confirmation of a branch that a topic has left only meets the requirements that were above that branch while the topic was in it.
 - A merged topic whose sources disagree is off, until the person accepts it.
 - A moved topic answers to both places. It keeps the choices made about its old branch before the move, and an earlier refusal of its new branch turns it off, unless a later acceptance of something narrower covered it. An acceptance of the old branch, made before the move, counts as "something narrower". Accepting the new branch doesn't lift a refusal of the old one.
 - A pause is cited only if the answer would be yes without it. Of several, the one that ends last is cited.

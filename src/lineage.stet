@@ -5,7 +5,7 @@
 part lineage_proof
 
 import ./history { Entry }
-import ./promises { Person, heeds_opt_outs }
+import ./promises { Person, heeds_opt_outs, lies_beneath }
 import ./tree { root }
 
 // Whether an acceptance has to be confirmed, and if so, for how long a confirmation is good.
@@ -27,11 +27,15 @@ pub data Lineage { links: List<Link>, is_from_move: Bool = false }
 // A link to a branch that the topic joined or left only carries the entries made while it was
 // there. A branch that has been emptied gets a further link, which only carries the refusals and
 // pauses made since.
+//
+// A branch that's no longer above the topic may come after links that it was never beneath. So from
+// then on, `was_beneath` names the topics above it that required confirmation.
 pub data Link {
   topic: Topic,
   joined_at: Moment? = none,
   left_at: Moment? = none,
   emptied_at: Moment? = none,
+  was_beneath: List<Text>? = none,
 }
 
 // The way that a moved topic takes: up out of some branches as far as the fork, and down into
@@ -67,6 +71,17 @@ pub fn Lineage.depth(self, entry: Entry) -> Int? {
   }
 
   @links.find_last_where(link => link.carries(entry))
+}
+
+// Whether a name is beneath the link at a given position, which requires confirmation, or was while
+// this topic was in it.
+pub fn Lineage.is_beneath(self, name: Str, depth: Int) -> Bool {
+  claim result == lies_beneath(self, name, depth)
+
+  above = @links[depth].topic.name
+  @links[depth + 1..].any(
+    link => link.topic.name == name and (link.was_beneath?.has(above) else true)
+  )
 }
 
 // Returns the lineage of a new topic beneath this one.
@@ -107,7 +122,25 @@ pub fn Lineage.moved(self, route: Route) -> Lineage {
 
   closed = Lineage { ..self, links }
   proof closed_links(self, closed, route.at)
-  closed.with_links_at(@position(route.fork) + 1, joined)
+  below_fork = @position(route.fork) + 1
+  below_parent = @position(route.left.last() else route.fork) + 1
+  closed.set_apart(below_fork, below_parent).with_links_at(below_fork, joined)
+}
+
+// Records what some of the links are beneath, so that confirming them meets no other requirement.
+fn Lineage.set_apart(take self, from: Int, to: Int) -> Lineage {
+  claim differs_only_in_place(old self, result)
+  claim every person: Person { person.refuses(result) == person.refuses(old self) } by {
+    refused_alike(old self, result, person)
+  }
+
+  var strict = List<Text>()
+  for at, edit link in @links {
+    if from <= at < to and link.was_beneath is none { link.was_beneath = strict }
+    if link.topic.confirmation is not :not_needed { strict.push(link.topic.name) }
+  }
+
+  self
 }
 
 // Returns this lineage once a move has left a branch empty. If the topic has been in that branch,
@@ -129,7 +162,7 @@ pub fn Lineage.with_emptied(self, branch: Str, at: Moment) -> Lineage {
   }
 
   stay = @last_stay(branch) else return self
-  @with_links_at(stay, [Link { topic: Topic { name: branch }, emptied_at: at }])
+  @with_links_at(stay, [Link { topic: Topic { name: branch }, emptied_at: at, was_beneath: [] }])
 }
 
 pub fn Lineage.has_link_to(self, name: Str) -> Bool { @links.any(link => link.topic.name == name) }
@@ -157,7 +190,10 @@ fn Link.ends_before(self, other: Link) -> Bool {
 // requirements of its new parent reach it. It's on by default, so that it only objects to those.
 pub fn Lineage.as_if_always_beneath(self, parent: Lineage) -> Lineage {
   above = parent.links.map(link => Link { ..link, joined_at: none })
-  var links = above + @links.filter(link => not parent.shares(link))
+  parent_name = parent.links[parent.links.size - 1].topic.name
+  var below = @set_apart(0, @position(parent_name))
+  below.links.retain(link => not parent.shares(link))
+  var links = above + below.links
   edit own = links.last() else panic("a lineage isn't empty")
   own.topic.on_by_default = [root]
   Lineage { links, is_from_move: true }

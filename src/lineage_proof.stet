@@ -51,3 +51,9 @@ proof fn unused_links(before: Lineage, after: Lineage, at: Int, added: [Link], p
 
   refused_alike(before, after, person)
 }
+
+spec fn differs_only_in_place(before: Lineage, after: Lineage) -> Bool {
+  after.links.size == before.links.size and every at, link in before.links {
+    after.links[at] == Link { ..link, was_beneath: after.links[at].was_beneath }
+  }
+}

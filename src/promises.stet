@@ -105,11 +105,23 @@ pub spec fn Question.confirms(
 ) -> Bool {
   entry.act is :confirm
     and @is_about(entry)
-    and (entry.topic == topic.name or (@lineage.depth(entry) else 0) > depth)
+    and (entry.topic == topic.name
+      or ((@lineage.depth(entry) else 0) > depth and lies_beneath(@lineage, entry.topic, depth)))
     and (if topic.confirmation is :good_for(span) { @now - entry.at < span })
     and every other in history {
       if @is_refusal(other) { other.at <= entry.at }
     }
+}
+
+// Whether a name is beneath the link at a given position. A branch that the topic has left is only
+// beneath what was above it at the time.
+pub spec fn lies_beneath(lineage: Lineage, name: Str, depth: Int) -> Bool {
+  opaque
+  lineage.links.get(depth) is some(above) and any at, link in lineage.links {
+    at > depth
+      and link.topic.name == name
+      and if link.was_beneath is some(names) { names.has(above.topic.name) }
+  }
 }
 
 // Whether every refusal or pause that names a branch after a given time reaches a lineage, if that

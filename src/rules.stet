@@ -5,7 +5,7 @@ part rules_proof
 import ./decision { Decision }
 import ./history { Act, Entry }
 import ./lineage { Lineage, Topic }
-import ./promises { Question }
+import ./promises { Question, lies_beneath }
 
 // An entry that bears on the question. A greater depth means a narrower name.
 type Mark { entry: read Entry, topic_depth: Int, channel_depth: Int }
@@ -127,19 +127,20 @@ fn confirmed(lineage: Lineage, marks: [Mark], acceptance: Entry, now: Moment) ->
   claim result.cited() is some(entry)
     and (entry == acceptance or any mark in marks { mark.entry == entry and entry.at <= now })
   claim if result.is_yes() {
-    every depth, link in lineage.links { is_satisfied(marks, link.topic, depth, now) }
+    every depth, link in lineage.links { is_satisfied(lineage, marks, link.topic, depth, now) }
   }
 
   claim if not lineage.requires_confirmation() { result.is_yes() }
 
   var decision = Decision.accepted(acceptance)
   for depth, link in lineage.links {
-    invariant decision is :expired(_)
-      or every at in 0..depth { is_satisfied(marks, lineage.links[at].topic, at, now) }
+    invariant decision is :expired(_) or every at in 0..depth {
+      is_satisfied(lineage, marks, lineage.links[at].topic, at, now)
+    }
 
     if link.topic.confirmation is :not_needed { continue }
     confirmation =
-      last_confirmation(marks, link.topic, depth, now) else return :unconfirmed(acceptance)
+      last_confirmation(lineage, marks, link.topic, depth, now) else return :unconfirmed(acceptance)
     if decision is :expired(_) { continue }
     has_expired = link.topic.confirmation is :good_for(span) and now - confirmation.at >= span
     decision = if has_expired {
@@ -155,17 +156,24 @@ fn confirmed(lineage: Lineage, marks: [Mark], acceptance: Entry, now: Moment) ->
 // Returns the latest confirmation of a topic that requires one, unless there was no acceptance for
 // it to back up or a refusal has come since. One that names a broader topic doesn't count, or it
 // would confirm topics that didn't exist yet.
-fn last_confirmation(marks: [Mark], topic: Topic, depth: Int, now: Moment) -> Entry? {
+fn last_confirmation(
+  lineage: Lineage,
+  marks: [Mark],
+  topic: Topic,
+  depth: Int,
+  now: Moment,
+) -> Entry? {
   claim if result is some(entry) {
     any mark in marks {
-      mark.entry == entry and confirms(marks, mark, topic, depth, now)
+      mark.entry == entry and confirms(lineage, marks, mark, topic, depth, now)
     }
   }
 
   confirmations = marks.filter(
     mark => mark.entry.act is :confirm
       and mark.entry.at <= now
-      and (mark.entry.topic == topic.name or mark.topic_depth > depth)
+      and (mark.entry.topic == topic.name
+        or (mark.topic_depth > depth and lineage.is_beneath(mark.entry.topic, depth)))
   )
 
   latest = (try confirmations.max_by(recency)).entry

@@ -34,17 +34,31 @@ spec fn is_pausing(marks: [Mark], mark: Mark, now: Moment) -> Bool {
   }
 }
 
-spec fn confirms(marks: [Mark], mark: Mark, topic: Topic, depth: Int, now: Moment) -> Bool {
+spec fn confirms(
+  lineage: Lineage,
+  marks: [Mark],
+  mark: Mark,
+  topic: Topic,
+  depth: Int,
+  now: Moment,
+) -> Bool {
   mark.is_a(:confirm, now)
-    and (mark.entry.topic == topic.name or mark.topic_depth > depth)
+    and (mark.entry.topic == topic.name
+      or (mark.topic_depth > depth and lies_beneath(lineage, mark.entry.topic, depth)))
     and every other in marks {
       if other.is_a(:refuse, now) { other.entry.at <= mark.entry.at }
     }
 }
 
-spec fn is_satisfied(marks: [Mark], topic: Topic, depth: Int, now: Moment) -> Bool {
+spec fn is_satisfied(
+  lineage: Lineage,
+  marks: [Mark],
+  topic: Topic,
+  depth: Int,
+  now: Moment,
+) -> Bool {
   topic.confirmation is :not_needed or any mark in marks {
-    confirms(marks, mark, topic, depth, now)
+    confirms(lineage, marks, mark, topic, depth, now)
       and if topic.confirmation is :good_for(span) { now - mark.entry.at < span }
   }
 }

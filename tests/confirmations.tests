@@ -1,5 +1,5 @@
 import consent { Catalog, Decision, Entry, Topic }
-import ./shop { day, said, shop }
+import ./shop { day, named, said, shop }
 
 // Health needs a confirmation every 30 days. Both it and its subtopics claim to be on by default.
 fn pharmacy() -> Catalog {
@@ -85,4 +85,61 @@ test "a confirmation has to be good for some time" {
   var catalog = shop()
   topic = Topic { name: "x", confirmation: :good_for(each(0s, -1s)) }
   expect catalog.add_topic(topic) fails :expires_at_once("x")
+}
+
+// Whether someone who accepted everything gets a topic by confirming another on a given day.
+fn is_confirmed_by(catalog: Catalog, topic: Str, confirmed: Str, on: Int = 2) -> Bool {
+  history = [said(:accept, "all", 1), said(:confirm, confirmed, on)]
+  catalog.decide(history, topic, "email", day(9)) is :confirmed(_, _)
+}
+
+test "confirming a topic's old branch doesn't meet a requirement of its new one" {
+  var catalog = pharmacy()
+  catalog.move("tips", under: "health", at: day(5))
+  yes = said(:accept, "all", 1)
+  expect catalog.decide([yes, said(:confirm, "account", 2)], "tips", "email", day(9))
+    == :unconfirmed(yes)
+  expect is_confirmed_by(catalog, "tips", "tips")
+  expect is_confirmed_by(catalog, "tips", "health", on: 6)
+}
+
+test "nor does confirming a former name of the old branch" {
+  var catalog = pharmacy()
+  catalog.merge(["account"], Topic { name: "admin" })
+  catalog.move("tips", under: "health", at: day(5))
+  expect not is_confirmed_by(catalog, "tips", each("account", "admin"), on: each(2, 6))
+}
+
+test "nor does it meet a requirement that came after the topic left" {
+  var catalog = shop()
+  catalog.move("tips", under: "marketing", at: day(5))
+  catalog.add_branch(Topic { name: "partners", confirmation: :once }, each("tips", "marketing"))
+  expect not is_confirmed_by(catalog, "tips", "account")
+  expect is_confirmed_by(catalog, "tips", "partners")
+}
+
+test "confirming one source of a merged branch doesn't meet the other's requirement" {
+  var catalog = pharmacy()
+  catalog.add_branch(Topic { name: "medicine" }, above: "refills")
+  catalog.merge(["account", "health"], Topic { name: "personal" })
+  catalog.move("tips", under: "medicine", at: day(5))
+  expect not is_confirmed_by(catalog, "tips", "account")
+  expect is_confirmed_by(catalog, "tips", each("health", "personal", "medicine", "tips"))
+}
+
+test "a confirmation of an old branch still meets the requirements that were above it" {
+  var catalog = pharmacy()
+  catalog.add_branch(Topic { name: "medicine" }, above: "refills")
+  catalog.move("refills", under: each("health", "account"), at: day(4))
+  catalog.move("refills", under: each("health", "marketing"), at: day(5))
+  expect is_confirmed_by(catalog, "refills", "medicine")
+}
+
+test "a confirmation of what was moved counts in its new branch, even by a former name" {
+  var catalog = pharmacy()
+  catalog.split("tips", named(["hints"]))
+  catalog.move("hints", under: "marketing", at: day(3))
+  catalog.move("hints", under: "account", at: day(4))
+  catalog.move("account", under: "health", at: day(5))
+  expect is_confirmed_by(catalog, "hints", each("account", "tips", "hints"))
 }
