@@ -5,7 +5,7 @@ Each has the answer that the package gives today.
 
 - **Does an emptied branch reach a topic that was never in it, and is no longer beneath one that was?** Yes. A topic that's added or moved beneath one that it reaches stays in its reach, wherever it goes next.
 - **Is a branch emptied if it's split or merged, and its successor is then left empty?** No, only the successor is. The older name doesn't reach the topics that had left it, and every entry that names it, even an acceptance, goes on reaching those that it still had.
-- **Should a moved topic answer to all the former names above its new branch?** Not all do reach it. If account is merged into admin, marketing moves into admin and legal into marketing, a refusal of account turns off the rest of marketing, but not legal. Only an emptied branch's later refusals and pauses are passed on that far.
+- **Should a moved topic answer to all the former names above its new branch?** Not all do reach it. If account is merged into admin, marketing moves into admin and legal into marketing, a refusal of account turns off the rest of marketing, but not legal. Only an emptied branch's later refusals and pauses are passed on that far, and the names that come with a requirement of confirmation.
 
 ## Rules that must always hold
 1. When I turn a branch off, everything beneath it is off, whatever I accepted before and whatever is added to it later.

@@ -50,6 +50,8 @@ pub fn Link.carries(self, entry: Entry) -> Bool {
     and (@emptied_at is none or entry.act is :refuse | :pause(_))
 }
 
+fn Link.is_strict(self) -> Bool { @topic.confirmation is not :not_needed }
+
 fn Link.is_open(self) -> Bool { @left_at is none and @emptied_at is none }
 
 fn Link.is_open_to(self, name: Str) -> Bool { @topic.name == name and @is_open() }
@@ -137,7 +139,7 @@ fn Lineage.set_apart(take self, from: Int, to: Int) -> Lineage {
   var strict = List<Text>()
   for at, edit link in @links {
     if from <= at < to and link.was_beneath is none { link.was_beneath = strict }
-    if link.topic.confirmation is not :not_needed { strict.push(link.topic.name) }
+    if link.is_strict() { strict.push(link.topic.name) }
   }
 
   self
@@ -240,8 +242,17 @@ fn Lineage.with_links_at(self, at: Int, added: [Link]) -> Lineage {
   Lineage { ..self, links: @links[..at] + added + @links[at..] }
 }
 
-pub fn Lineage.requires_confirmation(self) -> Bool {
-  @links.any(link => link.topic.confirmation is not :not_needed)
+pub fn Lineage.requires_confirmation(self) -> Bool { @links.any(link => link.is_strict()) }
+
+// Whether this lineage has a requirement of confirmation that none of some others has.
+pub fn Lineage.requires_more_than(self, others: [Lineage]) -> Bool {
+  @links.any(
+    link => link.is_strict() and not others.any(other => other.has_requirement(link.topic.name))
+  )
+}
+
+fn Lineage.has_requirement(self, name: Str) -> Bool {
+  @links.any(link => link.is_strict() and link.topic.name == name)
 }
 
 // The narrowest topic that has a default decides, and if none has one the topic is off.

@@ -28,9 +28,9 @@ pub fn Catalog.move(edit self, topic: Str, under: Str, at: Moment) fails Problem
     joined: new_path[shared..].map(name => @lineages[under][0].topic_named(name)),
   }
 
-  // The parent's lineages from its own moves are left out, or their number would snowball. Only
-  // their former branches are passed on, as an emptied one has to reach all beneath the parent.
-  hosts = @lineages[under].filter(lineage => not lineage.is_from_move)
+  // The former branches of all the parent's lineages are passed on, as an emptied one has to reach
+  // all beneath the parent.
+  hosts = hosts_among(@lineages[under])
   others = @lineages[under].filter(lineage => lineage.is_from_move)
   for name in @topics.branch(topic) {
     invariant every person: Person {
@@ -55,6 +55,18 @@ pub fn Catalog.move(edit self, topic: Str, under: Str, at: Moment) fails Problem
 
     if @topics.is_leaf(name) { @retire_emptied(name, at) }
   }
+}
+
+// Returns the lineages of a branch that a newcomer takes on. Those from the branch's own moves are
+// left out, or their number would snowball, unless a requirement of confirmation would go with
+// them.
+fn hosts_among(lineages: [Lineage]) -> List<Lineage> {
+  var hosts = lineages.filter(lineage => not lineage.is_from_move)
+  for lineage in lineages {
+    if lineage.is_from_move and lineage.requires_more_than(hosts) { hosts.push(lineage) }
+  }
+
+  hosts
 }
 
 // Retires an empty branch, and passes later refusals and pauses of it on to what used to be in it.

@@ -143,3 +143,27 @@ test "a confirmation of what was moved counts in its new branch, even by a forme
   catalog.move("account", under: "health", at: day(5))
   expect is_confirmed_by(catalog, "hints", each("account", "tips", "hints"))
 }
+
+fn expect_tips_to_need_confirmation(catalog: Catalog) {
+  yes = said(:accept, "all", 1)
+  expect catalog.decide([], "tips", "email", day(9)) == :off_by_default
+  expect catalog.decide([yes], "tips", "email", day(9)) == :unconfirmed(yes)
+  expect is_confirmed_by(catalog, "tips", each("marketing", "tips"), on: 6)
+}
+
+test "a requirement that a branch inherited holds for what's moved beneath a newcomer to it" {
+  var catalog = pharmacy()
+  catalog.merge(["health"], Topic { name: "wellness" })
+  catalog.move("marketing", under: "wellness", at: day(3))
+  catalog.move("tips", under: "marketing", at: day(5))
+  expect_tips_to_need_confirmation(catalog)
+}
+
+test "so does a requirement that the branch kept when it moved" {
+  var catalog = pharmacy()
+  catalog.add_branch(Topic { name: "medicine" }, above: "refills")
+  catalog.move("medicine", under: "all", at: day(2))
+  catalog.move("marketing", under: "medicine", at: day(3))
+  catalog.move("tips", under: "marketing", at: day(5))
+  expect_tips_to_need_confirmation(catalog)
+}

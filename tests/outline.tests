@@ -1,0 +1,189 @@
+// Reorganizes a catalog and a plain outline alike, at random. They have to agree on the tree, on
+// which topics require confirmation, and on the names by which those can be confirmed.
+
+import consent { Catalog, Confirmation, Topic }
+import ./shop { day, said }
+
+// `needs` has the topics whose requirement of confirmation this one has or inherits.
+data Node { name: Text, parent: Text, needs: Set<Text> = Set(), former_names: List<Text> = [] }
+
+// Siblings are in the order that they're shown in. `may_confirm` has the requirements that each
+// name has ever been beneath, even if it's retired.
+type Outline {
+  catalog: Catalog = Catalog.new(),
+  nodes: List<Node> = [Node { name: "all", parent: "" }],
+  may_confirm: Map<Text, Set<Text>> = Map(),
+  names_used: Int = 0,
+  today: Int = 0,
+}
+
+fn Outline.node(self, name: Str) -> edit Node {
+  @nodes.first_where(node => node.name == name) else panic("no such topic")
+}
+
+fn Outline.children(self, name: Str) -> List<Text> {
+  @nodes.filter_map(node => if node.parent == name { node.name } else { none })
+}
+
+// Returns a topic and all that's beneath it, each with its depth.
+fn Outline.rows(self, top: Str, depth: Int = 0) -> List<(Text, Int)> {
+  var rows: List<(Text, Int)> = [(top, depth)]
+  for child in @children(top) { rows.append(@rows(child, depth + 1)) }
+  rows
+}
+
+fn Outline.new_topic(edit self, confirmation: Confirmation) -> Topic {
+  @names_used += 1
+  on_by_default: List<Text>? = if @names_used % 3 == 0 { ["all"] } else { none }
+  Topic { name: "topic {@names_used}", on_by_default, confirmation }
+}
+
+// Adds a topic that has the needs of its parent, before a sibling or else last.
+fn Outline.insert(edit self, topic: Topic, parent: Str, sibling: Str = "") {
+  var node = Node { name: topic.name, parent, needs: @node(parent).needs }
+  if topic.confirmation is not :not_needed { node.needs.add(topic.name) }
+  @nodes.insert(@nodes.find_where(each => each.name == sibling) else @nodes.size, node)
+}
+
+fn Outline.rehome(edit self, name: Str, parent: Str, needs: Set<Text>) {
+  node = Node { ..@node(name), parent }
+  @remove(name)
+  @nodes.push(node)
+  for (each, _) in @rows(name) { @node(each).needs.add_all(needs) }
+}
+
+fn Outline.remove(edit self, name: Str) { @nodes.retain(node => node.name != name) }
+
+fn own_needs(topic: Topic) -> Set<Text> {
+  if topic.confirmation is :not_needed { Set() } else { Set.of([topic.name]) }
+}
+
+// Adds a topic that has the needs of the siblings that it replaces.
+fn Outline.insert_heir(edit self, topic: Topic, sources: [Text]) {
+  @insert(topic, @node(sources[0]).parent, sources[0])
+  @node(topic.name).needs = own_needs(topic)
+  for name in sources {
+    source = copy @node(name)
+    @node(topic.name).needs.add_all(source.needs)
+    @node(topic.name).former_names.append(source.former_names + [name])
+  }
+}
+
+type Change = add | add_branch | split | merge
+
+fn Outline.change(edit self, change: Change, name: Str, confirmation: Confirmation) {
+  topic = @new_topic(confirmation)
+  parent: Text = @node(name).parent
+  match change {
+    :add => {
+      @catalog.add_topic(topic, under: name)
+      @insert(topic, name)
+    }
+    :add_branch => {
+      @catalog.add_branch(topic, above: name)
+      @insert(topic, parent, name)
+      @rehome(name, topic.name, own_needs(topic))
+    }
+    :split => {
+      parts = [topic, @new_topic(:not_needed)]
+      var homes = Map<Text, Text>()
+      for part in parts { @insert_heir(part, [name]) }
+      for at, child in @children(name) {
+        homes[child] = parts[at % 2].name
+        @rehome(child, homes[child], own_needs(parts[at % 2]))
+      }
+
+      @remove(name)
+      @catalog.split(name, parts, homes)
+    }
+    :merge => {
+      is_leaf = @children(name).is_empty()
+      alike =
+        @children(parent).filter(each => each != name and @children(each).is_empty() == is_leaf)
+      sources: List<Text> = alike.first_items(1) + [name]
+      @catalog.merge(sources.map(source => source[..]), topic)
+      @insert_heir(topic, sources)
+      for source in sources {
+        for child in @children(source) { @rehome(child, topic.name, own_needs(topic)) }
+        @remove(source)
+      }
+    }
+  }
+
+  @note_requirements()
+}
+
+fn Outline.move(edit self, name: Str, under: Str) {
+  var left = copy @node(name).parent
+  if left == under or @rows(name).any(((each, _)) => each == under) { return }
+  @today += 1
+  before = copy @catalog
+  @catalog.move(name, under, day(@today))
+  @rehome(name, under, copy @node(under).needs)
+  while @children(left).is_empty() { @remove(replace(edit left, copy @node(left).parent)) }
+  @note_requirements()
+
+  // A topic keeps its default, unless it has come to need confirmation.
+  for leaf in @leaves().filter(leaf => leaf.needs.is_empty()) {
+    expect @catalog.decide([], leaf.name, "all", day(0))
+      == before.decide([], leaf.name, "all", day(0))
+  }
+}
+
+fn Outline.leaves(self) -> List<Node> { @nodes.filter(node => @children(node.name).is_empty()) }
+
+fn Outline.note_requirements(edit self) {
+  for (name, _) in @rows("all") {
+    node = copy @node(name)
+    above = node.needs.union(@may_confirm.get(node.parent) else Set())
+    for each in node.former_names + [name] {
+      @may_confirm.get_or_insert(each, Set()).add_all(above)
+    }
+  }
+}
+
+fn Outline.expect_agreement(self) {
+  now = day(@today + 1)
+  expect @catalog.topic_overview([], "all", now).map(row => (row.name, row.depth)) == @rows("all")
+  yes = said(:accept, "all", 0)
+  for leaf in @leaves() {
+    if leaf.needs.is_empty() {
+      expect @catalog.decide([yes], leaf.name, "all", now) == :accepted(yes)
+      continue
+    }
+
+    own = said(:confirm, leaf.name, 0)
+    expect @catalog.decide([], leaf.name, "all", now) == :off_by_default
+    expect @catalog.decide([yes], leaf.name, "all", now) == :unconfirmed(yes)
+    expect @catalog.decide([yes, own], leaf.name, "all", now) == :confirmed(yes, own)
+    for name, met in @may_confirm {
+      if met.has_all(leaf.needs) { continue }
+      daily = List.filled_by(@today + 2, on => said(:confirm, name, on))
+      expect @catalog.decide(daily + [yes], leaf.name, "all", now) == :unconfirmed(yes)
+    }
+  }
+}
+
+// A number picks one of the topics that there are at the time.
+data Round { change: Change, subject: u8, is_strict: Bool, moved: u8, under: u8 }
+type Rounds = List<Round> where it.size <= 10
+
+test "any reorganization gives the outline's tree and requirements" (rounds: Rounds) {
+  var outline = Outline {}
+  for confirmation in [Confirmation.once, :not_needed, :not_needed, :not_needed] {
+    outline.change(:add, "all", confirmation)
+    branch = "topic {outline.names_used}"
+    for _ in 0..2 { outline.change(:add, branch, :not_needed) }
+  }
+
+  for round in rounds {
+    confirmation: Confirmation = if round.is_strict { :once } else { :not_needed }
+    outline.change(round.change, pick(outline.nodes[1..], round.subject), confirmation)
+    branches = outline.nodes.filter(node => not outline.children(node.name).is_empty())
+    outline.move(pick(outline.nodes[1..], round.moved), pick(branches, round.under))
+  }
+
+  outline.expect_agreement()
+}
+
+fn pick(nodes: [Node], number: u8) -> Text { nodes[Int(number) % nodes.size].name }
