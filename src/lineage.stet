@@ -5,7 +5,7 @@
 part lineage_proof
 
 import ./history { Entry }
-import ./promises { Person, heeds_opt_outs, lies_beneath }
+import ./promises { Person, heeds_opt_outs, lies_beneath, reaches }
 import ./tree { root }
 
 // Whether an acceptance has to be confirmed, and if so, for how long a confirmation is good.
@@ -58,18 +58,9 @@ fn Link.is_open_to(self, name: Str) -> Bool { @topic.name == name and @is_open()
 
 // Returns the position of the link by which an entry reaches this topic, if it does.
 pub fn Lineage.depth(self, entry: Entry) -> Int? {
-  claim if result is some(at) {
-    0 <= at < @links.size and @links[at].topic.name == entry.topic
-  }
-
+  claim if result is some(at) { 0 <= at < @links.size and reaches(entry, @links[at]) }
   claim every at, link in @links {
-    if link.topic.name == entry.topic
-        and entry.at > (link.joined_at else entry.at - 1us)
-        and entry.at <= (link.left_at else entry.at)
-        and entry.at > (link.emptied_at else entry.at - 1us)
-        and (link.emptied_at is none or entry.act is :refuse | :pause(_)) {
-      result is some(depth) and depth >= at
-    }
+    if reaches(entry, link) { result is some(depth) and depth >= at }
   }
 
   @links.find_last_where(link => link.carries(entry))

@@ -1,8 +1,18 @@
 // The rules as a person would rely on them, for the claims in other modules. Nothing here is
-// compiled, and none of it calls the code that decides.
+// compiled. The only code that it calls is Lineage.depth, whose claims fix its result by `reaches`.
 
 import ./history { Entry }
-import ./lineage { Lineage, Topic }
+import ./lineage { Lineage, Link, Topic }
+
+// Whether an entry reaches a topic by a link.
+pub spec fn reaches(entry: Entry, link: Link) -> Bool {
+  link.topic.name == entry.topic
+    and (if link.joined_at is some(joined) { entry.at > joined })
+    and (if link.left_at is some(left) { entry.at <= left })
+    and if link.emptied_at is some(emptied) {
+      entry.at > emptied and entry.act is :refuse | :pause(_)
+    }
+}
 
 // A question about one lineage of a leaf topic, on one leaf channel.
 pub spec data Question { lineage: Lineage, channel_path: List<Text>, now: Moment }
