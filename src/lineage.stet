@@ -6,6 +6,7 @@ part lineage_proof
 
 import ./history { Entry }
 import ./promises { Person, heeds_opt_outs, lies_beneath, reaches }
+import ./reasons
 import ./tree { root }
 
 // Whether an acceptance has to be confirmed, and if so, for how long a confirmation is good.
@@ -248,6 +249,7 @@ fn Lineage.has_requirement(self, name: Str) -> Bool {
 
 // The narrowest topic that has a default decides, and if none has one the topic is off.
 pub fn Lineage.is_on_by_default(self, channel_path: [Text]) -> Bool {
+  claim result == reasons.is_on_by_default(self, channel_path)
   claim if result {
     every link in @links { link.topic.confirmation is :not_needed }
   }

@@ -4,8 +4,9 @@ part rules_proof
 
 import ./decision { Decision }
 import ./history { Act, Entry }
-import ./lineage { Lineage, Topic }
-import ./promises { Question, lies_beneath }
+import ./lineage { Lineage }
+import ./promises { Question }
+import ./reasons
 
 // An entry that bears on the question. A greater depth means a narrower name.
 type Mark { entry: read Entry, topic_depth: Int, channel_depth: Int }
@@ -15,18 +16,26 @@ type Stance = accepted(Entry) | refused(Entry) | silent
 pub fn decide(lineage: Lineage, channel_path: [Text], history: [Entry], now: Moment) -> Decision {
   spec question = Question { lineage, channel_path, now }
 
+  claim result.is_yes() == reasons.is_yes(question, history)
+  claim reasons.explains(result, question, history)
   claim (result is :refused(_)) == question.is_refused(history)
   claim if result.is_yes() { question.allows_yes(history) }
   claim if question.demands_yes(history) { result.is_yes() }
-  claim if result.cited() is some(entry) { history.has(entry) and question.is_about(entry) }
+  claim if result.cited() is some(entry) { history.has(entry) and question.is_about(entry) } by {
+    cites_what_was_said(result, question, history)
+  }
 
   marks = history.filter_map(entry => mark(lineage, channel_path, entry))
-  proof same_refusals(question, history, marks)
+  prove Case { question, history }.fits(marks, now)
   wish: Decision = match stance(marks, now) {
     :refused(refusal) => :refused(refusal)
     :accepted(acceptance) => confirmed(lineage, marks, acceptance, now)
     :silent => if lineage.is_on_by_default(channel_path) { :on_by_default } else { :off_by_default }
   }
+
+  proof keeps_promises(question, history)
+  prove wish.is_yes() == reasons.is_wanted(question, history)
+  prove reasons.explains(wish, question, history)
 
   // A pause is only cited if the answer would be yes without it.
   if wish.is_yes() and longest_pause(marks, now) is some(pause) { :paused(pause) } else { wish }
@@ -43,17 +52,11 @@ fn Mark.is_a(self, act: Act, now: Moment) -> Bool { @entry.act == act and @entry
 
 // Says where the person's acceptances and refusals left things at a given time.
 fn stance(marks: [Mark], now: Moment) -> Stance {
-  claim (result is :refused(_)) == any refusal in marks { stands(marks, refusal, now) }
-  claim if result is :refused(entry) {
-    any mark in marks { mark.entry == entry and stands(marks, mark, now) }
-  }
-
-  claim if result is :accepted(entry) {
-    any mark in marks { mark.entry == entry and mark.is_a(:accept, now) }
-  }
-
-  claim if result is :silent {
-    every mark in marks { not mark.is_a(:accept, now) }
+  claim is_stance_of_marks(result, marks, now)
+  claim every case: Case {
+    if case.fits(marks, now) { is_stance(result, case.question, case.history) }
+  } by {
+    same_stance(result, case.question, case.history, marks)
   }
 
   refusals = marks.filter(mark => mark.is_a(:refuse, now))
@@ -124,23 +127,26 @@ fn lifts(acceptance: Mark, refusal: Mark, last_refusal: Moment) -> Bool {
 // be satisfied, by its own time limit. A missing confirmation is reported before an expired one.
 fn confirmed(lineage: Lineage, marks: [Mark], acceptance: Entry, now: Moment) -> Decision {
   claim result is :accepted(_) | :confirmed(_, _) | :unconfirmed(_) | :expired(_)
-  claim result.cited() is some(entry)
-    and (entry == acceptance or any mark in marks { mark.entry == entry and entry.at <= now })
-  claim if result.is_yes() {
-    every depth, link in lineage.links { is_satisfied(lineage, marks, link.topic, depth, now) }
+  claim every case: Case {
+    if case.fits(marks, now)
+        and case.question.lineage == lineage
+        and is_stance(:accepted(acceptance), case.question, case.history) {
+      result.is_yes() == reasons.is_confirmed(case.question, case.history)
+        and reasons.explains(result, case.question, case.history)
+    }
   }
-
-  claim if not lineage.requires_confirmation() { result.is_yes() }
 
   var decision = Decision.accepted(acceptance)
   for depth, link in lineage.links {
-    invariant decision is :expired(_) or every at in 0..depth {
-      is_satisfied(lineage, marks, lineage.links[at].topic, at, now)
+    invariant every case: Case {
+      if case.fits(marks, now) and case.question.lineage == lineage {
+        is_verdict_above(depth, decision, acceptance, case.question, case.history)
+      }
     }
 
     if link.topic.confirmation is :not_needed { continue }
     confirmation =
-      last_confirmation(lineage, marks, link.topic, depth, now) else return :unconfirmed(acceptance)
+      last_confirmation(lineage, marks, depth, now) else return :unconfirmed(acceptance)
     if decision is :expired(_) { continue }
     has_expired = link.topic.confirmation is :good_for(span) and now - confirmation.at >= span
     decision = if has_expired {
@@ -156,19 +162,19 @@ fn confirmed(lineage: Lineage, marks: [Mark], acceptance: Entry, now: Moment) ->
 // Returns the latest confirmation of a topic that requires one, unless there was no acceptance for
 // it to back up or a refusal has come since. One that names a broader topic doesn't count, or it
 // would confirm topics that didn't exist yet.
-fn last_confirmation(
-  lineage: Lineage,
-  marks: [Mark],
-  topic: Topic,
-  depth: Int,
-  now: Moment,
-) -> Entry? {
-  claim if result is some(entry) {
-    any mark in marks {
-      mark.entry == entry and confirms(lineage, marks, mark, topic, depth, now)
+fn last_confirmation(lineage: Lineage, marks: [Mark], depth: Int, now: Moment) -> Entry? {
+  claim every case: Case {
+    if case.fits(marks, now)
+        and case.question.lineage == lineage
+        and reasons.is_required(case.question, depth) {
+      match result {
+        some(entry) => reasons.is_last_backing(case.question, case.history, entry, depth)
+        none => reasons.is_missing(case.question, case.history, depth)
+      }
     }
   }
 
+  topic = lineage.links[depth].topic
   confirmations = marks.filter(
     mark => mark.entry.act is :confirm
       and mark.entry.at <= now
@@ -178,17 +184,41 @@ fn last_confirmation(
 
   latest = (try confirmations.max_by(recency)).entry
   is_canceled = marks.any(mark => mark.entry.act is :refuse and latest.at < mark.entry.at <= now)
-  if not is_canceled and stance(marks, latest.at) is :accepted(_) { latest } else { none }
+  prove every case: Case {
+    if case.fits(marks, now) and case.question.lineage == lineage {
+      case.history.has(latest)
+        and reasons.is_confirmation(case.question, latest, depth)
+        and every entry in case.history {
+          if reasons.is_confirmation(case.question, entry, depth) { entry.at <= latest.at }
+        }
+    }
+  }
+
+  counts = not is_canceled and stance(marks, latest.at) is :accepted(_)
+  prove every case: Case {
+    if case.fits(marks, now) and case.question.lineage == lineage {
+      counts == reasons.backs_up(case.question, case.history, latest, depth)
+        and counts == any entry in case.history {
+          reasons.backs_up(case.question, case.history, entry, depth)
+        }
+    }
+  } by {
+    prove Case { ..case, question: reasons.as_of(case.question, latest.at) }.fits(marks, latest.at)
+    prove is_canceled
+      == any entry in case.history { case.question.is_refusal(entry) and entry.at > latest.at }
+    latest_decides(case.question, case.history, latest, depth)
+  }
+
+  if counts { latest } else { none }
 }
 
 // Of the pauses that are in force, returns the one that ends last.
 fn longest_pause(marks: [Mark], now: Moment) -> Entry? {
-  claim if result is some(entry) {
-    any mark in marks { mark.entry == entry and is_pausing(marks, mark, now) }
-  }
-
-  claim if result is none {
-    every mark in marks { not is_pausing(marks, mark, now) }
+  claim is_longest_of_marks(result, marks, now)
+  claim every case: Case {
+    if case.fits(marks, now) { is_longest(result, case.question, case.history) }
+  } by {
+    same_pause(result, case.question, case.history, marks)
   }
 
   last_resume = marks.filter(mark => mark.is_a(:resume, now)).map(resume => resume.entry.at).max()

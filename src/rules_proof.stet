@@ -3,6 +3,14 @@
 
 part of rules
 
+// What a list of marks stands for.
+spec data Case { question: Question, history: List<Entry> }
+
+spec fn Case.fits(self, marks: [Mark], now: Moment) -> Bool {
+  opaque
+  @question.now == now and mirrors(@question, @history, marks)
+}
+
 spec fn is_outdone(mark: Mark, kept: [Mark]) -> Bool {
   any other in kept {
     other.has_same_place(mark) and other.entry.at >= mark.entry.at
@@ -34,33 +42,11 @@ spec fn is_pausing(marks: [Mark], mark: Mark, now: Moment) -> Bool {
   }
 }
 
-spec fn confirms(
-  lineage: Lineage,
-  marks: [Mark],
-  mark: Mark,
-  topic: Topic,
-  depth: Int,
-  now: Moment,
-) -> Bool {
-  mark.is_a(:confirm, now)
-    and (mark.entry.topic == topic.name
-      or (mark.topic_depth > depth and lies_beneath(lineage, mark.entry.topic, depth)))
-    and every other in marks {
-      if other.is_a(:refuse, now) { other.entry.at <= mark.entry.at }
-    }
-}
-
-spec fn is_satisfied(
-  lineage: Lineage,
-  marks: [Mark],
-  topic: Topic,
-  depth: Int,
-  now: Moment,
-) -> Bool {
-  topic.confirmation is :not_needed or any mark in marks {
-    confirms(lineage, marks, mark, topic, depth, now)
-      and if topic.confirmation is :good_for(span) { now - mark.entry.at < span }
-  }
+spec fn has_effect(marks: [Mark], mark: Mark, now: Moment) -> Bool {
+  mark.is_a(:accept, now)
+    and ((every other in marks { not other.is_a(:refuse, now) }) or any other in marks {
+      other.is_a(:refuse, now) and overrides(marks, mark, other, now)
+    })
 }
 
 spec fn is_placed(question: Question, mark: Mark) -> Bool {
@@ -69,6 +55,7 @@ spec fn is_placed(question: Question, mark: Mark) -> Bool {
 }
 
 spec fn mirrors(question: Question, history: [Entry], marks: [Mark]) -> Bool {
+  opaque
   (every mark in marks { history.has(mark.entry) and is_placed(question, mark) })
     and every entry in history {
       if question.is_about(entry) {
@@ -80,6 +67,14 @@ spec fn mirrors(question: Question, history: [Entry], marks: [Mark]) -> Bool {
 proof fn same_refusals(question: Question, history: [Entry], marks: [Mark]) {
   require mirrors(question, history, marks)
 
+  claim every mark in marks {
+    question.stands(history, mark.entry) == stands(marks, mark, question.now)
+  }
+
+  claim every mark in marks {
+    reasons.has_effect(question, history, mark.entry) == has_effect(marks, mark, question.now)
+  }
+
   claim question.is_refused(history) == any mark in marks { stands(marks, mark, question.now) }
 
   prove every refusal in marks {
@@ -88,4 +83,120 @@ proof fn same_refusals(question: Question, history: [Entry], marks: [Mark]) {
         == question.overrides(history, mark.entry, refusal.entry)
     }
   }
+}
+
+spec fn is_stance_of_marks(found: Stance, marks: [Mark], now: Moment) -> Bool {
+  match found {
+    :refused(entry) => (any mark in marks { mark.entry == entry and stands(marks, mark, now) })
+      and every mark in marks {
+        if stands(marks, mark, now) { mark.entry.at <= entry.at }
+      }
+    :accepted(entry) => (every mark in marks { not stands(marks, mark, now) })
+      and (any mark in marks { mark.entry == entry and has_effect(marks, mark, now) })
+      and every mark in marks {
+        if has_effect(marks, mark, now) { mark.entry.at <= entry.at }
+      }
+    :silent => every mark in marks { not mark.is_a(:accept, now) and not mark.is_a(:refuse, now) }
+  }
+}
+
+spec fn is_stance(found: Stance, question: Question, history: [Entry]) -> Bool {
+  (found is :refused(_)) == question.is_refused(history)
+    and (found is :accepted(_)) == reasons.is_accepted(question, history)
+    and (found is :silent) == reasons.is_silent(question, history)
+    and (if found is :refused(entry) { reasons.is_last_standing(question, history, entry) })
+    and if found is :accepted(entry) { reasons.is_decisive(question, history, entry) }
+}
+
+proof fn same_stance(found: Stance, question: Question, history: [Entry], marks: [Mark]) {
+  require mirrors(question, history, marks) and is_stance_of_marks(found, marks, question.now)
+
+  claim is_stance(found, question, history)
+
+  same_refusals(question, history, marks)
+}
+
+spec fn is_longest_of_marks(found: Entry?, marks: [Mark], now: Moment) -> Bool {
+  match found {
+    none => every mark in marks { not is_pausing(marks, mark, now) }
+    some(entry) => (any mark in marks { mark.entry == entry and is_pausing(marks, mark, now) })
+      and every mark in marks {
+        if is_pausing(marks, mark, now) and mark.entry.act is :pause(end) {
+          entry.act is :pause(until) and end <= until
+        }
+      }
+  }
+}
+
+spec fn is_longest(found: Entry?, question: Question, history: [Entry]) -> Bool {
+  (found is none) == question.honors_pauses(history)
+    and if found is some(pause) { reasons.is_longest_pause(question, history, pause) }
+}
+
+proof fn same_pause(found: Entry?, question: Question, history: [Entry], marks: [Mark]) {
+  require mirrors(question, history, marks) and is_longest_of_marks(found, marks, question.now)
+
+  claim is_longest(found, question, history)
+
+  prove every mark in marks {
+    is_pausing(marks, mark, question.now) == reasons.is_pausing(question, history, mark.entry)
+  }
+}
+
+// Whether a decision is right for the links above a given position.
+spec fn is_verdict_above(
+  end: Int,
+  decision: Decision,
+  acceptance: Entry,
+  question: Question,
+  history: [Entry],
+) -> Bool {
+  (every depth in 0..end { not reasons.is_missing(question, history, depth) }) and match decision {
+    :accepted(cited) => cited == acceptance
+      and every depth in 0..end { not reasons.is_required(question, depth) }
+    :confirmed(cited, entry) => cited == acceptance
+      and (every depth in 0..end { reasons.is_met(question, history, depth) })
+      and any depth in 0..end {
+        reasons.is_last_backing(question, history, entry, depth)
+          and reasons.is_fresh(question, entry, depth)
+      }
+    :expired(entry) => any depth in 0..end {
+      reasons.is_last_backing(question, history, entry, depth)
+        and not reasons.is_fresh(question, entry, depth)
+    }
+    else => false
+  }
+}
+
+// If any confirmation counts, the latest does, so the code needn't look at the others.
+proof fn latest_decides(question: Question, history: [Entry], latest: Entry, depth: Int) {
+  require reasons.is_confirmation(question, latest, depth)
+
+  claim every entry in history {
+    if reasons.backs_up(question, history, entry, depth) and entry.at <= latest.at {
+      reasons.backs_up(question, history, latest, depth)
+    }
+  } by {
+    stays_accepted(reasons.as_of(question, entry.at), reasons.as_of(question, latest.at), history)
+  }
+}
+
+proof fn stays_accepted(earlier: Question, later: Question, history: [Entry]) {
+  require earlier.now <= later.now and later == reasons.as_of(earlier, later.now)
+  require every entry in history { later.is_refusal(entry) == earlier.is_refusal(entry) }
+  require reasons.is_accepted(earlier, history)
+
+  claim reasons.is_accepted(later, history)
+}
+
+// The exact answer keeps the promises, which are worded without it.
+proof fn keeps_promises(question: Question, history: [Entry]) {
+  claim if reasons.is_yes(question, history) { question.allows_yes(history) }
+  claim if question.demands_yes(history) { reasons.is_yes(question, history) }
+}
+
+proof fn cites_what_was_said(decision: Decision, question: Question, history: [Entry]) {
+  require reasons.explains(decision, question, history)
+
+  claim if decision.cited() is some(entry) { history.has(entry) and question.is_about(entry) }
 }

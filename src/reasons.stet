@@ -1,0 +1,180 @@
+// The exact answer to a question, and what its reason and the entry that it cites have to mean.
+// Like promises.stet, this is only for claims.
+
+import ./decision { Decision }
+import ./history { Entry }
+import ./lineage { Lineage }
+import ./promises { Question, lies_beneath }
+
+pub spec fn is_yes(question: Question, history: [Entry]) -> Bool {
+  is_wanted(question, history) and question.honors_pauses(history)
+}
+
+// Whether the answer would be yes if nothing were paused.
+pub spec fn is_wanted(question: Question, history: [Entry]) -> Bool {
+  (is_accepted(question, history) and is_confirmed(question, history))
+    or (is_silent(question, history) and is_on_by_default(question.lineage, question.channel_path))
+}
+
+// Whether a decision's reason is true, and it cites the entries that are responsible.
+pub spec fn explains(decision: Decision, question: Question, history: [Entry]) -> Bool {
+  opaque
+  match decision {
+    :on_by_default | :off_by_default => is_silent(question, history)
+      and (decision is :on_by_default) == is_on_by_default(question.lineage, question.channel_path)
+    :refused(refusal) => is_last_standing(question, history, refusal)
+    :accepted(acceptance) =>
+      is_decisive(question, history, acceptance) and not is_strict(question.lineage)
+    :confirmed(acceptance, confirmation) => is_decisive(question, history, acceptance)
+      and any depth in 0..question.lineage.links.size {
+        is_last_backing(question, history, confirmation, depth)
+          and is_fresh(question, confirmation, depth)
+      }
+    :unconfirmed(acceptance) =>
+      is_decisive(question, history, acceptance) and lacks_confirmation(question, history)
+    :expired(confirmation) => is_accepted(question, history)
+      and not lacks_confirmation(question, history)
+      and any depth in 0..question.lineage.links.size {
+        is_last_backing(question, history, confirmation, depth)
+          and not is_fresh(question, confirmation, depth)
+      }
+    :paused(pause) => is_wanted(question, history) and is_longest_pause(question, history, pause)
+  }
+}
+
+pub spec fn is_silent(question: Question, history: [Entry]) -> Bool {
+  every entry in history {
+    not question.is_acceptance(entry) and not question.is_refusal(entry)
+  }
+}
+
+pub spec fn is_strict(lineage: Lineage) -> Bool {
+  any link in lineage.links { link.topic.confirmation is not :not_needed }
+}
+
+// Whether no confirmation is needed, and the narrowest default covers the channel.
+pub spec fn is_on_by_default(lineage: Lineage, channel_path: [Text]) -> Bool {
+  opaque
+  not is_strict(lineage) and any at, link in lineage.links {
+    link.topic.on_by_default is some(channels)
+      and (any channel in channels { channel_path.has(channel) })
+      and every below in at + 1..lineage.links.size {
+        lineage.links[below].topic.on_by_default is none
+      }
+  }
+}
+
+pub spec fn is_last_standing(question: Question, history: [Entry], refusal: Entry) -> Bool {
+  opaque
+  history.has(refusal) and question.stands(history, refusal) and every other in history {
+    if question.stands(history, other) { other.at <= refusal.at }
+  }
+}
+
+pub spec fn is_accepted(question: Question, history: [Entry]) -> Bool {
+  opaque
+  not question.is_refused(history) and any entry in history { question.is_acceptance(entry) }
+}
+
+// Whether this is the latest acceptance that lifts a refusal, or if there's none to lift, the
+// latest.
+pub spec fn is_decisive(question: Question, history: [Entry], acceptance: Entry) -> Bool {
+  opaque
+  history.has(acceptance) and has_effect(question, history, acceptance) and every other in history {
+    if has_effect(question, history, other) { other.at <= acceptance.at }
+  }
+}
+
+pub spec fn has_effect(question: Question, history: [Entry], acceptance: Entry) -> Bool {
+  question.is_acceptance(acceptance)
+    and ((every entry in history { not question.is_refusal(entry) }) or any entry in history {
+      question.is_refusal(entry) and question.overrides(history, acceptance, entry)
+    })
+}
+
+pub spec fn is_confirmed(question: Question, history: [Entry]) -> Bool {
+  every depth in 0..question.lineage.links.size { is_met(question, history, depth) }
+}
+
+// Whether the link at a given position needs no confirmation, or has a good one.
+pub spec fn is_met(question: Question, history: [Entry], depth: Int) -> Bool {
+  not is_required(question, depth) or any entry in history {
+    backs_up(question, history, entry, depth) and is_fresh(question, entry, depth)
+  }
+}
+
+pub spec fn lacks_confirmation(question: Question, history: [Entry]) -> Bool {
+  any depth in 0..question.lineage.links.size { is_missing(question, history, depth) }
+}
+
+pub spec fn is_missing(question: Question, history: [Entry], depth: Int) -> Bool {
+  is_required(question, depth)
+    and every entry in history { not backs_up(question, history, entry, depth) }
+}
+
+pub spec fn is_required(question: Question, depth: Int) -> Bool {
+  question.lineage.links.get(depth) is some(link) and link.topic.confirmation is not :not_needed
+}
+
+pub spec fn is_fresh(question: Question, confirmation: Entry, depth: Int) -> Bool {
+  if question.lineage.links.get(depth) is some(link)
+      and link.topic.confirmation is :good_for(span) {
+    question.now - confirmation.at < span
+  } else {
+    true
+  }
+}
+
+// Whether an entry confirms the link at a given position, or something beneath it.
+pub spec fn is_confirmation(question: Question, entry: Entry, depth: Int) -> Bool {
+  entry.act is :confirm
+    and question.is_about(entry)
+    and question.lineage.links.get(depth) is some(link)
+    and (entry.topic == link.topic.name
+      or ((question.lineage.depth(entry) else 0) > depth
+        and lies_beneath(question.lineage, entry.topic, depth)))
+}
+
+// Whether a confirmation was made while an acceptance was in force, with no refusal since.
+pub spec fn backs_up(question: Question, history: [Entry], entry: Entry, depth: Int) -> Bool {
+  opaque
+  is_confirmation(question, entry, depth)
+    and is_accepted(as_of(question, entry.at), history)
+    and every other in history {
+      if question.is_refusal(other) { other.at <= entry.at }
+    }
+}
+
+pub spec fn as_of(question: Question, now: Moment) -> Question { Question { ..question, now } }
+
+pub spec fn is_last_backing(
+  question: Question,
+  history: [Entry],
+  entry: Entry,
+  depth: Int,
+) -> Bool {
+  is_required(question, depth)
+    and history.has(entry)
+    and backs_up(question, history, entry, depth)
+    and every other in history {
+      if backs_up(question, history, other, depth) { other.at <= entry.at }
+    }
+}
+
+pub spec fn is_pausing(question: Question, history: [Entry], pause: Entry) -> Bool {
+  pause.act is :pause(until)
+    and question.is_about(pause)
+    and question.now < until
+    and every entry in history {
+      if entry.act is :resume and question.is_about(entry) { entry.at <= pause.at }
+    }
+}
+
+pub spec fn is_longest_pause(question: Question, history: [Entry], pause: Entry) -> Bool {
+  opaque
+  history.has(pause) and is_pausing(question, history, pause) and every other in history {
+    if is_pausing(question, history, other) and other.act is :pause(end) {
+      pause.act is :pause(until) and end <= until
+    }
+  }
+}
