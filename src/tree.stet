@@ -1,14 +1,30 @@
 // A tree of names. A catalog has one for its topics and one for its channels.
 
+part tree_proof
+
 // The name of every tree's root.
 pub const root = "all"
 
 // The path runs from the root down to the node, and includes both.
 type Node { path: List<Text>, children: List<Text> = [] }
+type Nodes = Map<Text, Node>
 
-pub type Tree { nodes: Map<Text, Node> }
+pub type Tree { nodes: Nodes }
+  // The paths and the lists of children describe one and the same tree.
+  claim is_tree(@nodes)
+
+// Whether a name is `top`, or is beneath it.
+pub spec fn Tree.is_within(self, name: Str, top: Str) -> Bool { is_within(@nodes, name, top) }
+
+// Whether a name is within `top`, and has nothing beneath it.
+pub spec fn Tree.is_leaf_of(self, name: Str, top: Str) -> Bool {
+  opaque
+  @is_within(name, top) and every other: Text { other == name or not @is_within(other, name) }
+}
 
 pub fn Tree.new() -> Tree {
+  claim every name: Text { result.has(name) == (name == root) }
+
   Tree { nodes: Map.of_pairs([(root, Node { path: [root] })]) }
 }
 
@@ -17,6 +33,7 @@ pub fn Tree.has(self, name: Str) -> Bool { @nodes.has(name) }
 // Returns the names from the root down to this one.
 pub fn Tree.path(self, name: Str) -> [Text] {
   require @has(name)
+  claim every top: Text { result.has(top) == @is_within(name, top) }
 
   @nodes[name].path
 }
@@ -36,6 +53,7 @@ pub fn Tree.children(self, name: Str) -> [Text] {
 
 pub fn Tree.is_leaf(self, name: Str) -> Bool {
   require @has(name)
+  claim result == @is_leaf_of(name, name) by { children_cover(@nodes, name) }
 
   @children(name).is_empty()
 }
@@ -43,20 +61,27 @@ pub fn Tree.is_leaf(self, name: Str) -> Bool {
 // Returns a node and all that's beneath it, with each branch just before its own contents.
 pub fn Tree.branch(self, top: Str) -> List<Text> {
   require @has(top)
+  claim every name: Text { result.has(name) == @is_within(name, top) }
+  claim is_distinct(result)
 
   var found = List<Text>(), waiting: List<Text> = [top]
-  for _ in 0..@nodes.size {
+  for count in 0..@nodes.size {
+    invariant found.size == count and is_walk(@nodes, top, found, waiting)
+
+    proof walk_step(@nodes, top, found, waiting)
     name = waiting.pop() else break
     waiting.append(@children(name).reversed())
     found.push(name)
   }
 
+  proof walk_ends(@nodes, top, found, waiting)
   found
 }
 
 // Returns the leaves beneath a node, or the node itself if it's a leaf.
 pub fn Tree.leaves(self, top: Str) -> List<Text> {
   require @has(top)
+  claim every name: Text { result.has(name) == @is_leaf_of(name, top) }
 
   @branch(top).filter(name => @is_leaf(name))
 }
@@ -64,39 +89,109 @@ pub fn Tree.leaves(self, top: Str) -> List<Text> {
 // Adds a leaf after its parent's other children.
 pub fn Tree.add(edit self, name: Str, parent: Str) {
   require not @has(name) and @has(parent)
+  claim @is_with_leaf(old self, name, parent)
 
-  @nodes[parent].children.push(name)
-  @nodes[name] = Node { path: @path(parent) + [name] }
+  add_leaf(edit @nodes, name, parent, @children(parent).size)
 }
 
 // Adds a leaf just before one of its siblings.
 pub fn Tree.add_before(edit self, name: Str, sibling: Str) {
   require not @has(name) and @has(sibling) and sibling != root
+  claim @is_with_leaf(old self, name, (old self).parent(sibling))
 
   parent: Text = @parent(sibling)
   at = @children(parent).find(sibling) else panic("a node is among its parent's children")
-  @nodes[parent].children.insert(at, name)
-  @nodes[name] = Node { path: @path(parent) + [name] }
+  add_leaf(edit @nodes, name, parent, at)
+}
+
+pub spec fn Tree.is_with_leaf(self, before: Tree, leaf: Str, parent: Str) -> Bool {
+  every name: Text {
+    @has(name) == (name == leaf or before.has(name)) and every top: Text {
+      @is_within(name, top)
+        == if name == leaf {
+          top == leaf or before.is_within(parent, top)
+        } else {
+          before.is_within(name, top)
+        }
+    }
+  }
+}
+
+fn add_leaf(edit nodes: Nodes, name: Str, parent: Str, at: Int) {
+  proved require is_tree(nodes) and not nodes.has(name) and nodes.has(parent)
+  claim has_sound_paths(nodes) and has_sound_children(nodes) and lists_every_child(nodes)
+  claim every other: Text {
+    other == name or nodes.get(other)?.path == (old nodes).get(other)?.path
+  }
+
+  claim nodes.has(name) and nodes[name].path == (old nodes)[parent].path + [name]
+
+  nodes[parent].children.insert(at, name)
+  nodes[name] = Node { path: nodes[parent].path + [name] }
 }
 
 // Makes a node the last child of another, and takes its branch along.
 pub fn Tree.move(edit self, name: Str, parent: Str) {
   require @has(name) and @has(parent) and not @path(parent).has(name)
+  claim every each: Text {
+    @has(each) == (old self).has(each) and every top: Text {
+      @is_within(each, top)
+        == if (old self).is_within(each, name) and not (old self).is_within(top, name) {
+          (old self).is_within(parent, top)
+        } else {
+          (old self).is_within(each, top)
+        }
+    }
+  }
 
   depth = @path(name).size - 1
-  @detach(name)
+  above = copy @path(parent)
+  branch = @branch(name)
+  detach(edit @nodes, name, copy @parent(name))
   @nodes[parent].children.push(name)
-  for moved in @branch(name) { @nodes[moved].path = @path(parent) + @path(moved)[depth..] }
+  spec relinked = @nodes
+  for done, moved in branch {
+    invariant every each: Text {
+      @nodes.has(each) == relinked.has(each)
+        and if relinked.get(each) is some(node) {
+          @nodes[each].children == node.children
+            and @nodes[each].path
+              == if branch[..done].has(each) {
+                above + node.path[min(depth, node.path.size)..]
+              } else {
+                node.path
+              }
+        }
+    }
+
+    @nodes[moved].path = above + @nodes[moved].path[depth..]
+  }
+
+  prove has_moved_paths(old @nodes, @nodes, name, parent)
+  prove has_moved_child(old @nodes, @nodes, name, parent)
+  proof moving_keeps_tree(old @nodes, @nodes, name, parent)
+  proof moved_ancestors(old @nodes, @nodes, name, parent)
 }
 
 pub fn Tree.remove(edit self, name: Str) {
   require @has(name) and @is_leaf(name) and name != root
+  claim every each: Text {
+    @has(each) == (each != name and (old self).has(each)) and every top: Text {
+      @is_within(each, top) == (each != name and (old self).is_within(each, top))
+    }
+  }
 
-  @detach(name)
+  detach(edit @nodes, name, copy @parent(name))
+  spec detached = @nodes
   @nodes.swap_remove(name)
+  proof removing_keeps_tree(old @nodes, detached, @nodes, name)
 }
 
-fn Tree.detach(edit self, name: Str) {
-  parent: Text = @parent(name)
-  @nodes[parent].children.retain(child => child != name)
+fn detach(edit nodes: Nodes, name: Str, parent: Str) {
+  proved require is_tree(nodes) and is_child(nodes, name, parent)
+  claim is_detached(old nodes, nodes, name)
+
+  prove is_distinct(nodes[parent].children)
+  nodes[parent].children.retain(child => child != name)
+  prove is_distinct(nodes[parent].children)
 }
