@@ -1,13 +1,14 @@
 // The topics and channels that people choose among. A call that fails changes nothing.
 
-part questions, reorganizing, moving
+part questions, questions_proof, reorganizing, moving
 
 import ./decision { Decision }
 import ./history { Entry }
 import ./lineage { Lineage, Link, Route, Topic }
-import ./overview { Row, State }
+import ./overview { Leaf, Row, State }
 import ./problem { Problem }
 import ./promises { Person, Question }
+import ./reasons
 import ./rules
 import ./tree { Tree, root }
 

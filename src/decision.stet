@@ -60,6 +60,16 @@ internal fn combined(decisions: [Decision]) -> Decision {
   claim result.is_yes() == every each in decisions { each.is_yes() }
   claim (result is :refused(_)) == any each in decisions { each is :refused(_) }
 
+  // After a refusal come the default, a missing confirmation, an expired one and a pause.
+  claim every each in decisions {
+    match each {
+      :off_by_default => result is :refused(_) | :off_by_default
+      :unconfirmed(_) => result is :refused(_) | :off_by_default | :unconfirmed(_)
+      :expired(_) => result is not :paused(_)
+      else => true
+    }
+  }
+
   decisions.max_by(each => (weight(each), each.cited()?.at else Moment.epoch()))
     else panic("the list isn't empty")
 }

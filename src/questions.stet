@@ -14,33 +14,61 @@ pub fn Catalog.decide(self, history: [Entry], topic: Str, channel: Str, now: Mom
   }
 
   claim if succeeds { cites_truly(result, history, now) }
+  claim if succeeds {
+    result.is_yes() == @all_get(true, history, topic, channel, now)
+  }
+
+  claim if succeeds { @explains(result, history, topic, channel, now) }
+  claim succeeds == @knows_names(history, topic, channel)
 
   @check_question(history, topic, channel)
-  decision.combined(@decide_leaves(history, topic, channel, now))
+  decisions = @decide_leaves(history, topic, channel, now)
+  proof @answers_add_up(decisions, history, topic, channel, now)
+  decision.combined(decisions)
 }
 
 // Says whether everything beneath a topic and a channel gets a yes, or nothing does, or some of it.
 pub fn Catalog.state(self, history: [Entry], topic: Str, channel: Str, now: Moment) -> State
     fails Problem {
+  claim if succeeds { @has_state(result, history, topic, channel, now) }
+  claim succeeds == @knows_names(history, topic, channel)
+
   @check_question(history, topic, channel)
-  overview.state_of(@decide_leaves(history, topic, channel, now))
+  @state_of(history, topic, channel, now)
 }
 
 // Returns the state of every topic on a channel, with each branch just before its contents.
 pub fn Catalog.topic_overview(self, history: [Entry], channel: Str, now: Moment) -> List<Row>
     fails Problem {
+  claim if succeeds {
+    overview.lists(result, @topics)
+      and every row in result { @has_state(row.state, history, row.name, channel, now) }
+  }
+
+  claim succeeds == @knows_names(history, root, channel)
+
   @check_question(history, root, channel)
-  overview.rows(@topics, topic => overview.state_of(@decide_leaves(history, topic, channel, now)))
+  leaves =
+    @topics.leaves(root).map(name => Leaf { name, state: @state_of(history, name, channel, now) })
+  proof @topics_add_up(leaves, history, channel, now)
+  overview.rows(@topics, leaves)
 }
 
 // Returns the state of every channel for a topic, with each branch just before its contents.
 pub fn Catalog.channel_overview(self, history: [Entry], topic: Str, now: Moment) -> List<Row>
     fails Problem {
+  claim if succeeds {
+    overview.lists(result, @channels)
+      and every row in result { @has_state(row.state, history, topic, row.name, now) }
+  }
+
+  claim succeeds == @knows_names(history, topic, root)
+
   @check_question(history, topic, root)
-  overview.rows(
-    @channels,
-    channel => overview.state_of(@decide_leaves(history, topic, channel, now)),
-  )
+  leaves =
+    @channels.leaves(root).map(name => Leaf { name, state: @state_of(history, topic, name, now) })
+  proof @channels_add_up(leaves, history, topic, now)
+  overview.rows(@channels, leaves)
 }
 
 // Fails unless the catalog knows an entry's topic and channel. Call it before you store an entry.
@@ -51,9 +79,19 @@ pub fn Catalog.check_entry(self, entry: Entry) fails Problem {
 }
 
 fn Catalog.check_question(self, history: [Entry], topic: Str, channel: Str) fails Problem {
+  claim succeeds == @knows_names(history, topic, channel)
+
   @check_topic(topic)
   @check_channel(channel)
   for entry in history { @check_entry(entry) }
+}
+
+fn Catalog.state_of(self, history: [Entry], topic: Str, channel: Str, now: Moment) -> State {
+  claim @has_state(result, history, topic, channel, now)
+
+  decisions = @decide_leaves(history, topic, channel, now)
+  proof @answers_add_up(decisions, history, topic, channel, now)
+  overview.state_of(decisions)
 }
 
 // Returns a decision for each pair of leaves beneath a topic and a channel.
@@ -64,10 +102,7 @@ fn Catalog.decide_leaves(
   channel: Str,
   now: Moment,
 ) -> List<Decision> {
-  claim if result.all(each => each.is_yes()) { @allows_yes(history, topic, channel, now) }
-  claim if @demands_yes(history, topic, channel, now) { result.all(each => each.is_yes()) }
-  claim result.any(each => each is :refused(_)) == @has_refusal(history, topic, channel, now)
-  claim every each in result { cites_truly(each, history, now) }
+  claim @are_answers(result, history, @topics.leaves(topic), @channels.leaves(channel), now)
 
   channels = @channels.leaves(channel)
   @topics.leaves(topic).flat_map(leaf => @decide_channels(history, leaf, channels, now))
@@ -80,15 +115,12 @@ fn Catalog.decide_channels(
   channels: [Text],
   now: Moment,
 ) -> List<Decision> {
-  claim result.any(each => each is :refused(_))
-    == any way in channels { @is_refused_on(history, topic, way, now) }
-  claim every each in result { cites_truly(each, history, now) }
-  claim if result.all(each => each.is_yes()) {
-    every way in channels { @leaf_allows_yes(history, topic, way, now) }
+  claim every each in result {
+    any way in channels { @is_answer(each, history, topic, way, now) }
   }
 
-  claim if channels.all(way => @leaf_demands_yes(history, topic, way, now)) {
-    result.all(each => each.is_yes())
+  claim every way in channels {
+    any each in result { @is_answer(each, history, topic, way, now) }
   }
 
   channels.map(channel => @decide_leaf(history, topic, channel, now))
@@ -99,72 +131,10 @@ fn Catalog.decide_leaf(self, history: [Entry], topic: Str, channel: Str, now: Mo
   claim if @leaf_demands_yes(history, topic, channel, now) { result.is_yes() }
   claim if result.is_yes() { @leaf_allows_yes(history, topic, channel, now) }
   claim cites_truly(result, history, now)
+  claim result.is_yes() == @gets_yes(history, topic, channel, now)
+  claim @leaf_explains(result, history, topic, channel, now)
+  claim @is_answer(result, history, topic, channel, now)
 
   path = @channels.path(channel)
   decision.combined(@lineages[topic].map(lineage => rules.decide(lineage, path, history, now)))
-}
-
-// Whether the rules allow a yes for every pair of leaves beneath a topic and a channel.
-spec fn Catalog.allows_yes(self, history: [Entry], topic: Str, channel: Str, now: Moment) -> Bool {
-  @topics.has(topic) and @channels.has(channel) and every leaf in @topics.leaves(topic) {
-    every way in @channels.leaves(channel) { @leaf_allows_yes(history, leaf, way, now) }
-  }
-}
-
-spec fn Catalog.leaf_allows_yes(
-  self,
-  history: [Entry],
-  topic: Str,
-  channel: Str,
-  now: Moment,
-) -> Bool {
-  opaque
-  @lineages.has(topic) and @channels.has(channel) and every lineage in @lineages[topic] {
-    Question { lineage, channel_path: @channels.path(channel), now }.allows_yes(history)
-  }
-}
-
-// Whether the rules call for a yes for every pair of leaves beneath a topic and a channel.
-spec fn Catalog.demands_yes(self, history: [Entry], topic: Str, channel: Str, now: Moment) -> Bool {
-  @topics.has(topic) and @channels.has(channel) and every leaf in @topics.leaves(topic) {
-    every way in @channels.leaves(channel) { @leaf_demands_yes(history, leaf, way, now) }
-  }
-}
-
-spec fn Catalog.leaf_demands_yes(
-  self,
-  history: [Entry],
-  topic: Str,
-  channel: Str,
-  now: Moment,
-) -> Bool {
-  opaque
-  @lineages.has(topic) and @channels.has(channel) and every lineage in @lineages[topic] {
-    Question { lineage, channel_path: @channels.path(channel), now }.demands_yes(history)
-  }
-}
-
-// Whether a refusal stands against some pair of leaves beneath a topic and a channel.
-spec fn Catalog.has_refusal(self, history: [Entry], topic: Str, channel: Str, now: Moment) -> Bool {
-  @topics.has(topic) and @channels.has(channel) and any leaf in @topics.leaves(topic) {
-    any way in @channels.leaves(channel) { @is_refused_on(history, leaf, way, now) }
-  }
-}
-
-spec fn Catalog.is_refused_on(
-  self,
-  history: [Entry],
-  topic: Str,
-  channel: Str,
-  now: Moment,
-) -> Bool {
-  opaque
-  @channels.has(channel)
-    and @is_refused(topic, Person { history, channel_path: @channels.path(channel), now })
-}
-
-// Whether the entry that a decision cites, if any, is the person's own and had been made by then.
-spec fn cites_truly(decision: Decision, history: [Entry], now: Moment) -> Bool {
-  opaque
-  if decision.cited() is some(entry) { history.has(entry) and entry.at <= now } else { true }
 }

@@ -63,10 +63,14 @@ pub fn Tree.branch(self, top: Str) -> List<Text> {
   require @has(top)
   claim every name: Text { result.has(name) == @is_within(name, top) }
   claim is_distinct(result)
+  claim result.last() is some(last) and @is_leaf(last)
 
   var found = List<Text>(), waiting: List<Text> = [top]
   for count in 0..@nodes.size {
     invariant found.size == count and is_walk(@nodes, top, found, waiting)
+    invariant if waiting.is_empty() {
+      found.last() is some(last) and @has(last) and @children(last).is_empty()
+    }
 
     proof walk_step(@nodes, top, found, waiting)
     name = waiting.pop() else break
@@ -82,6 +86,7 @@ pub fn Tree.branch(self, top: Str) -> List<Text> {
 pub fn Tree.leaves(self, top: Str) -> List<Text> {
   require @has(top)
   claim every name: Text { result.has(name) == @is_leaf_of(name, top) }
+  claim not result.is_empty()
 
   @branch(top).filter(name => @is_leaf(name))
 }

@@ -127,9 +127,10 @@ proof fn walk_step(nodes: Nodes, top: Str, found: [Text], waiting: [Text]) {
 
 // A walk that has found as many names as the tree has can't have missed one.
 proof fn walk_ends(nodes: Nodes, top: Str, found: [Text], waiting: [Text]) {
-  require is_walk(nodes, top, found, waiting) and (waiting.is_empty() or found.size == nodes.size)
+  require is_tree(nodes) and is_walk(nodes, top, found, waiting)
+  require waiting.is_empty() or found.size == nodes.size
 
-  claim is_distinct(found)
+  claim is_distinct(found) and waiting.is_empty()
   claim every name: Text { found.has(name) == is_within(nodes, name, top) }
 
   prove every name in found { is_within(nodes, name, top) } by {
@@ -137,6 +138,9 @@ proof fn walk_ends(nodes: Nodes, top: Str, found: [Text], waiting: [Text]) {
   }
 
   pigeonhole(found, name => name, nodes.keys())
+  if waiting.last() is some(next) {
+    prove is_within(nodes, next, next) and is_accounted_for(nodes, top, found, waiting, next)
+  }
 }
 
 spec fn has_moved_paths(before: Nodes, after: Nodes, moved: Str, parent: Str) -> Bool {
@@ -264,4 +268,47 @@ proof fn removing_keeps_tree(before: Nodes, detached: Nodes, after: Nodes, leaf:
   prove has_sound_paths(after)
   prove has_sound_children(after)
   prove lists_every_child(after)
+}
+
+// What other modules need to know of `is_within`.
+pub proof fn Tree.is_ordered(self) {
+  claim @has(root)
+  claim every name: Text {
+    @has(name) == @is_within(name, name) and @has(name) == @is_within(name, root)
+  }
+
+  claim every name: Text {
+    every top: Text {
+      if @is_within(name, top) {
+        @has(name) and @has(top) and (name == top or not @is_within(top, name))
+      }
+    }
+  }
+
+  claim every name: Text {
+    every middle: Text {
+      every top: Text {
+        if @is_within(name, middle) and @is_within(middle, top) { @is_within(name, top) }
+      }
+    }
+  }
+}
+
+pub proof fn Tree.leaves_are_their_own(self) {
+  claim every leaf: Text {
+    every top: Text {
+      @is_leaf_of(leaf, top) == (@is_leaf_of(leaf, root) and @is_within(leaf, top))
+    }
+  }
+
+  claim every leaf: Text {
+    every top: Text {
+      if @is_leaf_of(leaf, top) {
+        @is_leaf_of(leaf, leaf)
+          and every other: Text { other == leaf or not @is_leaf_of(other, leaf) }
+      }
+    }
+  }
+
+  @is_ordered()
 }

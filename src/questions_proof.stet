@@ -1,0 +1,260 @@
+// Extends the promises and reasons from one lineage to all the leaves of a topic and a channel.
+
+part of catalog
+
+// Whether a question is about a current topic and channel, and the history has no unknown name.
+spec fn Catalog.knows_names(self, history: [Entry], topic: Str, channel: Str) -> Bool {
+  opaque
+  @topics.has(topic)
+    and not @retired.has(topic)
+    and @channels.has(channel)
+    and every entry in history {
+      (@topics.has(entry.topic) or @retired.has(entry.topic)) and @channels.has(entry.channel)
+    }
+}
+
+spec fn Catalog.has_state(
+  self,
+  state: State,
+  history: [Entry],
+  topic: Str,
+  channel: Str,
+  now: Moment,
+) -> Bool {
+  (state is :on) == @all_get(true, history, topic, channel, now)
+    and (state is :off) == @all_get(false, history, topic, channel, now)
+}
+
+// Whether every pair of leaves beneath a topic and a channel gets a yes, or else every pair a no.
+spec fn Catalog.all_get(
+  self,
+  is_yes: Bool,
+  history: [Entry],
+  topic: Str,
+  channel: Str,
+  now: Moment,
+) -> Bool {
+  opaque
+  every leaf: Text {
+    every way: Text {
+      if @topics.is_leaf_of(leaf, topic) and @channels.is_leaf_of(way, channel) {
+        @gets_yes(history, leaf, way, now) == is_yes
+      }
+    }
+  }
+}
+
+spec fn Catalog.gets_yes(self, history: [Entry], topic: Str, channel: Str, now: Moment) -> Bool {
+  opaque
+  @lineages.has(topic) and @channels.has(channel) and every lineage in @lineages[topic] {
+    reasons.is_yes(Question { lineage, channel_path: @channels.path(channel), now }, history)
+  }
+}
+
+// Whether a decision's reason is true of some pair of leaves beneath a topic and a channel.
+spec fn Catalog.explains(
+  self,
+  answer: Decision,
+  history: [Entry],
+  topic: Str,
+  channel: Str,
+  now: Moment,
+) -> Bool {
+  any leaf: Text {
+    @topics.is_leaf_of(leaf, topic) and any way: Text {
+      @channels.is_leaf_of(way, channel) and @leaf_explains(answer, history, leaf, way, now)
+    }
+  }
+}
+
+spec fn Catalog.leaf_explains(
+  self,
+  answer: Decision,
+  history: [Entry],
+  topic: Str,
+  channel: Str,
+  now: Moment,
+) -> Bool {
+  opaque
+  @lineages.has(topic) and @channels.has(channel) and any lineage in @lineages[topic] {
+    reasons.explains(
+      answer,
+      Question { lineage, channel_path: @channels.path(channel), now },
+      history,
+    )
+  }
+}
+
+// Whether the rules allow a yes for every pair of leaves beneath a topic and a channel.
+spec fn Catalog.allows_yes(self, history: [Entry], topic: Str, channel: Str, now: Moment) -> Bool {
+  @topics.has(topic) and @channels.has(channel) and every leaf in @topics.leaves(topic) {
+    every way in @channels.leaves(channel) { @leaf_allows_yes(history, leaf, way, now) }
+  }
+}
+
+spec fn Catalog.leaf_allows_yes(
+  self,
+  history: [Entry],
+  topic: Str,
+  channel: Str,
+  now: Moment,
+) -> Bool {
+  opaque
+  @lineages.has(topic) and @channels.has(channel) and every lineage in @lineages[topic] {
+    Question { lineage, channel_path: @channels.path(channel), now }.allows_yes(history)
+  }
+}
+
+// Whether the rules call for a yes for every pair of leaves beneath a topic and a channel.
+spec fn Catalog.demands_yes(self, history: [Entry], topic: Str, channel: Str, now: Moment) -> Bool {
+  @topics.has(topic) and @channels.has(channel) and every leaf in @topics.leaves(topic) {
+    every way in @channels.leaves(channel) { @leaf_demands_yes(history, leaf, way, now) }
+  }
+}
+
+spec fn Catalog.leaf_demands_yes(
+  self,
+  history: [Entry],
+  topic: Str,
+  channel: Str,
+  now: Moment,
+) -> Bool {
+  opaque
+  @lineages.has(topic) and @channels.has(channel) and every lineage in @lineages[topic] {
+    Question { lineage, channel_path: @channels.path(channel), now }.demands_yes(history)
+  }
+}
+
+// Whether a refusal stands against some pair of leaves beneath a topic and a channel.
+spec fn Catalog.has_refusal(self, history: [Entry], topic: Str, channel: Str, now: Moment) -> Bool {
+  @topics.has(topic) and @channels.has(channel) and any leaf in @topics.leaves(topic) {
+    any way in @channels.leaves(channel) { @is_refused_on(history, leaf, way, now) }
+  }
+}
+
+spec fn Catalog.is_refused_on(
+  self,
+  history: [Entry],
+  topic: Str,
+  channel: Str,
+  now: Moment,
+) -> Bool {
+  opaque
+  @channels.has(channel)
+    and @is_refused(topic, Person { history, channel_path: @channels.path(channel), now })
+}
+
+// Whether the entry that a decision cites, if any, is the person's own and had been made by then.
+spec fn cites_truly(decision: Decision, history: [Entry], now: Moment) -> Bool {
+  opaque
+  if decision.cited() is some(entry) { history.has(entry) and entry.at <= now } else { true }
+}
+
+// Whether some decisions are the answers for each pair of some leaves.
+spec fn Catalog.are_answers(
+  self,
+  answers: [Decision],
+  history: [Entry],
+  topics: [Text],
+  channels: [Text],
+  now: Moment,
+) -> Bool {
+  opaque
+  (every each in answers {
+    any leaf in topics {
+      any way in channels { @is_answer(each, history, leaf, way, now) }
+    }
+  })
+    and every leaf in topics {
+      every way in channels {
+        any each in answers { @is_answer(each, history, leaf, way, now) }
+      }
+    }
+}
+
+spec fn Catalog.is_answer(
+  self,
+  answer: Decision,
+  history: [Entry],
+  topic: Str,
+  channel: Str,
+  now: Moment,
+) -> Bool {
+  opaque
+  answer.is_yes() == @gets_yes(history, topic, channel, now)
+    and (answer is :refused(_)) == @is_refused_on(history, topic, channel, now)
+    and (if answer.is_yes() { @leaf_allows_yes(history, topic, channel, now) })
+    and (if @leaf_demands_yes(history, topic, channel, now) { answer.is_yes() })
+    and @leaf_explains(answer, history, topic, channel, now)
+    and cites_truly(answer, history, now)
+}
+
+proof fn Catalog.answers_add_up(
+  self,
+  answers: [Decision],
+  history: [Entry],
+  topic: Str,
+  channel: Str,
+  now: Moment,
+) {
+  require @topics.has(topic) and @channels.has(channel)
+  require @are_answers(answers, history, @topics.leaves(topic), @channels.leaves(channel), now)
+
+  spec is_yes = answers.all(each => each.is_yes())
+  claim not answers.is_empty()
+  claim is_yes == @all_get(true, history, topic, channel, now)
+  claim answers.any(each => each.is_yes()) != @all_get(false, history, topic, channel, now)
+  claim answers.any(each => each is :refused(_)) == @has_refusal(history, topic, channel, now)
+  claim if is_yes { @allows_yes(history, topic, channel, now) }
+  claim if @demands_yes(history, topic, channel, now) { is_yes }
+  claim every each in answers { cites_truly(each, history, now) }
+  claim every each in answers { @explains(each, history, topic, channel, now) }
+}
+
+proof fn Catalog.topics_add_up(self, leaves: [Leaf], history: [Entry], channel: Str, now: Moment) {
+  require leaves.map(leaf => leaf.name) == @topics.leaves(root)
+  require every leaf in leaves { @has_state(leaf.state, history, leaf.name, channel, now) }
+
+  claim every row: Row {
+    if overview.sums_up(row.state, row.name, @topics, leaves) {
+      @has_state(row.state, history, row.name, channel, now)
+    }
+  } by {
+    prove overview.are_all(:on, row.name, @topics, leaves)
+      == @all_get(true, history, row.name, channel, now)
+    prove overview.are_all(:off, row.name, @topics, leaves)
+      == @all_get(false, history, row.name, channel, now)
+  }
+
+  @topics.leaves_are_their_own()
+  prove every leaf in leaves { @topics.is_leaf_of(leaf.name, root) }
+  prove every name: Text {
+    if @topics.is_leaf_of(name, root) {
+      any leaf in leaves { leaf.name == name }
+    }
+  }
+}
+
+proof fn Catalog.channels_add_up(self, leaves: [Leaf], history: [Entry], topic: Str, now: Moment) {
+  require leaves.map(leaf => leaf.name) == @channels.leaves(root)
+  require every leaf in leaves { @has_state(leaf.state, history, topic, leaf.name, now) }
+
+  claim every row: Row {
+    if overview.sums_up(row.state, row.name, @channels, leaves) {
+      @has_state(row.state, history, topic, row.name, now)
+    }
+  } by {
+    prove overview.are_all(:on, row.name, @channels, leaves)
+      == @all_get(true, history, topic, row.name, now)
+    prove overview.are_all(:off, row.name, @channels, leaves)
+      == @all_get(false, history, topic, row.name, now)
+  }
+
+  @channels.leaves_are_their_own()
+  prove every leaf in leaves { @channels.is_leaf_of(leaf.name, root) }
+  prove every name: Text {
+    if @channels.is_leaf_of(name, root) {
+      any leaf in leaves { leaf.name == name }
+    }
+  }
+}
