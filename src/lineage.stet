@@ -43,6 +43,11 @@ pub data Link {
 // others.
 pub data Route { at: Moment, fork: Text, left: List<Text>, joined: List<Topic> }
 
+pub spec fn Route.joins(self, name: Str) -> Bool {
+  opaque
+  any topic in @joined { topic.name == name }
+}
+
 pub fn Link.carries(self, entry: Entry) -> Bool {
   @topic.name == entry.topic
     and not (@joined_at is some(joined) and entry.at <= joined)
@@ -104,6 +109,10 @@ pub fn Lineage.moved(self, route: Route) -> Lineage {
     person.has_spoken_after(route.at) or person.refuses(result) == person.refuses(self)
   }
 
+  claim every person: Person {
+    if person.refuses(self) { person.refuses(result) or person.has_chosen_along(route) }
+  }
+
   links = @links.map(link => {
     is_left = link.left_at is none and route.left.has(link.topic.name)
     if is_left { Link { ..link, left_at: route.at } } else { link }
@@ -115,7 +124,7 @@ pub fn Lineage.moved(self, route: Route) -> Lineage {
   })
 
   closed = Lineage { ..self, links }
-  proof closed_links(self, closed, route.at)
+  proof closed_links(self, closed, route)
   below_fork = @position(route.fork) + 1
   below_parent = @position(route.left.last() else route.fork) + 1
   closed.set_apart(below_fork, below_parent).with_links_at(below_fork, joined)
@@ -147,6 +156,10 @@ pub fn Lineage.with_emptied(self, branch: Str, at: Moment) -> Lineage {
 
   claim every person: Person {
     person.has_spoken_after(at) or person.refuses(result) == person.refuses(self)
+  }
+
+  claim every person: Person {
+    if person.refuses(self) { person.refuses(result) }
   }
 
   claim every entry: Entry {
@@ -215,7 +228,11 @@ fn Lineage.shares(self, link: Link) -> Bool {
 }
 
 // Returns the settings of this topic or one above it.
-pub fn Lineage.topic_named(self, name: Str) -> Topic { @links[@position(name)].topic }
+pub fn Lineage.topic_named(self, name: Str) -> Topic {
+  claim result.name == name
+
+  @links[@position(name)].topic
+}
 
 fn Lineage.position(self, name: Str) -> Int {
   @links.find_where(link => link.is_open_to(name))
@@ -229,6 +246,12 @@ fn Lineage.with_links_at(self, at: Int, added: [Link]) -> Lineage {
     if is_unused(added, person.history) { person.refuses(result) == person.refuses(self) }
   } by {
     unused_links(self, result, at, added, person)
+  }
+
+  claim every person: Person {
+    if carries_no_acceptance(added, person) and person.refuses(self) { person.refuses(result) }
+  } by {
+    links_without_acceptances(self, result, at, added, person)
   }
 
   Lineage { ..self, links: @links[..at] + added + @links[at..] }

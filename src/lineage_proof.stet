@@ -1,4 +1,5 @@
-// Shows that adding links to a lineage changes no refusal, if no entry uses them.
+// Shows that adding links to a lineage changes no refusal, if no entry uses them, and lifts none if
+// no acceptance does.
 
 part of lineage
 
@@ -22,17 +23,49 @@ proof fn refused_alike(before: Lineage, after: Lineage, person: Person) {
   claim person.refuses(before) == person.refuses(after)
 }
 
-proof fn closed_links(before: Lineage, after: Lineage, time: Moment) {
+// Whether no refusal stops reaching a lineage, no acceptance starts to, and no acceptance becomes
+// narrower than a refusal.
+spec fn favors_refusals(before: Lineage, after: Lineage, person: Person) -> Bool {
+  was = person.question(before)
+  now = person.question(after)
+  (every entry in person.history {
+    (if was.is_refusal(entry) { now.is_refusal(entry) })
+      and if now.is_acceptance(entry) { was.is_acceptance(entry) }
+  })
+    and every yes in person.history {
+      every no in person.history {
+        if now.is_acceptance(yes) and was.is_refusal(no) and now.is_within(yes, no) {
+          was.is_within(yes, no)
+        }
+      }
+    }
+}
+
+proof fn still_refused(before: Lineage, after: Lineage, person: Person) {
+  require favors_refusals(before, after, person) and person.refuses(before)
+
+  claim person.refuses(after)
+}
+
+proof fn closed_links(before: Lineage, after: Lineage, route: Route) {
   require after.links.size == before.links.size
   require every at, link in before.links {
     after.links[at] == link
-      or (link.left_at is none and after.links[at] == Link { ..link, left_at: time })
+      or (link.left_at is none
+        and route.left.has(link.topic.name)
+        and after.links[at] == Link { ..link, left_at: route.at })
   }
 
   claim every person: Person {
-    if not person.has_spoken_after(time) { person.refuses(before) == person.refuses(after) }
+    if not person.has_spoken_after(route.at) { person.refuses(before) == person.refuses(after) }
   } by {
     refused_alike(before, after, person)
+  }
+
+  claim every person: Person {
+    if person.refuses(before) and not person.has_chosen_along(route) { person.refuses(after) }
+  } by {
+    still_refused(before, after, person)
   }
 }
 
@@ -50,6 +83,30 @@ proof fn unused_links(before: Lineage, after: Lineage, at: Int, added: [Link], p
   claim person.refuses(before) == person.refuses(after)
 
   refused_alike(before, after, person)
+}
+
+spec fn carries_no_acceptance(links: [Link], person: Person) -> Bool {
+  every link in links {
+    every entry in person.history {
+      not (entry.act is :accept and person.counts(entry) and link.carries(entry))
+    }
+  }
+}
+
+proof fn links_without_acceptances(
+  before: Lineage,
+  after: Lineage,
+  at: Int,
+  added: [Link],
+  person: Person,
+) {
+  require 0 <= at <= before.links.size
+  require after.links == before.links[..at] + added + before.links[at..]
+  require carries_no_acceptance(added, person) and person.refuses(before)
+
+  claim person.refuses(after)
+
+  still_refused(before, after, person)
 }
 
 spec fn differs_only_in_place(before: Lineage, after: Lineage) -> Bool {

@@ -9,7 +9,16 @@ part of catalog
 // Refusals and pauses that name it after `at` reach every topic that was ever moved out of it.
 pub fn Catalog.move(edit self, topic: Str, under: Str, at: Moment) fails Problem {
   claim every person: Person {
-    person.has_spoken_after(at) or @keeps_refusals(old self, person)
+    @keeps_refusals(old self, person) or (old self).has_chosen_since(person, topic, under, at)
+  }
+
+  // What isn't moved keeps its refusals whatever the person has said since.
+  claim every person: Person {
+    every name: Text {
+      if (old self).is_refused(name, person) and not (old @topics).is_within(name, topic) {
+        @is_refused(name, person) or @retired.has(name)
+      }
+    }
   }
 
   claim every branch: Text {
@@ -18,14 +27,43 @@ pub fn Catalog.move(edit self, topic: Str, under: Str, at: Moment) fails Problem
 
   @check_move(topic, under, at)
   if @topics.parent(topic) == under { return }
-  old_path = @topics.path(@topics.parent(topic)).list()
-  new_path = @topics.path(under).list()
+  route = @route(topic, under, at)
+  @carry(topic, under, route)
+  spec carried = self
+  for name in reverse route.left {
+    invariant every person: Person { @keeps_refusals(carried, person) }
+    invariant every branch: Text {
+      if @retired.has(branch) and not (old @retired).has(branch) { @heeds_opt_outs(branch, at) }
+    }
+
+    if @topics.is_leaf(name) { @retire_emptied(name, at) }
+  }
+}
+
+fn Catalog.route(self, topic: Str, under: Str, at: Moment) -> Route {
+  claim result.at == at and is_route(result, @topics, topic, under)
+
+  old_path = @topics.path(@topics.parent(topic))
+  new_path = @topics.path(under)
   shared = old_path.common_prefix(new_path).size
-  route = Route {
+  proof @topics.paths_fork(@topics.parent(topic), under, shared)
+  Route {
     at,
     fork: old_path[shared - 1],
     left: old_path[shared..].list(),
     joined: new_path[shared..].map(name => @lineages[under][0].topic_named(name)),
+  }
+}
+
+// Takes a topic and all beneath it along a route.
+fn Catalog.carry(edit self, topic: Str, under: Str, route: Route) {
+  claim identical(@retired, old @retired)
+  claim every person: Person {
+    person.has_chosen_along(route) or @has_all_refusals(old self, person)
+  }
+
+  claim every name: Text {
+    (old @topics).is_within(name, topic) or @lineages.get(name) == (old @lineages).get(name)
   }
 
   // The former branches of all the parent's lineages are passed on, as an emptied one has to reach
@@ -34,7 +72,7 @@ pub fn Catalog.move(edit self, topic: Str, under: Str, at: Moment) fails Problem
   others = @lineages[under].filter(lineage => lineage.is_from_move)
   for name in @topics.branch(topic) {
     invariant every person: Person {
-      person.has_spoken_after(at) or @has_all_refusals(old self, person)
+      person.has_chosen_along(route) or @has_all_refusals(old self, person)
     }
 
     moved = @lineages[name].map(lineage => lineage.moved(route))
@@ -43,18 +81,7 @@ pub fn Catalog.move(edit self, topic: Str, under: Str, at: Moment) fails Problem
   }
 
   @topics.move(topic, under)
-  @last_move = at
-  for name in reverse route.left {
-    invariant every person: Person {
-      person.has_spoken_after(at) or @keeps_refusals(old self, person)
-    }
-
-    invariant every branch: Text {
-      if @retired.has(branch) and not (old @retired).has(branch) { @heeds_opt_outs(branch, at) }
-    }
-
-    if @topics.is_leaf(name) { @retire_emptied(name, at) }
-  }
+  @last_move = route.at
 }
 
 // Returns the lineages of a branch that a newcomer takes on. Those from the branch's own moves are
@@ -79,17 +106,12 @@ fn Catalog.retire_emptied(edit self, branch: Str, at: Moment) {
     if name == branch or (old self).heeds_opt_outs(name, at) { @heeds_opt_outs(name, at) }
   }
 
-  claim every person: Person {
-    person.has_spoken_after(at) or @keeps_refusals(old self, person)
-  }
+  claim every person: Person { @keeps_refusals(old self, person) }
 
   @retire(branch)
   spec start = self
   for _, edit lineages in @lineages {
-    invariant every person: Person {
-      person.has_spoken_after(at) or @has_all_refusals(start, person)
-    }
-
+    invariant every person: Person { @has_all_refusals(start, person) }
     invariant every name: Text {
       if start.heeds_opt_outs(name, at) { @heeds_opt_outs(name, at) }
     }
@@ -119,5 +141,35 @@ fn Catalog.check_move(self, topic: Str, under: Str, at: Moment) fails Problem {
 spec fn Catalog.heeds_opt_outs(self, branch: Str, after: Moment) -> Bool {
   every _, lineages in @lineages {
     every lineage in lineages { promises.heeds_opt_outs(lineage, branch, after) }
+  }
+}
+
+// Whether, since a move, the person has accepted a branch that it joins or refused one that it
+// leaves. The move is meant to change what those reach.
+spec fn Catalog.has_chosen_since(self, person: Person, topic: Str, under: Str, at: Moment) -> Bool {
+  any entry in person.history {
+    person.counts(entry) and entry.at > at and match entry.act {
+      :accept => is_joined(entry.topic, @topics, topic, under)
+      :refuse => is_left(entry.topic, @topics, topic, under)
+      else => false
+    }
+  }
+}
+
+spec fn is_joined(branch: Str, topics: Tree, topic: Str, under: Str) -> Bool {
+  topics.is_within(under, branch) and not topics.is_beneath(topic, branch)
+}
+
+spec fn is_left(branch: Str, topics: Tree, topic: Str, under: Str) -> Bool {
+  topics.is_beneath(topic, branch) and not topics.is_within(under, branch)
+}
+
+spec fn is_route(route: Route, topics: Tree, topic: Str, under: Str) -> Bool {
+  opaque
+  every branch: Text {
+    route.left.has(branch) == is_left(branch, topics, topic, under)
+      and route.joins(branch) == is_joined(branch, topics, topic, under)
+      and topics.is_within(route.fork, branch)
+        == (topics.is_beneath(topic, branch) and topics.is_within(under, branch))
   }
 }

@@ -2,7 +2,7 @@
 // compiled. The only code that it calls is Lineage.depth, whose claims fix its result by `reaches`.
 
 import ./history { Entry }
-import ./lineage { Lineage, Link, Topic }
+import ./lineage { Lineage, Link, Route, Topic }
 
 // Whether an entry reaches a topic by a link.
 pub spec fn reaches(entry: Entry, link: Link) -> Bool {
@@ -163,4 +163,20 @@ pub spec fn Person.has_named(self, topic: Str) -> Bool {
 
 pub spec fn Person.has_spoken_after(self, time: Moment) -> Bool {
   any entry in @history { entry.at > time }
+}
+
+// Whether an entry has been made by now, and covers this channel.
+pub spec fn Person.counts(self, entry: Entry) -> Bool {
+  entry.at <= @now and @channel_path.has(entry.channel)
+}
+
+// Whether, since a move, they've accepted a branch that it joins or refused one that it leaves.
+pub spec fn Person.has_chosen_along(self, route: Route) -> Bool {
+  any entry in @history {
+    @counts(entry) and entry.at > route.at and match entry.act {
+      :accept => route.joins(entry.topic)
+      :refuse => route.left.has(entry.topic)
+      else => false
+    }
+  }
 }

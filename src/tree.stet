@@ -16,6 +16,14 @@ pub type Tree { nodes: Nodes }
 // Whether a name is `top`, or is beneath it.
 pub spec fn Tree.is_within(self, name: Str, top: Str) -> Bool { is_within(@nodes, name, top) }
 
+pub spec fn Tree.is_beneath(self, name: Str, top: Str) -> Bool {
+  name != top and @is_within(name, top)
+}
+
+pub spec fn Tree.is_child_of(self, name: Str, parent: Str) -> Bool {
+  @has(parent) and every top: Text { @is_beneath(name, top) == @is_within(parent, top) }
+}
+
 // Whether a name is within `top`, and has nothing beneath it.
 pub spec fn Tree.is_leaf_of(self, name: Str, top: Str) -> Bool {
   opaque
@@ -40,6 +48,7 @@ pub fn Tree.path(self, name: Str) -> [Text] {
 
 pub fn Tree.parent(self, name: Str) -> Str {
   require @has(name) and name != root
+  claim @is_child_of(name, result) by { is_just_beneath(@nodes, name, result) }
 
   path = @path(name)
   path[path.size - 2]

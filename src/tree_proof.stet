@@ -312,3 +312,44 @@ pub proof fn Tree.leaves_are_their_own(self) {
 
   @is_ordered()
 }
+
+proof fn is_just_beneath(nodes: Nodes, name: Str, parent: Str) {
+  require is_tree(nodes) and is_child(nodes, name, parent)
+
+  claim nodes.has(parent) and every top: Text {
+    (name != top and is_within(nodes, name, top)) == is_within(nodes, parent, top)
+  }
+
+  prove nodes.has(parent) and nodes[name].path == nodes[parent].path + [name]
+}
+
+// Once two paths have parted, they don't meet again.
+pub proof fn Tree.paths_fork(self, one: Str, other: Str, shared: Int) {
+  require @has(one) and @has(other) and shared == @path(one).common_prefix(@path(other)).size
+
+  claim shared > 0
+  claim every top: Text {
+    @path(one)[shared..].has(top) == (@is_within(one, top) and not @is_within(other, top))
+  }
+
+  claim every top: Text {
+    @path(other)[shared..].has(top) == (@is_within(other, top) and not @is_within(one, top))
+  }
+
+  claim every top: Text {
+    @is_within(@path(one)[shared - 1], top) == (@is_within(one, top) and @is_within(other, top))
+  }
+
+  first = @nodes[one].path
+  second = @nodes[other].path
+  prove first[..shared] == second[..shared]
+  prove shared == first.size or shared == second.size or first[shared] != second[shared]
+  prove every i, name in first {
+    every j, same in second {
+      if name == same { i == j and i < shared }
+    }
+  } by {
+    prove first[..i + 1] == second[..j + 1]
+    prove if i >= shared { first[..i + 1][shared] == second[..j + 1][shared] }
+  }
+}

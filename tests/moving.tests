@@ -30,6 +30,12 @@ test "accepting the new branch doesn't lift a refusal of the old, but accepting 
   expect tips([no, yes]) == :accepted(yes)
 }
 
+test "a refusal outlasts a move, whatever else the person says afterward" {
+  no = said(:refuse, each("all", "account", "tips"), 1)
+  later = each(said(:accept, "account", 6), said(:accept, "news", 6), said(:confirm, "tips", 6))
+  expect tips([no, later]) == :refused(no)
+}
+
 test "an earlier acceptance of the new branch doesn't turn it on" {
   no = said(:refuse, "all", 1)
   yes = said(:accept, "marketing", 2)
