@@ -1,16 +1,16 @@
 // The topics and channels that people choose among. A call that fails changes nothing.
 
-part questions, questions_proof, reorganizing, moving
+part questions, questions_proof, reorganizing, moving, ancestry
 
 import ./decision { Decision }
 import ./history { Entry }
-import ./lineage { Lineage, Link, Route, Topic }
+import ./lineage { Lineage, Link, Past, Route, Topic, is_by }
 import ./overview { Leaf, Row, State }
 import ./problem { Problem }
 import ./promises { Person, Question }
 import ./reasons
 import ./rules
-import ./tree { Tree, root }
+import ./tree { Tree, is_distinct, root }
 
 // A topic that has been replaced is retired. Entries may still name it, so its name is never
 // reused.
@@ -21,9 +21,15 @@ pub type Catalog {
   retired: Set<Text> = Set(),
   last_move: Moment? = none,
 }
+  // The lineages always agree with the tree.
+  claim every pub method {
+    if (old self).is_sound() { @is_sound() }
+  }
 
 // Returns a catalog with one topic and one channel, both named "all", and off by default.
 pub fn Catalog.new() -> Catalog {
+  claim result.is_sound() by { result.topics.is_ordered() }
+
   lineage = Lineage { links: [Link { topic: Topic { name: root } }] }
   Catalog { topics: Tree.new(), channels: Tree.new(), lineages: Map.of_pairs([(root, [lineage])]) }
 }
@@ -46,7 +52,14 @@ pub fn Catalog.add_topic(edit self, topic: Topic, under: Str = root) fails Probl
   @check_topic(under)
   @check_new(topic)
   @topics.add(topic.name, under)
-  @lineages[topic.name] = @lineages[under].map(lineage => lineage.with_subtopic(topic))
+  proof new_leaf_fits(old self, self, topic.name, under)
+  proof { (old @topics).is_ordered() }
+  inherited = @lineages[under].map(lineage => lineage.with_subtopic(topic))
+  prove if @is_sound() { @frame(root).fits_all(inherited, topic.name) } by {
+    heir_fits(@frame(root), @lineages[under], inherited, under, topic.name)
+  }
+
+  @lineages[topic.name] = inherited
 }
 
 fn Catalog.check_topic(self, name: Str) fails Problem {
@@ -59,6 +72,8 @@ fn Catalog.check_channel(self, name: Str) fails Problem {
 }
 
 fn Catalog.check_new(self, topic: Topic) fails Problem {
+  claim if succeeds { not @topics.has(topic.name) and not @retired.has(topic.name) }
+
   if @topics.has(topic.name) or @retired.has(topic.name) { fail :name_taken(topic.name) }
   if topic.confirmation is :good_for(span) and span <= 0s { fail :expires_at_once(topic.name) }
   if topic.on_by_default is some(channels) {

@@ -2,7 +2,7 @@
 // topics that it replaced, and its own. A topic may have several lineages, as a merged one has one
 // for each source, and it gets a yes only if all of them do.
 
-part lineage_proof
+part lineage_proof, lineage_shape
 
 import ./history { Entry }
 import ./promises { Person, heeds_opt_outs, lies_beneath, reaches }
@@ -85,6 +85,7 @@ pub fn Lineage.is_beneath(self, name: Str, depth: Int) -> Bool {
 
 // Returns the lineage of a new topic beneath this one.
 pub fn Lineage.with_subtopic(self, topic: Topic) -> Lineage {
+  claim result.adds_last(self, topic.name)
   claim every person: Person {
     person.has_named(topic.name) or person.refuses(result) == person.refuses(self)
   }
@@ -95,6 +96,7 @@ pub fn Lineage.with_subtopic(self, topic: Topic) -> Lineage {
 // Returns this lineage once a branch above the topic has been replaced. The successor counts as
 // narrower than its source, so accepting it lifts a refusal of the source.
 pub fn Lineage.with_successor(self, source: Str, successor: Topic) -> Lineage {
+  claim result.adds_after(self, successor.name, source)
   claim every person: Person {
     person.has_named(successor.name) or person.refuses(result) == person.refuses(self)
   }
@@ -105,6 +107,7 @@ pub fn Lineage.with_successor(self, source: Str, successor: Topic) -> Lineage {
 // Returns this lineage after a move. The branches that are joined count as broader than those that
 // are left, so accepting the new branch doesn't lift a refusal of the old. They bring no defaults.
 pub fn Lineage.moved(self, route: Route) -> Lineage {
+  claim result.follows(self, route)
   claim every person: Person {
     person.has_spoken_after(route.at) or person.refuses(result) == person.refuses(self)
   }
@@ -127,7 +130,10 @@ pub fn Lineage.moved(self, route: Route) -> Lineage {
   proof closed_links(self, closed, route)
   below_fork = @position(route.fork) + 1
   below_parent = @position(route.left.last() else route.fork) + 1
-  closed.set_apart(below_fork, below_parent).with_links_at(below_fork, joined)
+  departed = closed.set_apart(below_fork, below_parent)
+  arrived = departed.with_links_at(below_fork, joined)
+  proof route_is_followed(self, departed, arrived, route, below_fork, joined)
+  arrived
 }
 
 // Records what some of the links are beneath, so that confirming them meets no other requirement.
@@ -149,6 +155,11 @@ fn Lineage.set_apart(take self, from: Int, to: Int) -> Lineage {
 // Returns this lineage once a move has left a branch empty. If the topic has been in that branch,
 // later refusals of it are as narrow as those made just before the topic last left.
 pub fn Lineage.with_emptied(self, branch: Str, at: Moment) -> Lineage {
+  claim result.is_placed_as(self) and result.is_from_move == @is_from_move
+  claim every past: Past {
+    if @has_past(past) and past.retired.has(branch) { result.has_past(past) }
+  }
+
   claim heeds_opt_outs(result, branch, at)
   claim every other: Text {
     if heeds_opt_outs(self, other, at) { heeds_opt_outs(result, other, at) }
@@ -196,6 +207,11 @@ fn Link.ends_before(self, other: Link) -> Bool {
 // Returns a further lineage for a topic that has just moved, by which earlier refusals, pauses and
 // requirements of its new parent reach it. It's on by default, so that it only objects to those.
 pub fn Lineage.as_if_always_beneath(self, parent: Lineage) -> Lineage {
+  claim result.grafts(self, parent)
+  claim every past: Past {
+    if @has_past(past) and parent.has_past(past) { result.has_past(past) }
+  }
+
   above = parent.links.map(link => Link { ..link, joined_at: none })
   parent_name = parent.links[parent.links.size - 1].topic.name
   var below = @set_apart(0, @position(parent_name))
@@ -209,14 +225,25 @@ pub fn Lineage.as_if_always_beneath(self, parent: Lineage) -> Lineage {
 // Adds a link to each former branch that only the parent's other lineages know of, just above the
 // same topic as there. It carries nothing until that branch has been emptied.
 pub fn Lineage.with_former_branches_of(take self, others: [Lineage]) -> Lineage {
+  claim result.borrows_past(old self, others)
+
   for other in others {
+    invariant @borrows_past(old self, others)
+
     for at, link in other.links {
+      invariant @borrows_past(old self, others)
+
       name = link.topic.name
       if link.is_open() or @has_link_to(name) or other.last_stay(name) != at { continue }
       below = other.links[at..].first_where(next => next.is_open() and @shares(next))
         else panic("both lineages have an open link to the parent")
       former = Link { ..link, topic: Topic { name }, joined_at: link.left_at }
+      spec before = self
       @links.insert(@position(below.topic.name), former)
+      prove @is_placed_as(before)
+      prove every past: Past {
+        if before.has_past(past) and other.has_past(past) { @has_past(past) }
+      }
     }
   }
 
@@ -224,7 +251,11 @@ pub fn Lineage.with_former_branches_of(take self, others: [Lineage]) -> Lineage 
 }
 
 fn Lineage.shares(self, link: Link) -> Bool {
-  @links.any(own => own.topic.name == link.topic.name and own.left_at == link.left_at)
+  @links.any(
+    own => own.topic.name == link.topic.name
+      and own.left_at == link.left_at
+      and own.is_open() == link.is_open()
+  )
 }
 
 // Returns the settings of this topic or one above it.

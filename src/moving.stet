@@ -29,9 +29,10 @@ pub fn Catalog.move(edit self, topic: Str, under: Str, at: Moment) fails Problem
   if @topics.parent(topic) == under { return }
   route = @route(topic, under, at)
   @carry(topic, under, route)
-  spec carried = self
+  spec arrived = self
   for name in reverse route.left {
-    invariant every person: Person { @keeps_refusals(carried, person) }
+    invariant if (old self).is_sound() { @is_sound() }
+    invariant every person: Person { @keeps_refusals(arrived, person) }
     invariant every branch: Text {
       if @retired.has(branch) and not (old @retired).has(branch) { @heeds_opt_outs(branch, at) }
     }
@@ -47,6 +48,7 @@ fn Catalog.route(self, topic: Str, under: Str, at: Moment) -> Route {
   new_path = @topics.path(under)
   shared = old_path.common_prefix(new_path).size
   proof @topics.paths_fork(@topics.parent(topic), under, shared)
+  proof @topics.is_linear(under)
   Route {
     at,
     fork: old_path[shared - 1],
@@ -57,7 +59,9 @@ fn Catalog.route(self, topic: Str, under: Str, at: Moment) -> Route {
 
 // Takes a topic and all beneath it along a route.
 fn Catalog.carry(edit self, topic: Str, under: Str, route: Route) {
-  claim identical(@retired, old @retired)
+  proved require is_route(route, @topics, topic, under) and is_by(@last_move, route.at)
+  claim if (old self).is_sound() { @is_sound() }
+  claim identical(@retired, old @retired) and @last_move == route.at
   claim every person: Person {
     person.has_chosen_along(route) or @has_all_refusals(old self, person)
   }
@@ -70,24 +74,49 @@ fn Catalog.carry(edit self, topic: Str, under: Str, route: Route) {
   // all beneath the parent.
   hosts = hosts_among(@lineages[under])
   others = @lineages[under].filter(lineage => lineage.is_from_move)
-  for name in @topics.branch(topic) {
+  branch = @topics.branch(topic)
+  for done, name in branch {
     invariant every person: Person {
       person.has_chosen_along(route) or @has_all_refusals(old self, person)
     }
 
-    moved = @lineages[name].map(lineage => lineage.moved(route))
-    @lineages[name] =
-      moved + hosts.map(host => moved[0].as_if_always_beneath(host).with_former_branches_of(others))
+    invariant @has_carried(old self, branch[..done], route, hosts, others)
+
+    @lineages[name] = carried(@lineages[name], route, hosts, others)
   }
 
   @topics.move(topic, under)
   @last_move = route.at
+  proof if (old self).is_sound() {
+    carrying_fits(old self, self, branch, topic, under, route, hosts, others)
+  }
+}
+
+// Returns a topic's lineages after a move: its own, and one more for each host.
+fn carried(
+  lineages: [Lineage],
+  route: Route,
+  hosts: [Lineage],
+  others: [Lineage],
+) -> List<Lineage> {
+  claim are_carried(lineages, result, route, hosts, others)
+  claim every person: Person {
+    if lineages.any(lineage => person.refuses(lineage)) {
+      result.any(lineage => person.refuses(lineage)) or person.has_chosen_along(route)
+    }
+  }
+
+  moved = lineages.map(lineage => lineage.moved(route))
+  moved + hosts.map(host => moved[0].as_if_always_beneath(host).with_former_branches_of(others))
 }
 
 // Returns the lineages of a branch that a newcomer takes on. Those from the branch's own moves are
 // left out, or their number would snowball, unless a requirement of confirmation would go with
 // them.
 fn hosts_among(lineages: [Lineage]) -> List<Lineage> {
+  claim every host in result { lineages.has(host) }
+  claim every lineage in lineages { lineage.is_from_move or result.has(lineage) }
+
   var hosts = lineages.filter(lineage => not lineage.is_from_move)
   for lineage in lineages {
     if lineage.is_from_move and lineage.requires_more_than(hosts) { hosts.push(lineage) }
@@ -98,6 +127,7 @@ fn hosts_among(lineages: [Lineage]) -> List<Lineage> {
 
 // Retires an empty branch, and passes later refusals and pauses of it on to what used to be in it.
 fn Catalog.retire_emptied(edit self, branch: Str, at: Moment) {
+  claim if (old self).is_sound() { @is_sound() }
   claim every name: Text {
     @retired.has(name) == (name == branch or (old @retired).has(name))
   }
@@ -111,6 +141,10 @@ fn Catalog.retire_emptied(edit self, branch: Str, at: Moment) {
   @retire(branch)
   spec start = self
   for _, edit lineages in @lineages {
+    invariant every topic, each in @lineages {
+      if start.is_sound() { start.frame(root).fits_all(each, topic) }
+    }
+
     invariant every person: Person { @has_all_refusals(start, person) }
     invariant every name: Text {
       if start.heeds_opt_outs(name, at) { @heeds_opt_outs(name, at) }
@@ -121,7 +155,9 @@ fn Catalog.retire_emptied(edit self, branch: Str, at: Moment) {
     }
 
     if lineages.any(lineage => lineage.has_link_to(branch)) {
+      spec before = lineages
       lineages = lineages.map(lineage => lineage.with_emptied(branch, at))
+      proof same_places_fit(start.frame(root), before, lineages)
     }
   }
 }
@@ -166,10 +202,15 @@ spec fn is_left(branch: Str, topics: Tree, topic: Str, under: Str) -> Bool {
 
 spec fn is_route(route: Route, topics: Tree, topic: Str, under: Str) -> Bool {
   opaque
-  every branch: Text {
-    route.left.has(branch) == is_left(branch, topics, topic, under)
-      and route.joins(branch) == is_joined(branch, topics, topic, under)
-      and topics.is_within(route.fork, branch)
-        == (topics.is_beneath(topic, branch) and topics.is_within(under, branch))
-  }
+  (every broad: Text {
+    every narrow: Text {
+      not (route.ranks(broad, narrow) and topics.is_within(broad, narrow))
+    }
+  })
+    and every branch: Text {
+      route.left.has(branch) == is_left(branch, topics, topic, under)
+        and route.joins(branch) == is_joined(branch, topics, topic, under)
+        and topics.is_within(route.fork, branch)
+          == (topics.is_beneath(topic, branch) and topics.is_within(under, branch))
+    }
 }

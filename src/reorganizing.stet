@@ -17,7 +17,10 @@ pub fn Catalog.split(edit self, source: Str, into: [Topic], homes: Map<Text, Tex
   }
 
   @check_split(source, into, homes)
+  proof @may_replace(source)
   for done, part in into {
+    invariant identical(@retired, old @retired)
+    invariant if (old self).is_sound() { @is_sound_but(source) }
     invariant every person: Person {
       if into.all(each => not person.has_named(each.name)) {
         @has_all_refusals(old self, person)
@@ -28,7 +31,7 @@ pub fn Catalog.split(edit self, source: Str, into: [Topic], homes: Map<Text, Tex
     }
 
     subtopics = @topics.children(source).filter(subtopic => homes[subtopic] == part.name)
-    @topics.add_before(part.name, source)
+    @add_before(part.name, source)
     @hand_over(source, part, subtopics)
   }
 
@@ -37,13 +40,15 @@ pub fn Catalog.split(edit self, source: Str, into: [Topic], homes: Map<Text, Tex
 
 fn Catalog.check_split(self, source: Str, into: [Topic], homes: Map<Text, Text>) fails Problem {
   claim if succeeds {
-    every part in into { part.name != source }
+    every part in into { part.name != source and not @retired.has(part.name) }
   }
 
   @check_replaceable(source)
   if into.is_empty() { fail :no_topics }
   var names = Set<Text>()
-  for part in into {
+  for done, part in into {
+    invariant every each in into[..done] { each.name != source and not @retired.has(each.name) }
+
     @check_new(part)
     if names.has(part.name) { fail :name_taken(part.name) }
     names.add(part.name)
@@ -71,8 +76,16 @@ pub fn Catalog.merge(edit self, sources: [Str], into: Topic) fails Problem {
   }
 
   @check_merge(sources, into)
-  @topics.add_before(into.name, sources[0])
+  @add_before(into.name, sources[0])
+  proof { (old @topics).is_ordered() }
+  spec parent = (old @topics).parent(sources[0])
   for done, source in sources {
+    invariant if (old self).is_sound() { @is_sound() }
+    invariant @topics.is_child_of(into.name, parent)
+    invariant every each in sources {
+      if @topics.has(each) { @topics.is_child_of(each, parent) }
+    }
+
     invariant every person: Person {
       if not person.has_named(into.name) {
         every topic: Text {
@@ -87,6 +100,9 @@ pub fn Catalog.merge(edit self, sources: [Str], into: Topic) fails Problem {
       }
     }
 
+    proof @may_replace(source)
+    proof @topics.is_ordered()
+    prove @frame(source).is_heir(into.name, source) or not @topics.has(source)
     @hand_over(source, into, copy @topics.children(source))
     @retire(source)
   }
@@ -94,7 +110,13 @@ pub fn Catalog.merge(edit self, sources: [Str], into: Topic) fails Problem {
 
 fn Catalog.check_merge(self, sources: [Str], into: Topic) fails Problem {
   claim if succeeds {
-    every source in sources { source != into.name }
+    not @retired.has(into.name)
+      and not sources.is_empty()
+      and @topics.has(sources[0])
+      and sources[0] != root
+      and every source in sources {
+        source != into.name and @topics.is_child_of(source, @topics.parent(sources[0]))
+      }
   }
 
   first = sources.first() else fail :no_topics
@@ -119,8 +141,9 @@ pub fn Catalog.add_branch(edit self, branch: Topic, above: Str) fails Problem {
 
   @check_replaceable(above)
   @check_new(branch)
-  @topics.add_before(branch.name, above)
+  @add_before(branch.name, above)
   parent: Text = @topics.parent(above)
+  prove @frame(root).is_heir(branch.name, parent) by { @topics.is_ordered() }
   @hand_over(parent, branch, [above])
 }
 
@@ -129,9 +152,56 @@ fn Catalog.check_replaceable(self, name: Str) fails Problem {
   if name == root { fail :is_root }
 }
 
+// Adds a topic to the tree, just before a sibling. It has no lineages yet.
+fn Catalog.add_before(edit self, name: Str, sibling: Str) {
+  proved require not @retired.has(name)
+  claim identical(self, Catalog { ..old self, topics: @topics })
+  claim (old @topics).has(sibling)
+    and sibling != root
+    and not (old @topics).has(name)
+    and @topics.is_with_leaf(old @topics, name, (old @topics).parent(sibling))
+  claim @frame(sibling).is_heir(name, sibling) by { (old @topics).is_ordered() }
+  claim if (old self).is_sound() { @is_sound() } by { (old @topics).is_ordered() }
+  claim if (old self).is_sound_but(sibling) { @is_sound_but(sibling) }
+
+  @topics.add_before(name, sibling)
+  proof new_leaf_fits(old self, self, name, (old @topics).parent(sibling))
+}
+
 // Passes a topic's lineages on to a successor, along with some of its subtopics.
 fn Catalog.hand_over(edit self, source: Str, successor: Topic, subtopics: [Text]) {
+  proved require is_distinct(subtopics)
+    and every subtopic in subtopics { @topics.is_child_of(subtopic, source) }
   claim identical(@retired, old @retired)
+  claim @stays_sound(old self, source, successor.name)
+  claim every person: Person {
+    if not person.has_named(successor.name) {
+      @has_all_refusals(old self, person)
+        and if (old self).is_refused(source, person) { @is_refused(successor.name, person) }
+    }
+  }
+
+  @inherit(source, successor)
+  spec start = self
+  for done, subtopic in subtopics {
+    invariant @stays_sound(old self, source, successor.name)
+    invariant every next in subtopics[done..] { @topics.is_child_of(next, source) }
+    invariant every person: Person {
+      person.has_named(successor.name) or @has_all_refusals(start, person)
+    }
+
+    prove not @topics.is_within(source, subtopic)
+        and every next in subtopics[done + 1..] { not @topics.is_within(next, subtopic) } by {
+      @topics.is_ordered()
+    }
+
+    @adopt(subtopic, source, successor)
+  }
+}
+
+fn Catalog.inherit(edit self, source: Str, successor: Topic) {
+  claim identical(self, Catalog { ..old self, lineages: @lineages })
+  claim @stays_sound(old self, source, successor.name)
   claim every person: Person {
     if not person.has_named(successor.name) {
       @has_all_refusals(old self, person)
@@ -140,29 +210,90 @@ fn Catalog.hand_over(edit self, source: Str, successor: Topic, subtopics: [Text]
   }
 
   inherited = @lineages[source].map(lineage => lineage.with_subtopic(successor))
+  prove every replaced: Text {
+    if @is_handing_over(replaced, source, successor.name) {
+      @frame(replaced).fits_all(inherited, successor.name)
+    }
+  } by {
+    heir_fits(@frame(replaced), @lineages[source], inherited, source, successor.name)
+  }
+
   @lineages.get_or_insert(successor.name, []).append(inherited)
-  spec start = self
-  for subtopic in subtopics {
+}
+
+// Puts one of a topic's subtopics beneath its successor.
+fn Catalog.adopt(edit self, subtopic: Str, source: Str, successor: Topic) {
+  proved require @topics.is_child_of(subtopic, source)
+  claim identical(@retired, old @retired)
+  claim @topics.is_after_move(old @topics, subtopic, successor.name)
+  claim @stays_sound(old self, source, successor.name) by { (old @topics).is_ordered() }
+  claim every person: Person {
+    person.has_named(successor.name) or @has_all_refusals(old self, person)
+  }
+
+  branch = @topics.branch(subtopic)
+  for done, name in branch {
     invariant every person: Person {
-      person.has_named(successor.name) or @has_all_refusals(start, person)
+      person.has_named(successor.name) or @has_all_refusals(old self, person)
     }
 
-    for name in @topics.branch(subtopic) {
-      invariant every person: Person {
-        person.has_named(successor.name) or @has_all_refusals(start, person)
+    invariant every each: Text {
+      branch[..done].has(each) or @lineages.get(each) == (old @lineages).get(each)
+    }
+
+    invariant every each, lineages in @lineages {
+      if branch[..done].has(each) {
+        (old @lineages).get(each) is some(before)
+          and are_adopted(before, lineages, source, successor.name)
       }
-
-      @lineages[name] = @lineages[name].map(lineage => lineage.with_successor(source, successor))
     }
 
-    @topics.move(subtopic, successor.name)
+    @lineages[name] = @lineages[name].map(lineage => lineage.with_successor(source, successor))
+  }
+
+  @topics.move(subtopic, successor.name)
+  prove every replaced: Text {
+    every name, lineages in @lineages {
+      if (old self).is_handing_over(replaced, source, successor.name) {
+        @frame(replaced).fits_all(lineages, name)
+      }
+    }
+  } by {
+    was = (old self).frame(replaced)
+    if branch.has(name) {
+      adopted_fits(
+        was,
+        @frame(replaced),
+        (old @lineages)[name],
+        lineages,
+        name,
+        subtopic,
+        source,
+        successor.name,
+      )
+    } else {
+      was.topics.is_ordered()
+      bystander_fits(was, @frame(replaced), lineages, name, subtopic, successor.name)
+    }
   }
 }
 
 fn Catalog.retire(edit self, name: Str) {
+  claim @topics.is_without(old @topics, name) and @last_move == old @last_move
+  claim every each: Text {
+    @retired.has(each) == (each == name or (old @retired).has(each))
+  }
+
+  claim not @lineages.has(name) and every each: Text {
+    each == name or @lineages.get(each) == (old @lineages).get(each)
+  }
+
+  claim if (old self).is_sound() or (old self).is_sound_but(name) { @is_sound() }
+
   @topics.remove(name)
   @lineages.swap_remove(name)
   @retired.add(name)
+  proof retiring_fits(old self, self, name)
 }
 
 spec fn Catalog.has_all_refusals(self, before: Catalog, person: Person) -> Bool {

@@ -56,6 +56,10 @@ pub fn Tree.parent(self, name: Str) -> Str {
 
 pub fn Tree.children(self, name: Str) -> [Text] {
   require @has(name)
+  claim is_distinct(result)
+  claim every child in result { @is_child_of(child, name) } by {
+    is_just_beneath(@nodes, child, name)
+  }
 
   @nodes[name].children
 }
@@ -147,16 +151,7 @@ fn add_leaf(edit nodes: Nodes, name: Str, parent: Str, at: Int) {
 // Makes a node the last child of another, and takes its branch along.
 pub fn Tree.move(edit self, name: Str, parent: Str) {
   require @has(name) and @has(parent) and not @path(parent).has(name)
-  claim every each: Text {
-    @has(each) == (old self).has(each) and every top: Text {
-      @is_within(each, top)
-        == if (old self).is_within(each, name) and not (old self).is_within(top, name) {
-          (old self).is_within(parent, top)
-        } else {
-          (old self).is_within(each, top)
-        }
-    }
-  }
+  claim @is_after_move(old self, name, parent)
 
   depth = @path(name).size - 1
   above = copy @path(parent)
@@ -187,18 +182,38 @@ pub fn Tree.move(edit self, name: Str, parent: Str) {
   proof moved_ancestors(old @nodes, @nodes, name, parent)
 }
 
+pub spec fn Tree.is_after_move(self, before: Tree, moved: Str, parent: Str) -> Bool {
+  before.has(moved)
+    and before.has(parent)
+    and not before.is_within(parent, moved)
+    and every name: Text {
+      @has(name) == before.has(name) and every top: Text {
+        @is_within(name, top)
+          == if before.is_within(name, moved) and not before.is_within(top, moved) {
+            before.is_within(parent, top)
+          } else {
+            before.is_within(name, top)
+          }
+      }
+    }
+}
+
 pub fn Tree.remove(edit self, name: Str) {
   require @has(name) and @is_leaf(name) and name != root
-  claim every each: Text {
-    @has(each) == (each != name and (old self).has(each)) and every top: Text {
-      @is_within(each, top) == (each != name and (old self).is_within(each, top))
-    }
-  }
+  claim @is_without(old self, name)
 
   detach(edit @nodes, name, copy @parent(name))
   spec detached = @nodes
   @nodes.swap_remove(name)
   proof removing_keeps_tree(old @nodes, detached, @nodes, name)
+}
+
+pub spec fn Tree.is_without(self, before: Tree, leaf: Str) -> Bool {
+  every name: Text {
+    @has(name) == (name != leaf and before.has(name)) and every top: Text {
+      @is_within(name, top) == (name != leaf and before.is_within(name, top))
+    }
+  }
 }
 
 fn detach(edit nodes: Nodes, name: Str, parent: Str) {

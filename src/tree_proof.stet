@@ -353,3 +353,20 @@ pub proof fn Tree.paths_fork(self, one: Str, other: Str, shared: Int) {
     prove if i >= shared { first[..i + 1][shared] == second[..j + 1][shared] }
   }
 }
+
+// A path has each name once, and from the broadest to the narrowest.
+pub proof fn Tree.is_linear(self, name: Str) {
+  require @has(name)
+
+  claim every i, one in @path(name) {
+    every j, other in @path(name) { @is_within(one, other) == (i >= j) }
+  }
+
+  claim every one: Text {
+    every other: Text {
+      if @is_within(name, one) and @is_within(name, other) {
+        @is_within(one, other) or @is_within(other, one)
+      }
+    }
+  }
+}

@@ -1,0 +1,202 @@
+// What each change does to the branches that a lineage is in, and to their order. The catalog's
+// proofs use these terms, and needn't look at links.
+
+part of lineage
+
+pub spec fn Lineage.is_in(self, name: Str) -> Bool {
+  opaque
+  any link in @links { link.is_open_to(name) }
+}
+
+// Whether entries of any date reach the lineage by this name.
+pub spec fn Lineage.was_always_in(self, name: Str) -> Bool {
+  opaque
+  any link in @links { link.is_open_to(name) and link.joined_at is none }
+}
+
+pub spec fn Lineage.has_emptied(self, name: Str) -> Bool {
+  opaque
+  any link in @links { link.topic.name == name and link.emptied_at is not none }
+}
+
+// Whether the lineage is in two branches, and ranks the first as broader.
+pub spec fn Lineage.ranks(self, broad: Str, narrow: Str) -> Bool {
+  opaque
+
+  claim if result { @is_in(broad) and @is_in(narrow) }
+
+  any j in 0..@links.size {
+    @links[j].is_open_to(narrow) and any i in 0..j { @links[i].is_open_to(broad) }
+  }
+}
+
+// Whether no branch was joined or left after the last move.
+pub spec fn Lineage.is_settled_by(self, last_move: Moment?) -> Bool {
+  opaque
+  every link in @links {
+    is_by(link.joined_at, last_move) and is_by(link.left_at, last_move)
+  }
+}
+
+pub spec fn is_by(time: Moment?, limit: Moment?) -> Bool {
+  if time is some(at) { limit is some(last) and at <= last } else { true }
+}
+
+// Whether the only difference from an earlier lineage is that this one has always been in a branch.
+pub spec fn Lineage.adds(self, before: Lineage, added: Str) -> Bool {
+  @is_from_move == before.is_from_move
+    and (every name: Text { @is_in(name) == (name == added or before.is_in(name)) })
+    and (every name: Text {
+      @was_always_in(name) == (name == added or before.was_always_in(name))
+    })
+    and (every name: Text { @has_emptied(name) == before.has_emptied(name) })
+    and every time: Moment? { @is_settled_by(time) == before.is_settled_by(time) }
+}
+
+pub spec fn Lineage.adds_last(self, before: Lineage, added: Str) -> Bool {
+  opaque
+  @adds(before, added) and every a: Text {
+    every b: Text {
+      if @ranks(a, b) { before.ranks(a, b) or (before.is_in(a) and b == added) }
+    }
+  }
+}
+
+pub spec fn Lineage.adds_after(self, before: Lineage, added: Str, source: Str) -> Bool {
+  opaque
+  @adds(before, added) and every a: Text {
+    every b: Text {
+      if @ranks(a, b) {
+        before.ranks(a, b)
+          or (b == added and (a == source or before.ranks(a, source)))
+          or (a == added and before.ranks(source, b))
+      }
+    }
+  }
+}
+
+pub spec fn Route.ranks(self, broad: Str, narrow: Str) -> Bool {
+  opaque
+
+  claim if result { @joins(broad) and @joins(narrow) }
+
+  any j in 0..@joined.size {
+    @joined[j].name == narrow and any i in 0..j { @joined[i].name == broad }
+  }
+}
+
+pub spec fn Lineage.follows(self, before: Lineage, route: Route) -> Bool {
+  opaque
+  @is_from_move == before.is_from_move
+    and (every name: Text {
+      @is_in(name) == (route.joins(name) or (before.is_in(name) and not route.left.has(name)))
+    })
+    and (every name: Text {
+      if before.was_always_in(name) { @was_always_in(name) or route.left.has(name) }
+    })
+    and (every name: Text { @has_emptied(name) == before.has_emptied(name) })
+    and (if before.is_settled_by(route.at) { @is_settled_by(route.at) })
+    and every a: Text {
+      every b: Text {
+        if @ranks(a, b) {
+          (before.ranks(a, b) and not route.left.has(a) and not route.left.has(b))
+            or route.ranks(a, b)
+            or (route.joins(b) and (a == route.fork or before.ranks(a, route.fork)))
+            or (route.joins(a) and before.ranks(route.fork, b) and not route.left.has(b))
+        }
+      }
+    }
+}
+
+// Whether this is in all of a host's branches, and then in those of a newcomer's that remain.
+pub spec fn Lineage.grafts(self, newcomer: Lineage, host: Lineage) -> Bool {
+  opaque
+  (every name: Text { @is_in(name) == (host.is_in(name) or newcomer.is_in(name)) })
+    and (every name: Text {
+      if host.is_in(name) { @was_always_in(name) }
+    })
+    and every a: Text {
+      every b: Text {
+        if @ranks(a, b) {
+          host.ranks(a, b) or newcomer.ranks(a, b) or (host.is_in(a) and not host.is_in(b))
+        }
+      }
+    }
+}
+
+// Whether two lineages differ only in the branches that they're no longer in.
+pub spec fn Lineage.is_placed_as(self, other: Lineage) -> Bool {
+  opaque
+  (every name: Text { @is_in(name) == other.is_in(name) })
+    and (every name: Text { @was_always_in(name) == other.was_always_in(name) })
+    and every a: Text {
+      every b: Text {
+        if @ranks(a, b) { other.ranks(a, b) }
+      }
+    }
+}
+
+// What a catalog remembers of its changes.
+pub spec data Past { retired: Set<Text>, last_move: Moment? }
+
+pub spec fn Lineage.has_past(self, past: Past) -> Bool {
+  opaque
+  @is_settled_by(past.last_move) and every name: Text {
+    if @has_emptied(name) { past.retired.has(name) }
+  }
+}
+
+// Whether all that's new since an earlier lineage is some former branches of others.
+pub spec fn Lineage.borrows_past(self, before: Lineage, others: [Lineage]) -> Bool {
+  @is_placed_as(before) and every past: Past {
+    if before.has_past(past) and others.all(other => other.has_past(past)) { @has_past(past) }
+  }
+}
+
+proof fn route_is_followed(
+  before: Lineage,
+  departed: Lineage,
+  after: Lineage,
+  route: Route,
+  at: Int,
+  joined: [Link],
+) {
+  require 0 < at <= before.links.size and before.links[at - 1].is_open_to(route.fork)
+  require departed.links.size == before.links.size and every i, link in before.links {
+    closed = departed.links[i]
+    is_left = link.left_at is none and route.left.has(link.topic.name)
+    closed.topic == link.topic
+      and closed.joined_at == link.joined_at
+      and closed.emptied_at == link.emptied_at
+      and if is_left { closed.left_at == route.at } else { closed.left_at == link.left_at }
+  }
+
+  require joined.size == route.joined.size and every i, link in joined {
+    link.is_open_to(route.joined[i].name) and link.joined_at == route.at
+  }
+
+  require after.links == departed.links[..at] + joined + departed.links[at..]
+  require after.is_from_move == before.is_from_move
+
+  claim after.follows(before, route)
+
+  prove every name: Text {
+    departed.is_in(name) == (before.is_in(name) and not route.left.has(name))
+  }
+
+  prove every name: Text {
+    after.is_in(name) == (departed.is_in(name) or route.joins(name))
+  }
+
+  prove every name: Text {
+    if before.was_always_in(name) { departed.was_always_in(name) or route.left.has(name) }
+  }
+
+  prove every name: Text {
+    if departed.was_always_in(name) { after.was_always_in(name) }
+  }
+
+  prove every name: Text { departed.has_emptied(name) == before.has_emptied(name) }
+  prove every name: Text { after.has_emptied(name) == departed.has_emptied(name) }
+  prove if before.is_settled_by(route.at) { after.is_settled_by(route.at) }
+}
