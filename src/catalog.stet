@@ -1,6 +1,6 @@
 // The topics and channels that people choose among. A call that fails changes nothing.
 
-part questions, questions_proof, reorganizing, moving, ancestry
+part questions, questions_proof, reorganizing, moving, ancestry, guarantees
 
 import ./decision { Decision }
 import ./history { Entry }

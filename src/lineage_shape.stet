@@ -200,3 +200,18 @@ proof fn route_is_followed(
   prove every name: Text { after.has_emptied(name) == departed.has_emptied(name) }
   prove if before.is_settled_by(route.at) { after.is_settled_by(route.at) }
 }
+
+// After the last move, an entry about a name that isn't retired can only use an open link.
+pub proof fn Lineage.is_reached_by_open_links(self, past: Past, other: Entry) {
+  require @has_past(past)
+
+  claim if @was_always_in(other.topic) { @depth(other) is not none }
+  claim every entry: Entry {
+    if not past.retired.has(entry.topic) and not is_by(entry.at, past.last_move) {
+      (@depth(entry) is not none) == @is_in(entry.topic)
+        and if @was_always_in(other.topic) and (@depth(entry) else 0) > (@depth(other) else 0) {
+          @ranks(other.topic, entry.topic)
+        }
+    }
+  }
+}
