@@ -4,7 +4,7 @@ part questions, questions_proof, reorganizing, moving, ancestry, guarantees
 
 import ./decision { Decision }
 import ./history { Entry }
-import ./lineage { Lineage, Link, Past, Route, Topic, is_by }
+import ./lineage { Ancestor, Lineage, Link, Past, Route, Topic, is_by }
 import ./overview { Leaf, Row, State }
 import ./problem { Problem }
 import ./promises { Person, Question }
@@ -24,6 +24,10 @@ pub type Catalog {
   // The lineages always agree with the tree.
   claim every pub method {
     if (old self).is_sound() { @is_sound() }
+  }
+  // A topic never loses a requirement of confirmation, or the record of a branch that it was in.
+  claim every pub method {
+    if (old self).is_sound() { @keeps_ancestors(old self) }
   }
 
 // Returns a catalog with one topic and one channel, both named "all", and off by default.
@@ -47,6 +51,10 @@ pub fn Catalog.add_topic(edit self, topic: Topic, under: Str = root) fails Probl
     if succeeds and not person.has_named(topic.name) {
       @is_refused(topic.name, person) == (old self).is_refused(under, person)
     }
+  }
+
+  claim if succeeds and (old self).is_sound() {
+    @inherits(topic.name, old self, under) and @has_own_requirement(topic)
   }
 
   @check_topic(under)
@@ -92,4 +100,32 @@ spec fn Catalog.keeps_refusals(self, before: Catalog, person: Person) -> Bool {
   every topic: Text {
     if before.is_refused(topic, person) { @is_refused(topic, person) or @retired.has(topic) }
   }
+}
+
+spec fn Catalog.has_ancestor(self, topic: Str, ancestor: Ancestor) -> Bool {
+  @lineages.get(topic) is some(lineages) and have_ancestor(lineages, ancestor)
+}
+
+spec fn have_ancestor(lineages: [Lineage], ancestor: Ancestor) -> Bool {
+  opaque
+  any lineage in lineages { lineage.has_ancestor(ancestor) }
+}
+
+spec fn Catalog.has_own_requirement(self, topic: Topic) -> Bool {
+  @has_ancestor(topic.name, Ancestor { name: topic.name, confirmation: topic.confirmation })
+}
+
+// Whether a topic has each ancestor and requirement that a source had in an earlier catalog.
+spec fn Catalog.inherits(self, heir: Str, before: Catalog, source: Str) -> Bool {
+  every ancestor: Ancestor {
+    if before.has_ancestor(source, ancestor) { @has_ancestor(heir, ancestor) }
+  }
+}
+
+spec fn Catalog.has_all_ancestors(self, before: Catalog) -> Bool {
+  every topic: Text { @inherits(topic, before, topic) }
+}
+
+spec fn Catalog.keeps_ancestors(self, before: Catalog) -> Bool {
+  every topic: Text { @inherits(topic, before, topic) or @retired.has(topic) }
 }

@@ -60,12 +60,14 @@ internal fn combined(decisions: [Decision]) -> Decision {
   claim result.is_yes() == every each in decisions { each.is_yes() }
   claim (result is :refused(_)) == any each in decisions { each is :refused(_) }
 
-  // After a refusal come the default, a missing confirmation, an expired one and a pause.
+  // After a refusal come the default, a missing confirmation, an expired one and a pause. A yes
+  // cites a confirmation if any was needed.
   claim every each in decisions {
     match each {
       :off_by_default => result is :refused(_) | :off_by_default
       :unconfirmed(_) => result is :refused(_) | :off_by_default | :unconfirmed(_)
       :expired(_) => result is not :paused(_)
+      :confirmed(_, _) => result is not :accepted(_) | :on_by_default
       else => true
     }
   }

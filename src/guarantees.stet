@@ -37,6 +37,36 @@ pub proof fn refusals_hold(catalog: Catalog, asked: Inquiry, refusal: Entry) {
   }
 }
 
+// Rule 3. A topic that has or inherits a requirement gets no yes without an acceptance, and a
+// confirmation within the time limit.
+pub proof fn requirements_hold(catalog: Catalog, asked: Inquiry, strict: Ancestor) {
+  require catalog.has_leaves(asked) and catalog.has_ancestor(asked.topic, strict)
+  require strict.confirmation is not :not_needed
+
+  claim if catalog.decide(asked.history, asked.topic, asked.channel, asked.now) returns answer {
+    if answer.is_yes() {
+      (any entry in asked.history { entry.act is :accept and catalog.bears_on(entry, asked) })
+        and any entry in asked.history {
+          entry.act is :confirm
+            and catalog.bears_on(entry, asked)
+            and if strict.confirmation is :good_for(span) { asked.now - entry.at < span }
+        }
+    }
+  }
+
+  lineage = catalog.lineages[asked.topic].first_where(each => each.has_ancestor(strict)) else return
+  prove if catalog.all_get(true, asked.history, asked.topic, asked.channel, asked.now) {
+    reasons.is_yes(catalog.question(asked, lineage), asked.history)
+  }
+
+  depth =
+    lineage.links.find_where(link => link.topic.confirmation == strict.confirmation) else return
+  prove if reasons.is_yes(catalog.question(asked, lineage), asked.history) {
+    reasons.is_accepted(catalog.question(asked, lineage), asked.history)
+      and reasons.is_met(catalog.question(asked, lineage), asked.history, depth)
+  }
+}
+
 // Rule 5. A pause silences all beneath it, whenever that was put there, until it ends or is
 // resumed.
 pub proof fn pauses_hold(catalog: Catalog, asked: Inquiry, pause: Entry) {
@@ -105,6 +135,13 @@ spec fn Inquiry.includes(self, entry: Entry) -> Bool { @history.has(entry) and e
 // Whether an entry names a topic and a channel, or something above them.
 spec fn Catalog.covers(self, entry: Entry, topic: Str, channel: Str) -> Bool {
   @topics.is_within(topic, entry.topic) and @channels.is_within(channel, entry.channel)
+}
+
+// Whether an entry has been made, and reaches what's asked about by one of its names.
+spec fn Catalog.bears_on(self, entry: Entry, asked: Inquiry) -> Bool {
+  @channels.has(asked.channel)
+    and @lineages.get(asked.topic) is some(lineages)
+    and any lineage in lineages { @question(asked, lineage).is_about(entry) }
 }
 
 // Whether an entry is about today's tree: its topic isn't retired, and nothing has moved since.

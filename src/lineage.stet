@@ -85,7 +85,8 @@ pub fn Lineage.is_beneath(self, name: Str, depth: Int) -> Bool {
 
 // Returns the lineage of a new topic beneath this one.
 pub fn Lineage.with_subtopic(self, topic: Topic) -> Lineage {
-  claim result.adds_last(self, topic.name)
+  claim result.adds_last(self, topic.name) and result.keeps_ancestors(self)
+  claim result.has_ancestor(Ancestor { name: topic.name, confirmation: topic.confirmation })
   claim every person: Person {
     person.has_named(topic.name) or person.refuses(result) == person.refuses(self)
   }
@@ -96,7 +97,7 @@ pub fn Lineage.with_subtopic(self, topic: Topic) -> Lineage {
 // Returns this lineage once a branch above the topic has been replaced. The successor counts as
 // narrower than its source, so accepting it lifts a refusal of the source.
 pub fn Lineage.with_successor(self, source: Str, successor: Topic) -> Lineage {
-  claim result.adds_after(self, successor.name, source)
+  claim result.adds_after(self, successor.name, source) and result.keeps_ancestors(self)
   claim every person: Person {
     person.has_named(successor.name) or person.refuses(result) == person.refuses(self)
   }
@@ -108,6 +109,7 @@ pub fn Lineage.with_successor(self, source: Str, successor: Topic) -> Lineage {
 // are left, so accepting the new branch doesn't lift a refusal of the old. They bring no defaults.
 pub fn Lineage.moved(self, route: Route) -> Lineage {
   claim result.follows(self, route)
+  claim result.keeps_ancestors(self)
   claim every person: Person {
     person.has_spoken_after(route.at) or person.refuses(result) == person.refuses(self)
   }
@@ -156,6 +158,7 @@ fn Lineage.set_apart(take self, from: Int, to: Int) -> Lineage {
 // later refusals of it are as narrow as those made just before the topic last left.
 pub fn Lineage.with_emptied(self, branch: Str, at: Moment) -> Lineage {
   claim result.is_placed_as(self) and result.is_from_move == @is_from_move
+  claim result.keeps_ancestors(self)
   claim every past: Past {
     if @has_past(past) and past.retired.has(branch) { result.has_past(past) }
   }
@@ -208,6 +211,7 @@ fn Link.ends_before(self, other: Link) -> Bool {
 // requirements of its new parent reach it. It's on by default, so that it only objects to those.
 pub fn Lineage.as_if_always_beneath(self, parent: Lineage) -> Lineage {
   claim result.grafts(self, parent)
+  claim result.keeps_ancestors(parent)
   claim every past: Past {
     if @has_past(past) and parent.has_past(past) { result.has_past(past) }
   }
@@ -241,6 +245,7 @@ pub fn Lineage.with_former_branches_of(take self, others: [Lineage]) -> Lineage 
       spec before = self
       @links.insert(@position(below.topic.name), former)
       prove @is_placed_as(before)
+      prove @keeps_ancestors(before)
       prove every past: Past {
         if before.has_past(past) and other.has_past(past) { @has_past(past) }
       }
@@ -292,13 +297,21 @@ pub fn Lineage.requires_confirmation(self) -> Bool { @links.any(link => link.is_
 
 // Whether this lineage has a requirement of confirmation that none of some others has.
 pub fn Lineage.requires_more_than(self, others: [Lineage]) -> Bool {
+  claim result or every ancestor: Ancestor {
+    if @has_ancestor(ancestor) and ancestor.confirmation is not :not_needed {
+      any other in others { other.has_ancestor(ancestor) }
+    }
+  }
+
   @links.any(
-    link => link.is_strict() and not others.any(other => other.has_requirement(link.topic.name))
+    link => link.is_strict() and not others.any(other => other.has_requirement_of(link.topic))
   )
 }
 
-fn Lineage.has_requirement(self, name: Str) -> Bool {
-  @links.any(link => link.is_strict() and link.topic.name == name)
+fn Lineage.has_requirement_of(self, topic: Topic) -> Bool {
+  @links.any(
+    link => link.topic.name == topic.name and link.topic.confirmation == topic.confirmation
+  )
 }
 
 // The narrowest topic that has a default decides, and if none has one the topic is off.

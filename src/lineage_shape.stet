@@ -136,6 +136,22 @@ pub spec fn Lineage.is_placed_as(self, other: Lineage) -> Bool {
     }
 }
 
+// A topic that a lineage has run through, and what it requires.
+pub data Ancestor { name: Text, confirmation: Confirmation }
+
+pub spec fn Lineage.has_ancestor(self, ancestor: Ancestor) -> Bool {
+  opaque
+  any link in @links {
+    link.topic.name == ancestor.name and link.topic.confirmation == ancestor.confirmation
+  }
+}
+
+pub spec fn Lineage.keeps_ancestors(self, before: Lineage) -> Bool {
+  every ancestor: Ancestor {
+    if before.has_ancestor(ancestor) { @has_ancestor(ancestor) }
+  }
+}
+
 // What a catalog remembers of its changes.
 pub spec data Past { retired: Set<Text>, last_move: Moment? }
 
@@ -148,7 +164,7 @@ pub spec fn Lineage.has_past(self, past: Past) -> Bool {
 
 // Whether all that's new since an earlier lineage is some former branches of others.
 pub spec fn Lineage.borrows_past(self, before: Lineage, others: [Lineage]) -> Bool {
-  @is_placed_as(before) and every past: Past {
+  @is_placed_as(before) and @keeps_ancestors(before) and every past: Past {
     if before.has_past(past) and others.all(other => other.has_past(past)) { @has_past(past) }
   }
 }

@@ -25,6 +25,10 @@ pub fn Catalog.move(edit self, topic: Str, under: Str, at: Moment) fails Problem
     if @retired.has(branch) and not (old @retired).has(branch) { @heeds_opt_outs(branch, at) }
   }
 
+  claim if succeeds and (old @topics).parent(topic) != under {
+    @takes_on_requirements(old self, topic, under)
+  }
+
   @check_move(topic, under, at)
   if @topics.parent(topic) == under { return }
   route = @route(topic, under, at)
@@ -32,6 +36,7 @@ pub fn Catalog.move(edit self, topic: Str, under: Str, at: Moment) fails Problem
   spec arrived = self
   for name in reverse route.left {
     invariant if (old self).is_sound() { @is_sound() }
+    invariant @keeps_ancestors(arrived)
     invariant every person: Person { @keeps_refusals(arrived, person) }
     invariant every branch: Text {
       if @retired.has(branch) and not (old @retired).has(branch) { @heeds_opt_outs(branch, at) }
@@ -62,6 +67,8 @@ fn Catalog.carry(edit self, topic: Str, under: Str, route: Route) {
   proved require is_route(route, @topics, topic, under) and is_by(@last_move, route.at)
   claim if (old self).is_sound() { @is_sound() }
   claim identical(@retired, old @retired) and @last_move == route.at
+  claim @has_all_ancestors(old self)
+  claim @takes_on_requirements(old self, topic, under)
   claim every person: Person {
     person.has_chosen_along(route) or @has_all_refusals(old self, person)
   }
@@ -81,6 +88,12 @@ fn Catalog.carry(edit self, topic: Str, under: Str, route: Route) {
     }
 
     invariant @has_carried(old self, branch[..done], route, hosts, others)
+    invariant @has_all_ancestors(old self)
+    invariant every each in branch[..done] {
+      every ancestor: Ancestor {
+        if have_ancestor(hosts, ancestor) { @has_ancestor(each, ancestor) }
+      }
+    }
 
     @lineages[name] = carried(@lineages[name], route, hosts, others)
   }
@@ -100,6 +113,12 @@ fn carried(
   others: [Lineage],
 ) -> List<Lineage> {
   claim are_carried(lineages, result, route, hosts, others)
+  claim every ancestor: Ancestor {
+    if have_ancestor(lineages, ancestor) or have_ancestor(hosts, ancestor) {
+      have_ancestor(result, ancestor)
+    }
+  }
+
   claim every person: Person {
     if lineages.any(lineage => person.refuses(lineage)) {
       result.any(lineage => person.refuses(lineage)) or person.has_chosen_along(route)
@@ -116,6 +135,11 @@ fn carried(
 fn hosts_among(lineages: [Lineage]) -> List<Lineage> {
   claim every host in result { lineages.has(host) }
   claim every lineage in lineages { lineage.is_from_move or result.has(lineage) }
+  claim every ancestor: Ancestor {
+    if have_ancestor(lineages, ancestor) and ancestor.confirmation is not :not_needed {
+      have_ancestor(result, ancestor)
+    }
+  }
 
   var hosts = lineages.filter(lineage => not lineage.is_from_move)
   for lineage in lineages {
@@ -127,6 +151,7 @@ fn hosts_among(lineages: [Lineage]) -> List<Lineage> {
 
 // Retires an empty branch, and passes later refusals and pauses of it on to what used to be in it.
 fn Catalog.retire_emptied(edit self, branch: Str, at: Moment) {
+  claim @keeps_ancestors(old self)
   claim if (old self).is_sound() { @is_sound() }
   claim every name: Text {
     @retired.has(name) == (name == branch or (old @retired).has(name))
@@ -145,6 +170,7 @@ fn Catalog.retire_emptied(edit self, branch: Str, at: Moment) {
       if start.is_sound() { start.frame(root).fits_all(each, topic) }
     }
 
+    invariant @has_all_ancestors(start)
     invariant every person: Person { @has_all_refusals(start, person) }
     invariant every name: Text {
       if start.heeds_opt_outs(name, at) { @heeds_opt_outs(name, at) }
@@ -188,6 +214,19 @@ spec fn Catalog.has_chosen_since(self, person: Person, topic: Str, under: Str, a
       :accept => is_joined(entry.topic, @topics, topic, under)
       :refuse => is_left(entry.topic, @topics, topic, under)
       else => false
+    }
+  }
+}
+
+// Whether a topic and all beneath it have each requirement of confirmation that its new branch had.
+spec fn Catalog.takes_on_requirements(self, before: Catalog, topic: Str, under: Str) -> Bool {
+  every name: Text {
+    every ancestor: Ancestor {
+      if before.topics.is_within(name, topic)
+          and before.has_ancestor(under, ancestor)
+          and ancestor.confirmation is not :not_needed {
+        @has_ancestor(name, ancestor) or @retired.has(name)
+      }
     }
   }
 }

@@ -16,10 +16,21 @@ pub fn Catalog.split(edit self, source: Str, into: [Topic], homes: Map<Text, Tex
     }
   }
 
+  claim every part in into {
+    if succeeds and (old self).is_sound() {
+      @inherits(part.name, old self, source) and @has_own_requirement(part)
+    }
+  }
+
   @check_split(source, into, homes)
   proof @may_replace(source)
   for done, part in into {
-    invariant identical(@retired, old @retired)
+    invariant identical(@retired, old @retired) and @has_all_ancestors(old self)
+    invariant every each in into[..done] {
+      @inherits(each.name, old self, source)
+        and if (old self).is_sound() { @has_own_requirement(each) }
+    }
+
     invariant if (old self).is_sound() { @is_sound_but(source) }
     invariant every person: Person {
       if into.all(each => not person.has_named(each.name)) {
@@ -75,12 +86,27 @@ pub fn Catalog.merge(edit self, sources: [Str], into: Topic) fails Problem {
     }
   }
 
+  claim every source in sources {
+    if succeeds and (old self).is_sound() {
+      @inherits(into.name, old self, source) and @has_own_requirement(into)
+    }
+  }
+
   @check_merge(sources, into)
   @add_before(into.name, sources[0])
   proof { (old @topics).is_ordered() }
   spec parent = (old @topics).parent(sources[0])
   for done, source in sources {
     invariant if (old self).is_sound() { @is_sound() }
+    invariant if done > 0 and (old self).is_sound() { @has_own_requirement(into) }
+    invariant every topic: Text {
+      if sources[..done].has(topic) {
+        @inherits(into.name, old self, topic) and @retired.has(topic)
+      } else {
+        @inherits(topic, old self, topic)
+      }
+    }
+
     invariant @topics.is_child_of(into.name, parent)
     invariant every each in sources {
       if @topics.has(each) { @topics.is_child_of(each, parent) }
@@ -174,6 +200,9 @@ fn Catalog.hand_over(edit self, source: Str, successor: Topic, subtopics: [Text]
     and every subtopic in subtopics { @topics.is_child_of(subtopic, source) }
   claim identical(@retired, old @retired)
   claim @stays_sound(old self, source, successor.name)
+  claim @has_all_ancestors(old self)
+  claim @inherits(successor.name, old self, source)
+  claim if (old self).is_sound_but(source) { @has_own_requirement(successor) }
   claim every person: Person {
     if not person.has_named(successor.name) {
       @has_all_refusals(old self, person)
@@ -185,6 +214,7 @@ fn Catalog.hand_over(edit self, source: Str, successor: Topic, subtopics: [Text]
   spec start = self
   for done, subtopic in subtopics {
     invariant @stays_sound(old self, source, successor.name)
+    invariant @has_all_ancestors(start)
     invariant every next in subtopics[done..] { @topics.is_child_of(next, source) }
     invariant every person: Person {
       person.has_named(successor.name) or @has_all_refusals(start, person)
@@ -202,6 +232,9 @@ fn Catalog.hand_over(edit self, source: Str, successor: Topic, subtopics: [Text]
 fn Catalog.inherit(edit self, source: Str, successor: Topic) {
   claim identical(self, Catalog { ..old self, lineages: @lineages })
   claim @stays_sound(old self, source, successor.name)
+  claim @has_all_ancestors(old self)
+  claim @inherits(successor.name, old self, source)
+  claim if (old self).is_sound_but(source) { @has_own_requirement(successor) }
   claim every person: Person {
     if not person.has_named(successor.name) {
       @has_all_refusals(old self, person)
@@ -226,6 +259,7 @@ fn Catalog.adopt(edit self, subtopic: Str, source: Str, successor: Topic) {
   proved require @topics.is_child_of(subtopic, source)
   claim identical(@retired, old @retired)
   claim @topics.is_after_move(old @topics, subtopic, successor.name)
+  claim @has_all_ancestors(old self)
   claim @stays_sound(old self, source, successor.name) by { (old @topics).is_ordered() }
   claim every person: Person {
     person.has_named(successor.name) or @has_all_refusals(old self, person)
@@ -233,6 +267,7 @@ fn Catalog.adopt(edit self, subtopic: Str, source: Str, successor: Topic) {
 
   branch = @topics.branch(subtopic)
   for done, name in branch {
+    invariant @has_all_ancestors(old self)
     invariant every person: Person {
       person.has_named(successor.name) or @has_all_refusals(old self, person)
     }
