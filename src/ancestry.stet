@@ -410,3 +410,24 @@ proof fn Catalog.may_replace(self, name: Str) {
     }
   }
 }
+
+spec fn have_left(lineages: [Lineage], branch: Str, last_move: Moment?) -> Bool {
+  every lineage in lineages {
+    lineage.is_settled_by(last_move)
+      and not lineage.is_in(branch)
+      and not lineage.has_emptied(branch)
+  }
+}
+
+proof fn nothing_is_in_a_leaf(catalog: Catalog, leaf: Str) {
+  require catalog.is_sound() and catalog.topics.is_leaf_of(leaf, leaf) and leaf != root
+
+  claim not catalog.retired.has(leaf)
+  claim every topic, lineages in catalog.lineages {
+    topic == leaf or have_left(lineages, leaf, catalog.last_move)
+  } by {
+    prove every lineage in lineages { catalog.frame(root).fits(lineage, topic) }
+  }
+
+  prove catalog.topics.has(leaf) and not catalog.retired.has(leaf)
+}

@@ -4,7 +4,7 @@ part questions, questions_proof, reorganizing, moving, ancestry, guarantees
 
 import ./decision { Decision }
 import ./history { Entry }
-import ./lineage { Ancestor, Lineage, Link, Past, Route, Topic, is_by }
+import ./lineage { Ancestor, Emptying, Lineage, Link, Past, Route, Topic, is_by }
 import ./overview { Leaf, Row, State }
 import ./problem { Problem }
 import ./promises { Person, Question }
@@ -28,6 +28,10 @@ pub type Catalog {
   // A topic never loses a requirement of confirmation, or the record of a branch that it was in.
   claim every pub method {
     if (old self).is_sound() { @keeps_ancestors(old self) }
+  }
+  // The name of an emptied branch goes on working as it did.
+  claim every pub method {
+    if (old self).is_sound() { @keeps_records(old self) }
   }
 
 // Returns a catalog with one topic and one channel, both named "all", and off by default.
@@ -128,4 +132,21 @@ spec fn Catalog.has_all_ancestors(self, before: Catalog) -> Bool {
 
 spec fn Catalog.keeps_ancestors(self, before: Catalog) -> Bool {
   every topic: Text { @inherits(topic, before, topic) or @retired.has(topic) }
+}
+
+// Whether a branch has been emptied, and every lineage that ran through it says so.
+spec fn Catalog.records(self, emptying: Emptying) -> Bool {
+  opaque
+  @retired.has(emptying.branch)
+    and every _, lineages in @lineages { all_record(lineages, emptying) }
+}
+
+spec fn all_record(lineages: [Lineage], emptying: Emptying) -> Bool {
+  every lineage in lineages { lineage.records(emptying) }
+}
+
+spec fn Catalog.keeps_records(self, before: Catalog) -> Bool {
+  every emptying: Emptying {
+    if before.records(emptying) { @records(emptying) }
+  }
 }

@@ -97,6 +97,101 @@ pub proof fn pauses_hold(catalog: Catalog, asked: Inquiry, pause: Entry) {
   prove not catalog.gets_yes(asked.history, asked.topic, asked.channel, asked.now)
 }
 
+// Rule 7. A later refusal or pause of an emptied branch holds for each topic that has been in it.
+pub proof fn old_links_work(
+  catalog: Catalog,
+  asked: Inquiry,
+  emptying: Emptying,
+  former: Ancestor,
+  opt_out: Entry,
+) {
+  require catalog.has_leaves(asked) and catalog.records(emptying)
+  require catalog.has_ancestor(asked.topic, former) and former.name == emptying.branch
+  require asked.includes(opt_out) and comes_after(opt_out, emptying)
+  require catalog.channels.is_within(asked.channel, opt_out.channel)
+  require opt_out.act is :refuse or (opt_out.act is :pause(until) and asked.now < until)
+  require every entry in asked.history {
+    if entry.at >= opt_out.at and catalog.bears_on(entry, asked) {
+      if opt_out.act is :refuse { entry.act is not :accept } else { entry.act is not :resume }
+    }
+  }
+
+  claim if catalog.decide(asked.history, asked.topic, asked.channel, asked.now) returns answer {
+    not answer.is_yes()
+  }
+
+  lineage = catalog.lineages[asked.topic].first_where(each => each.has_ancestor(former)) else return
+  prove lineage.records(emptying) and catalog.question(asked, lineage).is_about(opt_out)
+  prove not reasons.is_yes(catalog.question(asked, lineage), asked.history)
+  prove not catalog.gets_yes(asked.history, asked.topic, asked.channel, asked.now)
+  prove not catalog.all_get(true, asked.history, asked.topic, asked.channel, asked.now)
+}
+
+// Each branch that a topic is in is on record as its ancestor, and so stays one.
+pub proof fn branches_are_ancestors(catalog: Catalog, topic: Str, branch: Str) {
+  require catalog.is_sound()
+    and catalog.lineages.has(topic)
+    and catalog.topics.is_within(topic, branch)
+
+  claim any former: Ancestor {
+    former.name == branch and catalog.has_ancestor(topic, former)
+  }
+
+  prove catalog.frame(root).fits_all(catalog.lineages[topic], topic)
+
+  lineage = catalog.lineages[topic].first_where(each => each.was_always_in(branch)) else return
+  link = lineage.links.first_where(each => each.topic.name == branch) else return
+  prove catalog.has_ancestor(topic, Ancestor {
+    name: branch,
+    confirmation: link.topic.confirmation,
+  })
+}
+
+// Rule 8. Entries that name a branch after it was emptied never turn a no into a yes, for a leaf or
+// a branch. Those that aren't refusals or pauses reach nothing.
+pub proof fn old_links_turn_nothing_on(
+  catalog: Catalog,
+  asked: Inquiry,
+  longer: [Entry],
+  emptying: Emptying,
+) {
+  require catalog.records(emptying)
+  require every entry in asked.history { longer.has(entry) }
+  require every entry in longer { asked.history.has(entry) or comes_after(entry, emptying) }
+
+  claim if catalog.decide(asked.history, asked.topic, asked.channel, asked.now) returns before {
+    if catalog.decide(longer, asked.topic, asked.channel, asked.now) returns after {
+      before.is_yes() or not after.is_yes()
+    }
+  }
+
+  claim every entry: Entry {
+    if comes_after(entry, emptying) and entry.act is :accept | :confirm | :resume {
+      not catalog.bears_on(entry, asked)
+    }
+  }
+
+  prove every question: Question {
+    if question.lineage.records(emptying) and reasons.is_yes(question, longer) {
+      reasons.is_yes(question, asked.history)
+    }
+  } by {
+    reasons.opting_out_turns_nothing_on(question, asked.history, longer)
+  }
+
+  prove every leaf: Text {
+    every way: Text {
+      if catalog.gets_yes(longer, leaf, way, asked.now) {
+        catalog.gets_yes(asked.history, leaf, way, asked.now)
+      }
+    }
+  }
+}
+
+spec fn comes_after(entry: Entry, emptying: Emptying) -> Bool {
+  entry.topic == emptying.branch and entry.at > emptying.at
+}
+
 // A current entry reaches every lineage of just the topics beneath it, and only outranks an entry
 // about something that's really above it.
 proof fn follows_the_tree(catalog: Catalog, lineage: Lineage, topic: Str, other: Entry) {

@@ -48,6 +48,8 @@ pub spec fn Route.joins(self, name: Str) -> Bool {
   any topic in @joined { topic.name == name }
 }
 
+pub spec fn Route.passes(self, name: Str) -> Bool { @joins(name) or @left.has(name) }
+
 pub fn Link.carries(self, entry: Entry) -> Bool {
   @topic.name == entry.topic
     and not (@joined_at is some(joined) and entry.at <= joined)
@@ -87,6 +89,7 @@ pub fn Lineage.is_beneath(self, name: Str, depth: Int) -> Bool {
 pub fn Lineage.with_subtopic(self, topic: Topic) -> Lineage {
   claim result.adds_last(self, topic.name) and result.keeps_ancestors(self)
   claim result.has_ancestor(Ancestor { name: topic.name, confirmation: topic.confirmation })
+  claim result.keeps_records(self, topic.name)
   claim every person: Person {
     person.has_named(topic.name) or person.refuses(result) == person.refuses(self)
   }
@@ -98,6 +101,7 @@ pub fn Lineage.with_subtopic(self, topic: Topic) -> Lineage {
 // narrower than its source, so accepting it lifts a refusal of the source.
 pub fn Lineage.with_successor(self, source: Str, successor: Topic) -> Lineage {
   claim result.adds_after(self, successor.name, source) and result.keeps_ancestors(self)
+  claim result.keeps_records(self, successor.name)
   claim every person: Person {
     person.has_named(successor.name) or person.refuses(result) == person.refuses(self)
   }
@@ -110,6 +114,10 @@ pub fn Lineage.with_successor(self, source: Str, successor: Topic) -> Lineage {
 pub fn Lineage.moved(self, route: Route) -> Lineage {
   claim result.follows(self, route)
   claim result.keeps_ancestors(self)
+  claim every emptying: Emptying {
+    if @records(emptying) and not route.passes(emptying.branch) { result.records(emptying) }
+  }
+
   claim every person: Person {
     person.has_spoken_after(route.at) or person.refuses(result) == person.refuses(self)
   }
@@ -163,6 +171,11 @@ pub fn Lineage.with_emptied(self, branch: Str, at: Moment) -> Lineage {
     if @has_past(past) and past.retired.has(branch) { result.has_past(past) }
   }
 
+  claim if @is_settled_by(at) and not @is_in(branch) and not @has_emptied(branch) {
+    result.records(Emptying { branch, at })
+  }
+
+  claim result.keeps_records(self, branch)
   claim heeds_opt_outs(result, branch, at)
   claim every other: Text {
     if heeds_opt_outs(self, other, at) { heeds_opt_outs(result, other, at) }
@@ -192,6 +205,11 @@ pub fn Lineage.has_link_to(self, name: Str) -> Bool { @links.any(link => link.to
 fn Lineage.last_stay(self, branch: Str) -> Int? {
   claim (result is not none) == @has_link_to(branch)
   claim if result is some(at) { 0 <= at < @links.size }
+  claim every link in @links {
+    if link.topic.name == branch and link.left_at is none {
+      result is some(at) and @links[at].left_at is none
+    }
+  }
 
   var last: Int? = none
   for at, link in @links {
@@ -212,6 +230,10 @@ fn Link.ends_before(self, other: Link) -> Bool {
 pub fn Lineage.as_if_always_beneath(self, parent: Lineage) -> Lineage {
   claim result.grafts(self, parent)
   claim result.keeps_ancestors(parent)
+  claim every emptying: Emptying {
+    if @records(emptying) and parent.records(emptying) { result.records(emptying) }
+  }
+
   claim every past: Past {
     if @has_past(past) and parent.has_past(past) { result.has_past(past) }
   }
@@ -244,11 +266,7 @@ pub fn Lineage.with_former_branches_of(take self, others: [Lineage]) -> Lineage 
       former = Link { ..link, topic: Topic { name }, joined_at: link.left_at }
       spec before = self
       @links.insert(@position(below.topic.name), former)
-      prove @is_placed_as(before)
-      prove @keeps_ancestors(before)
-      prove every past: Past {
-        if before.has_past(past) and other.has_past(past) { @has_past(past) }
-      }
+      proof former_branch_fits(before, self, other, link, before.position(below.topic.name))
     }
   }
 

@@ -152,6 +152,34 @@ pub spec fn Lineage.keeps_ancestors(self, before: Lineage) -> Bool {
   }
 }
 
+// A branch, and the date of the move that left it empty.
+pub data Emptying { branch: Text, at: Moment }
+
+// Whether, if the lineage ever ran through a branch, that now carries later refusals and pauses,
+// and no other later entry.
+pub spec fn Lineage.records(self, emptying: Emptying) -> Bool {
+  opaque
+  (every link in @links {
+    link.topic.name != emptying.branch or link.agrees_with(emptying)
+  })
+    and ((every link in @links { link.topic.name != emptying.branch })
+      or any link in @links { link.topic.name == emptying.branch and link.left_at is none })
+}
+
+spec fn Link.agrees_with(self, emptying: Emptying) -> Bool {
+  match @left_at {
+    some(left) => left <= emptying.at
+    none => @emptied_at == emptying.at and @joined_at is none
+  }
+}
+
+// Whether each emptying is still on record, unless it's of a name that has just been used.
+pub spec fn Lineage.keeps_records(self, before: Lineage, used: Str) -> Bool {
+  every emptying: Emptying {
+    if before.records(emptying) and emptying.branch != used { @records(emptying) }
+  }
+}
+
 // What a catalog remembers of its changes.
 pub spec data Past { retired: Set<Text>, last_move: Moment? }
 
@@ -164,8 +192,37 @@ pub spec fn Lineage.has_past(self, past: Past) -> Bool {
 
 // Whether all that's new since an earlier lineage is some former branches of others.
 pub spec fn Lineage.borrows_past(self, before: Lineage, others: [Lineage]) -> Bool {
-  @is_placed_as(before) and @keeps_ancestors(before) and every past: Past {
-    if before.has_past(past) and others.all(other => other.has_past(past)) { @has_past(past) }
+  @is_placed_as(before)
+    and @keeps_ancestors(before)
+    and (every past: Past {
+      if before.has_past(past) and others.all(other => other.has_past(past)) { @has_past(past) }
+    })
+    and every emptying: Emptying {
+      if before.records(emptying) and others.all(other => other.records(emptying)) {
+        @records(emptying)
+      }
+    }
+}
+
+proof fn former_branch_fits(before: Lineage, after: Lineage, other: Lineage, link: Link, at: Int) {
+  spec name = link.topic.name
+  spec former = Link { ..link, topic: Topic { name }, joined_at: link.left_at }
+
+  require 0 <= at <= before.links.size
+    and after.links == before.links[..at] + [former] + before.links[at..]
+  require other.links.has(link) and not link.is_open()
+  require every each in other.links {
+    if each.topic.name == name and each.left_at is none { link.left_at is none }
+  }
+
+  claim after.is_placed_as(before)
+  claim after.keeps_ancestors(before)
+  claim every past: Past {
+    if before.has_past(past) and other.has_past(past) { after.has_past(past) }
+  }
+
+  claim every emptying: Emptying {
+    if before.records(emptying) and other.records(emptying) { after.records(emptying) }
   }
 }
 

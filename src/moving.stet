@@ -29,6 +29,12 @@ pub fn Catalog.move(edit self, topic: Str, under: Str, at: Moment) fails Problem
     @takes_on_requirements(old self, topic, under)
   }
 
+  claim every branch: Text {
+    if (old self).is_sound() and @retired.has(branch) and not (old @retired).has(branch) {
+      @records(Emptying { branch, at })
+    }
+  }
+
   @check_move(topic, under, at)
   if @topics.parent(topic) == under { return }
   route = @route(topic, under, at)
@@ -36,7 +42,14 @@ pub fn Catalog.move(edit self, topic: Str, under: Str, at: Moment) fails Problem
   spec arrived = self
   for name in reverse route.left {
     invariant if (old self).is_sound() { @is_sound() }
-    invariant @keeps_ancestors(arrived)
+    invariant @keeps_ancestors(arrived) and @last_move == at
+    invariant if (old self).is_sound() { @keeps_records(old self) }
+    invariant every branch: Text {
+      if (old self).is_sound() and @retired.has(branch) and not (old @retired).has(branch) {
+        @records(Emptying { branch, at })
+      }
+    }
+
     invariant every person: Person { @keeps_refusals(arrived, person) }
     invariant every branch: Text {
       if @retired.has(branch) and not (old @retired).has(branch) { @heeds_opt_outs(branch, at) }
@@ -68,6 +81,7 @@ fn Catalog.carry(edit self, topic: Str, under: Str, route: Route) {
   claim if (old self).is_sound() { @is_sound() }
   claim identical(@retired, old @retired) and @last_move == route.at
   claim @has_all_ancestors(old self)
+  claim if (old self).is_sound() { @keeps_records(old self) }
   claim @takes_on_requirements(old self, topic, under)
   claim every person: Person {
     person.has_chosen_along(route) or @has_all_refusals(old self, person)
@@ -82,6 +96,12 @@ fn Catalog.carry(edit self, topic: Str, under: Str, route: Route) {
   hosts = hosts_among(@lineages[under])
   others = @lineages[under].filter(lineage => lineage.is_from_move)
   branch = @topics.branch(topic)
+  prove every name: Text {
+    if @is_sound() and route.passes(name) { not @retired.has(name) }
+  } by {
+    @topics.is_ordered()
+  }
+
   for done, name in branch {
     invariant every person: Person {
       person.has_chosen_along(route) or @has_all_refusals(old self, person)
@@ -89,6 +109,7 @@ fn Catalog.carry(edit self, topic: Str, under: Str, route: Route) {
 
     invariant @has_carried(old self, branch[..done], route, hosts, others)
     invariant @has_all_ancestors(old self)
+    invariant if (old self).is_sound() { @keeps_records(old self) }
     invariant every each in branch[..done] {
       every ancestor: Ancestor {
         if have_ancestor(hosts, ancestor) { @has_ancestor(each, ancestor) }
@@ -113,6 +134,14 @@ fn carried(
   others: [Lineage],
 ) -> List<Lineage> {
   claim are_carried(lineages, result, route, hosts, others)
+  claim every emptying: Emptying {
+    if all_record(lineages, emptying)
+        and all_record(hosts, emptying)
+        and all_record(others, emptying) {
+      route.passes(emptying.branch) or all_record(result, emptying)
+    }
+  }
+
   claim every ancestor: Ancestor {
     if have_ancestor(lineages, ancestor) or have_ancestor(hosts, ancestor) {
       have_ancestor(result, ancestor)
@@ -152,6 +181,8 @@ fn hosts_among(lineages: [Lineage]) -> List<Lineage> {
 // Retires an empty branch, and passes later refusals and pauses of it on to what used to be in it.
 fn Catalog.retire_emptied(edit self, branch: Str, at: Moment) {
   claim @keeps_ancestors(old self)
+  claim if (old self).is_sound() { @keeps_records(old self) }
+  claim if (old self).is_sound() and old @last_move == at { @records(Emptying { branch, at }) }
   claim if (old self).is_sound() { @is_sound() }
   claim every name: Text {
     @retired.has(name) == (name == branch or (old @retired).has(name))
@@ -164,6 +195,7 @@ fn Catalog.retire_emptied(edit self, branch: Str, at: Moment) {
   claim every person: Person { @keeps_refusals(old self, person) }
 
   @retire(branch)
+  proof if (old self).is_sound() { nothing_is_in_a_leaf(old self, branch) }
   spec start = self
   for _, edit lineages in @lineages {
     invariant every topic, each in @lineages {
@@ -171,6 +203,20 @@ fn Catalog.retire_emptied(edit self, branch: Str, at: Moment) {
     }
 
     invariant @has_all_ancestors(start)
+    invariant every emptying: Emptying {
+      if start.records(emptying) and emptying.branch != branch { @records(emptying) }
+    }
+
+    invariant every topic, each in @lineages {
+      if (old self).is_sound() and old @last_move == at {
+        if _rest.has(topic) {
+          have_left(each, branch, at)
+        } else {
+          all_record(each, Emptying { branch, at })
+        }
+      }
+    }
+
     invariant every person: Person { @has_all_refusals(start, person) }
     invariant every name: Text {
       if start.heeds_opt_outs(name, at) { @heeds_opt_outs(name, at) }

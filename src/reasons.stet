@@ -178,3 +178,33 @@ pub spec fn is_longest_pause(question: Question, history: [Entry], pause: Entry)
     }
   }
 }
+
+// Whether all that a longer history adds for a lineage is refusals and pauses.
+pub spec fn only_adds_opt_outs(lineage: Lineage, history: [Entry], longer: [Entry]) -> Bool {
+  (every entry in history { longer.has(entry) }) and every entry in longer {
+    history.has(entry) or lineage.depth(entry) is none or entry.act is :refuse | :pause(_)
+  }
+}
+
+pub proof fn opting_out_turns_nothing_on(question: Question, history: [Entry], longer: [Entry]) {
+  require only_adds_opt_outs(question.lineage, history, longer) and is_yes(question, longer)
+
+  claim is_yes(question, history)
+
+  opting_out_accepts_nothing(question, history, longer)
+  prove every entry in longer {
+    every depth: Int {
+      if backs_up(question, longer, entry, depth) {
+        history.has(entry) and backs_up(question, history, entry, depth)
+      }
+    }
+  } by {
+    opting_out_accepts_nothing(as_of(question, entry.at), history, longer)
+  }
+}
+
+proof fn opting_out_accepts_nothing(question: Question, history: [Entry], longer: [Entry]) {
+  require only_adds_opt_outs(question.lineage, history, longer)
+
+  claim if is_accepted(question, longer) { is_accepted(question, history) }
+}

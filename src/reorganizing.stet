@@ -31,6 +31,7 @@ pub fn Catalog.split(edit self, source: Str, into: [Topic], homes: Map<Text, Tex
         and if (old self).is_sound() { @has_own_requirement(each) }
     }
 
+    invariant @keeps_records(old self)
     invariant if (old self).is_sound() { @is_sound_but(source) }
     invariant every person: Person {
       if into.all(each => not person.has_named(each.name)) {
@@ -97,6 +98,7 @@ pub fn Catalog.merge(edit self, sources: [Str], into: Topic) fails Problem {
   proof { (old @topics).is_ordered() }
   spec parent = (old @topics).parent(sources[0])
   for done, source in sources {
+    invariant @keeps_records(old self)
     invariant if (old self).is_sound() { @is_sound() }
     invariant if done > 0 and (old self).is_sound() { @has_own_requirement(into) }
     invariant every topic: Text {
@@ -201,6 +203,7 @@ fn Catalog.hand_over(edit self, source: Str, successor: Topic, subtopics: [Text]
   claim identical(@retired, old @retired)
   claim @stays_sound(old self, source, successor.name)
   claim @has_all_ancestors(old self)
+  claim @retired.has(successor.name) or @keeps_records(old self)
   claim @inherits(successor.name, old self, source)
   claim if (old self).is_sound_but(source) { @has_own_requirement(successor) }
   claim every person: Person {
@@ -215,6 +218,7 @@ fn Catalog.hand_over(edit self, source: Str, successor: Topic, subtopics: [Text]
   for done, subtopic in subtopics {
     invariant @stays_sound(old self, source, successor.name)
     invariant @has_all_ancestors(start)
+    invariant @retired.has(successor.name) or @keeps_records(old self)
     invariant every next in subtopics[done..] { @topics.is_child_of(next, source) }
     invariant every person: Person {
       person.has_named(successor.name) or @has_all_refusals(start, person)
@@ -233,6 +237,7 @@ fn Catalog.inherit(edit self, source: Str, successor: Topic) {
   claim identical(self, Catalog { ..old self, lineages: @lineages })
   claim @stays_sound(old self, source, successor.name)
   claim @has_all_ancestors(old self)
+  claim @retired.has(successor.name) or @keeps_records(old self)
   claim @inherits(successor.name, old self, source)
   claim if (old self).is_sound_but(source) { @has_own_requirement(successor) }
   claim every person: Person {
@@ -260,6 +265,7 @@ fn Catalog.adopt(edit self, subtopic: Str, source: Str, successor: Topic) {
   claim identical(@retired, old @retired)
   claim @topics.is_after_move(old @topics, subtopic, successor.name)
   claim @has_all_ancestors(old self)
+  claim @retired.has(successor.name) or @keeps_records(old self)
   claim @stays_sound(old self, source, successor.name) by { (old @topics).is_ordered() }
   claim every person: Person {
     person.has_named(successor.name) or @has_all_refusals(old self, person)
@@ -268,6 +274,7 @@ fn Catalog.adopt(edit self, subtopic: Str, source: Str, successor: Topic) {
   branch = @topics.branch(subtopic)
   for done, name in branch {
     invariant @has_all_ancestors(old self)
+    invariant @retired.has(successor.name) or @keeps_records(old self)
     invariant every person: Person {
       person.has_named(successor.name) or @has_all_refusals(old self, person)
     }
@@ -323,6 +330,8 @@ fn Catalog.retire(edit self, name: Str) {
     each == name or @lineages.get(each) == (old @lineages).get(each)
   }
 
+  claim (old @topics).is_leaf_of(name, name) and name != root
+  claim @keeps_records(old self)
   claim if (old self).is_sound() or (old self).is_sound_but(name) { @is_sound() }
 
   @topics.remove(name)
