@@ -6,6 +6,7 @@ Each has the answer that the package gives today.
 - **Does an emptied branch reach a topic that was never in it, and is no longer beneath one that was?** Yes. A topic that's added or moved beneath one that it reaches stays in its reach, wherever it goes next.
 - **Is a branch emptied if it's split or merged, and its successor is then left empty?** No, only the successor is. The older name doesn't reach the topics that had left it, and every entry that names it, even an acceptance, goes on reaching those that it still had.
 - **Should a moved topic answer to all the former names above its new branch?** Not all do reach it. If account is merged into admin, marketing moves into admin and legal into marketing, a refusal of account turns off the rest of marketing, but not legal. Only an emptied branch's later refusals and pauses are passed on that far, and the names that come with a requirement of confirmation.
+- **Should a moved topic be confirmed by every branch between it and the one that requires it?** Not all do. If account is beneath health, which requires confirmation, and tips leaves health and then returns to account, confirming account no longer covers tips. Confirming health or tips does.
 
 ## Rules that must always hold
 1. When I turn a branch off, everything beneath it is off, whatever I accepted before and whatever is added to it later.
@@ -22,13 +23,13 @@ Each has the answer that the package gives today.
 - At the same instant the refusal wins, unless the acceptance is strictly narrower. So one form can save "nothing but offers".
 - Turning everything back on doesn't restore the exceptions that turning it off canceled. After "no marketing", "yes offers", "no to all" and "yes to all", offers are off with the rest of marketing.
 - A confirmation has to name the topic that requires it, or one beneath that. The acceptance that it backs up may be broad.
-- A confirmation of a branch that a topic has left only meets the requirements that were above that branch while the topic was in it.
-- A merged topic whose sources disagree is off, until the person accepts it.
+- A confirmation of a branch that a topic has left only meets the requirements that were above that branch while the topic was in it. One of its new branch has to be made after the move.
+- A merged topic whose sources disagree is off, until the person accepts it. When branches are merged, one's subtopics don't take on the other's need for confirmation.
 - A moved topic answers to both places. It keeps the choices made about its old branch before the move, and an earlier refusal of its new branch turns it off, unless a later acceptance of something narrower covered it. An acceptance of the old branch, made before the move, counts as "something narrower". Accepting the new branch doesn't lift a refusal of the old one.
 - A pause is cited only if the answer would be yes without it. Of several, the one that ends last is cited.
 - A pause stands against a resume at the same instant. An acceptance doesn't end a pause.
 - A confirmation counts only if an acceptance was in force at its date, and no refusal that covers the question has come since. One that's good for 30 days has expired at exactly 30 days.
-- Where several reasons apply, a refusal is given first, then the default, a missing confirmation, an expired one and a pause.
+- Where several reasons apply, a refusal is given first, then the default, a missing confirmation, an expired one and a pause. A branch's yes cites a confirmation before a plain acceptance, and that before a default. Among leaves with the same reason, it cites the latest entry.
 - A branch's state follows the answers at that time, so a paused or unconfirmed topic shows as off.
 - A moved topic keeps its default. It needs confirmation if its old branch or its new one does. An entry dated at the very instant of a move counts as made before it.
 - A branch that a move leaves empty is retired. Nothing can be moved into a leaf, a leaf can't be merged with a branch, and a move can't be dated before the last one.

@@ -46,6 +46,35 @@ test "a decision says yes or no, and cites the entry with its id" {
   expect by_default.is_yes() and by_default.cited() is none
 }
 
+test "of entries that differ only in their ids, the order of the history doesn't pick one" {
+  one = Entry { ..said(each(:accept, :refuse, :pause(day(5))), "tips", 1), id: "row 7" }
+  other = Entry { ..one, id: "row 8" }
+  expect shop().decide(each([one, other], [other, one]), "tips", "email", day(2)).cited() == other
+}
+
+test "a branch cites the latest entry that its leaves do, and an acceptance before a default" {
+  (first, second) = each(("tips", "receipts"), ("receipts", "tips"))
+  early = said(each(:accept, :refuse, :pause(day(5))), first, 1)
+  late = said(early.act, second, 2)
+  expect shop().decide([early], "account", "email", day(3)).cited() == early
+  expect shop().decide([early, late], "account", "email", day(3)).cited() == late
+}
+
+test "a new branch's default applies to the subtopics that have none of their own" {
+  var catalog = shop()
+  catalog.add_topic(Topic { name: "surveys", on_by_default: [] }, under: "marketing")
+  branch = Topic { name: "reading", on_by_default: ["sms"] }
+  if each(true, false) {
+    catalog.merge(["marketing"], branch)
+  } else {
+    catalog.add_branch(branch, above: "marketing")
+  }
+
+  expect catalog.decide([], "news", "sms", day(0)) == :on_by_default
+  expect catalog.decide([], "news", "email", day(0)) == :off_by_default
+  expect catalog.decide([], "surveys", "sms", day(0)) == :off_by_default
+}
+
 test "a misspelled name fails, in a question or anywhere in a history" {
   expect shop().decide([], "tps", "email", day(1)) fails :unknown_topic("tps")
   expect shop().decide([], "tips", "fax", day(1)) fails :unknown_channel("fax")

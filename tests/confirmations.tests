@@ -118,6 +118,30 @@ test "nor does it meet a requirement that came after the topic left" {
   expect is_confirmed_by(catalog, "tips", "partners")
 }
 
+test "nor does it come to count when a subtopic moves on" {
+  var catalog = pharmacy()
+  catalog.add_branch(Topic { name: "billing" }, above: "receipts")
+  catalog.move("billing", under: "health", at: day(4))
+  catalog.move("receipts", under: "marketing", at: day(5))
+  expect not is_confirmed_by(catalog, "receipts", "account")
+  expect is_confirmed_by(catalog, "receipts", "billing")
+}
+
+test "a confirmation of a branch doesn't cover a topic that's moved into it later" {
+  var catalog = pharmacy()
+  catalog.move("tips", under: "health", at: day(5))
+  expect not is_confirmed_by(catalog, "tips", "health", on: each(2, 5))
+}
+
+test "a branch that a topic moved within can confirm it for a later requirement" {
+  var catalog = shop()
+  catalog.add_branch(Topic { name: "help" }, above: "tips")
+  catalog.add_branch(Topic { name: "guides" }, above: "tips")
+  catalog.move("tips", under: "help", at: day(5))
+  catalog.add_branch(Topic { name: "partners", confirmation: :once }, above: "account")
+  expect is_confirmed_by(catalog, "tips", each("account", "help"))
+}
+
 test "confirming one source of a merged branch doesn't meet the other's requirement" {
   var catalog = pharmacy()
   catalog.add_branch(Topic { name: "medicine" }, above: "refills")

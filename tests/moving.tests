@@ -139,6 +139,12 @@ test "branches that keep changing places stay quick to ask about" {
   expect catalog.decide([no], each("tips", "news"), "email", day(50)) == :refused(no)
 }
 
+test "a move to the branch that a topic is already in changes nothing" {
+  var catalog = shop()
+  catalog.move("tips", under: "account", at: day(5))
+  expect catalog == shop()
+}
+
 test "a bad move changes nothing" {
   var catalog = shop()
   catalog.move("tips", under: "marketing", at: day(5))
