@@ -159,7 +159,6 @@ proof fn adopted_fits(
     and every at, lineage in before { after[at].adds(lineage, successor) }
   prove every at, lineage in after { now.fits(lineage, name) } by {
     prove was.fits(before[at], name) and lineage.adds_after(before[at], successor, source)
-    prove lineage.has_past(now.past) and not before[at].is_in(successor)
     prove every top: Text {
       if before[at].is_in(top) { not was.topics.is_within(top, successor) }
     }
@@ -339,7 +338,7 @@ proof fn carrying_fits(
       moved_fits(was, now, lineage, lineages[at], name, route, topic, under)
     }
 
-    prove now.topics.is_within(name, under) by { was.topics.is_ordered() }
+    prove now.topics.is_within(name, under)
     prove every at in own.size..lineages.size { now.fits(lineages[at], name) } by {
       prove is_graft(lineages[at], lineages[0], hosts[at - own.size], others)
       graft_fits(now, lineages[0], hosts[at - own.size], lineages[at], name, under)
@@ -352,7 +351,7 @@ proof fn carrying_fits(
       }
     } by {
       if was.topics.is_within(top, topic) {
-        prove not route.left.has(top) by { was.topics.is_ordered() }
+        prove not route.left.has(top)
         prove every at, lineage in own {
           if lineage.was_always_in(top) { lineages[at].was_always_in(top) }
         }
@@ -372,10 +371,6 @@ proof fn same_places_fit(frame: Frame, before: [Lineage], after: [Lineage]) {
 
   claim every topic: Text {
     if frame.fits_all(before, topic) { frame.fits_all(after, topic) }
-  } by {
-    prove every at, lineage in after {
-      frame.fits(before[at], topic) and frame.fits(lineage, topic)
-    }
   }
 }
 
@@ -401,14 +396,7 @@ proof fn retiring_fits(before: Catalog, after: Catalog, name: Str) {
 }
 
 proof fn Catalog.may_replace(self, name: Str) {
-  claim if @is_sound() { @is_sound_but(name) } by {
-    @topics.is_ordered()
-    prove every topic, lineages in @lineages {
-      every lineage in lineages { @frame(name).fits(lineage, topic) }
-    } by {
-      prove @frame(root).fits(lineage, topic) and @topics.has(topic)
-    }
-  }
+  claim if @is_sound() { @is_sound_but(name) }
 }
 
 spec fn have_left(lineages: [Lineage], branch: Str, last_move: Moment?) -> Bool {
@@ -428,6 +416,4 @@ proof fn nothing_is_in_a_leaf(catalog: Catalog, leaf: Str) {
   } by {
     prove every lineage in lineages { catalog.frame(root).fits(lineage, topic) }
   }
-
-  prove catalog.topics.has(leaf) and not catalog.retired.has(leaf)
 }

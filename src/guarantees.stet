@@ -124,7 +124,6 @@ pub proof fn old_links_work(
   prove lineage.records(emptying) and catalog.question(asked, lineage).is_about(opt_out)
   prove not reasons.is_yes(catalog.question(asked, lineage), asked.history)
   prove not catalog.gets_yes(asked.history, asked.topic, asked.channel, asked.now)
-  prove not catalog.all_get(true, asked.history, asked.topic, asked.channel, asked.now)
 }
 
 // Each branch that a topic is in is on record as its ancestor, and so stays one.
@@ -136,8 +135,6 @@ pub proof fn branches_are_ancestors(catalog: Catalog, topic: Str, branch: Str) {
   claim any former: Ancestor {
     former.name == branch and catalog.has_ancestor(topic, former)
   }
-
-  prove catalog.frame(root).fits_all(catalog.lineages[topic], topic)
 
   lineage = catalog.lineages[topic].first_where(each => each.was_always_in(branch)) else return
   link = lineage.links.first_where(each => each.topic.name == branch) else return
@@ -213,7 +210,6 @@ proof fn follows_the_tree(catalog: Catalog, lineage: Lineage, topic: Str, other:
 
   frame = catalog.frame(root)
   prove frame.fits(lineage, topic) and frame.has_distinct_names() and catalog.topics.has(topic)
-  catalog.topics.is_ordered()
   catalog.topics.is_linear(topic)
   lineage.is_reached_by_open_links(frame.past, other)
 }

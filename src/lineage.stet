@@ -257,8 +257,6 @@ pub fn Lineage.with_former_branches_of(take self, others: [Lineage]) -> Lineage 
     invariant @borrows_past(old self, others)
 
     for at, link in other.links {
-      invariant @borrows_past(old self, others)
-
       name = link.topic.name
       if link.is_open() or @has_link_to(name) or other.last_stay(name) != at { continue }
       below = other.links[at..].first_where(next => next.is_open() and @shares(next))

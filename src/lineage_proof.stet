@@ -105,8 +105,6 @@ proof fn links_without_acceptances(
   require carries_no_acceptance(added, person) and person.refuses(before)
 
   claim person.refuses(after)
-
-  still_refused(before, after, person)
 }
 
 spec fn differs_only_in_place(before: Lineage, after: Lineage) -> Bool {

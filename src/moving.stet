@@ -39,21 +39,8 @@ pub fn Catalog.move(edit self, topic: Str, under: Str, at: Moment) fails Problem
   if @topics.parent(topic) == under { return }
   route = @route(topic, under, at)
   @carry(topic, under, route)
-  spec arrived = self
   for name in reverse route.left {
     invariant if (old self).is_sound() { @is_sound() }
-    invariant @keeps_ancestors(arrived) and @last_move == at
-    invariant if (old self).is_sound() { @keeps_records(old self) }
-    invariant every branch: Text {
-      if (old self).is_sound() and @retired.has(branch) and not (old @retired).has(branch) {
-        @records(Emptying { branch, at })
-      }
-    }
-
-    invariant every person: Person { @keeps_refusals(arrived, person) }
-    invariant every branch: Text {
-      if @retired.has(branch) and not (old @retired).has(branch) { @heeds_opt_outs(branch, at) }
-    }
 
     if @topics.is_leaf(name) { @retire_emptied(name, at) }
   }

@@ -227,7 +227,6 @@ proof fn Catalog.topics_add_up(self, leaves: [Leaf], history: [Entry], channel: 
   }
 
   @topics.leaves_are_their_own()
-  prove every leaf in leaves { @topics.is_leaf_of(leaf.name, root) }
   prove every name: Text {
     if @topics.is_leaf_of(name, root) {
       any leaf in leaves { leaf.name == name }
@@ -251,7 +250,6 @@ proof fn Catalog.channels_add_up(self, leaves: [Leaf], history: [Entry], topic: 
   }
 
   @channels.leaves_are_their_own()
-  prove every leaf in leaves { @channels.is_leaf_of(leaf.name, root) }
   prove every name: Text {
     if @channels.is_leaf_of(name, root) {
       any leaf in leaves { leaf.name == name }

@@ -198,8 +198,6 @@ pub proof fn opting_out_turns_nothing_on(question: Question, history: [Entry], l
         history.has(entry) and backs_up(question, history, entry, depth)
       }
     }
-  } by {
-    opting_out_accepts_nothing(as_of(question, entry.at), history, longer)
   }
 }
 

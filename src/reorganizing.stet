@@ -95,12 +95,9 @@ pub fn Catalog.merge(edit self, sources: [Str], into: Topic) fails Problem {
 
   @check_merge(sources, into)
   @add_before(into.name, sources[0])
-  proof { (old @topics).is_ordered() }
   spec parent = (old @topics).parent(sources[0])
   for done, source in sources {
-    invariant @keeps_records(old self)
     invariant if (old self).is_sound() { @is_sound() }
-    invariant if done > 0 and (old self).is_sound() { @has_own_requirement(into) }
     invariant every topic: Text {
       if sources[..done].has(topic) {
         @inherits(into.name, old self, topic) and @retired.has(topic)
@@ -171,7 +168,7 @@ pub fn Catalog.add_branch(edit self, branch: Topic, above: Str) fails Problem {
   @check_new(branch)
   @add_before(branch.name, above)
   parent: Text = @topics.parent(above)
-  prove @frame(root).is_heir(branch.name, parent) by { @topics.is_ordered() }
+  prove @frame(root).is_heir(branch.name, parent)
   @hand_over(parent, branch, [above])
 }
 
@@ -189,7 +186,7 @@ fn Catalog.add_before(edit self, name: Str, sibling: Str) {
     and not (old @topics).has(name)
     and @topics.is_with_leaf(old @topics, name, (old @topics).parent(sibling))
   claim @frame(sibling).is_heir(name, sibling) by { (old @topics).is_ordered() }
-  claim if (old self).is_sound() { @is_sound() } by { (old @topics).is_ordered() }
+  claim if (old self).is_sound() { @is_sound() }
   claim if (old self).is_sound_but(sibling) { @is_sound_but(sibling) }
 
   @topics.add_before(name, sibling)
@@ -214,20 +211,8 @@ fn Catalog.hand_over(edit self, source: Str, successor: Topic, subtopics: [Text]
   }
 
   @inherit(source, successor)
-  spec start = self
   for done, subtopic in subtopics {
-    invariant @stays_sound(old self, source, successor.name)
-    invariant @has_all_ancestors(start)
-    invariant @retired.has(successor.name) or @keeps_records(old self)
     invariant every next in subtopics[done..] { @topics.is_child_of(next, source) }
-    invariant every person: Person {
-      person.has_named(successor.name) or @has_all_refusals(start, person)
-    }
-
-    prove not @topics.is_within(source, subtopic)
-        and every next in subtopics[done + 1..] { not @topics.is_within(next, subtopic) } by {
-      @topics.is_ordered()
-    }
 
     @adopt(subtopic, source, successor)
   }

@@ -21,9 +21,7 @@ pub fn decide(lineage: Lineage, channel_path: [Text], history: [Entry], now: Mom
   claim (result is :refused(_)) == question.is_refused(history)
   claim if result.is_yes() { question.allows_yes(history) }
   claim if question.demands_yes(history) { result.is_yes() }
-  claim if result.cited() is some(entry) { history.has(entry) and question.is_about(entry) } by {
-    cites_what_was_said(result, question, history)
-  }
+  claim if result.cited() is some(entry) { history.has(entry) and question.is_about(entry) }
 
   marks = history.filter_map(entry => mark(lineage, channel_path, entry))
   prove Case { question, history }.fits(marks, now)
@@ -34,8 +32,6 @@ pub fn decide(lineage: Lineage, channel_path: [Text], history: [Entry], now: Mom
   }
 
   proof keeps_promises(question, history)
-  prove wish.is_yes() == reasons.is_wanted(question, history)
-  prove reasons.explains(wish, question, history)
 
   // A pause is only cited if the answer would be yes without it.
   if wish.is_yes() and longest_pause(marks, now) is some(pause) { :paused(pause) } else { wish }

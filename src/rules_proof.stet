@@ -176,27 +176,11 @@ proof fn latest_decides(question: Question, history: [Entry], latest: Entry, dep
     if reasons.backs_up(question, history, entry, depth) and entry.at <= latest.at {
       reasons.backs_up(question, history, latest, depth)
     }
-  } by {
-    stays_accepted(reasons.as_of(question, entry.at), reasons.as_of(question, latest.at), history)
   }
-}
-
-proof fn stays_accepted(earlier: Question, later: Question, history: [Entry]) {
-  require earlier.now <= later.now and later == reasons.as_of(earlier, later.now)
-  require every entry in history { later.is_refusal(entry) == earlier.is_refusal(entry) }
-  require reasons.is_accepted(earlier, history)
-
-  claim reasons.is_accepted(later, history)
 }
 
 // The exact answer keeps the promises, which are worded without it.
 proof fn keeps_promises(question: Question, history: [Entry]) {
   claim if reasons.is_yes(question, history) { question.allows_yes(history) }
   claim if question.demands_yes(history) { reasons.is_yes(question, history) }
-}
-
-proof fn cites_what_was_said(decision: Decision, question: Question, history: [Entry]) {
-  require reasons.explains(decision, question, history)
-
-  claim if decision.cited() is some(entry) { history.has(entry) and question.is_about(entry) }
 }

@@ -48,7 +48,7 @@ pub fn Tree.path(self, name: Str) -> [Text] {
 
 pub fn Tree.parent(self, name: Str) -> Str {
   require @has(name) and name != root
-  claim @is_child_of(name, result) by { is_just_beneath(@nodes, name, result) }
+  claim @is_child_of(name, result)
 
   path = @path(name)
   path[path.size - 2]
@@ -57,9 +57,7 @@ pub fn Tree.parent(self, name: Str) -> Str {
 pub fn Tree.children(self, name: Str) -> [Text] {
   require @has(name)
   claim is_distinct(result)
-  claim every child in result { @is_child_of(child, name) } by {
-    is_just_beneath(@nodes, child, name)
-  }
+  claim every child in result { @is_child_of(child, name) }
 
   @nodes[name].children
 }

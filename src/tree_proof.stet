@@ -63,7 +63,6 @@ proof fn children_cover(nodes: Nodes, top: Str) {
       any child in nodes[top].children { is_within(nodes, name, child) }
     }
   } by {
-    prove nodes[name].path.size > nodes[top].path.size
     spec next = nodes[name].path[nodes[top].path.size]
     prove is_child(nodes, next, top) and is_within(nodes, name, next)
   }
@@ -114,11 +113,9 @@ proof fn walk_step(nodes: Nodes, top: Str, found: [Text], waiting: [Text]) {
     children = nodes[next].children.reversed()
     prove is_distinct(children)
     prove is_accounted_for(nodes, top, found, waiting, next)
-    prove not found.has(next)
     prove every name: Text {
       is_accounted_for(nodes, top, found + [next], waiting[..waiting.size - 1] + children, name)
     } by {
-      prove is_accounted_for(nodes, top, found, waiting, name)
       prove children.count(child => is_within(nodes, name, child))
         == if is_within(nodes, name, next) and name != next { 1 } else { 0 }
     }
@@ -133,9 +130,7 @@ proof fn walk_ends(nodes: Nodes, top: Str, found: [Text], waiting: [Text]) {
   claim is_distinct(found) and waiting.is_empty()
   claim every name: Text { found.has(name) == is_within(nodes, name, top) }
 
-  prove every name in found { is_within(nodes, name, top) } by {
-    prove is_accounted_for(nodes, top, found, waiting, name)
-  }
+  prove every name in found { is_within(nodes, name, top) }
 
   pigeonhole(found, name => name, nodes.keys())
   if waiting.last() is some(next) {
@@ -196,7 +191,6 @@ proof fn moving_keeps_tree(before: Nodes, after: Nodes, moved: Str, parent: Str)
   }
 
   prove has_sound_children(after)
-  prove lists_every_child(after)
 }
 
 proof fn moved_prefix(before: Nodes, after: Nodes, moved: Str, parent: Str, name: Str, at: Int) {
@@ -206,19 +200,8 @@ proof fn moved_prefix(before: Nodes, after: Nodes, moved: Str, parent: Str, name
   claim after.get(after[name].path[at]) is some(above) and above.path == after[name].path[..at + 1]
 
   top = after[name].path[at]
-  if not is_within(before, name, moved) {
-    prove top == before[name].path[at]
+  if is_within(before, name, moved) and at < before[parent].path.size {
     prove not is_within(before, top, moved)
-  } else if at < before[parent].path.size {
-    prove top == before[parent].path[at]
-    prove not is_within(before, top, moved)
-  } else {
-    depth = before[moved].path.size - 1
-    was_at = at - before[parent].path.size + depth
-    prove top == before[name].path[was_at] and moved == before[name].path[depth]
-    prove before.has(top) and before[top].path == before[name].path[..was_at + 1]
-    prove before[top].path[depth] == moved
-    prove is_within(before, top, moved)
   }
 }
 
@@ -267,7 +250,6 @@ proof fn removing_keeps_tree(before: Nodes, detached: Nodes, after: Nodes, leaf:
   prove every name, node in after { node.path == before[name].path and not node.path.has(leaf) }
   prove has_sound_paths(after)
   prove has_sound_children(after)
-  prove lists_every_child(after)
 }
 
 // What other modules need to know of `is_within`.
@@ -309,18 +291,6 @@ pub proof fn Tree.leaves_are_their_own(self) {
       }
     }
   }
-
-  @is_ordered()
-}
-
-proof fn is_just_beneath(nodes: Nodes, name: Str, parent: Str) {
-  require is_tree(nodes) and is_child(nodes, name, parent)
-
-  claim nodes.has(parent) and every top: Text {
-    (name != top and is_within(nodes, name, top)) == is_within(nodes, parent, top)
-  }
-
-  prove nodes.has(parent) and nodes[name].path == nodes[parent].path + [name]
 }
 
 // Once two paths have parted, they don't meet again.
@@ -342,15 +312,12 @@ pub proof fn Tree.paths_fork(self, one: Str, other: Str, shared: Int) {
 
   first = @nodes[one].path
   second = @nodes[other].path
-  prove first[..shared] == second[..shared]
-  prove shared == first.size or shared == second.size or first[shared] != second[shared]
   prove every i, name in first {
     every j, same in second {
       if name == same { i == j and i < shared }
     }
   } by {
     prove first[..i + 1] == second[..j + 1]
-    prove if i >= shared { first[..i + 1][shared] == second[..j + 1][shared] }
   }
 }
 
