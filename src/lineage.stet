@@ -43,6 +43,9 @@ pub data Link {
 // others.
 pub data Route { at: Moment, fork: Text, left: List<Text>, joined: List<Topic> }
 
+// For each name that a topic is still in, the topics above that which require confirmation.
+pub type Requirements = Map<Text, Set<Text>>
+
 pub spec fn Route.joins(self, name: Str) -> Bool {
   opaque
   any topic in @joined { topic.name == name }
@@ -111,7 +114,7 @@ pub fn Lineage.with_successor(self, source: Str, successor: Topic) -> Lineage {
 
 // Returns this lineage after a move. The branches that are joined count as broader than those that
 // are left, so accepting the new branch doesn't lift a refusal of the old. They bring no defaults.
-pub fn Lineage.moved(self, route: Route) -> Lineage {
+pub fn Lineage.moved(self, route: Route, required: Requirements) -> Lineage {
   claim result.follows(self, route)
   claim result.keeps_ancestors(self)
   claim every emptying: Emptying {
@@ -140,26 +143,43 @@ pub fn Lineage.moved(self, route: Route) -> Lineage {
   proof closed_links(self, closed, route)
   below_fork = @position(route.fork) + 1
   below_parent = @position(route.left.last() else route.fork) + 1
-  departed = closed.set_apart(below_fork, below_parent)
+  departed = closed.set_apart(below_fork, below_parent, required)
   arrived = departed.with_links_at(below_fork, joined)
   proof route_is_followed(self, departed, arrived, route, below_fork, joined)
   arrived
 }
 
 // Records what some of the links are beneath, so that confirming them meets no other requirement.
-fn Lineage.set_apart(take self, from: Int, to: Int) -> Lineage {
+fn Lineage.set_apart(take self, from: Int, to: Int, required: Requirements) -> Lineage {
   claim differs_only_in_place(old self, result)
   claim every person: Person { person.refuses(result) == person.refuses(old self) } by {
     refused_alike(old self, result, person)
   }
 
-  var strict = List<Text>()
   for at, edit link in @links {
-    if from <= at < to and link.was_beneath is none { link.was_beneath = strict }
-    if link.is_strict() { strict.push(link.topic.name) }
+    if from <= at < to and link.was_beneath is none {
+      link.was_beneath = required.get(link.topic.name)?.keys() else []
+    }
   }
 
   self
+}
+
+// A branch may have a requirement in only one of a topic's lineages, so this looks at them all.
+pub fn requirements_in(lineages: [Lineage]) -> Requirements {
+  var required: Requirements = Map()
+  for lineage in lineages {
+    var strict = List<Text>()
+    for link in lineage.links {
+      if link.was_beneath is none and not strict.is_empty() {
+        required.get_or_insert(link.topic.name, Set()).extend(strict)
+      }
+
+      if link.is_strict() { strict.push(link.topic.name) }
+    }
+  }
+
+  required
 }
 
 // Returns this lineage once a move has left a branch empty. If the topic has been in that branch,
@@ -227,7 +247,7 @@ fn Link.ends_before(self, other: Link) -> Bool {
 
 // Returns a further lineage for a topic that has just moved, by which earlier refusals, pauses and
 // requirements of its new parent reach it. It's on by default, so that it only objects to those.
-pub fn Lineage.as_if_always_beneath(self, parent: Lineage) -> Lineage {
+pub fn Lineage.as_if_always_beneath(self, parent: Lineage, required: Requirements) -> Lineage {
   claim result.grafts(self, parent)
   claim result.keeps_ancestors(parent)
   claim every emptying: Emptying {
@@ -240,7 +260,7 @@ pub fn Lineage.as_if_always_beneath(self, parent: Lineage) -> Lineage {
 
   above = parent.links.map(link => Link { ..link, joined_at: none })
   parent_name = parent.links[parent.links.size - 1].topic.name
-  var below = @set_apart(0, @position(parent_name))
+  var below = @set_apart(0, @position(parent_name), required)
   below.links.retain(link => not parent.shares(link))
   var links = above + below.links
   edit own = links.last() else panic("a lineage isn't empty")

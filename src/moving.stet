@@ -141,8 +141,11 @@ fn carried(
     }
   }
 
-  moved = lineages.map(lineage => lineage.moved(route))
-  moved + hosts.map(host => moved[0].as_if_always_beneath(host).with_former_branches_of(others))
+  required = requirements_in(lineages)
+  moved = lineages.map(lineage => lineage.moved(route, required))
+  moved + hosts.map(
+    host => moved[0].as_if_always_beneath(host, required).with_former_branches_of(others)
+  )
 }
 
 // Returns the lineages of a branch that a newcomer takes on. Those from the branch's own moves are

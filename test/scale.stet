@@ -87,6 +87,17 @@ fn main() {
   })
 
   catalog = large_catalog()
+  timed("moving 100 topics through 50 branches that require confirmation", () => {
+    for at in 1..=50 {
+      catalog.merge(["b{at}"], Topic { name: "s{at}", confirmation: :once })
+      catalog.move("b0", under: "s{at}", at: minute(at))
+    }
+
+    catalog.move("b99", under: "b0", at: minute(500))
+    catalog.state([], "b99", "all", now) == :off
+  })
+
+  catalog = large_catalog()
   timed("emptying 99 branches, one topic at a time", () => {
     for branch in 1..100 {
       for leaf in 0..100 {

@@ -159,6 +159,14 @@ test "a confirmation of an old branch still meets the requirements that were abo
   expect is_confirmed_by(catalog, "refills", "medicine")
 }
 
+test "it does so even if the old branch got its requirement by a move of its own" {
+  var catalog = pharmacy()
+  catalog.merge(["health"], Topic { name: "wellness" })
+  catalog.move("account", under: "wellness", at: day(1))
+  catalog.move("tips", under: "wellness", at: day(5))
+  expect is_confirmed_by(catalog, "tips", "account")
+}
+
 test "a confirmation of what was moved counts in its new branch, even by a former name" {
   var catalog = pharmacy()
   catalog.split("tips", named(["hints"]))

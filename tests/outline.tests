@@ -117,16 +117,25 @@ fn Outline.move(edit self, name: Str, under: Str) {
   var left = copy @node(name).parent
   if left == under or @rows(name).any(((each, _)) => each == under) { return }
   @today += 1
-  before = copy @catalog
+  before = copy self
   @catalog.move(name, under, day(@today))
   @rehome(name, under, copy @node(under).needs)
   while @children(left).is_empty() { @remove(replace(edit left, copy @node(left).parent)) }
   @note_requirements()
 
+  // Confirming a parent that's left covers all that it did, unless there's a further requirement.
+  has_left = not before.rows(before.node(name).parent).any(((each, _)) => each == under)
+  history = [said(:accept, "all", 0), said(:confirm, before.node(name).parent, @today)]
+  for leaf in @leaves().filter(leaf => leaf.needs == before.node(leaf.name).needs) {
+    if has_left and before.catalog.decide(history, leaf.name, "all", day(@today)).is_yes() {
+      expect @catalog.decide(history, leaf.name, "all", day(@today)).is_yes()
+    }
+  }
+
   // A topic keeps its default, unless it has come to need confirmation.
   for leaf in @leaves().filter(leaf => leaf.needs.is_empty()) {
     expect @catalog.decide([], leaf.name, "all", day(0))
-      == before.decide([], leaf.name, "all", day(0))
+      == before.catalog.decide([], leaf.name, "all", day(0))
   }
 }
 
