@@ -67,13 +67,33 @@ A new topic inherits its sources' defaults unless it has its own, and always inh
 A decision takes about 4 µs on a history of 100 entries, and 10 ms on one of 100,000. Splitting a topic and merging the parts again doubles the time for that topic, and ten such rounds made it 2 ms. A move that empties a branch looks at every topic, which takes about 0.3 ms for 10,000.
 
 ## What's proved
-These hold for every history and time, on calls that return. src/promises.stet has the exact terms.
+These hold for every history and time, and every catalog that the calls above can build, on calls that return. src/guarantees.stet, src/promises.stet and src/reasons.stet have the exact terms.
+
+**What an entry reaches**
+- Both trees stay trees, and a question about a branch covers all of its leaves and no others.
+- A refusal turns off everything beneath it, even what was added or moved there later. No earlier acceptance changes that. A pause likewise silences everything beneath it until it ends or is resumed.
+- An entry that's dated after the last move, and whose topic isn't retired, reaches just what's beneath it. If it's an acceptance, it leaves narrower and crossing refusals standing.
+
+**The answer, given the entries and settings that reach a topic**
+- `decide` gives a yes exactly when each leaf is free of refusals and pauses, and is either accepted, with any confirmation that it needs, or on by its nearest default.
 - After a refusal, there's no yes beneath it without an acceptance that's as specific or more, and isn't earlier. `decide` answers `:refused` exactly when some refusal hasn't been withdrawn, and has no exception that's still good.
 - A topic that requires confirmation gets no yes without an acceptance, and a confirmation that hasn't expired or been followed by a refusal.
-- There's no yes during a pause that hasn't been resumed.
-- An accepted topic that needs no confirmation gets a yes, unless a refusal or a pause stands.
-- A cited entry is in the history, and isn't dated after the question.
-- A refusal that stood before a split, a merge, a move or a new branch still stands afterward, against each leaf that remains and each that replaces one. That's until the person makes an entry that names a new topic, or is dated after the move. A refusal that stands against a topic also stands against a subtopic that's added to it.
-- When a move empties a branch, every later refusal or pause that names it reaches each topic that's on record as having been in it.
+- The reason that's given is true of one of the leaves. A cited entry is in the history, and isn't dated after the question. It's that leaf's latest standing refusal, its latest acceptance that had an effect, the confirmation that expired, or the pause that ends last. A merged or moved topic is judged once for each source or place, and this holds of one of those.
+- `state` and the overviews show on exactly when every leaf gets a yes, and off exactly when none does. An overview lists every name, at its depth.
+- A question fails only on an unknown name, or if it's about a retired topic.
 
-The proofs start from the catalog's record of which leaves are beneath a branch, and which names and settings are or were above a topic. Keeping that record is only tested. So are defaults, that a good confirmation gives a yes, which of several entries is cited, on, off and mixed, and that acceptances, pauses and confirmations survive a reorganization. For an emptied branch, it's only tested that its name keeps working through further reorganizations, which acceptances lift its refusal, that other entries reach nothing, and that naming it never turns a no into a yes. The tests compare answers with a plain model, and mix random choices with random reorganizations.
+**Reorganizing**
+- A refusal that stood before a split, a merge or a new branch still stands afterward, against each leaf that remains and each that replaces one, until the person makes an entry that names a new topic. Likewise, a refusal that stands against a topic stands against a subtopic that's added to it.
+- A refusal also outlasts a move. The one exception is for what was moved, if after the move's date the person has accepted a branch that it joined, or refused one that it left.
+- No topic loses a requirement of confirmation. An added topic, a part or a merged topic has its own and those of its parent or sources, and what's moved gets all those of its new branch.
+- Once a move empties a branch, a later refusal or pause that names it turns off each topic that was ever in it, and whatever replaces those, until an acceptance or a resume reaches them. Its later acceptances, confirmations and resumes reach nothing, and no later entry that names it turns a no into a yes. All of that outlasts further changes.
+
+## What's only tested
+- That a change rearranges the tree as it was asked to, retires just the branches that it empties, and is refused only when it should be, changing nothing.
+- For an entry that's dated up to the last move, or names a retired topic: what else it reaches, and which others it counts as narrower than. That includes which acceptances lift a refusal of an old or emptied branch.
+- Which requirements a confirmation of an old branch can meet, and that the subtopics of a new or replaced branch get its requirement.
+- That acceptances, confirmations, defaults and the pauses of a former branch or source survive a reorganization.
+- Which leaf's reason and entry speak for a branch, which entry is cited in a tie or among nested requirements, and the order of an overview's rows.
+- That calls return. Lookups of the catalog's own names are checked at run time, and would panic.
+
+The tests compare whole answers with a plain model, compare random reorganizations with a plain outline, and mix random choices with random reorganizations.
