@@ -130,7 +130,10 @@ proof fn walk_ends(nodes: Nodes, top: Str, found: [Text], waiting: [Text]) {
   claim is_distinct(found) and waiting.is_empty()
   claim every name: Text { found.has(name) == is_within(nodes, name, top) }
 
-  prove every name in found { is_within(nodes, name, top) }
+  // A name outside the branch is counted no times, so it can't have been found.
+  prove every name in found { is_within(nodes, name, top) } by {
+    prove is_accounted_for(nodes, top, found, waiting, name)
+  }
 
   pigeonhole(found, name => name, nodes.keys())
   if waiting.last() is some(next) {
