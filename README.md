@@ -75,10 +75,10 @@ These hold for every history and time, and every catalog that the calls above ca
 - An entry that's dated after the last move, and whose topic isn't retired, reaches just what's beneath it. If it's an acceptance, it leaves narrower and crossing refusals standing.
 
 **The answer, given the entries and settings that reach a topic**
-- `decide` gives a yes exactly when each leaf is free of refusals and pauses, and is either accepted, with any confirmation that it needs, or on by its nearest default.
+- `decide` gives a yes exactly when no refusal or pause stands against any leaf, and each is either accepted, with any confirmation that it needs, or on by its nearest default. A merged or moved topic is judged once for each source or place, and has to pass every time.
 - After a refusal, there's no yes beneath it without an acceptance that's as specific or more, and isn't earlier. `decide` answers `:refused` exactly when some refusal hasn't been withdrawn, and has no exception that's still good.
 - A topic that requires confirmation gets no yes without an acceptance, and a confirmation that hasn't expired or been followed by a refusal.
-- The reason that's given is true of one of the leaves. A cited entry is in the history, and isn't dated after the question. It's that leaf's latest standing refusal, its latest acceptance that had an effect, the confirmation that expired, or the pause that ends last. A merged or moved topic is judged once for each source or place, and this holds of one of those.
+- The reason that's given is true of one of the leaves. A cited entry is in the history, and isn't dated after the question. It's that leaf's latest standing refusal, its latest acceptance that had an effect, the confirmation that expired, or the pause that ends last. For a merged or moved topic, that's by one of its sources or places.
 - `state` and the overviews show on exactly when every leaf gets a yes, and off exactly when none does. An overview lists every name, at its depth.
 - A question fails only on an unknown name, or if it's about a retired topic.
 
