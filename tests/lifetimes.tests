@@ -20,12 +20,13 @@ type Steps = List<Step> where it.size <= 20
 const channels: List<Text> = ["all", "email", "phone", "sms"]
 
 // A topic's old branches are those that it was moved out of, and those of the topics that it
-// replaced or was put beneath.
+// replaced or was put beneath. Its old names are those of the topics that it replaced.
 type World {
   catalog: Catalog,
   history: List<Entry> = [],
   used_names: List<Text> = [],
   old_branches: Map<Text, Set<Text>> = Map(),
+  old_names: Map<Text, Set<Text>> = Map(),
   emptied: List<Text> = [],
   today: Int = 0,
 }
@@ -71,6 +72,13 @@ fn World.leaves(self) -> List<Text> {
   }
 
   leaves
+}
+
+// Returns the names, old and new, of some topics.
+fn World.names_of(self, topics: [Text]) -> Set<Text> {
+  var names = Set.of(topics)
+  for topic in topics { names.add_all(@old_names.get(topic) else Set()) }
+  names
 }
 
 // Asks about today, with some further entries at the end of the history.
@@ -141,7 +149,11 @@ fn World.split(edit self, before: World, source: Str) {
   }
 
   @catalog.split(source, named([parts[0], parts[1]]), homes)
-  for part in parts { @old_branches[part] = @old_branches[source] }
+  for part in parts {
+    @old_branches[part] = @old_branches[source]
+    @old_names[part] = @names_of([source])
+  }
+
   for leaf in before.leaves() {
     for heir in if leaf == source { parts.list() } else { [leaf] } {
       for channel in channels { expect @ask(heir, channel) == before.ask(leaf, channel) }
@@ -158,6 +170,7 @@ fn World.merge(edit self, before: World, one: Str, other: Str) {
 
   @used_names.push(name)
   @old_branches[name] = @old_branches[one].union(@old_branches[other])
+  @old_names[name] = @names_of([one, other])
   for channel in channels {
     sources = [before.ask(one, channel), before.ask(other, channel)]
     merged = @ask(name, channel)
@@ -236,6 +249,29 @@ fn World.expect_old_links_to_work(self) {
   }
 }
 
+// No name, old or new, turns on a topic that isn't beneath it, or lifts a narrower refusal.
+fn World.expect_names_to_keep_their_places(self) {
+  var later = copy self
+  later.today += 1
+  for leaf in @leaves() {
+    path = @above(leaf) + [leaf]
+    for depth, branch in path {
+      within = @names_of(path[depth..])
+      others = @used_names.filter(name => not within.has(name))
+      yeses = others.map(name => said(:accept, name, later.today))
+      no = said(:refuse, branch, 0)
+      expect @catalog.decide(yeses + [no], leaf, "email", day(later.today)) == :refused(no)
+    }
+
+    above = @names_of(path)
+    strangers = @used_names.filter(name => not above.has(name))
+    for act in [Act.accept, Act.confirm, Act.resume] {
+      entries = strangers.map(name => said(act, name, later.today))
+      expect later.ask(leaf, "email", entries) == later.ask(leaf, "email")
+    }
+  }
+}
+
 // However the tree came about, the person's next choices work as they would in a new one.
 fn World.expect_choices_to_work(self) {
   var later = copy self
@@ -269,7 +305,7 @@ test "no reorganization lifts a refusal, or keeps a later choice from working" (
 type Round { step: Step, topic: u8, branch: u8 }
 type Rounds = List<Round> where it.size <= 12
 
-test "the name of an emptied branch works, however the tree is reorganized" (rounds: Rounds) {
+fn World.after(rounds: [Round]) -> World {
   var catalog = shop()
   for leaf in ["offers", "news", "receipts", "tips"] {
     catalog.add_branch(Topic { name: "all {leaf}" }, above: leaf)
@@ -285,5 +321,13 @@ test "the name of an emptied branch works, however the tree is reorganized" (rou
     world.move(copy world, pick(topics[1..], round.topic), pick(branches, round.branch))
   }
 
-  world.expect_old_links_to_work()
+  world
+}
+
+test "the name of an emptied branch works, however the tree is reorganized" (rounds: Rounds) {
+  World.after(rounds).expect_old_links_to_work()
+}
+
+test "a name only turns on what's beneath it, however the tree is reorganized" (rounds: Rounds) {
+  World.after(rounds).expect_names_to_keep_their_places()
 }
