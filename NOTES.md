@@ -4,7 +4,7 @@
 Each has the answer that the package gives today.
 
 - **Does an emptied branch reach a topic that was never in it, and is no longer beneath one that was?** Yes. A topic that's added or moved beneath one that it reaches stays in its reach, wherever it goes next.
-- **Is a branch emptied if it's split or merged, and its successor is then left empty?** No, only the successor is. The older name doesn't reach the topics that had left it, and every entry that names it, even an acceptance, goes on reaching those that it still had.
+- **Is a branch emptied if it's split or merged, and its successor is then left empty?** No, only the successor is. A refusal or a pause by the older name reaches the topics that it still had, but not those that had left it before.
 - **Should a moved topic answer to all the former names above its new branch?** Not all do reach it. If account is merged into admin, marketing moves into admin and legal into marketing, a refusal of account turns off the rest of marketing, but not legal. Only an emptied branch's later refusals and pauses are passed on that far, and the names that come with a requirement of confirmation.
 - **Should a moved topic be confirmed by every branch between it and the one that requires it?** Not all do. If account is beneath health, which requires confirmation, and tips leaves health and then returns to account, confirming account no longer covers tips. Confirming health or tips does.
 
@@ -26,6 +26,7 @@ Each has the answer that the package gives today.
 - A confirmation of a branch that a topic has left only meets the requirements that were above that branch while the topic was in it. One of its new branch has to be made after the move.
 - A merged topic whose sources disagree is off, until the person accepts it. When branches are merged, one's subtopics don't take on the other's need for confirmation.
 - A moved topic answers to both places. It keeps the choices made about its old branch before the move, and an earlier refusal of its new branch turns it off, unless a later acceptance of something narrower covered it. An acceptance of the old branch, made before the move, counts as "something narrower". Accepting the new branch doesn't lift a refusal of the old one.
+- Once a topic has left a branch, the names that the branch had before a split or a merge can only turn it off. Later refusals and pauses by those names reach it, and acceptances, confirmations and resumes don't turn it on.
 - A pause is cited only if the answer would be yes without it. Of several, the one that ends last is cited.
 - A pause stands against a resume at the same instant. An acceptance doesn't end a pause.
 - A confirmation counts only if an acceptance was in force at its date, and no refusal that covers the question has come since. One that's good for 30 days has expired at exactly 30 days.

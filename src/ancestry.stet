@@ -220,6 +220,10 @@ proof fn moved_fits(
 
   was.topics.is_ordered()
   was.topics.is_linear(name)
+  prove every top: Text {
+    if before.leaves_behind(top, route) { was.past.retired.has(top) }
+  }
+
   prove after.has_past(now.past)
   prove every top: Text {
     if now.topics.is_within(name, top) { after.is_in(top) }
@@ -236,17 +240,26 @@ proof fn graft_fits(
   host: Lineage,
   graft: Lineage,
   name: Str,
-  under: Str,
+  route: Route,
+  others: [Lineage],
 ) {
   require frame.replaced == root
     and frame.has_distinct_names()
-    and frame.topics.is_within(name, under)
-  require frame.fits(newcomer, name) and frame.fits(host, under)
-  require graft.grafts(newcomer, host) and graft.has_past(frame.past)
+    and frame.topics.is_within(name, route.under)
+    and frame.past.last_move == route.at
+  require frame.fits(newcomer, name) and frame.fits(host, route.under)
+  require every other in others { other.has_past(frame.past) }
+  require is_graft(graft, newcomer, host, route, others)
 
   claim frame.fits(graft, name)
 
   frame.topics.is_ordered()
+  frame.topics.is_linear(name)
+  prove every top: Text {
+    if newcomer.ranks(top, route.under) { host.is_in(top) or frame.past.retired.has(top) }
+  }
+
+  prove graft.has_past(frame.past)
 }
 
 spec fn are_carried(
@@ -259,17 +272,21 @@ spec fn are_carried(
   opaque
   after.size == before.size + hosts.size
     and (every at, lineage in before { after[at].follows(lineage, route) })
-    and every at, host in hosts { is_graft(after[before.size + at], after[0], host, others) }
+    and every at, host in hosts {
+      is_graft(after[before.size + at], after[0], host, route, others)
+    }
 }
 
-spec fn is_graft(graft: Lineage, newcomer: Lineage, host: Lineage, others: [Lineage]) -> Bool {
+spec fn is_graft(
+  graft: Lineage,
+  newcomer: Lineage,
+  host: Lineage,
+  route: Route,
+  others: [Lineage],
+) -> Bool {
   opaque
-  graft.grafts(newcomer, host) and every past: Past {
-    if newcomer.has_past(past)
-        and host.has_past(past)
-        and others.all(other => other.has_past(past)) {
-      graft.has_past(past)
-    }
+  any plain: Lineage {
+    plain.grafts(newcomer, host, route) and graft.borrows_past(plain, others)
   }
 }
 
@@ -340,11 +357,11 @@ proof fn carrying_fits(
 
     prove now.topics.is_within(name, under)
     prove every at in own.size..lineages.size { now.fits(lineages[at], name) } by {
-      prove is_graft(lineages[at], lineages[0], hosts[at - own.size], others)
-      graft_fits(now, lineages[0], hosts[at - own.size], lineages[at], name, under)
+      graft_fits(now, lineages[0], hosts[at - own.size], lineages[at], name, route, others)
     }
 
-    prove is_graft(lineages[own.size], lineages[0], hosts[0], others) and now.fits(hosts[0], under)
+    prove is_graft(lineages[own.size], lineages[0], hosts[0], route, others)
+      and now.fits(hosts[0], under)
     prove every top: Text {
       if now.topics.is_within(name, top) {
         any lineage in lineages { lineage.was_always_in(top) }
@@ -352,6 +369,15 @@ proof fn carrying_fits(
     } by {
       if was.topics.is_within(top, topic) {
         prove not route.left.has(top)
+        prove every lineage in own { not lineage.leaves_behind(top, route) } by {
+          prove was.fits(lineage, name) and was.topics.is_within(name, top)
+          was.topics.is_ordered()
+          if route.left.last() is some(parent) {
+            prove route.left.has(parent) and was.topics.is_within(topic, parent)
+            prove was.topics.is_within(top, parent)
+          }
+        }
+
         prove every at, lineage in own {
           if lineage.was_always_in(top) { lineages[at].was_always_in(top) }
         }
@@ -403,7 +429,7 @@ spec fn have_left(lineages: [Lineage], branch: Str, last_move: Moment?) -> Bool 
   every lineage in lineages {
     lineage.is_settled_by(last_move)
       and not lineage.is_in(branch)
-      and not lineage.has_emptied(branch)
+      and not lineage.knows_as_retired(branch)
   }
 }
 

@@ -27,7 +27,7 @@ pub data Lineage { links: List<Link>, is_from_move: Bool = false }
 
 // A link to a branch that the topic joined or left only carries the entries made while it was
 // there. A branch that has been emptied gets a further link, which only carries the refusals and
-// pauses made since.
+// pauses made since. An old name of a branch that the topic left goes on carrying those too.
 //
 // A branch that's no longer above the topic may come after links that it was never beneath. So from
 // then on, `was_beneath` names the topics above it that required confirmation.
@@ -36,12 +36,13 @@ pub data Link {
   joined_at: Moment? = none,
   left_at: Moment? = none,
   emptied_at: Moment? = none,
+  is_old_name: Bool = false,
   was_beneath: List<Text>? = none,
 }
 
 // The way that a moved topic takes: up out of some branches as far as the fork, and down into
-// others.
-pub data Route { at: Moment, fork: Text, left: List<Text>, joined: List<Topic> }
+// others, ending under its new parent.
+pub data Route { at: Moment, left: List<Text>, fork: Text, joined: List<Topic>, under: Text }
 
 // For each name that a topic is still in, the topics above that which require confirmation.
 pub type Requirements = Map<Text, Set<Text>>
@@ -54,11 +55,17 @@ pub spec fn Route.joins(self, name: Str) -> Bool {
 pub spec fn Route.passes(self, name: Str) -> Bool { @joins(name) or @left.has(name) }
 
 pub fn Link.carries(self, entry: Entry) -> Bool {
+  is_opt_out = entry.act is :refuse | :pause(_)
   @topic.name == entry.topic
     and not (@joined_at is some(joined) and entry.at <= joined)
-    and not (@left_at is some(left) and entry.at > left)
+    and not (@left_at is some(left) and entry.at > left and not (@is_old_name and is_opt_out))
     and not (@emptied_at is some(emptied) and entry.at <= emptied)
-    and (@emptied_at is none or entry.act is :refuse | :pause(_))
+    and (@emptied_at is none or is_opt_out)
+}
+
+// Returns a link to a retired name once the topic has left the branch that went by it.
+fn Link.left_behind(self, at: Moment) -> Link {
+  if @is_open() { Link { ..self, left_at: at, is_old_name: true } } else { self }
 }
 
 fn Link.is_strict(self) -> Bool { @topic.confirmation is not :not_needed }
@@ -129,9 +136,17 @@ pub fn Lineage.moved(self, route: Route, required: Requirements) -> Lineage {
     if person.refuses(self) { person.refuses(result) or person.has_chosen_along(route) }
   }
 
-  links = @links.map(link => {
-    is_left = link.left_at is none and route.left.has(link.topic.name)
-    if is_left { Link { ..link, left_at: route.at } } else { link }
+  below_fork = @position(route.fork) + 1
+  below_parent = @position(route.left.last() else route.fork) + 1
+  links = List.filled_by(@links.size, at => {
+    link = @links[at]
+    if link.left_at is none and route.left.has(link.topic.name) {
+      Link { ..link, left_at: route.at }
+    } else if below_fork <= at < below_parent {
+      link.left_behind(route.at)
+    } else {
+      link
+    }
   })
 
   joined = route.joined.map(topic => Link {
@@ -141,11 +156,9 @@ pub fn Lineage.moved(self, route: Route, required: Requirements) -> Lineage {
 
   closed = Lineage { ..self, links }
   proof closed_links(self, closed, route)
-  below_fork = @position(route.fork) + 1
-  below_parent = @position(route.left.last() else route.fork) + 1
   departed = closed.set_apart(below_fork, below_parent, required)
   arrived = departed.with_links_at(below_fork, joined)
-  proof route_is_followed(self, departed, arrived, route, below_fork, joined)
+  proof route_is_followed(self, departed, arrived, route, below_fork, below_parent, joined)
   arrived
 }
 
@@ -191,7 +204,7 @@ pub fn Lineage.with_emptied(self, branch: Str, at: Moment) -> Lineage {
     if @has_past(past) and past.retired.has(branch) { result.has_past(past) }
   }
 
-  claim if @is_settled_by(at) and not @is_in(branch) and not @has_emptied(branch) {
+  claim if @is_settled_by(at) and not @is_in(branch) and not @knows_as_retired(branch) {
     result.records(Emptying { branch, at })
   }
 
@@ -247,25 +260,38 @@ fn Link.ends_before(self, other: Link) -> Bool {
 
 // Returns a further lineage for a topic that has just moved, by which earlier refusals, pauses and
 // requirements of its new parent reach it. It's on by default, so that it only objects to those.
-pub fn Lineage.as_if_always_beneath(self, parent: Lineage, required: Requirements) -> Lineage {
-  claim result.grafts(self, parent)
+pub fn Lineage.as_if_always_beneath(
+  self,
+  parent: Lineage,
+  route: Route,
+  required: Requirements,
+) -> Lineage {
+  claim result.grafts(self, parent, route)
   claim result.keeps_ancestors(parent)
   claim every emptying: Emptying {
     if @records(emptying) and parent.records(emptying) { result.records(emptying) }
   }
 
-  claim every past: Past {
-    if @has_past(past) and parent.has_past(past) { result.has_past(past) }
-  }
-
   above = parent.links.map(link => Link { ..link, joined_at: none })
-  parent_name = parent.links[parent.links.size - 1].topic.name
-  var below = @set_apart(0, @position(parent_name), required)
-  below.links.retain(link => not parent.shares(link))
-  var links = above + below.links
+  var links = above + @links_beneath(parent, route, required)
   edit own = links.last() else panic("a lineage isn't empty")
   own.topic.on_by_default = [root]
   Lineage { links, is_from_move: true }
+}
+
+// Returns the links that a topic brings to a new parent. Any that's above the parent here, but not
+// in the parent's lineage, is to a branch or a name that the topic is leaving.
+fn Lineage.links_beneath(
+  self,
+  parent: Lineage,
+  route: Route,
+  required: Requirements,
+) -> List<Link> {
+  place = @position(route.under)
+  apart = @set_apart(0, place, required).links
+  former =
+    apart[..place].filter(link => not parent.shares(link)).map(link => link.left_behind(route.at))
+  former + apart[place..].filter(link => not parent.shares(link))
 }
 
 // Adds a link to each former branch that only the parent's other lineages know of, just above the

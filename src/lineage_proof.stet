@@ -54,6 +54,7 @@ proof fn closed_links(before: Lineage, after: Lineage, route: Route) {
       or (link.left_at is none
         and route.left.has(link.topic.name)
         and after.links[at] == Link { ..link, left_at: route.at })
+      or after.links[at] == link.left_behind(route.at)
   }
 
   claim every person: Person {

@@ -14,9 +14,13 @@ pub spec fn Lineage.was_always_in(self, name: Str) -> Bool {
   any link in @links { link.is_open_to(name) and link.joined_at is none }
 }
 
-pub spec fn Lineage.has_emptied(self, name: Str) -> Bool {
+// Whether the lineage has a name as that of an emptied branch, or as an old name of one that it
+// left.
+pub spec fn Lineage.knows_as_retired(self, name: Str) -> Bool {
   opaque
-  any link in @links { link.topic.name == name and link.emptied_at is not none }
+  any link in @links {
+    link.topic.name == name and (link.emptied_at is not none or link.is_old_name)
+  }
 }
 
 // Whether the lineage is in two branches, and ranks the first as broader.
@@ -49,7 +53,7 @@ pub spec fn Lineage.adds(self, before: Lineage, added: Str) -> Bool {
     and (every name: Text {
       @was_always_in(name) == (name == added or before.was_always_in(name))
     })
-    and (every name: Text { @has_emptied(name) == before.has_emptied(name) })
+    and (every name: Text { @knows_as_retired(name) == before.knows_as_retired(name) })
     and every time: Moment? { @is_settled_by(time) == before.is_settled_by(time) }
 }
 
@@ -85,16 +89,31 @@ pub spec fn Route.ranks(self, broad: Str, narrow: Str) -> Bool {
   }
 }
 
+// Whether a name is ranked among the branches that a move leaves, and isn't one of them.
+pub spec fn Lineage.leaves_behind(self, name: Str, route: Route) -> Bool {
+  not route.left.has(name)
+    and @ranks(route.fork, name)
+    and route.left.last() is some(parent)
+    and @ranks(name, parent)
+}
+
 pub spec fn Lineage.follows(self, before: Lineage, route: Route) -> Bool {
   opaque
   @is_from_move == before.is_from_move
     and (every name: Text {
-      @is_in(name) == (route.joins(name) or (before.is_in(name) and not route.left.has(name)))
+      before.leaves_behind(name, route)
+        or @is_in(name) == (route.joins(name) or (before.is_in(name) and not route.left.has(name)))
     })
     and (every name: Text {
-      if before.was_always_in(name) { @was_always_in(name) or route.left.has(name) }
+      if before.was_always_in(name) {
+        @was_always_in(name) or route.left.has(name) or before.leaves_behind(name, route)
+      }
     })
-    and (every name: Text { @has_emptied(name) == before.has_emptied(name) })
+    and (every name: Text {
+      if @knows_as_retired(name) {
+        before.knows_as_retired(name) or before.leaves_behind(name, route)
+      }
+    })
     and (if before.is_settled_by(route.at) { @is_settled_by(route.at) })
     and every a: Text {
       every b: Text {
@@ -109,9 +128,24 @@ pub spec fn Lineage.follows(self, before: Lineage, route: Route) -> Bool {
 }
 
 // Whether this is in all of a host's branches, and then in those of a newcomer's that remain.
-pub spec fn Lineage.grafts(self, newcomer: Lineage, host: Lineage) -> Bool {
+pub spec fn Lineage.grafts(self, newcomer: Lineage, host: Lineage, route: Route) -> Bool {
   opaque
-  (every name: Text { @is_in(name) == (host.is_in(name) or newcomer.is_in(name)) })
+  (every name: Text {
+    if @is_in(name) { host.is_in(name) or newcomer.is_in(name) }
+  })
+    and (every name: Text {
+      if newcomer.is_in(name) and not newcomer.ranks(name, route.under) { @is_in(name) }
+    })
+    and (every name: Text {
+      if @knows_as_retired(name) {
+        host.knows_as_retired(name)
+          or newcomer.knows_as_retired(name)
+          or (newcomer.ranks(name, route.under) and not host.is_in(name))
+      }
+    })
+    and (if newcomer.is_settled_by(route.at) and host.is_settled_by(route.at) {
+      @is_settled_by(route.at)
+    })
     and (every name: Text {
       if host.is_in(name) { @was_always_in(name) }
     })
@@ -168,7 +202,7 @@ pub spec fn Lineage.records(self, emptying: Emptying) -> Bool {
 
 spec fn Link.agrees_with(self, emptying: Emptying) -> Bool {
   match @left_at {
-    some(left) => left <= emptying.at
+    some(left) => left <= emptying.at and not @is_old_name
     none => @emptied_at == emptying.at and @joined_at is none
   }
 }
@@ -186,7 +220,7 @@ pub spec data Past { retired: Set<Text>, last_move: Moment? }
 pub spec fn Lineage.has_past(self, past: Past) -> Bool {
   opaque
   @is_settled_by(past.last_move) and every name: Text {
-    if @has_emptied(name) { past.retired.has(name) }
+    if @knows_as_retired(name) { past.retired.has(name) }
   }
 }
 
@@ -232,20 +266,34 @@ proof fn route_is_followed(
   after: Lineage,
   route: Route,
   at: Int,
+  end: Int,
   joined: [Link],
 ) {
   require 0 < at <= before.links.size and before.links[at - 1].is_open_to(route.fork)
+  require 0 < end <= before.links.size
+    and if route.left.last() is some(parent) {
+      before.links[end - 1].is_open_to(parent)
+    } else {
+      end == at
+    }
+
   require departed.links.size == before.links.size and every i, link in before.links {
     closed = departed.links[i]
     is_left = link.left_at is none and route.left.has(link.topic.name)
+    is_old_name = not is_left and at <= i < end and link.is_open()
     closed.topic == link.topic
+      and closed.is_old_name == (is_old_name or link.is_old_name)
       and closed.joined_at == link.joined_at
       and closed.emptied_at == link.emptied_at
-      and if is_left { closed.left_at == route.at } else { closed.left_at == link.left_at }
+      and if is_left or is_old_name {
+        closed.left_at == route.at
+      } else {
+        closed.left_at == link.left_at
+      }
   }
 
   require joined.size == route.joined.size and every i, link in joined {
-    link.is_open_to(route.joined[i].name) and link.joined_at == route.at
+    link.is_open_to(route.joined[i].name) and link.joined_at == route.at and not link.is_old_name
   }
 
   require after.links == departed.links[..at] + joined + departed.links[at..]
@@ -253,8 +301,15 @@ proof fn route_is_followed(
 
   claim after.follows(before, route)
 
+  prove every i, link in before.links {
+    if at <= i < end and link.is_open() {
+      route.left.has(link.topic.name) or before.leaves_behind(link.topic.name, route)
+    }
+  }
+
   prove every name: Text {
-    departed.is_in(name) == (before.is_in(name) and not route.left.has(name))
+    before.leaves_behind(name, route)
+      or departed.is_in(name) == (before.is_in(name) and not route.left.has(name))
   }
 
   prove every name: Text {
@@ -262,15 +317,25 @@ proof fn route_is_followed(
   }
 
   prove every name: Text {
-    if before.was_always_in(name) { departed.was_always_in(name) or route.left.has(name) }
+    if before.was_always_in(name) {
+      departed.was_always_in(name) or route.left.has(name) or before.leaves_behind(name, route)
+    }
   }
 
   prove every name: Text {
     if departed.was_always_in(name) { after.was_always_in(name) }
   }
 
-  prove every name: Text { departed.has_emptied(name) == before.has_emptied(name) }
-  prove every name: Text { after.has_emptied(name) == departed.has_emptied(name) }
+  prove every name: Text {
+    if departed.knows_as_retired(name) {
+      before.knows_as_retired(name) or before.leaves_behind(name, route)
+    }
+  }
+
+  prove every name: Text {
+    after.knows_as_retired(name) == departed.knows_as_retired(name)
+  }
+
   prove if before.is_settled_by(route.at) { after.is_settled_by(route.at) }
 }
 

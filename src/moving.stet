@@ -56,9 +56,10 @@ fn Catalog.route(self, topic: Str, under: Str, at: Moment) -> Route {
   proof @topics.is_linear(under)
   Route {
     at,
-    fork: old_path[shared - 1],
     left: old_path[shared..].list(),
+    fork: old_path[shared - 1],
     joined: new_path[shared..].map(name => @lineages[under][0].topic_named(name)),
+    under,
   }
 }
 
@@ -144,7 +145,7 @@ fn carried(
   required = requirements_in(lineages)
   moved = lineages.map(lineage => lineage.moved(route, required))
   moved + hosts.map(
-    host => moved[0].as_if_always_beneath(host, required).with_former_branches_of(others)
+    host => moved[0].as_if_always_beneath(host, route, required).with_former_branches_of(others)
   )
 }
 
@@ -277,11 +278,12 @@ spec fn is_left(branch: Str, topics: Tree, topic: Str, under: Str) -> Bool {
 
 spec fn is_route(route: Route, topics: Tree, topic: Str, under: Str) -> Bool {
   opaque
-  (every broad: Text {
-    every narrow: Text {
-      not (route.ranks(broad, narrow) and topics.is_within(broad, narrow))
-    }
-  })
+  route.under == under
+    and (every broad: Text {
+      every narrow: Text {
+        not (route.ranks(broad, narrow) and topics.is_within(broad, narrow))
+      }
+    })
     and every branch: Text {
       route.left.has(branch) == is_left(branch, topics, topic, under)
         and route.joins(branch) == is_joined(branch, topics, topic, under)

@@ -8,7 +8,9 @@ import ./lineage { Lineage, Link, Route, Topic }
 pub spec fn reaches(entry: Entry, link: Link) -> Bool {
   link.topic.name == entry.topic
     and (if link.joined_at is some(joined) { entry.at > joined })
-    and (if link.left_at is some(left) { entry.at <= left })
+    and (if link.left_at is some(left) {
+      entry.at <= left or (link.is_old_name and entry.act is :refuse | :pause(_))
+    })
     and if link.emptied_at is some(emptied) {
       entry.at > emptied and entry.act is :refuse | :pause(_)
     }

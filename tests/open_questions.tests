@@ -8,9 +8,10 @@ test "a merged branch's old name isn't emptied along with its successor" {
   catalog.move("tips", under: "marketing", at: day(2))
   catalog.merge(["account"], Topic { name: "admin" })
   catalog.move("receipts", under: "marketing", at: day(3))
-  yes = said(:accept, "account", 4)
-  expect catalog.decide([said(:refuse, "account", 4)], "tips", "email", day(5)) == :on_by_default
-  expect catalog.decide([yes], "receipts", "sms", day(5)) == :accepted(yes)
+  no = said(:refuse, "account", 4)
+  expect catalog.decide([no], "tips", "email", day(5)) == :on_by_default
+  expect catalog.decide([no], "receipts", "email", day(5)) == :refused(no)
+  expect catalog.decide([said(:accept, "account", 4)], "receipts", "sms", day(5)) == :off_by_default
 }
 
 test "a merged branch's old name misses what's moved beneath a newcomer" {
