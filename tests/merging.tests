@@ -80,3 +80,33 @@ test "a bad merge changes nothing" {
   expect catalog.merge(["news", "offers"], Topic { name: "news" }) fails :name_taken("news")
   expect catalog == before
 }
+
+// Receipts and tips are merged into help, in either order, which moves on day 5.
+fn help_moved(under: Str) -> Catalog {
+  var catalog = shop()
+  catalog.add_topic(Topic { name: "health", confirmation: :once })
+  catalog.add_topic(Topic { name: "diet" }, under: "health")
+  catalog.merge(["health"], Topic { name: "wellness" })
+  catalog.merge(each(["receipts", "tips"], ["tips", "receipts"]), Topic { name: "help" })
+  catalog.move("help", under, at: day(5))
+  catalog
+}
+
+test "an exception for one source doesn't spread to the other when the merged topic moves" {
+  catalog = help_moved("marketing")
+  no = said(:refuse, "marketing", 1)
+  pause = said(:pause(day(20)), "marketing", 1)
+  history = [no, said(:accept, "tips", 2), said(:accept, "receipts", 7)]
+  expect catalog.decide(history, "help", "email", day(6)) == :refused(no)
+  expect catalog.decide(history, "help", "email", day(7)).is_yes()
+  expect catalog.decide([pause, said(:resume, "tips", 2)], "help", "email", day(6))
+    == :paused(pause)
+}
+
+test "nor does a confirmation of one source" {
+  catalog = help_moved("wellness")
+  yes = said(:accept, "all", 1)
+  history = [yes, said(:confirm, "tips", 2), said(:confirm, "receipts", 7)]
+  expect catalog.decide(history, "help", "email", day(6)) == :unconfirmed(yes)
+  expect catalog.decide(history, "help", "email", day(7)).is_yes()
+}
