@@ -331,3 +331,37 @@ test "the name of an emptied branch works, however the tree is reorganized" (rou
 test "a name only turns on what's beneath it, however the tree is reorganized" (rounds: Rounds) {
   World.after(rounds).expect_names_to_keep_their_places()
 }
+
+test "merging two topics and moving them gives the same answers in either order" (
+  rounds: Rounds,
+  leaf: u8,
+  branch: u8,
+) {
+  var world = World.after(rounds)
+  leaves = world.leaves()
+  under = pick(world.topics().filter(name => not leaves.has(name)), branch)
+  one = pick(leaves, leaf)
+  parent = world.above(one).last() else panic("it isn't the root")
+  world.catalog.add_topic(Topic { name: "other", on_by_default: ["all"] }, under: parent)
+  today = world.today + 1
+
+  var merged_first = copy world.catalog, moved_first = copy world.catalog
+  merged_first.merge([one, "other"], Topic { name: "both" })
+  merged_first.move("both", under, day(today))
+  for source in [one, "other"] { moved_first.move(source, under, day(today)) }
+  moved_first.merge([one, "other"], Topic { name: "both" })
+
+  for name in world.used_names {
+    for source in [one, "other"] {
+      for (first, second) in [
+        (Act.refuse, Act.accept),
+        (:pause(day(99)), :resume),
+        (:accept, :confirm),
+      ] {
+        history = world.history + [said(first, name, today - 1), said(second, source, today)]
+        expect merged_first.state(history, "both", "email", day(today))
+          == moved_first.state(history, "both", "email", day(today))
+      }
+    }
+  }
+}
