@@ -270,11 +270,28 @@ spec fn are_carried(
   others: [Lineage],
 ) -> Bool {
   opaque
-  after.size == before.size + hosts.size
+  after.size >= before.size
     and (every at, lineage in before { after[at].follows(lineage, route) })
-    and every at, host in hosts {
-      is_graft(after[before.size + at], after[0], host, route, others)
+    and (every graft in after[before.size..] {
+      any source in after[..before.size] {
+        any host in hosts { is_graft(graft, source, host, route, others) }
+      }
+    })
+    and every source in after[..before.size] {
+      source.is_from_move or has_grafts(after, source, hosts, route, others)
     }
+}
+
+spec fn has_grafts(
+  lineages: [Lineage],
+  source: Lineage,
+  hosts: [Lineage],
+  route: Route,
+  others: [Lineage],
+) -> Bool {
+  every host in hosts {
+    any graft in lineages { is_graft(graft, source, host, route, others) }
+  }
 }
 
 spec fn is_graft(
@@ -348,7 +365,7 @@ proof fn carrying_fits(
   } by {
     own = before.lineages[name]
     prove was.fits_all(own, name) and are_carried(own, lineages, route, hosts, others)
-    prove own.size > 0 and lineages.size == own.size + hosts.size
+    prove lineages.size >= own.size
     prove every at, lineage in own {
       now.fits(lineages[at], name) and lineages[at].is_from_move == lineage.is_from_move
     } by {
@@ -356,12 +373,17 @@ proof fn carrying_fits(
     }
 
     prove now.topics.is_within(name, under)
-    prove every at in own.size..lineages.size { now.fits(lineages[at], name) } by {
-      graft_fits(now, lineages[0], hosts[at - own.size], lineages[at], name, route, others)
+    prove every graft in lineages[own.size..] {
+      every source in lineages[..own.size] {
+        every host in hosts {
+          if is_graft(graft, source, host, route, others) { now.fits(graft, name) }
+        }
+      }
+    } by {
+      graft_fits(now, source, host, graft, name, route, others)
     }
 
-    prove is_graft(lineages[own.size], lineages[0], hosts[0], route, others)
-      and now.fits(hosts[0], under)
+    prove every lineage in lineages { now.fits(lineage, name) }
     prove every top: Text {
       if now.topics.is_within(name, top) {
         any lineage in lineages { lineage.was_always_in(top) }
@@ -382,7 +404,7 @@ proof fn carrying_fits(
           if lineage.was_always_in(top) { lineages[at].was_always_in(top) }
         }
       } else {
-        prove lineages[own.size].was_always_in(top)
+        prove now.fits(hosts[0], under) and hosts[0].is_in(top)
       }
     }
   }

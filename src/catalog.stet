@@ -4,7 +4,9 @@ part questions, questions_proof, reorganizing, moving, ancestry, guarantees
 
 import ./decision { Decision }
 import ./history { Entry }
-import ./lineage { Ancestor, Emptying, Lineage, Link, Past, Route, Topic, is_by, requirements_in }
+import ./lineage {
+  Ancestor, Emptying, Lineage, Link, Past, Requirements, Route, Topic, is_by, requirements_in,
+}
 import ./overview { Leaf, Row, State }
 import ./problem { Problem }
 import ./promises { Person, Question }
@@ -113,6 +115,13 @@ spec fn Catalog.has_ancestor(self, topic: Str, ancestor: Ancestor) -> Bool {
 spec fn have_ancestor(lineages: [Lineage], ancestor: Ancestor) -> Bool {
   opaque
   any lineage in lineages { lineage.has_ancestor(ancestor) }
+}
+
+proof fn ancestors_add_up(first: [Lineage], more: [Lineage]) {
+  claim every ancestor: Ancestor {
+    have_ancestor(first + more, ancestor)
+      == (have_ancestor(first, ancestor) or have_ancestor(more, ancestor))
+  }
 }
 
 spec fn Catalog.has_own_requirement(self, topic: Topic) -> Bool {

@@ -114,13 +114,14 @@ fn Catalog.carry(edit self, topic: Str, under: Str, route: Route) {
   }
 }
 
-// Returns a topic's lineages after a move: its own, and one more for each host.
+// Returns a topic's lineages after a move: its own, and one more for each source and each host.
 fn carried(
   lineages: [Lineage],
   route: Route,
   hosts: [Lineage],
   others: [Lineage],
 ) -> List<Lineage> {
+  require lineages.any(lineage => not lineage.is_from_move)
   claim are_carried(lineages, result, route, hosts, others)
   claim every emptying: Emptying {
     if all_record(lineages, emptying)
@@ -144,8 +145,67 @@ fn carried(
 
   required = requirements_in(lineages)
   moved = lineages.map(lineage => lineage.moved(route, required))
-  moved + hosts.map(
-    host => moved[0].as_if_always_beneath(host, route, required).with_former_branches_of(others)
+  sources = moved.filter(lineage => not lineage.is_from_move)
+  prove not sources.is_empty()
+  grafts = grafts_of_all(sources, route, hosts, others, required)
+  proof ancestors_add_up(moved, grafts)
+  moved + grafts
+}
+
+fn grafts_of_all(
+  sources: [Lineage],
+  route: Route,
+  hosts: [Lineage],
+  others: [Lineage],
+  required: Requirements,
+) -> List<Lineage> {
+  claim every graft in result {
+    any source in sources {
+      any host in hosts { is_graft(graft, source, host, route, others) }
+    }
+  }
+
+  claim every source in sources { has_grafts(result, source, hosts, route, others) }
+  claim every ancestor: Ancestor {
+    if have_ancestor(hosts, ancestor) and not sources.is_empty() { have_ancestor(result, ancestor) }
+  }
+
+  claim every emptying: Emptying {
+    if all_record(sources, emptying)
+        and all_record(hosts, emptying)
+        and all_record(others, emptying) {
+      all_record(result, emptying)
+    }
+  }
+
+  sources.flat_map(source => grafts_of(source, route, hosts, others, required))
+}
+
+// Returns the lineages by which a new parent's past reaches one source of a moved topic.
+fn grafts_of(
+  source: Lineage,
+  route: Route,
+  hosts: [Lineage],
+  others: [Lineage],
+  required: Requirements,
+) -> List<Lineage> {
+  claim every graft in result {
+    any host in hosts { is_graft(graft, source, host, route, others) }
+  }
+
+  claim has_grafts(result, source, hosts, route, others)
+  claim every ancestor: Ancestor {
+    if have_ancestor(hosts, ancestor) { have_ancestor(result, ancestor) }
+  }
+
+  claim every emptying: Emptying {
+    if source.records(emptying) and all_record(hosts, emptying) and all_record(others, emptying) {
+      all_record(result, emptying)
+    }
+  }
+
+  hosts.map(
+    host => source.as_if_always_beneath(host, route, required).with_former_branches_of(others)
   )
 }
 
