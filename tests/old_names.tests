@@ -41,3 +41,45 @@ test "accepting a merged branch by an old name leaves a narrower refusal standin
   no = said(:refuse, "reading", 1)
   expect catalog.decide([no, said(:accept, "account", 7)], "tips", "email", day(8)) == :refused(no)
 }
+
+test "an old name's refusal or pause reaches what's moved beneath a newcomer" {
+  var catalog = shop()
+  catalog.add_topic(Topic { name: "legal", on_by_default: ["all"] })
+  catalog.merge(["account"], Topic { name: "admin" })
+  catalog.move("marketing", under: "admin", at: day(2))
+  catalog.move("legal", under: "marketing", at: day(3))
+  no = said(:refuse, "account", each(1, 4))
+  pause = said(:pause(day(20)), "account", each(1, 4))
+  expect catalog.decide([no], each("news", "legal"), "email", day(5)) == :refused(no)
+  expect catalog.decide([pause], "legal", "email", day(5)) == :paused(pause)
+  expect catalog.decide(
+    [no, said(:accept, each("account", "admin", "legal"), 5)],
+    "legal",
+    "email",
+    day(5),
+  ).is_yes()
+}
+
+test "so does a refusal of a branch that the newcomer's parent has left" {
+  var catalog = shop()
+  catalog.add_topic(Topic { name: "legal", on_by_default: ["all"] })
+  catalog.add_branch(Topic { name: "billing" }, above: "receipts")
+  catalog.move("billing", under: "all", at: day(2))
+  catalog.move("marketing", under: "billing", at: day(3))
+  catalog.move("legal", under: "marketing", at: day(4))
+  expect catalog.state([said(:refuse, "account", 1)], "billing", "email", day(5)) == :off
+}
+
+test "accepting one source of a merged newcomer doesn't lift that refusal" {
+  var catalog = shop()
+  catalog.add_topic(Topic { name: "legal", on_by_default: ["all"] })
+  catalog.add_topic(Topic { name: "events" })
+  catalog.add_topic(Topic { name: "talks" }, under: "events")
+  catalog.merge(["account"], Topic { name: "admin" })
+  catalog.merge(["marketing", "events"], Topic { name: "outreach" })
+  catalog.move("outreach", under: "admin", at: day(3))
+  catalog.move("legal", under: "outreach", at: day(4))
+  no = said(:refuse, "account", 1)
+  yes = said(:accept, each("marketing", "events"), 2)
+  expect catalog.decide([no, yes], "legal", "email", day(5)) == :refused(no)
+}

@@ -14,17 +14,6 @@ test "a merged branch's old name isn't emptied along with its successor" {
   expect catalog.decide([said(:accept, "account", 4)], "receipts", "sms", day(5)) == :off_by_default
 }
 
-test "a merged branch's old name misses what's moved beneath a newcomer" {
-  var catalog = shop()
-  catalog.add_topic(Topic { name: "legal", on_by_default: ["all"] })
-  catalog.merge(["account"], Topic { name: "admin" })
-  catalog.move("marketing", under: "admin", at: day(2))
-  catalog.move("legal", under: "marketing", at: day(3))
-  no = said(:refuse, "account", each(1, 4))
-  expect catalog.decide([no], "news", "email", day(5)) == :refused(no)
-  expect catalog.decide([no], "legal", "email", day(5)) == :on_by_default
-}
-
 test "a topic that returns to a strict branch isn't confirmed by its new place there" {
   var catalog = shop()
   catalog.add_branch(Topic { name: "health", confirmation: :once }, above: "account")
