@@ -23,6 +23,11 @@ pub spec fn Lineage.knows_as_retired(self, name: Str) -> Bool {
   }
 }
 
+pub spec fn Lineage.is_reached_by(self, entry: Entry) -> Bool {
+  opaque
+  any link in @links { reaches(entry, link) }
+}
+
 // Whether the lineage is in two branches, and ranks the first as broader.
 pub spec fn Lineage.ranks(self, broad: Str, narrow: Str) -> Bool {
   opaque

@@ -29,6 +29,10 @@ pub fn Catalog.move(edit self, topic: Str, under: Str, at: Moment) fails Problem
     @takes_on_requirements(old self, topic, under)
   }
 
+  claim if succeeds and (old @topics).parent(topic) != under {
+    @takes_on_opt_outs(old self, topic, under)
+  }
+
   claim every branch: Text {
     if (old self).is_sound() and @retired.has(branch) and not (old @retired).has(branch) {
       @records(Emptying { branch, at })
@@ -326,6 +330,29 @@ spec fn Catalog.takes_on_requirements(self, before: Catalog, topic: Str, under: 
       }
     }
   }
+}
+
+// Whether each refusal or pause that reached a branch, by any name and at any date, reaches a topic
+// that has moved there and all beneath it.
+spec fn Catalog.takes_on_opt_outs(self, before: Catalog, topic: Str, under: Str) -> Bool {
+  every name: Text {
+    every entry: Entry {
+      if before.topics.is_within(name, topic)
+          and before.is_reached(under, entry)
+          and entry.act is :refuse | :pause(_) {
+        @is_reached(name, entry) or @retired.has(name)
+      }
+    }
+  }
+}
+
+spec fn Catalog.is_reached(self, topic: Str, entry: Entry) -> Bool {
+  @lineages.get(topic) is some(lineages) and are_reached(lineages, entry)
+}
+
+spec fn are_reached(lineages: [Lineage], entry: Entry) -> Bool {
+  opaque
+  any lineage in lineages { lineage.is_reached_by(entry) }
 }
 
 spec fn is_joined(branch: Str, topics: Tree, topic: Str, under: Str) -> Bool {
