@@ -5,7 +5,6 @@ Each has the answer that the package gives today.
 
 - **Does an emptied branch reach a topic that was never in it, and is no longer beneath one that was?** Yes. A topic that's added or moved beneath one that it reaches stays in its reach, wherever it goes next.
 - **Is a branch emptied if it's split or merged, and its successor is then left empty?** No, only the successor is. A refusal or a pause by the older name reaches the topics that it still had, but not those that had left it before.
-- **Should a moved topic answer to all the former names above its new branch?** Not all do reach it. If account is merged into admin, marketing moves into admin and legal into marketing, a refusal of account turns off the rest of marketing, but not legal. Only an emptied branch's later refusals and pauses are passed on that far, and the names that come with a requirement of confirmation.
 - **Should a moved topic be confirmed by every branch between it and the one that requires it?** Not all do. If account is beneath health, which requires confirmation, and tips leaves health and then returns to account, confirming account no longer covers tips. Confirming health or tips does.
 
 ## Rules that must always hold

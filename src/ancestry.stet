@@ -241,15 +241,13 @@ proof fn graft_fits(
   graft: Lineage,
   name: Str,
   route: Route,
-  others: [Lineage],
 ) {
   require frame.replaced == root
     and frame.has_distinct_names()
     and frame.topics.is_within(name, route.under)
     and frame.past.last_move == route.at
   require frame.fits(newcomer, name) and frame.fits(host, route.under)
-  require every other in others { other.has_past(frame.past) }
-  require is_graft(graft, newcomer, host, route, others)
+  require graft.grafts(newcomer, host, route)
 
   claim frame.fits(graft, name)
 
@@ -262,48 +260,23 @@ proof fn graft_fits(
   prove graft.has_past(frame.past)
 }
 
-spec fn are_carried(
-  before: [Lineage],
-  after: [Lineage],
-  route: Route,
-  hosts: [Lineage],
-  others: [Lineage],
-) -> Bool {
+spec fn are_carried(before: [Lineage], after: [Lineage], route: Route, hosts: [Lineage]) -> Bool {
   opaque
   after.size >= before.size
     and (every at, lineage in before { after[at].follows(lineage, route) })
     and (every graft in after[before.size..] {
       any source in after[..before.size] {
-        any host in hosts { is_graft(graft, source, host, route, others) }
+        any host in hosts { graft.grafts(source, host, route) }
       }
     })
     and every source in after[..before.size] {
-      source.is_from_move or has_grafts(after, source, hosts, route, others)
+      source.is_from_move or has_grafts(after, source, hosts, route)
     }
 }
 
-spec fn has_grafts(
-  lineages: [Lineage],
-  source: Lineage,
-  hosts: [Lineage],
-  route: Route,
-  others: [Lineage],
-) -> Bool {
+spec fn has_grafts(lineages: [Lineage], source: Lineage, hosts: [Lineage], route: Route) -> Bool {
   every host in hosts {
-    any graft in lineages { is_graft(graft, source, host, route, others) }
-  }
-}
-
-spec fn is_graft(
-  graft: Lineage,
-  newcomer: Lineage,
-  host: Lineage,
-  route: Route,
-  others: [Lineage],
-) -> Bool {
-  opaque
-  any plain: Lineage {
-    plain.grafts(newcomer, host, route) and graft.borrows_past(plain, others)
+    any graft in lineages { graft.grafts(source, host, route) }
   }
 }
 
@@ -313,13 +286,12 @@ spec fn Catalog.has_carried(
   names: [Text],
   route: Route,
   hosts: [Lineage],
-  others: [Lineage],
 ) -> Bool {
   every name: Text {
     if names.has(name) {
       before.lineages.get(name) is some(was)
         and @lineages.get(name) is some(now)
-        and are_carried(was, now, route, hosts, others)
+        and are_carried(was, now, route, hosts)
     } else {
       @lineages.get(name) == before.lineages.get(name)
     }
@@ -334,18 +306,16 @@ proof fn carrying_fits(
   under: Str,
   route: Route,
   hosts: [Lineage],
-  others: [Lineage],
 ) {
   spec was = before.frame(root)
   spec now = after.frame(root)
 
-  require before.is_sound() and after.has_carried(before, branch, route, hosts, others)
+  require before.is_sound() and after.has_carried(before, branch, route, hosts)
   require every name: Text { branch.has(name) == before.topics.is_within(name, topic) }
   require after.topics.is_after_move(before.topics, topic, under) and now.is_later_than(was)
   require is_route(route, before.topics, topic, under) and after.last_move == route.at
   require before.lineages.get(under) is some(parents)
     and (every host in hosts { parents.has(host) })
-    and (every other in others { parents.has(other) })
     and every parent in parents { parent.is_from_move or hosts.has(parent) }
 
   claim after.is_sound()
@@ -359,12 +329,11 @@ proof fn carrying_fits(
 
   prove now.fits_all(before.lineages[under], under)
   prove not hosts.is_empty() and every host in hosts { now.fits(host, under) }
-  prove every other in others { now.fits(other, under) and other.has_past(now.past) }
   prove every name, lineages in after.lineages {
     if branch.has(name) { now.fits_all(lineages, name) }
   } by {
     own = before.lineages[name]
-    prove was.fits_all(own, name) and are_carried(own, lineages, route, hosts, others)
+    prove was.fits_all(own, name) and are_carried(own, lineages, route, hosts)
     prove lineages.size >= own.size
     prove every at, lineage in own {
       now.fits(lineages[at], name) and lineages[at].is_from_move == lineage.is_from_move
@@ -376,11 +345,11 @@ proof fn carrying_fits(
     prove every graft in lineages[own.size..] {
       every source in lineages[..own.size] {
         every host in hosts {
-          if is_graft(graft, source, host, route, others) { now.fits(graft, name) }
+          if graft.grafts(source, host, route) { now.fits(graft, name) }
         }
       }
     } by {
-      graft_fits(now, source, host, graft, name, route, others)
+      graft_fits(now, source, host, graft, name, route)
     }
 
     prove every lineage in lineages { now.fits(lineage, name) }

@@ -200,6 +200,10 @@ pub fn requirements_in(lineages: [Lineage]) -> Requirements {
 pub fn Lineage.with_emptied(self, branch: Str, at: Moment) -> Lineage {
   claim result.is_placed_as(self) and result.is_from_move == @is_from_move
   claim result.keeps_ancestors(self)
+  claim every entry: Entry {
+    if @is_reached_by(entry) { result.is_reached_by(entry) }
+  }
+
   claim every past: Past {
     if @has_past(past) and past.retired.has(branch) { result.has_past(past) }
   }
@@ -268,6 +272,10 @@ pub fn Lineage.as_if_always_beneath(
 ) -> Lineage {
   claim result.grafts(self, parent, route)
   claim result.keeps_ancestors(parent)
+  claim every entry: Entry {
+    if parent.passes_on(entry) { result.is_reached_by(entry) }
+  }
+
   claim every emptying: Emptying {
     if @records(emptying) and parent.records(emptying) { result.records(emptying) }
   }
@@ -292,29 +300,6 @@ fn Lineage.links_beneath(
   former =
     apart[..place].filter(link => not parent.shares(link)).map(link => link.left_behind(route.at))
   former + apart[place..].filter(link => not parent.shares(link))
-}
-
-// Adds a link to each former branch that only the parent's other lineages know of, just above the
-// same topic as there. It carries nothing until that branch has been emptied.
-pub fn Lineage.with_former_branches_of(take self, others: [Lineage]) -> Lineage {
-  claim result.borrows_past(old self, others)
-
-  for other in others {
-    invariant @borrows_past(old self, others)
-
-    for at, link in other.links {
-      name = link.topic.name
-      if link.is_open() or @has_link_to(name) or other.last_stay(name) != at { continue }
-      below = other.links[at..].first_where(next => next.is_open() and @shares(next))
-        else panic("both lineages have an open link to the parent")
-      former = Link { ..link, topic: Topic { name }, joined_at: link.left_at }
-      spec before = self
-      @links.insert(@position(below.topic.name), former)
-      proof former_branch_fits(before, self, other, link, before.position(below.topic.name))
-    }
-  }
-
-  self
 }
 
 fn Lineage.shares(self, link: Link) -> Bool {
@@ -357,23 +342,32 @@ fn Lineage.with_links_at(self, at: Int, added: [Link]) -> Lineage {
 
 pub fn Lineage.requires_confirmation(self) -> Bool { @links.any(link => link.is_strict()) }
 
-// Whether this lineage has a requirement of confirmation that none of some others has.
-pub fn Lineage.requires_more_than(self, others: [Lineage]) -> Bool {
-  claim result or every ancestor: Ancestor {
-    if @has_ancestor(ancestor) and ancestor.confirmation is not :not_needed {
+// Whether a newcomer would miss nothing of this lineage if it took on only some others. One that's
+// in a further branch doesn't count, since accepting that could lift a refusal that stands here.
+pub fn Lineage.is_covered_by(self, others: [Lineage]) -> Bool {
+  claim every ancestor: Ancestor {
+    if result and @has_ancestor(ancestor) {
       any other in others { other.has_ancestor(ancestor) }
     }
   }
 
-  @links.any(
-    link => link.is_strict() and not others.any(other => other.has_requirement_of(link.topic))
-  )
+  claim every entry: Entry {
+    if result and @passes_on(entry) {
+      any other in others { other.passes_on(entry) }
+    }
+  }
+
+  peers = others.filter(other => other.links.all(link => not link.is_open() or @shares(link)))
+  @links.all(link => peers.any(peer => peer.links.any(each => each.covers(link))))
 }
 
-fn Lineage.has_requirement_of(self, topic: Topic) -> Bool {
-  @links.any(
-    link => link.topic.name == topic.name and link.topic.confirmation == topic.confirmation
-  )
+// Whether a link passes on all the refusals, pauses and requirements that another does.
+fn Link.covers(self, other: Link) -> Bool {
+  lasts_as_long = @left_at is none or @is_old_name or not (other.is_old_name or @ends_before(other))
+  @topic.name == other.topic.name
+    and @topic.confirmation == other.topic.confirmation
+    and @emptied_at == other.emptied_at
+    and lasts_as_long
 }
 
 // The narrowest topic that has a default decides, and if none has one the topic is off.

@@ -28,6 +28,16 @@ pub spec fn Lineage.is_reached_by(self, entry: Entry) -> Bool {
   any link in @links { reaches(entry, link) }
 }
 
+// Whether an entry is a refusal or a pause that would reach a newcomer by this lineage.
+pub spec fn Lineage.passes_on(self, entry: Entry) -> Bool {
+  opaque
+
+  claim if entry.act is :refuse | :pause(_) and @is_reached_by(entry) { result }
+
+  entry.act is :refuse | :pause(_)
+    and any link in @links { reaches(entry, Link { ..link, joined_at: none }) }
+}
+
 // Whether the lineage is in two branches, and ranks the first as broader.
 pub spec fn Lineage.ranks(self, broad: Str, narrow: Str) -> Bool {
   opaque
@@ -226,42 +236,6 @@ pub spec fn Lineage.has_past(self, past: Past) -> Bool {
   opaque
   @is_settled_by(past.last_move) and every name: Text {
     if @knows_as_retired(name) { past.retired.has(name) }
-  }
-}
-
-// Whether all that's new since an earlier lineage is some former branches of others.
-pub spec fn Lineage.borrows_past(self, before: Lineage, others: [Lineage]) -> Bool {
-  @is_placed_as(before)
-    and @keeps_ancestors(before)
-    and (every past: Past {
-      if before.has_past(past) and others.all(other => other.has_past(past)) { @has_past(past) }
-    })
-    and every emptying: Emptying {
-      if before.records(emptying) and others.all(other => other.records(emptying)) {
-        @records(emptying)
-      }
-    }
-}
-
-proof fn former_branch_fits(before: Lineage, after: Lineage, other: Lineage, link: Link, at: Int) {
-  spec name = link.topic.name
-  spec former = Link { ..link, topic: Topic { name }, joined_at: link.left_at }
-
-  require 0 <= at <= before.links.size
-    and after.links == before.links[..at] + [former] + before.links[at..]
-  require other.links.has(link) and not link.is_open()
-  require every each in other.links {
-    if each.topic.name == name and each.left_at is none { link.left_at is none }
-  }
-
-  claim after.is_placed_as(before)
-  claim after.keeps_ancestors(before)
-  claim every past: Past {
-    if before.has_past(past) and other.has_past(past) { after.has_past(past) }
-  }
-
-  claim every emptying: Emptying {
-    if before.records(emptying) and other.records(emptying) { after.records(emptying) }
   }
 }
 

@@ -45,6 +45,7 @@ pub fn Catalog.move(edit self, topic: Str, under: Str, at: Moment) fails Problem
   @carry(topic, under, route)
   for name in reverse route.left {
     invariant if (old self).is_sound() { @is_sound() }
+    invariant @takes_on_opt_outs(old self, topic, under)
 
     if @topics.is_leaf(name) { @retire_emptied(name, at) }
   }
@@ -75,6 +76,7 @@ fn Catalog.carry(edit self, topic: Str, under: Str, route: Route) {
   claim @has_all_ancestors(old self)
   claim if (old self).is_sound() { @keeps_records(old self) }
   claim @takes_on_requirements(old self, topic, under)
+  claim @takes_on_opt_outs(old self, topic, under)
   claim every person: Person {
     person.has_chosen_along(route) or @has_all_refusals(old self, person)
   }
@@ -83,10 +85,7 @@ fn Catalog.carry(edit self, topic: Str, under: Str, route: Route) {
     (old @topics).is_within(name, topic) or @lineages.get(name) == (old @lineages).get(name)
   }
 
-  // The former branches of all the parent's lineages are passed on, as an emptied one has to reach
-  // all beneath the parent.
   hosts = hosts_among(@lineages[under])
-  others = @lineages[under].filter(lineage => lineage.is_from_move)
   branch = @topics.branch(topic)
   prove every name: Text {
     if @is_sound() and route.passes(name) { not @retired.has(name) }
@@ -99,7 +98,7 @@ fn Catalog.carry(edit self, topic: Str, under: Str, route: Route) {
       person.has_chosen_along(route) or @has_all_refusals(old self, person)
     }
 
-    invariant @has_carried(old self, branch[..done], route, hosts, others)
+    invariant @has_carried(old self, branch[..done], route, hosts)
     invariant @has_all_ancestors(old self)
     invariant if (old self).is_sound() { @keeps_records(old self) }
     invariant every each in branch[..done] {
@@ -108,29 +107,28 @@ fn Catalog.carry(edit self, topic: Str, under: Str, route: Route) {
       }
     }
 
-    @lineages[name] = carried(@lineages[name], route, hosts, others)
+    invariant every each in branch[..done] {
+      every entry: Entry {
+        if pass_on(hosts, entry) { @is_reached(each, entry) }
+      }
+    }
+
+    @lineages[name] = carried(@lineages[name], route, hosts)
   }
 
   @topics.move(topic, under)
   @last_move = route.at
   proof if (old self).is_sound() {
-    carrying_fits(old self, self, branch, topic, under, route, hosts, others)
+    carrying_fits(old self, self, branch, topic, under, route, hosts)
   }
 }
 
 // Returns a topic's lineages after a move: its own, and one more for each source and each host.
-fn carried(
-  lineages: [Lineage],
-  route: Route,
-  hosts: [Lineage],
-  others: [Lineage],
-) -> List<Lineage> {
+fn carried(lineages: [Lineage], route: Route, hosts: [Lineage]) -> List<Lineage> {
   require lineages.any(lineage => not lineage.is_from_move)
-  claim are_carried(lineages, result, route, hosts, others)
+  claim are_carried(lineages, result, route, hosts)
   claim every emptying: Emptying {
-    if all_record(lineages, emptying)
-        and all_record(hosts, emptying)
-        and all_record(others, emptying) {
+    if all_record(lineages, emptying) and all_record(hosts, emptying) {
       route.passes(emptying.branch) or all_record(result, emptying)
     }
   }
@@ -139,6 +137,10 @@ fn carried(
     if have_ancestor(lineages, ancestor) or have_ancestor(hosts, ancestor) {
       have_ancestor(result, ancestor)
     }
+  }
+
+  claim every entry: Entry {
+    if pass_on(hosts, entry) { are_reached(result, entry) }
   }
 
   claim every person: Person {
@@ -151,83 +153,60 @@ fn carried(
   moved = lineages.map(lineage => lineage.moved(route, required))
   sources = moved.filter(lineage => not lineage.is_from_move)
   prove not sources.is_empty()
-  grafts = grafts_of_all(sources, route, hosts, others, required)
+  grafts = grafts_of(sources, route, hosts, required)
   proof ancestors_add_up(moved, grafts)
   moved + grafts
 }
 
-fn grafts_of_all(
+// Returns the lineages by which a new parent's past reaches each source of a moved topic.
+fn grafts_of(
   sources: [Lineage],
   route: Route,
   hosts: [Lineage],
-  others: [Lineage],
   required: Requirements,
 ) -> List<Lineage> {
   claim every graft in result {
     any source in sources {
-      any host in hosts { is_graft(graft, source, host, route, others) }
+      any host in hosts { graft.grafts(source, host, route) }
     }
   }
 
-  claim every source in sources { has_grafts(result, source, hosts, route, others) }
+  claim every source in sources { has_grafts(result, source, hosts, route) }
   claim every ancestor: Ancestor {
     if have_ancestor(hosts, ancestor) and not sources.is_empty() { have_ancestor(result, ancestor) }
   }
 
   claim every emptying: Emptying {
-    if all_record(sources, emptying)
-        and all_record(hosts, emptying)
-        and all_record(others, emptying) {
+    if all_record(sources, emptying) and all_record(hosts, emptying) {
       all_record(result, emptying)
     }
   }
 
-  sources.flat_map(source => grafts_of(source, route, hosts, others, required))
-}
-
-// Returns the lineages by which a new parent's past reaches one source of a moved topic.
-fn grafts_of(
-  source: Lineage,
-  route: Route,
-  hosts: [Lineage],
-  others: [Lineage],
-  required: Requirements,
-) -> List<Lineage> {
-  claim every graft in result {
-    any host in hosts { is_graft(graft, source, host, route, others) }
+  claim every entry: Entry {
+    if pass_on(hosts, entry) and not sources.is_empty() { are_reached(result, entry) }
   }
 
-  claim has_grafts(result, source, hosts, route, others)
-  claim every ancestor: Ancestor {
-    if have_ancestor(hosts, ancestor) { have_ancestor(result, ancestor) }
-  }
-
-  claim every emptying: Emptying {
-    if source.records(emptying) and all_record(hosts, emptying) and all_record(others, emptying) {
-      all_record(result, emptying)
-    }
-  }
-
-  hosts.map(
-    host => source.as_if_always_beneath(host, route, required).with_former_branches_of(others)
-  )
+  sources.flat_map(source => hosts.map(host => source.as_if_always_beneath(host, route, required)))
 }
 
 // Returns the lineages of a branch that a newcomer takes on. Those from the branch's own moves are
-// left out, or their number would snowball, unless a requirement of confirmation would go with
-// them.
+// left out where the others cover them, or their number would snowball.
 fn hosts_among(lineages: [Lineage]) -> List<Lineage> {
   claim every host in result { lineages.has(host) }
   claim every lineage in lineages { lineage.is_from_move or result.has(lineage) }
   claim every ancestor: Ancestor {
-    if have_ancestor(lineages, ancestor) and ancestor.confirmation is not :not_needed {
-      have_ancestor(result, ancestor)
-    }
+    if have_ancestor(lineages, ancestor) { have_ancestor(result, ancestor) }
+  }
+
+  claim every entry: Entry {
+    if pass_on(lineages, entry) { pass_on(result, entry) }
   }
 
   var hosts = lineages.filter(lineage => not lineage.is_from_move)
-  for lineage in lineages {
-    if lineage.is_from_move and lineage.requires_more_than(hosts) { hosts.push(lineage) }
+
+  // The latest come first, as they tend to cover the earlier ones.
+  for lineage in reverse lineages {
+    if lineage.is_from_move and not lineage.is_covered_by(hosts) { hosts.push(lineage) }
   }
 
   hosts
@@ -236,6 +215,7 @@ fn hosts_among(lineages: [Lineage]) -> List<Lineage> {
 // Retires an empty branch, and passes later refusals and pauses of it on to what used to be in it.
 fn Catalog.retire_emptied(edit self, branch: Str, at: Moment) {
   claim @keeps_ancestors(old self)
+  claim @keeps_reach(old self)
   claim if (old self).is_sound() { @keeps_records(old self) }
   claim if (old self).is_sound() and old @last_move == at { @records(Emptying { branch, at }) }
   claim if (old self).is_sound() { @is_sound() }
@@ -258,6 +238,12 @@ fn Catalog.retire_emptied(edit self, branch: Str, at: Moment) {
     }
 
     invariant @has_all_ancestors(start)
+    invariant every topic: Text {
+      every entry: Entry {
+        if start.is_reached(topic, entry) { @is_reached(topic, entry) }
+      }
+    }
+
     invariant every emptying: Emptying {
       if start.records(emptying) and emptying.branch != branch { @records(emptying) }
     }
@@ -353,6 +339,19 @@ spec fn Catalog.is_reached(self, topic: Str, entry: Entry) -> Bool {
 spec fn are_reached(lineages: [Lineage], entry: Entry) -> Bool {
   opaque
   any lineage in lineages { lineage.is_reached_by(entry) }
+}
+
+spec fn pass_on(lineages: [Lineage], entry: Entry) -> Bool {
+  opaque
+  any lineage in lineages { lineage.passes_on(entry) }
+}
+
+spec fn Catalog.keeps_reach(self, before: Catalog) -> Bool {
+  every topic: Text {
+    every entry: Entry {
+      if before.is_reached(topic, entry) { @is_reached(topic, entry) or @retired.has(topic) }
+    }
+  }
 }
 
 spec fn is_joined(branch: Str, topics: Tree, topic: Str, under: Str) -> Bool {
