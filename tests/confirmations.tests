@@ -199,3 +199,23 @@ test "so does a requirement that the branch kept when it moved" {
   catalog.move("tips", under: "marketing", at: day(5))
   expect_tips_to_need_confirmation(catalog)
 }
+
+test "a confirmation from before a move doesn't count just because the branch was renamed" {
+  var catalog = pharmacy()
+  catalog.merge(["health"], Topic { name: "wellness" })
+  catalog.move("tips", under: "wellness", at: day(5))
+  name = each("health", "wellness")
+  expect not is_confirmed_by(catalog, "tips", name, on: each(2, 5))
+  expect is_confirmed_by(catalog, "tips", name, on: 6)
+  expect catalog.decide([said(:accept, name, 1), said(:confirm, name, 2)], "tips", "email", day(9))
+    == :off_by_default
+}
+
+test "nor because the branch brought its requirement from elsewhere" {
+  var catalog = pharmacy()
+  catalog.add_branch(Topic { name: "medicine" }, above: "refills")
+  catalog.move("medicine", under: "all", at: day(3))
+  catalog.move("tips", under: "medicine", at: day(5))
+  expect not is_confirmed_by(catalog, "tips", each("health", "medicine"), on: each(2, 5))
+  expect is_confirmed_by(catalog, "tips", "medicine", on: 6)
+}
