@@ -132,6 +132,18 @@ fn Outline.move(edit self, name: Str, under: Str) {
     }
   }
 
+  // A confirmation that didn't reach a topic before the move doesn't cover it afterward.
+  for (each, _) in @rows(name) {
+    if not @children(each).is_empty() or @node(each).needs.is_empty() { continue }
+    strangers = @may_confirm.keys().filter(
+      other => before.catalog.decide([said(:refuse, other, @today)], each, "all", day(@today))
+        is not :refused(_)
+    )
+    yes = said(:accept, "all", 0)
+    confirmations = strangers.map(other => said(:confirm, other, @today))
+    expect @catalog.decide(confirmations + [yes], each, "all", day(@today)) == :unconfirmed(yes)
+  }
+
   // A topic keeps its default, unless it has come to need confirmation.
   for leaf in @leaves().filter(leaf => leaf.needs.is_empty()) {
     expect @catalog.decide([], leaf.name, "all", day(0))
