@@ -276,7 +276,9 @@ spec fn are_carried(before: [Lineage], after: [Lineage], route: Route, hosts: [L
 
 spec fn has_grafts(lineages: [Lineage], source: Lineage, hosts: [Lineage], route: Route) -> Bool {
   every host in hosts {
-    any graft in lineages { graft.grafts(source, host, route) }
+    any graft in lineages {
+      graft.grafts(source, host, route) and graft.was_always_beneath(host)
+    }
   }
 }
 

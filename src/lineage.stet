@@ -270,7 +270,7 @@ pub fn Lineage.as_if_always_beneath(
   route: Route,
   required: Requirements,
 ) -> Lineage {
-  claim result.grafts(self, parent, route)
+  claim result.grafts(self, parent, route) and result.was_always_beneath(parent)
   claim result.keeps_ancestors(parent)
   claim every entry: Entry {
     if parent.passes_on(entry) { result.is_reached_by(entry) }
@@ -285,6 +285,41 @@ pub fn Lineage.as_if_always_beneath(
   edit own = links.last() else panic("a lineage isn't empty")
   own.topic.on_by_default = [root]
   Lineage { links, is_from_move: true }
+}
+
+// Returns a further lineage for a topic that has just moved, which has its new parent's
+// requirements but none of the earlier entries about that parent. So only a later confirmation of
+// it counts.
+pub fn Lineage.as_if_joining(
+  self,
+  parent: Lineage,
+  route: Route,
+  required: Requirements,
+) -> Lineage {
+  claim result.grafts(self, parent, route)
+  claim every emptying: Emptying {
+    if @records(emptying) and parent.records(emptying) { result.records(emptying) }
+  }
+
+  above = parent.links.map(link => {
+    is_joined = link.is_open() and route.joined.any(topic => topic.name == link.topic.name)
+    is_new = link.emptied_at is none and (is_joined or not @shares(link))
+    Link { ..link, joined_at: if is_new { route.at } else { none } }
+  })
+
+  Lineage { links: above + @links_beneath(parent, route, required), is_from_move: true }
+}
+
+// Whether this has a requirement of confirmation that one source of a topic doesn't have yet. The
+// topic's lineages for that source are those that have all of its names.
+pub fn Lineage.requires_more_of(self, source: Lineage, lineages: [Lineage]) -> Bool {
+  @links.any(
+    link => link.is_strict()
+      and not lineages.any(
+        each => each.has_link_to(link.topic.name)
+          and source.links.all(own => each.has_link_to(own.topic.name))
+      )
+  )
 }
 
 // Returns the links that a topic brings to a new parent. Any that's above the parent here, but not

@@ -162,7 +162,7 @@ pub spec fn Lineage.grafts(self, newcomer: Lineage, host: Lineage, route: Route)
       @is_settled_by(route.at)
     })
     and (every name: Text {
-      if host.is_in(name) { @was_always_in(name) }
+      if host.is_in(name) { @is_in(name) }
     })
     and every a: Text {
       every b: Text {
@@ -171,6 +171,13 @@ pub spec fn Lineage.grafts(self, newcomer: Lineage, host: Lineage, route: Route)
         }
       }
     }
+}
+
+pub spec fn Lineage.was_always_beneath(self, host: Lineage) -> Bool {
+  opaque
+  every name: Text {
+    if host.is_in(name) { @was_always_in(name) }
+  }
 }
 
 // Whether two lineages differ only in the branches that they're no longer in.

@@ -123,7 +123,7 @@ fn Catalog.carry(edit self, topic: Str, under: Str, route: Route) {
   }
 }
 
-// Returns a topic's lineages after a move: its own, and one more for each source and each host.
+// Returns a topic's lineages after a move: its own, and one or two more for each source and host.
 fn carried(lineages: [Lineage], route: Route, hosts: [Lineage]) -> List<Lineage> {
   require lineages.any(lineage => not lineage.is_from_move)
   claim are_carried(lineages, result, route, hosts)
@@ -154,8 +154,37 @@ fn carried(lineages: [Lineage], route: Route, hosts: [Lineage]) -> List<Lineage>
   sources = moved.filter(lineage => not lineage.is_from_move)
   prove not sources.is_empty()
   grafts = grafts_of(sources, route, hosts, required)
+  joinings = joinings_of(sources, moved, route, hosts, required)
   proof ancestors_add_up(moved, grafts)
-  moved + grafts
+  proof ancestors_add_up(moved + grafts, joinings)
+  moved + grafts + joinings
+}
+
+// Returns the lineages that ask for a new confirmation, where a parent has inherited a requirement.
+fn joinings_of(
+  sources: [Lineage],
+  moved: [Lineage],
+  route: Route,
+  hosts: [Lineage],
+  required: Requirements,
+) -> List<Lineage> {
+  claim every graft in result {
+    any source in sources {
+      any host in hosts { graft.grafts(source, host, route) }
+    }
+  }
+
+  claim every emptying: Emptying {
+    if all_record(sources, emptying) and all_record(hosts, emptying) {
+      all_record(result, emptying)
+    }
+  }
+
+  sources.flat_map(
+    source => hosts
+      .filter(host => host.requires_more_of(source, moved))
+      .map(host => source.as_if_joining(host, route, required))
+  )
 }
 
 // Returns the lineages by which a new parent's past reaches each source of a moved topic.

@@ -148,7 +148,9 @@ test "confirming one source of a merged branch doesn't meet the other's requirem
   catalog.merge(["account", "health"], Topic { name: "personal" })
   catalog.move("tips", under: "medicine", at: day(5))
   expect not is_confirmed_by(catalog, "tips", "account")
-  expect is_confirmed_by(catalog, "tips", each("health", "personal", "medicine", "tips"))
+  expect not is_confirmed_by(catalog, "tips", each("health", "medicine"))
+  expect is_confirmed_by(catalog, "tips", each("personal", "tips"))
+  expect is_confirmed_by(catalog, "tips", each("health", "personal", "medicine", "tips"), on: 6)
 }
 
 test "a confirmation of an old branch still meets the requirements that were above it" {
