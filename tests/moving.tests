@@ -157,3 +157,17 @@ test "a bad move changes nothing" {
   expect catalog.move("news", "account", day(4)) fails :before_last_move(day(5))
   expect catalog == before
 }
+
+test "a yes doesn't cite an earlier acceptance of the new branch, which didn't turn it on" {
+  other = said(:accept, "marketing", 3)
+  yes = said(:accept, "account", 2)
+  expect tips([other]) == :on_by_default
+  expect tips([yes, other], "sms") == :accepted(yes)
+
+  var catalog = shop()
+  catalog.add_branch(Topic { name: "partners", confirmation: :once }, above: "offers")
+  catalog.move("tips", under: "partners", at: day(5))
+  confirmation = said(:confirm, "tips", 6)
+  expect catalog.decide([yes, other, confirmation], "tips", "sms", day(9))
+    == :confirmed(yes, confirmation)
+}
