@@ -202,6 +202,15 @@ fn World.move(edit self, before: World, topic: Str, parent: Str) {
     }
   }
 
+  // What's still on is on for the same reason, unless it has come to need a confirmation.
+  yeses = @above(topic).map(branch => said(:accept, branch, @today))
+  for leaf in before.leaves().filter(leaf => moved.has(leaf)) {
+    for yes in yeses {
+      now = @ask(leaf, "email", [yes])
+      if now is :accepted(_) | :on_by_default { expect now == before.ask(leaf, "email", [yes]) }
+    }
+  }
+
   // Someone who refused any branch above the topic, just before it arrived, doesn't get it.
   for branch in @above(topic) {
     history = @history + [said(:refuse, branch, @today)]
