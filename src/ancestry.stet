@@ -30,7 +30,7 @@ spec fn Frame.fits_all(self, lineages: [Lineage], topic: Str) -> Bool {
   opaque
   @topics.has(topic)
     and @has_distinct_names()
-    and (any lineage in lineages { not lineage.is_from_move })
+    and (any lineage in lineages { not lineage.is_from_move() })
     and (every lineage in lineages { @fits(lineage, topic) })
     and every top: Text {
       if @topics.is_within(topic, top) {
@@ -270,7 +270,7 @@ spec fn are_carried(before: [Lineage], after: [Lineage], route: Route, hosts: [L
       }
     })
     and every source in after[..before.size] {
-      source.is_from_move or has_grafts(after, source, hosts, route)
+      source.is_from_move() or has_grafts(after, source, hosts, route)
     }
 }
 
@@ -318,7 +318,7 @@ proof fn carrying_fits(
   require is_route(route, before.topics, topic, under) and after.last_move == route.at
   require before.lineages.get(under) is some(parents)
     and (every host in hosts { parents.has(host) })
-    and every parent in parents { parent.is_from_move or hosts.has(parent) }
+    and every parent in parents { parent.is_from_move() or hosts.has(parent) }
 
   claim after.is_sound()
 
@@ -338,7 +338,7 @@ proof fn carrying_fits(
     prove was.fits_all(own, name) and are_carried(own, lineages, route, hosts)
     prove lineages.size >= own.size
     prove every at, lineage in own {
-      now.fits(lineages[at], name) and lineages[at].is_from_move == lineage.is_from_move
+      now.fits(lineages[at], name) and lineages[at].role == lineage.role
     } by {
       moved_fits(was, now, lineage, lineages[at], name, route, topic, under)
     }
@@ -384,7 +384,7 @@ proof fn carrying_fits(
 proof fn same_places_fit(frame: Frame, before: [Lineage], after: [Lineage]) {
   require after.size == before.size and every at, lineage in before {
     after[at].is_placed_as(lineage)
-      and after[at].is_from_move == lineage.is_from_move
+      and after[at].role == lineage.role
       and if lineage.has_past(frame.past) { after[at].has_past(frame.past) }
   }
 

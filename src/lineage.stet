@@ -23,7 +23,13 @@ pub data Topic {
 
 // The links run from the broadest name to the narrowest. A change to the catalog may add links, but
 // never removes or reorders them, which is why it can't lift a refusal.
-pub data Lineage { links: List<Link>, is_from_move: Bool = false }
+pub data Lineage { links: List<Link>, role: Role = :source }
+
+// A topic has a lineage for each of its sources. A move adds some that bring the new parent's
+// requirements, and some that only object to what was refused or paused there.
+pub type Role = source | requirement | objection
+
+pub fn Lineage.is_from_move(self) -> Bool { @role is not :source }
 
 // A link to a branch that the topic joined or left only carries the entries made while it was
 // there. A branch that has been emptied gets a further link, which only carries the refusals and
@@ -198,7 +204,7 @@ pub fn requirements_in(lineages: [Lineage]) -> Requirements {
 // Returns this lineage once a move has left a branch empty. If the topic has been in that branch,
 // later refusals of it are as narrow as those made just before the topic last left.
 pub fn Lineage.with_emptied(self, branch: Str, at: Moment) -> Lineage {
-  claim result.is_placed_as(self) and result.is_from_move == @is_from_move
+  claim result.is_placed_as(self) and result.role == @role
   claim result.keeps_ancestors(self)
   claim every entry: Entry {
     if @is_reached_by(entry) { result.is_reached_by(entry) }
@@ -281,10 +287,13 @@ pub fn Lineage.as_if_always_beneath(
   }
 
   above = parent.links.map(link => Link { ..link, joined_at: none })
-  var links = above + @links_beneath(parent, route, required)
-  edit own = links.last() else panic("a lineage isn't empty")
+  below = @part_beneath(parent, route, required)
+  spec rest = below
+  var graft = Lineage { links: above + below.links, role: :objection }
+  edit own = graft.links.last() else panic("a lineage isn't empty")
   own.topic.on_by_default = [root]
-  Lineage { links, is_from_move: true }
+  proof parts_make_a_graft(graft, self, parent, rest, route)
+  graft
 }
 
 // Returns a further lineage for a topic that has just moved, which has its new parent's
@@ -307,7 +316,11 @@ pub fn Lineage.as_if_joining(
     Link { ..link, joined_at: if is_new { route.at } else { none } }
   })
 
-  Lineage { links: above + @links_beneath(parent, route, required), is_from_move: true }
+  below = @part_beneath(parent, route, required)
+  spec rest = below
+  graft = Lineage { links: above + below.links, role: :requirement }
+  proof parts_make_a_graft(graft, self, parent, rest, route)
+  graft
 }
 
 // Whether this has a requirement of confirmation that one source of a topic doesn't have yet. The
@@ -324,17 +337,14 @@ pub fn Lineage.requires_more_of(self, source: Lineage, lineages: [Lineage]) -> B
 
 // Returns the links that a topic brings to a new parent. Any that's above the parent here, but not
 // in the parent's lineage, is to a branch or a name that the topic is leaving.
-fn Lineage.links_beneath(
-  self,
-  parent: Lineage,
-  route: Route,
-  required: Requirements,
-) -> List<Link> {
+fn Lineage.part_beneath(self, parent: Lineage, route: Route, required: Requirements) -> Lineage {
+  claim result.is_rest_of(self, parent, route)
+
   place = @position(route.under)
   apart = @set_apart(0, place, required).links
   former =
     apart[..place].filter(link => not parent.shares(link)).map(link => link.left_behind(route.at))
-  former + apart[place..].filter(link => not parent.shares(link))
+  Lineage { links: former + apart[place..].filter(link => not parent.shares(link)) }
 }
 
 fn Lineage.shares(self, link: Link) -> Bool {

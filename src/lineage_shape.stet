@@ -63,7 +63,7 @@ pub spec fn is_by(time: Moment?, limit: Moment?) -> Bool {
 
 // Whether the only difference from an earlier lineage is that this one has always been in a branch.
 pub spec fn Lineage.adds(self, before: Lineage, added: Str) -> Bool {
-  @is_from_move == before.is_from_move
+  @role == before.role
     and (every name: Text { @is_in(name) == (name == added or before.is_in(name)) })
     and (every name: Text {
       @was_always_in(name) == (name == added or before.was_always_in(name))
@@ -114,7 +114,7 @@ pub spec fn Lineage.leaves_behind(self, name: Str, route: Route) -> Bool {
 
 pub spec fn Lineage.follows(self, before: Lineage, route: Route) -> Bool {
   opaque
-  @is_from_move == before.is_from_move
+  @role == before.role
     and (every name: Text {
       before.leaves_behind(name, route)
         or @is_in(name) == (route.joins(name) or (before.is_in(name) and not route.left.has(name)))
@@ -171,6 +171,89 @@ pub spec fn Lineage.grafts(self, newcomer: Lineage, host: Lineage, route: Route)
         }
       }
     }
+}
+
+// Whether this has what a newcomer adds to a host's lineage.
+spec fn Lineage.is_rest_of(self, newcomer: Lineage, host: Lineage, route: Route) -> Bool {
+  opaque
+  (every name: Text {
+    if @is_in(name) { newcomer.is_in(name) and not host.is_in(name) }
+  })
+    and (every name: Text {
+      if newcomer.is_in(name) and not newcomer.ranks(name, route.under) {
+        @is_in(name) or host.is_in(name)
+      }
+    })
+    and (every name: Text {
+      if @knows_as_retired(name) {
+        newcomer.knows_as_retired(name)
+          or (newcomer.ranks(name, route.under) and not host.is_in(name))
+      }
+    })
+    and (if newcomer.is_settled_by(route.at) { @is_settled_by(route.at) })
+    and (every a: Text {
+      every b: Text {
+        if @ranks(a, b) { newcomer.ranks(a, b) }
+      }
+    })
+    and every emptying: Emptying {
+      if newcomer.records(emptying) {
+        (every link in @links {
+          link.topic.name != emptying.branch or link.agrees_with(emptying)
+        }) and (@records(emptying) or host.has_link_to(emptying.branch))
+      }
+    }
+}
+
+proof fn parts_make_a_graft(
+  graft: Lineage,
+  newcomer: Lineage,
+  host: Lineage,
+  rest: Lineage,
+  route: Route,
+) {
+  require rest.is_rest_of(newcomer, host, route)
+  require graft.links.size == host.links.size + rest.links.size
+  require every at, link in host.links {
+    copied = graft.links[at]
+    copied.is_same_stay(link)
+      and (copied.joined_at is none or (copied.joined_at == route.at and link.emptied_at is none))
+  }
+
+  require every at, link in rest.links {
+    copied = graft.links[host.links.size + at]
+    copied.is_same_stay(link) and copied.joined_at == link.joined_at
+  }
+
+  claim graft.grafts(newcomer, host, route)
+  claim every emptying: Emptying {
+    if newcomer.records(emptying) and host.records(emptying) { graft.records(emptying) }
+  }
+
+  prove every name: Text { graft.is_in(name) == (host.is_in(name) or rest.is_in(name)) }
+  prove every name: Text {
+    graft.knows_as_retired(name) == (host.knows_as_retired(name) or rest.knows_as_retired(name))
+  }
+
+  prove if host.is_settled_by(route.at) and rest.is_settled_by(route.at) {
+    graft.is_settled_by(route.at)
+  }
+
+  prove every a: Text {
+    every b: Text {
+      if graft.ranks(a, b) {
+        host.ranks(a, b) or rest.ranks(a, b) or (host.is_in(a) and rest.is_in(b))
+      }
+    }
+  }
+}
+
+// Whether two links are to the same name, and end alike.
+spec fn Link.is_same_stay(self, other: Link) -> Bool {
+  @topic.name == other.topic.name
+    and @left_at == other.left_at
+    and @emptied_at == other.emptied_at
+    and @is_old_name == other.is_old_name
 }
 
 pub spec fn Lineage.was_always_beneath(self, host: Lineage) -> Bool {
@@ -283,7 +366,7 @@ proof fn route_is_followed(
   }
 
   require after.links == departed.links[..at] + joined + departed.links[at..]
-  require after.is_from_move == before.is_from_move
+  require after.role == before.role
 
   claim after.follows(before, route)
 

@@ -125,7 +125,7 @@ fn Catalog.carry(edit self, topic: Str, under: Str, route: Route) {
 
 // Returns a topic's lineages after a move: its own, and one or two more for each source and host.
 fn carried(lineages: [Lineage], route: Route, hosts: [Lineage]) -> List<Lineage> {
-  require lineages.any(lineage => not lineage.is_from_move)
+  require lineages.any(lineage => not lineage.is_from_move())
   claim are_carried(lineages, result, route, hosts)
   claim every emptying: Emptying {
     if all_record(lineages, emptying) and all_record(hosts, emptying) {
@@ -151,7 +151,7 @@ fn carried(lineages: [Lineage], route: Route, hosts: [Lineage]) -> List<Lineage>
 
   required = requirements_in(lineages)
   moved = lineages.map(lineage => lineage.moved(route, required))
-  sources = moved.filter(lineage => not lineage.is_from_move)
+  sources = moved.filter(lineage => not lineage.is_from_move())
   prove not sources.is_empty()
   grafts = grafts_of(sources, route, hosts, required)
   joinings = joinings_of(sources, moved, route, hosts, required)
@@ -222,7 +222,7 @@ fn grafts_of(
 // left out where the others cover them, or their number would snowball.
 fn hosts_among(lineages: [Lineage]) -> List<Lineage> {
   claim every host in result { lineages.has(host) }
-  claim every lineage in lineages { lineage.is_from_move or result.has(lineage) }
+  claim every lineage in lineages { lineage.is_from_move() or result.has(lineage) }
   claim every ancestor: Ancestor {
     if have_ancestor(lineages, ancestor) { have_ancestor(result, ancestor) }
   }
@@ -231,11 +231,11 @@ fn hosts_among(lineages: [Lineage]) -> List<Lineage> {
     if pass_on(lineages, entry) { pass_on(result, entry) }
   }
 
-  var hosts = lineages.filter(lineage => not lineage.is_from_move)
+  var hosts = lineages.filter(lineage => not lineage.is_from_move())
 
   // The latest come first, as they tend to cover the earlier ones.
   for lineage in reverse lineages {
-    if lineage.is_from_move and not lineage.is_covered_by(hosts) { hosts.push(lineage) }
+    if lineage.is_from_move() and not lineage.is_covered_by(hosts) { hosts.push(lineage) }
   }
 
   hosts
