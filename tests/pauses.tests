@@ -1,3 +1,4 @@
+import consent { Topic }
 import ./shop { day, said, shop }
 
 test "a pause holds from its date up to its end, and then the earlier choice is back" {
@@ -25,6 +26,15 @@ test "a later, shorter pause doesn't cut a long one short" {
   long = said(:pause(day(30)), "all", 1)
   short = said(:pause(day(5)), "all", 2)
   expect shop().decide([long, short], "tips", "email", each(day(3), day(6))) == :paused(long)
+}
+
+test "nor is it cited in place of the long one, for a merged topic or a branch" {
+  var catalog = shop()
+  long = said(:pause(day(30)), "tips", 1)
+  short = said(:pause(day(5)), "receipts", 2)
+  expect catalog.decide([long, short], "account", "email", day(3)) == :paused(long)
+  catalog.merge(["receipts", "tips"], Topic { name: "help" })
+  expect catalog.decide([long, short], "help", "email", day(3)) == :paused(long)
 }
 
 test "a resume ends earlier pauses for just what it names" {
