@@ -19,6 +19,7 @@ pub fn Catalog.decide(self, history: [Entry], topic: Str, channel: Str, now: Mom
   }
 
   claim if succeeds { @explains(result, history, topic, channel, now) }
+  claim if succeeds { @outlasts_pauses(result, history, topic, channel, now) }
   claim succeeds == @knows_names(history, topic, channel)
 
   @check_question(history, topic, channel)

@@ -85,6 +85,42 @@ spec fn Catalog.leaf_explains(
   }
 }
 
+// Whether a decision outlasts each pause that's in force beneath a topic and a channel.
+spec fn Catalog.outlasts_pauses(
+  self,
+  answer: Decision,
+  history: [Entry],
+  topic: Str,
+  channel: Str,
+  now: Moment,
+) -> Bool {
+  @topics.has(topic) and @channels.has(channel) and every leaf in @topics.leaves(topic) {
+    every way in @channels.leaves(channel) {
+      every pause in history {
+        if @is_paused_by(pause, history, leaf, way, now) { reasons.outlasts(answer, pause) }
+      }
+    }
+  }
+}
+
+spec fn Catalog.is_paused_by(
+  self,
+  pause: Entry,
+  history: [Entry],
+  topic: Str,
+  channel: Str,
+  now: Moment,
+) -> Bool {
+  opaque
+  @lineages.has(topic) and @channels.has(channel) and any lineage in @lineages[topic] {
+    reasons.is_pausing(
+      Question { lineage, channel_path: @channels.path(channel), now },
+      history,
+      pause,
+    )
+  }
+}
+
 // Whether the rules allow a yes for every pair of leaves beneath a topic and a channel.
 spec fn Catalog.allows_yes(self, history: [Entry], topic: Str, channel: Str, now: Moment) -> Bool {
   @topics.has(topic) and @channels.has(channel) and every leaf in @topics.leaves(topic) {

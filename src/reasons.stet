@@ -179,6 +179,15 @@ pub spec fn is_longest_pause(question: Question, history: [Entry], pause: Entry)
   }
 }
 
+// Whether a decision is a no, and if a pause is its reason, that ends no sooner than a given one.
+pub spec fn outlasts(decision: Decision, pause: Entry) -> Bool {
+  opaque
+  not decision.is_yes()
+    and if decision is :paused(cited) {
+      cited.act is :pause(until) and pause.act is :pause(end) and end <= until
+    }
+}
+
 // Whether all that a longer history adds for a lineage is refusals and pauses.
 pub spec fn only_adds_opt_outs(lineage: Lineage, history: [Entry], longer: [Entry]) -> Bool {
   (every entry in history { longer.has(entry) }) and every entry in longer {
