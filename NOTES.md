@@ -26,10 +26,10 @@ Each has the answer that the package gives today.
 - A merged topic whose sources disagree is off, until the person accepts it. When branches are merged, one's subtopics don't take on the other's need for confirmation.
 - A moved topic answers to both places. It keeps the choices made about its old branch before the move, and an earlier refusal of its new branch turns it off, unless a later acceptance of something narrower covered it. An acceptance of the old branch, made before the move, counts as "something narrower". Accepting the new branch doesn't lift a refusal of the old one.
 - Once a topic has left a branch, the names that the branch had before a split or a merge can only turn it off. Later refusals and pauses by those names reach it, and acceptances, confirmations and resumes don't turn it on.
-- A pause is cited only if the answer would be yes without it. Of several, the one that ends last is cited.
+- A pause is cited only if the answer would be yes without it. Of several, the one that ends last is cited, for a branch too.
 - A pause stands against a resume at the same instant. An acceptance doesn't end a pause.
 - A confirmation counts only if an acceptance was in force at its date, and no refusal that covers the question has come since. One that's good for 30 days has expired at exactly 30 days.
-- Where several reasons apply, a refusal is given first, then the default, a missing confirmation, an expired one and a pause. A branch's yes cites a confirmation before a plain acceptance, and that before a default. Among leaves with the same reason, it cites the latest entry.
+- Where several reasons apply, a refusal is given first, then the default, a missing confirmation, an expired one and a pause. A branch's yes cites a confirmation before a plain acceptance, and that before a default. Among leaves with the same reason, other than a pause, it cites the latest entry.
 - A branch's state follows the answers at that time, so a paused or unconfirmed topic shows as off.
 - A moved topic keeps its default. It needs confirmation if its old branch or its new one does. An entry dated at the very instant of a move counts as made before it.
 - A branch that a move leaves empty is retired. Nothing can be moved into a leaf, a leaf can't be merged with a branch, and a move can't be dated before the last one.

@@ -1,6 +1,7 @@
 // An answer, with the reason for it.
 
 import ./history { Entry }
+import ./reasons { outlasts }
 import ./tree { root }
 
 pub type Decision =
@@ -52,7 +53,8 @@ fn about(entry: Entry) -> Text {
 }
 
 // Returns the decision that speaks for several things at once, which is a no if any of them is.
-// Among those of one kind, it's the one that cites the latest entry.
+// Among those of one kind, it's the pause that ends last, or else the one that cites the latest
+// entry.
 internal fn combined(decisions: [Decision]) -> Decision {
   require not decisions.is_empty()
 
@@ -72,8 +74,20 @@ internal fn combined(decisions: [Decision]) -> Decision {
     }
   }
 
-  decisions.max_by(each => (weight(each), each.cited()?.at else Moment.epoch()))
+  claim every each in decisions {
+    every pause: Entry {
+      if outlasts(each, pause) { outlasts(result, pause) }
+    }
+  }
+
+  decisions.max_by(each => (weight(each), paused_until(each), each.cited()?.at else Moment.epoch()))
     else panic("the list isn't empty")
+}
+
+fn paused_until(decision: Decision) -> Moment {
+  :paused(entry) = decision else return Moment.epoch()
+  :pause(until) = entry.act else panic("what's paused cites a pause")
+  until
 }
 
 // Every no outweighs every yes. The more that it would take to undo a no, the more it weighs.

@@ -134,6 +134,10 @@ fn Catalog.decide_leaf(self, history: [Entry], topic: Str, channel: Str, now: Mo
   claim cites_truly(result, history, now)
   claim result.is_yes() == @gets_yes(history, topic, channel, now)
   claim @leaf_explains(result, history, topic, channel, now)
+  claim every pause in history {
+    if @is_paused_by(pause, history, topic, channel, now) { reasons.outlasts(result, pause) }
+  }
+
   claim @is_answer(result, history, topic, channel, now)
 
   path = @channels.path(channel)

@@ -223,6 +223,9 @@ spec fn Catalog.is_answer(
     and (if @leaf_demands_yes(history, topic, channel, now) { answer.is_yes() })
     and @leaf_explains(answer, history, topic, channel, now)
     and cites_truly(answer, history, now)
+    and every pause in history {
+      if @is_paused_by(pause, history, topic, channel, now) { reasons.outlasts(answer, pause) }
+    }
 }
 
 proof fn Catalog.answers_add_up(
@@ -243,6 +246,16 @@ proof fn Catalog.answers_add_up(
   claim answers.any(each => each is :refused(_)) == @has_refusal(history, topic, channel, now)
   claim if is_yes { @allows_yes(history, topic, channel, now) }
   claim if @demands_yes(history, topic, channel, now) { is_yes }
+  claim every leaf in @topics.leaves(topic) {
+    every way in @channels.leaves(channel) {
+      every pause in history {
+        if @is_paused_by(pause, history, leaf, way, now) {
+          any each in answers { reasons.outlasts(each, pause) }
+        }
+      }
+    }
+  }
+
   claim every each in answers { cites_truly(each, history, now) }
   claim every each in answers { @explains(each, history, topic, channel, now) }
 }

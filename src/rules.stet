@@ -21,6 +21,10 @@ pub fn decide(lineage: Lineage, channel_path: [Text], history: [Entry], now: Mom
   claim (result is :refused(_)) == question.is_refused(history)
   claim if result.is_yes() { question.allows_yes(history) }
   claim if question.demands_yes(history) { result.is_yes() }
+  claim every pause in history {
+    if reasons.is_pausing(question, history, pause) { reasons.outlasts(result, pause) }
+  }
+
   claim if result.cited() is some(entry) { history.has(entry) and question.is_about(entry) }
 
   marks = history.filter_map(entry => mark(lineage, channel_path, entry))
