@@ -221,3 +221,13 @@ test "nor because the branch brought its requirement from elsewhere" {
   expect not is_confirmed_by(catalog, "tips", each("health", "medicine"), on: each(2, 5))
   expect is_confirmed_by(catalog, "tips", "medicine", on: 6)
 }
+
+test "nor does a renaming let in an acceptance from before the topic joined a broader branch" {
+  var catalog = pharmacy()
+  catalog.add_branch(Topic { name: "care" }, above: "health")
+  catalog.merge(["health"], Topic { name: "wellness" })
+  catalog.move("tips", under: "care", at: day(3))
+  catalog.move("tips", under: "wellness", at: day(5))
+  history = [said(:accept, "care", 1), said(:confirm, "tips", 6)]
+  expect catalog.decide(history, "tips", "email", day(9)) == :off_by_default
+}
