@@ -311,9 +311,10 @@ pub fn Lineage.as_if_joining(
   }
 
   above = parent.links.map(link => {
-    is_joined = link.is_open() and route.joined.any(topic => topic.name == link.topic.name)
-    is_new = link.emptied_at is none and (is_joined or not @shares(link))
-    Link { ..link, joined_at: if is_new { route.at } else { none } }
+    if link.emptied_at is not none { return Link { ..link, joined_at: none } }
+    own = @links.last_where(each => each.ends_as(link))
+      else return Link { ..link, joined_at: route.at }
+    Link { ..link, joined_at: own.joined_at }
   })
 
   below = @part_beneath(parent, route, required)
@@ -347,12 +348,10 @@ fn Lineage.part_beneath(self, parent: Lineage, route: Route, required: Requireme
   Lineage { links: former + apart[place..].filter(link => not parent.shares(link)) }
 }
 
-fn Lineage.shares(self, link: Link) -> Bool {
-  @links.any(
-    own => own.topic.name == link.topic.name
-      and own.left_at == link.left_at
-      and own.is_open() == link.is_open()
-  )
+fn Lineage.shares(self, link: Link) -> Bool { @links.any(own => own.ends_as(link)) }
+
+fn Link.ends_as(self, other: Link) -> Bool {
+  @topic.name == other.topic.name and @left_at == other.left_at and @is_open() == other.is_open()
 }
 
 // Returns the settings of this topic or one above it.

@@ -217,7 +217,9 @@ proof fn parts_make_a_graft(
   require every at, link in host.links {
     copied = graft.links[at]
     copied.is_same_stay(link)
-      and (copied.joined_at is none or (copied.joined_at == route.at and link.emptied_at is none))
+      and (copied.joined_at is none
+        or (link.emptied_at is none
+          and if newcomer.is_settled_by(route.at) { is_by(copied.joined_at, route.at) }))
   }
 
   require every at, link in rest.links {
@@ -235,7 +237,7 @@ proof fn parts_make_a_graft(
     graft.knows_as_retired(name) == (host.knows_as_retired(name) or rest.knows_as_retired(name))
   }
 
-  prove if host.is_settled_by(route.at) and rest.is_settled_by(route.at) {
+  prove if host.is_settled_by(route.at) and newcomer.is_settled_by(route.at) {
     graft.is_settled_by(route.at)
   }
 
