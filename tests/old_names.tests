@@ -83,3 +83,27 @@ test "accepting one source of a merged newcomer doesn't lift that refusal" {
   yes = said(:accept, each("marketing", "events"), 2)
   expect catalog.decide([no, yes], "legal", "email", day(5)) == :refused(no)
 }
+
+test "a move within a merged branch doesn't bring back a refusal that was lifted" {
+  var catalog = shop()
+  catalog.add_branch(Topic { name: "reading" }, above: "news")
+  catalog.merge(["account", "marketing"], Topic { name: "updates" })
+  catalog.move("tips", under: "reading", at: day(5))
+  yes = said(:accept, "updates", each(2, 6))
+  expect catalog.decide([said(:refuse, "account", 1), yes], "tips", "email", day(8))
+    == :accepted(yes)
+}
+
+test "nor does it stop that branch from confirming a topic" {
+  var catalog = shop()
+  catalog.add_topic(Topic { name: "health", confirmation: :once })
+  catalog.add_topic(Topic { name: "diet" }, under: "health")
+  catalog.merge(["health"], Topic { name: "wellness" })
+  catalog.move("account", under: "wellness", at: day(3))
+  catalog.move("diet", under: "account", at: day(5))
+  on = each(1, 6)
+  yes = said(:accept, each("health", "wellness"), on)
+  confirmation = said(:confirm, each("health", "wellness"), on)
+  expect catalog.decide([yes, confirmation], "diet", "email", day(8))
+    == :confirmed(yes, confirmation)
+}
