@@ -211,6 +211,18 @@ fn World.move(edit self, before: World, topic: Str, parent: Str) {
     }
   }
 
+  // Accepting a branch that it stays in still lifts a refusal of that or a broader one, by any
+  // name.
+  kept = before.above(topic).filter(branch => @above(topic).has(branch))
+  for depth, branch in kept {
+    for name in @names_of(kept[..=depth]) {
+      history = [said(:refuse, name, @today + 1), said(:accept, branch, @today + 2)]
+      if before.catalog.decide(history, topic, "sms", day(@today + 2)) is not :refused(_) {
+        expect @catalog.decide(history, topic, "sms", day(@today + 2)) is not :refused(_)
+      }
+    }
+  }
+
   // Someone who refused any branch above the topic, just before it arrived, doesn't get it.
   for branch in @above(topic) {
     history = @history + [said(:refuse, branch, @today)]
