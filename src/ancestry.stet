@@ -257,7 +257,7 @@ proof fn graft_fits(
     if newcomer.ranks(top, route.under) { host.is_in(top) or frame.past.retired.has(top) }
   }
 
-  prove graft.has_past(frame.past)
+  prove graft.has_past(frame.past) and graft.is_ranked_by(newcomer, host, route.under)
 }
 
 spec fn are_carried(before: [Lineage], after: [Lineage], route: Route, hosts: [Lineage]) -> Bool {

@@ -270,12 +270,7 @@ fn Link.ends_before(self, other: Link) -> Bool {
 
 // Returns a further lineage for a topic that has just moved, by which earlier refusals, pauses and
 // requirements of its new parent reach it. It's on by default, so that it only objects to those.
-pub fn Lineage.as_if_always_beneath(
-  self,
-  parent: Lineage,
-  route: Route,
-  required: Requirements,
-) -> Lineage {
+pub fn Lineage.as_if_always_beneath(self, parent: Lineage, route: Route) -> Lineage {
   claim result.grafts(self, parent, route) and result.was_always_beneath(parent)
   claim result.keeps_ancestors(parent)
   claim every entry: Entry {
@@ -287,24 +282,15 @@ pub fn Lineage.as_if_always_beneath(
   }
 
   above = parent.links.map(link => Link { ..link, joined_at: none })
-  below = @part_beneath(parent, route, required)
-  spec rest = below
-  var graft = Lineage { links: above + below.links, role: :objection }
-  edit own = graft.links.last() else panic("a lineage isn't empty")
-  own.topic.on_by_default = [root]
-  proof parts_make_a_graft(graft, self, parent, rest, route)
+  graft = @grafted(parent, above, route.under, :objection)
+  proof parts_make_a_graft(graft, self, parent, above, route)
   graft
 }
 
 // Returns a further lineage for a topic that has just moved, which has its new parent's
 // requirements but none of the earlier entries about that parent. So only a later confirmation of
 // it counts.
-pub fn Lineage.as_if_joining(
-  self,
-  parent: Lineage,
-  route: Route,
-  required: Requirements,
-) -> Lineage {
+pub fn Lineage.as_if_joining(self, parent: Lineage, route: Route) -> Lineage {
   claim result.grafts(self, parent, route)
   claim every emptying: Emptying {
     if @records(emptying) and parent.records(emptying) { result.records(emptying) }
@@ -317,10 +303,8 @@ pub fn Lineage.as_if_joining(
     Link { ..link, joined_at: own.joined_at }
   })
 
-  below = @part_beneath(parent, route, required)
-  spec rest = below
-  graft = Lineage { links: above + below.links, role: :requirement }
-  proof parts_make_a_graft(graft, self, parent, rest, route)
+  graft = @grafted(parent, above, route.under, :requirement)
+  proof parts_make_a_graft(graft, self, parent, above, route)
   graft
 }
 
@@ -336,16 +320,35 @@ pub fn Lineage.requires_more_of(self, source: Lineage, lineages: [Lineage]) -> B
   )
 }
 
-// Returns the links that a topic brings to a new parent. Any that's above the parent here, but not
-// in the parent's lineage, is to a branch or a name that the topic is leaving.
-fn Lineage.part_beneath(self, parent: Lineage, route: Route, required: Requirements) -> Lineage {
-  claim result.is_rest_of(self, parent, route)
+// Returns a copy of a new parent's links, with those of this topic's that the parent doesn't have.
+fn Lineage.grafted(self, parent: Lineage, above: [Link], under: Str, role: Role) -> Lineage {
+  proved require are_copies(above, parent.links)
+  claim result.is_made_of(above, self, parent) and result.is_ranked_by(self, parent, under)
 
-  place = @position(route.under)
-  apart = @set_apart(0, place, required).links
-  former =
-    apart[..place].filter(link => not parent.shares(link)).map(link => link.left_behind(route.at))
-  Lineage { links: former + apart[place..].filter(link => not parent.shares(link)) }
+  place = @position(under)
+  var below = @links[place..].filter(link => not parent.shares(link))
+  edit own = below.last() else panic("a topic isn't in its parent's lineage")
+  own.topic.on_by_default = [root]
+  var graft = Lineage { links: above + below, role }
+
+  // Old names and former branches from higher up stay as broad as they were. Beneath the parent,
+  // accepting them would lift its refusals, and accepting their successors wouldn't lift theirs.
+  for at, link in reverse @links[..place] {
+    invariant graft.is_ranked_by(self, parent, under)
+    invariant every each in graft.links {
+      above.has(each) or (@has_copy_of(each) and not parent.shares(each))
+    }
+
+    invariant every each in above { graft.links.has(each) }
+    invariant every each in @links[at..] { parent.shares(each) or graft.has_copy_of(each) }
+
+    if parent.shares(link) { continue }
+    broader = @links[..at].last_where(each => each.is_open() and parent.shares(each))
+      else panic("both begin at the root")
+    graft.links.insert(graft.position(broader.topic.name) + 1, link)
+  }
+
+  graft
 }
 
 fn Lineage.shares(self, link: Link) -> Bool { @links.any(own => own.ends_as(link)) }

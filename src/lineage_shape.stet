@@ -142,89 +142,67 @@ pub spec fn Lineage.follows(self, before: Lineage, route: Route) -> Bool {
     }
 }
 
-// Whether this is in all of a host's branches, and then in those of a newcomer's that remain.
+// Whether this is in all of a host's branches and all of a newcomer's, in the right order.
 pub spec fn Lineage.grafts(self, newcomer: Lineage, host: Lineage, route: Route) -> Bool {
   opaque
-  (every name: Text {
-    if @is_in(name) { host.is_in(name) or newcomer.is_in(name) }
-  })
-    and (every name: Text {
-      if newcomer.is_in(name) and not newcomer.ranks(name, route.under) { @is_in(name) }
-    })
+  (every name: Text { @is_in(name) == (host.is_in(name) or newcomer.is_in(name)) })
     and (every name: Text {
       if @knows_as_retired(name) {
-        host.knows_as_retired(name)
-          or newcomer.knows_as_retired(name)
-          or (newcomer.ranks(name, route.under) and not host.is_in(name))
+        host.knows_as_retired(name) or newcomer.knows_as_retired(name)
       }
     })
     and (if newcomer.is_settled_by(route.at) and host.is_settled_by(route.at) {
       @is_settled_by(route.at)
     })
-    and (every name: Text {
-      if host.is_in(name) { @is_in(name) }
-    })
-    and every a: Text {
-      every b: Text {
-        if @ranks(a, b) {
-          host.ranks(a, b) or newcomer.ranks(a, b) or (host.is_in(a) and not host.is_in(b))
-        }
-      }
-    }
+    and @is_ranked_by(newcomer, host, route.under)
 }
 
-// Whether this has what a newcomer adds to a host's lineage.
-spec fn Lineage.is_rest_of(self, newcomer: Lineage, host: Lineage, route: Route) -> Bool {
+// Whether a host's names come before the others, apart from any that a newcomer has above it.
+pub spec fn Lineage.is_ranked_by(self, newcomer: Lineage, host: Lineage, under: Str) -> Bool {
   opaque
-  (every name: Text {
-    if @is_in(name) { newcomer.is_in(name) and not host.is_in(name) }
-  })
-    and (every name: Text {
-      if newcomer.is_in(name) and not newcomer.ranks(name, route.under) {
-        @is_in(name) or host.is_in(name)
-      }
-    })
-    and (every name: Text {
-      if @knows_as_retired(name) {
-        newcomer.knows_as_retired(name)
-          or (newcomer.ranks(name, route.under) and not host.is_in(name))
-      }
-    })
-    and (if newcomer.is_settled_by(route.at) { @is_settled_by(route.at) })
-    and (every a: Text {
-      every b: Text {
-        if @ranks(a, b) { newcomer.ranks(a, b) }
-      }
-    })
-    and every emptying: Emptying {
-      if newcomer.records(emptying) {
-        (every link in @links {
-          link.topic.name != emptying.branch or link.agrees_with(emptying)
-        }) and (@records(emptying) or host.has_link_to(emptying.branch))
+  every a: Text {
+    every b: Text {
+      if @ranks(a, b) {
+        host.ranks(a, b)
+          or newcomer.ranks(a, b)
+          or (host.is_in(a) and not host.is_in(b))
+          or (newcomer.ranks(a, under) and not host.is_in(a))
+          or (newcomer.ranks(b, under) and not host.is_in(b))
       }
     }
+  }
+}
+
+// Whether this has just some given links, and those of a newcomer's that a host lacks.
+spec fn Lineage.is_made_of(self, above: [Link], newcomer: Lineage, host: Lineage) -> Bool {
+  (every link in @links {
+    above.has(link) or (newcomer.has_copy_of(link) and not host.shares(link))
+  })
+    and (every link in above { @links.has(link) })
+    and every link in newcomer.links { host.shares(link) or @has_copy_of(link) }
+}
+
+spec fn Lineage.has_copy_of(self, link: Link) -> Bool {
+  any each in @links { each.is_same_stay(link) and each.joined_at == link.joined_at }
+}
+
+spec fn are_copies(copies: [Link], links: [Link]) -> Bool {
+  copies.size == links.size and every at, link in links { copies[at].is_same_stay(link) }
 }
 
 proof fn parts_make_a_graft(
   graft: Lineage,
   newcomer: Lineage,
   host: Lineage,
-  rest: Lineage,
+  above: [Link],
   route: Route,
 ) {
-  require rest.is_rest_of(newcomer, host, route)
-  require graft.links.size == host.links.size + rest.links.size
-  require every at, link in host.links {
-    copied = graft.links[at]
-    copied.is_same_stay(link)
-      and (copied.joined_at is none
-        or (link.emptied_at is none
-          and if newcomer.is_settled_by(route.at) { is_by(copied.joined_at, route.at) }))
-  }
-
-  require every at, link in rest.links {
-    copied = graft.links[host.links.size + at]
-    copied.is_same_stay(link) and copied.joined_at == link.joined_at
+  require graft.is_made_of(above, newcomer, host)
+    and graft.is_ranked_by(newcomer, host, route.under)
+  require are_copies(above, host.links) and every link in above {
+    link.joined_at is none
+      or (link.emptied_at is none
+        and if newcomer.is_settled_by(route.at) { is_by(link.joined_at, route.at) })
   }
 
   claim graft.grafts(newcomer, host, route)
@@ -232,21 +210,16 @@ proof fn parts_make_a_graft(
     if newcomer.records(emptying) and host.records(emptying) { graft.records(emptying) }
   }
 
-  prove every name: Text { graft.is_in(name) == (host.is_in(name) or rest.is_in(name)) }
+  prove every link in host.links {
+    any each in above { each.is_same_stay(link) }
+  }
+
+  prove every link in above {
+    any each in host.links { each.is_same_stay(link) }
+  }
+
   prove every name: Text {
-    graft.knows_as_retired(name) == (host.knows_as_retired(name) or rest.knows_as_retired(name))
-  }
-
-  prove if host.is_settled_by(route.at) and newcomer.is_settled_by(route.at) {
-    graft.is_settled_by(route.at)
-  }
-
-  prove every a: Text {
-    every b: Text {
-      if graft.ranks(a, b) {
-        host.ranks(a, b) or rest.ranks(a, b) or (host.is_in(a) and rest.is_in(b))
-      }
-    }
+    graft.is_in(name) == (host.is_in(name) or newcomer.is_in(name))
   }
 }
 

@@ -153,8 +153,8 @@ fn carried(lineages: [Lineage], route: Route, hosts: [Lineage]) -> List<Lineage>
   moved = lineages.map(lineage => lineage.moved(route, required))
   sources = moved.filter(lineage => not lineage.is_from_move())
   prove not sources.is_empty()
-  grafts = grafts_of(sources, route, hosts, required)
-  joinings = joinings_of(sources, moved, route, hosts, required)
+  grafts = grafts_of(sources, route, hosts)
+  joinings = joinings_of(sources, moved, route, hosts)
   proof ancestors_add_up(moved, grafts)
   proof ancestors_add_up(moved + grafts, joinings)
   moved + grafts + joinings
@@ -166,7 +166,6 @@ fn joinings_of(
   moved: [Lineage],
   route: Route,
   hosts: [Lineage],
-  required: Requirements,
 ) -> List<Lineage> {
   claim every graft in result {
     any source in sources {
@@ -183,17 +182,12 @@ fn joinings_of(
   sources.flat_map(
     source => hosts
       .filter(host => host.requires_more_of(source, moved))
-      .map(host => source.as_if_joining(host, route, required))
+      .map(host => source.as_if_joining(host, route))
   )
 }
 
 // Returns the lineages by which a new parent's past reaches each source of a moved topic.
-fn grafts_of(
-  sources: [Lineage],
-  route: Route,
-  hosts: [Lineage],
-  required: Requirements,
-) -> List<Lineage> {
+fn grafts_of(sources: [Lineage], route: Route, hosts: [Lineage]) -> List<Lineage> {
   claim every graft in result {
     any source in sources {
       any host in hosts { graft.grafts(source, host, route) }
@@ -215,7 +209,7 @@ fn grafts_of(
     if pass_on(hosts, entry) and not sources.is_empty() { are_reached(result, entry) }
   }
 
-  sources.flat_map(source => hosts.map(host => source.as_if_always_beneath(host, route, required)))
+  sources.flat_map(source => hosts.map(host => source.as_if_always_beneath(host, route)))
 }
 
 // Returns the lineages of a branch that a newcomer takes on. Those from the branch's own moves are
