@@ -5,7 +5,9 @@ Each has the answer that the package gives today.
 
 - **Does an emptied branch reach a topic that was never in it, and is no longer beneath one that was?** Yes. A topic that's added or moved beneath one that it reaches stays in its reach, wherever it goes next.
 - **Is a branch emptied if it's split or merged, and its successor is then left empty?** No, only the successor is. A refusal or a pause by the older name reaches the topics that it still had, but not those that had left it before.
-- **Should a moved topic be confirmed by every branch between it and the one that requires it?** Not all do. If account is beneath health, which requires confirmation, and tips leaves health and then returns to account, confirming account no longer covers tips. Confirming health or tips does.
+- **Should a moved topic be confirmed by every branch between it and the one that requires it?** Not all do. If account is beneath health, which requires confirmation, and tips leaves health and then returns to account, confirming account no longer covers tips. Confirming health or tips does, and if health has been split or merged, only tips does.
+- **Should refusing one source of a merged topic cancel a confirmation that another source needs?** It doesn't. If tips and health are merged into advice, refusing tips by an old link turns advice off, and accepting advice turns it back on with the earlier confirmation.
+- **Should a split be refused if it leaves a part of a branch with no subtopics?** It isn't. That part is a new leaf with the branch's default, so it can be on for someone who refused each of the subtopics by name.
 
 ## Rules that must always hold
 1. When I turn a branch off, everything beneath it is off, whatever I accepted before and whatever is added to it later.

@@ -139,6 +139,20 @@ test "branches that keep changing places stay quick to ask about" {
   expect catalog.decide([no], each("tips", "news"), "email", day(50)) == :refused(no)
 }
 
+test "so do branches that are renamed each time" {
+  var catalog = shop(), inner: Text = "account", outer: Text = "marketing"
+  for round in 1..=30 {
+    name = "name {round}"
+    catalog.merge([outer], Topic { name })
+    catalog.move(inner, under: name, at: day(round))
+    catalog.move(inner, under: "all", at: day(round))
+    outer = replace(edit inner, name)
+  }
+
+  no = said(:refuse, each("account", "marketing"), 0)
+  expect catalog.decide([no], each("tips", "news"), "email", day(50)) == :refused(no)
+}
+
 test "a move to the branch that a topic is already in changes nothing" {
   var catalog = shop()
   catalog.move("tips", under: "account", at: day(5))

@@ -1,7 +1,7 @@
 // Today's answers to the open questions in NOTES.md, so that none changes by accident.
 
 import consent { Topic }
-import ./shop { day, said, shop }
+import ./shop { day, named, said, shop }
 
 test "a merged branch's old name isn't emptied along with its successor" {
   var catalog = shop()
@@ -25,4 +25,37 @@ test "a topic that returns to a strict branch isn't confirmed by its new place t
   expect catalog.decide(history, "tips", "email", day(5)) == :unconfirmed(yes)
   expect catalog.decide([yes, said(:confirm, each("health", "tips"), 4)], "tips", "email", day(5))
     .is_yes()
+}
+
+test "if that branch has been renamed, only the topic's own name confirms it" {
+  var catalog = shop()
+  catalog.add_branch(Topic { name: "health", confirmation: :once }, above: "account")
+  catalog.merge(["health"], Topic { name: "wellness" })
+  catalog.move("tips", under: "marketing", at: day(2))
+  catalog.move("tips", under: "account", at: day(3))
+  yes = said(:accept, "all", 1)
+  other = said(:confirm, each("health", "wellness", "account"), 4)
+  expect catalog.decide([yes, other], "tips", "email", day(5)) == :unconfirmed(yes)
+  expect catalog.decide([yes, said(:confirm, "tips", 4)], "tips", "email", day(5)).is_yes()
+}
+
+test "refusing one source of a merged topic doesn't cancel the other's confirmation" {
+  var catalog = shop()
+  catalog.add_topic(Topic { name: "health", confirmation: :once }, under: "account")
+  catalog.merge(["tips", "health"], Topic { name: "advice" })
+  confirmation = said(:confirm, "advice", 2)
+  no = said(:refuse, "tips", 3)
+  again = said(:accept, "advice", 4)
+  history = [said(:accept, "advice", 1), confirmation, no, again]
+  expect catalog.decide(history, "advice", "email", day(3)) == :refused(no)
+  expect catalog.decide(history, "advice", "email", day(4)) == :confirmed(again, confirmation)
+}
+
+test "a part that gets no subtopics knows nothing of their refusals" {
+  var catalog = shop()
+  homes = Map<Text, Text>.of_pairs([("receipts", "billing"), ("tips", "billing")])
+  catalog.split("account", named(["billing", "security"]), homes)
+  history = [said(:refuse, "receipts", 1), said(:refuse, "tips", 1)]
+  expect shop().decide(history, "account", "email", day(2)) is :refused(_)
+  expect catalog.decide(history, "security", "email", day(2)) == :on_by_default
 }
