@@ -49,7 +49,7 @@ With no choice to go by, a topic is on for the channels in its `on_by_default`, 
 | `check_entry(entry)` | Nothing. Call it before you store an entry, since every question fails on a history with an unknown name, which may be a misspelled refusal. |
 
 ## Reorganizing
-Histories are never rewritten. The catalog remembers where each topic came from, so build it by making the same calls in the same order each time, and add each change at the end. A replaced name is retired and can't be used again, but entries may still name it, so old unsubscribe links keep working. A call that fails gives a `Problem`, and changes nothing.
+Histories are never rewritten. The catalog remembers where each topic came from, so build it by making the same calls in the same order each time, and add each change at the end. A replaced name is retired and can't be used again, but entries may still name it, so old unsubscribe links keep working. Once a topic has left a branch, that branch's old names can only turn it off. A call that fails gives a `Problem`, and changes nothing.
 
 | Call | What it does |
 |-|-|
@@ -64,21 +64,23 @@ A branch that a move leaves empty is retired too. A refusal or a pause that name
 
 A new topic inherits its sources' defaults unless it has its own, and always inherits their need for confirmation.
 
-A decision takes about 4 µs on a history of 100 entries, and 10 ms on one of 100,000. Splitting a topic and merging the parts again doubles the time for that topic, and ten such rounds made it 2 ms. A move that empties a branch looks at every topic, which takes about 0.3 ms for 10,000.
+A decision takes about 4 µs on a history of 100 entries, and 10 ms on one of 100,000. Splitting a topic and merging the parts again doubles the time and memory for that topic. Ten such rounds made a decision take 2 ms, and sixteen and a move took over 1 GB. Moves add up too: among 20 branches, 100 random moves and renamings of whole branches take under 0.1 s, and 400 take 10 s. A move that empties a branch looks at every topic, which takes about 0.3 ms for 10,000.
 
 ## What's proved
 These hold for every history and time, and every catalog that the calls above can build, on calls that return. src/guarantees.stet, src/promises.stet and src/reasons.stet have the exact terms.
 
 **What an entry reaches**
 - Both trees stay trees, and a question about a branch covers all of its leaves and no others.
-- A refusal turns off everything beneath it, even what was added or moved there later. No earlier acceptance changes that. A pause likewise silences everything beneath it until it ends or is resumed.
+- A refusal of a topic that isn't retired turns off everything beneath it, even what was added or moved there later. No earlier acceptance changes that. Such a pause likewise silences everything beneath it until it ends or is resumed.
+- Every refusal or pause that reaches a branch, even by a retired name, reaches whatever is moved into it.
 - An entry that's dated after the last move, and whose topic isn't retired, reaches just what's beneath it. If it's an acceptance, it leaves narrower and crossing refusals standing.
 
 **The answer, given the entries and settings that reach a topic**
-- `decide` gives a yes exactly when no refusal or pause stands against any leaf, and each is either accepted, with any confirmation that it needs, or on by its nearest default. A merged or moved topic is judged once for each source or place, and has to pass every time.
+- `decide` gives a yes exactly when no refusal or pause stands against any leaf, and each is either accepted, with any confirmation that it needs, or on by its nearest default. A merged or moved topic is judged once for each source or place, and has to pass every time. The rules below hold for each of those by itself.
 - After a refusal, there's no yes beneath it without an acceptance that's as specific or more, and isn't earlier. `decide` answers `:refused` exactly when some refusal hasn't been withdrawn, and has no exception that's still good.
 - A topic that requires confirmation gets no yes without an acceptance, and a confirmation that hasn't expired or been followed by a refusal.
-- The reason that's given is true of one of the leaves. A cited entry is in the history, and isn't dated after the question. It's that leaf's latest standing refusal, its latest acceptance that had an effect, the confirmation that expired, or the pause that ends last. For a merged or moved topic, that's by one of its sources or places.
+- The reason that's given is true of one of the leaves. A cited entry is in the history, and isn't dated after the question. It's that leaf's latest standing refusal, its latest acceptance that had an effect, or the confirmation that expired. For a merged or moved topic, that's by one of its sources or places.
+- A cited pause is in force, and no other that's in force on any of the leaves ends later.
 - `state` and the overviews show on exactly when every leaf gets a yes, and off exactly when none does. An overview lists every name, at its depth.
 - A question fails only on an unknown name, or if it's about a retired topic.
 
@@ -90,10 +92,10 @@ These hold for every history and time, and every catalog that the calls above ca
 
 ## What's only tested
 - That a change rearranges the tree as it was asked to, retires just the branches that it empties, and is refused only when it should be, changing nothing.
-- For an entry that's dated up to the last move, or names a retired topic: what else it reaches, and which others it counts as narrower than. That includes which acceptances lift a refusal of an old or emptied branch.
-- Which requirements a confirmation of an old branch can meet, and that the subtopics of a new or replaced branch get its requirement.
+- For an entry that's dated up to the last move, or names a retired topic: what else it reaches, and which others it counts as narrower than. That includes which acceptances lift a refusal of an old or emptied branch, and that a retired name can't turn on a topic that has left, or lift a narrower refusal.
+- Which requirements a confirmation of an old branch can meet, that one of a new branch has to come after the move, and that the subtopics of a new or replaced branch get its requirement.
 - That acceptances, confirmations, defaults and the pauses of a former branch or source survive a reorganization.
-- Which leaf's reason and entry speak for a branch, which entry is cited in a tie or among nested requirements, and the order of an overview's rows.
+- Which leaf's reason and entry speak for a branch, which place's for a moved topic, which entry is cited in a tie or among nested requirements, and the order of an overview's rows.
 - That calls return. Lookups of the catalog's own names are checked at run time, and would panic.
 
-The tests compare whole answers with a plain model, compare random reorganizations with a plain outline, and mix random choices with random reorganizations.
+The tests compare whole answers with a plain model, compare random reorganizations with a plain outline, and mix random choices with random reorganizations. They also check that merging and moving give the same answers in either order.

@@ -269,7 +269,7 @@ fn Link.ends_before(self, other: Link) -> Bool {
 }
 
 // Returns a further lineage for a topic that has just moved, by which earlier refusals, pauses and
-// requirements of its new parent reach it. It's on by default, so that it only objects to those.
+// requirements of its new parent reach it.
 pub fn Lineage.as_if_always_beneath(self, parent: Lineage, route: Route) -> Lineage {
   claim result.grafts(self, parent, route) and result.was_always_beneath(parent)
   claim result.keeps_ancestors(parent)
@@ -321,6 +321,7 @@ pub fn Lineage.requires_more_of(self, source: Lineage, lineages: [Lineage]) -> B
 }
 
 // Returns a copy of a new parent's links, with those of this topic's that the parent doesn't have.
+// It's on by default, since the topic's own lineages decide that.
 fn Lineage.grafted(self, parent: Lineage, above: [Link], under: Str, role: Role) -> Lineage {
   proved require are_copies(above, parent.links)
   claim result.is_made_of(above, self, parent) and result.is_ranked_by(self, parent, under)
