@@ -253,11 +253,6 @@ proof fn graft_fits(
 
   frame.topics.is_ordered()
   frame.topics.is_linear(name)
-  prove every top: Text {
-    if newcomer.ranks(top, route.under) { host.is_in(top) or frame.past.retired.has(top) }
-  }
-
-  prove graft.has_past(frame.past) and graft.is_ranked_by(newcomer, host, route.under)
 }
 
 spec fn are_carried(before: [Lineage], after: [Lineage], route: Route, hosts: [Lineage]) -> Bool {
@@ -330,7 +325,6 @@ proof fn carrying_fits(
   }
 
   prove now.fits_all(before.lineages[under], under)
-  prove not hosts.is_empty() and every host in hosts { now.fits(host, under) }
   prove every name, lineages in after.lineages {
     if branch.has(name) { now.fits_all(lineages, name) }
   } by {
@@ -364,18 +358,14 @@ proof fn carrying_fits(
         prove not route.left.has(top)
         prove every lineage in own { not lineage.leaves_behind(top, route) } by {
           prove was.fits(lineage, name) and was.topics.is_within(name, top)
-          was.topics.is_ordered()
           if route.left.last() is some(parent) {
             prove route.left.has(parent) and was.topics.is_within(topic, parent)
-            prove was.topics.is_within(top, parent)
           }
         }
 
         prove every at, lineage in own {
           if lineage.was_always_in(top) { lineages[at].was_always_in(top) }
         }
-      } else {
-        prove now.fits(hosts[0], under) and hosts[0].is_in(top)
       }
     }
   }

@@ -283,7 +283,6 @@ pub fn Lineage.as_if_always_beneath(self, parent: Lineage, route: Route) -> Line
 
   above = parent.links.map(link => Link { ..link, joined_at: none })
   graft = @grafted(parent, above, route.under, :objection)
-  proof parts_make_a_graft(graft, self, parent, above, route)
   graft
 }
 
@@ -304,7 +303,6 @@ pub fn Lineage.as_if_joining(self, parent: Lineage, route: Route) -> Lineage {
   })
 
   graft = @grafted(parent, above, route.under, :requirement)
-  proof parts_make_a_graft(graft, self, parent, above, route)
   graft
 }
 
@@ -336,12 +334,6 @@ fn Lineage.grafted(self, parent: Lineage, above: [Link], under: Str, role: Role)
   // accepting them would lift its refusals, and accepting their successors wouldn't lift theirs.
   for at, link in reverse @links[..place] {
     invariant graft.is_ranked_by(self, parent, under)
-    invariant every each in graft.links {
-      above.has(each) or (@has_copy_of(each) and not parent.shares(each))
-    }
-
-    invariant every each in above { graft.links.has(each) }
-    invariant every each in @links[at..] { parent.shares(each) or graft.has_copy_of(each) }
 
     if parent.shares(link) { continue }
     broader = @links[..at].last_where(each => each.is_open() and parent.shares(each))

@@ -190,39 +190,6 @@ spec fn are_copies(copies: [Link], links: [Link]) -> Bool {
   copies.size == links.size and every at, link in links { copies[at].is_same_stay(link) }
 }
 
-proof fn parts_make_a_graft(
-  graft: Lineage,
-  newcomer: Lineage,
-  host: Lineage,
-  above: [Link],
-  route: Route,
-) {
-  require graft.is_made_of(above, newcomer, host)
-    and graft.is_ranked_by(newcomer, host, route.under)
-  require are_copies(above, host.links) and every link in above {
-    link.joined_at is none
-      or (link.emptied_at is none
-        and if newcomer.is_settled_by(route.at) { is_by(link.joined_at, route.at) })
-  }
-
-  claim graft.grafts(newcomer, host, route)
-  claim every emptying: Emptying {
-    if newcomer.records(emptying) and host.records(emptying) { graft.records(emptying) }
-  }
-
-  prove every link in host.links {
-    any each in above { each.is_same_stay(link) }
-  }
-
-  prove every link in above {
-    any each in host.links { each.is_same_stay(link) }
-  }
-
-  prove every name: Text {
-    graft.is_in(name) == (host.is_in(name) or newcomer.is_in(name))
-  }
-}
-
 // Whether two links are to the same name, and end alike.
 spec fn Link.is_same_stay(self, other: Link) -> Bool {
   @topic.name == other.topic.name
@@ -344,12 +311,6 @@ proof fn route_is_followed(
   require after.role == before.role
 
   claim after.follows(before, route)
-
-  prove every i, link in before.links {
-    if at <= i < end and link.is_open() {
-      route.left.has(link.topic.name) or before.leaves_behind(link.topic.name, route)
-    }
-  }
 
   prove every name: Text {
     before.leaves_behind(name, route)

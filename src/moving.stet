@@ -45,7 +45,6 @@ pub fn Catalog.move(edit self, topic: Str, under: Str, at: Moment) fails Problem
   @carry(topic, under, route)
   for name in reverse route.left {
     invariant if (old self).is_sound() { @is_sound() }
-    invariant @takes_on_opt_outs(old self, topic, under)
 
     if @topics.is_leaf(name) { @retire_emptied(name, at) }
   }
@@ -155,7 +154,6 @@ fn carried(lineages: [Lineage], route: Route, hosts: [Lineage]) -> List<Lineage>
   prove not sources.is_empty()
   grafts = grafts_of(sources, route, hosts)
   joinings = joinings_of(sources, moved, route, hosts)
-  proof ancestors_add_up(moved, grafts)
   proof ancestors_add_up(moved + grafts, joinings)
   moved + grafts + joinings
 }

@@ -148,5 +148,8 @@ fn Catalog.decide_leaf(self, history: [Entry], topic: Str, channel: Str, now: Mo
     if lineage.role is :objection and answer.is_yes() { none } else { answer }
   })
 
+  spec person = Person { history, channel_path: path, now }
+  prove decisions.any(each => each is :refused(_))
+    == any lineage in @lineages[topic] { person.refuses(lineage) }
   decision.combined(decisions)
 }
