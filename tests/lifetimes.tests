@@ -212,13 +212,18 @@ fn World.move(edit self, before: World, topic: Str, parent: Str) {
   }
 
   // Accepting a branch that it stays in still lifts a refusal of that or a broader one, by any
-  // name.
+  // name, unless the refusal stands against a new subtopic of its new parent.
+  var probed = copy before.catalog
+  probed.add_topic(Topic { name: "probe" }, under: parent)
   kept = before.above(topic).filter(branch => @above(topic).has(branch))
+  then = day(@today + 2)
   for depth, branch in kept {
     for name in @names_of(kept[..=depth]) {
       history = [said(:refuse, name, @today + 1), said(:accept, branch, @today + 2)]
-      if before.catalog.decide(history, topic, "sms", day(@today + 2)) is not :refused(_) {
-        expect @catalog.decide(history, topic, "sms", day(@today + 2)) is not :refused(_)
+      if [topic, "probe"].all(
+        each => probed.decide(history, each, "sms", then) is not :refused(_)
+      ) {
+        expect @catalog.decide(history, topic, "sms", then) is not :refused(_)
       }
     }
   }

@@ -1,7 +1,7 @@
 // Entries that name a branch by a name that it had before a split or a merge, when topics move.
 
 import consent { Catalog, Topic }
-import ./shop { day, said, shop }
+import ./shop { day, named, said, shop }
 
 // The account became admin, and on day 5 tips moved from there to marketing.
 fn after_leaving() -> Catalog {
@@ -106,4 +106,17 @@ test "nor does it stop that branch from confirming a topic" {
   confirmation = said(:confirm, each("health", "wellness"), on)
   expect catalog.decide([yes, confirmation], "diet", "email", day(8))
     == :confirmed(yes, confirmation)
+}
+
+test "a refusal of a split branch stands in a part that has moved into another" {
+  var catalog = shop()
+  homes = Map<Text, Text>.of_pairs([("offers", "deals"), ("news", "stories")])
+  catalog.split("marketing", named(["deals", "stories"]), homes)
+  catalog.move("stories", under: "deals", at: day(2))
+  no = said(:refuse, "marketing", 4)
+  history = [no, said(:accept, "deals", 5)]
+  expect catalog.decide(history, "offers", "email", day(6)).is_yes()
+  expect catalog.decide(history, "stories", "email", day(6)) == :refused(no)
+  catalog.move("offers", under: "stories", at: day(3))
+  expect catalog.decide(history, "offers", "email", day(6)) == :refused(no)
 }
