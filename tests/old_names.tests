@@ -120,3 +120,15 @@ test "a refusal of a split branch stands in a part that has moved into another" 
   catalog.move("offers", under: "stories", at: day(3))
   expect catalog.decide(history, "offers", "email", day(6)) == :refused(no)
 }
+
+test "an old name stays above its successor, even if the new parent has ranked a broader one lower" {
+  var catalog = shop()
+  homes = Map<Text, Text>.of_pairs([("offers", "deals"), ("news", "stories")])
+  catalog.split("marketing", named(["deals", "stories"]), homes)
+  catalog.move("stories", under: "account", at: day(2))
+  catalog.merge(["deals", "account"], Topic { name: "updates" })
+  catalog.move("offers", under: "stories", at: day(3))
+  yes = said(:accept, "updates", 5)
+  expect catalog.decide([said(:refuse, "deals", 4), yes], "offers", "email", day(6))
+    == :accepted(yes)
+}
