@@ -332,13 +332,20 @@ fn Lineage.grafted(self, parent: Lineage, above: [Link], under: Str, role: Role)
 
   // Old names and former branches from higher up stay as broad as they were. Beneath the parent,
   // accepting them would lift its refusals, and accepting their successors wouldn't lift theirs.
+  // The parent may rank the names that they share differently, so each also stays above all those
+  // that it was above.
+  var lowest = graft.position(under)
   for at, link in reverse @links[..place] {
     invariant graft.is_ranked_by(self, parent, under)
 
-    if parent.shares(link) { continue }
-    broader = @links[..at].last_where(each => each.is_open() and parent.shares(each))
-      else panic("both begin at the root")
-    graft.links.insert(graft.position(broader.topic.name) + 1, link)
+    if not parent.shares(link) {
+      broader = @links[..at].last_where(each => each.is_open() and parent.shares(each))
+        else panic("both begin at the root")
+      lowest = min(lowest, graft.position(broader.topic.name) + 1)
+      graft.links.insert(lowest, link)
+    } else if link.is_open() {
+      lowest = min(lowest, graft.position(link.topic.name))
+    }
   }
 
   graft
