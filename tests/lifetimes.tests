@@ -13,14 +13,16 @@ type Step =
   | add_branch(u8)
   | split(u8)
   | merge(u8, u8)
+  | rename(u8)
   | move(u8, u8)
 
 type Steps = List<Step> where it.size <= 20
 
 const channels: List<Text> = ["all", "email", "phone", "sms"]
 
-// A topic's old branches are those that it was moved out of, and those of the topics that it
-// replaced or was put beneath. Its old names are those of the topics that it replaced.
+// A topic's old branches are those that it was moved out of, those that were replaced while it was
+// within them, and those of the topics that it replaced or was put beneath. Its old names are those
+// of the topics that it replaced.
 type World {
   catalog: Catalog,
   history: List<Entry> = [],
@@ -126,7 +128,8 @@ fn World.take_step(edit self, step: Step) {
       }
     }
     :split(source) => @split(before, pick(topics[1..], source))
-    :merge(one, other) => @merge(before, pick(topics[1..], one), pick(topics[1..], other))
+    :merge(one, other) => @merge(before, [pick(topics[1..], one), pick(topics[1..], other)])
+    :rename(source) => @merge(before, [pick(topics[1..], source)])
     :move(topic, parent) => @move(before, pick(topics[1..], topic), pick(topics, parent))
   }
 }
@@ -140,6 +143,15 @@ fn expect_inherited(before: World, after: World, parent: Str, subtopic: Str) {
   }
 }
 
+fn World.note_heir(edit self, before: World, heir: Str, sources: [Text]) {
+  @old_names[heir] = @names_of(sources)
+  @old_branches[heir] = Set.of(sources)
+  for source in sources {
+    @old_branches[heir].add_all(before.old_branches[source])
+    for row in before.beneath(source) { @old_branches[row.name].add(source) }
+  }
+}
+
 fn World.split(edit self, before: World, source: Str) {
   parts = [@fresh_name(), @fresh_name()]
   beneath = @beneath(source)
@@ -149,11 +161,7 @@ fn World.split(edit self, before: World, source: Str) {
   }
 
   @catalog.split(source, named([parts[0], parts[1]]), homes)
-  for part in parts {
-    @old_branches[part] = @old_branches[source]
-    @old_names[part] = @names_of([source])
-  }
-
+  for part in parts { @note_heir(before, part, [source]) }
   for leaf in before.leaves() {
     for heir in if leaf == source { parts.list() } else { [leaf] } {
       for channel in channels { expect @ask(heir, channel) == before.ask(leaf, channel) }
@@ -161,24 +169,23 @@ fn World.split(edit self, before: World, source: Str) {
   }
 }
 
-fn World.merge(edit self, before: World, one: Str, other: Str) {
+fn World.merge(edit self, before: World, sources: [Text]) {
   name = "merged on {@today}"
-  @catalog.merge([one, other], Topic { name }) catch e {
+  @catalog.merge(sources.map(source => source[..]), Topic { name }) catch e {
     expect e is :listed_twice(_) | :not_siblings(_, _) | :leaf_and_branch(_, _)
     return
   }
 
   @used_names.push(name)
-  @old_branches[name] = @old_branches[one].union(@old_branches[other])
-  @old_names[name] = @names_of([one, other])
+  @note_heir(before, name, sources)
   for channel in channels {
-    sources = [before.ask(one, channel), before.ask(other, channel)]
+    answers = sources.map(source => before.ask(source, channel))
     merged = @ask(name, channel)
-    expect sources.has(merged)
-    expect merged.is_yes() == sources.all(source => source.is_yes())
-    expect (merged is :refused(_)) == sources.any(source => source is :refused(_))
+    expect answers.has(merged)
+    expect merged.is_yes() == answers.all(answer => answer.is_yes())
+    expect (merged is :refused(_)) == answers.any(answer => answer is :refused(_))
     for leaf in before.leaves() {
-      if leaf != one and leaf != other { expect @ask(leaf, channel) == before.ask(leaf, channel) }
+      if not sources.has(leaf) { expect @ask(leaf, channel) == before.ask(leaf, channel) }
     }
   }
 }
@@ -241,9 +248,10 @@ fn World.move(edit self, before: World, topic: Str, parent: Str) {
     @old_branches[name].add_all(before.old_branches[parent])
   }
 
+  // A name is emptied once no topic that's left has ever had it.
+  in_use = @names_of(@topics())
+  @emptied = @used_names.filter(name => not in_use.has(name))
   for branch in left.filter(name => not @topics().has(name)) {
-    @emptied.push(branch)
-
     // Accepting the topic's new branch doesn't lift a refusal of the emptied one.
     history = @history + [said(:refuse, branch, @today + 1), said(:accept, parent, @today + 2)]
     expect @catalog.state(history, topic, "sms", day(@today + 2)) == :off
@@ -352,6 +360,25 @@ fn World.after(rounds: [Round]) -> World {
 
 test "the name of an emptied branch works, however the tree is reorganized" (rounds: Rounds) {
   World.after(rounds).expect_old_links_to_work()
+}
+
+// Moves all of a branch's subtopics to the root.
+fn World.empty(edit self, branch: Str) {
+  beneath = @beneath(branch)
+  for row in beneath.filter(row => row.depth == beneath[0].depth) {
+    @today += 1
+    @move(copy self, row.name, "all")
+  }
+}
+
+test "so does every name that it has had" (rounds: Rounds, renamed: u8) {
+  var world = World.after(rounds)
+  world.take_step(:rename(renamed))
+  for name in world.topics().filter(name => world.old_names.has(name)) {
+    if world.topics().has(name) { world.empty(name) }
+  }
+
+  world.expect_old_links_to_work()
 }
 
 test "a name only turns on what's beneath it, however the tree is reorganized" (rounds: Rounds) {
