@@ -3,8 +3,6 @@
 ## Open questions
 Each has the answer that the package gives today.
 
-- **Does an emptied branch reach a topic that was never in it, and is no longer beneath one that was?** Yes. A topic that's added or moved beneath one that it reaches stays in its reach, wherever it goes next.
-- **Is a branch emptied if it's split or merged, and its successor is then left empty?** No, only the successor is. A refusal or a pause by the older name reaches the topics that it still had, but not those that had left it before.
 - **Should a moved topic be confirmed by every branch between it and the one that requires it?** Not all do. If account is beneath health, which requires confirmation, and tips leaves health and then returns to account, confirming account no longer covers tips. Confirming health or tips does, and if health has been split or merged, only tips does.
 - **Should refusing one source of a merged topic cancel a confirmation that another source needs?** It doesn't. If tips and health are merged into advice, refusing tips by an old link turns advice off, and accepting advice turns it back on with the earlier confirmation.
 - **Should a split be refused if it leaves a part of a branch with no subtopics?** It isn't. That part is a new leaf with the branch's default, so it can be on for someone who refused each of the subtopics by name.
@@ -16,7 +14,7 @@ Each has the answer that the package gives today.
 4. Reorganizing topics never turns my refusal into an acceptance.
 5. I get nothing that I've paused until the pause ends.
 6. The choice that an answer cites is one that I really made, and had made by then.
-7. When I unsubscribe by the name of a branch that has been emptied, I stop getting what used to be in it.
+7. When I unsubscribe by any name that an emptied branch has had, I stop getting what was in it under that name.
 8. An entry that names a branch after it was emptied never turns a no into a yes.
 
 ## Other rules
@@ -35,5 +33,6 @@ Each has the answer that the package gives today.
 - A branch's state follows the answers at that time, so a paused or unconfirmed topic shows as off.
 - A moved topic keeps its default. It needs confirmation if its old branch or its new one does. An entry dated at the very instant of a move counts as made before it.
 - A branch that a move leaves empty is retired. Nothing can be moved into a leaf, a leaf can't be merged with a branch, and a move can't be dated before the last one.
+- A topic that's put beneath one that an emptied branch reaches stays in that branch's reach, wherever it goes next.
 - If a topic that left an emptied branch is merged with another branch, the emptied one doesn't reach the subtopics that the other brought.
 - A question about the past uses today's trees.

@@ -60,6 +60,8 @@ Histories are never rewritten. The catalog remembers where each topic came from,
 
 A branch that a move leaves empty is retired too. A refusal or a pause that names it, dated after that move, reaches every topic that was ever moved out of it, all beneath those, and whatever replaces them. Accepting such a topic later lifts the refusal, and accepting its new branch doesn't. An acceptance, a confirmation or a resume that names the emptied branch after that move reaches nothing.
 
+A branch that was split or merged counts as emptied once every branch that replaced it has been emptied, through any number of replacements, at the date of the move that empties the last. Its name gains no reach over topics that were only in another source of a merge, and its successors' names gain none at all. **Until then, its name doesn't reach the topics that left it before it was replaced,** so an old unsubscribe link misses those for as long as any successor is in use.
+
 **A move's date is trusted.** If it's earlier than people really saw the new tree, refusals of the old branch that were made in between can miss the moved topic.
 
 A new topic inherits its sources' defaults unless it has its own, and always inherits their need for confirmation.

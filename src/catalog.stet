@@ -3,6 +3,7 @@
 part questions, questions_proof, reorganizing, moving, ancestry, guarantees
 
 import ./decision { Decision }
+import ./former_names { FormerNames }
 import ./history { Entry }
 import ./lineage { Ancestor, Emptying, Lineage, Link, Past, Route, Topic, is_by, requirements_in }
 import ./overview { Leaf, Row, State }
@@ -19,6 +20,7 @@ pub type Catalog {
   channels: Tree,
   lineages: Map<Text, List<Lineage>>,
   retired: Set<Text> = Set(),
+  former_names: FormerNames = FormerNames.new(),
   last_move: Moment? = none,
 }
   // The lineages always agree with the tree.

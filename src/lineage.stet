@@ -202,7 +202,8 @@ pub fn requirements_in(lineages: [Lineage]) -> Requirements {
 }
 
 // Returns this lineage once a move has left a branch empty. If the topic has been in that branch,
-// later refusals of it are as narrow as those made just before the topic last left.
+// later refusals of it are as narrow as those made just before the topic last left. A link that's
+// still open is closed, since a move may have ranked an old name above the branches that were left.
 pub fn Lineage.with_emptied(self, branch: Str, at: Moment) -> Lineage {
   claim result.is_placed_as(self) and result.role == @role
   claim result.keeps_ancestors(self)
@@ -239,7 +240,9 @@ pub fn Lineage.with_emptied(self, branch: Str, at: Moment) -> Lineage {
   }
 
   stay = @last_stay(branch) else return self
-  @with_links_at(stay, [Link { topic: Topic { name: branch }, emptied_at: at, was_beneath: [] }])
+  links = @links.map(link => if link.topic.name == branch { link.left_behind(at) } else { link })
+  emptied = Link { topic: Topic { name: branch }, emptied_at: at, was_beneath: [] }
+  Lineage { ..self, links }.with_links_at(stay, [emptied])
 }
 
 pub fn Lineage.has_link_to(self, name: Str) -> Bool { @links.any(link => link.topic.name == name) }

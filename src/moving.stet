@@ -7,6 +7,7 @@ part of catalog
 // leaves go with it, and the refusals and pauses of those that it joins apply to it too. A branch
 // that's left empty is retired, since as a leaf it would know nothing of its subtopics' refusals.
 // Refusals and pauses that name it after `at` reach every topic that was ever moved out of it.
+// So do those that name a branch that it replaced, if all that replaced that one is now empty.
 pub fn Catalog.move(edit self, topic: Str, under: Str, at: Moment) fails Problem {
   claim every person: Person {
     @keeps_refusals(old self, person) or (old self).has_chosen_since(person, topic, under, at)
@@ -234,6 +235,7 @@ fn hosts_among(lineages: [Lineage]) -> List<Lineage> {
 }
 
 // Retires an empty branch, and passes later refusals and pauses of it on to what used to be in it.
+// A branch that it replaced is emptied with it, unless that has another successor left.
 fn Catalog.retire_emptied(edit self, branch: Str, at: Moment) {
   claim @keeps_ancestors(old self)
   claim @keeps_reach(old self)
@@ -251,7 +253,26 @@ fn Catalog.retire_emptied(edit self, branch: Str, at: Moment) {
   claim every person: Person { @keeps_refusals(old self, person) }
 
   @retire(branch)
-  proof if (old self).is_sound() { nothing_is_in_a_leaf(old self, branch) }
+  @note_emptied(branch, at)
+  for name in @former_names.remove(branch) { @note_emptied(name, at) }
+}
+
+fn Catalog.note_emptied(edit self, branch: Str, at: Moment) {
+  require @retired.has(branch)
+  claim identical(self, Catalog { ..old self, lineages: @lineages })
+  claim @has_all_ancestors(old self)
+  claim @keeps_reach(old self)
+  claim @keeps_records(old self)
+  claim if (old self).is_sound() and @last_move == at {
+    @is_sound() and @records(Emptying { branch, at })
+  }
+
+  claim every name: Text {
+    if name == branch or (old self).heeds_opt_outs(name, at) { @heeds_opt_outs(name, at) }
+  }
+
+  claim every person: Person { @has_all_refusals(old self, person) }
+
   spec start = self
   for _, edit lineages in @lineages {
     invariant every topic, each in @lineages {

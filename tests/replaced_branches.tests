@@ -84,3 +84,18 @@ test "a merged branch doesn't reach what was only in the other source" {
   expect catalog.decide([no], each("tips", "receipts"), "email", day(7)) == :refused(no)
   expect catalog.decide([no], each("invoices", "dunning"), "email", day(7)) == :on_by_default
 }
+
+test "an emptied name turns nothing on, even if a move had ranked it above a broader branch" {
+  var catalog = shop()
+  homes = Map<Text, Text>.of_pairs([("offers", "deals"), ("news", "stories")])
+  catalog.split("marketing", named(["deals", "stories"]), homes)
+  catalog.add_branch(Topic { name: "blog" }, above: "offers")
+  catalog.add_branch(Topic { name: "posts" }, above: "offers")
+  catalog.move("stories", under: "deals", at: day(2))
+  catalog.merge(["stories", "blog"], Topic { name: "reading" })
+  catalog.move("news", under: "posts", at: day(3))
+  for topic in ["news", "posts"] { catalog.move(topic, under: "deals", at: day(4)) }
+  pause = said(:pause(day(20)), "blog", 5)
+  history = [said(:accept, "all", 1), pause, said(:resume, "stories", 6)]
+  expect catalog.decide(history, "news", "email", day(7)) == :paused(pause)
+}
