@@ -381,6 +381,42 @@ test "so does every name that it has had" (rounds: Rounds, renamed: u8) {
   world.expect_old_links_to_work()
 }
 
+type Moves = List<(u8, u8)> where it.size <= 8
+
+// Makes some moves, and then empties a branch that may have been renamed partway through them.
+fn after_emptying(moves: Moves, renamed_at: Int?) -> World {
+  var world = World.after([]), branch: Text = "account"
+  for at, (topic, under) in moves {
+    if at == renamed_at and world.topics().has(branch) {
+      world.merge(copy world, [branch])
+      branch = "merged on {world.today}"
+    }
+
+    // A renamed branch keeps its place, so the same numbers pick the same topics.
+    topics = world.topics()
+    branches = topics.filter(name => not world.leaves().has(name))
+    world.today += 1
+    world.move(copy world, pick(topics[1..], topic), pick(branches, under))
+  }
+
+  if world.topics().has(branch) { world.empty(branch) }
+  world
+}
+
+test "refusing an emptied branch works the same whether or not it was renamed" (moves: Moves) {
+  plain = after_emptying(moves, none)
+  no = said(:refuse, "account", plain.today + 1)
+  then = day(plain.today + 2)
+  for at in 0..moves.size {
+    renamed = after_emptying(moves, at)
+    for name in plain.topics() {
+      history = [no, said(:accept, name, plain.today + 2)]
+      expect renamed.catalog.topic_overview(history, "sms", then)
+        == plain.catalog.topic_overview(history, "sms", then)
+    }
+  }
+}
+
 test "a name only turns on what's beneath it, however the tree is reorganized" (rounds: Rounds) {
   World.after(rounds).expect_names_to_keep_their_places()
 }

@@ -99,3 +99,15 @@ test "an emptied name turns nothing on, even if a move had ranked it above a bro
   history = [said(:accept, "all", 1), pause, said(:resume, "stories", 6)]
   expect catalog.decide(history, "news", "email", day(7)) == :paused(pause)
 }
+
+test "accepting a moved branch lifts the refusal for a subtopic that came back after a renaming" {
+  var catalog = shop()
+  catalog.add_branch(Topic { name: "billing" }, above: "receipts")
+  catalog.move("tips", under: "marketing", at: day(2))
+  catalog.merge(["account"], Topic { name: "admin" })
+  catalog.move("tips", under: "billing", at: day(3))
+  catalog.move("billing", under: "marketing", at: day(5))
+  no = said(:refuse, "account", 6)
+  expect catalog.state([no, said(:accept, "marketing", 7)], "billing", "all", day(8)) == :off
+  expect catalog.state([no, said(:accept, "billing", 7)], "billing", "all", day(8)) == :on
+}
