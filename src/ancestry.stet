@@ -407,22 +407,3 @@ proof fn retiring_fits(before: Catalog, after: Catalog, name: Str) {
 proof fn Catalog.may_replace(self, name: Str) {
   claim if @is_sound() { @is_sound_but(name) }
 }
-
-spec fn have_left(lineages: [Lineage], branch: Str, last_move: Moment?) -> Bool {
-  every lineage in lineages {
-    lineage.is_settled_by(last_move)
-      and not lineage.is_in(branch)
-      and not lineage.knows_as_retired(branch)
-  }
-}
-
-proof fn nothing_is_in_a_leaf(catalog: Catalog, leaf: Str) {
-  require catalog.is_sound() and catalog.topics.is_leaf_of(leaf, leaf) and leaf != root
-
-  claim not catalog.retired.has(leaf)
-  claim every topic, lineages in catalog.lineages {
-    topic == leaf or have_left(lineages, leaf, catalog.last_move)
-  } by {
-    prove every lineage in lineages { catalog.frame(root).fits(lineage, topic) }
-  }
-}

@@ -5,7 +5,9 @@ part questions, questions_proof, reorganizing, moving, ancestry, guarantees
 import ./decision { Decision }
 import ./former_names { FormerNames }
 import ./history { Entry }
-import ./lineage { Ancestor, Emptying, Lineage, Link, Past, Route, Topic, is_by, requirements_in }
+import ./lineage {
+  Ancestor, Emptying, Lineage, Link, Past, Return, Returns, Route, Topic, is_by, requirements_in,
+}
 import ./overview { Leaf, Row, State }
 import ./problem { Problem }
 import ./promises { Person, Question }

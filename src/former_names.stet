@@ -1,8 +1,6 @@
 // The names of the topics that each current one has replaced, through any number of splits and
 // merges.
 
-import ./lineage { Topic }
-
 pub type FormerNames { by_topic: Map<Text, Set<Text>> }
 
 pub fn FormerNames.new() -> FormerNames { FormerNames { by_topic: Map() } }
@@ -10,10 +8,10 @@ pub fn FormerNames.new() -> FormerNames { FormerNames { by_topic: Map() } }
 pub fn FormerNames.of(self, topic: Str) -> List<Text> { @by_topic.get(topic)?.keys() else [] }
 
 // Gives a topic's names, old and new, to those that replace it.
-pub fn FormerNames.replace(edit self, source: Str, heirs: [Topic]) {
+pub fn FormerNames.replace(edit self, source: Str, heirs: [Str]) {
   var names = @by_topic.swap_remove(source) else Set()
   names.add(source)
-  for heir in heirs { @by_topic.get_or_insert(heir.name, Set()).add_all(names) }
+  for heir in heirs { @by_topic.get_or_insert(heir, Set()).add_all(names) }
 }
 
 // Forgets a topic that has no heir, and returns those of its former names that no other has had.

@@ -44,7 +44,12 @@ pub data Link {
   emptied_at: Moment? = none,
   is_old_name: Bool = false,
   was_beneath: List<Text>? = none,
+  returns: List<Return> = [],
 }
+
+// By joining a branch, a topic came back to one that it had been in. That's the same branch, or one
+// that it replaced.
+pub data Return { name: Text, at: Moment }
 
 // The way that a moved topic takes: up out of some branches as far as the fork, and down into
 // others, ending under its new parent.
@@ -52,6 +57,9 @@ pub data Route { at: Moment, left: List<Text>, fork: Text, joined: List<Topic>, 
 
 // For each name that a topic is still in, the topics above that which require confirmation.
 pub type Requirements = Map<Text, Set<Text>>
+
+// For each branch that a topic joins, what it comes back to there.
+pub type Returns = Map<Text, List<Return>>
 
 pub spec fn Route.joins(self, name: Str) -> Bool {
   opaque
@@ -127,7 +135,7 @@ pub fn Lineage.with_successor(self, source: Str, successor: Topic) -> Lineage {
 
 // Returns this lineage after a move. The branches that are joined count as broader than those that
 // are left, so accepting the new branch doesn't lift a refusal of the old. They bring no defaults.
-pub fn Lineage.moved(self, route: Route, required: Requirements) -> Lineage {
+pub fn Lineage.moved(self, route: Route, required: Requirements, returns: Returns) -> Lineage {
   claim result.follows(self, route)
   claim result.keeps_ancestors(self)
   claim every emptying: Emptying {
@@ -158,6 +166,7 @@ pub fn Lineage.moved(self, route: Route, required: Requirements) -> Lineage {
   joined = route.joined.map(topic => Link {
     topic: Topic { ..topic, on_by_default: none },
     joined_at: route.at,
+    returns: returns[topic.name],
   })
 
   closed = Lineage { ..self, links }
@@ -247,21 +256,17 @@ pub fn Lineage.with_emptied(self, branch: Str, at: Moment) -> Lineage {
 
 pub fn Lineage.has_link_to(self, name: Str) -> Bool { @links.any(link => link.topic.name == name) }
 
-// Returns the position of the link to a branch that ends last, and of several, the narrowest.
+// Returns the position of the stay in a branch that ends last, and of several, the narrowest. A
+// return to the branch under a later name is a stay too.
 fn Lineage.last_stay(self, branch: Str) -> Int? {
   claim (result is not none) == @has_link_to(branch)
   claim if result is some(at) { 0 <= at < @links.size }
-  claim every link in @links {
-    if link.topic.name == branch and link.left_at is none {
-      result is some(at) and @links[at].left_at is none
-    }
-  }
 
+  if not @has_link_to(branch) { return none }
   var last: Int? = none
   for at, link in @links {
-    if link.topic.name == branch and not (last is some(other) and link.ends_before(@links[other])) {
-      last = at
-    }
+    is_stay = link.topic.name == branch or link.returns.any(each => each.name == branch)
+    if is_stay and not (last is some(other) and link.ends_before(@links[other])) { last = at }
   }
 
   last
@@ -284,7 +289,7 @@ pub fn Lineage.as_if_always_beneath(self, parent: Lineage, route: Route) -> Line
     if @records(emptying) and parent.records(emptying) { result.records(emptying) }
   }
 
-  above = parent.links.map(link => Link { ..link, joined_at: none })
+  above = parent.links.map(link => Link { ..@with_own_returns(link), joined_at: none })
   graft = @grafted(parent, above, route.under, :objection)
   graft
 }
@@ -302,11 +307,23 @@ pub fn Lineage.as_if_joining(self, parent: Lineage, route: Route) -> Lineage {
     if link.emptied_at is not none { return Link { ..link, joined_at: none } }
     own = @links.last_where(each => each.ends_as(link))
       else return Link { ..link, joined_at: route.at }
-    Link { ..link, joined_at: own.joined_at }
+    Link { ..@with_own_returns(link), joined_at: own.joined_at }
   })
 
   graft = @grafted(parent, above, route.under, :requirement)
   graft
+}
+
+// Returns a new parent's link, along with what this topic came back to by its own to that branch.
+fn Lineage.with_own_returns(self, link: Link) -> Link {
+  claim result == Link { ..link, returns: result.returns }
+
+  var shared = copy link
+  for own in @links {
+    if not own.returns.is_empty() and own.ends_as(link) { shared.returns.extend(own.returns) }
+  }
+
+  shared
 }
 
 // Whether this has a requirement of confirmation that one source of a topic doesn't have yet. The

@@ -113,7 +113,7 @@ fn Catalog.carry(edit self, topic: Str, under: Str, route: Route) {
       }
     }
 
-    @lineages[name] = carried(@lineages[name], route, hosts)
+    @lineages[name] = carried(@lineages[name], route, hosts, @former_names)
   }
 
   @topics.move(topic, under)
@@ -124,7 +124,12 @@ fn Catalog.carry(edit self, topic: Str, under: Str, route: Route) {
 }
 
 // Returns a topic's lineages after a move: its own, and one or two more for each source and host.
-fn carried(lineages: [Lineage], route: Route, hosts: [Lineage]) -> List<Lineage> {
+fn carried(
+  lineages: [Lineage],
+  route: Route,
+  hosts: [Lineage],
+  former_names: FormerNames,
+) -> List<Lineage> {
   require lineages.any(lineage => not lineage.is_from_move())
   claim are_carried(lineages, result, route, hosts)
   claim every emptying: Emptying {
@@ -150,13 +155,23 @@ fn carried(lineages: [Lineage], route: Route, hosts: [Lineage]) -> List<Lineage>
   }
 
   required = requirements_in(lineages)
-  moved = lineages.map(lineage => lineage.moved(route, required))
+  returns = returns_along(route, lineages, former_names)
+  moved = lineages.map(lineage => lineage.moved(route, required, returns))
   sources = moved.filter(lineage => not lineage.is_from_move())
   prove not sources.is_empty()
   grafts = grafts_of(sources, route, hosts)
   joinings = joinings_of(sources, moved, route, hosts)
   proof ancestors_add_up(moved + grafts, joinings)
   moved + grafts + joinings
+}
+
+// Finds the names, old and new, of the branches on a route that a topic has been in before.
+fn returns_along(route: Route, lineages: [Lineage], former_names: FormerNames) -> Returns {
+  Map.of(route.joined, branch => {
+    names = former_names.of(branch.name) + [branch.name]
+    known = names.filter(name => lineages.any(lineage => lineage.has_link_to(name)))
+    (branch.name, known.map(name => Return { name, at: route.at }))
+  })
 }
 
 // Returns the lineages that ask for a new confirmation, where a parent has inherited a requirement.
@@ -291,12 +306,8 @@ fn Catalog.note_emptied(edit self, branch: Str, at: Moment) {
     }
 
     invariant every topic, each in @lineages {
-      if (old self).is_sound() and old @last_move == at {
-        if _rest.has(topic) {
-          have_left(each, branch, at)
-        } else {
-          all_record(each, Emptying { branch, at })
-        }
+      if start.is_sound() and @last_move == at and not _rest.has(topic) {
+        all_record(each, Emptying { branch, at })
       }
     }
 

@@ -48,7 +48,7 @@ pub fn Catalog.split(edit self, source: Str, into: [Topic], homes: Map<Text, Tex
   }
 
   @retire(source)
-  @former_names.replace(source, into)
+  @former_names.replace(source, into.map(part => part.name[..]))
 }
 
 fn Catalog.check_split(self, source: Str, into: [Topic], homes: Map<Text, Text>) fails Problem {
@@ -131,7 +131,7 @@ pub fn Catalog.merge(edit self, sources: [Str], into: Topic) fails Problem {
     prove @frame(source).is_heir(into.name, source) or not @topics.has(source)
     @hand_over(source, into, copy @topics.children(source))
     @retire(source)
-    @former_names.replace(source, [into])
+    @former_names.replace(source, [into.name])
   }
 }
 

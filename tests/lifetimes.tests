@@ -383,11 +383,11 @@ test "so does every name that it has had" (rounds: Rounds, renamed: u8) {
 
 type Moves = List<(u8, u8)> where it.size <= 8
 
-// Makes some moves, and then empties a branch that may have been renamed partway through them.
+// Makes some moves, and ends by emptying a branch that may have been renamed partway through them.
 fn after_emptying(moves: Moves, renamed_at: Int?) -> World {
   var world = World.after([]), branch: Text = "account"
   for at, (topic, under) in moves {
-    if at == renamed_at and world.topics().has(branch) {
+    if at == renamed_at {
       world.merge(copy world, [branch])
       branch = "merged on {world.today}"
     }
@@ -397,9 +397,10 @@ fn after_emptying(moves: Moves, renamed_at: Int?) -> World {
     branches = topics.filter(name => not world.leaves().has(name))
     world.today += 1
     world.move(copy world, pick(topics[1..], topic), pick(branches, under))
+    if not world.topics().has(branch) { return world }
   }
 
-  if world.topics().has(branch) { world.empty(branch) }
+  world.empty(branch)
   world
 }
 
@@ -410,9 +411,18 @@ test "refusing an emptied branch works the same whether or not it was renamed" (
   for at in 0..moves.size {
     renamed = after_emptying(moves, at)
     for name in plain.topics() {
-      history = [no, said(:accept, name, plain.today + 2)]
-      expect renamed.catalog.topic_overview(history, "sms", then)
-        == plain.catalog.topic_overview(history, "sms", then)
+      yes = said(:accept, name, plain.today + 2)
+      for leaf in plain.leaves() {
+        // An old name already reaches what left after the renaming, and its refusals stay as
+        // strong.
+        earlier = said(:refuse, "account", plain.today)
+        if renamed.catalog.decide([earlier, yes], leaf, "sms", then) is :refused(_) {
+          expect renamed.catalog.decide([no, yes], leaf, "sms", then) == :refused(no)
+        } else {
+          expect renamed.catalog.decide([no, yes], leaf, "sms", then)
+            == plain.catalog.decide([no, yes], leaf, "sms", then)
+        }
+      }
     }
   }
 }
