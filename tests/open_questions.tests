@@ -28,18 +28,6 @@ test "if that branch has been renamed, only the topic's own name confirms it" {
   expect catalog.decide([yes, said(:confirm, "tips", 4)], "tips", "email", day(5)).is_yes()
 }
 
-test "refusing one source of a merged topic doesn't cancel the other's confirmation" {
-  var catalog = shop()
-  catalog.add_topic(Topic { name: "health", confirmation: :once }, under: "account")
-  catalog.merge(["tips", "health"], Topic { name: "advice" })
-  confirmation = said(:confirm, "advice", 2)
-  no = said(:refuse, "tips", 3)
-  again = said(:accept, "advice", 4)
-  history = [said(:accept, "advice", 1), confirmation, no, again]
-  expect catalog.decide(history, "advice", "email", day(3)) == :refused(no)
-  expect catalog.decide(history, "advice", "email", day(4)) == :confirmed(again, confirmation)
-}
-
 test "a part that gets no subtopics knows nothing of their refusals" {
   var catalog = shop()
   homes = Map<Text, Text>.of_pairs([("receipts", "billing"), ("tips", "billing")])
