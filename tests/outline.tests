@@ -1,18 +1,20 @@
 // Reorganizes a catalog and a plain outline alike, at random. They have to agree on the tree, on
 // which topics require confirmation, and on the names by which those can be confirmed.
 
-import consent { Catalog, Confirmation, Topic }
+import consent { Act, Catalog, Confirmation, Entry, Topic }
 import ./shop { day, said }
 
 // `needs` has the topics whose requirement of confirmation this one has or inherits.
 data Node { name: Text, parent: Text, needs: Set<Text> = Set(), former_names: List<Text> = [] }
 
 // Siblings are in the order that they're shown in. `may_confirm` has the requirements that each
-// name has ever been beneath, even if it's retired.
+// name has ever been beneath, even if it's retired. `merged` has the merged topics, those that have
+// replaced them and those that were added beneath them.
 type Outline {
   catalog: Catalog = Catalog.new(),
   nodes: List<Node> = [Node { name: "all", parent: "" }],
   may_confirm: Map<Text, Set<Text>> = Map(),
+  merged: Set<Text> = Set(),
   names_used: Int = 0,
   today: Int = 0,
 }
@@ -23,6 +25,11 @@ fn Outline.node(self, name: Str) -> edit Node {
 
 fn Outline.children(self, name: Str) -> List<Text> {
   @nodes.filter_map(node => if node.parent == name { node.name } else { none })
+}
+
+// Returns a topic and the branches that it's in.
+fn Outline.path(self, name: Str) -> List<Text> {
+  if name == "all" { [name] } else { @path(@node(name).parent) + [name] }
 }
 
 // Returns a topic and all that's beneath it, each with its depth.
@@ -76,10 +83,12 @@ fn Outline.change(edit self, change: Change, name: Str, confirmation: Confirmati
   parent: Text = @node(name).parent
   match change {
     :add => {
+      if @merged.has_any(Set.of(@path(name))) { @merged.add(topic.name) }
       @catalog.add_topic(topic, under: name)
       @insert(topic, name)
     }
     :add_branch => {
+      if @merged.has_any(Set.of(@path(parent))) { @merged.add(topic.name) }
       @catalog.add_branch(topic, above: name)
       @insert(topic, parent, name)
       @rehome(name, topic.name, own_needs(topic))
@@ -87,7 +96,11 @@ fn Outline.change(edit self, change: Change, name: Str, confirmation: Confirmati
     :split => {
       parts = [topic, @new_topic(:not_needed)]
       var homes = Map<Text, Text>()
-      for part in parts { @insert_heir(part, [name]) }
+      for part in parts {
+        @insert_heir(part, [name])
+        if @merged.has(name) { @merged.add(part.name) }
+      }
+
       for at, child in @children(name) {
         homes[child] = parts[at % 2].name
         @rehome(child, homes[child], own_needs(parts[at % 2]))
@@ -101,7 +114,13 @@ fn Outline.change(edit self, change: Change, name: Str, confirmation: Confirmati
       alike =
         @children(parent).filter(each => each != name and @children(each).is_empty() == is_leaf)
       sources: List<Text> = alike.first_items(1) + [name]
+      before = copy self
       @catalog.merge(sources.map(source => source[..]), topic)
+      @merged.add(topic.name)
+      if is_leaf and topic.confirmation is :not_needed {
+        @expect_confirmations_to_survive(before, sources, topic.name)
+      }
+
       @insert_heir(topic, sources)
       for source in sources {
         for child in @children(source) { @rehome(child, topic.name, own_needs(topic)) }
@@ -111,6 +130,22 @@ fn Outline.change(edit self, change: Change, name: Str, confirmation: Confirmati
   }
 
   @note_requirements()
+}
+
+// A merge costs nobody a confirmation, and restores none, even if they once refused a source. The
+// exception is a confirmation of a merged topic that isn't just one of these sources.
+fn Outline.expect_confirmations_to_survive(self, before: Outline, sources: [Text], into: Str) {
+  now = day(@today + 9)
+  for name in @may_confirm.keys().filter(name => sources.has(name) or not @merged.has(name)) {
+    for source in sources {
+      var history: List<Entry> = [said(:accept, "all", 0), said(:confirm, name, @today + 1)]
+      for on, act in [Act.refuse, :accept, :confirm] {
+        history.push(said(act, source, @today + 2 + on))
+        expect @catalog.decide(history, into, "all", now).is_yes()
+          == sources.all(each => before.catalog.decide(history, each, "all", now).is_yes())
+      }
+    }
+  }
 }
 
 fn Outline.move(edit self, name: Str, under: Str) {
@@ -185,11 +220,33 @@ fn Outline.expect_agreement(self) {
   }
 }
 
+// A confirmation of a topic, or of a merged one above it, is canceled by just the later refusals
+// that reach that topic, whatever they name and whenever they were made.
+fn Outline.expect_refusals_to_cancel(self) {
+  now = day(@today + 2)
+  for leaf in @leaves().filter(leaf => not leaf.needs.is_empty()) {
+    names = @path(leaf.name).filter(name => name == leaf.name or @merged.has(name))
+    again = said(:accept, leaf.name, @today + 2)
+    for on in 0..=@today + 1 {
+      confirmed = names.map(name => said(:confirm, name, on - 1)) + [said(:accept, "all", -1)]
+      for name in @may_confirm.keys() {
+        no = said(:refuse, name, on)
+        answer = @catalog.decide(confirmed + [no, again], leaf.name, "all", now)
+        if @catalog.decide([no], leaf.name, "all", now) is :refused(_) {
+          expect answer == :unconfirmed(again)
+        } else {
+          expect answer is :confirmed(_, _)
+        }
+      }
+    }
+  }
+}
+
 // A number picks one of the topics that there are at the time.
 data Round { change: Change, subject: u8, is_strict: Bool, moved: u8, under: u8 }
 type Rounds = List<Round> where it.size <= 10
 
-test "any reorganization gives the outline's tree and requirements" (rounds: Rounds) {
+fn Outline.after(rounds: [Round]) -> Outline {
   var outline = Outline {}
   for confirmation in [Confirmation.once, :not_needed, :not_needed, :not_needed] {
     outline.change(:add, "all", confirmation)
@@ -204,7 +261,17 @@ test "any reorganization gives the outline's tree and requirements" (rounds: Rou
     outline.move(pick(outline.nodes[1..], round.moved), pick(branches, round.under))
   }
 
-  outline.expect_agreement()
+  outline
+}
+
+test "any reorganization gives the outline's tree and requirements" (rounds: Rounds) {
+  Outline.after(rounds).expect_agreement()
+}
+
+test "a refusal by any name cancels a topic's confirmation, after any reorganization" (
+  rounds: Rounds,
+) {
+  Outline.after(rounds).expect_refusals_to_cancel()
 }
 
 fn pick(nodes: [Node], number: u8) -> Text { nodes[Int(number) % nodes.size].name }
