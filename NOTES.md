@@ -4,7 +4,6 @@
 Each has the answer that the package gives today.
 
 - **Should a moved topic be confirmed by every branch between it and the one that requires it?** Not all do. If account is beneath health, which requires confirmation, and tips leaves health and then returns to account, confirming account no longer covers tips. Confirming health or tips does, and if health has been split or merged, only tips does.
-- **Should refusing one source of a merged topic cancel a confirmation that another source needs?** It doesn't. If tips and health are merged into advice, refusing tips by an old link turns advice off, and accepting advice turns it back on with the earlier confirmation.
 - **Should a split be refused if it leaves a part of a branch with no subtopics?** It isn't. That part is a new leaf with the branch's default, so it can be on for someone who refused each of the subtopics by name.
 
 ## Rules that must always hold
@@ -16,6 +15,7 @@ Each has the answer that the package gives today.
 6. The choice that an answer cites is one that I really made, and had made by then.
 7. When I unsubscribe by any name that an emptied branch has had, I stop getting what was in it under that name.
 8. An entry that names a branch after it was emptied never turns a no into a yes.
+9. Once I refuse a topic, by whatever name, my earlier confirmation of that very topic no longer counts.
 
 ## Other rules
 - Of two crossing choices, such as "no SMS at all" and a later "offers on every channel", the refusal wins. An acceptance only lifts a refusal if it's no broader in either tree.
@@ -28,7 +28,9 @@ Each has the answer that the package gives today.
 - Once a topic has left a branch, the names that the branch had before a split or a merge can only turn it off. Later refusals and pauses by those names reach it, and acceptances, confirmations and resumes don't turn it on.
 - A pause is cited only if the answer would be yes without it. Of several, the one that ends last is cited, for a branch too.
 - A pause stands against a resume at the same instant. An acceptance doesn't end a pause.
-- A confirmation counts only if an acceptance was in force at its date, and no refusal that covers the question has come since. One that's good for 30 days has expired at exactly 30 days.
+- A confirmation counts only if an acceptance was in force at its date, and no refusal has canceled it since. One that's good for 30 days has expired at exactly 30 days.
+- A confirmation that names a merged topic, or one that later replaces it or is added beneath it, is canceled by any later refusal that reaches the topic and channel in question, by whatever name. A renamed topic counts as merged.
+- A confirmation that names just one source of a merge, or a plain branch above the sources, isn't canceled by a refusal that only reaches another source.
 - Where several reasons apply, a refusal is given first, then the default, a missing confirmation, an expired one and a pause. A branch's yes cites a confirmation before a plain acceptance, and that before a default. Among leaves with the same reason, other than a pause, it cites the latest entry.
 - A branch's state follows the answers at that time, so a paused or unconfirmed topic shows as off.
 - A moved topic keeps its default. It needs confirmation if its old branch or its new one does. An entry dated at the very instant of a move counts as made before it.

@@ -2,6 +2,7 @@
 
 part questions, questions_proof, reorganizing, moving, ancestry, guarantees
 
+import ./cutoffs { Cutoffs }
 import ./decision { Decision }
 import ./former_names { FormerNames }
 import ./history { Entry }
@@ -16,13 +17,15 @@ import ./rules
 import ./tree { Tree, is_distinct, root }
 
 // A topic that has been replaced is retired. Entries may still name it, so its name is never
-// reused.
+// reused. `merged` has the merged topics, those that have replaced them and those that were added
+// beneath them.
 pub type Catalog {
   topics: Tree,
   channels: Tree,
   lineages: Map<Text, List<Lineage>>,
   retired: Set<Text> = Set(),
   former_names: FormerNames = FormerNames.new(),
+  merged: Set<Text> = Set(),
   last_move: Moment? = none,
 }
   // The lineages always agree with the tree.
@@ -76,6 +79,11 @@ pub fn Catalog.add_topic(edit self, topic: Topic, under: Str = root) fails Probl
   }
 
   @lineages[topic.name] = inherited
+  if @is_within_merged(under) { @merged.add(topic.name) }
+}
+
+fn Catalog.is_within_merged(self, topic: Str) -> Bool {
+  @topics.path(topic).any(name => @merged.has(name))
 }
 
 fn Catalog.check_topic(self, name: Str) fails Problem {

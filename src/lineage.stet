@@ -22,8 +22,9 @@ pub data Topic {
 }
 
 // The links run from the broadest name to the narrowest. A change to the catalog may add links, but
-// never removes or reorders them, which is why it can't lift a refusal.
-pub data Lineage { links: List<Link>, role: Role = :source }
+// never removes or reorders them, which is why it can't lift a refusal. A topic's lineages for the
+// same source have the same number.
+pub data Lineage { links: List<Link>, role: Role = :source, source: Int = 0 }
 
 // A topic has a lineage for each of its sources. A move adds some that bring the new parent's
 // requirements, and some that only object to what was refused or paused there.
@@ -348,7 +349,7 @@ fn Lineage.grafted(self, parent: Lineage, above: [Link], under: Str, role: Role)
   var below = @links[place..].filter(link => not parent.shares(link))
   edit own = below.last() else panic("a topic isn't in its parent's lineage")
   own.topic.on_by_default = [root]
-  var graft = Lineage { links: above + below, role }
+  var graft = Lineage { links: above + below, role, source: @source }
 
   // Old names and former branches from higher up stay as broad as they were. Beneath the parent,
   // accepting them would lift its refusals, and accepting their successors wouldn't lift theirs.

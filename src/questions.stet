@@ -141,8 +141,9 @@ fn Catalog.decide_leaf(self, history: [Entry], topic: Str, channel: Str, now: Mo
   claim @is_answer(result, history, topic, channel, now)
 
   path = @channels.path(channel)
+  cutoffs = Cutoffs.new(@lineages[topic], @merged, path, history, now)
   decisions = @lineages[topic].filter_map(lineage => {
-    answer = rules.decide(lineage, path, history, now)
+    answer = rules.decide(lineage, path, history, now, cutoffs)
 
     // That a lineage has no objection isn't the reason for a yes.
     if lineage.role is :objection and answer.is_yes() { none } else { answer }

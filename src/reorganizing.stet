@@ -45,6 +45,7 @@ pub fn Catalog.split(edit self, source: Str, into: [Topic], homes: Map<Text, Tex
     subtopics = @topics.children(source).filter(subtopic => homes[subtopic] == part.name)
     @add_before(part.name, source)
     @hand_over(source, part, subtopics)
+    if @merged.has(source) { @merged.add(part.name) }
   }
 
   @retire(source)
@@ -96,6 +97,7 @@ pub fn Catalog.merge(edit self, sources: [Str], into: Topic) fails Problem {
 
   @check_merge(sources, into)
   @add_before(into.name, sources[0])
+  @merged.add(into.name)
   spec parent = (old @topics).parent(sources[0])
   for done, source in sources {
     invariant if (old self).is_sound() { @is_sound() }
@@ -172,6 +174,7 @@ pub fn Catalog.add_branch(edit self, branch: Topic, above: Str) fails Problem {
   parent: Text = @topics.parent(above)
   prove @frame(root).is_heir(branch.name, parent)
   @hand_over(parent, branch, [above])
+  if @is_within_merged(parent) { @merged.add(branch.name) }
 }
 
 fn Catalog.check_replaceable(self, name: Str) fails Problem {
@@ -234,7 +237,13 @@ fn Catalog.inherit(edit self, source: Str, successor: Topic) {
     }
   }
 
-  inherited = @lineages[source].map(lineage => lineage.with_subtopic(successor))
+  // Each source's numbers start after those of the sources before it.
+  first = @lineages.get(successor.name)?.size else 0
+  inherited = @lineages[source].map(lineage => Lineage {
+    ..lineage.with_subtopic(successor),
+    source: first + lineage.source,
+  })
+
   prove every replaced: Text {
     if @is_handing_over(replaced, source, successor.name) {
       @frame(replaced).fits_all(inherited, successor.name)

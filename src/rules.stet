@@ -2,6 +2,7 @@
 
 part rules_proof
 
+import ./cutoffs { Cutoffs }
 import ./decision { Decision }
 import ./history { Act, Entry }
 import ./lineage { Lineage }
@@ -13,7 +14,13 @@ type Mark { entry: read Entry, topic_depth: Int, channel_depth: Int }
 
 type Stance = accepted(Entry) | refused(Entry) | silent
 
-pub fn decide(lineage: Lineage, channel_path: [Text], history: [Entry], now: Moment) -> Decision {
+pub fn decide(
+  lineage: Lineage,
+  channel_path: [Text],
+  history: [Entry],
+  now: Moment,
+  cutoffs: Cutoffs,
+) -> Decision {
   spec question = Question { lineage, channel_path, now }
 
   claim result.is_yes() == reasons.is_yes(question, history)
@@ -31,7 +38,7 @@ pub fn decide(lineage: Lineage, channel_path: [Text], history: [Entry], now: Mom
   prove Case { question, history }.fits(marks, now)
   wish: Decision = match stance(marks, now) {
     :refused(refusal) => :refused(refusal)
-    :accepted(acceptance) => confirmed(lineage, marks, acceptance, now)
+    :accepted(acceptance) => confirmed(lineage, marks, acceptance, now, cutoffs)
     :silent => if lineage.is_on_by_default(channel_path) { :on_by_default } else { :off_by_default }
   }
 
@@ -125,7 +132,13 @@ fn lifts(acceptance: Mark, refusal: Mark, last_refusal: Moment) -> Bool {
 
 // Says what an acceptance that's in force amounts to. Each link that requires confirmation has to
 // be satisfied, by its own time limit. A missing confirmation is reported before an expired one.
-fn confirmed(lineage: Lineage, marks: [Mark], acceptance: Entry, now: Moment) -> Decision {
+fn confirmed(
+  lineage: Lineage,
+  marks: [Mark],
+  acceptance: Entry,
+  now: Moment,
+  cutoffs: Cutoffs,
+) -> Decision {
   claim result is :accepted(_) | :confirmed(_, _) | :unconfirmed(_) | :expired(_)
   claim every case: Case {
     if case.fits(marks, now)
@@ -146,7 +159,7 @@ fn confirmed(lineage: Lineage, marks: [Mark], acceptance: Entry, now: Moment) ->
 
     if link.topic.confirmation is :not_needed { continue }
     confirmation =
-      last_confirmation(lineage, marks, depth, now) else return :unconfirmed(acceptance)
+      last_confirmation(lineage, marks, depth, now, cutoffs) else return :unconfirmed(acceptance)
     if decision is :expired(_) { continue }
     has_expired = link.topic.confirmation is :good_for(span) and now - confirmation.at >= span
     decision = if has_expired {
@@ -162,7 +175,13 @@ fn confirmed(lineage: Lineage, marks: [Mark], acceptance: Entry, now: Moment) ->
 // Returns the latest confirmation of a topic that requires one, unless there was no acceptance for
 // it to back up or a refusal has come since. One that names a broader topic doesn't count, or it
 // would confirm topics that didn't exist yet.
-fn last_confirmation(lineage: Lineage, marks: [Mark], depth: Int, now: Moment) -> Entry? {
+fn last_confirmation(
+  lineage: Lineage,
+  marks: [Mark],
+  depth: Int,
+  now: Moment,
+  cutoffs: Cutoffs,
+) -> Entry? {
   claim every case: Case {
     if case.fits(marks, now)
         and case.question.lineage == lineage
@@ -180,6 +199,7 @@ fn last_confirmation(lineage: Lineage, marks: [Mark], depth: Int, now: Moment) -
       and mark.entry.at <= now
       and (mark.entry.topic == topic.name
         or (mark.topic_depth > depth and lineage.is_beneath(mark.entry.topic, depth)))
+      and not cutoffs.cancels(mark.entry, lineage)
   )
 
   latest = (try confirmations.max_by(recency)).entry

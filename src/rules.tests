@@ -14,7 +14,10 @@ fn offers_by_sms(history: [Entry], on: Int = 99) -> Decision {
     .with_subtopic(Topic { name: "marketing", on_by_default: ["email"] })
     .with_subtopic(Topic { name: "offers" })
 
-  decide(offers, ["all", "phone", "sms"], history, day(on))
+  path: List<Text> = ["all", "phone", "sms"]
+  lineages = [offers]
+  merged = Set<Text>()
+  decide(offers, path, history, day(on), Cutoffs.new(lineages, merged, path, history, day(on)))
 }
 
 test "choices about other things leave the default" {
