@@ -16,6 +16,7 @@ pub type Problem =
   | beneath_itself(Text)
   | beneath_a_leaf(Text)
   | before_last_move(Moment)
+  | empty_part(Text)
 
 pub Problem is Shown {
   fn text(self) -> Text {
@@ -35,6 +36,7 @@ pub Problem is Shown {
       :beneath_itself(name) => "the topic {name} can't be moved beneath itself"
       :beneath_a_leaf(name) => "nothing can be moved into {name}, which isn't a branch"
       :before_last_move(last) => "a move can't be dated before the last one, at {last}"
+      :empty_part(name) => "the part {name} hasn't been given any of the branch's subtopics"
     }
   }
 }

@@ -1,7 +1,7 @@
 // Today's answers to the open questions in NOTES.md, so that none changes by accident.
 
 import consent { Topic }
-import ./shop { day, named, said, shop }
+import ./shop { day, said, shop }
 
 test "a topic that returns to a strict branch isn't confirmed by its new place there" {
   var catalog = shop()
@@ -26,13 +26,4 @@ test "if that branch has been renamed, only the topic's own name confirms it" {
   other = said(:confirm, each("health", "wellness", "account"), 4)
   expect catalog.decide([yes, other], "tips", "email", day(5)) == :unconfirmed(yes)
   expect catalog.decide([yes, said(:confirm, "tips", 4)], "tips", "email", day(5)).is_yes()
-}
-
-test "a part that gets no subtopics knows nothing of their refusals" {
-  var catalog = shop()
-  homes = Map<Text, Text>.of_pairs([("receipts", "billing"), ("tips", "billing")])
-  catalog.split("account", named(["billing", "security"]), homes)
-  history = [said(:refuse, "receipts", 1), said(:refuse, "tips", 1)]
-  expect shop().decide(history, "account", "email", day(2)) is :refused(_)
-  expect catalog.decide(history, "security", "email", day(2)) == :on_by_default
 }

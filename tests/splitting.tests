@@ -73,3 +73,28 @@ test "a bad split changes nothing" {
   expect catalog.split("tips", named(["x"]), elsewhere) fails :not_a_subtopic("offers")
   expect catalog == shop()
 }
+
+test "each part of a branch has to get a subtopic, and a leaf's parts needn't" {
+  var catalog = shop()
+  var homes = Map<Text, Text>.of_pairs([("receipts", "billing"), ("tips", "billing")])
+  parts = named(["billing", "security", "legal"])
+  expect catalog.split("account", parts, homes) fails :empty_part("security")
+  expect catalog.split("account", parts.reversed(), homes) fails :empty_part("legal")
+  expect catalog == shop()
+
+  homes["tips"] = "security"
+  catalog.split("account", parts[..2], homes)
+  catalog.split("offers", named(["coupons", "sales"]))
+  expect topic_names(catalog)
+    == "all >marketing >>coupons >>sales >>news >billing >>receipts >security >>tips"
+}
+
+test "any other problem with a split comes before an empty part" {
+  var catalog = shop()
+  var homes = Map<Text, Text>.of_pairs([("receipts", "y")])
+  expect catalog.split("account", named(["x", "y"]), homes) fails :no_home("tips")
+  homes["tips"] = "y"
+  expect catalog.split("account", named(["x", "y", "news"]), homes) fails :name_taken("news")
+  homes["news"] = "y"
+  expect catalog.split("account", named(["x", "y"]), homes) fails :not_a_subtopic("news")
+}
