@@ -132,6 +132,17 @@ fn World.take_step(edit self, step: Step) {
     :rename(source) => @merge(before, [pick(topics[1..], source)])
     :move(topic, parent) => @move(before, pick(topics[1..], topic), pick(topics, parent))
   }
+
+  if step is :add_branch(_) | :split(_) | :merge(_, _) | :rename(_) | :move(_, _) {
+    expect_nothing_turned_on(before, self)
+  }
+}
+
+// Someone who had refused each leaf by name gets nothing from a reorganization.
+fn expect_nothing_turned_on(before: World, after: World) {
+  refusals = before.leaves().map(leaf => said(:refuse, leaf, 0))
+  history = refusals + [said(:accept, "all", before.today)]
+  expect after.catalog.state(history, "all", "all", day(after.today)) == :off
 }
 
 // A new subtopic is refused wherever a parent that was a leaf was.
