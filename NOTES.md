@@ -4,7 +4,6 @@
 Each has the answer that the package gives today.
 
 - **Should a moved topic be confirmed by every branch between it and the one that requires it?** Not all do. If account is beneath health, which requires confirmation, and tips leaves health and then returns to account, confirming account no longer covers tips. Confirming health or tips does, and if health has been split or merged, only tips does.
-- **Should a split be refused if it leaves a part of a branch with no subtopics?** It isn't. That part is a new leaf with the branch's default, so it can be on for someone who refused each of the subtopics by name.
 
 ## Rules that must always hold
 1. When I turn a branch off, everything beneath it is off, whatever I accepted before and whatever is added to it later.

@@ -53,7 +53,7 @@ Histories are never rewritten. The catalog remembers where each topic came from,
 
 | Call | What it does |
 |-|-|
-| `split(source, parts, homes)` | Each part starts with all of the source's choices. For a branch, `homes` says which part gets each subtopic. |
+| `split(source, parts, homes)` | Each part starts with all of the source's choices. For a branch, `homes` says which part gets each subtopic, and a split that leaves a part without one fails with `:empty_part`. A wholly new topic is added with `add_topic`, and not split off. |
 | `merge(sources, into)` | Merges siblings. Leaves become one that's on only where all of them were, and branches pool their subtopics. To merge topics from different branches, move them together first. |
 | `move(topic, under, at)` | Moves a topic into another branch. `at` is when people begin to see the new tree, since later choices about the old branch don't reach the topic while that branch exists. |
 | `add_branch(branch, above)` | Starts a new branch above a topic. |

@@ -4,7 +4,8 @@
 part of catalog
 
 // Replaces a topic with several, each of which starts with all of its choices and settings. If it's
-// a branch, `homes` has to give each of its direct subtopics the name of the part that gets it.
+// a branch, `homes` has to give each of its direct subtopics the name of the part that gets it, and
+// each part has to get at least one.
 pub fn Catalog.split(edit self, source: Str, into: [Topic], homes: Map<Text, Text> = Map())
     fails Problem {
   claim every person: Person {
@@ -74,6 +75,13 @@ fn Catalog.check_split(self, source: Str, into: [Topic], homes: Map<Text, Text>)
 
   for subtopic, _ in homes {
     if not @topics.children(source).has(subtopic) { fail :not_a_subtopic(subtopic) }
+  }
+
+  // Such a part would be a new leaf, which none of the subtopics' refusals reach.
+  if @topics.is_leaf(source) { return }
+  filled = Set.of(homes.values())
+  for part in into {
+    if not filled.has(part.name) { fail :empty_part(part.name) }
   }
 }
 

@@ -164,17 +164,24 @@ fn World.note_heir(edit self, before: World, heir: Str, sources: [Text]) {
 }
 
 fn World.split(edit self, before: World, source: Str) {
-  parts = [@fresh_name(), @fresh_name()]
+  var parts: List<Text> = [@fresh_name(), @fresh_name()]
   beneath = @beneath(source)
   var homes = Map<Text, Text>()
-  for at, row in beneath {
-    if row.depth == beneath[0].depth { homes[row.name] = parts[at % 2] }
+  for at, row in beneath.filter(row => row.depth == beneath[0].depth) {
+    homes[row.name] = parts[at % 2]
   }
 
-  @catalog.split(source, named([parts[0], parts[1]]), homes)
+  // A branch with one subtopic can only be split into one part.
+  if homes.size == 1 {
+    expect @catalog.split(source, named([parts[0], parts[1]]), homes) fails :empty_part(_)
+    parts.truncate(1)
+    _ = @used_names.pop()
+  }
+
+  @catalog.split(source, parts.map(name => Topic { name }), homes)
   for part in parts { @note_heir(before, part, [source]) }
   for leaf in before.leaves() {
-    for heir in if leaf == source { parts.list() } else { [leaf] } {
+    for heir in if leaf == source { parts } else { [leaf] } {
       for channel in channels { expect @ask(heir, channel) == before.ask(leaf, channel) }
     }
   }

@@ -94,7 +94,8 @@ fn Outline.change(edit self, change: Change, name: Str, confirmation: Confirmati
       @rehome(name, topic.name, own_needs(topic))
     }
     :split => {
-      parts = [topic, @new_topic(:not_needed)]
+      var parts: List<Topic> = [topic]
+      if @children(name).size != 1 { parts.push(@new_topic(:not_needed)) }
       var homes = Map<Text, Text>()
       for part in parts {
         @insert_heir(part, [name])
