@@ -9,12 +9,14 @@ data Node { name: Text, parent: Text, needs: Set<Text> = Set(), former_names: Li
 
 // Siblings are in the order that they're shown in. `may_confirm` has the requirements that each
 // name has ever been beneath, even if it's retired. `merged` has the merged topics, those that have
-// replaced them and those that were added beneath them.
+// replaced them and those that were added beneath them. `rejoined` has the requirements that a
+// topic came back to by a merge of branches, and not by a move.
 type Outline {
   catalog: Catalog = Catalog.new(),
   nodes: List<Node> = [Node { name: "all", parent: "" }],
   may_confirm: Map<Text, Set<Text>> = Map(),
   merged: Set<Text> = Set(),
+  rejoined: Set<Text> = Set(),
   names_used: Int = 0,
   today: Int = 0,
 }
@@ -30,6 +32,11 @@ fn Outline.children(self, name: Str) -> List<Text> {
 // Returns a topic and the branches that it's in.
 fn Outline.path(self, name: Str) -> List<Text> {
   if name == "all" { [name] } else { @path(@node(name).parent) + [name] }
+}
+
+// Returns the names, old and new, of some topics.
+fn Outline.names_of(self, topics: [Text]) -> Set<Text> {
+  Set.of(topics + topics.flat_map(topic => @node(topic).former_names))
 }
 
 // Returns a topic and all that's beneath it, each with its depth.
@@ -123,6 +130,13 @@ fn Outline.change(edit self, change: Change, name: Str, confirmation: Confirmati
       }
 
       @insert_heir(topic, sources)
+      for source in sources {
+        for (each, _) in @rows(source) {
+          kept = @node(each).needs.difference(@names_of([source]))
+          @rejoined.add_all(kept.intersection(@names_of(sources)))
+        }
+      }
+
       for source in sources {
         for child in @children(source) { @rehome(child, topic.name, own_needs(topic)) }
         @remove(source)
@@ -221,6 +235,22 @@ fn Outline.expect_agreement(self) {
   }
 }
 
+// Wherever a topic has been, it's confirmed today by each branch above it that's within all those
+// whose requirements it has, whatever they're called now.
+fn Outline.expect_branches_to_confirm(self) {
+  yes = said(:accept, "all", 0)
+  for leaf in @leaves().filter(leaf => not leaf.needs.is_empty()) {
+    if leaf.needs.has_any(@rejoined) { continue }
+    path = @path(leaf.name)
+    for depth, branch in path {
+      if not @names_of(path[..=depth]).has_all(leaf.needs) { continue }
+      confirmation = said(:confirm, branch, @today + 1)
+      expect @catalog.decide([yes, confirmation], leaf.name, "all", day(@today + 1))
+        == :confirmed(yes, confirmation)
+    }
+  }
+}
+
 // A confirmation of a topic, or of a merged one above it, is canceled by just the later refusals
 // that reach that topic, whatever they name and whenever they were made.
 fn Outline.expect_refusals_to_cancel(self) {
@@ -273,6 +303,22 @@ test "a refusal by any name cancels a topic's confirmation, after any reorganiza
   rounds: Rounds,
 ) {
   Outline.after(rounds).expect_refusals_to_cancel()
+}
+
+test "a topic is confirmed with its branch, however it came to be there" (
+  rounds: Rounds,
+  last: u8,
+) {
+  var outline = Outline.after(rounds)
+  outline.expect_branches_to_confirm()
+
+  // Random moves seldom bring a topic back, so one is taken out and put back.
+  topic = pick(outline.nodes[1..], last)
+  parent: Text = outline.node(topic).parent
+  outline.change(:add, parent, :not_needed)
+  for under in ["all", parent] { outline.move(topic, under) }
+  outline.expect_branches_to_confirm()
+  outline.expect_agreement()
 }
 
 fn pick(nodes: [Node], number: u8) -> Text { nodes[Int(number) % nodes.size].name }
