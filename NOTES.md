@@ -1,9 +1,7 @@
 # Notes
 
 ## Open questions
-Each has the answer that the package gives today.
-
-- **Should a moved topic be confirmed by every branch between it and the one that requires it?** Not all do. If account is beneath health, which requires confirmation, and tips leaves health and then returns to account, confirming account no longer covers tips. Confirming health or tips does, and if health has been split or merged, only tips does.
+None.
 
 ## Rules that must always hold
 1. When I turn a branch off, everything beneath it is off, whatever I accepted before and whatever is added to it later.
@@ -22,6 +20,7 @@ Each has the answer that the package gives today.
 - Turning everything back on doesn't restore the exceptions that turning it off canceled. After "no marketing", "yes offers", "no to all" and "yes to all", offers are off with the rest of marketing.
 - A confirmation has to name the topic that requires it, or one beneath that. The acceptance that it backs up may be broad.
 - A confirmation of a branch that a topic has left only meets the requirements that were above that branch while the topic was in it. One of its new branch has to be made after the move.
+- When a topic returns beneath the branch whose requirement it kept, or beneath one that replaced it, a confirmation dated after the return meets that requirement if it names that branch as it's called today, or any topic between the two.
 - A merged topic whose sources disagree is off, until the person accepts it. When branches are merged, one's subtopics don't take on the other's need for confirmation.
 - A moved topic answers to both places. It keeps the choices made about its old branch before the move, and an earlier refusal of its new branch turns it off, unless a later acceptance of something narrower covered it. An acceptance of the old branch, made before the move, counts as "something narrower", but not one of a branch that it's still in, even by an old name. Accepting the new branch doesn't lift a refusal of the old one.
 - Once a topic has left a branch, the names that the branch had before a split or a merge can only turn it off. Later refusals and pauses by those names reach it, and acceptances, confirmations and resumes don't turn it on.

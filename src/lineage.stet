@@ -5,7 +5,7 @@
 part lineage_proof, lineage_shape
 
 import ./history { Entry }
-import ./promises { Person, heeds_opt_outs, lies_beneath, reaches }
+import ./promises { Person, follows_return, heeds_opt_outs, lies_beneath, reaches }
 import ./reasons
 import ./tree { root }
 
@@ -110,6 +110,18 @@ pub fn Lineage.is_beneath(self, name: Str, depth: Int) -> Bool {
   )
 }
 
+// Whether an entry came after this topic's return to the link at a given position, which requires
+// confirmation, and names the branch that it came back to or something beneath that.
+pub fn Lineage.follows_return(self, entry: Entry, depth: Int) -> Bool {
+  claim result == follows_return(self, entry, depth)
+
+  above = @links[depth].topic.name
+  top = @links.find_where(
+    link => link.returns.any(each => each.name == above and each.at < entry.at)
+  ) else return false
+  @links[top..].any(link => link.carries(entry) and (link.was_beneath?.has(above) else true))
+}
+
 // Returns the lineage of a new topic beneath this one.
 pub fn Lineage.with_subtopic(self, topic: Topic) -> Lineage {
   claim result.adds_last(self, topic.name) and result.keeps_ancestors(self)
@@ -200,6 +212,10 @@ pub fn requirements_in(lineages: [Lineage]) -> Requirements {
   for lineage in lineages {
     var strict = List<Text>()
     for link in lineage.links {
+      for each in link.returns {
+        if lineage.has_requirement(each.name) { strict.push(each.name) }
+      }
+
       if link.was_beneath is none and not strict.is_empty() {
         required.get_or_insert(link.topic.name, Set()).extend(strict)
       }
@@ -409,6 +425,10 @@ fn Lineage.with_links_at(self, at: Int, added: [Link]) -> Lineage {
 }
 
 pub fn Lineage.requires_confirmation(self) -> Bool { @links.any(link => link.is_strict()) }
+
+fn Lineage.has_requirement(self, name: Str) -> Bool {
+  @links.any(link => link.is_strict() and link.topic.name == name)
+}
 
 // Whether a newcomer would miss nothing of this lineage if it took on only some others. One that's
 // in a further branch doesn't count, since accepting that could lift a refusal that stands here.

@@ -118,7 +118,8 @@ pub spec fn Question.confirms(
   entry.act is :confirm
     and @is_about(entry)
     and (entry.topic == topic.name
-      or ((@lineage.depth(entry) else 0) > depth and lies_beneath(@lineage, entry.topic, depth)))
+      or ((@lineage.depth(entry) else 0) > depth and lies_beneath(@lineage, entry.topic, depth))
+      or follows_return(@lineage, entry, depth))
     and (if topic.confirmation is :good_for(span) { @now - entry.at < span })
     and every other in history {
       if @is_refusal(other) { other.at <= entry.at }
@@ -133,6 +134,20 @@ pub spec fn lies_beneath(lineage: Lineage, name: Str, depth: Int) -> Bool {
     at > depth
       and link.topic.name == name
       and if link.was_beneath is some(names) { names.has(above.topic.name) }
+  }
+}
+
+// Whether a topic had come back to the link at a given position, or to a branch that replaced it,
+// and an entry reaches it by that branch or by something that was beneath it.
+pub spec fn follows_return(lineage: Lineage, entry: Entry, depth: Int) -> Bool {
+  opaque
+  lineage.links.get(depth) is some(above) and any top, branch in lineage.links {
+    (any each in branch.returns { each.name == above.topic.name and each.at < entry.at })
+      and any at, link in lineage.links {
+        at >= top
+          and reaches(entry, link)
+          and if link.was_beneath is some(names) { names.has(above.topic.name) }
+      }
   }
 }
 

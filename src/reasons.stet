@@ -4,7 +4,7 @@
 import ./decision { Decision }
 import ./history { Entry }
 import ./lineage { Lineage }
-import ./promises { Question, lies_beneath }
+import ./promises { Question, follows_return, lies_beneath }
 
 pub spec fn is_yes(question: Question, history: [Entry]) -> Bool {
   is_wanted(question, history) and question.honors_pauses(history)
@@ -132,7 +132,8 @@ pub spec fn is_confirmation(question: Question, entry: Entry, depth: Int) -> Boo
     and question.lineage.links.get(depth) is some(link)
     and (entry.topic == link.topic.name
       or ((question.lineage.depth(entry) else 0) > depth
-        and lies_beneath(question.lineage, entry.topic, depth)))
+        and lies_beneath(question.lineage, entry.topic, depth))
+      or follows_return(question.lineage, entry, depth))
 }
 
 // Whether a confirmation was made while an acceptance was in force, with no refusal since.

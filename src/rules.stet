@@ -198,7 +198,8 @@ fn last_confirmation(
     mark => mark.entry.act is :confirm
       and mark.entry.at <= now
       and (mark.entry.topic == topic.name
-        or (mark.topic_depth > depth and lineage.is_beneath(mark.entry.topic, depth)))
+        or (mark.topic_depth > depth and lineage.is_beneath(mark.entry.topic, depth))
+        or lineage.follows_return(mark.entry, depth))
       and not cutoffs.cancels(mark.entry, lineage)
   )
 
