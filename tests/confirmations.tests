@@ -231,3 +231,13 @@ test "nor does a renaming let in an acceptance from before the topic joined a br
   history = [said(:accept, "care", 1), said(:confirm, "tips", 6)]
   expect catalog.decide(history, "tips", "email", day(9)) == :off_by_default
 }
+
+test "a branch that can confirm a topic still can once it's been renamed" {
+  var catalog = pharmacy()
+  catalog.merge(["account", "health"], Topic { name: "personal" })
+  catalog.add_branch(Topic { name: "help" }, above: "tips")
+  catalog.move("refills", under: "help", at: day(1))
+  catalog.move("help", under: "marketing", at: day(3))
+  catalog.merge(["help"], Topic { name: "support" })
+  expect is_confirmed_by(catalog, "refills", each("help", "support"), on: 4)
+}

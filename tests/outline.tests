@@ -8,8 +8,8 @@ import ./shop { day, said }
 data Node { name: Text, parent: Text, needs: Set<Text> = Set(), former_names: List<Text> = [] }
 
 // Siblings are in the order that they're shown in. `may_confirm` has the requirements that each
-// name has ever been beneath, even if it's retired. `merged` has the merged topics, those that have
-// replaced them and those that were added beneath them. `rejoined` has the requirements that a
+// name, or one that it replaced, has ever been beneath. `merged` has the merged topics, those that
+// have replaced them and those that were added beneath them. `rejoined` has the requirements that a
 // topic came back to by a merge of branches, and not by a move.
 type Outline {
   catalog: Catalog = Catalog.new(),
@@ -80,6 +80,8 @@ fn Outline.insert_heir(edit self, topic: Topic, sources: [Text]) {
     source = copy @node(name)
     @node(topic.name).needs.add_all(source.needs)
     @node(topic.name).former_names.append(source.former_names + [name])
+    met = copy @may_confirm[name]
+    @may_confirm.get_or_insert(topic.name, Set()).add_all(met)
   }
 }
 
