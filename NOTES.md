@@ -1,7 +1,11 @@
 # Notes
 
 ## Open questions
-None.
+Each has the answer that the package gives today.
+
+- **Has a topic returned if its new branch is merged with the one whose requirement it kept?** No, since a merge has no date to count confirmations from. If tips left health for marketing, and those two are merged into personal, confirming personal doesn't cover tips until it's moved out and back in.
+- **Should a confirmation of a merged or renamed branch outlast a later merge of two of its subtopics?** Not if one of them has been refused since. It names a merged topic, so that refusal cancels it for both, and here a merge alone can cost a confirmation. That of a plain branch survives.
+- **Should a merged topic's confirmation count if one source stood refused at its date?** It does, for the other sources, since only a later refusal cancels it. Accept advice, refuse tips, confirm advice and accept it again, and it's on. After refusing advice by name, it would be unconfirmed.
 
 ## Rules that must always hold
 1. When I turn a branch off, everything beneath it is off, whatever I accepted before and whatever is added to it later.
