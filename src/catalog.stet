@@ -7,7 +7,7 @@ import ./decision { Decision }
 import ./former_names { FormerNames }
 import ./history { Entry }
 import ./lineage {
-  Ancestor, Emptying, Lineage, Link, Past, Return, Returns, Route, Topic, is_by, requirements_in,
+  Ancestor, Emptying, Lineage, Link, Past, Returns, Route, Topic, is_by, requirements_in, return_to,
 }
 import ./overview { Leaf, Row, State }
 import ./problem { Problem }

@@ -8,7 +8,7 @@ import ./lineage { Lineage }
 // A name, and the source that it's confirmed for, or none if it's confirmed for them all.
 type Scope = (Text, Int?)
 
-// For each scope, the latest refusal that reached a lineage in it.
+// For each scope that has a canceled confirmation, the latest refusal that reached a lineage in it.
 pub type Cutoffs {
   pub readonly lineages: [Lineage],
   pub readonly merged: read Set<Text>,
@@ -23,16 +23,17 @@ pub fn Cutoffs.new(
   now: Moment,
 ) -> Cutoffs {
   var cutoffs = Cutoffs { lineages, merged }
-  is_needed = lineages.size > 1
-    and lineages.any(lineage => lineage.requires_confirmation())
-    and history.any(entry => entry.act is :confirm)
-  if not is_needed { return cutoffs }
+  if lineages.size == 1 or not lineages.any(lineage => lineage.requires_confirmation()) {
+    return cutoffs
+  }
 
   for lineage in lineages {
     last = last_refusal(lineage, channel_path, history, now) else continue
-    for link in lineage.links {
-      scope = cutoffs.scope(link.topic.name, lineage)
-      cutoffs.last_refusals[scope] = max(last, cutoffs.last_refusals.get(scope) else last)
+    for entry in history {
+      if entry.act is :confirm and entry.at < last and lineage.has_link_to(entry.topic) {
+        scope = cutoffs.scope(entry.topic, lineage)
+        cutoffs.last_refusals[scope] = max(last, cutoffs.last_refusals.get(scope) else last)
+      }
     }
   }
 

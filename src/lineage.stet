@@ -50,7 +50,7 @@ pub data Link {
 
 // By joining a branch, a topic came back to one that it had been in. That's the same branch, or one
 // that it replaced.
-pub data Return { name: Text, at: Moment }
+pub data Return { name: Text, at: Moment, is_strict: Bool }
 
 // The way that a moved topic takes: up out of some branches as far as the fork, and down into
 // others, ending under its new parent.
@@ -185,8 +185,9 @@ pub fn Lineage.moved(self, route: Route, required: Requirements, returns: Return
   closed = Lineage { ..self, links }
   proof closed_links(self, closed, route)
   departed = closed.set_apart(below_fork, below_parent, required)
+  spec between = departed
   arrived = departed.with_links_at(below_fork, joined)
-  proof route_is_followed(self, departed, arrived, route, below_fork, below_parent, joined)
+  proof route_is_followed(self, between, arrived, route, below_fork, below_parent, joined)
   arrived
 }
 
@@ -213,14 +214,14 @@ pub fn requirements_in(lineages: [Lineage]) -> Requirements {
     var strict = List<Text>()
     for link in lineage.links {
       for each in link.returns {
-        if lineage.has_requirement(each.name) { strict.push(each.name) }
+        if each.is_strict { strict.push_unique(each.name) }
       }
 
       if link.was_beneath is none and not strict.is_empty() {
         required.get_or_insert(link.topic.name, Set()).extend(strict)
       }
 
-      if link.is_strict() { strict.push(link.topic.name) }
+      if link.is_strict() { strict.push_unique(link.topic.name) }
     }
   }
 
@@ -337,7 +338,12 @@ fn Lineage.with_own_returns(self, link: Link) -> Link {
 
   var shared = copy link
   for own in @links {
-    if not own.returns.is_empty() and own.ends_as(link) { shared.returns.extend(own.returns) }
+    if own.returns.is_empty() or not own.ends_as(link) { continue }
+    for each in own.returns {
+      if not link.returns.any(other => other.name == each.name and other.at <= each.at) {
+        shared.returns.push(each)
+      }
+    }
   }
 
   shared
@@ -406,28 +412,43 @@ fn Lineage.position(self, name: Str) -> Int {
     else panic("a lineage has an open link for its topic and each one above")
 }
 
-fn Lineage.with_links_at(self, at: Int, added: [Link]) -> Lineage {
+fn Lineage.with_links_at(take self, at: Int, added: [Link]) -> Lineage {
   require 0 <= at <= @links.size
 
+  claim result == Lineage { ..old self, links: (old @links)[..at] + added + (old @links)[at..] }
   claim every person: Person {
-    if is_unused(added, person.history) { person.refuses(result) == person.refuses(self) }
+    if is_unused(added, person.history) { person.refuses(result) == person.refuses(old self) }
   } by {
-    unused_links(self, result, at, added, person)
+    unused_links(old self, result, at, added, person)
   }
 
   claim every person: Person {
-    if carries_no_acceptance(added, person) and person.refuses(self) { person.refuses(result) }
+    if carries_no_acceptance(added, person) and person.refuses(old self) { person.refuses(result) }
   } by {
-    links_without_acceptances(self, result, at, added, person)
+    links_without_acceptances(old self, result, at, added, person)
   }
 
-  Lineage { ..self, links: @links[..at] + added + @links[at..] }
+  below = @links.split_off(at)
+  @links.extend(added)
+  @links.append(below)
+  self
 }
 
 pub fn Lineage.requires_confirmation(self) -> Bool { @links.any(link => link.is_strict()) }
 
-fn Lineage.has_requirement(self, name: Str) -> Bool {
-  @links.any(link => link.is_strict() and link.topic.name == name)
+// Returns what a topic comes back to by joining a branch that has had a given name, if that
+// matters. It does if the name has a requirement, or has stopped carrying refusals.
+pub fn return_to(name: Str, lineages: [Lineage], at: Moment) -> Return? {
+  for lineage in lineages {
+    for link in lineage.links {
+      is_cut_off = link.left_at is not none and not link.is_old_name
+      if link.topic.name == name and (link.is_strict() or is_cut_off) {
+        return Return { name, at, is_strict: link.is_strict() }
+      }
+    }
+  }
+
+  none
 }
 
 // Whether a newcomer would miss nothing of this lineage if it took on only some others. One that's

@@ -169,8 +169,7 @@ fn carried(
 fn returns_along(route: Route, lineages: [Lineage], former_names: FormerNames) -> Returns {
   Map.of(route.joined, branch => {
     names = former_names.of(branch.name) + [branch.name]
-    known = names.filter(name => lineages.any(lineage => lineage.has_link_to(name)))
-    (branch.name, known.map(name => Return { name, at: route.at }))
+    (branch.name, names.filter_map(name => return_to(name, lineages, route.at)))
   })
 }
 

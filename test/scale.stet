@@ -70,6 +70,18 @@ fn main() {
     () => catalog.decide(usual, name, "c0", now) == :refused(usual[2]),
   )
 
+  catalog.merge([name], Topic { name: "strict", confirmation: :once })
+  renewed = List.filled_by(100, at => match at % 3 {
+    0 => said(:accept, "strict", at)
+    1 => said(:confirm, "strict", at)
+    else => said(:refuse, "left 0", at)
+  })
+
+  timed(
+    "the same, with confirmations that refusals of one part cancel",
+    () => catalog.decide(renewed, "strict", "c0", now) == :unconfirmed(renewed[99]),
+  )
+
   timed("gathering 10,000 topics into one branch", () => {
     for branch in 2..100 { catalog.move("b{branch}", under: "b1", at: minute(500)) }
     catalog.merge(["b0", "b1"], Topic { name: "everything" })
@@ -119,5 +131,28 @@ fn main() {
 
     late = [said(:refuse, "e0", 501)]
     catalog.decide(late, "t0.0", "c0", now) == :refused(late[0])
+  })
+
+  catalog = large_catalog()
+  timed("renaming a branch as each of its 100 topics leaves", () => {
+    var branch: Text = "b1"
+    for leaf in 0..100 {
+      catalog.merge([branch], Topic { name: "n{leaf}" })
+      branch = "n{leaf}"
+      catalog.move("t1.{leaf}", under: "b0", at: minute(leaf))
+    }
+
+    late = [said(:refuse, "n50", 501)]
+    catalog.topic_overview(late, "c0", now).count(row => row.state == :off) == 50
+  })
+
+  timed("a topic that leaves a branch which requires confirmation, and returns, 50 times", () => {
+    catalog.merge(["b2"], Topic { name: "strict", confirmation: :once })
+    for at in 100..150 {
+      for under in ["b3", "strict"] { catalog.move("t2.0", under, at: minute(at)) }
+    }
+
+    history = [said(:accept, "all", 0), said(:confirm, "strict", 501)]
+    catalog.decide(history, "t2.0", "c0", now).is_yes()
   })
 }
