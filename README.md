@@ -66,7 +66,7 @@ A branch that was split or merged counts as emptied once every branch that repla
 
 A new topic inherits its sources' defaults unless it has its own, and always inherits their need for confirmation.
 
-A decision takes about 4 µs on a history of 100 entries, and 10 ms on one of 100,000. Splitting a topic and merging the parts again doubles the time and memory for that topic. Ten such rounds made a decision take 2 ms, and sixteen and a move took over 1 GB. Moves add up too: among 20 branches, 100 random moves and renamings of whole branches take under 0.1 s, and 400 take 10 s. A move that empties a branch looks at every topic, which takes about 0.3 ms for 10,000.
+A decision takes about 4 µs on a history of 100 entries, and 10 ms on one of 100,000. Splitting a topic and merging the parts again doubles the time and memory for that topic. Ten such rounds made a decision take 2 ms, and sixteen and a move took over 1 GB. Moves add up too: among 20 branches, 100 random moves and renamings of whole branches take under 0.1 s, and 400 take 15 to 20 s. A move that empties a branch looks at every topic, which takes about 0.3 ms for 10,000, and does so again for each former name that it empties. Emptying a branch that had been renamed 300 times, with 100 topics, took 3 s.
 
 ## What's proved
 These hold for every history and time, and every catalog that the calls above can build, on calls that return. src/guarantees.stet, src/promises.stet and src/reasons.stet have the exact terms.
@@ -81,6 +81,7 @@ These hold for every history and time, and every catalog that the calls above ca
 - `decide` gives a yes exactly when no refusal or pause stands against any leaf, and each is either accepted, with any confirmation that it needs, or on by its nearest default. A merged or moved topic is judged once for each source or place, and has to pass every time. The rules below hold for each of those by itself.
 - After a refusal, there's no yes beneath it without an acceptance that's as specific or more, and isn't earlier. `decide` answers `:refused` exactly when some refusal hasn't been withdrawn, and has no exception that's still good.
 - A topic that requires confirmation gets no yes without an acceptance, and a confirmation that hasn't expired or been followed by a refusal.
+- Nor does it get one on confirmations of that very topic, or of those above it that count as merged, once a later refusal has reached it by any name. That holds across all of its sources and places.
 - The reason that's given is true of one of the leaves. A cited entry is in the history, and isn't dated after the question. It's that leaf's latest standing refusal, its latest acceptance that had an effect, or the confirmation that expired. For a merged or moved topic, that's by one of its sources or places.
 - A cited pause is in force, and no other that's in force on any of the leaves ends later.
 - `state` and the overviews show on exactly when every leaf gets a yes, and off exactly when none does. An overview lists every name, at its depth.
@@ -91,11 +92,14 @@ These hold for every history and time, and every catalog that the calls above ca
 - A refusal also outlasts a move. The one exception is for what was moved, if after the move's date the person has accepted a branch that it joined, or refused one that it left.
 - No topic loses a requirement of confirmation. An added topic, a part or a merged topic has its own and those of its parent or sources, and what's moved gets all those of its new branch.
 - Once a move empties a branch, a later refusal or pause that names it turns off each topic that was ever in it, and whatever replaces those, until an acceptance or a resume reaches them. Its later acceptances, confirmations and resumes reach nothing, and no later entry that names it turns a no into a yes. All of that outlasts further changes.
+- The same holds for each former name of that branch, once a move has emptied the last topic that has had it.
 
 ## What's only tested
-- That a change rearranges the tree as it was asked to, retires just the branches that it empties, and is refused only when it should be, changing nothing.
+- That a change rearranges the tree as it was asked to, retires just the branches that it empties, and is refused just when it should be, changing nothing. That includes a split that leaves a part empty.
+- Which former names a topic has had, and that such a name gains no reach before it's emptied, or over what was never in it.
+- Which topics count as merged, and that a confirmation of one source outlasts a refusal of another.
 - For an entry that's dated up to the last move, or names a retired topic: what else it reaches, and which others it counts as narrower than. That includes which acceptances lift a refusal of an old or emptied branch, and that a retired name can't turn on a topic that has left, or lift a narrower refusal.
-- Which requirements a confirmation of an old branch can meet, that one of a new branch has to come after the move, and that the subtopics of a new or replaced branch get its requirement.
+- Which requirements a confirmation of an old branch can meet, that one of a new branch has to come after the move, that a topic which comes back is confirmed with its branch, and that the subtopics of a new or replaced branch get its requirement.
 - That acceptances, confirmations, defaults and the pauses of a former branch or source survive a reorganization.
 - Which leaf's reason and entry speak for a branch, which place's for a moved topic, which entry is cited in a tie or among nested requirements, and the order of an overview's rows.
 - That calls return. Lookups of the catalog's own names are checked at run time, and would panic.

@@ -371,9 +371,10 @@ proof fn carrying_fits(
   }
 }
 
-proof fn same_places_fit(frame: Frame, before: [Lineage], after: [Lineage]) {
+proof fn same_places_fit(frame: Frame, before: [Lineage], after: [Lineage], left: Str) {
+  require frame.past.retired.has(left)
   require after.size == before.size and every at, lineage in before {
-    after[at].is_placed_as(lineage)
+    after[at].is_placed_as(lineage, left)
       and after[at].role == lineage.role
       and if lineage.has_past(frame.past) { after[at].has_past(frame.past) }
   }

@@ -11,7 +11,7 @@ import ./lineage {
 }
 import ./overview { Leaf, Row, State }
 import ./problem { Problem }
-import ./promises { Person, Question }
+import ./promises { Kin, Person, Question }
 import ./reasons
 import ./rules
 import ./tree { Tree, is_distinct, root }

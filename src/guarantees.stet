@@ -185,6 +185,49 @@ pub proof fn old_links_turn_nothing_on(
   }
 }
 
+// Rule 9. A refusal that reaches a topic, by any name, cancels the earlier confirmations of that
+// topic and of the merged ones above it, whatever is accepted afterward.
+pub proof fn refusals_cancel_confirmations(
+  catalog: Catalog,
+  asked: Inquiry,
+  strict: Ancestor,
+  refusal: Entry,
+) {
+  require catalog.has_leaves(asked) and catalog.has_ancestor(asked.topic, strict)
+  require strict.confirmation is not :not_needed
+  require asked.includes(refusal) and refusal.act is :refuse and catalog.bears_on(refusal, asked)
+  require every entry in asked.history {
+    if entry.act is :confirm and catalog.bears_on(entry, asked) {
+      entry.at < refusal.at
+        and (entry.topic == asked.topic
+          or (catalog.merged.has(entry.topic)
+            and catalog.topics.is_within(asked.topic, entry.topic)))
+    }
+  }
+
+  claim if catalog.decide(asked.history, asked.topic, asked.channel, asked.now) returns answer {
+    not answer.is_yes()
+  }
+
+  lineages = catalog.lineages[asked.topic]
+  refused =
+    lineages.first_where(each => catalog.question(asked, each).is_about(refusal)) else return
+  lineage = lineages.first_where(each => each.has_ancestor(strict)) else return
+  question = catalog.question(asked, lineage)
+  prove catalog.frame(root).fits(refused, asked.topic)
+  prove every entry in asked.history {
+    if entry.act is :confirm and question.is_about(entry) {
+      question.is_canceled(asked.history, entry)
+    }
+  }
+
+  depth =
+    lineage.links.find_where(link => link.topic.confirmation == strict.confirmation) else return
+  prove not reasons.is_met(question, asked.history, depth)
+  prove not reasons.is_yes(question, asked.history)
+  prove not catalog.gets_yes(asked.history, asked.topic, asked.channel, asked.now)
+}
+
 spec fn comes_after(entry: Entry, emptying: Emptying) -> Bool {
   entry.topic == emptying.branch and entry.at > emptying.at
 }
@@ -243,5 +286,10 @@ spec fn Catalog.is_current(self, entry: Entry) -> Bool {
 spec fn Catalog.question(self, asked: Inquiry, lineage: Lineage) -> Question {
   require @channels.has(asked.channel)
 
-  Question { lineage, channel_path: @channels.path(asked.channel), now: asked.now }
+  Question {
+    lineage,
+    channel_path: @channels.path(asked.channel),
+    now: asked.now,
+    kin: @kin(asked.topic),
+  }
 }

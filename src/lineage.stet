@@ -134,6 +134,17 @@ pub fn Lineage.with_subtopic(self, topic: Topic) -> Lineage {
   @with_links_at(@links.size, [Link { topic }])
 }
 
+// Returns this lineage as one of a merged topic's, whose earlier sources have taken some numbers.
+pub fn Lineage.numbered_from(take self, first: Int) -> Lineage {
+  claim result == Lineage { ..old self, source: result.source }
+  claim every person: Person { person.refuses(result) == person.refuses(old self) } by {
+    refused_alike(old self, result, person)
+  }
+
+  @source += first
+  self
+}
+
 // Returns this lineage once a branch above the topic has been replaced. The successor counts as
 // narrower than its source, so accepting it lifts a refusal of the source.
 pub fn Lineage.with_successor(self, source: Str, successor: Topic) -> Lineage {
@@ -232,21 +243,25 @@ pub fn requirements_in(lineages: [Lineage]) -> Requirements {
 // later refusals of it are as narrow as those made just before the topic last left. A link that's
 // still open is closed, since a move may have ranked an old name above the branches that were left.
 pub fn Lineage.with_emptied(self, branch: Str, at: Moment) -> Lineage {
-  claim result.is_placed_as(self) and result.role == @role
+  claim result.is_placed_as(self, branch) and result.role == @role
   claim result.keeps_ancestors(self)
   claim every entry: Entry {
-    if @is_reached_by(entry) { result.is_reached_by(entry) }
+    if @is_reached_by(entry) and (entry.act is :refuse | :pause(_) or entry.at <= at) {
+      result.is_reached_by(entry)
+    }
   }
 
   claim every past: Past {
-    if @has_past(past) and past.retired.has(branch) { result.has_past(past) }
+    if @has_past(past) and past.retired.has(branch) and past.last_move == at {
+      result.has_past(past)
+    }
   }
 
-  claim if @is_settled_by(at) and not @is_in(branch) and not @knows_as_retired(branch) {
-    result.records(Emptying { branch, at })
+  claim if @is_settled_by(at) { result.records(Emptying { branch, at }) }
+  claim every emptying: Emptying {
+    if @records(emptying) { result.records(emptying) }
   }
 
-  claim result.keeps_records(self, branch)
   claim heeds_opt_outs(result, branch, at)
   claim every other: Text {
     if heeds_opt_outs(self, other, at) { heeds_opt_outs(result, other, at) }
@@ -269,7 +284,9 @@ pub fn Lineage.with_emptied(self, branch: Str, at: Moment) -> Lineage {
   stay = @last_stay(branch) else return self
   links = @links.map(link => if link.topic.name == branch { link.left_behind(at) } else { link })
   emptied = Link { topic: Topic { name: branch }, emptied_at: at, was_beneath: [] }
-  Lineage { ..self, links }.with_links_at(stay, [emptied])
+  closed = Lineage { ..self, links }
+  proof closed_links(self, closed, Route { at, left: [], fork: root, joined: [], under: root })
+  closed.with_links_at(stay, [emptied])
 }
 
 pub fn Lineage.has_link_to(self, name: Str) -> Bool { @links.any(link => link.topic.name == name) }

@@ -205,11 +205,14 @@ pub spec fn Lineage.was_always_beneath(self, host: Lineage) -> Bool {
   }
 }
 
-// Whether two lineages differ only in the branches that they're no longer in.
-pub spec fn Lineage.is_placed_as(self, other: Lineage) -> Bool {
+// Whether two lineages are in the same branches, in the same order, except that this may have left
+// one.
+pub spec fn Lineage.is_placed_as(self, other: Lineage, left: Str) -> Bool {
   opaque
-  (every name: Text { @is_in(name) == other.is_in(name) })
-    and (every name: Text { @was_always_in(name) == other.was_always_in(name) })
+  (every name: Text { @is_in(name) == (name != left and other.is_in(name)) })
+    and (every name: Text {
+      @was_always_in(name) == (name != left and other.was_always_in(name))
+    })
     and every a: Text {
       every b: Text {
         if @ranks(a, b) { other.ranks(a, b) }
@@ -241,17 +244,18 @@ pub data Emptying { branch: Text, at: Moment }
 pub spec fn Lineage.records(self, emptying: Emptying) -> Bool {
   opaque
   (every link in @links {
-    link.topic.name != emptying.branch or link.agrees_with(emptying)
+    link.topic.name != emptying.branch
+      or if link.left_at is some(left) { left <= emptying.at } else { link.emptied_at is not none }
   })
     and ((every link in @links { link.topic.name != emptying.branch })
-      or any link in @links { link.topic.name == emptying.branch and link.left_at is none })
+      or any link in @links { link.stands_for(emptying) })
 }
 
-spec fn Link.agrees_with(self, emptying: Emptying) -> Bool {
-  match @left_at {
-    some(left) => left <= emptying.at and not @is_old_name
-    none => @emptied_at == emptying.at and @joined_at is none
-  }
+spec fn Link.stands_for(self, emptying: Emptying) -> Bool {
+  @topic.name == emptying.branch
+    and @emptied_at == emptying.at
+    and @joined_at is none
+    and @left_at is none
 }
 
 // Whether each emptying is still on record, unless it's of a name that has just been used.

@@ -40,12 +40,23 @@ pub fn Catalog.move(edit self, topic: Str, under: Str, at: Moment) fails Problem
     }
   }
 
+  // A replaced branch is emptied along with the last of the topics that have had its name.
+  claim if (old self).is_sound() {
+    @records_former_names(old self, at) and @keeps_former_names(old self)
+  }
+
   @check_move(topic, under, at)
   if @topics.parent(topic) == under { return }
   route = @route(topic, under, at)
   @carry(topic, under, route)
   for name in reverse route.left {
-    invariant if (old self).is_sound() { @is_sound() }
+    invariant if (old self).is_sound() {
+      @is_sound() and @records_former_names(old self, at) and @keeps_former_names(old self)
+    }
+
+    invariant every each: Text {
+      if (old @retired).has(each) { @retired.has(each) }
+    }
 
     if @topics.is_leaf(name) { @retire_emptied(name, at) }
   }
@@ -73,6 +84,7 @@ fn Catalog.carry(edit self, topic: Str, under: Str, route: Route) {
   proved require is_route(route, @topics, topic, under) and is_by(@last_move, route.at)
   claim if (old self).is_sound() { @is_sound() }
   claim identical(@retired, old @retired) and @last_move == route.at
+  claim identical(@former_names, old @former_names)
   claim @has_all_ancestors(old self)
   claim if (old self).is_sound() { @keeps_records(old self) }
   claim @takes_on_requirements(old self, topic, under)
@@ -251,11 +263,20 @@ fn hosts_among(lineages: [Lineage]) -> List<Lineage> {
 // Retires an empty branch, and passes later refusals and pauses of it on to what used to be in it.
 // A branch that it replaced is emptied with it, unless that has another successor left.
 fn Catalog.retire_emptied(edit self, branch: Str, at: Moment) {
+  proved require @last_move == at
   claim @keeps_ancestors(old self)
-  claim @keeps_reach(old self)
-  claim if (old self).is_sound() { @keeps_records(old self) }
-  claim if (old self).is_sound() and old @last_move == at { @records(Emptying { branch, at }) }
-  claim if (old self).is_sound() { @is_sound() }
+  claim @keeps_opt_outs(old self)
+  claim @last_move == at and @keeps_records(old self)
+  claim if (old self).is_sound() {
+    @is_sound() and @records(Emptying { branch, at }) and @records_former_names(old self, at)
+  }
+
+  claim every topic: Text {
+    every name: Text {
+      @former_names.has(topic, name) == (topic != branch and (old @former_names).has(topic, name))
+    }
+  }
+
   claim every name: Text {
     @retired.has(name) == (name == branch or (old @retired).has(name))
   }
@@ -267,19 +288,34 @@ fn Catalog.retire_emptied(edit self, branch: Str, at: Moment) {
   claim every person: Person { @keeps_refusals(old self, person) }
 
   @retire(branch)
-  @note_emptied(branch, at)
-  for name in @former_names.remove(branch) { @note_emptied(name, at) }
+  names = @former_names.remove(branch) + [branch]
+  spec start = self
+  for done, name in names {
+    invariant identical(self, Catalog { ..start, lineages: @lineages })
+    invariant @has_all_ancestors(start) and @keeps_records(start)
+    invariant @has_all_opt_outs(start)
+    invariant if start.is_sound() {
+      @is_sound() and every each in names[..done] { @records(Emptying { branch: each, at }) }
+    }
+
+    invariant every each: Text {
+      if names[..done].has(each) or start.heeds_opt_outs(each, at) { @heeds_opt_outs(each, at) }
+    }
+
+    invariant every person: Person { @has_all_refusals(start, person) }
+
+    @note_emptied(name, at)
+  }
 }
 
 fn Catalog.note_emptied(edit self, branch: Str, at: Moment) {
   require @retired.has(branch)
+  proved require @last_move == at
   claim identical(self, Catalog { ..old self, lineages: @lineages })
   claim @has_all_ancestors(old self)
-  claim @keeps_reach(old self)
+  claim @has_all_opt_outs(old self)
   claim @keeps_records(old self)
-  claim if (old self).is_sound() and @last_move == at {
-    @is_sound() and @records(Emptying { branch, at })
-  }
+  claim if (old self).is_sound() { @is_sound() and @records(Emptying { branch, at }) }
 
   claim every name: Text {
     if name == branch or (old self).heeds_opt_outs(name, at) { @heeds_opt_outs(name, at) }
@@ -294,20 +330,13 @@ fn Catalog.note_emptied(edit self, branch: Str, at: Moment) {
     }
 
     invariant @has_all_ancestors(start)
-    invariant every topic: Text {
-      every entry: Entry {
-        if start.is_reached(topic, entry) { @is_reached(topic, entry) }
-      }
-    }
-
+    invariant @has_all_opt_outs(start)
     invariant every emptying: Emptying {
-      if start.records(emptying) and emptying.branch != branch { @records(emptying) }
+      if start.records(emptying) { @records(emptying) }
     }
 
     invariant every topic, each in @lineages {
-      if start.is_sound() and @last_move == at and not _rest.has(topic) {
-        all_record(each, Emptying { branch, at })
-      }
+      if start.is_sound() and not _rest.has(topic) { all_record(each, Emptying { branch, at }) }
     }
 
     invariant every person: Person { @has_all_refusals(start, person) }
@@ -321,8 +350,14 @@ fn Catalog.note_emptied(edit self, branch: Str, at: Moment) {
 
     if lineages.any(lineage => lineage.has_link_to(branch)) {
       spec before = lineages
+      prove every lineage in before {
+        if start.is_sound() {
+          lineage.has_past(start.frame(root).past) and lineage.is_settled_by(at)
+        }
+      }
+
       lineages = lineages.map(lineage => lineage.with_emptied(branch, at))
-      proof same_places_fit(start.frame(root), before, lineages)
+      proof same_places_fit(start.frame(root), before, lineages, branch)
     }
   }
 }
@@ -342,6 +377,29 @@ fn Catalog.check_move(self, topic: Str, under: Str, at: Moment) fails Problem {
 spec fn Catalog.heeds_opt_outs(self, branch: Str, after: Moment) -> Bool {
   every _, lineages in @lineages {
     every lineage in lineages { promises.heeds_opt_outs(lineage, branch, after) }
+  }
+}
+
+// Whether each former name that no topic has any longer is on record as emptied.
+spec fn Catalog.records_former_names(self, before: Catalog, at: Moment) -> Bool {
+  every topic: Text {
+    every name: Text {
+      if before.former_names.has(topic, name) {
+        @records(Emptying { branch: name, at })
+          or any other: Text { @former_names.has(other, name) }
+      }
+    }
+  }
+}
+
+// Whether each topic still has its former names, unless it has just been retired.
+spec fn Catalog.keeps_former_names(self, before: Catalog) -> Bool {
+  every topic: Text {
+    every name: Text {
+      @former_names.has(topic, name)
+        == (before.former_names.has(topic, name)
+          and (before.retired.has(topic) or not @retired.has(topic)))
+    }
   }
 }
 
@@ -398,10 +456,22 @@ spec fn pass_on(lineages: [Lineage], entry: Entry) -> Bool {
   any lineage in lineages { lineage.passes_on(entry) }
 }
 
-spec fn Catalog.keeps_reach(self, before: Catalog) -> Bool {
+spec fn Catalog.has_all_opt_outs(self, before: Catalog) -> Bool {
   every topic: Text {
     every entry: Entry {
-      if before.is_reached(topic, entry) { @is_reached(topic, entry) or @retired.has(topic) }
+      if before.is_reached(topic, entry) and entry.act is :refuse | :pause(_) {
+        @is_reached(topic, entry)
+      }
+    }
+  }
+}
+
+spec fn Catalog.keeps_opt_outs(self, before: Catalog) -> Bool {
+  every topic: Text {
+    every entry: Entry {
+      if before.is_reached(topic, entry) and entry.act is :refuse | :pause(_) {
+        @is_reached(topic, entry) or @retired.has(topic)
+      }
     }
   }
 }

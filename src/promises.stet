@@ -17,7 +17,16 @@ pub spec fn reaches(entry: Entry, link: Link) -> Bool {
 }
 
 // A question about one lineage of a leaf topic, on one leaf channel.
-pub spec data Question { lineage: Lineage, channel_path: List<Text>, now: Moment }
+pub spec data Question {
+  lineage: Lineage,
+  channel_path: List<Text>,
+  now: Moment,
+  kin: Kin = Kin {},
+}
+
+// A topic's name and all of its lineages, and the names that count as merged. Only a confirmation
+// depends on them.
+pub spec data Kin { topic: Text = "", lineages: List<Lineage> = [], merged: Set<Text> = Set() }
 
 // What has to be true before the answer is yes.
 pub spec fn Question.allows_yes(self, history: [Entry]) -> Bool {
@@ -124,6 +133,31 @@ pub spec fn Question.confirms(
     and every other in history {
       if @is_refusal(other) { other.at <= entry.at }
     }
+}
+
+// Whether a later refusal has reached some lineage that runs through a confirmed name. It has to be
+// for the same source, unless that name is the topic's own or a merged one.
+pub spec fn Question.is_canceled(self, history: [Entry], confirmation: Entry) -> Bool {
+  opaque
+  is_whole = confirmation.topic == @kin.topic or @kin.merged.has(confirmation.topic)
+  any other in @kin.lineages {
+    (is_whole or other.source == @lineage.source)
+      and (any link in other.links { link.topic.name == confirmation.topic })
+      and is_refused_after(other, @channel_path, @now, history, confirmation.at)
+  }
+}
+
+pub spec fn is_refused_after(
+  lineage: Lineage,
+  channel_path: [Text],
+  now: Moment,
+  history: [Entry],
+  time: Moment,
+) -> Bool {
+  opaque
+  any entry in history {
+    Question { lineage, channel_path, now }.is_refusal(entry) and entry.at > time
+  }
 }
 
 // Whether a name is beneath the link at a given position. A branch that the topic has left is only

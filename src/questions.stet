@@ -141,7 +141,8 @@ fn Catalog.decide_leaf(self, history: [Entry], topic: Str, channel: Str, now: Mo
   claim @is_answer(result, history, topic, channel, now)
 
   path = @channels.path(channel)
-  cutoffs = Cutoffs.new(@lineages[topic], @merged, path, history, now)
+  cutoffs = Cutoffs.new(topic, @lineages[topic], @merged, path, history, now)
+  prove identical(cutoffs.kin(), @kin(topic))
   decisions = @lineages[topic].filter_map(lineage => {
     answer = rules.decide(lineage, path, history, now, cutoffs)
 
@@ -152,5 +153,18 @@ fn Catalog.decide_leaf(self, history: [Entry], topic: Str, channel: Str, now: Mo
   spec person = Person { history, channel_path: path, now }
   prove decisions.any(each => each is :refused(_))
     == any lineage in @lineages[topic] { person.refuses(lineage) }
+  prove every each in decisions { cites_truly(each, history, now) }
+  prove every each in decisions { @leaf_explains(each, history, topic, channel, now) }
+  prove decisions.all(each => each.is_yes()) == @gets_yes(history, topic, channel, now)
+  prove if @gets_yes(history, topic, channel, now) {
+    @leaf_allows_yes(history, topic, channel, now)
+  }
+
+  prove every pause in history {
+    if @is_paused_by(pause, history, topic, channel, now) {
+      any each in decisions { reasons.outlasts(each, pause) }
+    }
+  }
+
   decision.combined(decisions)
 }

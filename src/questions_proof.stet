@@ -44,10 +44,18 @@ spec fn Catalog.all_get(
   }
 }
 
+spec fn Catalog.kin(self, topic: Str) -> Kin {
+  opaque
+  Kin { topic, lineages: @lineages.get(topic) else [], merged: @merged }
+}
+
 spec fn Catalog.gets_yes(self, history: [Entry], topic: Str, channel: Str, now: Moment) -> Bool {
   opaque
   @lineages.has(topic) and @channels.has(channel) and every lineage in @lineages[topic] {
-    reasons.is_yes(Question { lineage, channel_path: @channels.path(channel), now }, history)
+    reasons.is_yes(
+      Question { lineage, channel_path: @channels.path(channel), now, kin: @kin(topic) },
+      history,
+    )
   }
 }
 
@@ -79,7 +87,7 @@ spec fn Catalog.leaf_explains(
   @lineages.has(topic) and @channels.has(channel) and any lineage in @lineages[topic] {
     reasons.explains(
       answer,
-      Question { lineage, channel_path: @channels.path(channel), now },
+      Question { lineage, channel_path: @channels.path(channel), now, kin: @kin(topic) },
       history,
     )
   }
@@ -114,7 +122,7 @@ spec fn Catalog.is_paused_by(
   opaque
   @lineages.has(topic) and @channels.has(channel) and any lineage in @lineages[topic] {
     reasons.is_pausing(
-      Question { lineage, channel_path: @channels.path(channel), now },
+      Question { lineage, channel_path: @channels.path(channel), now, kin: @kin(topic) },
       history,
       pause,
     )
@@ -137,7 +145,9 @@ spec fn Catalog.leaf_allows_yes(
 ) -> Bool {
   opaque
   @lineages.has(topic) and @channels.has(channel) and every lineage in @lineages[topic] {
-    Question { lineage, channel_path: @channels.path(channel), now }.allows_yes(history)
+    Question { lineage, channel_path: @channels.path(channel), now, kin: @kin(topic) }.allows_yes(
+      history
+    )
   }
 }
 
@@ -157,7 +167,9 @@ spec fn Catalog.leaf_demands_yes(
 ) -> Bool {
   opaque
   @lineages.has(topic) and @channels.has(channel) and every lineage in @lineages[topic] {
-    Question { lineage, channel_path: @channels.path(channel), now }.demands_yes(history)
+    Question { lineage, channel_path: @channels.path(channel), now, kin: @kin(topic) }.demands_yes(
+      history
+    )
   }
 }
 

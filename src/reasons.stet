@@ -141,6 +141,7 @@ pub spec fn backs_up(question: Question, history: [Entry], entry: Entry, depth: 
   opaque
   is_confirmation(question, entry, depth)
     and is_accepted(as_of(question, entry.at), history)
+    and not question.is_canceled(history, entry)
     and every other in history {
       if question.is_refusal(other) { other.at <= entry.at }
     }

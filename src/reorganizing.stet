@@ -245,13 +245,9 @@ fn Catalog.inherit(edit self, source: Str, successor: Topic) {
     }
   }
 
-  // Each source's numbers start after those of the sources before it.
   first = @lineages.get(successor.name)?.size else 0
-  inherited = @lineages[source].map(lineage => Lineage {
-    ..lineage.with_subtopic(successor),
-    source: first + lineage.source,
-  })
-
+  inherited =
+    @lineages[source].map(lineage => lineage.with_subtopic(successor).numbered_from(first))
   prove every replaced: Text {
     if @is_handing_over(replaced, source, successor.name) {
       @frame(replaced).fits_all(inherited, successor.name)
@@ -326,6 +322,7 @@ fn Catalog.adopt(edit self, subtopic: Str, source: Str, successor: Topic) {
 
 fn Catalog.retire(edit self, name: Str) {
   claim @topics.is_without(old @topics, name) and @last_move == old @last_move
+  claim identical(@former_names, old @former_names)
   claim every each: Text {
     @retired.has(each) == (each == name or (old @retired).has(each))
   }

@@ -6,7 +6,7 @@ import ./cutoffs { Cutoffs }
 import ./decision { Decision }
 import ./history { Act, Entry }
 import ./lineage { Lineage }
-import ./promises { Question }
+import ./promises { Person, Question }
 import ./reasons
 
 // An entry that bears on the question. A greater depth means a narrower name.
@@ -21,11 +21,13 @@ pub fn decide(
   now: Moment,
   cutoffs: Cutoffs,
 ) -> Decision {
-  spec question = Question { lineage, channel_path, now }
+  spec question = Question { lineage, channel_path, now, kin: cutoffs.kin() }
 
+  proved require cutoffs.fit(question, history)
   claim result.is_yes() == reasons.is_yes(question, history)
   claim reasons.explains(result, question, history)
   claim (result is :refused(_)) == question.is_refused(history)
+  claim (result is :refused(_)) == Person { history, channel_path, now }.refuses(lineage)
   claim if result.is_yes() { question.allows_yes(history) }
   claim if question.demands_yes(history) { result.is_yes() }
   claim every pause in history {
@@ -141,8 +143,7 @@ fn confirmed(
 ) -> Decision {
   claim result is :accepted(_) | :confirmed(_, _) | :unconfirmed(_) | :expired(_)
   claim every case: Case {
-    if case.fits(marks, now)
-        and case.question.lineage == lineage
+    if case.is_of(lineage, marks, now, cutoffs)
         and is_stance(:accepted(acceptance), case.question, case.history) {
       result.is_yes() == reasons.is_confirmed(case.question, case.history)
         and reasons.explains(result, case.question, case.history)
@@ -152,7 +153,7 @@ fn confirmed(
   var decision = Decision.accepted(acceptance)
   for depth, link in lineage.links {
     invariant every case: Case {
-      if case.fits(marks, now) and case.question.lineage == lineage {
+      if case.is_of(lineage, marks, now, cutoffs) {
         is_verdict_above(depth, decision, acceptance, case.question, case.history)
       }
     }
@@ -183,9 +184,7 @@ fn last_confirmation(
   cutoffs: Cutoffs,
 ) -> Entry? {
   claim every case: Case {
-    if case.fits(marks, now)
-        and case.question.lineage == lineage
-        and reasons.is_required(case.question, depth) {
+    if case.is_of(lineage, marks, now, cutoffs) and reasons.is_required(case.question, depth) {
       match result {
         some(entry) => reasons.is_last_backing(case.question, case.history, entry, depth)
         none => reasons.is_missing(case.question, case.history, depth)
@@ -206,18 +205,20 @@ fn last_confirmation(
   latest = (try confirmations.max_by(recency)).entry
   is_canceled = marks.any(mark => mark.entry.act is :refuse and latest.at < mark.entry.at <= now)
   prove every case: Case {
-    if case.fits(marks, now) and case.question.lineage == lineage {
+    if case.is_of(lineage, marks, now, cutoffs) {
       case.history.has(latest)
         and reasons.is_confirmation(case.question, latest, depth)
         and every entry in case.history {
-          if reasons.is_confirmation(case.question, entry, depth) { entry.at <= latest.at }
+          if reasons.is_confirmation(case.question, entry, depth) {
+            entry.at <= latest.at or cutoffs.cancels(entry, lineage)
+          }
         }
     }
   }
 
   counts = not is_canceled and stance(marks, latest.at) is :accepted(_)
   prove every case: Case {
-    if case.fits(marks, now) and case.question.lineage == lineage {
+    if case.is_of(lineage, marks, now, cutoffs) and reasons.is_required(case.question, depth) {
       counts == reasons.backs_up(case.question, case.history, latest, depth)
         and counts == any entry in case.history {
           reasons.backs_up(case.question, case.history, entry, depth)

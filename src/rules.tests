@@ -17,7 +17,13 @@ fn offers_by_sms(history: [Entry], on: Int = 99) -> Decision {
   path: List<Text> = ["all", "phone", "sms"]
   lineages = [offers]
   merged = Set<Text>()
-  decide(offers, path, history, day(on), Cutoffs.new(lineages, merged, path, history, day(on)))
+  decide(
+    offers,
+    path,
+    history,
+    day(on),
+    Cutoffs.new("offers", lineages, merged, path, history, day(on)),
+  )
 }
 
 test "choices about other things leave the default" {

@@ -11,6 +11,10 @@ spec fn Case.fits(self, marks: [Mark], now: Moment) -> Bool {
   @question.now == now and mirrors(@question, @history, marks)
 }
 
+spec fn Case.is_of(self, lineage: Lineage, marks: [Mark], now: Moment, cutoffs: Cutoffs) -> Bool {
+  @question.lineage == lineage and @fits(marks, now) and cutoffs.fit(@question, @history)
+}
+
 spec fn is_outdone(mark: Mark, kept: [Mark]) -> Bool {
   any other in kept {
     other.has_same_place(mark) and other.entry.at >= mark.entry.at
@@ -168,13 +172,14 @@ spec fn is_verdict_above(
   }
 }
 
-// If any confirmation counts, the latest does, so the code needn't look at the others.
+// If any confirmation counts, the latest that isn't canceled does, so the code needn't look at the
+// others.
 proof fn latest_decides(question: Question, history: [Entry], latest: Entry, depth: Int) {
   require reasons.is_confirmation(question, latest, depth)
 
   claim every entry in history {
     if reasons.backs_up(question, history, entry, depth) and entry.at <= latest.at {
-      reasons.backs_up(question, history, latest, depth)
+      reasons.backs_up(question, history, latest, depth) or question.is_canceled(history, latest)
     }
   }
 }
