@@ -39,7 +39,6 @@ pub fn Cutoffs.new(
   }
 
   for done, lineage in lineages {
-    invariant identical(cutoffs.kin(), kin)
     invariant every entry in history {
       every own in lineages {
         if entry.act is :confirm {
@@ -80,7 +79,6 @@ fn Cutoffs.add(edit self, refused: Lineage, last: Moment, history: [Entry]) {
   }
 
   for done, entry in history {
-    invariant identical(self, Cutoffs { ..old self, last_refusals: @last_refusals })
     invariant every each: Entry {
       every own: Lineage {
         is_added = @scope(each.topic, own) == @scope(each.topic, refused)

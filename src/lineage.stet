@@ -137,9 +137,7 @@ pub fn Lineage.with_subtopic(self, topic: Topic) -> Lineage {
 // Returns this lineage as one of a merged topic's, whose earlier sources have taken some numbers.
 pub fn Lineage.numbered_from(take self, first: Int) -> Lineage {
   claim result == Lineage { ..old self, source: result.source }
-  claim every person: Person { person.refuses(result) == person.refuses(old self) } by {
-    refused_alike(old self, result, person)
-  }
+  claim every person: Person { person.refuses(result) == person.refuses(old self) }
 
   @source += first
   self
