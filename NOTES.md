@@ -5,6 +5,7 @@ Each has the answer that the package gives today.
 
 - **Has a topic returned if its new branch is merged with the one whose requirement it kept?** No, since a merge has no date to count confirmations from. If tips left health for marketing, and those two are merged into personal, confirming personal doesn't cover tips until it's moved out and back in.
 - **Should a confirmation of a merged or renamed branch outlast a later merge of two of its subtopics?** Not if one of them has been refused since. It names a merged topic, so that refusal cancels it for both, and here a merge alone can cost a confirmation. That of a plain branch survives.
+- **Does a merged branch's name count as just one source, where it doesn't cover all of a topic's past?** Yes, so a refusal that only reaches the rest doesn't cancel a confirmation by that name. That happens if one source of a merged topic came from the branch, or if the name was retired before the topic moved in and the refusal names a branch that it passed through elsewhere.
 - **Should a merged topic's confirmation count if one source stood refused at its date?** It does, for the other sources, since only a later refusal cancels it. Accept advice, refuse tips, confirm advice and accept it again, and it's on. After refusing advice by name, it would be unconfirmed.
 
 ## Rules that must always hold
@@ -31,7 +32,7 @@ Each has the answer that the package gives today.
 - A pause is cited only if the answer would be yes without it. Of several, the one that ends last is cited, for a branch too.
 - A pause stands against a resume at the same instant. An acceptance doesn't end a pause.
 - A confirmation counts only if an acceptance was in force at its date, and no refusal has canceled it since. One that's good for 30 days has expired at exactly 30 days.
-- A confirmation that names a merged topic, or one that later replaces it or is added beneath it, is canceled by any later refusal that reaches the topic and channel in question, by whatever name. A renamed topic counts as merged.
+- A confirmation that names a merged topic, or one that later replaces it or is added beneath it, is canceled by any later refusal that reaches the topic and channel in question, by whatever name. A renamed topic counts as merged. The third open question has an exception.
 - A confirmation that names just one source of a merge, or a plain branch above the sources, isn't canceled by a refusal that only reaches another source.
 - Where several reasons apply, a refusal is given first, then the default, a missing confirmation, an expired one and a pause. A branch's yes cites a confirmation before a plain acceptance, and that before a default. Among leaves with the same reason, other than a pause, it cites the latest entry.
 - A branch's state follows the answers at that time, so a paused or unconfirmed topic shows as off.
