@@ -294,6 +294,11 @@ pub fn Lineage.has_link_to(self, name: Str) -> Bool { @links.any(link => link.to
 fn Lineage.last_stay(self, branch: Str) -> Int? {
   claim (result is not none) == @has_link_to(branch)
   claim if result is some(at) { 0 <= at < @links.size }
+  claim every link in @links {
+    if link.topic.name == branch and link.left_at is none {
+      result is some(at) and @links[at].left_at is none
+    }
+  }
 
   if not @has_link_to(branch) { return none }
   var last: Int? = none
