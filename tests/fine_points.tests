@@ -1,4 +1,4 @@
-// Today's answers to the open questions in NOTES.md, so that none changes by accident.
+// The rules in NOTES.md about confirmations and merges that were once open questions.
 
 import consent { Topic }
 import ./shop { day, said, shop }
