@@ -11,6 +11,7 @@ import ./src/history
 import ./src/lineage
 import ./src/overview
 import ./src/problem
+import ./src/screen
 import ./src/tree
 
 // The root of both trees, which stands for every topic or every channel.
@@ -27,3 +28,8 @@ pub type Decision = decision.Decision
 pub type State = overview.State
 pub type Row = overview.Row
 pub type Problem = problem.Problem
+
+pub type Screen = screen.Screen
+pub type Heading = screen.Heading
+pub type Checkbox = screen.Checkbox
+pub type Scope = screen.Scope

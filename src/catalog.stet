@@ -1,6 +1,6 @@
 // The topics and channels that people choose among. A call that fails changes nothing.
 
-part questions, questions_proof, reorganizing, moving, ancestry, guarantees
+part questions, questions_proof, settings, reorganizing, moving, ancestry, guarantees
 
 import ./cutoffs { Cutoffs }
 import ./decision { Decision }
@@ -14,6 +14,7 @@ import ./problem { Problem }
 import ./promises { Kin, Person, Question }
 import ./reasons
 import ./rules
+import ./screen { Checkbox, Scope, Screen }
 import ./tree { Tree, is_distinct, root }
 
 // A topic that has been replaced is retired. Entries may still name it, so its name is never

@@ -1,4 +1,4 @@
-// What a settings screen shows for a tree.
+// Which branches of a tree are on, off or mixed.
 
 import ./decision { Decision }
 import ./tree { Tree, root }
