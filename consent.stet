@@ -33,3 +33,4 @@ pub type Screen = screen.Screen
 pub type Heading = screen.Heading
 pub type Checkbox = screen.Checkbox
 pub type Scope = screen.Scope
+pub type Ticks = screen.Ticks

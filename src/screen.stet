@@ -1,6 +1,7 @@
 // What a settings screen shows a person.
 
 import ./decision { Decision }
+import ./problem { Problem }
 import ./tree { Tree, root }
 
 // A topic and a channel. If both are leaves, it's a box.
@@ -23,7 +24,7 @@ pub type Screen {
   pub readonly topics: List<Heading>,
   pub readonly channels: List<Heading>,
   pub readonly boxes: List<Checkbox>,
-}
+} where are_boxes_of(boxes, topics, channels), "must have a box for each pair of leaves, in order"
 
 pub Screen is Equal
 
@@ -41,7 +42,46 @@ internal fn outline(tree: Tree) -> List<Heading> {
     .map(name => Heading { name, depth: tree.path(name).size - 1, is_leaf: tree.is_leaf(name) })
 }
 
+fn are_boxes_of(boxes: [Checkbox], topics: [Heading], channels: [Heading]) -> Bool {
+  rows = topics.filter(heading => heading.is_leaf)
+  columns = channels.filter(heading => heading.is_leaf)
+  if rows.size.checked_mul(columns.size) != boxes.size { return false }
+  for at, box in boxes {
+    topic = rows[at / columns.size].name
+    channel = columns[at % columns.size].name
+    if box.scope.topic != topic or box.scope.channel != channel { return false }
+  }
+
+  true
+}
+
 // Returns the ticked boxes, which are what a form lists if the person changes nothing.
 pub fn Screen.ticked(self) -> List<Scope> {
   @boxes.filter_map(box => if box.is_ticked() { box.scope } else { none })
 }
+
+pub type Ticks = ticked | unticked | mixed
+
+// Says whether the boxes beneath a topic and a channel are all ticked, or none is, or some are.
+pub fn Screen.ticks(self, topic: Str, channel: Str) -> Ticks fails Problem {
+  (top, bottom) = leaves_within(@topics, topic) else fail :unknown_topic(topic)
+  (left, right) = leaves_within(@channels, channel) else fail :unknown_channel(channel)
+  width = count_leaves(@channels)
+  var count = 0
+  for row in top..bottom {
+    count += @boxes[row * width + left..row * width + right].count(box => box.is_ticked())
+  }
+
+  if count == 0 { return :unticked }
+  if count == (bottom - top) * (right - left) { :ticked } else { :mixed }
+}
+
+// Returns where a name's leaves start and end, among all the leaves of an outline.
+fn leaves_within(headings: [Heading], name: Str) -> (Int, Int)? {
+  at = try headings.find_where(heading => heading.name == name)
+  rest = headings[at + 1..]
+  beneath = rest.find_where(heading => heading.depth <= headings[at].depth) else rest.size
+  (count_leaves(headings[..at]), count_leaves(headings[..at + 1 + beneath]))
+}
+
+fn count_leaves(headings: [Heading]) -> Int { headings.count(heading => heading.is_leaf) }

@@ -19,6 +19,9 @@ test "a screen has every box, and those that are paused or unconfirmed are ticke
   ])
 
   expect screen.ticked() == scopes(["receipts by email", "tips by email", "health by email"])
+  expect screen.ticks("account", "email") == :ticked
+  expect screen.ticks("account", "sms") == :unticked
+  expect screen.ticks("account", "all") == :mixed
   expect screen.boxes.filter(box => box.is_ticked()).map(box => box.decision)
     == [Decision.paused(pause), :paused(pause), :unconfirmed(yes)]
 }
@@ -45,4 +48,18 @@ test "a root with nothing beneath it is a leaf" {
 test "showing fails on a history with an unknown name" {
   expect clinic().show([said(:refuse, "tps", 9)], day(5)) fails :unknown_topic("tps")
   expect clinic().show([said(:refuse, "tips", 1, "fax")], day(5)) fails :unknown_channel("fax")
+}
+
+test "a branch of either tree is ticked, unticked or mixed by the boxes beneath it" {
+  screen =
+    shop().show([said(:accept, "news", 1, "phone"), said(:accept, "tips", 1, "push")], day(5))
+  expect screen.ticks("news", "phone") == :ticked
+  expect screen.ticks("news", "all") == :mixed
+  expect screen.ticks("marketing", "email") == :unticked
+  expect screen.ticks("marketing", "phone") == :mixed
+  expect screen.ticks("receipts", "phone") == :unticked
+  expect screen.ticks("tips", "push") == :ticked
+  expect screen.ticks("all", "all") == :mixed
+  expect screen.ticks("tps", "all") fails :unknown_topic("tps")
+  expect screen.ticks("tips", "fax") fails :unknown_channel("fax")
 }
