@@ -1,5 +1,6 @@
 // An answer, with the reason for it.
 
+import json { Json }
 import ./history { Entry }
 import ./reasons { outlasts }
 import ./tree { root }
@@ -13,6 +14,8 @@ pub type Decision =
   | unconfirmed(acceptance: Entry)
   | expired(confirmation: Entry)
   | paused(Entry)
+
+pub Decision is Json
 
 pub fn Decision.is_yes(self) -> Bool {
   match self {

@@ -1,5 +1,6 @@
 // What a settings screen shows a person.
 
+import json { Json }
 import ./decision { Decision }
 import ./problem { Problem }
 import ./tree { Tree, root }
@@ -27,6 +28,7 @@ pub type Screen {
 } where are_boxes_of(boxes, topics, channels), "must have a box for each pair of leaves, in order"
 
 pub Screen is Equal
+pub Screen is Json
 
 internal fn Screen.new(
   at: Moment,

@@ -1,4 +1,5 @@
-import consent { Catalog, Decision, Heading, Topic }
+import consent { Catalog, Decision, Entry, Heading, Screen, Topic }
+import json
 import ./clinic { clinic, scopes }
 import ./shop { day, said, shop }
 
@@ -62,4 +63,27 @@ test "a branch of either tree is ticked, unticked or mixed by the boxes beneath 
   expect screen.ticks("all", "all") == :mixed
   expect screen.ticks("tps", "all") fails :unknown_topic("tps")
   expect screen.ticks("tips", "fax") fails :unknown_channel("fax")
+}
+
+test "a screen reads back from JSON, with its times exact" (at: Moment, until: Moment, id: Text) {
+  history = [
+    Entry { act: :accept, topic: "health", channel: "all", at, id },
+    Entry { act: :confirm, topic: "health", channel: "sms", at },
+    Entry { act: :refuse, topic: "offers", channel: "all", at },
+    Entry { act: :pause(until), topic: "tips", channel: "all", at },
+  ]
+
+  screen = clinic().show(history, at)
+  expect json.decode<Screen>(json.encode(screen)) == screen
+}
+
+test "a screen whose boxes aren't those of its trees can't be read" {
+  text = json.encode(clinic().show([], day(5)))
+  (intact, damaged) = each(
+    (`"topic":"news"`, `"topic":"tips"`),
+    (`"channel":"sms"`, `"channel":"email"`),
+    (`"is_leaf":true`, `"is_leaf":false`),
+  )
+
+  expect json.decode<Screen>(text.replace(intact, damaged)) fails json.Error { .. }
 }
