@@ -7,6 +7,7 @@ pub module
 
 import ./src/catalog
 import ./src/decision
+import ./src/form
 import ./src/history
 import ./src/lineage
 import ./src/overview
@@ -34,3 +35,5 @@ pub type Heading = screen.Heading
 pub type Checkbox = screen.Checkbox
 pub type Scope = screen.Scope
 pub type Ticks = screen.Ticks
+pub type Form = form.Form
+pub type Save = form.Save

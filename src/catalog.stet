@@ -4,6 +4,7 @@ part questions, questions_proof, settings, reorganizing, moving, ancestry, guara
 
 import ./cutoffs { Cutoffs }
 import ./decision { Decision }
+import ./form { Form, Save }
 import ./former_names { FormerNames }
 import ./history { Entry }
 import ./lineage {
@@ -14,7 +15,7 @@ import ./problem { Problem }
 import ./promises { Kin, Person, Question }
 import ./reasons
 import ./rules
-import ./screen { Checkbox, Scope, Screen }
+import ./screen { Checkbox, Scope, Screen, outline }
 import ./tree { Tree, is_distinct, root }
 
 // A topic that has been replaced is retired. Entries may still name it, so its name is never

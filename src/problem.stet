@@ -1,4 +1,4 @@
-// Why a catalog refused a change or a question.
+// Why a catalog refused a change, a question or a save.
 
 pub type Problem =
   | unknown_topic(Text)
@@ -17,6 +17,9 @@ pub type Problem =
   | beneath_a_leaf(Text)
   | before_last_move(Moment)
   | empty_part(Text)
+  | not_after_screen(Moment)
+  | trees_changed
+  | not_a_box(topic: Text, channel: Text)
 
 pub Problem is Shown {
   fn text(self) -> Text {
@@ -37,6 +40,10 @@ pub Problem is Shown {
       :beneath_a_leaf(name) => "nothing can be moved into {name}, which isn't a branch"
       :before_last_move(last) => "a move can't be dated before the last one, at {last}"
       :empty_part(name) => "the part {name} hasn't been given any of the branch's subtopics"
+      :not_after_screen(shown) =>
+        "a save has to be dated after its screen, which was shown at {shown}"
+      :trees_changed => "the topics or channels have changed since the screen was shown"
+      :not_a_box(topic, channel) => "{topic} by {channel} is ticked, but isn't a box on the screen"
     }
   }
 }

@@ -2,11 +2,16 @@
 
 import json { Json }
 import ./decision { Decision }
+import ./history { Act, Entry }
 import ./problem { Problem }
 import ./tree { Tree, root }
 
 // A topic and a channel. If both are leaves, it's a box.
 pub data Scope { topic: Text, channel: Text }
+
+internal fn Scope.entry(self, act: Act, at: Moment) -> Entry {
+  Entry { act, topic: @topic, channel: @channel, at }
+}
 
 pub data Checkbox { scope: Scope, decision: Decision }
 
