@@ -4,7 +4,9 @@ import ./history { Entry }
 import ./screen { Scope }
 
 // `ticked` has every box that the person has left ticked or newly ticked. Any other is unticked.
-pub data Form { ticked: List<Scope> }
+// A stop refuses a topic and a channel, each a leaf or a branch, with all that's added to them
+// later.
+pub data Form { ticked: List<Scope>, stops: List<Scope> = [] }
 
 // The caller stores the entries.
 pub data Save { entries: List<Entry> = [] }

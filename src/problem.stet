@@ -20,6 +20,7 @@ pub type Problem =
   | not_after_screen(Moment)
   | trees_changed
   | not_a_box(topic: Text, channel: Text)
+  | unknown_stop(topic: Text, channel: Text)
 
 pub Problem is Shown {
   fn text(self) -> Text {
@@ -44,6 +45,8 @@ pub Problem is Shown {
         "a save has to be dated after its screen, which was shown at {shown}"
       :trees_changed => "the topics or channels have changed since the screen was shown"
       :not_a_box(topic, channel) => "{topic} by {channel} is ticked, but isn't a box on the screen"
+      :unknown_stop(topic, channel) =>
+        "the stop of {topic} by {channel} has a name that isn't on the screen"
     }
   }
 }

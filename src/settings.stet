@@ -5,10 +5,7 @@ part of catalog
 // Returns both trees and every box, with its decision at a given time.
 pub fn Catalog.show(self, history: [Entry], now: Moment) -> Screen fails Problem {
   @check_question(history, root, root)
-  boxes = @boxes().map(scope => Checkbox {
-    scope,
-    decision: @decide_leaf(history, scope.topic, scope.channel, now),
-  })
+  boxes = @boxes().map(scope => Checkbox { scope, decision: @decide_box(history, scope, now) })
 
   Screen.new(now, @topics, @channels, boxes)
 }
@@ -18,12 +15,23 @@ pub fn Catalog.show(self, history: [Entry], now: Moment) -> Screen fails Problem
 pub fn Catalog.save(self, history: [Entry], screen: Screen, form: Form, now: Moment) -> Save
     fails Problem {
   @check_save(history, screen, form, now)
+  stopped = Set.of(form.stops)
+  stops = stopped.map(stop => stop.entry(:refuse, now))
   shown = Set.of(screen.ticked())
-  ticked = Set.of(form.ticked)
-  var save = Save {}
+  ticked = Set.of(form.ticked).difference(stopped)
+
+  // A stop turns off all that it reaches, except what's accepted more narrowly at the same instant.
+  this_instant = history.filter(entry => entry.act is :accept and entry.at == now) + stops
+
+  var save = Save { entries: stops }
   for box in @boxes() {
-    if shown.has(box) and not ticked.has(box) { save.entries.push(box.entry(:refuse, now)) }
-    if ticked.has(box) and not shown.has(box) { save.entries.push(box.entry(:accept, now)) }
+    if not ticked.has(box) {
+      if shown.has(box) and @decide_box(this_instant, box, now) is not :refused(_) {
+        save.entries.push(box.entry(:refuse, now))
+      }
+    } else if not shown.has(box) or @reaches(stops, box) {
+      save.entries.push(box.entry(:accept, now))
+    }
   }
 
   save
@@ -38,6 +46,10 @@ fn Catalog.check_save(self, history: [Entry], screen: Screen, form: Form, now: M
 
   for box in form.ticked {
     if not @is_box(box) { fail :not_a_box(box.topic, box.channel) }
+  }
+
+  for stop in form.stops {
+    if not @has_scope(stop) { fail :unknown_stop(stop.topic, stop.channel) }
   }
 
   @check_question(history, root, root)
@@ -55,4 +67,16 @@ fn Catalog.is_box(self, scope: Scope) -> Bool {
 fn Catalog.boxes(self) -> List<Scope> {
   channels = @channels.leaves(root)
   @topics.leaves(root).flat_map(topic => channels.map(channel => Scope { topic, channel }))
+}
+
+fn Catalog.decide_box(self, history: [Entry], box: Scope, now: Moment) -> Decision {
+  @decide_leaf(history, box.topic, box.channel, now)
+}
+
+// Whether any of some entries reaches a box, which it may do by a name that's no longer above it.
+fn Catalog.reaches(self, entries: [Entry], box: Scope) -> Bool {
+  path = @channels.path(box.channel)
+  @lineages[box.topic].any(
+    lineage => entries.any(entry => path.has(entry.channel) and lineage.depth(entry) is not none)
+  )
 }

@@ -1,14 +1,14 @@
 // Saving a screen. Unless a test says otherwise, it's shown on day 5 and saved on day 7.
 
-import consent { Form, Problem, Save, Screen, Topic }
+import consent { Entry, Form, Problem, Save, Screen, Topic }
 import json
 import ./clinic { clinic, scopes }
 import ./shop { day, said }
 
 // Returns a form that's as the screen was shown, but for some changes.
-fn changed(screen: Screen, tick: [Str] = [], untick: [Str] = []) -> Form {
+fn changed(screen: Screen, tick: [Str] = [], untick: [Str] = [], stop: [Str] = []) -> Form {
   kept = screen.ticked().filter(box => not scopes(untick).has(box))
-  Form { ticked: kept + scopes(tick) }
+  Form { ticked: kept + scopes(tick), stops: scopes(stop) }
 }
 
 test "saving a screen unchanged gives no entries" {
@@ -52,24 +52,97 @@ test "ticking a merged topic, even twice, gives one acceptance and turns it on" 
   expect catalog.decide(history + save.entries, "service", "email", day(7)).is_yes()
 }
 
+test "one form can say nothing but offers, and its stop covers topics that are added later" {
+  var catalog = clinic()
+  var history: List<Entry> = [said(:accept, "marketing", 1)]
+  screen = catalog.show(history, day(5))
+  others = ["offers by sms", "news by email", "news by sms"]
+  form = changed(screen, untick: others, stop: ["marketing by all"])
+  for today in [7, 8] {
+    save = catalog.save(history, screen, form, day(today))
+    expect save == Save {
+      entries: [said(:refuse, "marketing", today), said(:accept, "offers", today, "email")],
+    }
+
+    history.extend(save.entries)
+    expect catalog.decide(history, "offers", "email", day(today)).is_yes()
+  }
+
+  catalog.add_topic(Topic { name: "events", on_by_default: ["all"] }, under: "marketing")
+  expect catalog.decide(history, "events", "all", day(8)) == :refused(said(:refuse, "marketing", 8))
+}
+
+test "stops come first, once each, and cancel confirmations" {
+  catalog = clinic()
+  history = [said(:accept, "health", 1), said(:confirm, "health", 2)]
+  form = Form {
+    ticked: scopes(["health by email"]),
+    stops: scopes(["all by sms", "all by all", "all by sms"]),
+  }
+
+  save = catalog.save(history, catalog.show(history, day(5)), form, day(7))
+  yes = said(:accept, "health", 7, "email")
+  expect save == Save { entries: [said(:refuse, "all", 7, "sms"), said(:refuse, "all", 7), yes] }
+  expect catalog.decide(history + save.entries, "health", "email", day(7)) == :unconfirmed(yes)
+}
+
+test "a box that a stop names exactly counts as unticked" {
+  var catalog = clinic()
+  history = [said(:refuse, "tips", 1)]
+  catalog.merge(["receipts", "tips"], Topic { name: "service" })
+  screen = catalog.show(history, day(5))
+  form = changed(screen, tick: ["offers by sms"], stop: ["offers by sms"])
+  expect catalog.save(history, screen, form, day(7))
+    == Save { entries: [said(:refuse, "offers", 7, "sms")] }
+
+  ticked = clinic().show([], day(5))
+  expect clinic().save([], ticked, changed(ticked, stop: ["tips by email"]), day(7))
+    == Save { entries: [said(:refuse, "tips", 7, "email")] }
+}
+
+test "an unticked box gets its own refusal if an acceptance of the same instant escapes the stop" {
+  catalog = clinic()
+  screen = catalog.show([], day(5))
+  history = [said(:accept, "tips", 7)]
+  save =
+    catalog.save(history, screen, Form { ticked: [], stops: scopes(["account by all"]) }, day(7))
+  expect save.entries == [said(:refuse, "account", 7), said(:refuse, "tips", 7, "email")]
+  expect catalog.state(history + save.entries, "account", "email", day(7)) == :off
+}
+
+test "a ticked box stays on if a stop reaches it by a branch that it's about to leave" {
+  var catalog = clinic()
+  catalog.move("tips", under: "marketing", at: day(9))
+  screen = catalog.show([], day(5))
+  form = changed(screen, untick: ["receipts by email"], stop: ["account by all"])
+  save = catalog.save([], screen, form, day(7))
+  expect save.entries == [said(:refuse, "account", 7), said(:accept, "tips", 7, "email")]
+  expect catalog.decide(save.entries, "tips", "email", day(each(7, 10))).is_yes()
+  expect catalog.save([], screen, form, day(10)).entries == [said(:refuse, "account", 10)]
+}
+
 test "a save fails on the first of its problems" {
   screen = clinic().show([], day(5))
   var moved = clinic()
   moved.move("tips", under: "marketing", at: day(6))
   fax = [said(:refuse, "tips", 1, "fax")]
-  branch = changed(screen, tick: ["marketing by email"])
+  branch = changed(screen, tick: ["marketing by email"], stop: ["nonsense by all"])
+  nonsense = changed(screen, stop: ["nonsense by all"])
   expect moved.save(fax, screen, branch, day(each(4, 5))) fails :not_after_screen(_)
   expect moved.save(fax, screen, branch, day(7)) fails :trees_changed
   expect clinic().save(fax, screen, branch, day(7)) fails :not_a_box("marketing", "email")
+  expect clinic().save(fax, screen, nonsense, day(7)) fails :unknown_stop("nonsense", "all")
   expect clinic().save(fax, screen, changed(screen), day(7)) fails :unknown_channel("fax")
 }
 
-test "a form can only tick a pair of leaves" {
+test "a form can only tick a pair of leaves, and stop names that are on the screen" {
   var catalog = clinic()
   catalog.merge(["news"], Topic { name: "digest" })
   screen = catalog.show([], day(5))
   name = each("tips by all", "tips by fax", "nonsense by sms", "news by sms")
   expect catalog.save([], screen, changed(screen, tick: [name]), day(7)) fails :not_a_box(_, _)
+  stop = each("tips by fax", "email by tips", "news by all")
+  expect catalog.save([], screen, changed(screen, stop: [stop]), day(7)) fails :unknown_stop(_, _)
 }
 
 test "any change to either tree fails a save" {
@@ -93,4 +166,6 @@ test "a save's problems say why" {
     == "the topics or channels have changed since the screen was shown"
   expect "{Problem.not_a_box("marketing", "email")}"
     == "marketing by email is ticked, but isn't a box on the screen"
+  expect "{Problem.unknown_stop("nonsense", "all")}"
+    == "the stop of nonsense by all has a name that isn't on the screen"
 }
