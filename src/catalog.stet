@@ -15,7 +15,7 @@ import ./problem { Problem }
 import ./promises { Kin, Person, Question }
 import ./reasons
 import ./rules
-import ./screen { Checkbox, Scope, Screen, outline }
+import ./screen { Checkbox, Scope, Screen, is_ticked, outline }
 import ./tree { Tree, is_distinct, root }
 
 // A topic that has been replaced is retired. Entries may still name it, so its name is never

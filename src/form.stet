@@ -8,5 +8,6 @@ import ./screen { Scope }
 // later.
 pub data Form { ticked: List<Scope>, stops: List<Scope> = [] }
 
-// The caller stores the entries.
-pub data Save { entries: List<Entry> = [] }
+// The caller stores the entries. The boxes that are held back would have been accepted, but have
+// been turned off since the screen was shown.
+pub data Save { entries: List<Entry> = [], held_back: List<Scope> = [] }

@@ -23,6 +23,8 @@ pub fn Catalog.save(self, history: [Entry], screen: Screen, form: Form, now: Mom
   // A stop turns off all that it reaches, except what's accepted more narrowly at the same instant.
   this_instant = history.filter(entry => entry.act is :accept and entry.at == now) + stops
 
+  recent = history.filter(entry => entry.act is :refuse and screen.at < entry.at <= now)
+
   var save = Save { entries: stops }
   for box in @boxes() {
     if not ticked.has(box) {
@@ -30,7 +32,13 @@ pub fn Catalog.save(self, history: [Entry], screen: Screen, form: Form, now: Mom
         save.entries.push(box.entry(:refuse, now))
       }
     } else if not shown.has(box) or @reaches(stops, box) {
-      save.entries.push(box.entry(:accept, now))
+      is_turned_off =
+        (shown.has(box) or @reaches(recent, box)) and not is_ticked(@decide_box(history, box, now))
+      if is_turned_off {
+        save.held_back.push(box)
+      } else {
+        save.entries.push(box.entry(:accept, now))
+      }
     }
   }
 

@@ -121,6 +121,57 @@ test "a ticked box stays on if a stop reaches it by a branch that it's about to 
   expect catalog.save([], screen, form, day(10)).entries == [said(:refuse, "account", 10)]
 }
 
+test "what has been refused since the screen was shown is held back" {
+  catalog = clinic()
+  screen = catalog.show([], day(5))
+  tick = ["news by email", "tips by sms"]
+  news = said(:accept, "news", 7, "email")
+  history = [said(:refuse, "account", each(6, 7))]
+  expect catalog.save(history, screen, changed(screen, tick), day(7))
+    == Save { entries: [news], held_back: scopes(["tips by sms"]) }
+  expect catalog.save(history, screen, changed(screen, tick, stop: ["all by email"]), day(7))
+    == Save {
+      entries: [said(:refuse, "all", 7, "email"), news],
+      held_back: scopes(["receipts by email", "tips by email", "tips by sms"]),
+    }
+}
+
+test "a refusal holds nothing back if it's dated after the save, or not after the screen" {
+  catalog = clinic()
+  screen = catalog.show([], day(5))
+  form = changed(screen, tick: ["news by email", "tips by sms"])
+  expect catalog.save([said(:refuse, "account", each(8, 5, 4))], screen, form, day(7))
+    == Save { entries: [said(:accept, "news", 7, "email"), said(:accept, "tips", 7, "sms")] }
+}
+
+test "nor does one that has been lifted again" {
+  catalog = clinic()
+  screen = catalog.show([], day(5))
+  history = [said(:refuse, "all", 6), said(:accept, "news", 6)]
+  expect catalog.save(history, screen, changed(screen, tick: ["news by sms"]), day(7))
+    == Save { entries: [said(:accept, "news", 7, "sms")] }
+}
+
+test "a box that was shown ticked is held back, whatever has turned it off" {
+  var catalog = clinic()
+  history = [said(:refuse, "marketing", 1)]
+  screen = catalog.show(history, day(5))
+  for under in ["marketing", "account"] { catalog.move("tips", under, at: day(6)) }
+  form = changed(screen, untick: ["receipts by email"], stop: ["all by all"])
+  expect catalog.save(history, screen, form, day(7))
+    == Save { entries: [said(:refuse, "all", 7)], held_back: scopes(["tips by email"]) }
+}
+
+test "an unsubscribe by a retired name holds back what it reaches" {
+  var catalog = clinic()
+  catalog.merge(["offers", "news"], Topic { name: "digest" })
+  catalog.move("digest", under: "account", at: day(2))
+  screen = catalog.show([], day(5))
+  history = [said(:refuse, each("news", "marketing"), 6)]
+  expect catalog.save(history, screen, changed(screen, tick: ["digest by sms"]), day(7))
+    == Save { held_back: scopes(["digest by sms"]) }
+}
+
 test "a save fails on the first of its problems" {
   screen = clinic().show([], day(5))
   var moved = clinic()
