@@ -9,5 +9,10 @@ import ./screen { Scope }
 pub data Form { ticked: List<Scope>, stops: List<Scope> = [] }
 
 // The caller stores the entries. The boxes that are held back would have been accepted, but have
-// been turned off since the screen was shown.
-pub data Save { entries: List<Entry> = [], held_back: List<Scope> = [] }
+// been turned off since the screen was shown. Those to confirm are accepted, and are then
+// unconfirmed or expired. Both lists are in the screen's order.
+pub data Save {
+  entries: List<Entry> = [],
+  held_back: List<Scope> = [],
+  to_confirm: List<Scope> = [],
+}

@@ -22,8 +22,8 @@ pub fn Catalog.save(self, history: [Entry], screen: Screen, form: Form, now: Mom
 
   // A stop turns off all that it reaches, except what's accepted more narrowly at the same instant.
   this_instant = history.filter(entry => entry.act is :accept and entry.at == now) + stops
-
   recent = history.filter(entry => entry.act is :refuse and screen.at < entry.at <= now)
+  var with_stops = history + stops
 
   var save = Save { entries: stops }
   for box in @boxes() {
@@ -37,7 +37,17 @@ pub fn Catalog.save(self, history: [Entry], screen: Screen, form: Form, now: Mom
       if is_turned_off {
         save.held_back.push(box)
       } else {
-        save.entries.push(box.entry(:accept, now))
+        acceptance = box.entry(:accept, now)
+        save.entries.push(acceptance)
+
+        // Other boxes' entries don't reach this one, and would make a large form take quadratic
+        // time.
+        with_stops.push(acceptance)
+        if @decide_box(with_stops, box, now) is :unconfirmed(_) | :expired(_) {
+          save.to_confirm.push(box)
+        }
+
+        _ = with_stops.pop()
       }
     }
   }

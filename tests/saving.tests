@@ -31,6 +31,7 @@ test "each changed box gets an entry, in the screen's order" {
       said(:refuse, "tips", 7, "email"),
       said(:accept, "health", 7, "email"),
     ],
+    to_confirm: scopes(["health by email"]),
   }
 
   after = history + save.entries
@@ -82,7 +83,11 @@ test "stops come first, once each, and cancel confirmations" {
 
   save = catalog.save(history, catalog.show(history, day(5)), form, day(7))
   yes = said(:accept, "health", 7, "email")
-  expect save == Save { entries: [said(:refuse, "all", 7, "sms"), said(:refuse, "all", 7), yes] }
+  expect save == Save {
+    entries: [said(:refuse, "all", 7, "sms"), said(:refuse, "all", 7), yes],
+    to_confirm: scopes(["health by email"]),
+  }
+
   expect catalog.decide(history + save.entries, "health", "email", day(7)) == :unconfirmed(yes)
 }
 
@@ -170,6 +175,29 @@ test "an unsubscribe by a retired name holds back what it reaches" {
   history = [said(:refuse, each("news", "marketing"), 6)]
   expect catalog.save(history, screen, changed(screen, tick: ["digest by sms"]), day(7))
     == Save { held_back: scopes(["digest by sms"]) }
+}
+
+test "an accepted box is listed for confirmation unless it has one that's still good" {
+  var catalog = clinic()
+  catalog.add_topic(Topic { name: "labs", confirmation: :good_for(24h) })
+  screen = catalog.show([], day(4))
+  form = changed(screen, tick: ["labs by sms", "labs by email", "health by sms", "health by email"])
+  history = [
+    said(:accept, "all", 5),
+    said(:confirm, "health", 5, "sms"),
+    said(:confirm, "labs", 6, "sms"),
+    said(:pause(day(9)), "all", 6),
+  ]
+
+  expect catalog.save(history, screen, form, day(7)).to_confirm
+    == scopes(["health by email", "labs by email", "labs by sms"])
+}
+
+test "a box that's held back isn't listed for confirmation" {
+  screen = clinic().show([], day(5))
+  form = changed(screen, tick: ["health by sms"])
+  expect clinic().save([said(:refuse, "health", 6)], screen, form, day(7))
+    == Save { held_back: scopes(["health by sms"]) }
 }
 
 test "a save fails on the first of its problems" {
