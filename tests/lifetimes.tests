@@ -4,7 +4,7 @@ import consent { Act, Catalog, Confirmation, Decision, Entry, Problem, Row, Topi
 import ./shop { day, named, said, shop }
 
 // A number picks one of the names that there are at the time.
-type Step =
+pub type Step =
   | accept(u8, u8)
   | refuse(u8, u8)
   | confirm(u8, u8)
@@ -23,14 +23,14 @@ const channels: List<Text> = ["all", "email", "phone", "sms"]
 // A topic's old branches are those that it was moved out of, those that were replaced while it was
 // within them, and those of the topics that it replaced or was put beneath. Its old names are those
 // of the topics that it replaced.
-type World {
-  catalog: Catalog,
-  history: List<Entry> = [],
-  used_names: List<Text> = [],
+pub type World {
+  pub catalog: Catalog,
+  pub history: List<Entry> = [],
+  pub used_names: List<Text> = [],
   old_branches: Map<Text, Set<Text>> = Map(),
   old_names: Map<Text, Set<Text>> = Map(),
   emptied: List<Text> = [],
-  today: Int = 0,
+  pub today: Int = 0,
 }
 
 fn World.new(take catalog: Catalog) -> World {
@@ -40,7 +40,7 @@ fn World.new(take catalog: Catalog) -> World {
   world
 }
 
-fn pick(names: [Text], number: u8) -> Text { names[Int(number) % names.size] }
+pub fn pick(names: [Text], number: u8) -> Text { names[Int(number) % names.size] }
 
 fn World.rows(self) -> List<Row> { @catalog.topic_overview([], "email", day(0)) }
 
@@ -354,10 +354,10 @@ test "no reorganization lifts a refusal, or keeps a later choice from working" (
 }
 
 // Steps alone seldom empty a branch, so each round also moves a topic into a branch.
-type Round { step: Step, topic: u8, branch: u8 }
-type Rounds = List<Round> where it.size <= 12
+pub type Round { step: Step, topic: u8, branch: u8 }
+pub type Rounds = List<Round> where it.size <= 12
 
-fn World.after(rounds: [Round]) -> World {
+pub fn World.after(rounds: [Round]) -> World {
   var catalog = shop()
   for leaf in ["offers", "news", "receipts", "tips"] {
     catalog.add_branch(Topic { name: "all {leaf}" }, above: leaf)
