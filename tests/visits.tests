@@ -12,7 +12,14 @@ type Deed = accept | refuse | confirm | pause
 type Event { deed: Deed, topic: u8, channel: u8, on: Offset }
 
 // The screen is `early` days before the last reorganization or, if that's negative, after it.
-type Plan { events: List<Event>, flips: List<u8>, stops: List<(u8, u8)>, early: Offset }
+// Events alone seldom make a good confirmation, so a plan may have a day on which health gets one.
+type Plan {
+  events: List<Event>,
+  flips: List<u8>,
+  stops: List<(u8, u8)>,
+  early: Offset,
+  confirmed_on: Offset?,
+}
 
 type Visit { catalog: Catalog, history: List<Entry>, screen: Screen, form: Form, now: Moment }
 
@@ -21,10 +28,10 @@ const channels: List<Text> = ["all", "email", "phone", "sms", "push"]
 fn Visit.new(rounds: Rounds, plan: Plan) -> Visit {
   world = World.after(rounds)
   var catalog = copy world.catalog
-  catalog.add_topic(Topic { name: "health", confirmation: :good_for(48h) })
+  catalog.add_topic(Topic { name: "health", confirmation: :good_for(24h) })
   names = ["health"] + world.used_names
   shown_on = world.today - plan.early
-  history = world.history + plan.events.map(event => {
+  var history = world.history + plan.events.map(event => {
     on = shown_on + event.on
     act: Act = match event.deed {
       :accept => :accept
@@ -36,8 +43,13 @@ fn Visit.new(rounds: Rounds, plan: Plan) -> Visit {
     said(act, pick(names, event.topic), on, pick(channels, event.channel))
   })
 
+  if plan.confirmed_on is some(on) {
+    for act in [Act.accept, Act.confirm] { history.push(said(act, "health", shown_on + on)) }
+  }
+
   screen = catalog.show(history, day(shown_on))
-  flipped = plan.flips.map(flip => screen.boxes[Int(flip) % screen.boxes.size].scope)
+  boxes = screen.boxes.reversed()  // Small numbers are the likeliest, and pick health.
+  flipped = plan.flips.map(flip => boxes[Int(flip) % boxes.size].scope)
   ticked = flipped.filter(box => not screen.ticked().has(box))
     + screen.ticked().filter(box => not flipped.has(box))
   topics = screen.topics.map(heading => heading.name)
