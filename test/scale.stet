@@ -1,6 +1,7 @@
 // Asks about a catalog and histories far larger than a real service has, and prints the times.
 
-import consent { Act, Catalog, Entry, Topic }
+import consent { Act, Catalog, Entry, Form, Scope, Screen, Topic }
+import json
 
 data WrongAnswer { job: Text }
 
@@ -30,6 +31,35 @@ fn large_catalog() -> Catalog {
   catalog
 }
 
+fn time_screens(catalog: Catalog, history: [Entry], now: Moment) {
+  timed("a screen of 100,000 boxes", () => catalog.show(history, now).ticked().size == 50_000)
+  screen = catalog.show(history, now)
+  timed(
+    "writing it as JSON and reading it back",
+    () => json.try_decode<Screen>(json.encode(screen)) == screen,
+  )
+  timed(
+    "the ticks of each of its topics",
+    () => screen.topics.count(topic => screen.ticks(topic.name, "all") == :ticked) == 50 * 101,
+  )
+
+  flipped = screen.boxes.filter(box => not box.is_ticked()).map(box => box.scope)
+  timed(
+    "saving it with every box changed",
+    () => catalog.save(history, screen, Form { ticked: flipped }, now + 1m).entries.size == 100_000,
+  )
+
+  form = Form {
+    ticked: screen.boxes.map(box => box.scope),
+    stops: List.filled_by(100, at => Scope { topic: "b{at}", channel: "all" }),
+  }
+
+  timed(
+    "saving it with 100 stops and every box ticked",
+    () => catalog.save(history, screen, form, now + 1m).entries.size == 100_100,
+  )
+}
+
 fn main() {
   var catalog = large_catalog()
   now = minute(1_000_000)
@@ -48,6 +78,8 @@ fn main() {
     "an overview of 10,000 topics on 10 channels",
     () => catalog.topic_overview(usual, "all", now).count(row => row.state == :off) == 50 * 101,
   )
+
+  time_screens(catalog, usual, now)
 
   // No acceptance but the last lifts any of the refusals.
   toggled = List.filled_by(100_000, at => if at % 2 == 0 {
