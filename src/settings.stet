@@ -15,44 +15,84 @@ pub fn Catalog.show(self, history: [Entry], now: Moment) -> Screen fails Problem
 pub fn Catalog.save(self, history: [Entry], screen: Screen, form: Form, now: Moment) -> Save
     fails Problem {
   @check_save(history, screen, form, now)
+  saving = Saving.new(history, screen, form, now)
+  outcomes = @boxes().map(box => (box, @outcome(saving, box)))
+  changes = outcomes.filter_map(((box, outcome)) => match outcome {
+    :refused => box.entry(:refuse, now)
+    :accepted => box.entry(:accept, now)
+    :held_back | :no_entry => none
+  })
+
+  Save {
+    entries: saving.stops + changes,
+    held_back: boxes_with(:held_back, outcomes),
+    to_confirm: @unconfirmed_among(boxes_with(:accepted, outcomes), history + saving.stops, now),
+  }
+}
+
+// What a save goes by, for all of its boxes. `shown` and `ticked` are the ticks on the screen and
+// on the form, and `recent` has the refusals since the screen. `this_instant` has the stops and the
+// only acceptances that can be exceptions to them.
+type Saving {
+  history: [Entry],
+  now: Moment,
+  shown: Set<Scope>,
+  ticked: Set<Scope>,
+  stops: List<Entry>,
+  this_instant: List<Entry>,
+  recent: List<Entry>,
+}
+
+fn Saving.new(history: [Entry], screen: Screen, form: Form, now: Moment) -> Saving {
   stopped = Set.of(form.stops)
   stops = stopped.map(stop => stop.entry(:refuse, now))
-  shown = Set.of(screen.ticked())
-  ticked = Set.of(form.ticked).difference(stopped)
+  Saving {
+    history,
+    now,
+    shown: Set.of(screen.ticked()),
+    ticked: Set.of(form.ticked).difference(stopped),
+    stops,
+    this_instant: history.filter(entry => entry.act is :accept and entry.at == now) + stops,
+    recent: history.filter(entry => entry.act is :refuse and screen.at < entry.at <= now),
+  }
+}
 
-  // A stop turns off all that it reaches, except what's accepted more narrowly at the same instant.
-  this_instant = history.filter(entry => entry.act is :accept and entry.at == now) + stops
-  recent = history.filter(entry => entry.act is :refuse and screen.at < entry.at <= now)
-  var with_stops = history + stops
+type Outcome = refused | accepted | held_back | no_entry
 
-  var save = Save { entries: stops }
-  for box in @boxes() {
-    if not ticked.has(box) {
-      if shown.has(box) and @decide_box(this_instant, box, now) is not :refused(_) {
-        save.entries.push(box.entry(:refuse, now))
-      }
-    } else if not shown.has(box) or @reaches(stops, box) {
-      is_turned_off =
-        (shown.has(box) or @reaches(recent, box)) and not is_ticked(@decide_box(history, box, now))
-      if is_turned_off {
-        save.held_back.push(box)
-      } else {
-        acceptance = box.entry(:accept, now)
-        save.entries.push(acceptance)
-
-        // Other boxes' entries don't reach this one, and would make a large form take quadratic
-        // time.
-        with_stops.push(acceptance)
-        if @decide_box(with_stops, box, now) is :unconfirmed(_) | :expired(_) {
-          save.to_confirm.push(box)
-        }
-
-        _ = with_stops.pop()
-      }
-    }
+fn Catalog.outcome(self, saving: Saving, box: Scope) -> Outcome {
+  was_ticked = saving.shown.has(box)
+  if not saving.ticked.has(box) {
+    needs_refusal =
+      was_ticked and @decide_box(saving.this_instant, box, saving.now) is not :refused(_)
+    return if needs_refusal { :refused } else { :no_entry }
   }
 
-  save
+  if was_ticked and not @reaches(saving.stops, box) { return :no_entry }
+  is_turned_off = (was_ticked or @reaches(saving.recent, box))
+    and not is_ticked(@decide_box(saving.history, box, saving.now))
+  if is_turned_off { :held_back } else { :accepted }
+}
+
+fn boxes_with(wanted: Outcome, outcomes: [(Scope, Outcome)]) -> List<Scope> {
+  outcomes.filter_map(((box, outcome)) => if outcome == wanted { box } else { none })
+}
+
+// Returns the boxes that are unconfirmed or expired once they're accepted. One box's acceptance
+// doesn't reach another, and adding them all at once would make a large form take quadratic time.
+fn Catalog.unconfirmed_among(
+  self,
+  boxes: [Scope],
+  take history: List<Entry>,
+  now: Moment,
+) -> List<Scope> {
+  var unconfirmed = List<Scope>()
+  for box in boxes {
+    history.push(box.entry(:accept, now))
+    if @decide_box(history, box, now) is :unconfirmed(_) | :expired(_) { unconfirmed.push(box) }
+    _ = history.pop()
+  }
+
+  unconfirmed
 }
 
 fn Catalog.check_save(self, history: [Entry], screen: Screen, form: Form, now: Moment)
