@@ -1,6 +1,13 @@
 // The topics and channels that people choose among. A call that fails changes nothing.
 
-part questions, questions_proof, settings, reorganizing, moving, ancestry, guarantees
+part questions
+part questions_proof
+part settings
+part settings_proof
+part reorganizing
+part moving
+part ancestry
+part guarantees
 
 import ./cutoffs { Cutoffs }
 import ./decision { Decision }

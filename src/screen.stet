@@ -92,3 +92,7 @@ fn leaves_within(headings: [Heading], name: Str) -> (Int, Int)? {
 }
 
 fn count_leaves(headings: [Heading]) -> Int { headings.count(heading => heading.is_leaf) }
+
+pub proof fn screens_read_back(screen: Screen) {
+  claim json.try_decode<Screen>(json.encode(screen)) == screen
+}

@@ -4,6 +4,20 @@ part of catalog
 
 // Returns both trees and every box, with its decision at a given time.
 pub fn Catalog.show(self, history: [Entry], now: Moment) -> Screen fails Problem {
+  claim succeeds == @knows_names(history, root, root)
+  claim if succeeds {
+    result.at == now and every box in result.boxes {
+      @has_box(box.scope)
+        and @is_answer(box.decision, history, box.scope.topic, box.scope.channel, now)
+    }
+  }
+
+  claim every scope: Scope {
+    if succeeds and @has_box(scope) {
+      any box in result.boxes { box.scope == scope }
+    }
+  }
+
   @check_question(history, root, root)
   boxes = @boxes().map(scope => Checkbox { scope, decision: @decide_box(history, scope, now) })
 
@@ -14,6 +28,33 @@ pub fn Catalog.show(self, history: [Entry], now: Moment) -> Screen fails Problem
 // history is as it now is, and the screen is the one that they were shown.
 pub fn Catalog.save(self, history: [Entry], screen: Screen, form: Form, now: Moment) -> Save
     fails Problem {
+  spec visit = Visit { history, screen, form, now }
+
+  claim if succeeds { now > screen.at }
+  claim if succeeds {
+    every entry in result.entries { @may_save(visit, entry) }
+  }
+
+  claim if succeeds {
+    every box in result.held_back { @may_hold_back(visit, box) }
+  }
+
+  claim if succeeds {
+    every stop in form.stops { result.entries.has(stop.entry(:refuse, now)) }
+  }
+
+  claim every box: Scope {
+    if succeeds and @has_box(box) and visit.was_ticked(box) and not visit.is_ticked(box) {
+      result.entries.has(box.entry(:refuse, now)) or @is_turned_off_by_stop(visit, box)
+    }
+  }
+
+  claim every box: Scope {
+    if succeeds and @is_asked_for(visit, box) {
+      result.entries.has(box.entry(:accept, now)) or result.held_back.has(box)
+    }
+  }
+
   @check_save(history, screen, form, now)
   saving = Saving.new(history, screen, form, now)
   outcomes = @boxes().map(box => (box, @outcome(saving, box)))
@@ -44,6 +85,8 @@ type Saving {
 }
 
 fn Saving.new(history: [Entry], screen: Screen, form: Form, now: Moment) -> Saving {
+  claim result.is_of(Visit { history, screen, form, now })
+
   stopped = Set.of(form.stops)
   stops = stopped.map(stop => stop.entry(:refuse, now))
   Saving {
@@ -60,6 +103,12 @@ fn Saving.new(history: [Entry], screen: Screen, form: Form, now: Moment) -> Savi
 type Outcome = refused | accepted | held_back | no_entry
 
 fn Catalog.outcome(self, saving: Saving, box: Scope) -> Outcome {
+  claim every visit: Visit {
+    if saving.is_of(visit) and @has_box(box) { @is_outcome(result, visit, box) }
+  } by {
+    @this_instant_decides(saving, visit, box)
+  }
+
   was_ticked = saving.shown.has(box)
   if not saving.ticked.has(box) {
     needs_refusal =
@@ -97,6 +146,8 @@ fn Catalog.unconfirmed_among(
 
 fn Catalog.check_save(self, history: [Entry], screen: Screen, form: Form, now: Moment)
     fails Problem {
+  claim if succeeds { now > screen.at }
+
   if now <= screen.at { fail :not_after_screen(screen.at) }
   if screen.topics != outline(@topics) or screen.channels != outline(@channels) {
     fail :trees_changed
@@ -123,6 +174,8 @@ fn Catalog.is_box(self, scope: Scope) -> Bool {
 
 // Returns each pair of leaves, in a screen's order.
 fn Catalog.boxes(self) -> List<Scope> {
+  claim every box: Scope { result.has(box) == @has_box(box) }
+
   channels = @channels.leaves(root)
   @topics.leaves(root).flat_map(topic => channels.map(channel => Scope { topic, channel }))
 }
@@ -133,6 +186,8 @@ fn Catalog.decide_box(self, history: [Entry], box: Scope, now: Moment) -> Decisi
 
 // Whether any of some entries reaches a box, which it may do by a name that's no longer above it.
 fn Catalog.reaches(self, entries: [Entry], box: Scope) -> Bool {
+  claim result == any entry in entries { @reaches_box(entry, box) }
+
   path = @channels.path(box.channel)
   @lineages[box.topic].any(
     lineage => entries.any(entry => path.has(entry.channel) and lineage.depth(entry) is not none)
