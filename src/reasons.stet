@@ -217,3 +217,34 @@ proof fn opting_out_accepts_nothing(question: Question, history: [Entry], longer
 
   claim if is_accepted(question, longer) { is_accepted(question, history) }
 }
+
+// Entries that reach none of a topic's lineages on a channel don't change its answer there.
+pub proof fn strangers_change_nothing(question: Question, history: [Entry], longer: [Entry]) {
+  require question.kin.lineages.has(question.lineage)
+    and every entry in history { longer.has(entry) }
+  require every entry in longer {
+    history.has(entry)
+      or not question.channel_path.has(entry.channel)
+      or every lineage in question.kin.lineages { lineage.depth(entry) is none }
+  }
+
+  claim is_yes(question, longer) == is_yes(question, history)
+
+  prove every now: Moment {
+    is_accepted(as_of(question, now), longer) == is_accepted(as_of(question, now), history)
+  }
+
+  prove is_accepted(question, longer) == is_accepted(question, history) by {
+    prove as_of(question, question.now) == question
+  }
+
+  prove every entry: Entry {
+    question.is_canceled(longer, entry) == question.is_canceled(history, entry)
+  }
+
+  prove every entry: Entry {
+    every depth: Int {
+      backs_up(question, longer, entry, depth) == backs_up(question, history, entry, depth)
+    }
+  }
+}
