@@ -234,13 +234,7 @@ pub proof fn strangers_change_nothing(question: Question, history: [Entry], long
     is_accepted(as_of(question, now), longer) == is_accepted(as_of(question, now), history)
   }
 
-  prove is_accepted(question, longer) == is_accepted(question, history) by {
-    prove as_of(question, question.now) == question
-  }
-
-  prove every entry: Entry {
-    question.is_canceled(longer, entry) == question.is_canceled(history, entry)
-  }
+  prove is_accepted(question, longer) == is_accepted(question, history)
 
   prove every entry: Entry {
     every depth: Int {

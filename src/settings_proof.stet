@@ -293,7 +293,6 @@ proof fn Catalog.entries_stay_in_their_boxes(self, visit: Visit, box: Scope) {
       (entry.act is :refuse and visit.form.stops.has(scope_of(entry))) or scope_of(entry) == box
     }
   } by {
-    @topics.is_ordered()
     if @has_box(scope_of(entry)) {
       prove every lineage in @lineages[box.topic] {
         if lineage.depth(entry) is not none { @topics.is_within(box.topic, entry.topic) }
@@ -335,14 +334,8 @@ proof fn Catalog.own_refusal_withstands(self, history: [Entry], box: Scope, now:
   @channels.is_ordered()
   @channels.is_linear(box.channel)
   refusal = box.entry(:refuse, now)
-  prove @frame(root).fits_all(@lineages[box.topic], box.topic)
   lineage = @lineages[box.topic].first_where(each => each.was_always_in(box.topic)) else return
   follows_the_tree(self, lineage, box.topic, refusal)
-  question = Question { lineage, channel_path: @channels.path(box.channel), now }
-  prove question.is_refusal(refusal)
-  prove every entry in history {
-    not (question.is_acceptance(entry) and question.overrides([refusal], entry, refusal))
-  }
 }
 
 proof fn Catalog.withstanding_refuses(self, refusal: Entry, before: [Entry], after: Inquiry) {
