@@ -167,6 +167,17 @@ test "a box that was shown ticked is held back, whatever has turned it off" {
     == Save { entries: [said(:refuse, "all", 7)], held_back: scopes(["tips by email"]) }
 }
 
+test "so is one that has become off by default" {
+  var catalog = clinic()
+  catalog.add_branch(Topic { name: "care", confirmation: :once }, above: "health")
+  screen = catalog.show([], day(5))
+  for under in ["care", "account"] { catalog.move("tips", under, at: day(6)) }
+  expect catalog.decide([], "tips", "email", day(7)) == :off_by_default
+  form = changed(screen, stop: ["tips by all"])
+  expect catalog.save([], screen, form, day(7))
+    == Save { entries: [said(:refuse, "tips", 7)], held_back: scopes(["tips by email"]) }
+}
+
 test "an unsubscribe by a retired name holds back what it reaches" {
   var catalog = clinic()
   catalog.merge(["offers", "news"], Topic { name: "digest" })
