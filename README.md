@@ -1,5 +1,5 @@
 # consent
-A Stet package that decides whether a person wants a message, from their dated choices about trees of topics and channels. It cites the choice that's responsible, shows each branch as on, off or mixed, and carries choices across when topics are split, merged or moved. It stores nothing and reads no clock.
+A Stet package that decides whether a person wants a message, from their dated choices about trees of topics and channels. It cites the choice that's responsible, shows each branch as on, off or mixed, shows and saves a settings screen, and carries choices across when topics are split, merged or moved. It stores nothing and reads no clock.
 
 Add it with `stet add DIR my/consent`, where DIR is this folder.
 
@@ -48,6 +48,65 @@ With no choice to go by, a topic is on for the channels in its `on_by_default`, 
 | `topic_overview(history, channel, now)` | The name, depth and state of every topic, in the order of an outline. `channel_overview` does the same for a topic's channels. |
 | `check_entry(entry)` | Nothing. Call it before you store an entry, since every question fails on a history with an unknown name, which may be a misspelled refusal. |
 
+## Settings screens
+Build a settings page on `show` and `save`. The overviews say what would be sent, so they show a paused or unconfirmed topic as off.
+
+```stet
+import json
+import my/consent { Catalog, Entry, Form, Scope, Screen, Topic }
+
+fn main() {
+  var catalog = Catalog.new()
+  catalog.add_channel("email")
+  catalog.add_topic(Topic { name: "marketing", on_by_default: ["email"] })
+  for name in ["offers", "news"] { catalog.add_topic(Topic { name }, under: "marketing") }
+  catalog.add_topic(Topic { name: "health", confirmation: :once })
+  var history = List<Entry>()
+
+  // Show the page, and keep the screen until the form comes back.
+  shown_at = Clock.now()
+  screen = catalog.show(history, shown_at)
+  for topic in screen.topics { Console.print("{topic.name}: {screen.ticks(topic.name, "email")}") }
+  kept = json.encode(screen)
+
+  // The person stops marketing, leaves offers ticked and ticks health.
+  form = Form {
+    ticked: ["offers", "health"].map(topic => Scope { topic, channel: "email" }),
+    stops: [Scope { topic: "marketing", channel: consent.all }],
+  }
+
+  // Load the history again here, since they may have unsubscribed while the page was open.
+  save = catalog.save(history, json.decode<Screen>(kept), form, shown_at + 1m)
+  history.extend(save.entries)
+  for entry in save.entries { Console.print("{entry.act} {entry.topic}") }
+  for box in save.held_back { Console.print("{box.topic} was turned off in the meantime") }
+  for box in save.to_confirm { Console.print("please confirm {box.topic}") }
+}
+```
+This shows `all` as mixed, marketing and its topics as ticked, and health as unticked. It then prints `refuse marketing`, `accept offers`, `accept health` and `please confirm health`.
+
+A box is one leaf topic on one leaf channel. It's ticked unless it's refused or off by default.
+
+| Call | What it returns |
+|-|-|
+| `catalog.show(history, now)` | A `Screen`, with its time `at`, the outlines `topics` and `channels`, and `boxes`, each with its `scope`, its `decision` and `is_ticked()`. It fails only on a history with an unknown name. |
+| `screen.ticks(topic, channel)` | `:ticked`, `:unticked` or `:mixed`, for the boxes beneath. It fails on a name that isn't on the screen. |
+| `screen.ticked()` | The ticked boxes, which are what an unchanged form lists. |
+| `catalog.save(history, screen, form, now)` | A `Save`, with the `entries` for you to store, and the boxes that were `held_back` or are `to_confirm`. |
+
+A form lists every box that's ticked, and any stops. The entries are dated `now`, with the stops first, in the form's order, and then the boxes, in the screen's. Anything that's listed twice counts once.
+- A stop is a refusal by its own names, so it covers topics that are added later. A box that it names exactly counts as unticked.
+- A box that was shown ticked and is now unticked is refused, unless a stop turns it off.
+- A ticked box is accepted if it was shown unticked, or if a stop reaches it. No other box gets an entry.
+- An acceptance is held back if the history has the box unticked at `now`, and it either was shown ticked or is reached by a refusal that's dated after the screen, and not after `now`.
+- An accepted box is listed to confirm if it's then unconfirmed or expired. A stop cancels confirmations, as any refusal does.
+
+A save fails on the first of these: `:not_after_screen`, `:trees_changed`, `:not_a_box`, `:unknown_stop`, and an `:unknown_topic` or `:unknown_channel` in the history. After `:trees_changed`, show a new screen.
+
+**A screen's time and decisions are trusted,** so keep its JSON where the browser can't change it. Store a save's entries in the transaction that read the history, or an unsubscribe that arrives in between isn't seen.
+
+Showing or saving 100,000 boxes takes 0.1 to 0.4 s on a history of 100 entries. As with an overview, the time grows with the boxes times the entries, and each stop counts as an entry.
+
 ## Reorganizing
 Histories are never rewritten. The catalog remembers where each topic came from, so build it by making the same calls in the same order each time, and add each change at the end. A replaced name is retired and can't be used again, but entries may still name it, so old unsubscribe links keep working. Once a topic has left a branch, that branch's old names can only turn it off. A call that fails gives a `Problem`, and changes nothing.
 
@@ -69,7 +128,7 @@ A new topic inherits its sources' defaults unless it has its own, and always inh
 A decision takes about 4 µs on a history of 100 entries, and 10 ms on one of 100,000. Splitting a topic and merging the parts again doubles the time and memory for that topic. Ten such rounds made a decision take 2 ms, and sixteen and a move took over 1 GB. Moves add up too: among 20 branches, 100 random moves and renamings of whole branches take under 0.1 s, and 400 take 15 to 20 s. A move that empties a branch looks at every topic, which takes about 0.3 ms for 10,000, and does so again for each former name that it empties. Emptying a branch that had been renamed 300 times, with 100 topics, took 3 s.
 
 ## What's proved
-These hold for every history and time, and every catalog that the calls above can build, on calls that return. src/guarantees.stet, src/promises.stet and src/reasons.stet have the exact terms.
+These hold for every history and time, and every catalog that the calls above can build, on calls that return. src/guarantees.stet, src/promises.stet, src/reasons.stet and src/settings_proof.stet have the exact terms.
 
 **What an entry reaches**
 - Both trees stay trees, and a question about a branch covers all of its leaves and no others.
@@ -94,6 +153,13 @@ These hold for every history and time, and every catalog that the calls above ca
 - Once a move empties a branch, a later refusal or pause that names it turns off each topic that was ever in it, and whatever replaces those, until an acceptance or a resume reaches them. Its later acceptances, confirmations and resumes reach nothing, and no later entry that names it turns a no into a yes. All of that outlasts further changes.
 - The same holds for each former name of that branch, once a move has emptied the last topic that has had it.
 
+**Settings screens**
+- A screen has a box for each pair of leaves and for nothing else. Each box's yes or no is that of `decide`, with a true reason. Showing fails only on an unknown name, and a screen reads back from JSON as it was.
+- A save that succeeds returns only refusals and acceptances, dated at its time. It refuses every stop, and otherwise only boxes that were shown ticked and then unticked. It accepts only boxes that are ticked on the form and were shown unticked or are reached by a stop. Each of those is accepted or held back, and it's held back only if it has been turned off since the screen.
+- The rest is proved for a save that's dated after the last move. It lifts no refusal that's dated after the screen and stands at the save's time, or that's dated after the save.
+- None of its entries reaches a box that was left alone and that no stop reaches, and that box keeps its yes or no at every time.
+- What was unticked is refused once the entries are stored, provided that no acceptance by a retired name is dated at the very instant of the save.
+
 ## What's only tested
 - That a change rearranges the tree as it was asked to, retires just the branches that it empties, and is refused just when it should be, changing nothing. That includes a split that leaves a part empty.
 - Which former names a topic has had, and that such a name gains no reach before it's emptied, or over what was never in it.
@@ -102,6 +168,8 @@ These hold for every history and time, and every catalog that the calls above ca
 - Which requirements a confirmation of an old branch can meet, that one of a new branch has to come after the move, that a topic which comes back is confirmed with its branch, and that the subtopics of a new or replaced branch get its requirement.
 - That acceptances, confirmations, defaults and the pauses of a former branch or source survive a reorganization.
 - Which leaf's reason and entry speak for a branch, which place's for a moved topic, which entry is cited in a tie or among nested requirements, and the order of an overview's rows.
+- That what was newly ticked is ticked once its acceptance is stored, and that a box that was left alone keeps its reason too. The rules about new refusals, boxes left alone and unticked boxes, for the saves that their proofs leave out, such as one dated up to the last move.
+- A screen's outlines, its order and `ticks`. The order of a save's lists, that nothing is in one twice, which boxes are to be confirmed, and when a save fails. That a box gets no refusal if a stop turns it off, and that one which has become off by default is held back.
 - That calls return. Lookups of the catalog's own names are checked at run time, and would panic.
 
-The tests compare whole answers with a plain model, compare random reorganizations with a plain outline, and mix random choices with random reorganizations. They also check that merging and moving give the same answers in either order.
+The tests compare whole answers with a plain model, compare random reorganizations with a plain outline, and mix random choices with random reorganizations. They compare random saves with a plain model, and check that merging and moving give the same answers in either order.
