@@ -3,7 +3,9 @@
 ## Open questions
 Each has the answer that the package gives today.
 
-- **Should a save hold back for a refusal that was stored after the screen was shown, but isn't dated after it?** It does if the box was shown ticked. If the box was shown unticked, the date decides, as the ticket says, so ticking the box lifts that refusal. This can happen with a coarse clock, or with an unsubscribe that's imported late under its own date.
+- **What becomes of a branch whose last subtopic is dropped?** It's retired as emptied, as after a move, since as a leaf it could get a yes from someone who had refused all that was in it. A question about it fails as retired, and not as dropped.
+- **May the last topic be dropped?** No. The root can't be retired, and as a leaf it could get that same yes, against rule 4. Add the next topic first.
+- **Does a dropped branch count as emptied?** Yes, at the drop's date, so rule 7 holds for it. A later refusal or pause of it reaches the topics that had been moved out of it, which it didn't while the branch was in use.
 
 ## Rules that must always hold
 1. When I turn a branch off, everything beneath it is off, whatever I accepted before and whatever is added to it later.
@@ -18,6 +20,8 @@ Each has the answer that the package gives today.
 10. Saving a screen never lifts a standing refusal that I made after it was shown.
 11. A box that I left alone, and that no stop reaches, keeps its answer at every time.
 12. Once a save's entries are stored, what I unticked is off, and what I newly ticked is ticked unless it was held back.
+13. A dropped topic never gets a yes, and is never on a new screen.
+14. Dropping a topic doesn't change what my earlier choices say about any other leaf.
 
 ## Other rules
 - Of two crossing choices, such as "no SMS at all" and a later "offers on every channel", the refusal wins. An acceptance only lifts a refusal if it's no broader in either tree.
@@ -41,12 +45,15 @@ Each has the answer that the package gives today.
 - Where several reasons apply, a refusal is given first, then the default, a missing confirmation, an expired one and a pause. A branch's yes cites a confirmation before a plain acceptance, and that before a default. Among leaves with the same reason, other than a pause, it cites the latest entry.
 - A branch's state follows the answers at that time, so a paused or unconfirmed topic shows as off in an overview. On a screen it's ticked.
 - A moved topic keeps its default. It needs confirmation if its old branch or its new one does. An entry dated at the very instant of a move counts as made before it.
-- A branch that a move leaves empty is retired. Nothing can be moved into a leaf, a leaf can't be merged with a branch, and a move can't be dated before the last one.
+- A branch that a move leaves empty is retired. Nothing can be moved into a leaf, a leaf can't be merged with a branch, and neither a move nor a drop can be dated before the last of either.
 - A topic that's put beneath one that an emptied branch reaches stays in that branch's reach, wherever it goes next.
 - If a topic that left an emptied branch is merged with another branch, the emptied one doesn't reach the subtopics that the other brought.
-- A question about the past uses today's trees.
+- A question about the past uses today's trees. A topic is gone as soon as it's dropped, even if the drop's date is still ahead.
+- An entry dated at the very instant of a drop counts as made before it.
+- A name that a dropped topic had before a split or a merge stays retired, and goes on reaching its other successors. It counts as emptied once each of those has been emptied or dropped.
+- For a box that was shown unticked, a refusal's date decides whether it holds the box back, whenever it was stored.
 - A stop reaches what any refusal of its date would. Until a move's date has passed, that includes the moved topic for a stop of its old branch, so that topic is accepted if it's ticked on the form.
 - A stop doesn't turn off a box that the history accepts more narrowly at the very instant of the save. If that box was shown ticked and is unticked on the form, it gets a refusal of its own.
 - A tree differs from the screen's if a name, a parent or the order of siblings does. A reorganization that leaves all of those as they were doesn't fail a save.
-- A retired name isn't on the screen, so a form can't tick it or stop it.
+- A retired or dropped name isn't on the screen, so a form can't tick it or stop it.
 - A screen whose boxes aren't those of its trees can't be read from JSON.
