@@ -18,7 +18,7 @@ spec fn Catalog.is_sound_but(self, replaced: Str) -> Bool {
 spec data Frame { topics: Tree, past: Past, replaced: Text }
 
 spec fn Catalog.frame(self, replaced: Str) -> Frame {
-  Frame { topics: @topics, past: Past { retired: @retired, last_move: @last_move }, replaced }
+  Frame { topics: @topics, past: Past { retired: @retired, last_change: @last_change }, replaced }
 }
 
 spec fn Frame.has_distinct_names(self) -> Bool {
@@ -193,7 +193,7 @@ proof fn bystander_fits(
 spec fn Frame.is_later_than(self, was: Frame) -> Bool {
   @replaced == was.replaced
     and identical(@past.retired, was.past.retired)
-    and is_by(was.past.last_move, @past.last_move)
+    and is_by(was.past.last_change, @past.last_change)
 }
 
 proof fn moved_fits(
@@ -211,7 +211,7 @@ proof fn moved_fits(
     and was.replaced == root
   require was.has_distinct_names()
     and is_route(route, was.topics, topic, under)
-    and now.past.last_move == route.at
+    and now.past.last_change == route.at
   require was.fits(before, name)
     and was.topics.is_within(name, topic)
     and after.follows(before, route)
@@ -245,7 +245,7 @@ proof fn graft_fits(
   require frame.replaced == root
     and frame.has_distinct_names()
     and frame.topics.is_within(name, route.under)
-    and frame.past.last_move == route.at
+    and frame.past.last_change == route.at
   require frame.fits(newcomer, name) and frame.fits(host, route.under)
   require graft.grafts(newcomer, host, route)
 
@@ -310,7 +310,7 @@ proof fn carrying_fits(
   require before.is_sound() and after.has_carried(before, branch, route, hosts)
   require every name: Text { branch.has(name) == before.topics.is_within(name, topic) }
   require after.topics.is_after_move(before.topics, topic, under) and now.is_later_than(was)
-  require is_route(route, before.topics, topic, under) and after.last_move == route.at
+  require is_route(route, before.topics, topic, under) and after.last_change == route.at
   require before.lineages.get(under) is some(parents)
     and (every host in hosts { parents.has(host) })
     and every parent in parents { parent.is_from_move() or hosts.has(parent) }
@@ -385,7 +385,7 @@ proof fn same_places_fit(frame: Frame, before: [Lineage], after: [Lineage], left
 }
 
 proof fn retiring_fits(before: Catalog, after: Catalog, name: Str) {
-  require after.topics.is_without(before.topics, name) and after.last_move == before.last_move
+  require after.topics.is_without(before.topics, name) and after.last_change == before.last_change
   require every each: Text {
     after.retired.has(each) == (each == name or before.retired.has(each))
   }

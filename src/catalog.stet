@@ -35,7 +35,7 @@ pub type Catalog {
   retired: Set<Text> = Set(),
   former_names: FormerNames = FormerNames.new(),
   merged: Set<Text> = Set(),
-  last_move: Moment? = none,
+  last_change: Moment? = none,
 }
   // The lineages always agree with the tree.
   claim every pub method {

@@ -280,7 +280,7 @@ spec fn Catalog.bears_on(self, entry: Entry, asked: Inquiry) -> Bool {
 
 // Whether an entry is about today's tree: its topic isn't retired, and nothing has moved since.
 spec fn Catalog.is_current(self, entry: Entry) -> Bool {
-  @topics.has(entry.topic) and not is_by(entry.at, @last_move)
+  @topics.has(entry.topic) and not is_by(entry.at, @last_change)
 }
 
 spec fn Catalog.question(self, asked: Inquiry, lineage: Lineage) -> Question {

@@ -250,7 +250,7 @@ pub fn Lineage.with_emptied(self, branch: Str, at: Moment) -> Lineage {
   }
 
   claim every past: Past {
-    if @has_past(past) and past.retired.has(branch) and past.last_move == at {
+    if @has_past(past) and past.retired.has(branch) and past.last_change == at {
       result.has_past(past)
     }
   }

@@ -50,10 +50,10 @@ pub spec fn Lineage.ranks(self, broad: Str, narrow: Str) -> Bool {
 }
 
 // Whether no branch was joined or left after the last move.
-pub spec fn Lineage.is_settled_by(self, last_move: Moment?) -> Bool {
+pub spec fn Lineage.is_settled_by(self, last_change: Moment?) -> Bool {
   opaque
   every link in @links {
-    is_by(link.joined_at, last_move) and is_by(link.left_at, last_move)
+    is_by(link.joined_at, last_change) and is_by(link.left_at, last_change)
   }
 }
 
@@ -266,11 +266,11 @@ pub spec fn Lineage.keeps_records(self, before: Lineage, used: Str) -> Bool {
 }
 
 // What a catalog remembers of its changes.
-pub spec data Past { retired: Set<Text>, last_move: Moment? }
+pub spec data Past { retired: Set<Text>, last_change: Moment? }
 
 pub spec fn Lineage.has_past(self, past: Past) -> Bool {
   opaque
-  @is_settled_by(past.last_move) and every name: Text {
+  @is_settled_by(past.last_change) and every name: Text {
     if @knows_as_retired(name) { past.retired.has(name) }
   }
 }
@@ -354,7 +354,7 @@ pub proof fn Lineage.is_reached_by_open_links(self, past: Past, other: Entry) {
 
   claim if @was_always_in(other.topic) { @depth(other) is not none }
   claim every entry: Entry {
-    if not past.retired.has(entry.topic) and not is_by(entry.at, past.last_move) {
+    if not past.retired.has(entry.topic) and not is_by(entry.at, past.last_change) {
       (@depth(entry) is not none) == @is_in(entry.topic)
         and if @was_always_in(other.topic) and (@depth(entry) else 0) > (@depth(other) else 0) {
           @ranks(other.topic, entry.topic)

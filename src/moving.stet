@@ -81,9 +81,9 @@ fn Catalog.route(self, topic: Str, under: Str, at: Moment) -> Route {
 
 // Takes a topic and all beneath it along a route.
 fn Catalog.carry(edit self, topic: Str, under: Str, route: Route) {
-  proved require is_route(route, @topics, topic, under) and is_by(@last_move, route.at)
+  proved require is_route(route, @topics, topic, under) and is_by(@last_change, route.at)
   claim if (old self).is_sound() { @is_sound() }
-  claim identical(@retired, old @retired) and @last_move == route.at
+  claim identical(@retired, old @retired) and @last_change == route.at
   claim identical(@former_names, old @former_names)
   claim @has_all_ancestors(old self)
   claim if (old self).is_sound() { @keeps_records(old self) }
@@ -129,7 +129,7 @@ fn Catalog.carry(edit self, topic: Str, under: Str, route: Route) {
   }
 
   @topics.move(topic, under)
-  @last_move = route.at
+  @last_change = route.at
   proof if (old self).is_sound() {
     carrying_fits(old self, self, branch, topic, under, route, hosts)
   }
@@ -263,10 +263,10 @@ fn hosts_among(lineages: [Lineage]) -> List<Lineage> {
 // Retires an empty branch, and passes later refusals and pauses of it on to what used to be in it.
 // A branch that it replaced is emptied with it, unless that has another successor left.
 fn Catalog.retire_emptied(edit self, branch: Str, at: Moment) {
-  proved require @last_move == at
+  proved require @last_change == at
   claim @keeps_ancestors(old self)
   claim @keeps_opt_outs(old self)
-  claim @last_move == at and @keeps_records(old self)
+  claim @last_change == at and @keeps_records(old self)
   claim if (old self).is_sound() {
     @is_sound() and @records(Emptying { branch, at }) and @records_former_names(old self, at)
   }
@@ -310,7 +310,7 @@ fn Catalog.retire_emptied(edit self, branch: Str, at: Moment) {
 
 fn Catalog.note_emptied(edit self, branch: Str, at: Moment) {
   require @retired.has(branch)
-  proved require @last_move == at
+  proved require @last_change == at
   claim identical(self, Catalog { ..old self, lineages: @lineages })
   claim @has_all_ancestors(old self)
   claim @has_all_opt_outs(old self)
@@ -369,7 +369,7 @@ fn Catalog.check_move(self, topic: Str, under: Str, at: Moment) fails Problem {
 
   // The leaf would become a branch, and answer for the newcomer in place of its own refusals.
   if @topics.is_leaf(under) { fail :beneath_a_leaf(under) }
-  if @last_move is some(last) and at < last { fail :before_last_move(last) }
+  if @last_change is some(last) and at < last { fail :before_last_move(last) }
 }
 
 // Whether the refusals and pauses that name a branch after a given time reach every topic that has

@@ -321,7 +321,7 @@ fn Catalog.adopt(edit self, subtopic: Str, source: Str, successor: Topic) {
 }
 
 fn Catalog.retire(edit self, name: Str) {
-  claim @topics.is_without(old @topics, name) and @last_move == old @last_move
+  claim @topics.is_without(old @topics, name) and @last_change == old @last_change
   claim identical(@former_names, old @former_names)
   claim every each: Text {
     @retired.has(each) == (each == name or (old @retired).has(each))

@@ -121,7 +121,7 @@ spec fn Catalog.is_about_box(self, visit: Visit, asked: Inquiry) -> Bool {
   @has_leaves(asked)
     and @has_box(box_of(asked))
     and @lineages.has(asked.topic)
-    and not is_by(visit.now, @last_move)
+    and not is_by(visit.now, @last_change)
 }
 
 // Whether a history is an earlier one with some entries added, in any order.
@@ -286,7 +286,7 @@ proof fn Catalog.this_instant_decides(self, saving: Saving, visit: Visit, box: S
 
 // Apart from the stops, a save's entries each reach only the box that they name.
 proof fn Catalog.entries_stay_in_their_boxes(self, visit: Visit, box: Scope) {
-  require @is_sound() and @has_box(box) and not is_by(visit.now, @last_move)
+  require @is_sound() and @has_box(box) and not is_by(visit.now, @last_change)
 
   claim every entry: Entry {
     if @may_save(visit, entry) and @reaches_box(entry, box) {
@@ -323,7 +323,10 @@ proof fn Catalog.strangers_change_nothing(self, before: [Entry], after: Inquiry)
 
 // Nothing that's still in the trees is narrower than a box.
 proof fn Catalog.own_refusal_withstands(self, history: [Entry], box: Scope, now: Moment) {
-  require @is_sound() and @has_box(box) and @lineages.has(box.topic) and not is_by(now, @last_move)
+  require @is_sound()
+    and @has_box(box)
+    and @lineages.has(box.topic)
+    and not is_by(now, @last_change)
   require every entry in history {
     if entry.act is :accept and entry.at == now { @is_current(entry) }
   }
