@@ -6,6 +6,7 @@ part settings
 part settings_proof
 part reorganizing
 part moving
+part dropping
 part ancestry
 part guarantees
 
@@ -25,14 +26,15 @@ import ./rules
 import ./screen { Checkbox, Scope, Screen, is_ticked, outline }
 import ./tree { Tree, is_distinct, root }
 
-// A topic that has been replaced is retired. Entries may still name it, so its name is never
-// reused. `merged` has the merged topics, those that have replaced them and those that were added
-// beneath them.
+// A topic that has been replaced, emptied or dropped is retired. Entries may still name it, so its
+// name is never reused. `merged` has the merged topics, those that have replaced them and those
+// that were added beneath them. `last_change` is the date of the last move or drop.
 pub type Catalog {
   topics: Tree,
   channels: Tree,
   lineages: Map<Text, List<Lineage>>,
   retired: Set<Text> = Set(),
+  dropped: Map<Text, Moment> = Map(),
   former_names: FormerNames = FormerNames.new(),
   merged: Set<Text> = Set(),
   last_change: Moment? = none,
@@ -96,7 +98,11 @@ fn Catalog.is_within_merged(self, topic: Str) -> Bool {
 }
 
 fn Catalog.check_topic(self, name: Str) fails Problem {
-  if @retired.has(name) { fail :retired_topic(name) }
+  if @retired.has(name) {
+    if @dropped.get(name) is some(at) { fail :dropped_topic(name, at) }
+    fail :retired_topic(name)
+  }
+
   if not @topics.has(name) { fail :unknown_topic(name) }
 }
 

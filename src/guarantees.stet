@@ -278,7 +278,8 @@ spec fn Catalog.bears_on(self, entry: Entry, asked: Inquiry) -> Bool {
     and any lineage in lineages { @question(asked, lineage).is_about(entry) }
 }
 
-// Whether an entry is about today's tree: its topic isn't retired, and nothing has moved since.
+// Whether an entry is about today's tree: its topic isn't retired, and nothing has been moved or
+// dropped since.
 spec fn Catalog.is_current(self, entry: Entry) -> Bool {
   @topics.has(entry.topic) and not is_by(entry.at, @last_change)
 }

@@ -237,7 +237,7 @@ pub fn requirements_in(lineages: [Lineage]) -> Requirements {
   required
 }
 
-// Returns this lineage once a move has left a branch empty. If the topic has been in that branch,
+// Returns this lineage once a branch has been left empty. If the topic has been in that branch,
 // later refusals of it are as narrow as those made just before the topic last left. A link that's
 // still open is closed, since a move may have ranked an old name above the branches that were left.
 pub fn Lineage.with_emptied(self, branch: Str, at: Moment) -> Lineage {

@@ -49,7 +49,7 @@ pub spec fn Lineage.ranks(self, broad: Str, narrow: Str) -> Bool {
   }
 }
 
-// Whether no branch was joined or left after the last move.
+// Whether no branch was joined or left after the last move or drop.
 pub spec fn Lineage.is_settled_by(self, last_change: Moment?) -> Bool {
   opaque
   every link in @links {
@@ -236,7 +236,7 @@ pub spec fn Lineage.keeps_ancestors(self, before: Lineage) -> Bool {
   }
 }
 
-// A branch, and the date of the move that left it empty.
+// A branch, and the date of the move or drop that left it empty.
 pub data Emptying { branch: Text, at: Moment }
 
 // Whether, if the lineage ever ran through a branch, that now carries later refusals and pauses,
@@ -348,7 +348,7 @@ proof fn route_is_followed(
   prove if before.is_settled_by(route.at) { after.is_settled_by(route.at) }
 }
 
-// After the last move, an entry about a name that isn't retired can only use an open link.
+// After the last move or drop, an entry about a name that isn't retired can only use an open link.
 pub proof fn Lineage.is_reached_by_open_links(self, past: Past, other: Entry) {
   require @has_past(past)
 

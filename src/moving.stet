@@ -369,7 +369,10 @@ fn Catalog.check_move(self, topic: Str, under: Str, at: Moment) fails Problem {
 
   // The leaf would become a branch, and answer for the newcomer in place of its own refusals.
   if @topics.is_leaf(under) { fail :beneath_a_leaf(under) }
-  if @last_change is some(last) and at < last { fail :before_last_move(last) }
+  if @last_change is some(last) and at < last {
+    if @dropped.any((_, date) => date == last) { fail :out_of_order(last) }
+    fail :before_last_move(last)
+  }
 }
 
 // Whether the refusals and pauses that name a branch after a given time reach every topic that has

@@ -21,6 +21,9 @@ pub type Problem =
   | trees_changed
   | not_a_box(topic: Text, channel: Text)
   | unknown_stop(topic: Text, channel: Text)
+  | dropped_topic(name: Text, at: Moment)
+  | last_topic(Text)
+  | out_of_order(Moment)
 
 pub Problem is Shown {
   fn text(self) -> Text {
@@ -47,6 +50,9 @@ pub Problem is Shown {
       :not_a_box(topic, channel) => "{topic} by {channel} is ticked, but isn't a box on the screen"
       :unknown_stop(topic, channel) =>
         "the stop of {topic} by {channel} has a name that isn't on the screen"
+      :dropped_topic(name, at) => "the topic {name} was dropped at {at}"
+      :last_topic(name) => "{name} can't be dropped, since no topic would be left"
+      :out_of_order(last) => "a move or a drop can't be dated before the last of either, at {last}"
     }
   }
 }

@@ -116,7 +116,7 @@ pub proof fn unticking_turns_off(catalog: Catalog, visit: Visit, after: Inquiry)
   }
 }
 
-// Whether a question is about a box, and a save is dated after the last move.
+// Whether a question is about a box, and a save is dated after the last move or drop.
 spec fn Catalog.is_about_box(self, visit: Visit, asked: Inquiry) -> Bool {
   @has_leaves(asked)
     and @has_box(box_of(asked))
