@@ -163,3 +163,61 @@ test "a drop's problems say why" {
   expect "{Problem.out_of_order(day(5))}"
     == "a move or a drop can't be dated before the last of either, at 1970-01-06T00:00:00.000Z"
 }
+
+// Tips moved from the account into marketing on day 3.
+fn after_tips_left() -> Catalog {
+  var catalog = clinic()
+  catalog.move("tips", under: "marketing", at: day(3))
+  catalog
+}
+
+test "a branch that's dropped, or emptied by a drop, turns off what had left it" {
+  var catalog = after_tips_left()
+  catalog.drop(each("account", "receipts"), at: day(5))
+  no = said(:refuse, "account", each(2, 6))
+  pause = said(:pause(day(9)), "account", 6)
+  yes = said(:accept, "tips", 7)
+  expect catalog.decide([no, said(:accept, "account", 7)], "tips", "email", day(8)) == :refused(no)
+  expect catalog.decide([no, yes], "tips", "email", day(8)) == :accepted(yes)
+  expect catalog.decide([pause], "tips", "email", day(8)) == :paused(pause)
+  expect catalog.decide([said(:accept, "account", 6)], "tips", "sms", day(8)) == :off_by_default
+}
+
+test "a refusal that's dated up to the drop gains no reach" {
+  var catalog = after_tips_left()
+  catalog.drop(each("account", "receipts"), at: day(5))
+  expect catalog.decide([said(:refuse, "account", each(4, 5))], "tips", "email", day(8))
+    == :on_by_default
+}
+
+test "a topic that has left a dropped branch keeps its choices and its need for confirmation" {
+  var catalog = clinic()
+  for topic in named(["diet", "labs"]) { catalog.add_topic(topic, under: "health") }
+  catalog.move("diet", under: "account", at: day(3))
+  catalog.drop("health", at: day(5))
+  yes = said(:accept, "health", 1)
+  confirmation = said(:confirm, "health", 2)
+  expect catalog.decide([yes], "diet", "email", day(8)) == :unconfirmed(yes)
+  expect catalog.decide([yes, confirmation], "diet", "email", day(8))
+    == :confirmed(yes, confirmation)
+}
+
+test "a split branch is emptied once each part has been dropped or emptied, in either order" {
+  var catalog = after_tips_left()
+  catalog.add_topic(Topic { name: "alerts" }, under: "account")
+  homes = Map<Text, Text>.of_pairs([("receipts", "billing"), ("alerts", "security")])
+  catalog.split("account", named(["billing", "security"]), homes)
+  no = said(:refuse, "account", 7)
+  drop_on = each(5, 6)
+  for on in [5, 6] {
+    expect catalog.decide([no], "tips", "email", day(8)) == :on_by_default
+    if on == drop_on {
+      catalog.drop("billing", at: day(on))
+    } else {
+      catalog.move("alerts", under: "all", at: day(on))
+    }
+  }
+
+  expect catalog.decide([no], "tips", "email", day(8)) == :refused(no)
+  expect catalog.decide([said(:refuse, "account", 6)], "tips", "email", day(8)) == :on_by_default
+}
