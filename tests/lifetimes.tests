@@ -15,6 +15,7 @@ pub type Step =
   | merge(u8, u8)
   | rename(u8)
   | move(u8, u8)
+  | drop(u8)
 
 type Steps = List<Step> where it.size <= 20
 
@@ -131,9 +132,10 @@ fn World.take_step(edit self, step: Step) {
     :merge(one, other) => @merge(before, [pick(topics[1..], one), pick(topics[1..], other)])
     :rename(source) => @merge(before, [pick(topics[1..], source)])
     :move(topic, parent) => @move(before, pick(topics[1..], topic), pick(topics, parent))
+    :drop(topic) => @drop(before, pick(topics[1..], topic))
   }
 
-  if step is :add_branch(_) | :split(_) | :merge(_, _) | :rename(_) | :move(_, _) {
+  if step is :add_branch(_) | :split(_) | :merge(_, _) | :rename(_) | :move(_, _) | :drop(_) {
     expect_nothing_turned_on(before, self)
   }
 }
@@ -266,13 +268,49 @@ fn World.move(edit self, before: World, topic: Str, parent: Str) {
     @old_branches[name].add_all(before.old_branches[parent])
   }
 
-  // A name is emptied once no topic that's left has ever had it.
-  in_use = @names_of(@topics())
-  @emptied = @used_names.filter(name => not in_use.has(name))
+  @note_emptied()
   for branch in left.filter(name => not @topics().has(name)) {
     // Accepting the topic's new branch doesn't lift a refusal of the emptied one.
     history = @history + [said(:refuse, branch, @today + 1), said(:accept, parent, @today + 2)]
     expect @catalog.state(history, topic, "sms", day(@today + 2)) == :off
+  }
+}
+
+// A name is emptied once no topic that's left has ever had it.
+fn World.note_emptied(edit self) {
+  in_use = @names_of(@topics())
+  @emptied = @used_names.filter(name => not in_use.has(name))
+}
+
+fn World.drop(edit self, before: World, topic: Str) {
+  dropped = @beneath(topic).map(row => row.name) + [topic]
+  remaining = @leaves().filter(leaf => not dropped.has(leaf))
+  now = day(@today)
+  if remaining.is_empty() {
+    expect @catalog.drop(topic, now) fails :last_topic(_)
+    return
+  }
+
+  @catalog.drop(topic, now)
+  @note_emptied()
+  expect @leaves() == remaining
+  for name in dropped {
+    expect @catalog.decide(@history, name, "all", now) fails :dropped_topic(_, at) and at == now
+  }
+
+  // Every other leaf keeps its answer and its reason, whatever was said up to the drop.
+  for leaf in remaining {
+    for on in 0..=@today + 5 {
+      expect @catalog.decide(@history, leaf, "sms", day(on))
+        == before.catalog.decide(@history, leaf, "sms", day(on))
+    }
+
+    for name in @used_names {
+      for act in [Act.accept, Act.refuse, Act.confirm, Act.pause(now + 24h), Act.resume] {
+        more = [said(act, name, @today)]
+        expect @ask(leaf, "email", more) == before.ask(leaf, "email", more)
+      }
+    }
   }
 }
 
@@ -397,6 +435,13 @@ test "so does every name that it has had" (rounds: Rounds, renamed: u8) {
   }
 
   world.expect_old_links_to_work()
+}
+
+test "so does every name of a topic that's dropped" (rounds: Rounds, dropped: [u8; 3]) {
+  var world = World.after(rounds)
+  for topic in dropped { world.take_step(:drop(topic)) }
+  world.expect_old_links_to_work()
+  world.expect_names_to_keep_their_places()
 }
 
 type Moves = List<(u8, u8)> where it.size <= 8

@@ -85,7 +85,7 @@ fn Outline.insert_heir(edit self, topic: Topic, sources: [Text]) {
   }
 }
 
-type Change = add | add_branch | split | merge
+type Change = add | add_branch | split | merge | drop
 
 fn Outline.change(edit self, change: Change, name: Str, confirmation: Confirmation) {
   topic = @new_topic(confirmation)
@@ -144,6 +144,7 @@ fn Outline.change(edit self, change: Change, name: Str, confirmation: Confirmati
         @remove(source)
       }
     }
+    :drop => @drop(name)
   }
 
   @note_requirements()
@@ -163,6 +164,16 @@ fn Outline.expect_confirmations_to_survive(self, before: Outline, sources: [Text
       }
     }
   }
+}
+
+fn Outline.drop(edit self, name: Str) {
+  dropped = @rows(name).map(((each, _)) => each)
+  if @leaves().all(leaf => dropped.has(leaf.name)) { return }
+  var left = copy @node(name).parent
+  @today += 1
+  @catalog.drop(name, day(@today))
+  for each in dropped { @remove(each) }
+  while @children(left).is_empty() { @remove(replace(edit left, copy @node(left).parent)) }
 }
 
 fn Outline.move(edit self, name: Str, under: Str) {
