@@ -60,6 +60,21 @@ fn time_screens(catalog: Catalog, history: [Entry], now: Moment) {
   )
 }
 
+fn time_drops(history: [Entry], now: Moment) {
+  var catalog = large_catalog()
+  timed("dropping 1,000 topics among 10,000", () => {
+    for at in 0..1000 { catalog.drop("t{at / 100}.{at % 100}", at: minute(500)) }
+    catalog.topic_overview(history, "c0", now).count(row => row.state == :off) == 45 * 101
+  })
+
+  catalog = large_catalog()
+  for branch in 2..100 { catalog.move("b{branch}", under: "b1", at: minute(500)) }
+  timed("dropping a branch of 9,900 topics", () => {
+    catalog.drop("b1", at: minute(500))
+    catalog.decide(history, "all", "all", now) == :refused(history[0])
+  })
+}
+
 fn main() {
   var catalog = large_catalog()
   now = minute(1_000_000)
@@ -80,6 +95,7 @@ fn main() {
   )
 
   time_screens(catalog, usual, now)
+  time_drops(usual, now)
 
   // No acceptance but the last lifts any of the refusals.
   toggled = List.filled_by(100_000, at => if at % 2 == 0 {
