@@ -51,6 +51,10 @@ pub type Catalog {
   claim every pub method {
     if (old self).is_sound() { @keeps_records(old self) }
   }
+  // What's dropped stays dropped, with the same date.
+  claim every pub method {
+    if (old self).is_sound() { @keeps_drops(old self) }
+  }
 
 // Returns a catalog with one topic and one channel, both named "all", and off by default.
 pub fn Catalog.new() -> Catalog {

@@ -7,16 +7,88 @@ part of catalog
 // else that does fails. A branch that's left empty is retired, as after a move. Refusals and pauses
 // that name a dropped or emptied branch after `at` reach every topic that was ever moved out of it.
 pub fn Catalog.drop(edit self, topic: Str, at: Moment) fails Problem {
+  claim if fails { identical(self, old self) }
+  claim every name: Text {
+    if succeeds and (old @topics).is_within(name, topic) {
+      @was_dropped(name, at)
+    } else {
+      @dropped.get(name) == (old @dropped).get(name)
+    }
+  }
+
+  // The other leaves remain, and no branch becomes one.
+  claim every name: Text {
+    if succeeds {
+      @topics.is_leaf_of(name, root)
+        == ((old @topics).is_leaf_of(name, root) and not (old @topics).is_within(name, topic))
+    }
+  }
+
+  claim every person: Person { @keeps_refusals(old self, person) }
+  claim if (old self).is_sound() { @has_emptied(old self, at) }
+
   @check_drop(topic, at)
+  prove every name: Text {
+    if @is_sound() and @topics.has(name) { not @retired.has(name) }
+  }
+
   above = copy @topics.path(@topics.parent(topic))
-  @last_change = at
-  for name in reverse @topics.branch(topic) {
+  proof @topics.is_ordered()
+  proof @topics.is_linear(@topics.parent(topic))
+  @set_last_change(at)
+  branch = @topics.branch(topic)
+  for done, name in reverse branch {
+    invariant @topics.is_part_of(old @topics)
+    invariant every each: Text {
+      @topics.has(each) == ((old @topics).has(each) and not branch[done..].has(each))
+    }
+
+    invariant every each: Text {
+      if branch[done..].has(each) {
+        @was_dropped(each, at)
+      } else {
+        @dropped.get(each) == (old @dropped).get(each)
+      }
+    }
+
+    invariant if (old self).is_sound() { @is_sound() and @has_emptied(old self, at) }
+
     @retire_emptied(name, at)
+    prove if (old self).is_sound() { @has_emptied(old self, at) }
     @dropped[name] = at
   }
 
-  for name in reverse above {
+  for done, name in reverse above {
+    invariant @topics.is_part_of(old @topics)
+    invariant every each: Text {
+      if above[done..].has(each) {
+        not @topics.is_leaf_of(each, root)
+      } else {
+        @topics.has(each) == ((old @topics).has(each) and not branch.has(each))
+      }
+    }
+
+    invariant if (old self).is_sound() { @is_sound() and @has_emptied(old self, at) }
+
     if @topics.is_leaf(name) { @retire_emptied(name, at) }
+  }
+
+  proof pruned_leaves(old @topics, @topics, topic)
+}
+
+fn Catalog.set_last_change(edit self, at: Moment) {
+  proved require is_by(@last_change, at)
+  claim identical(self, Catalog { ..old self, last_change: at })
+  claim if (old self).is_sound() { @is_sound() }
+  claim @keeps_records(old self)
+
+  @last_change = at
+  prove every topic, lineages in @lineages {
+    if (old self).is_sound() {
+      every lineage in lineages { @frame(root).fits(lineage, topic) }
+    }
+  } by {
+    prove every lineage in lineages { (old self).frame(root).fits(lineage, topic) }
   }
 }
 
@@ -28,4 +100,54 @@ fn Catalog.check_drop(self, topic: Str, at: Moment) fails Problem {
   above = @topics.path(@topics.parent(topic))
   if above.all(name => @topics.children(name).size == 1) { fail :last_topic(topic) }
   if @last_change is some(last) and at < last { fail :out_of_order(last) }
+}
+
+spec fn Catalog.was_dropped(self, topic: Str, at: Moment) -> Bool {
+  @retired.has(topic) and @dropped.get(topic) == at
+}
+
+spec fn Catalog.keeps_drops(self, before: Catalog) -> Bool {
+  every topic, at in before.dropped {
+    if before.was_dropped(topic, at) { @was_dropped(topic, at) }
+  }
+}
+
+// Whether each topic that has just been retired is on record as emptied, and so is each former name
+// that no topic has any longer.
+spec fn Catalog.has_emptied(self, before: Catalog, at: Moment) -> Bool {
+  @records_former_names(before, at) and @keeps_former_names(before) and every branch: Text {
+    if before.retired.has(branch) {
+      @retired.has(branch)
+    } else {
+      not @retired.has(branch) or @records(Emptying { branch, at })
+    }
+  }
+}
+
+proof fn pruned_leaves(before: Tree, after: Tree, topic: Str) {
+  require before.has(topic) and after.is_part_of(before)
+  require every name: Text {
+    if before.is_beneath(topic, name) {
+      not after.is_leaf_of(name, root)
+    } else {
+      after.has(name) == (before.has(name) and not before.is_within(name, topic))
+    }
+  }
+
+  claim every name: Text {
+    after.is_leaf_of(name, root)
+      == (before.is_leaf_of(name, root) and not before.is_within(name, topic))
+  }
+
+  before.is_ordered()
+  after.is_ordered()
+  prove every name: Text {
+    every other: Text {
+      if before.is_within(other, name) and after.has(name) and not before.is_within(topic, name) {
+        after.has(other)
+      }
+    }
+  } by {
+    before.is_linear(other)
+  }
 }

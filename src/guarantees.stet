@@ -228,6 +228,23 @@ pub proof fn refusals_cancel_confirmations(
   prove not catalog.gets_yes(asked.history, asked.topic, asked.channel, asked.now)
 }
 
+// Rule 13. A dropped topic gets no answer, and is in no overview and on no screen.
+pub proof fn dropped_topics_are_gone(catalog: Catalog, asked: Inquiry, at: Moment) {
+  require catalog.is_sound() and catalog.was_dropped(asked.topic, at)
+
+  claim catalog.decide(asked.history, asked.topic, asked.channel, asked.now) fails
+  claim catalog.state(asked.history, asked.topic, asked.channel, asked.now) fails
+  claim catalog.channel_overview(asked.history, asked.topic, asked.now) fails
+  claim if catalog.topic_overview(asked.history, asked.channel, asked.now) returns rows {
+    every row in rows { row.name != asked.topic }
+  }
+
+  claim if catalog.show(asked.history, asked.now) returns screen {
+    (every heading in screen.topics { heading.name != asked.topic })
+      and every box in screen.boxes { box.scope.topic != asked.topic }
+  }
+}
+
 spec fn comes_after(entry: Entry, emptying: Emptying) -> Bool {
   entry.topic == emptying.branch and entry.at > emptying.at
 }

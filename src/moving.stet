@@ -264,6 +264,7 @@ fn hosts_among(lineages: [Lineage]) -> List<Lineage> {
 // A branch that it replaced is emptied with it, unless that has another successor left.
 fn Catalog.retire_emptied(edit self, branch: Str, at: Moment) {
   proved require @last_change == at
+  claim @topics.is_without(old @topics, branch)
   claim @keeps_ancestors(old self)
   claim @keeps_opt_outs(old self)
   claim @last_change == at and @keeps_records(old self)

@@ -214,6 +214,15 @@ pub spec fn Tree.is_without(self, before: Tree, leaf: Str) -> Bool {
   }
 }
 
+// Whether this has some of another tree's names, in the same places.
+pub spec fn Tree.is_part_of(self, whole: Tree) -> Bool {
+  every name: Text {
+    every top: Text {
+      @is_within(name, top) == (@has(name) and whole.is_within(name, top))
+    }
+  }
+}
+
 fn detach(edit nodes: Nodes, name: Str, parent: Str) {
   proved require is_tree(nodes) and is_child(nodes, name, parent)
   claim is_detached(old nodes, nodes, name)
