@@ -16,7 +16,8 @@ import ./form { Form, Save }
 import ./former_names { FormerNames }
 import ./history { Entry }
 import ./lineage {
-  Ancestor, Emptying, Lineage, Link, Past, Returns, Route, Topic, is_by, requirements_in, return_to,
+  Ancestor, Emptying, Lineage, Link, Past, Returns, Route, Topic, are_alike_to_themselves,
+  are_alike_until, emptying_keeps_answers, is_by, requirements_in, return_to,
 }
 import ./overview { Leaf, Row, State }
 import ./problem { Problem }

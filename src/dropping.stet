@@ -24,6 +24,8 @@ pub fn Catalog.drop(edit self, topic: Str, at: Moment) fails Problem {
     }
   }
 
+  // Rule 14.
+  claim @keeps_answers(old self, at)
   claim every person: Person { @keeps_refusals(old self, person) }
   claim if (old self).is_sound() { @has_emptied(old self, at) }
 
@@ -36,9 +38,11 @@ pub fn Catalog.drop(edit self, topic: Str, at: Moment) fails Problem {
   proof @topics.is_ordered()
   proof @topics.is_linear(@topics.parent(topic))
   @set_last_change(at)
+  proof same_lineages_answer_alike(old self, self, at)
   branch = @topics.branch(topic)
   for done, name in reverse branch {
     invariant @topics.is_part_of(old @topics)
+    invariant @keeps_answers(old self, at)
     invariant every each: Text {
       @topics.has(each) == ((old @topics).has(each) and not branch[done..].has(each))
     }
@@ -55,11 +59,14 @@ pub fn Catalog.drop(edit self, topic: Str, at: Moment) fails Problem {
 
     @retire_emptied(name, at)
     prove if (old self).is_sound() { @has_emptied(old self, at) }
+    spec emptied = self
     @dropped[name] = at
+    proof same_lineages_answer_alike(emptied, self, at)
   }
 
   for done, name in reverse above {
     invariant @topics.is_part_of(old @topics)
+    invariant @keeps_answers(old self, at)
     invariant every each: Text {
       if above[done..].has(each) {
         not @topics.is_leaf_of(each, root)
@@ -150,4 +157,52 @@ proof fn pruned_leaves(before: Tree, after: Tree, topic: Str) {
   } by {
     before.is_linear(other)
   }
+}
+
+// Whether each topic that remains gets the same yes or no as in an earlier catalog, at any time,
+// from any history that's dated up to `at`.
+spec fn Catalog.keeps_answers(self, before: Catalog, at: Moment) -> Bool {
+  every asked: Inquiry {
+    if @lineages.has(asked.topic) and asked.is_dated_by(at) {
+      before.lineages.has(asked.topic)
+        and @gets_yes(asked.history, asked.topic, asked.channel, asked.now)
+          == before.gets_yes(asked.history, asked.topic, asked.channel, asked.now)
+    }
+  }
+}
+
+spec fn Inquiry.is_dated_by(self, at: Moment) -> Bool {
+  opaque
+  every entry in @history { entry.at <= at }
+}
+
+proof fn alike_lineages_answer_alike(before: Catalog, after: Catalog, at: Moment) {
+  require identical(after.channels, before.channels) and identical(after.merged, before.merged)
+  require every topic, lineages in after.lineages {
+    before.lineages.get(topic) is some(was) and are_alike_until(was, lineages, at)
+  }
+
+  claim every asked: Inquiry {
+    if after.lineages.has(asked.topic) and asked.is_dated_by(at) {
+      after.gets_yes(asked.history, asked.topic, asked.channel, asked.now)
+        == before.gets_yes(asked.history, asked.topic, asked.channel, asked.now)
+    }
+  } by {
+    if after.channels.has(asked.channel) {
+      channel_path = after.channels.path(asked.channel)
+      person = Person { history: asked.history, channel_path, now: asked.now }
+      emptying_keeps_answers(before.kin(asked.topic), after.kin(asked.topic), person, at)
+    }
+  }
+}
+
+proof fn same_lineages_answer_alike(before: Catalog, after: Catalog, at: Moment) {
+  require identical(after.channels, before.channels) and identical(after.merged, before.merged)
+  require every topic, lineages in after.lineages { before.lineages.get(topic) == lineages }
+
+  claim after.keeps_answers(before, at)
+
+  prove every _, lineages in after.lineages { are_alike_until(lineages, lineages, at) }
+
+  alike_lineages_answer_alike(before, after, at)
 }

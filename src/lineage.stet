@@ -2,10 +2,12 @@
 // topics that it replaced, and its own. A topic may have several lineages, as a merged one has one
 // for each source, and it gets a yes only if all of them do.
 
-part lineage_proof, lineage_shape
+part lineage_proof, lineage_shape, emptying_proof
 
 import ./history { Entry }
-import ./promises { Person, follows_return, heeds_opt_outs, lies_beneath, reaches }
+import ./promises {
+  Kin, Person, Question, follows_return, heeds_opt_outs, is_refused_after, lies_beneath, reaches,
+}
 import ./reasons
 import ./tree { root }
 
@@ -242,6 +244,7 @@ pub fn requirements_in(lineages: [Lineage]) -> Requirements {
 // still open is closed, since a move may have ranked an old name above the branches that were left.
 pub fn Lineage.with_emptied(self, branch: Str, at: Moment) -> Lineage {
   claim result.is_placed_as(self, branch) and result.role == @role
+  claim result.is_alike_until(self, at)
   claim result.keeps_ancestors(self)
   claim every entry: Entry {
     if @is_reached_by(entry) and (entry.act is :refuse | :pause(_) or entry.at <= at) {
@@ -284,7 +287,9 @@ pub fn Lineage.with_emptied(self, branch: Str, at: Moment) -> Lineage {
   emptied = Link { topic: Topic { name: branch }, emptied_at: at, was_beneath: [] }
   closed = Lineage { ..self, links }
   proof closed_links(self, closed, Route { at, left: [], fork: root, joined: [], under: root })
-  closed.with_links_at(stay, [emptied])
+  noted = closed.with_links_at(stay, [emptied])
+  prove noted.is_emptied_from(self, stay, at)
+  noted
 }
 
 pub fn Lineage.has_link_to(self, name: Str) -> Bool { @links.any(link => link.topic.name == name) }

@@ -265,6 +265,7 @@ fn hosts_among(lineages: [Lineage]) -> List<Lineage> {
 fn Catalog.retire_emptied(edit self, branch: Str, at: Moment) {
   proved require @last_change == at
   claim @topics.is_without(old @topics, branch)
+  claim @keeps_answers(old self, at)
   claim @keeps_ancestors(old self)
   claim @keeps_opt_outs(old self)
   claim @last_change == at and @keeps_records(old self)
@@ -291,7 +292,9 @@ fn Catalog.retire_emptied(edit self, branch: Str, at: Moment) {
   @retire(branch)
   names = @former_names.remove(branch) + [branch]
   spec start = self
+  proof same_lineages_answer_alike(old self, self, at)
   for done, name in names {
+    invariant @keeps_answers(old self, at)
     invariant identical(self, Catalog { ..start, lineages: @lineages })
     invariant @has_all_ancestors(start) and @keeps_records(start)
     invariant @has_all_opt_outs(start)
@@ -315,6 +318,7 @@ fn Catalog.note_emptied(edit self, branch: Str, at: Moment) {
   claim identical(self, Catalog { ..old self, lineages: @lineages })
   claim @has_all_ancestors(old self)
   claim @has_all_opt_outs(old self)
+  claim @keeps_answers(old self, at)
   claim @keeps_records(old self)
   claim if (old self).is_sound() { @is_sound() and @records(Emptying { branch, at }) }
 
@@ -326,6 +330,11 @@ fn Catalog.note_emptied(edit self, branch: Str, at: Moment) {
 
   spec start = self
   for _, edit lineages in @lineages {
+    invariant every topic, each in @lineages {
+      start.lineages.get(topic) is some(was)
+        and if _rest.has(topic) { each == was } else { are_alike_until(was, each, at) }
+    }
+
     invariant every topic, each in @lineages {
       if start.is_sound() { start.frame(root).fits_all(each, topic) }
     }
@@ -349,6 +358,7 @@ fn Catalog.note_emptied(edit self, branch: Str, at: Moment) {
       _rest.has(topic) or every lineage in done { promises.heeds_opt_outs(lineage, branch, at) }
     }
 
+    proof are_alike_to_themselves(lineages, at)
     if lineages.any(lineage => lineage.has_link_to(branch)) {
       spec before = lineages
       prove every lineage in before {
@@ -359,8 +369,11 @@ fn Catalog.note_emptied(edit self, branch: Str, at: Moment) {
 
       lineages = lineages.map(lineage => lineage.with_emptied(branch, at))
       proof same_places_fit(start.frame(root), before, lineages, branch)
+      prove are_alike_until(before, lineages, at)
     }
   }
+
+  proof alike_lineages_answer_alike(start, self, at)
 }
 
 fn Catalog.check_move(self, topic: Str, under: Str, at: Moment) fails Problem {
