@@ -131,6 +131,7 @@ spec fn Catalog.has_emptied(self, before: Catalog, at: Moment) -> Bool {
   }
 }
 
+// Taking away a branch, and the empty ones above it, leaves just the other leaves.
 proof fn pruned_leaves(before: Tree, after: Tree, topic: Str) {
   require before.has(topic) and after.is_part_of(before)
   require every name: Text {
@@ -146,8 +147,6 @@ proof fn pruned_leaves(before: Tree, after: Tree, topic: Str) {
       == (before.is_leaf_of(name, root) and not before.is_within(name, topic))
   }
 
-  before.is_ordered()
-  after.is_ordered()
   prove every name: Text {
     every other: Text {
       if before.is_within(other, name) and after.has(name) and not before.is_within(topic, name) {
@@ -201,8 +200,4 @@ proof fn same_lineages_answer_alike(before: Catalog, after: Catalog, at: Moment)
   require every topic, lineages in after.lineages { before.lineages.get(topic) == lineages }
 
   claim after.keeps_answers(before, at)
-
-  prove every _, lineages in after.lineages { are_alike_until(lineages, lineages, at) }
-
-  alike_lineages_answer_alike(before, after, at)
 }

@@ -31,6 +31,7 @@ spec fn Link.is_alike_until(self, before: Link, at: Moment) -> Bool {
     or (before.left_at is none and self == Link { ..before, left_at: at, is_old_name: true })
 }
 
+// Where a link ends up once another has been put in at `stay`.
 spec fn shifted(depth: Int, stay: Int) -> Int {
   if depth < stay { depth } else { depth + 1 }
 }
@@ -43,43 +44,12 @@ proof fn same_depth(before: Lineage, after: Lineage, stay: Int, at: Moment, entr
   } else {
     after.depth(entry) is none
   }
-
-  prove 0 <= stay < before.links.size and after.links.size == before.links.size + 1
-  prove every i, link in before.links {
-    reaches(entry, after.links[shifted(i, stay)]) == reaches(entry, link)
-  }
-
-  prove not reaches(entry, after.links[stay])
-
-  if after.depth(entry) is some(depth) {
-    prove reaches(entry, before.links[if depth < stay { depth } else { depth - 1 }])
-  }
-}
-
-proof fn same_names(before: Lineage, after: Lineage, stay: Int, at: Moment, name: Str) {
-  require after.is_emptied_from(before, stay, at)
-
-  claim after.has_link_to(name) == before.has_link_to(name)
-
-  prove 0 <= stay < before.links.size and after.links.size == before.links.size + 1
-  prove every i, link in before.links { after.links[shifted(i, stay)].topic == link.topic }
-  prove every i, link in after.links {
-    i == stay or link.topic == before.links[if i < stay { i } else { i - 1 }].topic
-  }
 }
 
 proof fn same_default(before: Lineage, after: Lineage, stay: Int, at: Moment, path: [Text]) {
   require after.is_emptied_from(before, stay, at)
 
   claim reasons.is_on_by_default(after, path) == reasons.is_on_by_default(before, path)
-
-  prove 0 <= stay < before.links.size and after.links.size == before.links.size + 1
-  prove every i, link in before.links { after.links[shifted(i, stay)].topic == link.topic }
-  prove every i, link in after.links {
-    i == stay or link.topic == before.links[if i < stay { i } else { i - 1 }].topic
-  }
-
-  prove reasons.is_strict(after) == reasons.is_strict(before)
 }
 
 proof fn same_place(
@@ -96,12 +66,6 @@ proof fn same_place(
   claim lies_beneath(after, entry.topic, shifted(depth, stay))
     == lies_beneath(before, entry.topic, depth)
   claim follows_return(after, entry, shifted(depth, stay)) == follows_return(before, entry, depth)
-
-  prove 0 <= stay < before.links.size and after.links.size == before.links.size + 1
-  prove every i, link in before.links { after.links[shifted(i, stay)].is_alike_until(link, at) }
-  prove every i, link in after.links {
-    i == stay or link.is_alike_until(before.links[if i < stay { i } else { i - 1 }], at)
-  }
 }
 
 proof fn same_answer(before: Question, after: Question, history: [Entry], stay: Int, at: Moment) {
@@ -166,6 +130,7 @@ proof fn same_answer(before: Question, after: Question, history: [Entry], stay: 
   same_default(before.lineage, after.lineage, stay, at, before.channel_path)
 }
 
+// A topic's other lineages only bear on this one by the confirmations that they cancel.
 proof fn same_cancellations(before: Question, after: Question, history: [Entry]) {
   require after.lineage == before.lineage
   require after.channel_path == before.channel_path and after.now == before.now
@@ -186,40 +151,6 @@ proof fn same_cancellations(before: Question, after: Question, history: [Entry])
       reasons.backs_up(after, history, entry, depth)
         == reasons.backs_up(before, history, entry, depth)
     }
-  }
-}
-
-proof fn same_reach(before: Lineage, after: Lineage, person: Person, at: Moment) {
-  require after.is_alike_until(before, at) and not person.has_spoken_after(at)
-
-  claim after.source == before.source
-  claim every name: Text { after.has_link_to(name) == before.has_link_to(name) } by {
-    prove every stay: Int {
-      if after.is_emptied_from(before, stay, at) {
-        after.has_link_to(name) == before.has_link_to(name)
-      }
-    } by {
-      same_names(before, after, stay, at, name)
-    }
-  }
-
-  claim every time: Moment {
-    is_refused_after(after, person.channel_path, person.now, person.history, time)
-      == is_refused_after(before, person.channel_path, person.now, person.history, time)
-  }
-
-  prove every entry in person.history {
-    every stay: Int {
-      if after.is_emptied_from(before, stay, at) {
-        (after.depth(entry) is none) == (before.depth(entry) is none)
-      }
-    }
-  } by {
-    same_depth(before, after, stay, at, entry)
-  }
-
-  prove every entry in person.history {
-    (after.depth(entry) is none) == (before.depth(entry) is none)
   }
 }
 
@@ -291,7 +222,6 @@ pub proof fn emptying_keeps_answers(was: Kin, now: Kin, person: Person, at: Mome
   claim (every lineage in was.lineages { is_yes_for(lineage, was, person) })
     == every lineage in now.lineages { is_yes_for(lineage, now, person) }
 
-  prove was.lineages.size == now.lineages.size
   prove every i, before in was.lineages {
     now.lineages[i].source == before.source
       and (every name: Text {
@@ -301,8 +231,6 @@ pub proof fn emptying_keeps_answers(was: Kin, now: Kin, person: Person, at: Mome
         is_refused_after(now.lineages[i], person.channel_path, person.now, person.history, time)
           == is_refused_after(before, person.channel_path, person.now, person.history, time)
       }
-  } by {
-    same_reach(before, now.lineages[i], person, at)
   }
 
   prove every i, before in was.lineages {

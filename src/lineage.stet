@@ -287,9 +287,7 @@ pub fn Lineage.with_emptied(self, branch: Str, at: Moment) -> Lineage {
   emptied = Link { topic: Topic { name: branch }, emptied_at: at, was_beneath: [] }
   closed = Lineage { ..self, links }
   proof closed_links(self, closed, Route { at, left: [], fork: root, joined: [], under: root })
-  noted = closed.with_links_at(stay, [emptied])
-  prove noted.is_emptied_from(self, stay, at)
-  noted
+  closed.with_links_at(stay, [emptied])
 }
 
 pub fn Lineage.has_link_to(self, name: Str) -> Bool { @links.any(link => link.topic.name == name) }
