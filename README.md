@@ -1,5 +1,5 @@
 # consent
-A Stet package that decides whether a person wants a message, from their dated choices about trees of topics and channels. It cites the choice that's responsible, shows each branch as on, off or mixed, shows and saves a settings screen, and carries choices across when topics are split, merged or moved. It stores nothing and reads no clock.
+A Stet package that decides whether a person wants a message, from their dated choices about trees of topics and channels. It cites the choice that's responsible, shows each branch as on, off or mixed, shows and saves a settings screen, and carries choices across when topics are split, merged, moved or dropped. It stores nothing and reads no clock.
 
 Add it with `stet add DIR my/consent`, where DIR is this folder.
 
@@ -105,6 +105,8 @@ A save fails on the first of these: `:not_after_screen`, `:trees_changed`, `:not
 
 **A screen's time and decisions are trusted,** so keep its JSON where the browser can't change it. Store a save's entries in the transaction that read the history, or an unsubscribe that arrives in between isn't seen.
 
+**For a box that was shown unticked, a refusal's date decides whether it holds the box back,** whenever it was stored. So if one is stored after the screen was shown but isn't dated after it, as with a coarse clock or a late import, ticking the box lifts it.
+
 Showing or saving 100,000 boxes takes 0.1 to 0.4 s on a history of 100 entries. As with an overview, the time grows with the boxes times the entries, and each stop counts as an entry.
 
 ## Reorganizing
@@ -116,25 +118,30 @@ Histories are never rewritten. The catalog remembers where each topic came from,
 | `merge(sources, into)` | Merges siblings. Leaves become one that's on only where all of them were, and branches pool their subtopics. To merge topics from different branches, move them together first. |
 | `move(topic, under, at)` | Moves a topic into another branch. `at` is when people begin to see the new tree, since later choices about the old branch don't reach the topic while that branch exists. |
 | `add_branch(branch, above)` | Starts a new branch above a topic. |
+| `drop(topic, at)` | Drops a topic that's no longer sent, with all that's beneath it. `at` is when it closes. |
 
-A branch that a move leaves empty is retired too. A refusal or a pause that names it, dated after that move, reaches every topic that was ever moved out of it, all beneath those, and whatever replaces them. Accepting such a topic later lifts the refusal, and accepting its new branch doesn't. An acceptance, a confirmation or a resume that names the emptied branch after that move reaches nothing.
+What's dropped is gone at once from every overview and screen, whatever time they're for, and a branch goes by the topics that remain. A screen that had it can't be saved. A question about it, or a change to it, fails with `:dropped_topic(name, at)`, which helps you find a sender that still uses it. Its name can't be used again, ticked or stopped, but entries of any date may still name it. A drop fails on the root, on a name that's unknown, retired or dropped, and with `:last_topic` if it would leave nothing but the root.
 
-A branch that was split or merged counts as emptied once every branch that replaced it has been emptied, through any number of replacements, at the date of the move that empties the last. Its name gains no reach over topics that were only in another source of a merge, and its successors' names gain none at all. **Until then, its name doesn't reach the topics that left it before it was replaced,** so an old unsubscribe link misses those for as long as any successor is in use.
+Moves and drops go in one order of dates, and may share a date. One that's dated before the last of either fails with `:out_of_order`, or with `:before_last_move` if both are moves and no drop has the last one's date.
 
-**A move's date is trusted.** If it's earlier than people really saw the new tree, refusals of the old branch that were made in between can miss the moved topic.
+A branch that a move leaves empty is retired too. A refusal or a pause that names it, dated after that move, reaches every topic that was ever moved out of it, all beneath those, and whatever replaces them. Accepting such a topic later lifts the refusal, and accepting its new branch doesn't. An acceptance, a confirmation or a resume that names the emptied branch after that move reaches nothing. A branch that a drop leaves empty is retired in the same way, at the drop's date, and a dropped branch counts as emptied too.
+
+A branch that was split or merged counts as emptied once every branch that replaced it has been emptied, through any number of replacements, at the date of the move or drop that empties the last. Its name gains no reach over topics that were only in another source of a merge, and its successors' names gain none at all. **Until then, its name doesn't reach the topics that left it before it was replaced,** so an old unsubscribe link misses those for as long as any successor is in use.
+
+**A move's date is trusted.** If it's earlier than people really saw the new tree, refusals of the old branch that were made in between can miss the moved topic. So is a drop's: a branch that it empties doesn't reach the topics that had left until that date has passed.
 
 A new topic inherits its sources' defaults unless it has its own, and always inherits their need for confirmation.
 
-A decision takes about 4 µs on a history of 100 entries, and 10 ms on one of 100,000. Splitting a topic and merging the parts again doubles the time and memory for that topic. Ten such rounds made a decision take 2 ms, and sixteen and a move took over 1 GB. Moves add up too: among 20 branches, 100 random moves and renamings of whole branches take under 0.1 s, and 400 take 15 to 20 s. A move that empties a branch looks at every topic, which takes about 0.3 ms for 10,000, and does so again for each former name that it empties. Emptying a branch that had been renamed 300 times, with 100 topics, took 3 s.
+A decision takes about 4 µs on a history of 100 entries, and 10 ms on one of 100,000. Splitting a topic and merging the parts again doubles the time and memory for that topic. Ten such rounds made a decision take 2 ms, and sixteen and a move took over 1 GB. Moves add up too: among 20 branches, 100 random moves and renamings of whole branches take under 0.1 s, and 400 take 15 to 20 s. A move that empties a branch looks at every topic, which takes about 0.3 ms for 10,000, and does so again for each former name that it empties. Emptying a branch that had been renamed 300 times, with 100 topics, took 3 s. A drop takes such a look for each topic that it drops, so one of 10,000 takes 0.2 ms, and a branch of 9,900 takes 3 s.
 
 ## What's proved
-These hold for every history and time, and every catalog that the calls above can build, on calls that return. src/guarantees.stet, src/promises.stet, src/reasons.stet and src/settings_proof.stet have the exact terms.
+These hold for every history and time, and every catalog that the calls above can build, on calls that return. src/guarantees.stet, src/promises.stet, src/reasons.stet, src/dropping.stet and src/settings_proof.stet have the exact terms.
 
 **What an entry reaches**
 - Both trees stay trees, and a question about a branch covers all of its leaves and no others.
 - A refusal of a topic that isn't retired turns off everything beneath it, even what was added or moved there later. No earlier acceptance changes that. Such a pause likewise silences everything beneath it until it ends or is resumed.
 - Every refusal or pause that reaches a branch, even by a retired name, reaches whatever is moved into it.
-- An entry that's dated after the last move, and whose topic isn't retired, reaches just what's beneath it. If it's an acceptance, it leaves narrower and crossing refusals standing.
+- An entry that's dated after the last move or drop, and whose topic isn't retired, reaches just what's beneath it. If it's an acceptance, it leaves narrower and crossing refusals standing.
 
 **The answer, given the entries and settings that reach a topic**
 - `decide` gives a yes exactly when no refusal or pause stands against any leaf, and each is either accepted, with any confirmation that it needs, or on by its nearest default. A merged or moved topic is judged once for each source or place, and has to pass every time. The rules below hold for each of those by itself.
@@ -144,31 +151,35 @@ These hold for every history and time, and every catalog that the calls above ca
 - The reason that's given is true of one of the leaves. A cited entry is in the history, and isn't dated after the question. It's that leaf's latest standing refusal, its latest acceptance that had an effect, or the confirmation that expired. For a merged or moved topic, that's by one of its sources or places.
 - A cited pause is in force, and no other that's in force on any of the leaves ends later.
 - `state` and the overviews show on exactly when every leaf gets a yes, and off exactly when none does. An overview lists every name, at its depth.
-- A question fails only on an unknown name, or if it's about a retired topic.
+- A question fails only on an unknown name, or if it's about a retired or dropped topic.
 
 **Reorganizing**
 - A refusal that stood before a split, a merge or a new branch still stands afterward, against each leaf that remains and each that replaces one, until the person makes an entry that names a new topic. Likewise, a refusal that stands against a topic stands against a subtopic that's added to it.
 - A refusal also outlasts a move. The one exception is for what was moved, if after the move's date the person has accepted a branch that it joined, or refused one that it left.
 - No topic loses a requirement of confirmation. An added topic, a part or a merged topic has its own and those of its parent or sources, and what's moved gets all those of its new branch.
-- Once a move empties a branch, a later refusal or pause that names it turns off each topic that was ever in it, and whatever replaces those, until an acceptance or a resume reaches them. Its later acceptances, confirmations and resumes reach nothing, and no later entry that names it turns a no into a yes. All of that outlasts further changes.
-- The same holds for each former name of that branch, once a move has emptied the last topic that has had it.
+- Once a move or a drop empties a branch, or it's dropped, a later refusal or pause that names it turns off each topic that was ever in it, and whatever replaces those, until an acceptance or a resume reaches them. Its later acceptances, confirmations and resumes reach nothing, and no later entry that names it turns a no into a yes. All of that outlasts further changes.
+- The same holds for each former name of that branch, once the last topic that has had it is emptied or dropped.
+- A drop that succeeds drops the topic and all beneath it, and nothing else. Every other leaf remains, and no branch becomes a leaf. One that fails changes nothing.
+- What's dropped stays dropped. Every question about it fails, and it's in no overview of topics and on no new screen.
+- A drop lifts no refusal of a topic that remains. On a history with no entry dated after the drop, every other leaf keeps its yes or no, at every time.
 
 **Settings screens**
 - A screen has a box for each pair of leaves and for nothing else. Each box's yes or no is that of `decide`, with a true reason. Showing fails only on an unknown name, and a screen reads back from JSON as it was.
 - A save that succeeds returns only refusals and acceptances, dated at its time. It refuses every stop, and otherwise only boxes that were shown ticked and then unticked. It accepts only boxes that are ticked on the form and were shown unticked or are reached by a stop. Each of those is accepted or held back, and it's held back only if it has been turned off since the screen.
-- The rest is proved for a save that's dated after the last move. It lifts no refusal that's dated after the screen and stands at the save's time, or that's dated after the save.
+- The rest is proved for a save that's dated after the last move or drop. It lifts no refusal that's dated after the screen and stands at the save's time, or that's dated after the save.
 - None of its entries reaches a box that was left alone and that no stop reaches, and that box keeps its yes or no at every time.
 - What was unticked is refused once the entries are stored, provided that no acceptance by a retired name is dated at the very instant of the save.
 
 ## What's only tested
 - That a change rearranges the tree as it was asked to, retires just the branches that it empties, and is refused just when it should be, changing nothing. That includes a split that leaves a part empty.
+- Which problem a dropped name gives, and its date. That the name can't be used again, reorganized, ticked or stopped, that a screen which had it can't be saved, and that the other leaves keep their reasons as well as their answers.
 - Which former names a topic has had, and that such a name gains no reach before it's emptied, or over what was never in it.
 - Which topics count as merged, and that a confirmation of one source outlasts a refusal of another.
-- For an entry that's dated up to the last move, or names a retired topic: what else it reaches, and which others it counts as narrower than. That includes which acceptances lift a refusal of an old or emptied branch, and that a retired name can't turn on a topic that has left, or lift a narrower refusal.
+- For an entry that's dated up to the last move or drop, or names a retired or dropped topic: what else it reaches, and which others it counts as narrower than. That includes which acceptances lift a refusal of an old or emptied branch, and that a retired name can't turn on a topic that has left, or lift a narrower refusal.
 - Which requirements a confirmation of an old branch can meet, that one of a new branch has to come after the move, that a topic which comes back is confirmed with its branch, and that the subtopics of a new or replaced branch get its requirement.
 - That acceptances, confirmations, defaults and the pauses of a former branch or source survive a reorganization.
 - Which leaf's reason and entry speak for a branch, which place's for a moved topic, which entry is cited in a tie or among nested requirements, and the order of an overview's rows.
-- That what was newly ticked is ticked once its acceptance is stored, and that a box that was left alone keeps its reason too. The rules about new refusals, boxes left alone and unticked boxes, for the saves that their proofs leave out, such as one dated up to the last move.
+- That what was newly ticked is ticked once its acceptance is stored, and that a box that was left alone keeps its reason too. The rules about new refusals, boxes left alone and unticked boxes, for the saves that their proofs leave out, such as one dated up to the last move or drop.
 - A screen's outlines, its order and `ticks`. The order of a save's lists, that nothing is in one twice, which boxes are to be confirmed, and when a save fails. That a box gets no refusal if a stop turns it off, and that one which has become off by default is held back.
 - That calls return. Lookups of the catalog's own names are checked at run time, and would panic.
 
