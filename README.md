@@ -141,13 +141,15 @@ These hold for every history and time, and every catalog that the calls above ca
 - Both trees stay trees, and a question about a branch covers all of its leaves and no others.
 - A refusal of a topic that isn't retired turns off everything beneath it, even what was added or moved there later. No earlier acceptance changes that. Such a pause likewise silences everything beneath it until it ends or is resumed.
 - Every refusal or pause that reaches a branch, even by a retired name, reaches whatever is moved into it.
-- An entry that's dated after the last move or drop, and whose topic isn't retired, reaches just what's beneath it. If it's an acceptance, it leaves narrower and crossing refusals standing.
+- An entry that's dated after the last move or drop, and whose topic isn't retired, reaches just what's beneath it. If it's an acceptance, it doesn't lift a refusal of a narrower topic or channel in today's trees.
 
-**The answer, given the entries and settings that reach a topic**
-- `decide` gives a yes exactly when no refusal or pause stands against any leaf, and each is either accepted, with any confirmation that it needs, or on by its nearest default. A merged or moved topic is judged once for each source or place, and has to pass every time. The rules below hold for each of those by itself.
+**The answer**
+
+These rules start from the entries, defaults and requirements that reach a topic. Working out which ones do is proved only as far as this section says. A merged or moved topic is judged once for each topic that it replaced and each place that it has been in, and has to pass every time. Each time, only what reaches it there counts.
+- `decide` gives a yes exactly when no refusal or pause stands against any leaf, and each is either accepted, with any confirmation that it needs, or on by its nearest default.
 - After a refusal, there's no yes beneath it without an acceptance that's as specific or more, and isn't earlier. `decide` answers `:refused` exactly when some refusal hasn't been withdrawn, and has no exception that's still good.
 - A topic that requires confirmation gets no yes without an acceptance, and a confirmation that hasn't expired or been followed by a refusal.
-- Nor does it get one on confirmations of that very topic, or of those above it that count as merged, once a later refusal has reached it by any name. That holds across all of its sources and places.
+- Once a refusal has reached a leaf, by any name and in any of its sources or places, earlier confirmations of that leaf or of a merged topic above it can't get it a yes.
 - The reason that's given is true of one of the leaves. A cited entry is in the history, and isn't dated after the question. It's that leaf's latest standing refusal, its latest acceptance that had an effect, or the confirmation that expired. For a merged or moved topic, that's by one of its sources or places.
 - A cited pause is in force, and no other that's in force on any of the leaves ends later.
 - `state` and the overviews show on exactly when every leaf gets a yes, and off exactly when none does. An overview lists every name, at its depth.
@@ -161,14 +163,18 @@ These hold for every history and time, and every catalog that the calls above ca
 - The same holds for each former name of that branch, once the last topic that has had it is emptied or dropped.
 - A drop that succeeds drops the topic and all beneath it, and nothing else. Every other leaf remains, and no branch becomes a leaf. One that fails changes nothing.
 - What's dropped stays dropped. Every question about it fails, and it's in no overview of topics and on no new screen.
-- A drop lifts no refusal of a topic that remains. On a history with no entry dated after the drop, every other leaf keeps its yes or no, at every time.
+- A drop lifts no refusal of a topic that remains. For a person with no entry after the drop's date, every other leaf also keeps its yes or no, at every time.
 
 **Settings screens**
 - A screen has a box for each pair of leaves and for nothing else. Each box's yes or no is that of `decide`, with a true reason. Showing fails only on an unknown name, and a screen reads back from JSON as it was.
 - A save that succeeds returns only refusals and acceptances, dated at its time. It refuses every stop, and otherwise only boxes that were shown ticked and then unticked. It accepts only boxes that are ticked on the form and were shown unticked or are reached by a stop. Each of those is accepted or held back, and it's held back only if it has been turned off since the screen.
-- The rest is proved for a save that's dated after the last move or drop. It lifts no refusal that's dated after the screen and stands at the save's time, or that's dated after the save.
-- None of its entries reaches a box that was left alone and that no stop reaches, and that box keeps its yes or no at every time.
-- What was unticked is refused once the entries are stored, provided that no acceptance by a retired name is dated at the very instant of the save.
+
+**A save that's dated after the last move or drop**
+
+While a move's or a drop's date is still ahead, these are only tested.
+- It lifts no refusal that's dated after the screen and stands at the save's time, or that's dated after the save.
+- A box that was left alone, and that no stop reaches, keeps its yes or no at every time. None of the save's entries reaches it.
+- A box that was shown ticked and then unticked is refused once the entries are stored, provided that no acceptance by a retired name is dated at the very instant of the save.
 
 ## What's only tested
 - That a change rearranges the tree as it was asked to, retires just the branches that it empties, and is refused just when it should be, changing nothing. That includes a split that leaves a part empty.
@@ -177,10 +183,11 @@ These hold for every history and time, and every catalog that the calls above ca
 - Which topics count as merged, and that a confirmation of one source outlasts a refusal of another.
 - For an entry that's dated up to the last move or drop, or names a retired or dropped topic: what else it reaches, and which others it counts as narrower than. That includes which acceptances lift a refusal of an old or emptied branch, and that a retired name can't turn on a topic that has left, or lift a narrower refusal.
 - Which requirements a confirmation of an old branch can meet, that one of a new branch has to come after the move, that a topic which comes back is confirmed with its branch, and that the subtopics of a new or replaced branch get its requirement.
-- That acceptances, confirmations, defaults and the pauses of a former branch or source survive a reorganization.
+- That a topic has the default that it was given, and which default it has after a reorganization.
+- That acceptances, confirmations and the pauses of a former branch or source survive a reorganization.
 - Which leaf's reason and entry speak for a branch, which place's for a moved topic, which entry is cited in a tie or among nested requirements, and the order of an overview's rows.
 - That what was newly ticked is ticked once its acceptance is stored, and that a box that was left alone keeps its reason too. The rules about new refusals, boxes left alone and unticked boxes, for the saves that their proofs leave out, such as one dated up to the last move or drop.
 - A screen's outlines, its order and `ticks`. The order of a save's lists, that nothing is in one twice, which boxes are to be confirmed, and when a save fails. That a box gets no refusal if a stop turns it off, and that one which has become off by default is held back.
 - That calls return. Lookups of the catalog's own names are checked at run time, and would panic.
 
-The tests compare whole answers with a plain model, compare random reorganizations with a plain outline, and mix random choices with random reorganizations. They compare random saves with a plain model, and check that merging and moving give the same answers in either order.
+The tests compare whole answers with a plain model, compare random reorganizations with a plain outline, and mix random choices with random reorganizations. They compare random saves with a plain model, and check that merging and moving give the same answers in either order. REVIEWS.md has wrong answers that they missed.
