@@ -22,6 +22,7 @@ Each has the answer that the package gives today.
 12. Once a save's entries are stored, what I unticked is off, and what I newly ticked is ticked unless it was held back.
 13. A dropped topic never gets a yes, and is never on a new screen.
 14. Dropping a topic doesn't change what my earlier choices say about any other leaf.
+15. Replacing a branch that a move put a topic in never changes that topic's default. Rule 3 comes first, if the replacement requires confirmation.
 
 ## Other rules
 - Of two crossing choices, such as "no SMS at all" and a later "offers on every channel", the refusal wins. An acceptance only lifts a refusal if it's no broader in either tree.
@@ -44,7 +45,8 @@ Each has the answer that the package gives today.
 - A confirmation that names just one source of a merge, or a plain branch above the sources, isn't canceled by a refusal that only reaches another source.
 - Where several reasons apply, a refusal is given first, then the default, a missing confirmation, an expired one and a pause. A branch's yes cites a confirmation before a plain acceptance, and that before a default. Among leaves with the same reason, other than a pause, it cites the latest entry.
 - A branch's state follows the answers at that time, so a paused or unconfirmed topic shows as off in an overview. On a screen it's ticked.
-- A moved topic keeps its default. It needs confirmation if its old branch or its new one does. An entry dated at the very instant of a move counts as made before it.
+- A moved topic keeps its default, written out or left out, and so does all that's beneath it. Splitting or merging a branch that a move put it in doesn't change that, and nor does adding a branch directly above either. Such a replacement or added branch counts as one that the move put it in, and so does a branch that it left and came back to. Replacing the topic itself, or a branch that it has been in all along, can give it a new default.
+- A moved topic needs confirmation if its old branch or its new one does. An entry dated at the very instant of a move counts as made before it.
 - A branch that a move leaves empty is retired. Nothing can be moved into a leaf, a leaf can't be merged with a branch, and neither a move nor a drop can be dated before the last of either.
 - A topic that's put beneath one that an emptied branch reaches stays in that branch's reach, wherever it goes next.
 - If a topic that left an emptied branch is merged with another branch, the emptied one doesn't reach the subtopics that the other brought.

@@ -40,12 +40,16 @@ pub fn Lineage.is_from_move(self) -> Bool { @role is not :source }
 //
 // A branch that's no longer above the topic may come after links that it was never beneath. So from
 // then on, `was_beneath` names the topics above it that required confirmation.
+//
+// A branch is a new home if a move put the topic in it, or if it has since taken the place of one
+// or been added directly above one, or above what was moved. A new home gives the topic no default.
 pub data Link {
   topic: Topic,
   joined_at: Moment? = none,
   left_at: Moment? = none,
   emptied_at: Moment? = none,
   is_old_name: Bool = false,
+  is_new_home: Bool = false,
   was_beneath: List<Text>? = none,
   returns: List<Return> = [],
 }
@@ -78,6 +82,10 @@ pub fn Link.carries(self, entry: Entry) -> Bool {
     and not (@left_at is some(left) and entry.at > left and not (@is_old_name and is_opt_out))
     and not (@emptied_at is some(emptied) and entry.at <= emptied)
     and (@emptied_at is none or is_opt_out)
+}
+
+fn Link.new_home(topic: Topic) -> Link {
+  Link { topic: Topic { ..topic, on_by_default: none }, is_new_home: true }
 }
 
 // Returns a link to a retired name once the topic has left the branch that went by it.
@@ -145,16 +153,22 @@ pub fn Lineage.numbered_from(take self, first: Int) -> Lineage {
   self
 }
 
-// Returns this lineage once a branch above the topic has been replaced. The successor counts as
-// narrower than its source, so accepting it lifts a refusal of the source.
-pub fn Lineage.with_successor(self, source: Str, successor: Topic) -> Lineage {
+// Returns this lineage once a new branch has taken over from a source. The successor counts as
+// narrower than its source, so accepting it lifts a refusal of the source. It goes where
+// `displaced` was in the tree, which is the source itself, or else the subtopic that it's added
+// above.
+pub fn Lineage.with_successor(self, source: Str, successor: Topic, displaced: Str) -> Lineage {
   claim result.adds_after(self, successor.name, source) and result.keeps_ancestors(self)
   claim result.keeps_records(self, successor.name)
   claim every person: Person {
     person.has_named(successor.name) or person.refuses(result) == person.refuses(self)
   }
 
-  @with_links_at(@position(source) + 1, [Link { topic: successor }])
+  at = @position(source)
+  has_moved = @links[at..=@position(displaced)].any(link => link.is_new_home or not link.is_open())
+  @with_links_at(at + 1, [
+    if has_moved { Link.new_home(successor) } else { Link { topic: successor } },
+  ])
 }
 
 // Returns this lineage after a move. The branches that are joined count as broader than those that
@@ -188,7 +202,7 @@ pub fn Lineage.moved(self, route: Route, required: Requirements, returns: Return
   })
 
   joined = route.joined.map(topic => Link {
-    topic: Topic { ..topic, on_by_default: none },
+    ..Link.new_home(topic),
     joined_at: route.at,
     returns: returns[topic.name],
   })

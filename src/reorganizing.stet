@@ -45,7 +45,7 @@ pub fn Catalog.split(edit self, source: Str, into: [Topic], homes: Map<Text, Tex
 
     subtopics = @topics.children(source).filter(subtopic => homes[subtopic] == part.name)
     @add_before(part.name, source)
-    @hand_over(source, part, subtopics)
+    @hand_over(source, part, subtopics, displaced: source)
     if @merged.has(source) { @merged.add(part.name) }
   }
 
@@ -139,7 +139,7 @@ pub fn Catalog.merge(edit self, sources: [Str], into: Topic) fails Problem {
     proof @may_replace(source)
     proof @topics.is_ordered()
     prove @frame(source).is_heir(into.name, source) or not @topics.has(source)
-    @hand_over(source, into, copy @topics.children(source))
+    @hand_over(source, into, copy @topics.children(source), displaced: source)
     @retire(source)
     @former_names.replace(source, [into.name])
   }
@@ -181,7 +181,7 @@ pub fn Catalog.add_branch(edit self, branch: Topic, above: Str) fails Problem {
   @add_before(branch.name, above)
   parent: Text = @topics.parent(above)
   prove @frame(root).is_heir(branch.name, parent)
-  @hand_over(parent, branch, [above])
+  @hand_over(parent, branch, [above], displaced: above)
   if @is_within_merged(parent) { @merged.add(branch.name) }
 }
 
@@ -206,8 +206,9 @@ fn Catalog.add_before(edit self, name: Str, sibling: Str) {
   proof new_leaf_fits(old self, self, name, (old @topics).parent(sibling))
 }
 
-// Passes a topic's lineages on to a successor, along with some of its subtopics.
-fn Catalog.hand_over(edit self, source: Str, successor: Topic, subtopics: [Text]) {
+// Passes a topic's lineages on to a successor, along with some of its subtopics. The successor
+// takes the place in the tree of the one that's `displaced`.
+fn Catalog.hand_over(edit self, source: Str, successor: Topic, subtopics: [Text], displaced: Str) {
   proved require is_distinct(subtopics)
     and every subtopic in subtopics { @topics.is_child_of(subtopic, source) }
   claim identical(@retired, old @retired)
@@ -227,7 +228,7 @@ fn Catalog.hand_over(edit self, source: Str, successor: Topic, subtopics: [Text]
   for done, subtopic in subtopics {
     invariant every next in subtopics[done..] { @topics.is_child_of(next, source) }
 
-    @adopt(subtopic, source, successor)
+    @adopt(subtopic, source, successor, displaced)
   }
 }
 
@@ -260,7 +261,7 @@ fn Catalog.inherit(edit self, source: Str, successor: Topic) {
 }
 
 // Puts one of a topic's subtopics beneath its successor.
-fn Catalog.adopt(edit self, subtopic: Str, source: Str, successor: Topic) {
+fn Catalog.adopt(edit self, subtopic: Str, source: Str, successor: Topic, displaced: Str) {
   proved require @topics.is_child_of(subtopic, source)
   claim identical(@retired, old @retired)
   claim @topics.is_after_move(old @topics, subtopic, successor.name)
@@ -290,7 +291,8 @@ fn Catalog.adopt(edit self, subtopic: Str, source: Str, successor: Topic) {
       }
     }
 
-    @lineages[name] = @lineages[name].map(lineage => lineage.with_successor(source, successor))
+    @lineages[name] =
+      @lineages[name].map(lineage => lineage.with_successor(source, successor, displaced))
   }
 
   @topics.move(subtopic, successor.name)
