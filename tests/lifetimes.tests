@@ -262,6 +262,10 @@ fn World.move(edit self, before: World, topic: Str, parent: Str) {
   }
 
   if before.above(topic) == @above(topic) { return }  // It was already there.
+  for leaf in @leaves().filter(leaf => moved.has(leaf)) {
+    @expect_refusals_to_hold(leaf, joined: @above(topic)[kept.size..])
+  }
+
   left = before.above(topic).filter(branch => not @above(topic).has(branch))
   for name in moved {
     @old_branches[name].extend(left)
@@ -273,6 +277,26 @@ fn World.move(edit self, before: World, topic: Str, parent: Str) {
     // Accepting the topic's new branch doesn't lift a refusal of the emptied one.
     history = @history + [said(:refuse, branch, @today + 1), said(:accept, parent, @today + 2)]
     expect @catalog.state(history, topic, "sms", day(@today + 2)) == :off
+  }
+}
+
+// A refusal of a branch that a topic has just joined, by any name that reaches the topic, stands
+// against the acceptances of all that's broader, whenever they were made and by whatever name.
+fn World.expect_refusals_to_hold(self, leaf: Str, joined: [Text]) {
+  path = @above(leaf) + [leaf]
+  for depth, branch in path {
+    if not joined.has(branch) { continue }
+    above = @names_of(path[..depth])
+    for name in @names_of([branch]).difference(above) {
+      no = said(:refuse, name, 0)
+      if @catalog.decide([no], leaf, "email", day(@today)) != :refused(no) { continue }
+      broader = if name == branch { @names_of(path[..=depth]) } else { above }
+      yeses = broader.difference(@names_of(path[depth + 1..]))
+        .filter(each => each != name)
+        .keys()
+        .flat_map(each => List.filled_by(@today + 1, on => said(:accept, each, on + 1)))
+      expect @catalog.decide(yeses + [no], leaf, "email", day(@today + 1)) == :refused(no)
+    }
   }
 }
 
