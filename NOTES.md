@@ -33,7 +33,7 @@ Each has the answer that the package gives today.
 - When a topic returns beneath the branch whose requirement it kept, or beneath one that replaced it, a confirmation dated after the return meets that requirement if it names that branch as it's called today, or any topic between the two.
 - A merge of branches isn't a return, since it has no date to count confirmations from. If tips left health for marketing, and those two are merged into personal, confirming personal doesn't cover tips until it's moved out and back in.
 - A merged topic whose sources disagree is off, until the person accepts it. When branches are merged, one's subtopics don't take on the other's need for confirmation.
-- A moved topic answers to both places. It keeps the choices made about its old branch before the move, and an earlier refusal of its new branch turns it off, unless a later acceptance of something narrower covered it. An acceptance of the old branch, made before the move, counts as "something narrower", but not one of a branch that it's still in, even by an old name. Accepting the new branch doesn't lift a refusal of the old one.
+- A moved topic answers to both places. It keeps the choices made about its old branch before the move, and an earlier refusal of its new branch turns it off, unless a later acceptance of something narrower covered it. An acceptance of the old branch, made before the move, counts as "something narrower", but not one of a branch that it's in after the move, even by an old name, and even if it had left that branch meanwhile. Accepting the new branch doesn't lift a refusal of the old one.
 - Once a topic has left a branch, the names that the branch had before a split or a merge can only turn it off. Later refusals and pauses by those names reach it, and acceptances, confirmations and resumes don't turn it on.
 - A pause is cited only if the answer would be yes without it. Of several, the one that ends last is cited, for a branch too.
 - A pause stands against a resume at the same instant. An acceptance doesn't end a pause.

@@ -4,6 +4,8 @@
 
 part lineage_proof, lineage_shape, emptying_proof
 
+import ./bars { Bar }
+import ./former_names { FormerNames }
 import ./history { Entry }
 import ./promises {
   Kin, Person, Question, follows_return, heeds_opt_outs, is_refused_after, lies_beneath, reaches,
@@ -26,7 +28,7 @@ pub data Topic {
 // The links run from the broadest name to the narrowest. A change to the catalog may add links, but
 // never removes or reorders them, which is why it can't lift a refusal. A topic's lineages for the
 // same source have the same number.
-pub data Lineage { links: List<Link>, role: Role = :source, source: Int = 0 }
+pub data Lineage { links: List<Link>, role: Role = :source, source: Int = 0, bars: List<Bar> = [] }
 
 // A topic has a lineage for each of its sources. A move adds some that bring the new parent's
 // requirements, and some that only object to what was refused or paused there.
@@ -166,9 +168,10 @@ pub fn Lineage.with_successor(self, source: Str, successor: Topic, displaced: St
 
   at = @position(source)
   has_moved = @links[at..=@position(displaced)].any(link => link.is_new_home or not link.is_open())
-  @with_links_at(at + 1, [
-    if has_moved { Link.new_home(successor) } else { Link { topic: successor } },
-  ])
+  link = if has_moved { Link.new_home(successor) } else { Link { topic: successor } }
+  inherited =
+    @bars.filter(bar => bar.refused == displaced).map(bar => Bar { ..bar, refused: successor.name })
+  @with_links_at(at + 1, [link]).with_bars(inherited)
 }
 
 // Returns this lineage after a move. The branches that are joined count as broader than those that
@@ -333,7 +336,12 @@ fn Link.ends_before(self, other: Link) -> Bool {
 
 // Returns a further lineage for a topic that has just moved, by which earlier refusals, pauses and
 // requirements of its new parent reach it.
-pub fn Lineage.as_if_always_beneath(self, parent: Lineage, route: Route) -> Lineage {
+pub fn Lineage.as_if_always_beneath(
+  self,
+  parent: Lineage,
+  route: Route,
+  former_names: FormerNames,
+) -> Lineage {
   claim result.grafts(self, parent, route) and result.was_always_beneath(parent)
   claim result.keeps_ancestors(parent)
   claim every entry: Entry {
@@ -346,7 +354,45 @@ pub fn Lineage.as_if_always_beneath(self, parent: Lineage, route: Route) -> Line
 
   above = parent.links.map(link => Link { ..@with_own_returns(link), joined_at: none })
   graft = @grafted(parent, above, route.under, :objection)
-  graft
+  graft.with_bars(graft.bars_on_past_stays(parent.breadths(former_names), route))
+}
+
+// Numbers the names, old and new, of the branches that this is in, from the broadest.
+fn Lineage.breadths(self, former_names: FormerNames) -> Map<Text, Int> {
+  var breadths = Map<Text, Int>()
+  for at, link in @links {
+    if not link.is_open() { continue }
+    for name in former_names.of(link.topic.name) { _ = breadths.get_or_insert(name, 2 * at) }
+    _ = breadths.get_or_insert(link.topic.name, 2 * at + 1)
+  }
+
+  breadths
+}
+
+// Keeps each past stay in a branch that's above the topic from making exceptions to refusals of the
+// narrower ones that it joins.
+fn Lineage.bars_on_past_stays(self, breadths: Map<Text, Int>, route: Route) -> List<Bar> {
+  var bars = List<Bar>(), joined = List<(Str, Int)>()
+  for link in @links {
+    name = link.topic.name[..]
+    breadth = breadths.get(name) else continue
+    if not link.is_open() {
+      for (narrow, other) in joined {
+        if other > breadth {
+          bars.push_unique(Bar { accepted: name, refused: narrow, until: route.at })
+        }
+      }
+    }
+
+    if breadth > breadths[route.fork] { joined.push_unique((name, breadth)) }
+  }
+
+  bars
+}
+
+fn Lineage.with_bars(take self, take added: List<Bar>) -> Lineage {
+  @bars.append(added)
+  self
 }
 
 // Returns a further lineage for a topic that has just moved, which has its new parent's

@@ -171,7 +171,7 @@ fn carried(
   moved = lineages.map(lineage => lineage.moved(route, required, returns))
   sources = moved.filter(lineage => not lineage.is_from_move())
   prove not sources.is_empty()
-  grafts = grafts_of(sources, route, hosts)
+  grafts = grafts_of(sources, route, hosts, former_names)
   joinings = joinings_of(sources, moved, route, hosts)
   proof ancestors_add_up(moved + grafts, joinings)
   moved + grafts + joinings
@@ -212,7 +212,12 @@ fn joinings_of(
 }
 
 // Returns the lineages by which a new parent's past reaches each source of a moved topic.
-fn grafts_of(sources: [Lineage], route: Route, hosts: [Lineage]) -> List<Lineage> {
+fn grafts_of(
+  sources: [Lineage],
+  route: Route,
+  hosts: [Lineage],
+  former_names: FormerNames,
+) -> List<Lineage> {
   claim every graft in result {
     any source in sources {
       any host in hosts { graft.grafts(source, host, route) }
@@ -234,7 +239,9 @@ fn grafts_of(sources: [Lineage], route: Route, hosts: [Lineage]) -> List<Lineage
     if pass_on(hosts, entry) and not sources.is_empty() { are_reached(result, entry) }
   }
 
-  sources.flat_map(source => hosts.map(host => source.as_if_always_beneath(host, route)))
+  sources.flat_map(
+    source => hosts.map(host => source.as_if_always_beneath(host, route, former_names))
+  )
 }
 
 // Returns the lineages of a branch that a newcomer takes on. Those from the branch's own moves are

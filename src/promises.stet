@@ -1,6 +1,7 @@
 // The rules as a person would rely on them, for the claims in other modules. Nothing here is
 // compiled. The only code that it calls is Lineage.depth, whose claims fix its result by `reaches`.
 
+import ./bars { Bar }
 import ./history { Entry }
 import ./lineage { Lineage, Link, Route, Topic }
 
@@ -59,8 +60,16 @@ pub spec fn Question.is_acceptance(self, entry: Entry) -> Bool {
 
 // Whether one entry names the same topic as another or a narrower one, and likewise a channel.
 pub spec fn Question.is_within(self, inner: Entry, outer: Entry) -> Bool {
-  (inner.topic == outer.topic or (@lineage.depth(inner) else 0) > (@lineage.depth(outer) else 0))
+  is_deeper = (@lineage.depth(inner) else 0) > (@lineage.depth(outer) else 0)
+  (inner.topic == outer.topic or (is_deeper and not is_barred(@lineage.bars, inner, outer)))
     and (@channel_path.find(inner.channel) else 0) >= (@channel_path.find(outer.channel) else 0)
+}
+
+pub spec fn is_barred(bars: [Bar], acceptance: Entry, refusal: Entry) -> Bool {
+  opaque
+  any bar in bars {
+    bar.accepted == acceptance.topic and bar.refused == refusal.topic and acceptance.at <= bar.until
+  }
 }
 
 // Whether an acceptance withdraws a refusal, or is an exception to it that hasn't been canceled.

@@ -2,6 +2,7 @@
 
 part rules_proof
 
+import ./bars { Bar, is_barred }
 import ./cutoffs { Cutoffs }
 import ./decision { Decision }
 import ./history { Act, Entry }
@@ -38,7 +39,7 @@ pub fn decide(
 
   marks = history.filter_map(entry => mark(lineage, channel_path, entry))
   prove Case { question, history }.fits(marks, now)
-  wish: Decision = match stance(marks, now) {
+  wish: Decision = match stance(marks, lineage.bars, now) {
     :refused(refusal) => :refused(refusal)
     :accepted(acceptance) => confirmed(lineage, marks, acceptance, now, cutoffs)
     :silent => if lineage.is_on_by_default(channel_path) { :on_by_default } else { :off_by_default }
@@ -60,10 +61,12 @@ fn mark(lineage: Lineage, channel_path: [Text], entry: Entry) -> Mark? {
 fn Mark.is_a(self, act: Act, now: Moment) -> Bool { @entry.act == act and @entry.at <= now }
 
 // Says where the person's acceptances and refusals left things at a given time.
-fn stance(marks: [Mark], now: Moment) -> Stance {
-  claim is_stance_of_marks(result, marks, now)
+fn stance(marks: [Mark], bars: [Bar], now: Moment) -> Stance {
+  claim is_stance_of_marks(result, marks, bars, now)
   claim every case: Case {
-    if case.fits(marks, now) { is_stance(result, case.question, case.history) }
+    if case.fits(marks, now) and case.question.lineage.bars == bars {
+      is_stance(result, case.question, case.history)
+    }
   } by {
     same_stance(result, case.question, case.history, marks)
   }
@@ -79,14 +82,14 @@ fn stance(marks: [Mark], now: Moment) -> Stance {
   }
 
   standing = refusals.filter(
-    refusal => not acceptances.any(acceptance => lifts(acceptance, refusal, last_refusal))
+    refusal => not acceptances.any(acceptance => lifts(acceptance, refusal, bars, last_refusal))
   )
 
   if standing.max_by(recency) is some(refusal) { return :refused(refusal.entry) }
 
   // A later, broader acceptance isn't cited, since it wouldn't have turned this on.
   lifting = acceptances.filter(
-    acceptance => refusals.any(refusal => lifts(acceptance, refusal, last_refusal))
+    acceptance => refusals.any(refusal => lifts(acceptance, refusal, bars, last_refusal))
   )
 
   latest = lifting.max_by(recency) else panic("a refusal that doesn't stand has been lifted")
@@ -121,13 +124,14 @@ fn Mark.has_same_place(self, other: Mark) -> Bool {
 
 // Accepting just what was refused withdraws that refusal for good. Accepting something narrower
 // makes an exception, which any later refusal cancels. Nothing broader has any effect on it.
-fn lifts(acceptance: Mark, refusal: Mark, last_refusal: Moment) -> Bool {
+fn lifts(acceptance: Mark, refusal: Mark, bars: [Bar], last_refusal: Moment) -> Bool {
   same_topic = acceptance.entry.topic == refusal.entry.topic
   if same_topic and acceptance.channel_depth == refusal.channel_depth {
     return acceptance.entry.at > refusal.entry.at
   }
 
-  (same_topic or acceptance.topic_depth > refusal.topic_depth)
+  is_deeper = acceptance.topic_depth > refusal.topic_depth
+  (same_topic or (is_deeper and not is_barred(bars, acceptance.entry, refusal.entry)))
     and acceptance.channel_depth >= refusal.channel_depth
     and acceptance.entry.at >= last_refusal
 }
@@ -216,7 +220,7 @@ fn last_confirmation(
     }
   }
 
-  counts = not is_canceled and stance(marks, latest.at) is :accepted(_)
+  counts = not is_canceled and stance(marks, lineage.bars, latest.at) is :accepted(_)
   prove every case: Case {
     if case.is_of(lineage, marks, now, cutoffs) and reasons.is_required(case.question, depth) {
       counts == reasons.backs_up(case.question, case.history, latest, depth)

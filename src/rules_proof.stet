@@ -21,12 +21,19 @@ spec fn is_outdone(mark: Mark, kept: [Mark]) -> Bool {
   }
 }
 
-spec fn overrides(marks: [Mark], acceptance: Mark, refusal: Mark, now: Moment) -> Bool {
+spec fn overrides(
+  marks: [Mark],
+  bars: [Bar],
+  acceptance: Mark,
+  refusal: Mark,
+  now: Moment,
+) -> Bool {
   same_topic = acceptance.entry.topic == refusal.entry.topic
   if same_topic and acceptance.channel_depth == refusal.channel_depth {
     acceptance.entry.at > refusal.entry.at
   } else {
-    (same_topic or acceptance.topic_depth > refusal.topic_depth)
+    is_deeper = acceptance.topic_depth > refusal.topic_depth
+    (same_topic or (is_deeper and not promises.is_barred(bars, acceptance.entry, refusal.entry)))
       and acceptance.channel_depth >= refusal.channel_depth
       and every other in marks {
         if other.is_a(:refuse, now) { other.entry.at <= acceptance.entry.at }
@@ -34,9 +41,9 @@ spec fn overrides(marks: [Mark], acceptance: Mark, refusal: Mark, now: Moment) -
   }
 }
 
-spec fn stands(marks: [Mark], refusal: Mark, now: Moment) -> Bool {
+spec fn stands(marks: [Mark], bars: [Bar], refusal: Mark, now: Moment) -> Bool {
   refusal.is_a(:refuse, now) and every mark in marks {
-    not (mark.is_a(:accept, now) and overrides(marks, mark, refusal, now))
+    not (mark.is_a(:accept, now) and overrides(marks, bars, mark, refusal, now))
   }
 }
 
@@ -46,10 +53,10 @@ spec fn is_pausing(marks: [Mark], mark: Mark, now: Moment) -> Bool {
   }
 }
 
-spec fn has_effect(marks: [Mark], mark: Mark, now: Moment) -> Bool {
+spec fn has_effect(marks: [Mark], bars: [Bar], mark: Mark, now: Moment) -> Bool {
   mark.is_a(:accept, now)
     and ((every other in marks { not other.is_a(:refuse, now) }) or any other in marks {
-      other.is_a(:refuse, now) and overrides(marks, mark, other, now)
+      other.is_a(:refuse, now) and overrides(marks, bars, mark, other, now)
     })
 }
 
@@ -72,33 +79,37 @@ proof fn same_refusals(question: Question, history: [Entry], marks: [Mark]) {
   require mirrors(question, history, marks)
 
   claim every mark in marks {
-    question.stands(history, mark.entry) == stands(marks, mark, question.now)
+    question.stands(history, mark.entry) == stands(marks, question.lineage.bars, mark, question.now)
   }
 
   claim every mark in marks {
-    reasons.has_effect(question, history, mark.entry) == has_effect(marks, mark, question.now)
+    reasons.has_effect(question, history, mark.entry)
+      == has_effect(marks, question.lineage.bars, mark, question.now)
   }
 
-  claim question.is_refused(history) == any mark in marks { stands(marks, mark, question.now) }
+  claim question.is_refused(history)
+    == any mark in marks { stands(marks, question.lineage.bars, mark, question.now) }
 
   prove every refusal in marks {
     every mark in marks {
-      overrides(marks, mark, refusal, question.now)
+      overrides(marks, question.lineage.bars, mark, refusal, question.now)
         == question.overrides(history, mark.entry, refusal.entry)
     }
   }
 }
 
-spec fn is_stance_of_marks(found: Stance, marks: [Mark], now: Moment) -> Bool {
+spec fn is_stance_of_marks(found: Stance, marks: [Mark], bars: [Bar], now: Moment) -> Bool {
   match found {
-    :refused(entry) => (any mark in marks { mark.entry == entry and stands(marks, mark, now) })
+    :refused(entry) => (any mark in marks {
+      mark.entry == entry and stands(marks, bars, mark, now)
+    })
       and every mark in marks {
-        if stands(marks, mark, now) { mark.entry.at <= entry.at }
+        if stands(marks, bars, mark, now) { mark.entry.at <= entry.at }
       }
-    :accepted(entry) => (every mark in marks { not stands(marks, mark, now) })
-      and (any mark in marks { mark.entry == entry and has_effect(marks, mark, now) })
+    :accepted(entry) => (every mark in marks { not stands(marks, bars, mark, now) })
+      and (any mark in marks { mark.entry == entry and has_effect(marks, bars, mark, now) })
       and every mark in marks {
-        if has_effect(marks, mark, now) { mark.entry.at <= entry.at }
+        if has_effect(marks, bars, mark, now) { mark.entry.at <= entry.at }
       }
     :silent => every mark in marks { not mark.is_a(:accept, now) and not mark.is_a(:refuse, now) }
   }
@@ -113,7 +124,8 @@ spec fn is_stance(found: Stance, question: Question, history: [Entry]) -> Bool {
 }
 
 proof fn same_stance(found: Stance, question: Question, history: [Entry], marks: [Mark]) {
-  require mirrors(question, history, marks) and is_stance_of_marks(found, marks, question.now)
+  require mirrors(question, history, marks)
+    and is_stance_of_marks(found, marks, question.lineage.bars, question.now)
 
   claim is_stance(found, question, history)
 

@@ -287,7 +287,10 @@ fn World.expect_refusals_to_hold(self, leaf: Str, joined: [Text]) {
   for depth, branch in path {
     if not joined.has(branch) { continue }
     above = @names_of(path[..depth])
-    for name in @names_of([branch]).difference(above) {
+    for name in @names_of([branch]) {
+      // An old name isn't narrower than a branch that has been within it, as in a split's other
+      // part.
+      if name != branch and path[..depth].any(each => @old_branches[each].has(name)) { continue }
       no = said(:refuse, name, 0)
       if @catalog.decide([no], leaf, "email", day(@today)) != :refused(no) { continue }
       broader = if name == branch { @names_of(path[..=depth]) } else { above }
