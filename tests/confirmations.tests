@@ -1,4 +1,5 @@
 import consent { Catalog, Decision, Entry, Topic }
+import ./clinic { clinic }
 import ./shop { day, named, said, shop }
 
 // Health needs a confirmation every 30 days. Both it and its subtopics claim to be on by default.
@@ -116,6 +117,30 @@ test "nor does it meet a requirement that came after the topic left" {
   catalog.add_branch(Topic { name: "partners", confirmation: :once }, each("tips", "marketing"))
   expect not is_confirmed_by(catalog, "tips", "account")
   expect is_confirmed_by(catalog, "tips", "partners")
+}
+
+// Diet left health on day 3, before research came above that, and labs left it afterward.
+fn with_research(labs_left_on: Int) -> Catalog {
+  var catalog = clinic()
+  for topic in named(["diet", "sleep", "labs"]) { catalog.add_topic(topic, under: "health") }
+  catalog.add_topic(Topic { name: "blood" }, under: "labs")
+  catalog.move("diet", under: "all", at: day(3))
+  catalog.add_branch(Topic { name: "research", confirmation: :once }, above: "health")
+  catalog.move("labs", under: "all", at: day(labs_left_on))
+  catalog
+}
+
+test "nor one that a later branch brings from there, even if that left on the same day" {
+  var catalog = with_research(labs_left_on: each(5, 3))
+  yes = said(:accept, "health", 1)
+  first = said(:confirm, "health", 2)
+  second = said(:confirm, "diet", 8)
+  history = [yes, first, second]
+  expect catalog.decide(history, "diet", "email", day(7)) == :confirmed(yes, first)
+  catalog.move("diet", under: "labs", at: day(6))
+  expect catalog.decide(history, "diet", "email", day(7)) == :unconfirmed(yes)
+  expect catalog.decide(history, each("blood", "sleep"), "email", day(7)) == :confirmed(yes, first)
+  expect catalog.decide(history, "diet", "email", day(8)) == :confirmed(yes, second)
 }
 
 test "nor does it come to count when a subtopic moves on" {
