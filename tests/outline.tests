@@ -4,8 +4,15 @@
 import consent { Act, Catalog, Confirmation, Entry, Topic }
 import ./shop { day, said }
 
-// `needs` has the topics whose requirement of confirmation this one has or inherits.
-data Node { name: Text, parent: Text, needs: Set<Text> = Set(), former_names: List<Text> = [] }
+// `needs` has the topics whose requirement of confirmation this one has or inherits. `stays` has
+// the requirements that each name was beneath while this topic, or what it came from, was in it.
+data Node {
+  name: Text,
+  parent: Text,
+  needs: Set<Text> = Set(),
+  former_names: List<Text> = [],
+  stays: Map<Text, Set<Text>> = Map(),
+}
 
 // Siblings are in the order that they're shown in. `may_confirm` has the requirements that each
 // name, or one that it replaced, has ever been beneath. `merged` has the merged topics, those that
@@ -54,7 +61,13 @@ fn Outline.new_topic(edit self, confirmation: Confirmation) -> Topic {
 
 // Adds a topic that has the needs of its parent, before a sibling or else last.
 fn Outline.insert(edit self, topic: Topic, parent: Str, sibling: Str = "") {
-  var node = Node { name: topic.name, parent, needs: @node(parent).needs }
+  var node = Node {
+    name: topic.name,
+    parent,
+    needs: @node(parent).needs,
+    stays: @node(parent).stays,
+  }
+
   if topic.confirmation is not :not_needed { node.needs.add(topic.name) }
   @nodes.insert(@nodes.find_where(each => each.name == sibling) else @nodes.size, node)
 }
@@ -80,6 +93,10 @@ fn Outline.insert_heir(edit self, topic: Topic, sources: [Text]) {
     source = copy @node(name)
     @node(topic.name).needs.add_all(source.needs)
     @node(topic.name).former_names.append(source.former_names + [name])
+    for each, needs in source.stays {
+      @node(topic.name).stays.get_or_insert(each, Set()).add_all(needs)
+    }
+
     met = copy @may_confirm[name]
     @may_confirm.get_or_insert(topic.name, Set()).add_all(met)
   }
@@ -223,6 +240,14 @@ fn Outline.note_requirements(edit self) {
     for each in node.former_names + [name] {
       @may_confirm.get_or_insert(each, Set()).add_all(above)
     }
+
+    var needs = Set<Text>()
+    for branch in @path(name) {
+      needs.add_all(@node(branch).needs)
+      names = @names_of([branch])
+      for each in names { needs.add_all(node.stays.get(each) else Set()) }
+      for each in names { @node(name).stays.get_or_insert(each, Set()).add_all(needs) }
+    }
   }
 }
 
@@ -241,7 +266,10 @@ fn Outline.expect_agreement(self) {
     expect @catalog.decide([yes], leaf.name, "all", now) == :unconfirmed(yes)
     expect @catalog.decide([yes, own], leaf.name, "all", now) == :confirmed(yes, own)
     for name, met in @may_confirm {
-      if met.has_all(leaf.needs) { continue }
+      if met.has_all(leaf.needs) and (leaf.stays.get(name)?.has_all(leaf.needs) else false) {
+        continue
+      }
+
       daily = List.filled_by(@today + 2, on => said(:confirm, name, on))
       expect @catalog.decide(daily + [yes], leaf.name, "all", now) == :unconfirmed(yes)
     }
@@ -332,6 +360,38 @@ test "a topic is confirmed with its branch, however it came to be there" (
   for under in ["all", parent] { outline.move(topic, under) }
   outline.expect_branches_to_confirm()
   outline.expect_agreement()
+}
+
+// Random moves seldom bring a topic a requirement from a branch that it has left, so these do.
+test "a confirmation only meets what was above its branch while the topic was in it" (
+  rounds: Rounds,
+  picked: u8,
+  depth: u8,
+  change: Change,
+  is_same_day: Bool,
+) {
+  var outline = Outline.after(rounds)
+  topic = pick(outline.leaves(), picked)
+  outline.change(:add_branch, topic, :not_needed)
+  parent: Text = outline.node(topic).parent
+  sibling = outline.add(parent)
+  _ = outline.add(sibling)
+  branches = outline.path(parent)[1..].list()
+  outline.move(topic, "all")
+  outline.change(
+    if change is :drop { :add_branch } else { change },
+    branches[Int(depth) % branches.size],
+    :once,
+  )
+  if is_same_day { outline.today -= 1 }
+  outline.move(sibling, "all")
+  outline.move(topic, sibling)
+  outline.expect_agreement()
+}
+
+fn Outline.add(edit self, under: Str) -> Text {
+  @change(:add, under, :not_needed)
+  "topic {@names_used}"
 }
 
 fn pick(nodes: [Node], number: u8) -> Text { nodes[Int(number) % nodes.size].name }
