@@ -29,7 +29,7 @@ Each has the answer that the package gives today.
 - At the same instant the refusal wins, unless the acceptance is strictly narrower. So one form can save "nothing but offers".
 - Turning everything back on doesn't restore the exceptions that turning it off canceled. After "no marketing", "yes offers", "no to all" and "yes to all", offers are off with the rest of marketing.
 - A confirmation has to name the topic that requires it, or one beneath that. The acceptance that it backs up may be broad.
-- A confirmation of a branch that a topic has left only meets the requirements that were above that branch while the topic was in it. One of its new branch has to be made after the move.
+- A confirmation of a branch that a topic has left only meets the requirements that were above that branch while that topic was in it, whatever it joins later. If it comes back to that branch, that's time in it too. One of its new branch has to be made after the move.
 - When a topic returns beneath the branch whose requirement it kept, or beneath one that replaced it, a confirmation dated after the return meets that requirement if it names that branch as it's called today, or any topic between the two.
 - A merge of branches isn't a return, since it has no date to count confirmations from. If tips left health for marketing, and those two are merged into personal, confirming personal doesn't cover tips until it's moved out and back in.
 - A merged topic whose sources disagree is off, until the person accepts it. When branches are merged, one's subtopics don't take on the other's need for confirmation.

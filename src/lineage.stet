@@ -397,7 +397,8 @@ fn Lineage.with_bars(take self, take added: List<Bar>) -> Lineage {
 
 // Returns a further lineage for a topic that has just moved, which has its new parent's
 // requirements but none of the earlier entries about that parent. So only a later confirmation of
-// it counts.
+// it counts. A branch that the parent has left only meets the requirements that were above it while
+// this topic was in it.
 pub fn Lineage.as_if_joining(self, parent: Lineage, route: Route) -> Lineage {
   claim result.grafts(self, parent, route)
   claim every emptying: Emptying {
@@ -406,9 +407,11 @@ pub fn Lineage.as_if_joining(self, parent: Lineage, route: Route) -> Lineage {
 
   above = parent.links.map(link => {
     if link.emptied_at is not none { return Link { ..link, joined_at: none } }
-    own = @links.last_where(each => each.ends_as(link))
-      else return Link { ..link, joined_at: route.at }
-    Link { ..@with_own_returns(link), joined_at: own.joined_at }
+    stays = @links.filter(each => each.ends_as(link))
+    seen = stays.flat_map(each => each.was_beneath else [])
+    was_beneath: List<Text>? = if link.is_open() { none } else { seen }
+    own = stays.last() else return Link { ..link, joined_at: route.at, was_beneath }
+    Link { ..@with_own_returns(link), joined_at: own.joined_at, was_beneath }
   })
 
   graft = @grafted(parent, above, route.under, :requirement)
