@@ -23,13 +23,14 @@ const channels: List<Text> = ["all", "email", "phone", "sms"]
 
 // A topic's old branches are those that it was moved out of, those that were replaced while it was
 // within them, and those of the topics that it replaced or was put beneath. Its old names are those
-// of the topics that it replaced.
+// of the topics that it replaced, and its sources are those that it replaced by merges alone.
 pub type World {
   pub catalog: Catalog,
   pub history: List<Entry> = [],
   pub used_names: List<Text> = [],
   old_branches: Map<Text, Set<Text>> = Map(),
   old_names: Map<Text, Set<Text>> = Map(),
+  sources: Map<Text, List<Text>> = Map(),
   emptied: List<Text> = [],
   pub today: Int = 0,
 }
@@ -198,6 +199,7 @@ fn World.merge(edit self, before: World, sources: [Text]) {
 
   @used_names.push(name)
   @note_heir(before, name, sources)
+  @sources[name] = sources + sources.flat_map(source => @sources.get(source) else [])
   for channel in channels {
     answers = sources.map(source => before.ask(source, channel))
     merged = @ask(name, channel)
@@ -422,6 +424,14 @@ test "no reorganization lifts a refusal, or keeps a later choice from working" (
 pub type Round { step: Step, topic: u8, branch: u8 }
 pub type Rounds = List<Round> where it.size <= 12
 
+fn World.move_picked(edit self, topic: u8, under: u8) {
+  topics = @topics()
+  leaves = @leaves()
+  branches = topics.filter(name => not leaves.has(name))
+  @today += 1
+  @move(copy self, pick(topics[1..], topic), pick(branches, under))
+}
+
 pub fn World.after(rounds: [Round]) -> World {
   var catalog = shop()
   for leaf in ["offers", "news", "receipts", "tips"] {
@@ -431,11 +441,7 @@ pub fn World.after(rounds: [Round]) -> World {
   var world = World.new(catalog)
   for round in rounds {
     world.take_step(round.step)
-    topics = world.topics()
-    leaves = world.leaves()
-    branches = topics.filter(name => not leaves.has(name))
-    world.today += 1
-    world.move(copy world, pick(topics[1..], round.topic), pick(branches, round.branch))
+    world.move_picked(round.topic, round.branch)
   }
 
   world
@@ -483,10 +489,7 @@ fn after_emptying(moves: Moves, renamed_at: Int?) -> World {
     }
 
     // A renamed branch keeps its place, so the same numbers pick the same topics.
-    topics = world.topics()
-    branches = topics.filter(name => not world.leaves().has(name))
-    world.today += 1
-    world.move(copy world, pick(topics[1..], topic), pick(branches, under))
+    world.move_picked(topic, under)
     if not world.topics().has(branch) { return world }
   }
 
@@ -512,6 +515,62 @@ test "refusing an emptied branch works the same whether or not it was renamed" (
           expect renamed.catalog.decide([no, yes], leaf, "sms", then)
             == plain.catalog.decide([no, yes], leaf, "sms", then)
         }
+      }
+    }
+  }
+}
+
+test "at one instant a source and its new name never lift each other's refusal" (
+  rounds: Rounds,
+  last: Step,
+) {
+  var world = World.after(rounds)
+  world.take_step(last)
+  leaves = world.leaves()
+  then = day(world.today + 1)
+  for heir, sources in world.sources {
+    for source in sources {
+      for on in 0..=world.today + 1 {
+        for (refused, accepted) in [(source, heir), (heir, source)] {
+          no = said(:refuse, refused, on)
+          history = [no, said(:accept, accepted, on)]
+          for leaf in leaves {
+            if world.catalog.decide([no], leaf, "email", then) == :refused(no) {
+              expect world.catalog.decide(history, leaf, "email", then) == :refused(no)
+            }
+          }
+        }
+      }
+    }
+  }
+}
+
+test "accepting a renamed topic does what accepting it would have without the renaming" (
+  rounds: Rounds,
+  picked: u8,
+  moves: Moves,
+) {
+  var plain = World.after(rounds), renamed = copy plain
+  old_name = pick(plain.topics()[1..], picked)
+  renamed.merge(copy renamed, [old_name])
+  new_name = "merged on {renamed.today}"
+  for (topic, under) in moves {
+    plain.move_picked(topic, under)
+    renamed.move_picked(topic, under)
+  }
+
+  on = plain.today + 1
+  afterward = [said(:refuse, "all", on + 1), said(:accept, "all", on + 2)]
+  for at, leaf in plain.leaves() {
+    for refused in plain.names_of([old_name]) {
+      no = said(:refuse, refused, 0)
+      for now in [day(on), day(on + 2)] {
+        expect renamed.catalog.state(
+          [no, said(:accept, new_name, on)] + afterward,
+          renamed.leaves()[at],
+          "email",
+          now,
+        ) == plain.catalog.state([no, said(:accept, old_name, on)] + afterward, leaf, "email", now)
       }
     }
   }
