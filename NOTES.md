@@ -23,10 +23,14 @@ Each has the answer that the package gives today.
 13. A dropped topic never gets a yes, and is never on a new screen.
 14. Dropping a topic doesn't change what my earlier choices say about any other leaf.
 15. Replacing a branch that a move put a topic in never changes that topic's default. Rule 3 comes first, if the replacement requires confirmation.
+16. Accepting a renamed topic never lifts my refusal of its old name at the same instant and channel.
 
 ## Other rules
 - Of two crossing choices, such as "no SMS at all" and a later "offers on every channel", the refusal wins. An acceptance only lifts a refusal if it's no broader in either tree.
 - At the same instant the refusal wins, unless the acceptance is strictly narrower. So one form can save "nothing but offers".
+- A renamed or merged topic, leaf or branch, is no narrower than any of its sources, through any number of merges. So a refusal of a source wins a tie unless the acceptance's channel is strictly narrower, and a later acceptance of the new name withdraws it for good. An acceptance by an old name doesn't lift a refusal by the new one.
+- A part of a split is narrower than its source, even if it's the only part, and so is whatever it's merged into.
+- Accepting a merged branch doesn't withdraw a refusal of one source for a topic that had been moved from there into another source, since accepting the old name wouldn't have. It does once the topic has been moved out and back in.
 - Turning everything back on doesn't restore the exceptions that turning it off canceled. After "no marketing", "yes offers", "no to all" and "yes to all", offers are off with the rest of marketing.
 - A confirmation has to name the topic that requires it, or one beneath that. The acceptance that it backs up may be broad.
 - A confirmation of a branch that a topic has left only meets the requirements that were above that branch while that topic was in it, whatever it joins later. If it comes back to that branch, that's time in it too. One of its new branch has to be made after the move.

@@ -19,6 +19,7 @@ import ./lineage {
   Ancestor, Emptying, Lineage, Link, Past, Returns, Route, Topic, are_alike_to_themselves,
   are_alike_until, emptying_keeps_answers, is_by, requirements_in, return_to,
 }
+import ./merges { Merges }
 import ./overview { Leaf, Row, State }
 import ./problem { Problem }
 import ./promises { Kin, Person, Question }
@@ -38,6 +39,7 @@ pub type Catalog {
   dropped: Map<Text, Moment> = Map(),
   former_names: FormerNames = FormerNames.new(),
   merged: Set<Text> = Set(),
+  merges: Merges = Merges {},
   last_change: Moment? = none,
 }
   // The lineages always agree with the tree.
@@ -125,9 +127,13 @@ fn Catalog.check_new(self, topic: Topic) fails Problem {
   }
 }
 
+// Returns a person whose entries are ranked by this catalog's merges.
+spec fn Catalog.hears(self, person: Person) -> Person { Person { ..person, merges: @merges } }
+
 // Whether a refusal of the person's stands against a topic.
 spec fn Catalog.is_refused(self, topic: Str, person: Person) -> Bool {
-  @lineages.get(topic) is some(lineages) and any lineage in lineages { person.refuses(lineage) }
+  @lineages.get(topic) is some(lineages)
+    and any lineage in lineages { @hears(person).refuses(lineage) }
 }
 
 // Whether each topic that the person had refused in an earlier catalog is still refused, or

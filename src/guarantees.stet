@@ -308,6 +308,7 @@ spec fn Catalog.question(self, asked: Inquiry, lineage: Lineage) -> Question {
     lineage,
     channel_path: @channels.path(asked.channel),
     now: asked.now,
+    merges: @merges,
     kin: @kin(asked.topic),
   }
 }

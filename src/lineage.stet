@@ -7,6 +7,7 @@ part lineage_proof, lineage_shape, emptying_proof
 import ./bars { Bar }
 import ./former_names { FormerNames }
 import ./history { Entry }
+import ./merges { Merges }
 import ./promises {
   Kin, Person, Question, follows_return, heeds_opt_outs, is_refused_after, lies_beneath, reaches,
 }
@@ -159,7 +160,13 @@ pub fn Lineage.numbered_from(take self, first: Int) -> Lineage {
 // narrower than its source, so accepting it lifts a refusal of the source. It goes where
 // `displaced` was in the tree, which is the source itself, or else the subtopic that it's added
 // above.
-pub fn Lineage.with_successor(self, source: Str, successor: Topic, displaced: Str) -> Lineage {
+pub fn Lineage.with_successor(
+  self,
+  source: Str,
+  successor: Topic,
+  displaced: Str,
+  merges: Merges,
+) -> Lineage {
   claim result.adds_after(self, successor.name, source) and result.keeps_ancestors(self)
   claim result.keeps_records(self, successor.name)
   claim every person: Person {
@@ -169,9 +176,29 @@ pub fn Lineage.with_successor(self, source: Str, successor: Topic, displaced: St
   at = @position(source)
   has_moved = @links[at..=@position(displaced)].any(link => link.is_new_home or not link.is_open())
   link = if has_moved { Link.new_home(successor) } else { Link { topic: successor } }
-  inherited =
-    @bars.filter(bar => bar.refused == displaced).map(bar => Bar { ..bar, refused: successor.name })
-  @with_links_at(at + 1, [link]).with_bars(inherited)
+  @with_links_at(at + 1, [link]).with_bars(@bars_for(successor.name, displaced, merges))
+}
+
+// Returns the bars on a new name. It has those of the one whose place it takes. If it's a merged
+// one, it doesn't speak for a source that the topic has left, until that comes back.
+fn Lineage.bars_for(self, heir: Str, displaced: Str, merges: Merges) -> List<Bar> {
+  var bars = @bars.filter(bar => bar.refused == displaced).map(bar => Bar { ..bar, refused: heir })
+  if not merges.has(heir, displaced) { return bars }
+  bars.append(@bars
+    .filter(bar => bar.accepted == displaced)
+    .map(bar => Bar { ..bar, accepted: heir }))
+  at = @position(displaced)
+  for link in @links[at + 1..] {
+    name = link.topic.name
+    if not merges.has(heir, name) { continue }
+    if name != displaced and not merges.has(displaced, name) {
+      bars.push_unique(Bar { accepted: heir, refused: name, until: none })
+    } else if @links[at].joined_at is some(returned) {
+      bars.push_unique(Bar { accepted: heir, refused: name, until: returned })
+    }
+  }
+
+  bars
 }
 
 // Returns this lineage after a move. The branches that are joined count as broader than those that
@@ -216,7 +243,18 @@ pub fn Lineage.moved(self, route: Route, required: Requirements, returns: Return
   spec between = departed
   arrived = departed.with_links_at(below_fork, joined)
   proof route_is_followed(self, between, arrived, route, below_fork, below_parent, joined)
-  arrived
+  arrived.with_bars_ended(route)
+}
+
+// Ends the bars that last until the topic joins a branch, for those that it has just joined.
+fn Lineage.with_bars_ended(take self, route: Route) -> Lineage {
+  for edit bar in @bars {
+    if bar.until is none and route.joined.any(topic => topic.name == bar.accepted) {
+      bar.until = route.at
+    }
+  }
+
+  self
 }
 
 // Records what some of the links are beneath, so that confirming them meets no other requirement.
@@ -354,7 +392,8 @@ pub fn Lineage.as_if_always_beneath(
 
   above = parent.links.map(link => Link { ..@with_own_returns(link), joined_at: none })
   graft = @grafted(parent, above, route.under, :objection)
-  graft.with_bars(graft.bars_on_past_stays(parent.breadths(former_names), route))
+  lasting = parent.bars.filter(bar => bar.until is none)
+  graft.with_bars(lasting + graft.bars_on_past_stays(parent.breadths(former_names), route))
 }
 
 // Numbers the names, old and new, of the branches that this is in, from the broadest.

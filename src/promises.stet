@@ -4,6 +4,8 @@
 import ./bars { Bar }
 import ./history { Entry }
 import ./lineage { Lineage, Link, Route, Topic }
+import ./merges { Merges }
+import ./rules { Rank }
 
 // Whether an entry reaches a topic by a link.
 pub spec fn reaches(entry: Entry, link: Link) -> Bool {
@@ -22,6 +24,7 @@ pub spec data Question {
   lineage: Lineage,
   channel_path: List<Text>,
   now: Moment,
+  merges: Merges = Merges {},
   kin: Kin = Kin {},
 }
 
@@ -60,21 +63,47 @@ pub spec fn Question.is_acceptance(self, entry: Entry) -> Bool {
 
 // Whether one entry names the same topic as another or a narrower one, and likewise a channel.
 pub spec fn Question.is_within(self, inner: Entry, outer: Entry) -> Bool {
-  is_deeper = (@lineage.depth(inner) else 0) > (@lineage.depth(outer) else 0)
-  (inner.topic == outer.topic or (is_deeper and not is_barred(@lineage.bars, inner, outer)))
+  @rank(inner, outer) is not :neither
     and (@channel_path.find(inner.channel) else 0) >= (@channel_path.find(outer.channel) else 0)
+}
+
+pub spec fn Question.rank(self, acceptance: Entry, refusal: Entry) -> Rank {
+  is_deeper = (@lineage.depth(acceptance) else 0) > (@lineage.depth(refusal) else 0)
+  rank(acceptance, refusal, is_deeper, @lineage.bars, @merges)
+}
+
+// How an acceptance's topic compares with a refusal's. A merged topic's name is as good as its
+// sources', and theirs aren't as good as its.
+pub spec fn rank(
+  acceptance: Entry,
+  refusal: Entry,
+  is_deeper: Bool,
+  bars: [Bar],
+  merges: Merges,
+) -> Rank {
+  is_open = not is_barred(bars, acceptance, refusal)
+  if acceptance.topic == refusal.topic
+      or (merges.has(acceptance.topic, refusal.topic) and (is_deeper or is_open)) {
+    :same
+  } else if is_deeper and is_open and not merges.has(refusal.topic, acceptance.topic) {
+    :narrower
+  } else {
+    :neither
+  }
 }
 
 pub spec fn is_barred(bars: [Bar], acceptance: Entry, refusal: Entry) -> Bool {
   opaque
   any bar in bars {
-    bar.accepted == acceptance.topic and bar.refused == refusal.topic and acceptance.at <= bar.until
+    bar.accepted == acceptance.topic
+      and bar.refused == refusal.topic
+      and if bar.until is some(last) { acceptance.at <= last }
   }
 }
 
 // Whether an acceptance withdraws a refusal, or is an exception to it that hasn't been canceled.
 pub spec fn Question.overrides(self, history: [Entry], acceptance: Entry, refusal: Entry) -> Bool {
-  if acceptance.topic == refusal.topic and acceptance.channel == refusal.channel {
+  if @rank(acceptance, refusal) is :same and acceptance.channel == refusal.channel {
     acceptance.at > refusal.at
   } else {
     @is_within(acceptance, refusal) and every other in history {
@@ -206,10 +235,15 @@ pub spec fn heeds_opt_outs(lineage: Lineage, branch: Str, after: Moment) -> Bool
 
 // Someone's history, as it bears on one leaf channel at one time. A claim about every Person covers
 // every history, channel and time.
-pub data Person { history: List<Entry>, channel_path: List<Text>, now: Moment }
+pub data Person {
+  history: List<Entry>,
+  channel_path: List<Text>,
+  now: Moment,
+  merges: Merges = Merges {},
+}
 
 pub spec fn Person.question(self, lineage: Lineage) -> Question {
-  Question { lineage, channel_path: @channel_path, now: @now }
+  Question { lineage, channel_path: @channel_path, now: @now, merges: @merges }
 }
 
 pub spec fn Person.refuses(self, lineage: Lineage) -> Bool {

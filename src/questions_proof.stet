@@ -53,7 +53,13 @@ spec fn Catalog.gets_yes(self, history: [Entry], topic: Str, channel: Str, now: 
   opaque
   @lineages.has(topic) and @channels.has(channel) and every lineage in @lineages[topic] {
     reasons.is_yes(
-      Question { lineage, channel_path: @channels.path(channel), now, kin: @kin(topic) },
+      Question {
+        lineage,
+        channel_path: @channels.path(channel),
+        now,
+        merges: @merges,
+        kin: @kin(topic),
+      },
       history,
     )
   }
@@ -87,7 +93,13 @@ spec fn Catalog.leaf_explains(
   @lineages.has(topic) and @channels.has(channel) and any lineage in @lineages[topic] {
     reasons.explains(
       answer,
-      Question { lineage, channel_path: @channels.path(channel), now, kin: @kin(topic) },
+      Question {
+        lineage,
+        channel_path: @channels.path(channel),
+        now,
+        merges: @merges,
+        kin: @kin(topic),
+      },
       history,
     )
   }
@@ -122,7 +134,13 @@ spec fn Catalog.is_paused_by(
   opaque
   @lineages.has(topic) and @channels.has(channel) and any lineage in @lineages[topic] {
     reasons.is_pausing(
-      Question { lineage, channel_path: @channels.path(channel), now, kin: @kin(topic) },
+      Question {
+        lineage,
+        channel_path: @channels.path(channel),
+        now,
+        merges: @merges,
+        kin: @kin(topic),
+      },
       history,
       pause,
     )
@@ -145,9 +163,13 @@ spec fn Catalog.leaf_allows_yes(
 ) -> Bool {
   opaque
   @lineages.has(topic) and @channels.has(channel) and every lineage in @lineages[topic] {
-    Question { lineage, channel_path: @channels.path(channel), now, kin: @kin(topic) }.allows_yes(
-      history
-    )
+    Question {
+      lineage,
+      channel_path: @channels.path(channel),
+      now,
+      merges: @merges,
+      kin: @kin(topic),
+    }.allows_yes(history)
   }
 }
 
@@ -167,9 +189,13 @@ spec fn Catalog.leaf_demands_yes(
 ) -> Bool {
   opaque
   @lineages.has(topic) and @channels.has(channel) and every lineage in @lineages[topic] {
-    Question { lineage, channel_path: @channels.path(channel), now, kin: @kin(topic) }.demands_yes(
-      history
-    )
+    Question {
+      lineage,
+      channel_path: @channels.path(channel),
+      now,
+      merges: @merges,
+      kin: @kin(topic),
+    }.demands_yes(history)
   }
 }
 

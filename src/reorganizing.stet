@@ -106,6 +106,7 @@ pub fn Catalog.merge(edit self, sources: [Str], into: Topic) fails Problem {
   @check_merge(sources, into)
   @add_before(into.name, sources[0])
   @merged.add(into.name)
+  @merges.add(into.name, sources)
   spec parent = (old @topics).parent(sources[0])
   for done, source in sources {
     invariant if (old self).is_sound() { @is_sound() }
@@ -292,7 +293,7 @@ fn Catalog.adopt(edit self, subtopic: Str, source: Str, successor: Topic, displa
     }
 
     @lineages[name] =
-      @lineages[name].map(lineage => lineage.with_successor(source, successor, displaced))
+      @lineages[name].map(lineage => lineage.with_successor(source, successor, displaced, @merges))
   }
 
   @topics.move(subtopic, successor.name)

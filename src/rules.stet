@@ -7,11 +7,15 @@ import ./cutoffs { Cutoffs }
 import ./decision { Decision }
 import ./history { Act, Entry }
 import ./lineage { Lineage }
+import ./merges { Merges }
 import ./promises { Person, Question }
 import ./reasons
 
 // An entry that bears on the question. A greater depth means a narrower name.
 type Mark { entry: read Entry, topic_depth: Int, channel_depth: Int }
+
+// How the topic that an acceptance names compares with a refusal's.
+pub type Rank = same | narrower | neither
 
 type Stance = accepted(Entry) | refused(Entry) | silent
 
@@ -20,15 +24,16 @@ pub fn decide(
   channel_path: [Text],
   history: [Entry],
   now: Moment,
+  merges: Merges,
   cutoffs: Cutoffs,
 ) -> Decision {
-  spec question = Question { lineage, channel_path, now, kin: cutoffs.kin() }
+  spec question = Question { lineage, channel_path, now, merges, kin: cutoffs.kin() }
 
   proved require cutoffs.fit(question, history)
   claim result.is_yes() == reasons.is_yes(question, history)
   claim reasons.explains(result, question, history)
   claim (result is :refused(_)) == question.is_refused(history)
-  claim (result is :refused(_)) == Person { history, channel_path, now }.refuses(lineage)
+  claim (result is :refused(_)) == Person { history, channel_path, now, merges }.refuses(lineage)
   claim if result.is_yes() { question.allows_yes(history) }
   claim if question.demands_yes(history) { result.is_yes() }
   claim every pause in history {
@@ -39,9 +44,9 @@ pub fn decide(
 
   marks = history.filter_map(entry => mark(lineage, channel_path, entry))
   prove Case { question, history }.fits(marks, now)
-  wish: Decision = match stance(marks, lineage.bars, now) {
+  wish: Decision = match stance(marks, lineage.bars, merges, now) {
     :refused(refusal) => :refused(refusal)
-    :accepted(acceptance) => confirmed(lineage, marks, acceptance, now, cutoffs)
+    :accepted(acceptance) => confirmed(lineage, marks, acceptance, now, merges, cutoffs)
     :silent => if lineage.is_on_by_default(channel_path) { :on_by_default } else { :off_by_default }
   }
 
@@ -61,10 +66,12 @@ fn mark(lineage: Lineage, channel_path: [Text], entry: Entry) -> Mark? {
 fn Mark.is_a(self, act: Act, now: Moment) -> Bool { @entry.act == act and @entry.at <= now }
 
 // Says where the person's acceptances and refusals left things at a given time.
-fn stance(marks: [Mark], bars: [Bar], now: Moment) -> Stance {
-  claim is_stance_of_marks(result, marks, bars, now)
+fn stance(marks: [Mark], bars: [Bar], merges: Merges, now: Moment) -> Stance {
+  claim is_stance_of_marks(result, marks, bars, merges, now)
   claim every case: Case {
-    if case.fits(marks, now) and case.question.lineage.bars == bars {
+    if case.fits(marks, now)
+        and case.question.lineage.bars == bars
+        and identical(case.question.merges, merges) {
       is_stance(result, case.question, case.history)
     }
   } by {
@@ -82,14 +89,16 @@ fn stance(marks: [Mark], bars: [Bar], now: Moment) -> Stance {
   }
 
   standing = refusals.filter(
-    refusal => not acceptances.any(acceptance => lifts(acceptance, refusal, bars, last_refusal))
+    refusal => not acceptances.any(
+      acceptance => lifts(acceptance, refusal, bars, merges, last_refusal)
+    )
   )
 
   if standing.max_by(recency) is some(refusal) { return :refused(refusal.entry) }
 
   // A later, broader acceptance isn't cited, since it wouldn't have turned this on.
   lifting = acceptances.filter(
-    acceptance => refusals.any(refusal => lifts(acceptance, refusal, bars, last_refusal))
+    acceptance => refusals.any(refusal => lifts(acceptance, refusal, bars, merges, last_refusal))
   )
 
   latest = lifting.max_by(recency) else panic("a refusal that doesn't stand has been lifted")
@@ -124,16 +133,35 @@ fn Mark.has_same_place(self, other: Mark) -> Bool {
 
 // Accepting just what was refused withdraws that refusal for good. Accepting something narrower
 // makes an exception, which any later refusal cancels. Nothing broader has any effect on it.
-fn lifts(acceptance: Mark, refusal: Mark, bars: [Bar], last_refusal: Moment) -> Bool {
-  same_topic = acceptance.entry.topic == refusal.entry.topic
-  if same_topic and acceptance.channel_depth == refusal.channel_depth {
+fn lifts(
+  acceptance: Mark,
+  refusal: Mark,
+  bars: [Bar],
+  merges: Merges,
+  last_refusal: Moment,
+) -> Bool {
+  topic = rank(acceptance, refusal, bars, merges)
+  if topic is :same and acceptance.channel_depth == refusal.channel_depth {
     return acceptance.entry.at > refusal.entry.at
   }
 
-  is_deeper = acceptance.topic_depth > refusal.topic_depth
-  (same_topic or (is_deeper and not is_barred(bars, acceptance.entry, refusal.entry)))
+  topic is not :neither
     and acceptance.channel_depth >= refusal.channel_depth
     and acceptance.entry.at >= last_refusal
+}
+
+// A merged topic's name counts as the same as its sources', though its link comes after theirs.
+fn rank(acceptance: Mark, refusal: Mark, bars: [Bar], merges: Merges) -> Rank {
+  yes = acceptance.entry
+  no = refusal.entry
+  is_deeper = acceptance.topic_depth > refusal.topic_depth
+  if yes.topic == no.topic { return :same }
+  if merges.has(yes.topic, no.topic) {
+    return if is_deeper or not is_barred(bars, yes, no) { :same } else { :neither }
+  }
+
+  is_narrower = is_deeper and not merges.has(no.topic, yes.topic) and not is_barred(bars, yes, no)
+  if is_narrower { :narrower } else { :neither }
 }
 
 // Says what an acceptance that's in force amounts to. Each link that requires confirmation has to
@@ -143,11 +171,12 @@ fn confirmed(
   marks: [Mark],
   acceptance: Entry,
   now: Moment,
+  merges: Merges,
   cutoffs: Cutoffs,
 ) -> Decision {
   claim result is :accepted(_) | :confirmed(_, _) | :unconfirmed(_) | :expired(_)
   claim every case: Case {
-    if case.is_of(lineage, marks, now, cutoffs)
+    if case.is_of(lineage, marks, now, merges, cutoffs)
         and is_stance(:accepted(acceptance), case.question, case.history) {
       result.is_yes() == reasons.is_confirmed(case.question, case.history)
         and reasons.explains(result, case.question, case.history)
@@ -157,14 +186,14 @@ fn confirmed(
   var decision = Decision.accepted(acceptance)
   for depth, link in lineage.links {
     invariant every case: Case {
-      if case.is_of(lineage, marks, now, cutoffs) {
+      if case.is_of(lineage, marks, now, merges, cutoffs) {
         is_verdict_above(depth, decision, acceptance, case.question, case.history)
       }
     }
 
     if link.topic.confirmation is :not_needed { continue }
-    confirmation =
-      last_confirmation(lineage, marks, depth, now, cutoffs) else return :unconfirmed(acceptance)
+    confirmation = last_confirmation(lineage, marks, depth, now, merges, cutoffs)
+      else return :unconfirmed(acceptance)
     if decision is :expired(_) { continue }
     has_expired = link.topic.confirmation is :good_for(span) and now - confirmation.at >= span
     decision = if has_expired {
@@ -185,10 +214,12 @@ fn last_confirmation(
   marks: [Mark],
   depth: Int,
   now: Moment,
+  merges: Merges,
   cutoffs: Cutoffs,
 ) -> Entry? {
   claim every case: Case {
-    if case.is_of(lineage, marks, now, cutoffs) and reasons.is_required(case.question, depth) {
+    if case.is_of(lineage, marks, now, merges, cutoffs)
+        and reasons.is_required(case.question, depth) {
       match result {
         some(entry) => reasons.is_last_backing(case.question, case.history, entry, depth)
         none => reasons.is_missing(case.question, case.history, depth)
@@ -209,7 +240,7 @@ fn last_confirmation(
   latest = (try confirmations.max_by(recency)).entry
   is_canceled = marks.any(mark => mark.entry.act is :refuse and latest.at < mark.entry.at <= now)
   prove every case: Case {
-    if case.is_of(lineage, marks, now, cutoffs) {
+    if case.is_of(lineage, marks, now, merges, cutoffs) {
       case.history.has(latest)
         and reasons.is_confirmation(case.question, latest, depth)
         and every entry in case.history {
@@ -220,9 +251,10 @@ fn last_confirmation(
     }
   }
 
-  counts = not is_canceled and stance(marks, lineage.bars, latest.at) is :accepted(_)
+  counts = not is_canceled and stance(marks, lineage.bars, merges, latest.at) is :accepted(_)
   prove every case: Case {
-    if case.is_of(lineage, marks, now, cutoffs) and reasons.is_required(case.question, depth) {
+    if case.is_of(lineage, marks, now, merges, cutoffs)
+        and reasons.is_required(case.question, depth) {
       counts == reasons.backs_up(case.question, case.history, latest, depth)
         and counts == any entry in case.history {
           reasons.backs_up(case.question, case.history, entry, depth)

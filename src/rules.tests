@@ -22,6 +22,7 @@ fn offers_by_sms(history: [Entry], on: Int = 99) -> Decision {
     path,
     history,
     day(on),
+    Merges {},
     Cutoffs.new("offers", lineages, merged, path, history, day(on)),
   )
 }

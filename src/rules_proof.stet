@@ -11,8 +11,18 @@ spec fn Case.fits(self, marks: [Mark], now: Moment) -> Bool {
   @question.now == now and mirrors(@question, @history, marks)
 }
 
-spec fn Case.is_of(self, lineage: Lineage, marks: [Mark], now: Moment, cutoffs: Cutoffs) -> Bool {
-  @question.lineage == lineage and @fits(marks, now) and cutoffs.fit(@question, @history)
+spec fn Case.is_of(
+  self,
+  lineage: Lineage,
+  marks: [Mark],
+  now: Moment,
+  merges: Merges,
+  cutoffs: Cutoffs,
+) -> Bool {
+  @question.lineage == lineage
+    and identical(@question.merges, merges)
+    and @fits(marks, now)
+    and cutoffs.fit(@question, @history)
 }
 
 spec fn is_outdone(mark: Mark, kept: [Mark]) -> Bool {
@@ -24,16 +34,17 @@ spec fn is_outdone(mark: Mark, kept: [Mark]) -> Bool {
 spec fn overrides(
   marks: [Mark],
   bars: [Bar],
+  merges: Merges,
   acceptance: Mark,
   refusal: Mark,
   now: Moment,
 ) -> Bool {
-  same_topic = acceptance.entry.topic == refusal.entry.topic
-  if same_topic and acceptance.channel_depth == refusal.channel_depth {
+  is_deeper = acceptance.topic_depth > refusal.topic_depth
+  topic = promises.rank(acceptance.entry, refusal.entry, is_deeper, bars, merges)
+  if topic is :same and acceptance.channel_depth == refusal.channel_depth {
     acceptance.entry.at > refusal.entry.at
   } else {
-    is_deeper = acceptance.topic_depth > refusal.topic_depth
-    (same_topic or (is_deeper and not promises.is_barred(bars, acceptance.entry, refusal.entry)))
+    topic is not :neither
       and acceptance.channel_depth >= refusal.channel_depth
       and every other in marks {
         if other.is_a(:refuse, now) { other.entry.at <= acceptance.entry.at }
@@ -41,9 +52,9 @@ spec fn overrides(
   }
 }
 
-spec fn stands(marks: [Mark], bars: [Bar], refusal: Mark, now: Moment) -> Bool {
+spec fn stands(marks: [Mark], bars: [Bar], merges: Merges, refusal: Mark, now: Moment) -> Bool {
   refusal.is_a(:refuse, now) and every mark in marks {
-    not (mark.is_a(:accept, now) and overrides(marks, bars, mark, refusal, now))
+    not (mark.is_a(:accept, now) and overrides(marks, bars, merges, mark, refusal, now))
   }
 }
 
@@ -53,10 +64,10 @@ spec fn is_pausing(marks: [Mark], mark: Mark, now: Moment) -> Bool {
   }
 }
 
-spec fn has_effect(marks: [Mark], bars: [Bar], mark: Mark, now: Moment) -> Bool {
+spec fn has_effect(marks: [Mark], bars: [Bar], merges: Merges, mark: Mark, now: Moment) -> Bool {
   mark.is_a(:accept, now)
     and ((every other in marks { not other.is_a(:refuse, now) }) or any other in marks {
-      other.is_a(:refuse, now) and overrides(marks, bars, mark, other, now)
+      other.is_a(:refuse, now) and overrides(marks, bars, merges, mark, other, now)
     })
 }
 
@@ -79,37 +90,47 @@ proof fn same_refusals(question: Question, history: [Entry], marks: [Mark]) {
   require mirrors(question, history, marks)
 
   claim every mark in marks {
-    question.stands(history, mark.entry) == stands(marks, question.lineage.bars, mark, question.now)
+    question.stands(history, mark.entry)
+      == stands(marks, question.lineage.bars, question.merges, mark, question.now)
   }
 
   claim every mark in marks {
     reasons.has_effect(question, history, mark.entry)
-      == has_effect(marks, question.lineage.bars, mark, question.now)
+      == has_effect(marks, question.lineage.bars, question.merges, mark, question.now)
   }
 
-  claim question.is_refused(history)
-    == any mark in marks { stands(marks, question.lineage.bars, mark, question.now) }
+  claim question.is_refused(history) == any mark in marks {
+    stands(marks, question.lineage.bars, question.merges, mark, question.now)
+  }
 
   prove every refusal in marks {
     every mark in marks {
-      overrides(marks, question.lineage.bars, mark, refusal, question.now)
+      overrides(marks, question.lineage.bars, question.merges, mark, refusal, question.now)
         == question.overrides(history, mark.entry, refusal.entry)
     }
   }
 }
 
-spec fn is_stance_of_marks(found: Stance, marks: [Mark], bars: [Bar], now: Moment) -> Bool {
+spec fn is_stance_of_marks(
+  found: Stance,
+  marks: [Mark],
+  bars: [Bar],
+  merges: Merges,
+  now: Moment,
+) -> Bool {
   match found {
     :refused(entry) => (any mark in marks {
-      mark.entry == entry and stands(marks, bars, mark, now)
+      mark.entry == entry and stands(marks, bars, merges, mark, now)
     })
       and every mark in marks {
-        if stands(marks, bars, mark, now) { mark.entry.at <= entry.at }
+        if stands(marks, bars, merges, mark, now) { mark.entry.at <= entry.at }
       }
-    :accepted(entry) => (every mark in marks { not stands(marks, bars, mark, now) })
-      and (any mark in marks { mark.entry == entry and has_effect(marks, bars, mark, now) })
+    :accepted(entry) => (every mark in marks { not stands(marks, bars, merges, mark, now) })
+      and (any mark in marks {
+        mark.entry == entry and has_effect(marks, bars, merges, mark, now)
+      })
       and every mark in marks {
-        if has_effect(marks, bars, mark, now) { mark.entry.at <= entry.at }
+        if has_effect(marks, bars, merges, mark, now) { mark.entry.at <= entry.at }
       }
     :silent => every mark in marks { not mark.is_a(:accept, now) and not mark.is_a(:refuse, now) }
   }
@@ -125,7 +146,7 @@ spec fn is_stance(found: Stance, question: Question, history: [Entry]) -> Bool {
 
 proof fn same_stance(found: Stance, question: Question, history: [Entry], marks: [Mark]) {
   require mirrors(question, history, marks)
-    and is_stance_of_marks(found, marks, question.lineage.bars, question.now)
+    and is_stance_of_marks(found, marks, question.lineage.bars, question.merges, question.now)
 
   claim is_stance(found, question, history)
 

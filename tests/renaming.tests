@@ -103,3 +103,13 @@ test "it doesn't for one that had left that source, until it's moved back in" {
   expect ask(catalog, [no, early], "tips") == :refused(no)
   expect ask(catalog, [no, early, late], "tips") == :accepted(late)
 }
+
+test "nor for what's moved beneath such a topic" {
+  var catalog = clinic()
+  catalog.add_branch(Topic { name: "help" }, above: "tips")
+  catalog.move("help", under: "marketing", at: day(3))
+  catalog.merge(["account", "marketing"], Topic { name: "personal" })
+  catalog.move("news", under: "help", at: day(4))
+  no = said(:refuse, "account", 1)
+  expect ask(catalog, [no, said(:accept, "personal", 5)], each("tips", "news")) == :refused(no)
+}
