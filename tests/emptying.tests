@@ -1,6 +1,7 @@
 // Entries that name a branch after a move has left it empty, as an old unsubscribe link does.
 
 import consent { Catalog, Decision, Entry, Topic }
+import ./clinic { clinic }
 import ./shop { day, named, said, shop }
 
 // Tips moved into marketing on day 3, and receipts on day 5, which emptied the account.
@@ -151,4 +152,29 @@ test "when a moved branch is merged with another, the other's subtopics stay out
   expect catalog.decide([yes, no], each("updates", "receipts", "events"), "email", day(7))
     == :refused(no)
   expect catalog.decide([yes, no], "news", "email", day(7)) == :accepted(yes)
+}
+
+// Returns what a question about a topic fails with, in words.
+fn complaint(catalog: Catalog, topic: Str) -> Text {
+  _ = catalog.decide([], topic, "email", day(7)) catch e { return "{e}" }
+  panic("it should have failed")
+}
+
+test "a branch that a drop has emptied says so, and when" {
+  var catalog = clinic()
+  catalog.drop("offers", at: day(4))
+  catalog.drop("news", at: day(5))
+  expect complaint(catalog, "marketing") == "the topic marketing was emptied at {day(5)}"
+  expect catalog.add_topic(Topic { name: "events" }, under: "marketing") fails e
+    and "{e}" == complaint(catalog, "marketing")
+  expect complaint(catalog, "news") == "the topic news was dropped at {day(5)}"
+}
+
+test "so does one that a move has emptied, while its old name says that it was replaced" {
+  var catalog = clinic()
+  catalog.merge(["account"], Topic { name: "service" })
+  catalog.move("tips", under: "marketing", at: day(3))
+  catalog.move("receipts", under: "marketing", at: day(6))
+  expect complaint(catalog, "service") == "the topic service was emptied at {day(6)}"
+  expect complaint(catalog, "account") == "the topic account has been replaced by others"
 }
