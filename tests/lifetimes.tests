@@ -24,6 +24,7 @@ const channels: List<Text> = ["all", "email", "phone", "sms"]
 // A topic's old branches are those that it was moved out of, those that were replaced while it was
 // within them, and those of the topics that it replaced or was put beneath. Its old names are those
 // of the topics that it replaced, and its sources are those that it replaced by merges alone.
+// `fates` says what became of each topic that's gone.
 pub type World {
   pub catalog: Catalog,
   pub history: List<Entry> = [],
@@ -32,6 +33,7 @@ pub type World {
   old_names: Map<Text, Set<Text>> = Map(),
   sources: Map<Text, List<Text>> = Map(),
   emptied: List<Text> = [],
+  fates: Map<Text, Text> = Map(),
   pub today: Int = 0,
 }
 
@@ -161,6 +163,7 @@ fn World.note_heir(edit self, before: World, heir: Str, sources: [Text]) {
   @old_names[heir] = @names_of(sources)
   @old_branches[heir] = Set.of(sources)
   for source in sources {
+    @fates[source] = "has been replaced by others"
     @old_branches[heir].add_all(before.old_branches[source])
     for row in before.beneath(source) { @old_branches[row.name].add(source) }
   }
@@ -274,7 +277,7 @@ fn World.move(edit self, before: World, topic: Str, parent: Str) {
     @old_branches[name].add_all(before.old_branches[parent])
   }
 
-  @note_emptied()
+  @note_emptied(before)
   for branch in left.filter(name => not @topics().has(name)) {
     // Accepting the topic's new branch doesn't lift a refusal of the emptied one.
     history = @history + [said(:refuse, branch, @today + 1), said(:accept, parent, @today + 2)]
@@ -306,8 +309,12 @@ fn World.expect_refusals_to_hold(self, leaf: Str, joined: [Text]) {
 }
 
 // A name is emptied once no topic that's left has ever had it.
-fn World.note_emptied(edit self) {
+fn World.note_emptied(edit self, before: World) {
   in_use = @names_of(@topics())
+  for name in before.topics() {
+    if not in_use.has(name) { @fates[name] = "was emptied at {day(@today)}" }
+  }
+
   @emptied = @used_names.filter(name => not in_use.has(name))
 }
 
@@ -321,9 +328,10 @@ fn World.drop(edit self, before: World, topic: Str) {
   }
 
   @catalog.drop(topic, now)
-  @note_emptied()
+  @note_emptied(before)
   expect @leaves() == remaining
   for name in dropped {
+    @fates[name] = "was dropped at {now}"
     expect @catalog.decide(@history, name, "all", now) fails :dropped_topic(_, at) and at == now
   }
 
@@ -475,6 +483,26 @@ test "so does every name of a topic that's dropped" (rounds: Rounds, dropped: [u
   for topic in dropped { world.take_step(:drop(topic)) }
   world.expect_old_links_to_work()
   world.expect_names_to_keep_their_places()
+}
+
+test "each call that needs a topic says what became of it" (rounds: Rounds) {
+  world = World.after(rounds)
+  var catalog = copy world.catalog
+  now = day(world.today)
+  new = Topic { name: "new" }
+  for name, fate in world.fates {
+    words = "the topic {name} {fate}"
+    expect catalog.decide([], name, "all", now) fails e and "{e}" == words
+    expect catalog.state([], name, "all", now) fails e and "{e}" == words
+    expect catalog.channel_overview([], name, now) fails e and "{e}" == words
+    expect catalog.add_topic(new, under: name) fails e and "{e}" == words
+    expect catalog.add_branch(new, above: name) fails e and "{e}" == words
+    expect catalog.split(name, [new]) fails e and "{e}" == words
+    expect catalog.merge([name], new) fails e and "{e}" == words
+    expect catalog.move(name, under: "all", at: now) fails e and "{e}" == words
+    expect catalog.move(world.leaves()[0], under: name, at: now) fails e and "{e}" == words
+    expect catalog.drop(name, now) fails e and "{e}" == words
+  }
 }
 
 type Moves = List<(u8, u8)> where it.size <= 8
