@@ -3,9 +3,9 @@
 ## Open questions
 Each has the answer that the package gives today.
 
-- **What becomes of a branch whose last subtopic is dropped?** It's retired as emptied, as after a move, since as a leaf it could get a yes from someone who had refused all that was in it. A question about it fails as retired, and not as dropped.
-- **May the last topic be dropped?** No. The root can't be retired, and as a leaf it could get that same yes, against rule 4. Add the next topic first.
-- **Does a dropped branch count as emptied?** Yes, at the drop's date, so rule 7 holds for it. A later refusal or pause of it reaches the topics that had been moved out of it, which it didn't while the branch was in use.
+- **Should coming back to a branch revive an old confirmation of it?** It does. If diet left health before research's requirement came above that, and is later moved back into health, its confirmation of health from before it left meets the requirement, as it would if diet had never left.
+- **Should a branch that's later put above a topic's new one stop being an exception?** It doesn't. Refuse deals, accept marketing, and move news from marketing into deals, which is elsewhere: news is on. It stays on if deals is then moved into marketing, since that move doesn't make news join deals.
+- **Should a form that ticks or stops an emptied branch say that it was emptied?** No. It fails with `:not_a_box` or `:unknown_stop`, as for a dropped name, and using the name again fails with `:name_taken`.
 
 ## Rules that must always hold
 1. When I turn a branch off, everything beneath it is off, whatever I accepted before and whatever is added to it later.
@@ -52,6 +52,9 @@ Each has the answer that the package gives today.
 - A moved topic keeps its default, written out or left out, and so does all that's beneath it. Splitting or merging a branch that a move put it in doesn't change that, and nor does adding a branch directly above either. Such a replacement or added branch counts as one that the move put it in, and so does a branch that it left and came back to. Replacing the topic itself, or a branch that it has been in all along, can give it a new default.
 - A moved topic needs confirmation if its old branch or its new one does. An entry dated at the very instant of a move counts as made before it.
 - A branch that a move leaves empty is retired. Nothing can be moved into a leaf, a leaf can't be merged with a branch, and neither a move nor a drop can be dated before the last of either.
+- A branch whose last subtopic is dropped is retired as emptied, as after a move, since as a leaf it could get a yes from someone who had refused all that was in it.
+- The last topic can't be dropped. The root can't be retired, and as a leaf it could get that same yes. Add the next topic first.
+- A dropped branch counts as emptied at the drop's date, so rule 7 holds for it. A call that names it still says that it was dropped.
 - A topic that's put beneath one that an emptied branch reaches stays in that branch's reach, wherever it goes next.
 - If a topic that left an emptied branch is merged with another branch, the emptied one doesn't reach the subtopics that the other brought.
 - A question about the past uses today's trees. A topic is gone as soon as it's dropped, even if the drop's date is still ahead.

@@ -29,14 +29,16 @@ import ./screen { Checkbox, Scope, Screen, is_ticked, outline }
 import ./tree { Tree, is_distinct, root }
 
 // A topic that has been replaced, emptied or dropped is retired. Entries may still name it, so its
-// name is never reused. `merged` has the merged topics, those that have replaced them and those
-// that were added beneath them. `last_change` is the date of the last move or drop.
+// name is never reused. A dropped topic counts as `emptied` too. `merged` has the merged topics,
+// those that have replaced them and those that were added beneath them. `last_change` is the date
+// of the last move or drop.
 pub type Catalog {
   topics: Tree,
   channels: Tree,
   lineages: Map<Text, List<Lineage>>,
   retired: Set<Text> = Set(),
   dropped: Map<Text, Moment> = Map(),
+  emptied: Map<Text, Moment> = Map(),
   former_names: FormerNames = FormerNames.new(),
   merged: Set<Text> = Set(),
   merges: Merges = Merges {},
@@ -107,6 +109,7 @@ fn Catalog.is_within_merged(self, topic: Str) -> Bool {
 fn Catalog.check_topic(self, name: Str) fails Problem {
   if @retired.has(name) {
     if @dropped.get(name) is some(at) { fail :dropped_topic(name, at) }
+    if @emptied.get(name) is some(at) { fail :emptied_topic(name, at) }
     fail :retired_topic(name)
   }
 

@@ -296,6 +296,7 @@ fn Catalog.retire_emptied(edit self, branch: Str, at: Moment) {
 
   claim every person: Person { @keeps_refusals(old self, person) }
 
+  @emptied[branch] = at
   @retire(branch)
   names = @former_names.remove(branch) + [branch]
   spec start = self

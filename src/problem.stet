@@ -24,6 +24,7 @@ pub type Problem =
   | dropped_topic(name: Text, at: Moment)
   | last_topic(Text)
   | out_of_order(Moment)
+  | emptied_topic(name: Text, at: Moment)
 
 pub Problem is Shown {
   fn text(self) -> Text {
@@ -53,6 +54,7 @@ pub Problem is Shown {
       :dropped_topic(name, at) => "the topic {name} was dropped at {at}"
       :last_topic(name) => "{name} can't be dropped, since no topic would be left"
       :out_of_order(last) => "a move or a drop can't be dated before the last of either, at {last}"
+      :emptied_topic(name, at) => "the topic {name} was emptied at {at}"
     }
   }
 }

@@ -141,8 +141,8 @@ test "each branch that a drop leaves empty is retired, and doesn't become a leaf
   catalog.drop("receipts", at: day(5))
   history = [said(:refuse, "receipts", 1), said(:refuse, "tips", 1)]
   expect topic_names(catalog) == "all >marketing >>offers >>news >health"
-  expect catalog.decide(history, "account", "email", day(7)) fails :retired_topic("account")
-  expect catalog.decide(history, "billing", "email", day(7)) fails :retired_topic("billing")
+  expect catalog.decide(history, "account", "email", day(7)) fails :emptied_topic("account", day(5))
+  expect catalog.decide(history, "billing", "email", day(7)) fails :emptied_topic("billing", day(5))
   expect catalog.state(history, "all", "all", day(7)) == :off
 }
 

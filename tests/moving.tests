@@ -98,7 +98,7 @@ test "a branch moves with its subtopics, and one that's left empty is retired" {
   catalog.move("tips", under: "all", at: day(2))
   catalog.move("receipts", under: "marketing", at: day(2))
   expect topic_names(catalog) == "all >marketing >>offers >>news >>receipts >tips"
-  expect catalog.decide([], "account", "email", day(3)) fails :retired_topic("account")
+  expect catalog.decide([], "account", "email", day(3)) fails :emptied_topic("account", day(2))
 }
 
 // This once made the leaf a branch with nothing refused beneath it, so that it got a yes.
