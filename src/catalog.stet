@@ -60,10 +60,17 @@ pub type Catalog {
   claim every pub method {
     if (old self).is_sound() { @keeps_drops(old self) }
   }
+  // Only retired names are sources, and a merged topic never loses one.
+  claim every pub method {
+    if (old self).is_sound() and (old self).has_retired_sources() {
+      @has_retired_sources() and @keeps_sources(old self)
+    }
+  }
 
 // Returns a catalog with one topic and one channel, both named "all", and off by default.
 pub fn Catalog.new() -> Catalog {
   claim result.is_sound() by { result.topics.is_ordered() }
+  claim result.has_retired_sources()
 
   lineage = Lineage { links: [Link { topic: Topic { name: root } }] }
   Catalog { topics: Tree.new(), channels: Tree.new(), lineages: Map.of_pairs([(root, [lineage])]) }
@@ -127,6 +134,22 @@ fn Catalog.check_new(self, topic: Topic) fails Problem {
   if topic.confirmation is :good_for(span) and span <= 0s { fail :expires_at_once(topic.name) }
   if topic.on_by_default is some(channels) {
     for channel in channels { @check_channel(channel) }
+  }
+}
+
+spec fn Catalog.has_retired_sources(self) -> Bool {
+  every heir: Text {
+    every source: Text {
+      if @merges.has(heir, source) { @retired.has(source) }
+    }
+  }
+}
+
+spec fn Catalog.keeps_sources(self, before: Catalog) -> Bool {
+  every heir: Text {
+    every source: Text {
+      if before.merges.has(heir, source) { @merges.has(heir, source) }
+    }
   }
 }
 

@@ -17,6 +17,7 @@ pub spec fn Lineage.is_alike_until(self, before: Lineage, at: Moment) -> Bool {
 spec fn Lineage.is_emptied_from(self, before: Lineage, stay: Int, at: Moment) -> Bool {
   opaque
   @source == before.source
+    and @bars == before.bars
     and 0 <= stay < before.links.size
     and @links.size == before.links.size + 1
     and before.has_link_to(@links[stay].topic.name)
@@ -71,6 +72,7 @@ proof fn same_place(
 proof fn same_answer(before: Question, after: Question, history: [Entry], stay: Int, at: Moment) {
   require after.lineage.is_emptied_from(before.lineage, stay, at)
   require after.channel_path == before.channel_path and after.now == before.now
+  require identical(after.merges, before.merges)
   require every entry in history {
     entry.at <= at and after.is_canceled(history, entry) == before.is_canceled(history, entry)
   }
@@ -96,6 +98,7 @@ proof fn same_answer(before: Question, after: Question, history: [Entry], stay: 
       history,
       channel_path: before.channel_path,
       now,
+      merges: before.merges,
     })
   }
 
@@ -134,6 +137,7 @@ proof fn same_answer(before: Question, after: Question, history: [Entry], stay: 
 proof fn same_cancellations(before: Question, after: Question, history: [Entry]) {
   require after.lineage == before.lineage
   require after.channel_path == before.channel_path and after.now == before.now
+  require identical(after.merges, before.merges)
   require every entry in history {
     after.is_canceled(history, entry) == before.is_canceled(history, entry)
   }
@@ -190,6 +194,7 @@ proof fn same_kin(before: Question, after: Question, person: Person, entry: Entr
 proof fn alike_answer(before: Question, after: Question, history: [Entry], at: Moment) {
   require after.lineage.is_alike_until(before.lineage, at)
   require after.channel_path == before.channel_path and after.now == before.now
+  require identical(after.merges, before.merges)
   require every entry in history {
     entry.at <= at and after.is_canceled(history, entry) == before.is_canceled(history, entry)
   }

@@ -33,6 +33,7 @@ pub proof fn refusals_hold(catalog: Catalog, asked: Inquiry, refusal: Entry) {
       follows_the_tree(catalog, lineage, asked.topic, refusal)
     }
 
+    catalog.standing_refuses(asked, refusal)
     prove catalog.is_refused_on(asked.history, asked.topic, asked.channel, asked.now)
   }
 }
@@ -249,6 +250,20 @@ spec fn comes_after(entry: Entry, emptying: Emptying) -> Bool {
   entry.topic == emptying.branch and entry.at > emptying.at
 }
 
+proof fn Catalog.standing_refuses(self, asked: Inquiry, refusal: Entry) {
+  require @channels.has(asked.channel) and asked.history.has(refusal)
+
+  claim if @lineages.get(asked.topic) is some(lineages)
+      and any lineage in lineages { @question(asked, lineage).stands(asked.history, refusal) } {
+    @is_refused_on(asked.history, asked.topic, asked.channel, asked.now)
+  }
+
+  lineages = @lineages.get(asked.topic) else return
+  lineage =
+    lineages.first_where(each => @question(asked, each).stands(asked.history, refusal)) else return
+  promises.kin_is_ignored(@question(asked, lineage), asked.history)
+}
+
 // A current entry reaches every lineage of just the topics beneath it, and only outranks an entry
 // about something that's really above it.
 proof fn follows_the_tree(catalog: Catalog, lineage: Lineage, topic: Str, other: Entry) {
@@ -276,6 +291,7 @@ proof fn follows_the_tree(catalog: Catalog, lineage: Lineage, topic: Str, other:
 
 spec fn Catalog.has_leaves(self, asked: Inquiry) -> Bool {
   @is_sound()
+    and @has_retired_sources()
     and @topics.is_leaf_of(asked.topic, asked.topic)
     and @channels.has(asked.channel)
     and @channels.is_leaf_of(asked.channel, asked.channel)

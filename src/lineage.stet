@@ -9,7 +9,8 @@ import ./former_names { FormerNames }
 import ./history { Entry }
 import ./merges { Merges }
 import ./promises {
-  Kin, Person, Question, follows_return, heeds_opt_outs, is_refused_after, lies_beneath, reaches,
+  Kin, Person, Question, follows_return, heeds_opt_outs, is_barred, is_refused_after, lies_beneath,
+  reaches,
 }
 import ./reasons
 import ./tree { root }
@@ -182,6 +183,8 @@ pub fn Lineage.with_successor(
 // Returns the bars on a new name. It has those of the one whose place it takes. If it's a merged
 // one, it doesn't speak for a source that the topic has left, until that comes back.
 fn Lineage.bars_for(self, heir: Str, displaced: Str, merges: Merges) -> List<Bar> {
+  claim every bar in result { bar.accepted == heir or bar.refused == heir }
+
   var bars = @bars.filter(bar => bar.refused == displaced).map(bar => Bar { ..bar, refused: heir })
   if not merges.has(heir, displaced) { return bars }
   bars.append(@bars
@@ -248,11 +251,17 @@ pub fn Lineage.moved(self, route: Route, required: Requirements, returns: Return
 
 // Ends the bars that last until the topic joins a branch, for those that it has just joined.
 fn Lineage.with_bars_ended(take self, route: Route) -> Lineage {
-  for edit bar in @bars {
-    if bar.until is none and route.joined.any(topic => topic.name == bar.accepted) {
-      bar.until = route.at
-    }
+  claim result == Lineage { ..old self, bars: result.bars }
+  claim every person: Person {
+    person.has_chosen_along(route) or person.refuses(result) == person.refuses(old self)
+  } by {
+    barred_alike(old self, result, person)
   }
+
+  @bars = @bars.map(bar => {
+    has_ended = bar.until is none and route.joined.any(topic => topic.name == bar.accepted)
+    if has_ended { Bar { ..bar, until: route.at } } else { bar }
+  })
 
   self
 }
@@ -430,6 +439,17 @@ fn Lineage.bars_on_past_stays(self, breadths: Map<Text, Int>, route: Route) -> L
 }
 
 fn Lineage.with_bars(take self, take added: List<Bar>) -> Lineage {
+  claim result == Lineage { ..old self, bars: old @bars + old added }
+  claim every person: Person {
+    if every bar in old added {
+      not (person.has_named(bar.accepted) and person.has_named(bar.refused))
+    } {
+      person.refuses(result) == person.refuses(old self)
+    }
+  } by {
+    barred_alike(old self, result, person)
+  }
+
   @bars.append(added)
   self
 }

@@ -5,9 +5,10 @@ part of lineage
 
 // Whether the same entries reach two lineages, in the same order of narrowness.
 spec fn ranks_alike(before: Lineage, after: Lineage, history: [Entry]) -> Bool {
-  (every entry in history {
-    (before.depth(entry) is none) == (after.depth(entry) is none)
-  })
+  after.bars == before.bars
+    and (every entry in history {
+      (before.depth(entry) is none) == (after.depth(entry) is none)
+    })
     and every one in history {
       every other in history {
         if before.depth(one) is some(a) and before.depth(other) is some(b) {
@@ -28,14 +29,15 @@ proof fn refused_alike(before: Lineage, after: Lineage, person: Person) {
 spec fn favors_refusals(before: Lineage, after: Lineage, person: Person) -> Bool {
   was = person.question(before)
   now = person.question(after)
-  (every entry in person.history {
-    (if was.is_refusal(entry) { now.is_refusal(entry) })
-      and if now.is_acceptance(entry) { was.is_acceptance(entry) }
-  })
+  after.bars == before.bars
+    and (every entry in person.history {
+      (if was.is_refusal(entry) { now.is_refusal(entry) })
+        and if now.is_acceptance(entry) { was.is_acceptance(entry) }
+    })
     and every yes in person.history {
       every no in person.history {
-        if now.is_acceptance(yes) and was.is_refusal(no) and now.is_within(yes, no) {
-          was.is_within(yes, no)
+        if now.is_acceptance(yes) and was.is_refusal(no) and now.is_deeper(yes, no) {
+          was.is_deeper(yes, no)
         }
       }
     }
@@ -47,8 +49,22 @@ proof fn still_refused(before: Lineage, after: Lineage, person: Person) {
   claim person.refuses(after)
 }
 
+// Bars only matter for the acceptances and refusals that they name.
+proof fn barred_alike(before: Lineage, after: Lineage, person: Person) {
+  require after.links == before.links
+  require every yes in person.history {
+    every no in person.history {
+      if yes.act is :accept and person.counts(yes) {
+        is_barred(after.bars, yes, no) == is_barred(before.bars, yes, no)
+      }
+    }
+  }
+
+  claim person.refuses(before) == person.refuses(after)
+}
+
 proof fn closed_links(before: Lineage, after: Lineage, route: Route) {
-  require after.links.size == before.links.size
+  require after.links.size == before.links.size and after.bars == before.bars
   require every at, link in before.links {
     after.links[at] == link
       or (link.left_at is none
@@ -79,6 +95,7 @@ spec fn is_unused(links: [Link], history: [Entry]) -> Bool {
 proof fn unused_links(before: Lineage, after: Lineage, at: Int, added: [Link], person: Person) {
   require 0 <= at <= before.links.size
   require after.links == before.links[..at] + added + before.links[at..]
+    and after.bars == before.bars
   require is_unused(added, person.history)
 
   claim person.refuses(before) == person.refuses(after)
@@ -103,13 +120,16 @@ proof fn links_without_acceptances(
 ) {
   require 0 <= at <= before.links.size
   require after.links == before.links[..at] + added + before.links[at..]
+    and after.bars == before.bars
   require carries_no_acceptance(added, person) and person.refuses(before)
 
   claim person.refuses(after)
 }
 
 spec fn differs_only_in_place(before: Lineage, after: Lineage) -> Bool {
-  after.links.size == before.links.size and every at, link in before.links {
-    after.links[at] == Link { ..link, was_beneath: after.links[at].was_beneath }
-  }
+  after.bars == before.bars
+    and after.links.size == before.links.size
+    and every at, link in before.links {
+      after.links[at] == Link { ..link, was_beneath: after.links[at].was_beneath }
+    }
 }

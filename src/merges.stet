@@ -11,19 +11,21 @@ pub fn Merges.add(edit self, heir: Str, sources: [Str]) {
   claim every topic: Text {
     every name: Text {
       @has(topic, name)
-        == if topic == heir {
-          any source in sources { name == source or (old self).has(source, name) }
-        } else {
-          (old self).has(topic, name)
-        }
+        == ((old self).has(topic, name)
+          or (topic == heir
+            and any source in sources { name == source or (old self).has(source, name) }))
     }
   }
 
   var names = Set<Text>()
-  for source in sources {
+  for done, source in sources {
+    invariant every name: Text {
+      names.has(name) == any each in sources[..done] { name == each or @has(each, name) }
+    }
+
     names.add(source)
     if @sources.get(source) is some(earlier) { names.add_all(earlier) }
   }
 
-  @sources[heir] = names
+  @sources.get_or_insert(heir, Set()).add_all(names)
 }

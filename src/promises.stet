@@ -68,8 +68,11 @@ pub spec fn Question.is_within(self, inner: Entry, outer: Entry) -> Bool {
 }
 
 pub spec fn Question.rank(self, acceptance: Entry, refusal: Entry) -> Rank {
-  is_deeper = (@lineage.depth(acceptance) else 0) > (@lineage.depth(refusal) else 0)
-  rank(acceptance, refusal, is_deeper, @lineage.bars, @merges)
+  rank(acceptance, refusal, @is_deeper(acceptance, refusal), @lineage.bars, @merges)
+}
+
+pub spec fn Question.is_deeper(self, inner: Entry, outer: Entry) -> Bool {
+  (@lineage.depth(inner) else 0) > (@lineage.depth(outer) else 0)
 }
 
 // How an acceptance's topic compares with a refusal's. A merged topic's name is as good as its
@@ -81,6 +84,7 @@ pub spec fn rank(
   bars: [Bar],
   merges: Merges,
 ) -> Rank {
+  opaque
   is_open = not is_barred(bars, acceptance, refusal)
   if acceptance.topic == refusal.topic
       or (merges.has(acceptance.topic, refusal.topic) and (is_deeper or is_open)) {
@@ -235,7 +239,7 @@ pub spec fn heeds_opt_outs(lineage: Lineage, branch: Str, after: Moment) -> Bool
 
 // Someone's history, as it bears on one leaf channel at one time. A claim about every Person covers
 // every history, channel and time.
-pub data Person {
+pub spec data Person {
   history: List<Entry>,
   channel_path: List<Text>,
   now: Moment,
@@ -249,6 +253,17 @@ pub spec fn Person.question(self, lineage: Lineage) -> Question {
 pub spec fn Person.refuses(self, lineage: Lineage) -> Bool {
   opaque
   @question(lineage).is_refused(@history)
+}
+
+pub proof fn kin_is_ignored(question: Question, history: [Entry]) {
+  spec person = Person {
+    history,
+    channel_path: question.channel_path,
+    now: question.now,
+    merges: question.merges,
+  }
+
+  claim person.refuses(question.lineage) == question.is_refused(history)
 }
 
 pub spec fn Person.has_named(self, topic: Str) -> Bool {

@@ -143,14 +143,15 @@ fn Catalog.decide_leaf(self, history: [Entry], topic: Str, channel: Str, now: Mo
   path = @channels.path(channel)
   cutoffs = Cutoffs.new(topic, @lineages[topic], @merged, path, history, now)
   prove identical(cutoffs.kin(), @kin(topic))
+  spec person = Person { history, channel_path: path, now, merges: @merges }
   decisions = @lineages[topic].filter_map(lineage => {
     answer = rules.decide(lineage, path, history, now, @merges, cutoffs)
+    prove (answer is :refused(_)) == person.refuses(lineage)
 
     // That a lineage has no objection isn't the reason for a yes.
     if lineage.role is :objection and answer.is_yes() { none } else { answer }
   })
 
-  spec person = Person { history, channel_path: path, now, merges: @merges }
   prove decisions.any(each => each is :refused(_))
     == any lineage in @lineages[topic] { person.refuses(lineage) }
   prove every each in decisions { cites_truly(each, history, now) }

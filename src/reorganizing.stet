@@ -106,7 +106,9 @@ pub fn Catalog.merge(edit self, sources: [Str], into: Topic) fails Problem {
   @check_merge(sources, into)
   @add_before(into.name, sources[0])
   @merged.add(into.name)
+  spec before = self
   @merges.add(into.name, sources)
+  proof new_merge_changes_nothing(before, self, into.name)
   spec parent = (old @topics).parent(sources[0])
   for done, source in sources {
     invariant if (old self).is_sound() { @is_sound() }
@@ -116,6 +118,10 @@ pub fn Catalog.merge(edit self, sources: [Str], into: Topic) fails Problem {
       } else {
         @inherits(topic, old self, topic)
       }
+    }
+
+    invariant every each: Text {
+      if (old @retired).has(each) or sources[..done].has(each) { @retired.has(each) }
     }
 
     invariant @topics.is_child_of(into.name, parent)
@@ -342,6 +348,25 @@ fn Catalog.retire(edit self, name: Str) {
   @lineages.swap_remove(name)
   @retired.add(name)
   proof retiring_fits(old self, self, name)
+}
+
+// What a topic was merged from only matters to someone who has named it.
+proof fn new_merge_changes_nothing(before: Catalog, after: Catalog, heir: Str) {
+  require identical(after, Catalog { ..before, merges: after.merges })
+  require every topic: Text {
+    every name: Text {
+      topic == heir or after.merges.has(topic, name) == before.merges.has(topic, name)
+    }
+  }
+
+  claim every person: Person {
+    person.has_named(heir) or after.has_all_refusals(before, person)
+  } by {
+    prove every lineage: Lineage {
+      person.has_named(heir)
+        or after.hears(person).refuses(lineage) == before.hears(person).refuses(lineage)
+    }
+  }
 }
 
 spec fn Catalog.has_all_refusals(self, before: Catalog, person: Person) -> Bool {

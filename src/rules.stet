@@ -51,6 +51,7 @@ pub fn decide(
   }
 
   proof keeps_promises(question, history)
+  proof promises.kin_is_ignored(question, history)
 
   // A pause is only cited if the answer would be yes without it.
   if wish.is_yes() and longest_pause(marks, now) is some(pause) { :paused(pause) } else { wish }
@@ -80,6 +81,7 @@ fn stance(marks: [Mark], bars: [Bar], merges: Merges, now: Moment) -> Stance {
 
   refusals = marks.filter(mark => mark.is_a(:refuse, now))
   acceptances = latest_acceptances(marks, now)
+  proof later_ranks_as_well(marks, bars, merges)
   last_refusal = refusals.map(refusal => refusal.entry.at).max() else {
     return if acceptances.max_by(recency) is some(latest) {
       :accepted(latest.entry)
@@ -93,6 +95,17 @@ fn stance(marks: [Mark], bars: [Bar], merges: Merges, now: Moment) -> Stance {
       acceptance => lifts(acceptance, refusal, bars, merges, last_refusal)
     )
   )
+
+  prove every refusal in refusals {
+    every acceptance in marks {
+      lifts(acceptance, refusal, bars, merges, last_refusal)
+        == overrides(marks, bars, merges, acceptance, refusal, now)
+    }
+  }
+
+  prove every refusal in marks {
+    standing.has(refusal) == stands(marks, bars, merges, refusal, now)
+  }
 
   if standing.max_by(recency) is some(refusal) { return :refused(refusal.entry) }
 
@@ -152,6 +165,8 @@ fn lifts(
 
 // A merged topic's name counts as the same as its sources', though its link comes after theirs.
 fn rank(acceptance: Mark, refusal: Mark, bars: [Bar], merges: Merges) -> Rank {
+  claim result == rank_of(acceptance, refusal, bars, merges)
+
   yes = acceptance.entry
   no = refusal.entry
   is_deeper = acceptance.topic_depth > refusal.topic_depth

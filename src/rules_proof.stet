@@ -31,6 +31,25 @@ spec fn is_outdone(mark: Mark, kept: [Mark]) -> Bool {
   }
 }
 
+// An acceptance lifts all that an earlier one in the same place would.
+proof fn later_ranks_as_well(marks: [Mark], bars: [Bar], merges: Merges) {
+  claim every early in marks {
+    every late in marks {
+      every refusal in marks {
+        was = rank_of(early, refusal, bars, merges)
+        if late.has_same_place(early) and late.entry.at >= early.entry.at and was is not :neither {
+          rank_of(late, refusal, bars, merges) == was
+        }
+      }
+    }
+  }
+}
+
+spec fn rank_of(acceptance: Mark, refusal: Mark, bars: [Bar], merges: Merges) -> Rank {
+  is_deeper = acceptance.topic_depth > refusal.topic_depth
+  promises.rank(acceptance.entry, refusal.entry, is_deeper, bars, merges)
+}
+
 spec fn overrides(
   marks: [Mark],
   bars: [Bar],
@@ -39,8 +58,7 @@ spec fn overrides(
   refusal: Mark,
   now: Moment,
 ) -> Bool {
-  is_deeper = acceptance.topic_depth > refusal.topic_depth
-  topic = promises.rank(acceptance.entry, refusal.entry, is_deeper, bars, merges)
+  topic = rank_of(acceptance, refusal, bars, merges)
   if topic is :same and acceptance.channel_depth == refusal.channel_depth {
     acceptance.entry.at > refusal.entry.at
   } else {

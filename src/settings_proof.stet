@@ -49,6 +49,7 @@ pub proof fn saving_lifts_no_new_refusal(
       history: after.history,
       channel_path: question.channel_path,
       now: after.now,
+      merges: catalog.merges,
     }.refuses(lineage)
 
     prove catalog.is_refused_on(after.history, after.topic, after.channel, after.now)
@@ -181,7 +182,13 @@ spec fn Catalog.withstands(self, refusal: Entry, history: [Entry], box: Scope) -
   @channels.has(box.channel)
     and @lineages.get(box.topic) is some(lineages)
     and any lineage in lineages {
-      question = Question { lineage, channel_path: @channels.path(box.channel), now: refusal.at }
+      question = Question {
+        lineage,
+        channel_path: @channels.path(box.channel),
+        now: refusal.at,
+        merges: @merges,
+      }
+
       question.is_refusal(refusal) and every entry in history {
         not (question.is_acceptance(entry) and question.overrides([refusal], entry, refusal))
       }
@@ -269,6 +276,7 @@ proof fn Catalog.this_instant_decides(self, saving: Saving, visit: Visit, box: S
     history: saving.this_instant,
     channel_path: @channels.path(box.channel),
     now: visit.now,
+    merges: @merges,
   }
 
   lineage = @lineages[box.topic].first_where(each => person.refuses(each)) else return
