@@ -1,5 +1,6 @@
 // The rules in NOTES.md, as claims about `decide` and the two trees. They say nothing of how
-// lineages work. Every catalog is sound, as the claims on Catalog and Catalog.new show.
+// lineages work. Every catalog is sound, and has only retired sources, as the claims on Catalog and
+// Catalog.new show.
 
 part of catalog
 
@@ -244,6 +245,31 @@ pub proof fn dropped_topics_are_gone(catalog: Catalog, asked: Inquiry, at: Momen
     (every heading in screen.topics { heading.name != asked.topic })
       and every box in screen.boxes { box.scope.topic != asked.topic }
   }
+}
+
+// Rule 16. A refusal stands against acceptances of what its topic was merged into, at the same
+// instant and on the same channel, wherever it reaches.
+pub proof fn new_names_lose_ties(catalog: Catalog, asked: Inquiry, refusal: Entry) {
+  require catalog.has_leaves(asked) and asked.includes(refusal) and refusal.act is :refuse
+  require catalog.bears_on(refusal, asked)
+  require every entry in asked.history {
+    if entry.act is :accept and entry.at >= refusal.at {
+      entry.at == refusal.at
+        and entry.channel == refusal.channel
+        and catalog.merges.has(entry.topic, refusal.topic)
+    }
+  }
+
+  claim if catalog.decide(asked.history, asked.topic, asked.channel, asked.now) returns answer {
+    answer is :refused(_)
+  }
+
+  lineage = catalog.lineages[asked.topic].first_where(
+    each => catalog.question(asked, each).is_about(refusal)
+  ) else return
+  prove catalog.question(asked, lineage).stands(asked.history, refusal)
+  catalog.standing_refuses(asked, refusal)
+  prove catalog.is_refused_on(asked.history, asked.topic, asked.channel, asked.now)
 }
 
 spec fn comes_after(entry: Entry, emptying: Emptying) -> Bool {

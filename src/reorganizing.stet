@@ -103,6 +103,14 @@ pub fn Catalog.merge(edit self, sources: [Str], into: Topic) fails Problem {
     }
   }
 
+  claim every source in sources {
+    every name: Text {
+      if succeeds and (name == source or (old @merges).has(source, name)) {
+        @merges.has(into.name, name)
+      }
+    }
+  }
+
   @check_merge(sources, into)
   @add_before(into.name, sources[0])
   @merged.add(into.name)
