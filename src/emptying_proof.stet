@@ -102,7 +102,11 @@ proof fn same_answer(before: Question, after: Question, history: [Entry], stay: 
     })
   }
 
-  prove reasons.is_accepted(after, history) == reasons.is_accepted(before, history)
+  prove reasons.is_accepted(after, history) == reasons.is_accepted(before, history) by {
+    prove identical(reasons.as_of(after, after.now), after)
+      and identical(reasons.as_of(before, after.now), before)
+  }
+
   prove every depth, link in before.lineage.links {
     after.lineage.links.get(shifted(depth, stay)) is some(same) and same.topic == link.topic
   }

@@ -269,7 +269,6 @@ pub proof fn new_names_lose_ties(catalog: Catalog, asked: Inquiry, refusal: Entr
   ) else return
   prove catalog.question(asked, lineage).stands(asked.history, refusal)
   catalog.standing_refuses(asked, refusal)
-  prove catalog.is_refused_on(asked.history, asked.topic, asked.channel, asked.now)
 }
 
 spec fn comes_after(entry: Entry, emptying: Emptying) -> Bool {
