@@ -8,16 +8,24 @@
 import ./history { Entry }
 import ./promises
 
-// An acceptance by one name doesn't lift a refusal by another, if it's dated up to `until` or
-// that's none.
-pub data Bar { accepted: Text, refused: Text, until: Moment? }
+// An acceptance by one of some names doesn't lift a refusal by one of some others, if it's dated up
+// to `until` or that's none. The lists are shared, since lineages are often copied.
+pub data Bar { accepted: Frozen<List<Text>>, refused: Frozen<List<Text>>, until: Moment? }
+
+pub fn Bar.new(take accepted: List<Text>, take refused: List<Text>, until: Moment?) -> Bar {
+  Bar { accepted: Frozen.of(accepted), refused: Frozen.of(refused), until }
+}
 
 pub fn is_barred(bars: [Bar], acceptance: Entry, refusal: Entry) -> Bool {
   claim result == promises.is_barred(bars, acceptance, refusal)
 
   bars.any(
-    bar => bar.accepted == acceptance.topic
-      and bar.refused == refusal.topic
+    bar => bar.accepted.has(acceptance.topic)
+      and bar.refused.has(refusal.topic)
       and not (bar.until is some(last) and acceptance.at > last)
   )
+}
+
+pub spec fn Bar.is_only_about(self, name: Str) -> Bool {
+  (every each in @accepted.value { each == name }) or every each in @refused.value { each == name }
 }

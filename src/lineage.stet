@@ -157,10 +157,9 @@ pub fn Lineage.numbered_from(take self, first: Int) -> Lineage {
   self
 }
 
-// Returns this lineage once a new branch has taken over from a source. The successor counts as
-// narrower than its source, so accepting it lifts a refusal of the source. It goes where
-// `displaced` was in the tree, which is the source itself, or else the subtopic that it's added
-// above.
+// Returns this lineage once a new branch has taken over from a source. Its link comes after the
+// source's, so accepting it lifts a refusal of the source. It goes where `displaced` was in the
+// tree, which is the source itself, or else the subtopic that it's added above.
 pub fn Lineage.with_successor(
   self,
   source: Str,
@@ -183,22 +182,30 @@ pub fn Lineage.with_successor(
 // Returns the bars on a new name. It has those of the one whose place it takes. If it's a merged
 // one, it doesn't speak for a source that the topic has left, until that comes back.
 fn Lineage.bars_for(self, heir: Str, displaced: Str, merges: Merges) -> List<Bar> {
-  claim every bar in result { bar.accepted == heir or bar.refused == heir }
+  claim every bar in result { bar.is_only_about(heir) }
 
-  var bars = @bars.filter(bar => bar.refused == displaced).map(bar => Bar { ..bar, refused: heir })
+  var bars = @bars
+    .filter(bar => bar.refused.has(displaced))
+    .map(bar => Bar { ..bar, refused: Frozen.of([heir]) })
   if not merges.has(heir, displaced) { return bars }
-  bars.append(@bars
-    .filter(bar => bar.accepted == displaced)
-    .map(bar => Bar { ..bar, accepted: heir }))
+  for bar in @bars {
+    if bar.accepted.has(displaced) { bars.push(Bar { ..bar, accepted: Frozen.of([heir]) }) }
+  }
+
   at = @position(displaced)
+  var own = Set<Text>(), others = Set<Text>()
   for link in @links[at + 1..] {
     name = link.topic.name
-    if not merges.has(heir, name) { continue }
-    if name != displaced and not merges.has(displaced, name) {
-      bars.push_unique(Bar { accepted: heir, refused: name, until: none })
-    } else if @links[at].joined_at is some(returned) {
-      bars.push_unique(Bar { accepted: heir, refused: name, until: returned })
+    if name == displaced or merges.has(displaced, name) {
+      own.add(name)
+    } else if merges.has(heir, name) {
+      others.add(name)
     }
+  }
+
+  if not others.is_empty() { bars.push(Bar([heir], others.keys(), until: none)) }
+  if @links[at].joined_at is some(returned) and not own.is_empty() {
+    bars.push(Bar([heir], own.keys(), until: returned))
   }
 
   bars
@@ -259,7 +266,8 @@ fn Lineage.with_bars_ended(take self, route: Route) -> Lineage {
   }
 
   @bars = @bars.map(bar => {
-    has_ended = bar.until is none and route.joined.any(topic => topic.name == bar.accepted)
+    has_ended =
+      bar.until is none and bar.accepted.all(name => route.joined.any(topic => topic.name == name))
     if has_ended { Bar { ..bar, until: route.at } } else { bar }
   })
 
@@ -388,6 +396,7 @@ pub fn Lineage.as_if_always_beneath(
   parent: Lineage,
   route: Route,
   former_names: FormerNames,
+  merges: Merges,
 ) -> Lineage {
   claim result.grafts(self, parent, route) and result.was_always_beneath(parent)
   claim result.keeps_ancestors(parent)
@@ -402,10 +411,11 @@ pub fn Lineage.as_if_always_beneath(
   above = parent.links.map(link => Link { ..@with_own_returns(link), joined_at: none })
   graft = @grafted(parent, above, route.under, :objection)
   lasting = parent.bars.filter(bar => bar.until is none)
-  graft.with_bars(lasting + graft.bars_on_past_stays(parent.breadths(former_names), route))
+  graft.with_bars(lasting + graft.bars_on_past_stays(parent.breadths(former_names), route, merges))
 }
 
-// Numbers the names, old and new, of the branches that this is in, from the broadest.
+// Numbers the names, old and new, of the branches that this is in, from the broadest. An old name
+// that has no link here comes just before its branch.
 fn Lineage.breadths(self, former_names: FormerNames) -> Map<Text, Int> {
   var breadths = Map<Text, Int>()
   for at, link in @links {
@@ -418,34 +428,39 @@ fn Lineage.breadths(self, former_names: FormerNames) -> Map<Text, Int> {
 }
 
 // Keeps each past stay in a branch that's above the topic from making exceptions to refusals of the
-// narrower ones that it joins.
-fn Lineage.bars_on_past_stays(self, breadths: Map<Text, Int>, route: Route) -> List<Bar> {
-  var bars = List<Bar>(), joined = List<(Str, Int)>()
+// narrower ones that it joins. A merged topic and its sources have a rule of their own.
+fn Lineage.bars_on_past_stays(
+  self,
+  breadths: Map<Text, Int>,
+  route: Route,
+  merges: Merges,
+) -> List<Bar> {
+  var stays = Set<Text>(), joined = Set<Text>()
   for link in @links {
-    name = link.topic.name[..]
-    breadth = breadths.get(name) else continue
-    if not link.is_open() {
-      for (narrow, other) in joined {
-        if other > breadth {
-          bars.push_unique(Bar { accepted: name, refused: narrow, until: route.at })
-        }
-      }
-    }
-
-    if breadth > breadths[route.fork] { joined.push_unique((name, breadth)) }
+    breadth = breadths.get(link.topic.name) else continue
+    if not link.is_open() { stays.add(link.topic.name) }
+    if breadth > breadths[route.fork] { joined.add(link.topic.name) }
   }
 
-  bars
+  var by_broader = Map<List<Text>, List<Text>>()
+  for narrow in joined {
+    broader = stays.filter(
+      name => breadths[name] < breadths[narrow]
+        and not merges.has(narrow, name)
+        and not merges.has(name, narrow)
+    )
+    if not broader.is_empty() { by_broader.get_or_insert(broader.keys(), []).push(narrow) }
+  }
+
+  by_broader.map((broader, narrower) => Bar(broader, narrower, until: route.at))
 }
 
 fn Lineage.with_bars(take self, take added: List<Bar>) -> Lineage {
   claim result == Lineage { ..old self, bars: old @bars + old added }
   claim every person: Person {
-    if every bar in old added {
-      not (person.has_named(bar.accepted) and person.has_named(bar.refused))
-    } {
-      person.refuses(result) == person.refuses(old self)
-    }
+    (any yes in person.history {
+      any no in person.history { is_barred(old added, yes, no) }
+    }) or person.refuses(result) == person.refuses(old self)
   } by {
     barred_alike(old self, result, person)
   }

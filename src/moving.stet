@@ -125,7 +125,7 @@ fn Catalog.carry(edit self, topic: Str, under: Str, route: Route) {
       }
     }
 
-    @lineages[name] = carried(@lineages[name], route, hosts, @former_names)
+    @lineages[name] = carried(@lineages[name], route, hosts, @former_names, @merges)
   }
 
   @topics.move(topic, under)
@@ -141,6 +141,7 @@ fn carried(
   route: Route,
   hosts: [Lineage],
   former_names: FormerNames,
+  merges: Merges,
 ) -> List<Lineage> {
   require lineages.any(lineage => not lineage.is_from_move())
   claim are_carried(lineages, result, route, hosts)
@@ -171,7 +172,7 @@ fn carried(
   moved = lineages.map(lineage => lineage.moved(route, required, returns))
   sources = moved.filter(lineage => not lineage.is_from_move())
   prove not sources.is_empty()
-  grafts = grafts_of(sources, route, hosts, former_names)
+  grafts = grafts_of(sources, route, hosts, former_names, merges)
   joinings = joinings_of(sources, moved, route, hosts)
   proof ancestors_add_up(moved + grafts, joinings)
   moved + grafts + joinings
@@ -217,6 +218,7 @@ fn grafts_of(
   route: Route,
   hosts: [Lineage],
   former_names: FormerNames,
+  merges: Merges,
 ) -> List<Lineage> {
   claim every graft in result {
     any source in sources {
@@ -240,7 +242,7 @@ fn grafts_of(
   }
 
   sources.flat_map(
-    source => hosts.map(host => source.as_if_always_beneath(host, route, former_names))
+    source => hosts.map(host => source.as_if_always_beneath(host, route, former_names, merges))
   )
 }
 

@@ -99,8 +99,8 @@ pub spec fn rank(
 pub spec fn is_barred(bars: [Bar], acceptance: Entry, refusal: Entry) -> Bool {
   opaque
   any bar in bars {
-    bar.accepted == acceptance.topic
-      and bar.refused == refusal.topic
+    bar.accepted.has(acceptance.topic)
+      and bar.refused.has(refusal.topic)
       and if bar.until is some(last) { acceptance.at <= last }
   }
 }

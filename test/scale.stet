@@ -203,4 +203,17 @@ fn main() {
     history = [said(:accept, "all", 0), said(:confirm, "strict", 501)]
     catalog.decide(history, "t2.0", "c0", now).is_yes()
   })
+
+  timed("a topic that leaves two nested branches, and returns to new names, 40 times", () => {
+    var outer: Text = "b4", inner: Text = "b5"
+    catalog.move(inner, under: outer, at: minute(200))
+    for at in 200..240 {
+      catalog.merge([replace(edit outer, "outer {at}")], Topic { name: outer })
+      catalog.merge([replace(edit inner, "inner {at}")], Topic { name: inner })
+      for under in ["all", inner[..]] { catalog.move("t4.0", under, at: minute(at)) }
+    }
+
+    history = [said(:refuse, "b5", 0), said(:accept, "b4", 1)]
+    catalog.decide(history, "t4.0", "c0", now) == :refused(history[0])
+  })
 }
