@@ -4,7 +4,7 @@
 Each has the answer that the package gives today.
 
 - **Should coming back to a branch revive an old confirmation of it?** It does. If diet left health before research's requirement came above that, and is later moved back into health, its confirmation of health from before it left meets the requirement, as it would if diet had never left.
-- **Should a branch that's later put above a topic's new one stop being an exception?** It doesn't. Refuse deals, accept marketing, and move news from marketing into deals, which is elsewhere: news is on. It stays on if deals is then moved into marketing, since that move doesn't make news join deals.
+- **Should an exception lapse when the refused branch is later moved into the accepted one?** It doesn't. Refuse deals, accept marketing, and move news from marketing into deals, which is elsewhere: news is on. It stays on if deals is then moved into marketing, since that move doesn't make news join deals.
 - **Should a form that ticks or stops an emptied branch say that it was emptied?** No. It fails with `:not_a_box` or `:unknown_stop`, as for a dropped name, and using the name again fails with `:name_taken`.
 
 ## Rules that must always hold

@@ -115,7 +115,7 @@ Histories are never rewritten. The catalog remembers where each topic came from,
 | Call | What it does |
 |-|-|
 | `split(source, parts, homes)` | Each part starts with all of the source's choices. For a branch, `homes` says which part gets each subtopic, and a split that leaves a part without one fails with `:empty_part`. A wholly new topic is added with `add_topic`, and not split off. |
-| `merge(sources, into)` | Merges siblings. Leaves become one that's on only where all of them were, and branches pool their subtopics. To merge topics from different branches, move them together first. |
+| `merge(sources, into)` | Merges siblings. Leaves become one that's on only where all of them were, and branches pool their subtopics. To merge topics from different branches, move them together first. Merging one topic alone renames it. The new name is no narrower than the old ones. |
 | `move(topic, under, at)` | Moves a topic into another branch. `at` is when people begin to see the new tree, since later choices about the old branch don't reach the topic while that branch exists. |
 | `add_branch(branch, above)` | Starts a new branch above a topic. |
 | `drop(topic, at)` | Drops a topic that's no longer sent, with all that's beneath it. `at` is when it closes. |
@@ -124,13 +124,13 @@ What's dropped is gone at once from every overview and screen, whatever time the
 
 Moves and drops go in one order of dates, and may share a date. One that's dated before the last of either fails with `:out_of_order`, or with `:before_last_move` if both are moves and no drop has the last one's date.
 
-A branch that a move leaves empty is retired too. A refusal or a pause that names it, dated after that move, reaches every topic that was ever moved out of it, all beneath those, and whatever replaces them. Accepting such a topic later lifts the refusal, and accepting its new branch doesn't. An acceptance, a confirmation or a resume that names the emptied branch after that move reaches nothing. A branch that a drop leaves empty is retired in the same way, at the drop's date, and a dropped branch counts as emptied too.
+A branch that a move leaves empty is retired too. A refusal or a pause that names it, dated after that move, reaches every topic that was ever moved out of it, all beneath those, and whatever replaces them. Accepting such a topic later lifts the refusal, and accepting its new branch doesn't. An acceptance, a confirmation or a resume that names the emptied branch after that move reaches nothing. A branch that a drop leaves empty is retired in the same way, at the drop's date, and a dropped branch counts as emptied too. A question about an emptied branch, or a change to it, fails with `:emptied_topic(name, at)`, which has the date of that move or drop. A name that was split or merged fails with `:retired_topic`, even once its successors are emptied.
 
 A branch that was split or merged counts as emptied once every branch that replaced it has been emptied, through any number of replacements, at the date of the move or drop that empties the last. Its name gains no reach over topics that were only in another source of a merge, and its successors' names gain none at all. **Until then, its name doesn't reach the topics that left it before it was replaced,** so an old unsubscribe link misses those for as long as any successor is in use.
 
 **A move's date is trusted.** If it's earlier than people really saw the new tree, refusals of the old branch that were made in between can miss the moved topic. So is a drop's: a branch that it empties doesn't reach the topics that had left until that date has passed.
 
-A new topic inherits its sources' defaults unless it has its own, and always inherits their need for confirmation.
+A new topic inherits its sources' defaults unless it has its own, and always inherits their need for confirmation. A moved topic keeps its default, whatever default is given to a branch that replaces its new one, or that's added directly above either.
 
 A decision takes about 4 µs on a history of 100 entries, and 10 ms on one of 100,000. Splitting a topic and merging the parts again doubles the time and memory for that topic. Ten such rounds made a decision take 2 ms, and sixteen and a move took over 1 GB. Moves add up too: among 20 branches, 100 random moves and renamings of whole branches take under 0.1 s, and 400 take 15 to 20 s. A move that empties a branch looks at every topic, which takes about 0.3 ms for 10,000, and does so again for each former name that it empties. Emptying a branch that had been renamed 300 times, with 100 topics, took 3 s. A drop takes such a look for each topic that it drops, so one of 10,000 takes 0.2 ms, and a branch of 9,900 takes 3 s.
 
@@ -145,7 +145,7 @@ These hold for every history and time, and every catalog that the calls above ca
 
 **The answer**
 
-These rules start from the entries, defaults and requirements that reach a topic. Working out which ones do is proved only as far as this section says. A merged or moved topic is judged once for each topic that it replaced and each place that it has been in, and has to pass every time. Each time, only what reaches it there counts.
+These rules start from the entries, defaults and requirements that reach a topic. Working out which ones do, and which names count as the same or narrower, is proved only as far as this section says. A merged or moved topic is judged once for each topic that it replaced and each place that it has been in, and has to pass every time. Each time, only what reaches it there counts.
 - `decide` gives a yes exactly when no refusal or pause stands against any leaf, and each is either accepted, with any confirmation that it needs, or on by its nearest default.
 - After a refusal, there's no yes beneath it without an acceptance that's as specific or more, and isn't earlier. `decide` answers `:refused` exactly when some refusal hasn't been withdrawn, and has no exception that's still good.
 - A topic that requires confirmation gets no yes without an acceptance, and a confirmation that hasn't expired or been followed by a refusal.
@@ -157,6 +157,7 @@ These rules start from the entries, defaults and requirements that reach a topic
 
 **Reorganizing**
 - A refusal that stood before a split, a merge or a new branch still stands afterward, against each leaf that remains and each that replaces one, until the person makes an entry that names a new topic. Likewise, a refusal that stands against a topic stands against a subtopic that's added to it.
+- A refusal stands against an acceptance of what its topic was merged into or renamed to, at the same instant and on the same channel. That holds through any number of merges, wherever the refusal reaches.
 - A refusal also outlasts a move. The one exception is for what was moved, if after the move's date the person has accepted a branch that it joined, or refused one that it left.
 - No topic loses a requirement of confirmation. An added topic, a part or a merged topic has its own and those of its parent or sources, and what's moved gets all those of its new branch.
 - Once a move or a drop empties a branch, or it's dropped, a later refusal or pause that names it turns off each topic that was ever in it, and whatever replaces those, until an acceptance or a resume reaches them. Its later acceptances, confirmations and resumes reach nothing, and no later entry that names it turns a no into a yes. All of that outlasts further changes.
@@ -178,16 +179,17 @@ While a move's or a drop's date is still ahead, these are only tested.
 
 ## What's only tested
 - That a change rearranges the tree as it was asked to, retires just the branches that it empties, and is refused just when it should be, changing nothing. That includes a split that leaves a part empty.
-- Which problem a dropped name gives, and its date. That the name can't be used again, reorganized, ticked or stopped, that a screen which had it can't be saved, and that the other leaves keep their reasons as well as their answers.
+- Which problem a dropped, emptied or replaced name gives, and its date. That a dropped name can't be used again, reorganized, ticked or stopped, that a screen which had it can't be saved, and that the other leaves keep their reasons as well as their answers.
 - Which former names a topic has had, and that such a name gains no reach before it's emptied, or over what was never in it.
 - Which topics count as merged, and that a confirmation of one source outlasts a refusal of another.
-- For an entry that's dated up to the last move or drop, or names a retired or dropped topic: what else it reaches, and which others it counts as narrower than. That includes which acceptances lift a refusal of an old or emptied branch, and that a retired name can't turn on a topic that has left, or lift a narrower refusal.
+- For an entry that's dated up to the last move or drop, or names a retired or dropped topic: what else it reaches, and which others it counts as narrower than. That includes which acceptances lift a refusal of an old or emptied branch, and that a retired name can't turn on a topic that has left, or lift a narrower refusal. It also includes that accepting a branch which a topic has come back to is no exception to a refusal of a narrower one that it joins.
+- That accepting a merged topic withdraws a refusal of a source for good, and for which moved topics. That a part of a split is narrower than its source.
 - Which requirements a confirmation of an old branch can meet, that one of a new branch has to come after the move, that a topic which comes back is confirmed with its branch, and that the subtopics of a new or replaced branch get its requirement.
-- That a topic has the default that it was given, and which default it has after a reorganization.
+- That a topic has the default that it was given, and which default it has after a reorganization, as when the branch that it was moved into is replaced.
 - That acceptances, confirmations and the pauses of a former branch or source survive a reorganization.
 - Which leaf's reason and entry speak for a branch, which place's for a moved topic, which entry is cited in a tie or among nested requirements, and the order of an overview's rows.
 - That what was newly ticked is ticked once its acceptance is stored, and that a box that was left alone keeps its reason too. The rules about new refusals, boxes left alone and unticked boxes, for the saves that their proofs leave out, such as one dated up to the last move or drop.
 - A screen's outlines, its order and `ticks`. The order of a save's lists, that nothing is in one twice, which boxes are to be confirmed, and when a save fails. That a box gets no refusal if a stop turns it off, and that one which has become off by default is held back.
 - That calls return. Lookups of the catalog's own names are checked at run time, and would panic.
 
-The tests compare whole answers with a plain model, compare random reorganizations with a plain outline, and mix random choices with random reorganizations. They compare random saves with a plain model, and check that merging and moving give the same answers in either order. REVIEWS.md has wrong answers that they missed.
+The tests compare whole answers with a plain model, compare random reorganizations with a plain outline and a plain model of defaults, and mix random choices with random reorganizations. They compare random saves with a plain model, and check that merging and moving give the same answers in either order, and that accepting a renamed topic does what it would have without the renaming. REVIEWS.md has wrong answers that they missed, of which 3 and 6 are still open.
