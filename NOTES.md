@@ -1,12 +1,5 @@
 # Notes
 
-## Open questions
-Each has the answer that the package gives today.
-
-- **Should coming back to a branch revive an old confirmation of it?** It does. If diet left health before research's requirement came above that, and is later moved back into health, its confirmation of health from before it left meets the requirement, as it would if diet had never left.
-- **Should an exception lapse when the refused branch is later moved into the accepted one?** It doesn't. Refuse deals, accept marketing, and move news from marketing into deals, which is elsewhere: news is on. It stays on if deals is then moved into marketing, since that move doesn't make news join deals.
-- **Should a form that ticks or stops an emptied branch say that it was emptied?** No. It fails with `:not_a_box` or `:unknown_stop`, as for a dropped name, and using the name again fails with `:name_taken`.
-
 ## Rules that must always hold
 1. When I turn a branch off, everything beneath it is off, whatever I accepted before and whatever is added to it later.
 2. When I turn a branch on, the narrower things that I turned off stay off.
@@ -33,11 +26,12 @@ Each has the answer that the package gives today.
 - Accepting a merged branch doesn't withdraw a refusal of one source for a topic that had been moved from there into another source, since accepting the old name wouldn't have. It does once the topic has been moved out and back in.
 - Turning everything back on doesn't restore the exceptions that turning it off canceled. After "no marketing", "yes offers", "no to all" and "yes to all", offers are off with the rest of marketing.
 - A confirmation has to name the topic that requires it, or one beneath that. The acceptance that it backs up may be broad.
-- A confirmation of a branch that a topic has left only meets the requirements that were above that branch while that topic was in it, whatever it joins later. If it comes back to that branch, that's time in it too. One of its new branch has to be made after the move.
+- A confirmation of a branch that a topic has left only meets the requirements that were above that branch while that topic was in it, whatever it joins later. If it comes back to that branch, that's time in it too, so a confirmation from before it left meets a requirement that came above the branch meanwhile. One of its new branch has to be made after the move.
 - When a topic returns beneath the branch whose requirement it kept, or beneath one that replaced it, a confirmation dated after the return meets that requirement if it names that branch as it's called today, or any topic between the two.
 - A merge of branches isn't a return, since it has no date to count confirmations from. If tips left health for marketing, and those two are merged into personal, confirming personal doesn't cover tips until it's moved out and back in.
 - A merged topic whose sources disagree is off, until the person accepts it. When branches are merged, one's subtopics don't take on the other's need for confirmation.
 - A moved topic answers to both places. It keeps the choices made about its old branch before the move, and an earlier refusal of its new branch turns it off, unless a later acceptance of something narrower covered it. An acceptance of the old branch, made before the move, counts as "something narrower", but not one of a branch that it's in after the move, even by an old name, and even if it had left that branch meanwhile. Accepting the new branch doesn't lift a refusal of the old one.
+- That exception lasts even if the refused branch is later moved into the accepted one.
 - Once a topic has left a branch, the names that the branch had before a split or a merge can only turn it off. Later refusals and pauses by those names reach it, and acceptances, confirmations and resumes don't turn it on.
 - A pause is cited only if the answer would be yes without it. Of several, the one that ends last is cited, for a branch too.
 - A pause stands against a resume at the same instant. An acceptance doesn't end a pause.
@@ -64,5 +58,5 @@ Each has the answer that the package gives today.
 - A stop reaches what any refusal of its date would. Until a move's date has passed, that includes the moved topic for a stop of its old branch, so that topic is accepted if it's ticked on the form.
 - A stop doesn't turn off a box that the history accepts more narrowly at the very instant of the save. If that box was shown ticked and is unticked on the form, it gets a refusal of its own.
 - A tree differs from the screen's if a name, a parent or the order of siblings does. A reorganization that leaves all of those as they were doesn't fail a save.
-- A retired or dropped name isn't on the screen, so a form can't tick it or stop it.
+- A replaced, emptied or dropped name isn't on the screen, so a form that ticks it fails with `:not_a_box`, and one that stops it with `:unknown_stop`. Using it for a new topic fails with `:name_taken`.
 - A screen whose boxes aren't those of its trees can't be read from JSON.
