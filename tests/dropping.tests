@@ -135,6 +135,20 @@ test "drops and moves go in one order of dates" {
   expect topic_names(catalog) == "all >marketing >>offers >account >>receipts >>tips"
 }
 
+test "a move is out of order if a drop has the last date, whichever came first on that date" {
+  var catalog = clinic()
+  changes = each(["drop", "move"], ["move", "drop"])
+  for change in changes {
+    if change == "drop" {
+      catalog.drop("news", at: day(5))
+    } else {
+      catalog.move("tips", under: "marketing", at: day(5))
+    }
+  }
+
+  expect catalog.move("health", under: "account", at: day(4)) fails :out_of_order(day(5))
+}
+
 test "each branch that a drop leaves empty is retired, and doesn't become a leaf that's on" {
   var catalog = without(["tips"])
   catalog.add_branch(Topic { name: "billing" }, above: "receipts")

@@ -1,7 +1,7 @@
 // Entries that name a branch after a move has left it empty, as an old unsubscribe link does.
 
-import consent { Catalog, Decision, Entry, Topic }
-import ./clinic { clinic }
+import consent { Catalog, Decision, Entry, Form, Topic }
+import ./clinic { clinic, scopes }
 import ./shop { day, named, said, shop }
 
 // Tips moved into marketing on day 3, and receipts on day 5, which emptied the account.
@@ -177,4 +177,16 @@ test "so does one that a move has emptied, while its old name says that it was r
   catalog.move("receipts", under: "marketing", at: day(6))
   expect complaint(catalog, "service") == "the topic service was emptied at {day(6)}"
   expect complaint(catalog, "account") == "the topic account has been replaced by others"
+}
+
+test "an emptied branch's name can't be ticked, stopped or used again" {
+  var catalog = clinic()
+  catalog.move("tips", under: "marketing", at: day(2))
+  catalog.move("receipts", under: "marketing", at: day(3))
+  screen = catalog.show([], day(5))
+  ticking = Form { ticked: scopes(["account by email"]) }
+  stopping = Form { ticked: [], stops: scopes(["account by all"]) }
+  expect catalog.save([], screen, ticking, day(7)) fails :not_a_box("account", "email")
+  expect catalog.save([], screen, stopping, day(7)) fails :unknown_stop("account", "all")
+  expect catalog.add_topic(Topic { name: "account" }) fails :name_taken("account")
 }

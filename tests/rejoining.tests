@@ -96,3 +96,16 @@ test "an acceptance lifts the refusal once its branch has become the narrower" {
   yes = said(:accept, "marketing", 6)
   expect news(catalog, [said(:refuse, "deals", 1), yes]) == :accepted(yes)
 }
+
+test "an exception lasts when the refused branch is moved into the accepted one" {
+  var catalog = with_deals()
+  catalog.add_topic(Topic { name: "events" }, under: "marketing")
+  catalog.move("deals", under: "all", at: day(0))
+  no = said(:refuse, "deals", 1)
+  yes = said(:accept, "marketing", 2)
+  catalog.move("news", under: "deals", at: day(3))
+  expect news(catalog, [no, yes]) == :accepted(yes)
+  catalog.move("deals", under: "marketing", at: day(4))
+  expect news(catalog, [no, yes]) == :accepted(yes)
+  expect catalog.decide([no, yes], "offers", "email", day(7)) == :refused(no)
+}

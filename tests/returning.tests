@@ -1,6 +1,7 @@
 // Confirming a topic that has left a branch which requires it, and has come back.
 
 import consent { Catalog, Entry, Topic }
+import ./clinic { clinic }
 import ./shop { day, named, said, shop }
 
 // The account is beneath health, which requires confirmation. Tips left for marketing on day 2.
@@ -123,4 +124,19 @@ test "it meets just that requirement, for as long as it allows and until a refus
   expect catalog.decide(history, "tips", "email", day(6)) == :expired(confirmation)
   expect catalog.decide(history + [said(:refuse, "account", 5), again], "tips", "email", day(5))
     == :unconfirmed(again)
+}
+
+test "coming back to a branch lets an old confirmation of it meet a requirement that came meanwhile" {
+  var catalog = clinic()
+  for topic in named(["diet", "sleep"]) { catalog.add_topic(topic, under: "health") }
+  catalog.move("diet", under: "all", at: day(3))
+  catalog.add_branch(Topic { name: "research", confirmation: :once }, above: "health")
+  var beside = copy catalog
+  catalog.move("diet", under: "health", at: day(5))
+  beside.move("diet", under: "research", at: day(5))
+  yes = said(:accept, "health", 1)
+  confirmation = said(:confirm, "health", 2)
+  expect catalog.decide([yes, confirmation], "diet", "email", day(7))
+    == :confirmed(yes, confirmation)
+  expect beside.decide([yes, confirmation], "diet", "email", day(7)) == :unconfirmed(yes)
 }
