@@ -12,6 +12,7 @@ part guarantees
 
 import ./cutoffs { Cutoffs }
 import ./decision { Decision }
+import ./fate { Fate }
 import ./form { Form, Save }
 import ./former_names { FormerNames }
 import ./history { Entry }
@@ -29,20 +30,19 @@ import ./screen { Checkbox, Scope, Screen, is_ticked, outline }
 import ./tree { Tree, is_distinct, root }
 
 // A topic that has been replaced, emptied or dropped is retired. Entries may still name it, so its
-// name is never reused. A dropped topic counts as `emptied` too. `merged` has the merged topics,
-// those that have replaced them and those that were added beneath them. `last_change` is the date
-// of the last move or drop.
+// name is never reused. `merged` has the merged topics, those that have replaced them and those
+// that were added beneath them. `last_change` is the date of the last move or drop, and `last_drop`
+// that of the last drop.
 pub type Catalog {
   topics: Tree,
   channels: Tree,
   lineages: Map<Text, List<Lineage>>,
-  retired: Set<Text> = Set(),
-  dropped: Map<Text, Moment> = Map(),
-  emptied: Map<Text, Moment> = Map(),
+  retired: Map<Text, Fate> = Map(),
   former_names: FormerNames = FormerNames.new(),
   merged: Set<Text> = Set(),
   merges: Merges = Merges {},
   last_change: Moment? = none,
+  last_drop: Moment? = none,
 }
   // The lineages always agree with the tree.
   claim every pub method {
@@ -56,9 +56,9 @@ pub type Catalog {
   claim every pub method {
     if (old self).is_sound() { @keeps_records(old self) }
   }
-  // What's dropped stays dropped, with the same date.
+  // What became of a topic never changes, so what's dropped stays dropped, with the same date.
   claim every pub method {
-    if (old self).is_sound() { @keeps_drops(old self) }
+    if (old self).is_sound() { @keeps_fates(old self) }
   }
   // Only retired names are sources, and a merged topic never loses one.
   claim every pub method {
@@ -114,13 +114,12 @@ fn Catalog.is_within_merged(self, topic: Str) -> Bool {
 }
 
 fn Catalog.check_topic(self, name: Str) fails Problem {
-  if @retired.has(name) {
-    if @dropped.get(name) is some(at) { fail :dropped_topic(name, at) }
-    if @emptied.get(name) is some(at) { fail :emptied_topic(name, at) }
-    fail :retired_topic(name)
+  match @retired.get(name) {
+    some(:replaced) => fail :retired_topic(name)
+    some(:emptied(at)) => fail :emptied_topic(name, at)
+    some(:dropped(at)) => fail :dropped_topic(name, at)
+    none => if not @topics.has(name) { fail :unknown_topic(name) }
   }
-
-  if not @topics.has(name) { fail :unknown_topic(name) }
 }
 
 fn Catalog.check_channel(self, name: Str) fails Problem {

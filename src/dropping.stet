@@ -12,7 +12,7 @@ pub fn Catalog.drop(edit self, topic: Str, at: Moment) fails Problem {
     if succeeds and (old @topics).is_within(name, topic) {
       @was_dropped(name, at)
     } else {
-      @dropped.get(name) == (old @dropped).get(name)
+      @dropped_at(name) == (old self).dropped_at(name)
     }
   }
 
@@ -37,7 +37,7 @@ pub fn Catalog.drop(edit self, topic: Str, at: Moment) fails Problem {
   above = copy @topics.path(@topics.parent(topic))
   proof @topics.is_ordered()
   proof @topics.is_linear(@topics.parent(topic))
-  @set_last_change(at)
+  @note_drop_date(at)
   proof same_lineages_answer_alike(old self, self, at)
   branch = @topics.branch(topic)
   for done, name in reverse branch {
@@ -51,17 +51,13 @@ pub fn Catalog.drop(edit self, topic: Str, at: Moment) fails Problem {
       if branch[done..].has(each) {
         @was_dropped(each, at)
       } else {
-        @dropped.get(each) == (old @dropped).get(each)
+        @dropped_at(each) == (old self).dropped_at(each)
       }
     }
 
     invariant if (old self).is_sound() { @is_sound() and @has_emptied(old self, at) }
 
-    @retire_emptied(name, at)
-    prove if (old self).is_sound() { @has_emptied(old self, at) }
-    spec emptied = self
-    @dropped[name] = at
-    proof same_lineages_answer_alike(emptied, self, at)
+    @retire_emptied(name, :dropped(at), at)
   }
 
   for done, name in reverse above {
@@ -77,19 +73,20 @@ pub fn Catalog.drop(edit self, topic: Str, at: Moment) fails Problem {
 
     invariant if (old self).is_sound() { @is_sound() and @has_emptied(old self, at) }
 
-    if @topics.is_leaf(name) { @retire_emptied(name, at) }
+    if @topics.is_leaf(name) { @retire_emptied(name, :emptied(at), at) }
   }
 
   proof pruned_leaves(old @topics, @topics, topic)
 }
 
-fn Catalog.set_last_change(edit self, at: Moment) {
+fn Catalog.note_drop_date(edit self, at: Moment) {
   proved require is_by(@last_change, at)
-  claim identical(self, Catalog { ..old self, last_change: at })
+  claim identical(self, Catalog { ..old self, last_change: at, last_drop: at })
   claim if (old self).is_sound() { @is_sound() }
   claim @keeps_records(old self)
 
   @last_change = at
+  @last_drop = at
   prove every topic, lineages in @lineages {
     if (old self).is_sound() {
       every lineage in lineages { @frame(root).fits(lineage, topic) }
@@ -109,14 +106,14 @@ fn Catalog.check_drop(self, topic: Str, at: Moment) fails Problem {
   if @last_change is some(last) and at < last { fail :out_of_order(last) }
 }
 
-spec fn Catalog.was_dropped(self, topic: Str, at: Moment) -> Bool {
-  @retired.has(topic) and @dropped.get(topic) == at
+spec fn Catalog.dropped_at(self, topic: Str) -> Moment? {
+  if @retired.get(topic) is some(:dropped(at)) { at } else { none }
 }
 
-spec fn Catalog.keeps_drops(self, before: Catalog) -> Bool {
-  every topic, at in before.dropped {
-    if before.was_dropped(topic, at) { @was_dropped(topic, at) }
-  }
+spec fn Catalog.was_dropped(self, topic: Str, at: Moment) -> Bool { @dropped_at(topic) == at }
+
+spec fn Catalog.keeps_fates(self, before: Catalog) -> Bool {
+  every topic, fate in before.retired { @retired.get(topic) == fate }
 }
 
 // Whether each topic that has just been retired is on record as emptied, and so is each former name

@@ -5,6 +5,7 @@
 part lineage_proof, lineage_shape, emptying_proof
 
 import ./bars { Bar }
+import ./fate { Fate }
 import ./former_names { FormerNames }
 import ./history { Entry }
 import ./merges { Merges }

@@ -266,7 +266,7 @@ pub spec fn Lineage.keeps_records(self, before: Lineage, used: Str) -> Bool {
 }
 
 // What a catalog remembers of its changes.
-pub spec data Past { retired: Set<Text>, last_change: Moment? }
+pub spec data Past { retired: Map<Text, Fate>, last_change: Moment? }
 
 pub spec fn Lineage.has_past(self, past: Past) -> Bool {
   opaque

@@ -58,7 +58,7 @@ pub fn Catalog.move(edit self, topic: Str, under: Str, at: Moment) fails Problem
       if (old @retired).has(each) { @retired.has(each) }
     }
 
-    if @topics.is_leaf(name) { @retire_emptied(name, at) }
+    if @topics.is_leaf(name) { @retire_emptied(name, :emptied(at), at) }
   }
 }
 
@@ -271,7 +271,7 @@ fn hosts_among(lineages: [Lineage]) -> List<Lineage> {
 
 // Retires an empty branch, and passes later refusals and pauses of it on to what used to be in it.
 // A branch that it replaced is emptied with it, unless that has another successor left.
-fn Catalog.retire_emptied(edit self, branch: Str, at: Moment) {
+fn Catalog.retire_emptied(edit self, branch: Str, fate: Fate, at: Moment) {
   proved require @last_change == at
   claim @topics.is_without(old @topics, branch)
   claim @keeps_answers(old self, at)
@@ -288,18 +288,14 @@ fn Catalog.retire_emptied(edit self, branch: Str, at: Moment) {
     }
   }
 
-  claim every name: Text {
-    @retired.has(name) == (name == branch or (old @retired).has(name))
-  }
-
+  claim @has_retired(old self, branch, fate)
   claim every name: Text {
     if name == branch or (old self).heeds_opt_outs(name, at) { @heeds_opt_outs(name, at) }
   }
 
   claim every person: Person { @keeps_refusals(old self, person) }
 
-  @emptied[branch] = at
-  @retire(branch)
+  @retire(branch, fate)
   names = @former_names.remove(branch) + [branch]
   spec start = self
   proof same_lineages_answer_alike(old self, self, at)
@@ -394,7 +390,7 @@ fn Catalog.check_move(self, topic: Str, under: Str, at: Moment) fails Problem {
   // The leaf would become a branch, and answer for the newcomer in place of its own refusals.
   if @topics.is_leaf(under) { fail :beneath_a_leaf(under) }
   if @last_change is some(last) and at < last {
-    if @dropped.any((_, date) => date == last) { fail :out_of_order(last) }
+    if @last_drop == last { fail :out_of_order(last) }
     fail :before_last_move(last)
   }
 }

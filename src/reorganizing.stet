@@ -49,7 +49,7 @@ pub fn Catalog.split(edit self, source: Str, into: [Topic], homes: Map<Text, Tex
     if @merged.has(source) { @merged.add(part.name) }
   }
 
-  @retire(source)
+  @retire(source, :replaced)
   @former_names.replace(source, into.map(part => part.name[..]))
 }
 
@@ -155,7 +155,7 @@ pub fn Catalog.merge(edit self, sources: [Str], into: Topic) fails Problem {
     proof @topics.is_ordered()
     prove @frame(source).is_heir(into.name, source) or not @topics.has(source)
     @hand_over(source, into, copy @topics.children(source), displaced: source)
-    @retire(source)
+    @retire(source, :replaced)
     @former_names.replace(source, [into.name])
   }
 }
@@ -337,12 +337,11 @@ fn Catalog.adopt(edit self, subtopic: Str, source: Str, successor: Topic, displa
   }
 }
 
-fn Catalog.retire(edit self, name: Str) {
+fn Catalog.retire(edit self, name: Str, fate: Fate) {
+  require not @retired.has(name)
   claim @topics.is_without(old @topics, name) and @last_change == old @last_change
   claim identical(@former_names, old @former_names)
-  claim every each: Text {
-    @retired.has(each) == (each == name or (old @retired).has(each))
-  }
+  claim @has_retired(old self, name, fate)
 
   claim not @lineages.has(name) and every each: Text {
     each == name or @lineages.get(each) == (old @lineages).get(each)
@@ -354,8 +353,16 @@ fn Catalog.retire(edit self, name: Str) {
 
   @topics.remove(name)
   @lineages.swap_remove(name)
-  @retired.add(name)
+  @retired[name] = fate
   proof retiring_fits(old self, self, name)
+}
+
+// Whether one more name is retired than in an earlier catalog, and the others have the same fates.
+spec fn Catalog.has_retired(self, before: Catalog, name: Str, fate: Fate) -> Bool {
+  not before.retired.has(name) and every each: Text {
+    @retired.has(each) == (each == name or before.retired.has(each))
+      and @retired.get(each) == if each == name { some(fate) } else { before.retired.get(each) }
+  }
 }
 
 // What a topic was merged from only matters to someone who has named it.
