@@ -14,14 +14,13 @@ import ./cutoffs { Cutoffs }
 import ./decision { Decision }
 import ./fate { Fate }
 import ./form { Form, Save }
-import ./former_names { FormerNames }
 import ./history { Entry }
 import ./lineage {
   Ancestor, Emptying, Lineage, Link, Past, Returns, Route, Topic, are_alike_to_themselves,
   are_alike_until, emptying_keeps_answers, is_by, requirements_in, return_to,
 }
-import ./merges { Merges }
 import ./overview { Leaf, Row, State }
+import ./predecessors { Predecessors }
 import ./problem { Problem }
 import ./promises { Kin, Person, Question }
 import ./reasons
@@ -29,18 +28,31 @@ import ./rules
 import ./screen { Checkbox, Scope, Screen, is_ticked, outline }
 import ./tree { Tree, is_distinct, root }
 
-// A topic that has been replaced, emptied or dropped is retired. Entries may still name it, so its
-// name is never reused. `merged` has the merged topics, those that have replaced them and those
-// that were added beneath them. `last_change` is the date of the last move or drop, and `last_drop`
-// that of the last drop.
+// The two trees, and all that the catalog remembers of how its topics have changed.
 pub type Catalog {
   topics: Tree,
   channels: Tree,
+
+  // How entries reach each topic that's in the tree. lineage.stet explains it.
   lineages: Map<Text, List<Lineage>>,
+
+  // What became of each topic that has left the tree. Entries may still name it, so its name is
+  // never reused.
   retired: Map<Text, Fate> = Map(),
-  former_names: FormerNames = FormerNames.new(),
-  merged: Set<Text> = Set(),
-  merges: Merges = Merges {},
+
+  // The names that each topic in the tree has had, through splits and merges. Such a name is
+  // emptied along with the last topic that has had it, though its fate stays :replaced.
+  former_names: Predecessors = Predecessors {},
+
+  // What each topic, retired or not, was made from by merges alone. It's no narrower than those. A
+  // part of a split is narrower than its source, so it starts with none.
+  merged_from: Predecessors = Predecessors {},
+
+  // The names whose confirmation stands or falls for all of a topic's sources together. They're the
+  // merged topics, those that have replaced them and those that were added beneath them.
+  confirmed_as_one: Set<Text> = Set(),
+
+  // The dates of the last move or drop, and of the last drop.
   last_change: Moment? = none,
   last_drop: Moment? = none,
 }
@@ -106,11 +118,11 @@ pub fn Catalog.add_topic(edit self, topic: Topic, under: Str = root) fails Probl
   }
 
   @lineages[topic.name] = inherited
-  if @is_within_merged(under) { @merged.add(topic.name) }
+  if @is_within_confirmed_as_one(under) { @confirmed_as_one.add(topic.name) }
 }
 
-fn Catalog.is_within_merged(self, topic: Str) -> Bool {
-  @topics.path(topic).any(name => @merged.has(name))
+fn Catalog.is_within_confirmed_as_one(self, topic: Str) -> Bool {
+  @topics.path(topic).any(name => @confirmed_as_one.has(name))
 }
 
 fn Catalog.check_topic(self, name: Str) fails Problem {
@@ -139,7 +151,7 @@ fn Catalog.check_new(self, topic: Topic) fails Problem {
 spec fn Catalog.has_retired_sources(self) -> Bool {
   every heir: Text {
     every source: Text {
-      if @merges.has(heir, source) { @retired.has(source) }
+      if @merged_from.has(heir, source) { @retired.has(source) }
     }
   }
 }
@@ -147,13 +159,15 @@ spec fn Catalog.has_retired_sources(self) -> Bool {
 spec fn Catalog.keeps_sources(self, before: Catalog) -> Bool {
   every heir: Text {
     every source: Text {
-      if before.merges.has(heir, source) { @merges.has(heir, source) }
+      if before.merged_from.has(heir, source) { @merged_from.has(heir, source) }
     }
   }
 }
 
 // Returns a person whose entries are ranked by this catalog's merges.
-spec fn Catalog.hears(self, person: Person) -> Person { Person { ..person, merges: @merges } }
+spec fn Catalog.hears(self, person: Person) -> Person {
+  Person { ..person, merged_from: @merged_from }
+}
 
 // Whether a refusal of the person's stands against a topic.
 spec fn Catalog.is_refused(self, topic: Str, person: Person) -> Bool {

@@ -14,26 +14,26 @@ type Scope = (Text, Int?)
 pub type Cutoffs {
   topic: Str,
   lineages: [Lineage],
-  merged: read Set<Text>,
+  confirmed_as_one: read Set<Text>,
   last_refusals: Map<Scope, Moment> = Map(),
 }
 
 pub fn Cutoffs.new(
   topic: Str,
   lineages: [Lineage],
-  merged: Set<Text>,
+  confirmed_as_one: Set<Text>,
   channel_path: [Text],
   history: [Entry],
   now: Moment,
 ) -> Cutoffs {
-  spec kin = Kin { topic, lineages, merged }
+  spec kin = Kin { topic, lineages, confirmed_as_one }
 
   claim identical(result.kin(), kin)
   claim every lineage in lineages {
     result.fit(Question { lineage, channel_path, now, kin }, history)
   }
 
-  var cutoffs = Cutoffs { topic, lineages, merged }
+  var cutoffs = Cutoffs { topic, lineages, confirmed_as_one }
   if lineages.size == 1 or not lineages.any(lineage => lineage.requires_confirmation()) {
     return cutoffs
   }
@@ -100,7 +100,7 @@ fn Cutoffs.add(edit self, refused: Lineage, last: Moment, history: [Entry]) {
 }
 
 fn Cutoffs.scope(self, name: Str, lineage: Lineage) -> Scope {
-  (name, if name == @topic or @merged.has(name) { none } else { lineage.source })
+  (name, if name == @topic or @confirmed_as_one.has(name) { none } else { lineage.source })
 }
 
 fn last_refusal(lineage: Lineage, channel_path: [Text], history: [Entry], now: Moment) -> Moment? {
@@ -122,7 +122,7 @@ fn last_refusal(lineage: Lineage, channel_path: [Text], history: [Entry], now: M
 
 pub spec fn Cutoffs.kin(self) -> Kin {
   opaque
-  Kin { topic: @topic, lineages: @lineages, merged: @merged }
+  Kin { topic: @topic, lineages: @lineages, confirmed_as_one: @confirmed_as_one }
 }
 
 // Whether these cancel just the right confirmations. They may leave out those that don't matter,

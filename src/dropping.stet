@@ -173,8 +173,9 @@ spec fn Inquiry.is_dated_by(self, at: Moment) -> Bool {
 }
 
 proof fn alike_lineages_answer_alike(before: Catalog, after: Catalog, at: Moment) {
-  require identical(after.channels, before.channels) and identical(after.merged, before.merged)
-  require identical(after.merges, before.merges)
+  require identical(after.channels, before.channels)
+    and identical(after.confirmed_as_one, before.confirmed_as_one)
+  require identical(after.merged_from, before.merged_from)
   require every topic, lineages in after.lineages {
     before.lineages.get(topic) is some(was) and are_alike_until(was, lineages, at)
   }
@@ -187,15 +188,22 @@ proof fn alike_lineages_answer_alike(before: Catalog, after: Catalog, at: Moment
   } by {
     if after.channels.has(asked.channel) {
       channel_path = after.channels.path(asked.channel)
-      person = Person { history: asked.history, channel_path, now: asked.now, merges: after.merges }
+      person = Person {
+        history: asked.history,
+        channel_path,
+        now: asked.now,
+        merged_from: after.merged_from,
+      }
+
       emptying_keeps_answers(before.kin(asked.topic), after.kin(asked.topic), person, at)
     }
   }
 }
 
 proof fn same_lineages_answer_alike(before: Catalog, after: Catalog, at: Moment) {
-  require identical(after.channels, before.channels) and identical(after.merged, before.merged)
-  require identical(after.merges, before.merges)
+  require identical(after.channels, before.channels)
+    and identical(after.confirmed_as_one, before.confirmed_as_one)
+  require identical(after.merged_from, before.merged_from)
   require every topic, lineages in after.lineages { before.lineages.get(topic) == lineages }
 
   claim after.keeps_answers(before, at)

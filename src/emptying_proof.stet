@@ -72,7 +72,7 @@ proof fn same_place(
 proof fn same_answer(before: Question, after: Question, history: [Entry], stay: Int, at: Moment) {
   require after.lineage.is_emptied_from(before.lineage, stay, at)
   require after.channel_path == before.channel_path and after.now == before.now
-  require identical(after.merges, before.merges)
+  require identical(after.merged_from, before.merged_from)
   require every entry in history {
     entry.at <= at and after.is_canceled(history, entry) == before.is_canceled(history, entry)
   }
@@ -98,7 +98,7 @@ proof fn same_answer(before: Question, after: Question, history: [Entry], stay: 
       history,
       channel_path: before.channel_path,
       now,
-      merges: before.merges,
+      merged_from: before.merged_from,
     })
   }
 
@@ -141,7 +141,7 @@ proof fn same_answer(before: Question, after: Question, history: [Entry], stay: 
 proof fn same_cancellations(before: Question, after: Question, history: [Entry]) {
   require after.lineage == before.lineage
   require after.channel_path == before.channel_path and after.now == before.now
-  require identical(after.merges, before.merges)
+  require identical(after.merged_from, before.merged_from)
   require every entry in history {
     after.is_canceled(history, entry) == before.is_canceled(history, entry)
   }
@@ -180,7 +180,8 @@ spec fn cancel_alike(before: [Lineage], after: [Lineage], person: Person) -> Boo
 
 proof fn same_kin(before: Question, after: Question, person: Person, entry: Entry) {
   require cancel_alike(before.kin.lineages, after.kin.lineages, person)
-  require before.kin.topic == after.kin.topic and identical(before.kin.merged, after.kin.merged)
+  require before.kin.topic == after.kin.topic
+    and identical(before.kin.confirmed_as_one, after.kin.confirmed_as_one)
   require before.channel_path == person.channel_path and before.now == person.now
   require after.channel_path == person.channel_path and after.now == person.now
   require before.lineage.source == after.lineage.source
@@ -198,7 +199,7 @@ proof fn same_kin(before: Question, after: Question, person: Person, entry: Entr
 proof fn alike_answer(before: Question, after: Question, history: [Entry], at: Moment) {
   require after.lineage.is_alike_until(before.lineage, at)
   require after.channel_path == before.channel_path and after.now == before.now
-  require identical(after.merges, before.merges)
+  require identical(after.merged_from, before.merged_from)
   require every entry in history {
     entry.at <= at and after.is_canceled(history, entry) == before.is_canceled(history, entry)
   }
@@ -226,7 +227,7 @@ pub spec fn is_yes_for(lineage: Lineage, kin: Kin, person: Person) -> Bool {
 
 pub proof fn emptying_keeps_answers(was: Kin, now: Kin, person: Person, at: Moment) {
   require are_alike_until(was.lineages, now.lineages, at) and not person.has_spoken_after(at)
-  require was.topic == now.topic and identical(was.merged, now.merged)
+  require was.topic == now.topic and identical(was.confirmed_as_one, now.confirmed_as_one)
 
   claim (every lineage in was.lineages { is_yes_for(lineage, was, person) })
     == every lineage in now.lineages { is_yes_for(lineage, now, person) }

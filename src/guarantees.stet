@@ -202,7 +202,7 @@ pub proof fn refusals_cancel_confirmations(
     if entry.act is :confirm and catalog.bears_on(entry, asked) {
       entry.at < refusal.at
         and (entry.topic == asked.topic
-          or (catalog.merged.has(entry.topic)
+          or (catalog.confirmed_as_one.has(entry.topic)
             and catalog.topics.is_within(asked.topic, entry.topic)))
     }
   }
@@ -256,7 +256,7 @@ pub proof fn new_names_lose_ties(catalog: Catalog, asked: Inquiry, refusal: Entr
     if entry.act is :accept and entry.at >= refusal.at {
       entry.at == refusal.at
         and entry.channel == refusal.channel
-        and catalog.merges.has(entry.topic, refusal.topic)
+        and catalog.merged_from.has(entry.topic, refusal.topic)
     }
   }
 
@@ -349,7 +349,7 @@ spec fn Catalog.question(self, asked: Inquiry, lineage: Lineage) -> Question {
     lineage,
     channel_path: @channels.path(asked.channel),
     now: asked.now,
-    merges: @merges,
+    merged_from: @merged_from,
     kin: @kin(asked.topic),
   }
 }

@@ -6,9 +6,8 @@ part lineage_proof, lineage_shape, emptying_proof
 
 import ./bars { Bar }
 import ./fate { Fate }
-import ./former_names { FormerNames }
 import ./history { Entry }
-import ./merges { Merges }
+import ./predecessors { Predecessors }
 import ./promises {
   Kin, Person, Question, follows_return, heeds_opt_outs, is_barred, is_refused_after, lies_beneath,
   reaches,
@@ -166,7 +165,7 @@ pub fn Lineage.with_successor(
   source: Str,
   successor: Topic,
   displaced: Str,
-  merges: Merges,
+  merged_from: Predecessors,
 ) -> Lineage {
   claim result.adds_after(self, successor.name, source) and result.keeps_ancestors(self)
   claim result.keeps_records(self, successor.name)
@@ -177,18 +176,18 @@ pub fn Lineage.with_successor(
   at = @position(source)
   has_moved = @links[at..=@position(displaced)].any(link => link.is_new_home or not link.is_open())
   link = if has_moved { Link.new_home(successor) } else { Link { topic: successor } }
-  @with_links_at(at + 1, [link]).with_bars(@bars_for(successor.name, displaced, merges))
+  @with_links_at(at + 1, [link]).with_bars(@bars_for(successor.name, displaced, merged_from))
 }
 
 // Returns the bars on a new name. It has those of the one whose place it takes. If it's a merged
 // one, it doesn't speak for a source that the topic has left, until that comes back.
-fn Lineage.bars_for(self, heir: Str, displaced: Str, merges: Merges) -> List<Bar> {
+fn Lineage.bars_for(self, heir: Str, displaced: Str, merged_from: Predecessors) -> List<Bar> {
   claim every bar in result { bar.is_only_about(heir) }
 
   var bars = @bars
     .filter(bar => bar.refused.has(displaced))
     .map(bar => Bar { ..bar, refused: Frozen.of([heir]) })
-  if not merges.has(heir, displaced) { return bars }
+  if not merged_from.has(heir, displaced) { return bars }
   for bar in @bars {
     if bar.accepted.has(displaced) { bars.push(Bar { ..bar, accepted: Frozen.of([heir]) }) }
   }
@@ -197,9 +196,9 @@ fn Lineage.bars_for(self, heir: Str, displaced: Str, merges: Merges) -> List<Bar
   var own = Set<Text>(), others = Set<Text>()
   for link in @links[at + 1..] {
     name = link.topic.name
-    if name == displaced or merges.has(displaced, name) {
+    if name == displaced or merged_from.has(displaced, name) {
       own.add(name)
-    } else if merges.has(heir, name) {
+    } else if merged_from.has(heir, name) {
       others.add(name)
     }
   }
@@ -396,8 +395,8 @@ pub fn Lineage.as_if_always_beneath(
   self,
   parent: Lineage,
   route: Route,
-  former_names: FormerNames,
-  merges: Merges,
+  former_names: Predecessors,
+  merged_from: Predecessors,
 ) -> Lineage {
   claim result.grafts(self, parent, route) and result.was_always_beneath(parent)
   claim result.keeps_ancestors(parent)
@@ -412,12 +411,14 @@ pub fn Lineage.as_if_always_beneath(
   above = parent.links.map(link => Link { ..@with_own_returns(link), joined_at: none })
   graft = @grafted(parent, above, route.under, :objection)
   lasting = parent.bars.filter(bar => bar.until is none)
-  graft.with_bars(lasting + graft.bars_on_past_stays(parent.breadths(former_names), route, merges))
+  graft.with_bars(
+    lasting + graft.bars_on_past_stays(parent.breadths(former_names), route, merged_from)
+  )
 }
 
 // Numbers the names, old and new, of the branches that this is in, from the broadest. An old name
 // that has no link here comes just before its branch.
-fn Lineage.breadths(self, former_names: FormerNames) -> Map<Text, Int> {
+fn Lineage.breadths(self, former_names: Predecessors) -> Map<Text, Int> {
   var breadths = Map<Text, Int>()
   for at, link in @links {
     if not link.is_open() { continue }
@@ -434,7 +435,7 @@ fn Lineage.bars_on_past_stays(
   self,
   breadths: Map<Text, Int>,
   route: Route,
-  merges: Merges,
+  merged_from: Predecessors,
 ) -> List<Bar> {
   var stays = Set<Text>(), joined = Set<Text>()
   for link in @links {
@@ -447,8 +448,8 @@ fn Lineage.bars_on_past_stays(
   for narrow in joined {
     broader = stays.filter(
       name => breadths[name] < breadths[narrow]
-        and not merges.has(narrow, name)
-        and not merges.has(name, narrow)
+        and not merged_from.has(narrow, name)
+        and not merged_from.has(name, narrow)
     )
     if not broader.is_empty() { by_broader.get_or_insert(broader.keys(), []).push(narrow) }
   }

@@ -125,7 +125,7 @@ fn Catalog.carry(edit self, topic: Str, under: Str, route: Route) {
       }
     }
 
-    @lineages[name] = carried(@lineages[name], route, hosts, @former_names, @merges)
+    @lineages[name] = carried(@lineages[name], route, hosts, @former_names, @merged_from)
   }
 
   @topics.move(topic, under)
@@ -140,8 +140,8 @@ fn carried(
   lineages: [Lineage],
   route: Route,
   hosts: [Lineage],
-  former_names: FormerNames,
-  merges: Merges,
+  former_names: Predecessors,
+  merged_from: Predecessors,
 ) -> List<Lineage> {
   require lineages.any(lineage => not lineage.is_from_move())
   claim are_carried(lineages, result, route, hosts)
@@ -172,14 +172,14 @@ fn carried(
   moved = lineages.map(lineage => lineage.moved(route, required, returns))
   sources = moved.filter(lineage => not lineage.is_from_move())
   prove not sources.is_empty()
-  grafts = grafts_of(sources, route, hosts, former_names, merges)
+  grafts = grafts_of(sources, route, hosts, former_names, merged_from)
   joinings = joinings_of(sources, moved, route, hosts)
   proof ancestors_add_up(moved + grafts, joinings)
   moved + grafts + joinings
 }
 
 // Finds the names, old and new, of the branches on a route that a topic has been in before.
-fn returns_along(route: Route, lineages: [Lineage], former_names: FormerNames) -> Returns {
+fn returns_along(route: Route, lineages: [Lineage], former_names: Predecessors) -> Returns {
   Map.of(route.joined, branch => {
     names = former_names.of(branch.name) + [branch.name]
     (branch.name, names.filter_map(name => return_to(name, lineages, route.at)))
@@ -217,8 +217,8 @@ fn grafts_of(
   sources: [Lineage],
   route: Route,
   hosts: [Lineage],
-  former_names: FormerNames,
-  merges: Merges,
+  former_names: Predecessors,
+  merged_from: Predecessors,
 ) -> List<Lineage> {
   claim every graft in result {
     any source in sources {
@@ -242,7 +242,7 @@ fn grafts_of(
   }
 
   sources.flat_map(
-    source => hosts.map(host => source.as_if_always_beneath(host, route, former_names, merges))
+    source => hosts.map(host => source.as_if_always_beneath(host, route, former_names, merged_from))
   )
 }
 

@@ -4,7 +4,7 @@
 import ./bars { Bar }
 import ./history { Entry }
 import ./lineage { Lineage, Link, Route, Topic }
-import ./merges { Merges }
+import ./predecessors { Predecessors }
 import ./rules { Rank }
 
 // Whether an entry reaches a topic by a link.
@@ -24,13 +24,17 @@ pub spec data Question {
   lineage: Lineage,
   channel_path: List<Text>,
   now: Moment,
-  merges: Merges = Merges {},
+  merged_from: Predecessors = Predecessors {},
   kin: Kin = Kin {},
 }
 
-// A topic's name and all of its lineages, and the names that count as merged. Only a confirmation
-// depends on them.
-pub spec data Kin { topic: Text = "", lineages: List<Lineage> = [], merged: Set<Text> = Set() }
+// A topic's name and all of its lineages, and the names that are confirmed as one. Only a
+// confirmation depends on them.
+pub spec data Kin {
+  topic: Text = "",
+  lineages: List<Lineage> = [],
+  confirmed_as_one: Set<Text> = Set(),
+}
 
 // What has to be true before the answer is yes.
 pub spec fn Question.allows_yes(self, history: [Entry]) -> Bool {
@@ -68,7 +72,7 @@ pub spec fn Question.is_within(self, inner: Entry, outer: Entry) -> Bool {
 }
 
 pub spec fn Question.rank(self, acceptance: Entry, refusal: Entry) -> Rank {
-  rank(acceptance, refusal, @is_deeper(acceptance, refusal), @lineage.bars, @merges)
+  rank(acceptance, refusal, @is_deeper(acceptance, refusal), @lineage.bars, @merged_from)
 }
 
 pub spec fn Question.is_deeper(self, inner: Entry, outer: Entry) -> Bool {
@@ -82,14 +86,14 @@ pub spec fn rank(
   refusal: Entry,
   is_deeper: Bool,
   bars: [Bar],
-  merges: Merges,
+  merged_from: Predecessors,
 ) -> Rank {
   opaque
   is_open = not is_barred(bars, acceptance, refusal)
   if acceptance.topic == refusal.topic
-      or (merges.has(acceptance.topic, refusal.topic) and (is_deeper or is_open)) {
+      or (merged_from.has(acceptance.topic, refusal.topic) and (is_deeper or is_open)) {
     :same
-  } else if is_deeper and is_open and not merges.has(refusal.topic, acceptance.topic) {
+  } else if is_deeper and is_open and not merged_from.has(refusal.topic, acceptance.topic) {
     :narrower
   } else {
     :neither
@@ -178,10 +182,10 @@ pub spec fn Question.confirms(
 }
 
 // Whether a later refusal has reached some lineage that runs through a confirmed name. It has to be
-// for the same source, unless that name is the topic's own or a merged one.
+// for the same source, unless that name is the topic's own or is confirmed as one.
 pub spec fn Question.is_canceled(self, history: [Entry], confirmation: Entry) -> Bool {
   opaque
-  is_whole = confirmation.topic == @kin.topic or @kin.merged.has(confirmation.topic)
+  is_whole = confirmation.topic == @kin.topic or @kin.confirmed_as_one.has(confirmation.topic)
   any other in @kin.lineages {
     (is_whole or other.source == @lineage.source)
       and (any link in other.links { link.topic.name == confirmation.topic })
@@ -243,11 +247,11 @@ pub spec data Person {
   history: List<Entry>,
   channel_path: List<Text>,
   now: Moment,
-  merges: Merges = Merges {},
+  merged_from: Predecessors = Predecessors {},
 }
 
 pub spec fn Person.question(self, lineage: Lineage) -> Question {
-  Question { lineage, channel_path: @channel_path, now: @now, merges: @merges }
+  Question { lineage, channel_path: @channel_path, now: @now, merged_from: @merged_from }
 }
 
 pub spec fn Person.refuses(self, lineage: Lineage) -> Bool {
@@ -260,7 +264,7 @@ pub proof fn kin_is_ignored(question: Question, history: [Entry]) {
     history,
     channel_path: question.channel_path,
     now: question.now,
-    merges: question.merges,
+    merged_from: question.merged_from,
   }
 
   claim person.refuses(question.lineage) == question.is_refused(history)

@@ -141,11 +141,11 @@ fn Catalog.decide_leaf(self, history: [Entry], topic: Str, channel: Str, now: Mo
   claim @is_answer(result, history, topic, channel, now)
 
   path = @channels.path(channel)
-  cutoffs = Cutoffs.new(topic, @lineages[topic], @merged, path, history, now)
+  cutoffs = Cutoffs.new(topic, @lineages[topic], @confirmed_as_one, path, history, now)
   prove identical(cutoffs.kin(), @kin(topic))
-  spec person = Person { history, channel_path: path, now, merges: @merges }
+  spec person = Person { history, channel_path: path, now, merged_from: @merged_from }
   decisions = @lineages[topic].filter_map(lineage => {
-    answer = rules.decide(lineage, path, history, now, @merges, cutoffs)
+    answer = rules.decide(lineage, path, history, now, @merged_from, cutoffs)
     prove (answer is :refused(_)) == person.refuses(lineage)
 
     // That a lineage has no objection isn't the reason for a yes.

@@ -46,7 +46,7 @@ spec fn Catalog.all_get(
 
 spec fn Catalog.kin(self, topic: Str) -> Kin {
   opaque
-  Kin { topic, lineages: @lineages.get(topic) else [], merged: @merged }
+  Kin { topic, lineages: @lineages.get(topic) else [], confirmed_as_one: @confirmed_as_one }
 }
 
 spec fn Catalog.gets_yes(self, history: [Entry], topic: Str, channel: Str, now: Moment) -> Bool {
@@ -57,7 +57,7 @@ spec fn Catalog.gets_yes(self, history: [Entry], topic: Str, channel: Str, now: 
         lineage,
         channel_path: @channels.path(channel),
         now,
-        merges: @merges,
+        merged_from: @merged_from,
         kin: @kin(topic),
       },
       history,
@@ -97,7 +97,7 @@ spec fn Catalog.leaf_explains(
         lineage,
         channel_path: @channels.path(channel),
         now,
-        merges: @merges,
+        merged_from: @merged_from,
         kin: @kin(topic),
       },
       history,
@@ -138,7 +138,7 @@ spec fn Catalog.is_paused_by(
         lineage,
         channel_path: @channels.path(channel),
         now,
-        merges: @merges,
+        merged_from: @merged_from,
         kin: @kin(topic),
       },
       history,
@@ -167,7 +167,7 @@ spec fn Catalog.leaf_allows_yes(
       lineage,
       channel_path: @channels.path(channel),
       now,
-      merges: @merges,
+      merged_from: @merged_from,
       kin: @kin(topic),
     }.allows_yes(history)
   }
@@ -193,7 +193,7 @@ spec fn Catalog.leaf_demands_yes(
       lineage,
       channel_path: @channels.path(channel),
       now,
-      merges: @merges,
+      merged_from: @merged_from,
       kin: @kin(topic),
     }.demands_yes(history)
   }

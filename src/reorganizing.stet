@@ -46,11 +46,12 @@ pub fn Catalog.split(edit self, source: Str, into: [Topic], homes: Map<Text, Tex
     subtopics = @topics.children(source).filter(subtopic => homes[subtopic] == part.name)
     @add_before(part.name, source)
     @hand_over(source, part, subtopics, displaced: source)
-    if @merged.has(source) { @merged.add(part.name) }
+    @former_names.add(part.name, [source])
+    if @confirmed_as_one.has(source) { @confirmed_as_one.add(part.name) }
   }
 
   @retire(source, :replaced)
-  @former_names.replace(source, into.map(part => part.name[..]))
+  @former_names.forget(source)
 }
 
 fn Catalog.check_split(self, source: Str, into: [Topic], homes: Map<Text, Text>) fails Problem {
@@ -105,17 +106,18 @@ pub fn Catalog.merge(edit self, sources: [Str], into: Topic) fails Problem {
 
   claim every source in sources {
     every name: Text {
-      if succeeds and (name == source or (old @merges).has(source, name)) {
-        @merges.has(into.name, name)
+      if succeeds and (name == source or (old @merged_from).has(source, name)) {
+        @merged_from.has(into.name, name)
       }
     }
   }
 
   @check_merge(sources, into)
   @add_before(into.name, sources[0])
-  @merged.add(into.name)
+  @former_names.add(into.name, sources)
+  @confirmed_as_one.add(into.name)
   spec before = self
-  @merges.add(into.name, sources)
+  @merged_from.add(into.name, sources)
   proof new_merge_changes_nothing(before, self, into.name)
   spec parent = (old @topics).parent(sources[0])
   for done, source in sources {
@@ -156,7 +158,7 @@ pub fn Catalog.merge(edit self, sources: [Str], into: Topic) fails Problem {
     prove @frame(source).is_heir(into.name, source) or not @topics.has(source)
     @hand_over(source, into, copy @topics.children(source), displaced: source)
     @retire(source, :replaced)
-    @former_names.replace(source, [into.name])
+    @former_names.forget(source)
   }
 }
 
@@ -197,7 +199,7 @@ pub fn Catalog.add_branch(edit self, branch: Topic, above: Str) fails Problem {
   parent: Text = @topics.parent(above)
   prove @frame(root).is_heir(branch.name, parent)
   @hand_over(parent, branch, [above], displaced: above)
-  if @is_within_merged(parent) { @merged.add(branch.name) }
+  if @is_within_confirmed_as_one(parent) { @confirmed_as_one.add(branch.name) }
 }
 
 fn Catalog.check_replaceable(self, name: Str) fails Problem {
@@ -306,8 +308,9 @@ fn Catalog.adopt(edit self, subtopic: Str, source: Str, successor: Topic, displa
       }
     }
 
-    @lineages[name] =
-      @lineages[name].map(lineage => lineage.with_successor(source, successor, displaced, @merges))
+    @lineages[name] = @lineages[name].map(
+      lineage => lineage.with_successor(source, successor, displaced, @merged_from)
+    )
   }
 
   @topics.move(subtopic, successor.name)
@@ -367,10 +370,10 @@ spec fn Catalog.has_retired(self, before: Catalog, name: Str, fate: Fate) -> Boo
 
 // What a topic was merged from only matters to someone who has named it.
 proof fn new_merge_changes_nothing(before: Catalog, after: Catalog, heir: Str) {
-  require identical(after, Catalog { ..before, merges: after.merges })
+  require identical(after, Catalog { ..before, merged_from: after.merged_from })
   require every topic: Text {
     every name: Text {
-      topic == heir or after.merges.has(topic, name) == before.merges.has(topic, name)
+      topic == heir or after.merged_from.has(topic, name) == before.merged_from.has(topic, name)
     }
   }
 

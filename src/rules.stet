@@ -7,7 +7,7 @@ import ./cutoffs { Cutoffs }
 import ./decision { Decision }
 import ./history { Act, Entry }
 import ./lineage { Lineage }
-import ./merges { Merges }
+import ./predecessors { Predecessors }
 import ./promises { Person, Question }
 import ./reasons
 
@@ -24,16 +24,17 @@ pub fn decide(
   channel_path: [Text],
   history: [Entry],
   now: Moment,
-  merges: Merges,
+  merged_from: Predecessors,
   cutoffs: Cutoffs,
 ) -> Decision {
-  spec question = Question { lineage, channel_path, now, merges, kin: cutoffs.kin() }
+  spec question = Question { lineage, channel_path, now, merged_from, kin: cutoffs.kin() }
 
   proved require cutoffs.fit(question, history)
   claim result.is_yes() == reasons.is_yes(question, history)
   claim reasons.explains(result, question, history)
   claim (result is :refused(_)) == question.is_refused(history)
-  claim (result is :refused(_)) == Person { history, channel_path, now, merges }.refuses(lineage)
+  claim (result is :refused(_))
+    == Person { history, channel_path, now, merged_from }.refuses(lineage)
   claim if result.is_yes() { question.allows_yes(history) }
   claim if question.demands_yes(history) { result.is_yes() }
   claim every pause in history {
@@ -44,9 +45,9 @@ pub fn decide(
 
   marks = history.filter_map(entry => mark(lineage, channel_path, entry))
   prove Case { question, history }.fits(marks, now)
-  wish: Decision = match stance(marks, lineage.bars, merges, now) {
+  wish: Decision = match stance(marks, lineage.bars, merged_from, now) {
     :refused(refusal) => :refused(refusal)
-    :accepted(acceptance) => confirmed(lineage, marks, acceptance, now, merges, cutoffs)
+    :accepted(acceptance) => confirmed(lineage, marks, acceptance, now, merged_from, cutoffs)
     :silent => if lineage.is_on_by_default(channel_path) { :on_by_default } else { :off_by_default }
   }
 
@@ -67,12 +68,12 @@ fn mark(lineage: Lineage, channel_path: [Text], entry: Entry) -> Mark? {
 fn Mark.is_a(self, act: Act, now: Moment) -> Bool { @entry.act == act and @entry.at <= now }
 
 // Says where the person's acceptances and refusals left things at a given time.
-fn stance(marks: [Mark], bars: [Bar], merges: Merges, now: Moment) -> Stance {
-  claim is_stance_of_marks(result, marks, bars, merges, now)
+fn stance(marks: [Mark], bars: [Bar], merged_from: Predecessors, now: Moment) -> Stance {
+  claim is_stance_of_marks(result, marks, bars, merged_from, now)
   claim every case: Case {
     if case.fits(marks, now)
         and case.question.lineage.bars == bars
-        and identical(case.question.merges, merges) {
+        and identical(case.question.merged_from, merged_from) {
       is_stance(result, case.question, case.history)
     }
   } by {
@@ -81,7 +82,7 @@ fn stance(marks: [Mark], bars: [Bar], merges: Merges, now: Moment) -> Stance {
 
   refusals = marks.filter(mark => mark.is_a(:refuse, now))
   acceptances = latest_acceptances(marks, now)
-  proof later_ranks_as_well(marks, bars, merges)
+  proof later_ranks_as_well(marks, bars, merged_from)
   last_refusal = refusals.map(refusal => refusal.entry.at).max() else {
     return if acceptances.max_by(recency) is some(latest) {
       :accepted(latest.entry)
@@ -92,26 +93,28 @@ fn stance(marks: [Mark], bars: [Bar], merges: Merges, now: Moment) -> Stance {
 
   standing = refusals.filter(
     refusal => not acceptances.any(
-      acceptance => lifts(acceptance, refusal, bars, merges, last_refusal)
+      acceptance => lifts(acceptance, refusal, bars, merged_from, last_refusal)
     )
   )
 
   prove every refusal in refusals {
     every acceptance in marks {
-      lifts(acceptance, refusal, bars, merges, last_refusal)
-        == overrides(marks, bars, merges, acceptance, refusal, now)
+      lifts(acceptance, refusal, bars, merged_from, last_refusal)
+        == overrides(marks, bars, merged_from, acceptance, refusal, now)
     }
   }
 
   prove every refusal in marks {
-    standing.has(refusal) == stands(marks, bars, merges, refusal, now)
+    standing.has(refusal) == stands(marks, bars, merged_from, refusal, now)
   }
 
   if standing.max_by(recency) is some(refusal) { return :refused(refusal.entry) }
 
   // A later, broader acceptance isn't cited, since it wouldn't have turned this on.
   lifting = acceptances.filter(
-    acceptance => refusals.any(refusal => lifts(acceptance, refusal, bars, merges, last_refusal))
+    acceptance => refusals.any(
+      refusal => lifts(acceptance, refusal, bars, merged_from, last_refusal)
+    )
   )
 
   latest = lifting.max_by(recency) else panic("a refusal that doesn't stand has been lifted")
@@ -150,10 +153,10 @@ fn lifts(
   acceptance: Mark,
   refusal: Mark,
   bars: [Bar],
-  merges: Merges,
+  merged_from: Predecessors,
   last_refusal: Moment,
 ) -> Bool {
-  topic = rank(acceptance, refusal, bars, merges)
+  topic = rank(acceptance, refusal, bars, merged_from)
   if topic is :same and acceptance.channel_depth == refusal.channel_depth {
     return acceptance.entry.at > refusal.entry.at
   }
@@ -164,18 +167,19 @@ fn lifts(
 }
 
 // A merged topic's name counts as the same as its sources', though its link comes after theirs.
-fn rank(acceptance: Mark, refusal: Mark, bars: [Bar], merges: Merges) -> Rank {
-  claim result == rank_of(acceptance, refusal, bars, merges)
+fn rank(acceptance: Mark, refusal: Mark, bars: [Bar], merged_from: Predecessors) -> Rank {
+  claim result == rank_of(acceptance, refusal, bars, merged_from)
 
   yes = acceptance.entry
   no = refusal.entry
   is_deeper = acceptance.topic_depth > refusal.topic_depth
   if yes.topic == no.topic { return :same }
-  if merges.has(yes.topic, no.topic) {
+  if merged_from.has(yes.topic, no.topic) {
     return if is_deeper or not is_barred(bars, yes, no) { :same } else { :neither }
   }
 
-  is_narrower = is_deeper and not merges.has(no.topic, yes.topic) and not is_barred(bars, yes, no)
+  is_narrower =
+    is_deeper and not merged_from.has(no.topic, yes.topic) and not is_barred(bars, yes, no)
   if is_narrower { :narrower } else { :neither }
 }
 
@@ -186,12 +190,12 @@ fn confirmed(
   marks: [Mark],
   acceptance: Entry,
   now: Moment,
-  merges: Merges,
+  merged_from: Predecessors,
   cutoffs: Cutoffs,
 ) -> Decision {
   claim result is :accepted(_) | :confirmed(_, _) | :unconfirmed(_) | :expired(_)
   claim every case: Case {
-    if case.is_of(lineage, marks, now, merges, cutoffs)
+    if case.is_of(lineage, marks, now, merged_from, cutoffs)
         and is_stance(:accepted(acceptance), case.question, case.history) {
       result.is_yes() == reasons.is_confirmed(case.question, case.history)
         and reasons.explains(result, case.question, case.history)
@@ -201,13 +205,13 @@ fn confirmed(
   var decision = Decision.accepted(acceptance)
   for depth, link in lineage.links {
     invariant every case: Case {
-      if case.is_of(lineage, marks, now, merges, cutoffs) {
+      if case.is_of(lineage, marks, now, merged_from, cutoffs) {
         is_verdict_above(depth, decision, acceptance, case.question, case.history)
       }
     }
 
     if link.topic.confirmation is :not_needed { continue }
-    confirmation = last_confirmation(lineage, marks, depth, now, merges, cutoffs)
+    confirmation = last_confirmation(lineage, marks, depth, now, merged_from, cutoffs)
       else return :unconfirmed(acceptance)
     if decision is :expired(_) { continue }
     has_expired = link.topic.confirmation is :good_for(span) and now - confirmation.at >= span
@@ -229,11 +233,11 @@ fn last_confirmation(
   marks: [Mark],
   depth: Int,
   now: Moment,
-  merges: Merges,
+  merged_from: Predecessors,
   cutoffs: Cutoffs,
 ) -> Entry? {
   claim every case: Case {
-    if case.is_of(lineage, marks, now, merges, cutoffs)
+    if case.is_of(lineage, marks, now, merged_from, cutoffs)
         and reasons.is_required(case.question, depth) {
       match result {
         some(entry) => reasons.is_last_backing(case.question, case.history, entry, depth)
@@ -255,7 +259,7 @@ fn last_confirmation(
   latest = (try confirmations.max_by(recency)).entry
   is_canceled = marks.any(mark => mark.entry.act is :refuse and latest.at < mark.entry.at <= now)
   prove every case: Case {
-    if case.is_of(lineage, marks, now, merges, cutoffs) {
+    if case.is_of(lineage, marks, now, merged_from, cutoffs) {
       case.history.has(latest)
         and reasons.is_confirmation(case.question, latest, depth)
         and every entry in case.history {
@@ -266,9 +270,9 @@ fn last_confirmation(
     }
   }
 
-  counts = not is_canceled and stance(marks, lineage.bars, merges, latest.at) is :accepted(_)
+  counts = not is_canceled and stance(marks, lineage.bars, merged_from, latest.at) is :accepted(_)
   prove every case: Case {
-    if case.is_of(lineage, marks, now, merges, cutoffs)
+    if case.is_of(lineage, marks, now, merged_from, cutoffs)
         and reasons.is_required(case.question, depth) {
       counts == reasons.backs_up(case.question, case.history, latest, depth)
         and counts == any entry in case.history {

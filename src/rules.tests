@@ -16,14 +16,14 @@ fn offers_by_sms(history: [Entry], on: Int = 99) -> Decision {
 
   path: List<Text> = ["all", "phone", "sms"]
   lineages = [offers]
-  merged = Set<Text>()
+  confirmed_as_one = Set<Text>()
   decide(
     offers,
     path,
     history,
     day(on),
-    Merges {},
-    Cutoffs.new("offers", lineages, merged, path, history, day(on)),
+    Predecessors {},
+    Cutoffs.new("offers", lineages, confirmed_as_one, path, history, day(on)),
   )
 }
 

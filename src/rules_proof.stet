@@ -16,11 +16,11 @@ spec fn Case.is_of(
   lineage: Lineage,
   marks: [Mark],
   now: Moment,
-  merges: Merges,
+  merged_from: Predecessors,
   cutoffs: Cutoffs,
 ) -> Bool {
   @question.lineage == lineage
-    and identical(@question.merges, merges)
+    and identical(@question.merged_from, merged_from)
     and @fits(marks, now)
     and cutoffs.fit(@question, @history)
 }
@@ -32,33 +32,33 @@ spec fn is_outdone(mark: Mark, kept: [Mark]) -> Bool {
 }
 
 // An acceptance lifts all that an earlier one in the same place would.
-proof fn later_ranks_as_well(marks: [Mark], bars: [Bar], merges: Merges) {
+proof fn later_ranks_as_well(marks: [Mark], bars: [Bar], merged_from: Predecessors) {
   claim every early in marks {
     every late in marks {
       every refusal in marks {
-        was = rank_of(early, refusal, bars, merges)
+        was = rank_of(early, refusal, bars, merged_from)
         if late.has_same_place(early) and late.entry.at >= early.entry.at and was is not :neither {
-          rank_of(late, refusal, bars, merges) == was
+          rank_of(late, refusal, bars, merged_from) == was
         }
       }
     }
   }
 }
 
-spec fn rank_of(acceptance: Mark, refusal: Mark, bars: [Bar], merges: Merges) -> Rank {
+spec fn rank_of(acceptance: Mark, refusal: Mark, bars: [Bar], merged_from: Predecessors) -> Rank {
   is_deeper = acceptance.topic_depth > refusal.topic_depth
-  promises.rank(acceptance.entry, refusal.entry, is_deeper, bars, merges)
+  promises.rank(acceptance.entry, refusal.entry, is_deeper, bars, merged_from)
 }
 
 spec fn overrides(
   marks: [Mark],
   bars: [Bar],
-  merges: Merges,
+  merged_from: Predecessors,
   acceptance: Mark,
   refusal: Mark,
   now: Moment,
 ) -> Bool {
-  topic = rank_of(acceptance, refusal, bars, merges)
+  topic = rank_of(acceptance, refusal, bars, merged_from)
   if topic is :same and acceptance.channel_depth == refusal.channel_depth {
     acceptance.entry.at > refusal.entry.at
   } else {
@@ -70,9 +70,15 @@ spec fn overrides(
   }
 }
 
-spec fn stands(marks: [Mark], bars: [Bar], merges: Merges, refusal: Mark, now: Moment) -> Bool {
+spec fn stands(
+  marks: [Mark],
+  bars: [Bar],
+  merged_from: Predecessors,
+  refusal: Mark,
+  now: Moment,
+) -> Bool {
   refusal.is_a(:refuse, now) and every mark in marks {
-    not (mark.is_a(:accept, now) and overrides(marks, bars, merges, mark, refusal, now))
+    not (mark.is_a(:accept, now) and overrides(marks, bars, merged_from, mark, refusal, now))
   }
 }
 
@@ -82,10 +88,16 @@ spec fn is_pausing(marks: [Mark], mark: Mark, now: Moment) -> Bool {
   }
 }
 
-spec fn has_effect(marks: [Mark], bars: [Bar], merges: Merges, mark: Mark, now: Moment) -> Bool {
+spec fn has_effect(
+  marks: [Mark],
+  bars: [Bar],
+  merged_from: Predecessors,
+  mark: Mark,
+  now: Moment,
+) -> Bool {
   mark.is_a(:accept, now)
     and ((every other in marks { not other.is_a(:refuse, now) }) or any other in marks {
-      other.is_a(:refuse, now) and overrides(marks, bars, merges, mark, other, now)
+      other.is_a(:refuse, now) and overrides(marks, bars, merged_from, mark, other, now)
     })
 }
 
@@ -109,21 +121,21 @@ proof fn same_refusals(question: Question, history: [Entry], marks: [Mark]) {
 
   claim every mark in marks {
     question.stands(history, mark.entry)
-      == stands(marks, question.lineage.bars, question.merges, mark, question.now)
+      == stands(marks, question.lineage.bars, question.merged_from, mark, question.now)
   }
 
   claim every mark in marks {
     reasons.has_effect(question, history, mark.entry)
-      == has_effect(marks, question.lineage.bars, question.merges, mark, question.now)
+      == has_effect(marks, question.lineage.bars, question.merged_from, mark, question.now)
   }
 
   claim question.is_refused(history) == any mark in marks {
-    stands(marks, question.lineage.bars, question.merges, mark, question.now)
+    stands(marks, question.lineage.bars, question.merged_from, mark, question.now)
   }
 
   prove every refusal in marks {
     every mark in marks {
-      overrides(marks, question.lineage.bars, question.merges, mark, refusal, question.now)
+      overrides(marks, question.lineage.bars, question.merged_from, mark, refusal, question.now)
         == question.overrides(history, mark.entry, refusal.entry)
     }
   }
@@ -133,22 +145,22 @@ spec fn is_stance_of_marks(
   found: Stance,
   marks: [Mark],
   bars: [Bar],
-  merges: Merges,
+  merged_from: Predecessors,
   now: Moment,
 ) -> Bool {
   match found {
     :refused(entry) => (any mark in marks {
-      mark.entry == entry and stands(marks, bars, merges, mark, now)
+      mark.entry == entry and stands(marks, bars, merged_from, mark, now)
     })
       and every mark in marks {
-        if stands(marks, bars, merges, mark, now) { mark.entry.at <= entry.at }
+        if stands(marks, bars, merged_from, mark, now) { mark.entry.at <= entry.at }
       }
-    :accepted(entry) => (every mark in marks { not stands(marks, bars, merges, mark, now) })
+    :accepted(entry) => (every mark in marks { not stands(marks, bars, merged_from, mark, now) })
       and (any mark in marks {
-        mark.entry == entry and has_effect(marks, bars, merges, mark, now)
+        mark.entry == entry and has_effect(marks, bars, merged_from, mark, now)
       })
       and every mark in marks {
-        if has_effect(marks, bars, merges, mark, now) { mark.entry.at <= entry.at }
+        if has_effect(marks, bars, merged_from, mark, now) { mark.entry.at <= entry.at }
       }
     :silent => every mark in marks { not mark.is_a(:accept, now) and not mark.is_a(:refuse, now) }
   }
@@ -164,7 +176,7 @@ spec fn is_stance(found: Stance, question: Question, history: [Entry]) -> Bool {
 
 proof fn same_stance(found: Stance, question: Question, history: [Entry], marks: [Mark]) {
   require mirrors(question, history, marks)
-    and is_stance_of_marks(found, marks, question.lineage.bars, question.merges, question.now)
+    and is_stance_of_marks(found, marks, question.lineage.bars, question.merged_from, question.now)
 
   claim is_stance(found, question, history)
 

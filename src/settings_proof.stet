@@ -49,7 +49,7 @@ pub proof fn saving_lifts_no_new_refusal(
       history: after.history,
       channel_path: question.channel_path,
       now: after.now,
-      merges: catalog.merges,
+      merged_from: catalog.merged_from,
     }.refuses(lineage)
 
     prove catalog.is_refused_on(after.history, after.topic, after.channel, after.now)
@@ -186,7 +186,7 @@ spec fn Catalog.withstands(self, refusal: Entry, history: [Entry], box: Scope) -
         lineage,
         channel_path: @channels.path(box.channel),
         now: refusal.at,
-        merges: @merges,
+        merged_from: @merged_from,
       }
 
       question.is_refusal(refusal) and every entry in history {
@@ -276,7 +276,7 @@ proof fn Catalog.this_instant_decides(self, saving: Saving, visit: Visit, box: S
     history: saving.this_instant,
     channel_path: @channels.path(box.channel),
     now: visit.now,
-    merges: @merges,
+    merged_from: @merged_from,
   }
 
   lineage = @lineages[box.topic].first_where(each => person.refuses(each)) else return
