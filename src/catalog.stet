@@ -7,6 +7,7 @@ part settings_proof
 part reorganizing
 part moving
 part dropping
+part emptying
 part ancestry
 part guarantees
 
@@ -218,19 +219,6 @@ spec fn Catalog.keeps_ancestors(self, before: Catalog) -> Bool {
   every topic: Text { @inherits(topic, before, topic) or @retired.has(topic) }
 }
 
-// Whether a branch has been emptied, and every lineage that ran through it says so.
-spec fn Catalog.records(self, emptying: Emptying) -> Bool {
-  opaque
-  @retired.has(emptying.branch)
-    and every _, lineages in @lineages { all_record(lineages, emptying) }
-}
-
-spec fn all_record(lineages: [Lineage], emptying: Emptying) -> Bool {
-  every lineage in lineages { lineage.records(emptying) }
-}
-
-spec fn Catalog.keeps_records(self, before: Catalog) -> Bool {
-  every emptying: Emptying {
-    if before.records(emptying) { @records(emptying) }
-  }
+spec fn Catalog.keeps_fates(self, before: Catalog) -> Bool {
+  every topic, fate in before.retired { @retired.get(topic) == fate }
 }

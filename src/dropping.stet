@@ -103,7 +103,7 @@ fn Catalog.check_drop(self, topic: Str, at: Moment) fails Problem {
   // topic by name.
   above = @topics.path(@topics.parent(topic))
   if above.all(name => @topics.children(name).size == 1) { fail :last_topic(topic) }
-  if @last_change is some(last) and at < last { fail :out_of_order(last) }
+  @check_date(:drop, at)
 }
 
 spec fn Catalog.dropped_at(self, topic: Str) -> Moment? {
@@ -111,10 +111,6 @@ spec fn Catalog.dropped_at(self, topic: Str) -> Moment? {
 }
 
 spec fn Catalog.was_dropped(self, topic: Str, at: Moment) -> Bool { @dropped_at(topic) == at }
-
-spec fn Catalog.keeps_fates(self, before: Catalog) -> Bool {
-  every topic, fate in before.retired { @retired.get(topic) == fate }
-}
 
 // Whether each topic that has just been retired is on record as emptied, and so is each former name
 // that no topic has any longer.
@@ -153,58 +149,4 @@ proof fn pruned_leaves(before: Tree, after: Tree, topic: Str) {
   } by {
     before.is_linear(other)
   }
-}
-
-// Whether each topic that remains gets the same yes or no as in an earlier catalog, at any time,
-// from any history that's dated up to `at`.
-spec fn Catalog.keeps_answers(self, before: Catalog, at: Moment) -> Bool {
-  every asked: Inquiry {
-    if @lineages.has(asked.topic) and asked.is_dated_by(at) {
-      before.lineages.has(asked.topic)
-        and @gets_yes(asked.history, asked.topic, asked.channel, asked.now)
-          == before.gets_yes(asked.history, asked.topic, asked.channel, asked.now)
-    }
-  }
-}
-
-spec fn Inquiry.is_dated_by(self, at: Moment) -> Bool {
-  opaque
-  every entry in @history { entry.at <= at }
-}
-
-proof fn alike_lineages_answer_alike(before: Catalog, after: Catalog, at: Moment) {
-  require identical(after.channels, before.channels)
-    and identical(after.confirmed_as_one, before.confirmed_as_one)
-  require identical(after.merged_from, before.merged_from)
-  require every topic, lineages in after.lineages {
-    before.lineages.get(topic) is some(was) and are_alike_until(was, lineages, at)
-  }
-
-  claim every asked: Inquiry {
-    if after.lineages.has(asked.topic) and asked.is_dated_by(at) {
-      after.gets_yes(asked.history, asked.topic, asked.channel, asked.now)
-        == before.gets_yes(asked.history, asked.topic, asked.channel, asked.now)
-    }
-  } by {
-    if after.channels.has(asked.channel) {
-      channel_path = after.channels.path(asked.channel)
-      person = Person {
-        history: asked.history,
-        channel_path,
-        now: asked.now,
-        merged_from: after.merged_from,
-      }
-
-      emptying_keeps_answers(before.kin(asked.topic), after.kin(asked.topic), person, at)
-    }
-  }
-}
-
-proof fn same_lineages_answer_alike(before: Catalog, after: Catalog, at: Moment) {
-  require identical(after.channels, before.channels)
-    and identical(after.confirmed_as_one, before.confirmed_as_one)
-  require identical(after.merged_from, before.merged_from)
-  require every topic, lineages in after.lineages { before.lineages.get(topic) == lineages }
-
-  claim after.keeps_answers(before, at)
 }
