@@ -9,18 +9,18 @@ import ./src/catalog
 import ./src/decision
 import ./src/form
 import ./src/history
-import ./src/lineage
 import ./src/overview
 import ./src/problem
 import ./src/screen
+import ./src/topic
 import ./src/tree
 
 // The root of both trees, which stands for every topic or every channel.
 pub const all: Str = tree.root
 
 pub type Catalog = catalog.Catalog
-pub type Topic = lineage.Topic
-pub type Confirmation = lineage.Confirmation
+pub type Topic = topic.Topic
+pub type Confirmation = topic.Confirmation
 
 pub type Entry = history.Entry
 pub type Act = history.Act

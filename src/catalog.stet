@@ -17,8 +17,8 @@ import ./fate { Fate }
 import ./form { Form, Save }
 import ./history { Entry }
 import ./lineage {
-  Ancestor, Emptying, Lineage, Link, Past, Returns, Route, Topic, are_alike_to_themselves,
-  are_alike_until, emptying_keeps_answers, is_by, requirements_in, return_to,
+  Ancestor, Emptying, Lineage, Link, Past, Returns, Route, are_alike_to_themselves, are_alike_until,
+  emptying_keeps_answers, is_by, requirements_in, return_to,
 }
 import ./overview { Leaf, Row, State }
 import ./predecessors { Predecessors }
@@ -27,6 +27,7 @@ import ./promises { Kin, Person, Question }
 import ./reasons
 import ./rules
 import ./screen { Checkbox, Scope, Screen, is_ticked, outline }
+import ./topic { Topic }
 import ./tree { Tree, is_distinct, root }
 
 // The two trees, and all that the catalog remembers of how its topics have changed.

@@ -1,11 +1,11 @@
 // The rules as a person would rely on them, for the claims in other modules. Nothing here is
 // compiled. The only code that it calls is Lineage.depth, whose claims fix its result by `reaches`.
 
-import ./bars { Bar }
 import ./history { Entry }
-import ./lineage { Lineage, Link, Route, Topic }
+import ./lineage { Bar, Lineage, Link, Route }
 import ./predecessors { Predecessors }
 import ./rules { Rank }
+import ./topic { Topic }
 
 // Whether an entry reaches a topic by a link.
 pub spec fn reaches(entry: Entry, link: Link) -> Bool {

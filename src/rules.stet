@@ -2,11 +2,10 @@
 
 part rules_proof
 
-import ./bars { Bar, is_barred }
 import ./cutoffs { Cutoffs }
 import ./decision { Decision }
 import ./history { Act, Entry }
-import ./lineage { Lineage }
+import ./lineage { Bar, Lineage, is_barred }
 import ./predecessors { Predecessors }
 import ./promises { Person, Question }
 import ./reasons

@@ -1,5 +1,5 @@
 import ./history { Act }
-import ./lineage { Topic }
+import ./topic { Topic }
 
 fn day(number: Int) -> Moment { Moment.epoch() + 24h * number }
 

@@ -55,7 +55,7 @@ proof fn barred_alike(before: Lineage, after: Lineage, person: Person) {
   require every yes in person.history {
     every no in person.history {
       if yes.act is :accept and person.counts(yes) {
-        is_barred(after.bars, yes, no) == is_barred(before.bars, yes, no)
+        promises.is_barred(after.bars, yes, no) == promises.is_barred(before.bars, yes, no)
       }
     }
   }
