@@ -49,7 +49,7 @@ pub fn Lineage.with_emptied(self, branch: Str, at: Moment) -> Lineage {
   links = @links.map(link => if link.topic.name == branch { link.left_behind(at) } else { link })
   emptied = Link { topic: Topic { name: branch }, emptied_at: at, was_beneath: [] }
   closed = Lineage { ..self, links }
-  proof closed_links(self, closed, Route { at, left: [], fork: root, joined: [], under: root })
+  proof closed_links(self, closed, at, left: [])
   closed.with_links_at(stay, [emptied])
 }
 

@@ -48,8 +48,7 @@ pub fn Lineage.as_if_joining(self, parent: Lineage, route: Route) -> Lineage {
     Link { ..@with_own_returns(link), joined_at: own.joined_at, was_beneath }
   })
 
-  graft = @grafted(parent, above, route.under, :requirement)
-  graft
+  @grafted(parent, above, route.under, :requirement)
 }
 
 // Whether this has a requirement of confirmation that one source of a topic doesn't have yet. The

@@ -50,7 +50,7 @@ pub fn Lineage.moved(self, route: Route, required: Requirements, returns: Return
   })
 
   closed = Lineage { ..self, links }
-  proof closed_links(self, closed, route)
+  proof closed_links(self, closed, route.at, route.left)
   departed = closed.set_apart(below_fork, below_parent, required)
   spec between = departed
   arrived = departed.with_links_at(below_fork, joined)

@@ -63,26 +63,35 @@ proof fn barred_alike(before: Lineage, after: Lineage, person: Person) {
   claim person.refuses(before) == person.refuses(after)
 }
 
-proof fn closed_links(before: Lineage, after: Lineage, route: Route) {
+// Closing links at a given time only loses a refusal that's dated after it, and that names one of
+// the branches that were left. The other links that are closed are old names, and go on carrying
+// it.
+proof fn closed_links(before: Lineage, after: Lineage, at: Moment, left: [Text]) {
   require after.links.size == before.links.size and after.bars == before.bars
-  require every at, link in before.links {
-    after.links[at] == link
+  require every i, link in before.links {
+    after.links[i] == link
       or (link.left_at is none
-        and route.left.has(link.topic.name)
-        and after.links[at] == Link { ..link, left_at: route.at })
-      or after.links[at] == link.left_behind(route.at)
+        and left.has(link.topic.name)
+        and after.links[i] == Link { ..link, left_at: at })
+      or after.links[i] == link.left_behind(at)
   }
 
   claim every person: Person {
-    if not person.has_spoken_after(route.at) { person.refuses(before) == person.refuses(after) }
+    if not person.has_spoken_after(at) { person.refuses(before) == person.refuses(after) }
   } by {
     refused_alike(before, after, person)
   }
 
   claim every person: Person {
-    if person.refuses(before) and not person.has_chosen_along(route) { person.refuses(after) }
+    if person.refuses(before) and not has_refused_after(person, left, at) { person.refuses(after) }
   } by {
     still_refused(before, after, person)
+  }
+}
+
+spec fn has_refused_after(person: Person, names: [Text], time: Moment) -> Bool {
+  any entry in person.history {
+    entry.act is :refuse and person.counts(entry) and entry.at > time and names.has(entry.topic)
   }
 }
 
