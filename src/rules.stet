@@ -16,6 +16,9 @@ type Mark { entry: read Entry, topic_depth: Int, channel_depth: Int }
 // How the topic that an acceptance names compares with a refusal's.
 pub type Rank = same | narrower | neither
 
+// What a rank depends on, besides the depths of the two names.
+type Ranking { bars: [Bar], merged_from: read Predecessors }
+
 type Stance = accepted(Entry) | refused(Entry) | silent
 
 pub fn decide(
@@ -42,11 +45,12 @@ pub fn decide(
 
   claim if result.cited() is some(entry) { history.has(entry) and question.is_about(entry) }
 
+  ranking = Ranking { bars: lineage.bars, merged_from }
   marks = history.filter_map(entry => mark(lineage, channel_path, entry))
   prove Case { question, history }.fits(marks, now)
-  wish: Decision = match stance(marks, lineage.bars, merged_from, now) {
+  wish: Decision = match stance(marks, ranking, now) {
     :refused(refusal) => :refused(refusal)
-    :accepted(acceptance) => confirmed(lineage, marks, acceptance, now, merged_from, cutoffs)
+    :accepted(acceptance) => confirmed(lineage, marks, acceptance, now, ranking, cutoffs)
     :silent => if lineage.is_on_by_default(channel_path) { :on_by_default } else { :off_by_default }
   }
 
@@ -67,21 +71,19 @@ fn mark(lineage: Lineage, channel_path: [Text], entry: Entry) -> Mark? {
 fn Mark.is_a(self, act: Act, now: Moment) -> Bool { @entry.act == act and @entry.at <= now }
 
 // Says where the person's acceptances and refusals left things at a given time.
-fn stance(marks: [Mark], bars: [Bar], merged_from: Predecessors, now: Moment) -> Stance {
-  claim is_stance_of_marks(result, marks, bars, merged_from, now)
+fn stance(marks: [Mark], ranking: Ranking, now: Moment) -> Stance {
+  claim is_stance_of_marks(result, marks, ranking, now)
   claim every case: Case {
-    if case.fits(marks, now)
-        and case.question.lineage.bars == bars
-        and identical(case.question.merged_from, merged_from) {
+    if case.fits(marks, now) and ranking.is_of(case.question) {
       is_stance(result, case.question, case.history)
     }
   } by {
-    same_stance(result, case.question, case.history, marks)
+    same_stance(result, case.question, case.history, marks, ranking)
   }
 
   refusals = marks.filter(mark => mark.is_a(:refuse, now))
   acceptances = latest_acceptances(marks, now)
-  proof later_ranks_as_well(marks, bars, merged_from)
+  proof later_ranks_as_well(marks, ranking)
   last_refusal = refusals.map(refusal => refusal.entry.at).max() else {
     return if acceptances.max_by(recency) is some(latest) {
       :accepted(latest.entry)
@@ -91,29 +93,25 @@ fn stance(marks: [Mark], bars: [Bar], merged_from: Predecessors, now: Moment) ->
   }
 
   standing = refusals.filter(
-    refusal => not acceptances.any(
-      acceptance => lifts(acceptance, refusal, bars, merged_from, last_refusal)
-    )
+    refusal => not acceptances.any(acceptance => lifts(acceptance, refusal, ranking, last_refusal))
   )
 
   prove every refusal in refusals {
     every acceptance in marks {
-      lifts(acceptance, refusal, bars, merged_from, last_refusal)
-        == overrides(marks, bars, merged_from, acceptance, refusal, now)
+      lifts(acceptance, refusal, ranking, last_refusal)
+        == overrides(marks, ranking, acceptance, refusal, now)
     }
   }
 
   prove every refusal in marks {
-    standing.has(refusal) == stands(marks, bars, merged_from, refusal, now)
+    standing.has(refusal) == stands(marks, ranking, refusal, now)
   }
 
   if standing.max_by(recency) is some(refusal) { return :refused(refusal.entry) }
 
   // A later, broader acceptance isn't cited, since it wouldn't have turned this on.
   lifting = acceptances.filter(
-    acceptance => refusals.any(
-      refusal => lifts(acceptance, refusal, bars, merged_from, last_refusal)
-    )
+    acceptance => refusals.any(refusal => lifts(acceptance, refusal, ranking, last_refusal))
   )
 
   latest = lifting.max_by(recency) else panic("a refusal that doesn't stand has been lifted")
@@ -148,14 +146,8 @@ fn Mark.has_same_place(self, other: Mark) -> Bool {
 
 // Accepting just what was refused withdraws that refusal for good. Accepting something narrower
 // makes an exception, which any later refusal cancels. Nothing broader has any effect on it.
-fn lifts(
-  acceptance: Mark,
-  refusal: Mark,
-  bars: [Bar],
-  merged_from: Predecessors,
-  last_refusal: Moment,
-) -> Bool {
-  topic = rank(acceptance, refusal, bars, merged_from)
+fn lifts(acceptance: Mark, refusal: Mark, ranking: Ranking, last_refusal: Moment) -> Bool {
+  topic = ranking.rank(acceptance, refusal)
   if topic is :same and acceptance.channel_depth == refusal.channel_depth {
     return acceptance.entry.at > refusal.entry.at
   }
@@ -166,19 +158,19 @@ fn lifts(
 }
 
 // A merged topic's name counts as the same as its sources', though its link comes after theirs.
-fn rank(acceptance: Mark, refusal: Mark, bars: [Bar], merged_from: Predecessors) -> Rank {
-  claim result == rank_of(acceptance, refusal, bars, merged_from)
+fn Ranking.rank(self, acceptance: Mark, refusal: Mark) -> Rank {
+  claim result == rank_of(acceptance, refusal, self)
 
   yes = acceptance.entry
   no = refusal.entry
   is_deeper = acceptance.topic_depth > refusal.topic_depth
   if yes.topic == no.topic { return :same }
-  if merged_from.has(yes.topic, no.topic) {
-    return if is_deeper or not is_barred(bars, yes, no) { :same } else { :neither }
+  if @merged_from.has(yes.topic, no.topic) {
+    return if is_deeper or not is_barred(@bars, yes, no) { :same } else { :neither }
   }
 
   is_narrower =
-    is_deeper and not merged_from.has(no.topic, yes.topic) and not is_barred(bars, yes, no)
+    is_deeper and not @merged_from.has(no.topic, yes.topic) and not is_barred(@bars, yes, no)
   if is_narrower { :narrower } else { :neither }
 }
 
@@ -189,12 +181,12 @@ fn confirmed(
   marks: [Mark],
   acceptance: Entry,
   now: Moment,
-  merged_from: Predecessors,
+  ranking: Ranking,
   cutoffs: Cutoffs,
 ) -> Decision {
   claim result is :accepted(_) | :confirmed(_, _) | :unconfirmed(_) | :expired(_)
   claim every case: Case {
-    if case.is_of(lineage, marks, now, merged_from, cutoffs)
+    if case.is_of(lineage, marks, now, ranking, cutoffs)
         and is_stance(:accepted(acceptance), case.question, case.history) {
       result.is_yes() == reasons.is_confirmed(case.question, case.history)
         and reasons.explains(result, case.question, case.history)
@@ -204,13 +196,13 @@ fn confirmed(
   var decision = Decision.accepted(acceptance)
   for depth, link in lineage.links {
     invariant every case: Case {
-      if case.is_of(lineage, marks, now, merged_from, cutoffs) {
+      if case.is_of(lineage, marks, now, ranking, cutoffs) {
         is_verdict_above(depth, decision, acceptance, case.question, case.history)
       }
     }
 
     if link.topic.confirmation is :not_needed { continue }
-    confirmation = last_confirmation(lineage, marks, depth, now, merged_from, cutoffs)
+    confirmation = last_confirmation(lineage, marks, depth, now, ranking, cutoffs)
       else return :unconfirmed(acceptance)
     if decision is :expired(_) { continue }
     has_expired = link.topic.confirmation is :good_for(span) and now - confirmation.at >= span
@@ -232,11 +224,11 @@ fn last_confirmation(
   marks: [Mark],
   depth: Int,
   now: Moment,
-  merged_from: Predecessors,
+  ranking: Ranking,
   cutoffs: Cutoffs,
 ) -> Entry? {
   claim every case: Case {
-    if case.is_of(lineage, marks, now, merged_from, cutoffs)
+    if case.is_of(lineage, marks, now, ranking, cutoffs)
         and reasons.is_required(case.question, depth) {
       match result {
         some(entry) => reasons.is_last_backing(case.question, case.history, entry, depth)
@@ -258,7 +250,7 @@ fn last_confirmation(
   latest = (try confirmations.max_by(recency)).entry
   is_canceled = marks.any(mark => mark.entry.act is :refuse and latest.at < mark.entry.at <= now)
   prove every case: Case {
-    if case.is_of(lineage, marks, now, merged_from, cutoffs) {
+    if case.is_of(lineage, marks, now, ranking, cutoffs) {
       case.history.has(latest)
         and reasons.is_confirmation(case.question, latest, depth)
         and every entry in case.history {
@@ -269,9 +261,9 @@ fn last_confirmation(
     }
   }
 
-  counts = not is_canceled and stance(marks, lineage.bars, merged_from, latest.at) is :accepted(_)
+  counts = not is_canceled and stance(marks, ranking, latest.at) is :accepted(_)
   prove every case: Case {
-    if case.is_of(lineage, marks, now, merged_from, cutoffs)
+    if case.is_of(lineage, marks, now, ranking, cutoffs)
         and reasons.is_required(case.question, depth) {
       counts == reasons.backs_up(case.question, case.history, latest, depth)
         and counts == any entry in case.history {

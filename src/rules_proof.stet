@@ -16,13 +16,17 @@ spec fn Case.is_of(
   lineage: Lineage,
   marks: [Mark],
   now: Moment,
-  merged_from: Predecessors,
+  ranking: Ranking,
   cutoffs: Cutoffs,
 ) -> Bool {
   @question.lineage == lineage
-    and identical(@question.merged_from, merged_from)
+    and ranking.is_of(@question)
     and @fits(marks, now)
     and cutoffs.fit(@question, @history)
+}
+
+spec fn Ranking.is_of(self, question: Question) -> Bool {
+  @bars == question.lineage.bars and identical(@merged_from, question.merged_from)
 }
 
 spec fn is_outdone(mark: Mark, kept: [Mark]) -> Bool {
@@ -32,33 +36,32 @@ spec fn is_outdone(mark: Mark, kept: [Mark]) -> Bool {
 }
 
 // An acceptance lifts all that an earlier one in the same place would.
-proof fn later_ranks_as_well(marks: [Mark], bars: [Bar], merged_from: Predecessors) {
+proof fn later_ranks_as_well(marks: [Mark], ranking: Ranking) {
   claim every early in marks {
     every late in marks {
       every refusal in marks {
-        was = rank_of(early, refusal, bars, merged_from)
+        was = rank_of(early, refusal, ranking)
         if late.has_same_place(early) and late.entry.at >= early.entry.at and was is not :neither {
-          rank_of(late, refusal, bars, merged_from) == was
+          rank_of(late, refusal, ranking) == was
         }
       }
     }
   }
 }
 
-spec fn rank_of(acceptance: Mark, refusal: Mark, bars: [Bar], merged_from: Predecessors) -> Rank {
+spec fn rank_of(acceptance: Mark, refusal: Mark, ranking: Ranking) -> Rank {
   is_deeper = acceptance.topic_depth > refusal.topic_depth
-  promises.rank(acceptance.entry, refusal.entry, is_deeper, bars, merged_from)
+  promises.rank(acceptance.entry, refusal.entry, is_deeper, ranking.bars, ranking.merged_from)
 }
 
 spec fn overrides(
   marks: [Mark],
-  bars: [Bar],
-  merged_from: Predecessors,
+  ranking: Ranking,
   acceptance: Mark,
   refusal: Mark,
   now: Moment,
 ) -> Bool {
-  topic = rank_of(acceptance, refusal, bars, merged_from)
+  topic = rank_of(acceptance, refusal, ranking)
   if topic is :same and acceptance.channel_depth == refusal.channel_depth {
     acceptance.entry.at > refusal.entry.at
   } else {
@@ -70,15 +73,9 @@ spec fn overrides(
   }
 }
 
-spec fn stands(
-  marks: [Mark],
-  bars: [Bar],
-  merged_from: Predecessors,
-  refusal: Mark,
-  now: Moment,
-) -> Bool {
+spec fn stands(marks: [Mark], ranking: Ranking, refusal: Mark, now: Moment) -> Bool {
   refusal.is_a(:refuse, now) and every mark in marks {
-    not (mark.is_a(:accept, now) and overrides(marks, bars, merged_from, mark, refusal, now))
+    not (mark.is_a(:accept, now) and overrides(marks, ranking, mark, refusal, now))
   }
 }
 
@@ -88,16 +85,10 @@ spec fn is_pausing(marks: [Mark], mark: Mark, now: Moment) -> Bool {
   }
 }
 
-spec fn has_effect(
-  marks: [Mark],
-  bars: [Bar],
-  merged_from: Predecessors,
-  mark: Mark,
-  now: Moment,
-) -> Bool {
+spec fn has_effect(marks: [Mark], ranking: Ranking, mark: Mark, now: Moment) -> Bool {
   mark.is_a(:accept, now)
     and ((every other in marks { not other.is_a(:refuse, now) }) or any other in marks {
-      other.is_a(:refuse, now) and overrides(marks, bars, merged_from, mark, other, now)
+      other.is_a(:refuse, now) and overrides(marks, ranking, mark, other, now)
     })
 }
 
@@ -116,51 +107,43 @@ spec fn mirrors(question: Question, history: [Entry], marks: [Mark]) -> Bool {
     }
 }
 
-proof fn same_refusals(question: Question, history: [Entry], marks: [Mark]) {
-  require mirrors(question, history, marks)
+proof fn same_refusals(question: Question, history: [Entry], marks: [Mark], ranking: Ranking) {
+  require mirrors(question, history, marks) and ranking.is_of(question)
 
   claim every mark in marks {
-    question.stands(history, mark.entry)
-      == stands(marks, question.lineage.bars, question.merged_from, mark, question.now)
+    question.stands(history, mark.entry) == stands(marks, ranking, mark, question.now)
   }
 
   claim every mark in marks {
     reasons.has_effect(question, history, mark.entry)
-      == has_effect(marks, question.lineage.bars, question.merged_from, mark, question.now)
+      == has_effect(marks, ranking, mark, question.now)
   }
 
-  claim question.is_refused(history) == any mark in marks {
-    stands(marks, question.lineage.bars, question.merged_from, mark, question.now)
-  }
+  claim question.is_refused(history)
+    == any mark in marks { stands(marks, ranking, mark, question.now) }
 
   prove every refusal in marks {
     every mark in marks {
-      overrides(marks, question.lineage.bars, question.merged_from, mark, refusal, question.now)
+      overrides(marks, ranking, mark, refusal, question.now)
         == question.overrides(history, mark.entry, refusal.entry)
     }
   }
 }
 
-spec fn is_stance_of_marks(
-  found: Stance,
-  marks: [Mark],
-  bars: [Bar],
-  merged_from: Predecessors,
-  now: Moment,
-) -> Bool {
+spec fn is_stance_of_marks(found: Stance, marks: [Mark], ranking: Ranking, now: Moment) -> Bool {
   match found {
     :refused(entry) => (any mark in marks {
-      mark.entry == entry and stands(marks, bars, merged_from, mark, now)
+      mark.entry == entry and stands(marks, ranking, mark, now)
     })
       and every mark in marks {
-        if stands(marks, bars, merged_from, mark, now) { mark.entry.at <= entry.at }
+        if stands(marks, ranking, mark, now) { mark.entry.at <= entry.at }
       }
-    :accepted(entry) => (every mark in marks { not stands(marks, bars, merged_from, mark, now) })
+    :accepted(entry) => (every mark in marks { not stands(marks, ranking, mark, now) })
       and (any mark in marks {
-        mark.entry == entry and has_effect(marks, bars, merged_from, mark, now)
+        mark.entry == entry and has_effect(marks, ranking, mark, now)
       })
       and every mark in marks {
-        if has_effect(marks, bars, merged_from, mark, now) { mark.entry.at <= entry.at }
+        if has_effect(marks, ranking, mark, now) { mark.entry.at <= entry.at }
       }
     :silent => every mark in marks { not mark.is_a(:accept, now) and not mark.is_a(:refuse, now) }
   }
@@ -174,13 +157,19 @@ spec fn is_stance(found: Stance, question: Question, history: [Entry]) -> Bool {
     and if found is :accepted(entry) { reasons.is_decisive(question, history, entry) }
 }
 
-proof fn same_stance(found: Stance, question: Question, history: [Entry], marks: [Mark]) {
-  require mirrors(question, history, marks)
-    and is_stance_of_marks(found, marks, question.lineage.bars, question.merged_from, question.now)
+proof fn same_stance(
+  found: Stance,
+  question: Question,
+  history: [Entry],
+  marks: [Mark],
+  ranking: Ranking,
+) {
+  require mirrors(question, history, marks) and ranking.is_of(question)
+  require is_stance_of_marks(found, marks, ranking, question.now)
 
   claim is_stance(found, question, history)
 
-  same_refusals(question, history, marks)
+  same_refusals(question, history, marks, ranking)
 }
 
 spec fn is_longest_of_marks(found: Entry?, marks: [Mark], now: Moment) -> Bool {
