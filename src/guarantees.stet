@@ -345,11 +345,5 @@ spec fn Catalog.is_current(self, entry: Entry) -> Bool {
 spec fn Catalog.question(self, asked: Inquiry, lineage: Lineage) -> Question {
   require @channels.has(asked.channel)
 
-  Question {
-    lineage,
-    channel_path: @channels.path(asked.channel),
-    now: asked.now,
-    merged_from: @merged_from,
-    kin: @kin(asked.topic),
-  }
+  @leaf_question(lineage, asked.topic, asked.channel, asked.now)
 }

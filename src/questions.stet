@@ -25,6 +25,7 @@ pub fn Catalog.decide(self, history: [Entry], topic: Str, channel: Str, now: Mom
   @check_question(history, topic, channel)
   decisions = @decide_leaves(history, topic, channel, now)
   proof @answers_add_up(decisions, history, topic, channel, now)
+  proof @keeps_promises(history, topic, channel, now)
   decision.combined(decisions)
 }
 
@@ -128,16 +129,6 @@ fn Catalog.decide_channels(
 }
 
 fn Catalog.decide_leaf(self, history: [Entry], topic: Str, channel: Str, now: Moment) -> Decision {
-  claim (result is :refused(_)) == @is_refused_on(history, topic, channel, now)
-  claim if @leaf_demands_yes(history, topic, channel, now) { result.is_yes() }
-  claim if result.is_yes() { @leaf_allows_yes(history, topic, channel, now) }
-  claim cites_truly(result, history, now)
-  claim result.is_yes() == @gets_yes(history, topic, channel, now)
-  claim @leaf_explains(result, history, topic, channel, now)
-  claim every pause in history {
-    if @is_paused_by(pause, history, topic, channel, now) { reasons.outlasts(result, pause) }
-  }
-
   claim @is_answer(result, history, topic, channel, now)
 
   path = @channels.path(channel)
@@ -157,10 +148,6 @@ fn Catalog.decide_leaf(self, history: [Entry], topic: Str, channel: Str, now: Mo
   prove every each in decisions { cites_truly(each, history, now) }
   prove every each in decisions { @leaf_explains(each, history, topic, channel, now) }
   prove decisions.all(each => each.is_yes()) == @gets_yes(history, topic, channel, now)
-  prove if @gets_yes(history, topic, channel, now) {
-    @leaf_allows_yes(history, topic, channel, now)
-  }
-
   prove every pause in history {
     if @is_paused_by(pause, history, topic, channel, now) {
       any each in decisions { reasons.outlasts(each, pause) }

@@ -44,6 +44,25 @@ spec fn Catalog.all_get(
   }
 }
 
+// Returns a question about a pair of leaves, as it's put to one of the topic's lineages.
+spec fn Catalog.leaf_question(
+  self,
+  lineage: Lineage,
+  topic: Str,
+  channel: Str,
+  now: Moment,
+) -> Question {
+  require @channels.has(channel)
+
+  Question {
+    lineage,
+    channel_path: @channels.path(channel),
+    now,
+    merged_from: @merged_from,
+    kin: @kin(topic),
+  }
+}
+
 spec fn Catalog.kin(self, topic: Str) -> Kin {
   opaque
   Kin { topic, lineages: @lineages.get(topic) else [], confirmed_as_one: @confirmed_as_one }
@@ -52,16 +71,7 @@ spec fn Catalog.kin(self, topic: Str) -> Kin {
 spec fn Catalog.gets_yes(self, history: [Entry], topic: Str, channel: Str, now: Moment) -> Bool {
   opaque
   @lineages.has(topic) and @channels.has(channel) and every lineage in @lineages[topic] {
-    reasons.is_yes(
-      Question {
-        lineage,
-        channel_path: @channels.path(channel),
-        now,
-        merged_from: @merged_from,
-        kin: @kin(topic),
-      },
-      history,
-    )
+    reasons.is_yes(@leaf_question(lineage, topic, channel, now), history)
   }
 }
 
@@ -91,17 +101,7 @@ spec fn Catalog.leaf_explains(
 ) -> Bool {
   opaque
   @lineages.has(topic) and @channels.has(channel) and any lineage in @lineages[topic] {
-    reasons.explains(
-      answer,
-      Question {
-        lineage,
-        channel_path: @channels.path(channel),
-        now,
-        merged_from: @merged_from,
-        kin: @kin(topic),
-      },
-      history,
-    )
+    reasons.explains(answer, @leaf_question(lineage, topic, channel, now), history)
   }
 }
 
@@ -133,24 +133,18 @@ spec fn Catalog.is_paused_by(
 ) -> Bool {
   opaque
   @lineages.has(topic) and @channels.has(channel) and any lineage in @lineages[topic] {
-    reasons.is_pausing(
-      Question {
-        lineage,
-        channel_path: @channels.path(channel),
-        now,
-        merged_from: @merged_from,
-        kin: @kin(topic),
-      },
-      history,
-      pause,
-    )
+    reasons.is_pausing(@leaf_question(lineage, topic, channel, now), history, pause)
   }
 }
 
 // Whether the rules allow a yes for every pair of leaves beneath a topic and a channel.
 spec fn Catalog.allows_yes(self, history: [Entry], topic: Str, channel: Str, now: Moment) -> Bool {
-  @topics.has(topic) and @channels.has(channel) and every leaf in @topics.leaves(topic) {
-    every way in @channels.leaves(channel) { @leaf_allows_yes(history, leaf, way, now) }
+  @topics.has(topic) and @channels.has(channel) and every leaf: Text {
+    every way: Text {
+      if @topics.is_leaf_of(leaf, topic) and @channels.is_leaf_of(way, channel) {
+        @leaf_allows_yes(history, leaf, way, now)
+      }
+    }
   }
 }
 
@@ -163,20 +157,18 @@ spec fn Catalog.leaf_allows_yes(
 ) -> Bool {
   opaque
   @lineages.has(topic) and @channels.has(channel) and every lineage in @lineages[topic] {
-    Question {
-      lineage,
-      channel_path: @channels.path(channel),
-      now,
-      merged_from: @merged_from,
-      kin: @kin(topic),
-    }.allows_yes(history)
+    @leaf_question(lineage, topic, channel, now).allows_yes(history)
   }
 }
 
 // Whether the rules call for a yes for every pair of leaves beneath a topic and a channel.
 spec fn Catalog.demands_yes(self, history: [Entry], topic: Str, channel: Str, now: Moment) -> Bool {
-  @topics.has(topic) and @channels.has(channel) and every leaf in @topics.leaves(topic) {
-    every way in @channels.leaves(channel) { @leaf_demands_yes(history, leaf, way, now) }
+  @topics.has(topic) and @channels.has(channel) and every leaf: Text {
+    every way: Text {
+      if @topics.is_leaf_of(leaf, topic) and @channels.is_leaf_of(way, channel) {
+        @leaf_demands_yes(history, leaf, way, now)
+      }
+    }
   }
 }
 
@@ -189,13 +181,23 @@ spec fn Catalog.leaf_demands_yes(
 ) -> Bool {
   opaque
   @lineages.has(topic) and @channels.has(channel) and every lineage in @lineages[topic] {
-    Question {
-      lineage,
-      channel_path: @channels.path(channel),
-      now,
-      merged_from: @merged_from,
-      kin: @kin(topic),
-    }.demands_yes(history)
+    @leaf_question(lineage, topic, channel, now).demands_yes(history)
+  }
+}
+
+// The exact answer keeps the promises, so the code beneath `decide` only has to give that answer.
+proof fn Catalog.keeps_promises(self, history: [Entry], topic: Str, channel: Str, now: Moment) {
+  require @topics.has(topic) and @channels.has(channel)
+
+  spec is_yes = @all_get(true, history, topic, channel, now)
+  claim if is_yes { @allows_yes(history, topic, channel, now) }
+  claim if @demands_yes(history, topic, channel, now) { is_yes }
+
+  prove every question: Question {
+    (if reasons.is_yes(question, history) { question.allows_yes(history) })
+      and if question.demands_yes(history) { reasons.is_yes(question, history) }
+  } by {
+    reasons.keeps_promises(question, history)
   }
 }
 
@@ -246,6 +248,9 @@ spec fn Catalog.are_answers(
     }
 }
 
+// Whether a decision is the right one for a pair of leaves: its yes or no is exact, it's a refusal
+// just when one stands, its reason and the entry that it cites are true, and it outlasts each
+// pause.
 spec fn Catalog.is_answer(
   self,
   answer: Decision,
@@ -257,8 +262,6 @@ spec fn Catalog.is_answer(
   opaque
   answer.is_yes() == @gets_yes(history, topic, channel, now)
     and (answer is :refused(_)) == @is_refused_on(history, topic, channel, now)
-    and (if answer.is_yes() { @leaf_allows_yes(history, topic, channel, now) })
-    and (if @leaf_demands_yes(history, topic, channel, now) { answer.is_yes() })
     and @leaf_explains(answer, history, topic, channel, now)
     and cites_truly(answer, history, now)
     and every pause in history {
@@ -275,6 +278,7 @@ proof fn Catalog.answers_add_up(
   now: Moment,
 ) {
   require @topics.has(topic) and @channels.has(channel)
+  require @topics.leaves(topic) returns _ and @channels.leaves(channel) returns _
   require @are_answers(answers, history, @topics.leaves(topic), @channels.leaves(channel), now)
 
   spec is_yes = answers.all(each => each.is_yes())
@@ -282,8 +286,6 @@ proof fn Catalog.answers_add_up(
   claim is_yes == @all_get(true, history, topic, channel, now)
   claim answers.any(each => each.is_yes()) != @all_get(false, history, topic, channel, now)
   claim answers.any(each => each is :refused(_)) == @has_refusal(history, topic, channel, now)
-  claim if is_yes { @allows_yes(history, topic, channel, now) }
-  claim if @demands_yes(history, topic, channel, now) { is_yes }
   claim every leaf in @topics.leaves(topic) {
     every way in @channels.leaves(channel) {
       every pause in history {

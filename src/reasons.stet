@@ -16,6 +16,12 @@ pub spec fn is_wanted(question: Question, history: [Entry]) -> Bool {
     or (is_silent(question, history) and is_on_by_default(question.lineage, question.channel_path))
 }
 
+// The exact answer keeps the promises, which are worded without it.
+pub proof fn keeps_promises(question: Question, history: [Entry]) {
+  claim if is_yes(question, history) { question.allows_yes(history) }
+  claim if question.demands_yes(history) { is_yes(question, history) }
+}
+
 // Whether a decision's reason is true, and it cites the entries that are responsible.
 pub spec fn explains(decision: Decision, question: Question, history: [Entry]) -> Bool {
   opaque

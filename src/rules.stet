@@ -37,8 +37,6 @@ pub fn decide(
   claim (result is :refused(_)) == question.is_refused(history)
   claim (result is :refused(_))
     == Person { history, channel_path, now, merged_from }.refuses(lineage)
-  claim if result.is_yes() { question.allows_yes(history) }
-  claim if question.demands_yes(history) { result.is_yes() }
   claim every pause in history {
     if reasons.is_pausing(question, history, pause) { reasons.outlasts(result, pause) }
   }
@@ -54,7 +52,6 @@ pub fn decide(
     :silent => if lineage.is_on_by_default(channel_path) { :on_by_default } else { :off_by_default }
   }
 
-  proof keeps_promises(question, history)
   proof promises.kin_is_ignored(question, history)
 
   // A pause is only cited if the answer would be yes without it.

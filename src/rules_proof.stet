@@ -235,9 +235,3 @@ proof fn latest_decides(question: Question, history: [Entry], latest: Entry, dep
     }
   }
 }
-
-// The exact answer keeps the promises, which are worded without it.
-proof fn keeps_promises(question: Question, history: [Entry]) {
-  claim if reasons.is_yes(question, history) { question.allows_yes(history) }
-  claim if question.demands_yes(history) { reasons.is_yes(question, history) }
-}
