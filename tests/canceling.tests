@@ -1,7 +1,7 @@
 // Which refusals cancel a confirmation, where a topic has several sources or has been moved.
 
 import consent { Catalog, Decision, Entry, Topic }
-import ./shop { day, named, said, shop }
+import ./samples { day, named, said, shop }
 
 // Health requires confirmation, and has been merged with tips into advice.
 fn with_advice() -> Catalog {

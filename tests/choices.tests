@@ -1,6 +1,6 @@
 import consent { Entry, Topic }
 import json
-import ./shop { day, said, shop }
+import ./samples { day, said, shop }
 
 test "someone turns off everything, turns one topic back on, and then a topic is added" {
   var catalog = shop()

@@ -1,6 +1,5 @@
 import consent { Catalog, Decision, Entry, Topic }
-import ./clinic { clinic }
-import ./shop { day, named, said, shop }
+import ./samples { clinic, day, named, said, shop }
 
 // Health needs a confirmation every 30 days. Both it and its subtopics claim to be on by default.
 fn pharmacy() -> Catalog {

@@ -1,9 +1,8 @@
 // Which default a topic has once it has been moved, and the branches above it have changed.
 
 import consent { Catalog, Topic }
-import ./clinic { clinic }
 import ./lifetimes { pick }
-import ./shop { day }
+import ./samples { clinic, day }
 
 fn on_by_email(name: Str) -> Topic { Topic { name, on_by_default: ["email"] } }
 

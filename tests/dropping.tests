@@ -1,8 +1,7 @@
 // Dropping topics. Unless a test says otherwise, a drop is dated day 5.
 
 import consent { Catalog, Form, Problem, Save, Topic }
-import ./clinic { clinic, scopes }
-import ./shop { day, named, said, topic_names }
+import ./samples { clinic, day, named, said, scopes, topic_names }
 
 fn without(topics: [Str]) -> Catalog {
   var catalog = clinic()

@@ -1,8 +1,7 @@
 // Entries that name a branch after a move has left it empty, as an old unsubscribe link does.
 
 import consent { Catalog, Decision, Entry, Form, Topic }
-import ./clinic { clinic, scopes }
-import ./shop { day, named, said, shop }
+import ./samples { clinic, day, named, said, scopes, shop }
 
 // Tips moved into marketing on day 3, and receipts on day 5, which emptied the account.
 fn emptied() -> Catalog {

@@ -1,7 +1,7 @@
 // The rules in NOTES.md about confirmations and merges that were once open questions.
 
 import consent { Topic }
-import ./shop { day, said, shop }
+import ./samples { day, said, shop }
 
 test "a merge of branches doesn't count as a topic's return" {
   var catalog = shop()

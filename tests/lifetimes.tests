@@ -1,7 +1,7 @@
 // Mixes a person's choices with reorganizations at random, and checks the rules after each step.
 
 import consent { Act, Catalog, Confirmation, Decision, Entry, Problem, Row, Topic }
-import ./shop { day, named, said, shop }
+import ./samples { day, named, said, shop }
 
 // A number picks one of the names that there are at the time.
 pub type Step =

@@ -1,8 +1,7 @@
 // The surprises that README.md warns of, each with its way round.
 
 import consent { Catalog, Form, Topic }
-import ./clinic { clinic, scopes }
-import ./shop { day, named, said, topic_names }
+import ./samples { clinic, day, named, said, scopes, topic_names }
 
 test "a stop accepts again each box beneath it that the page leaves ticked" {
   screen = clinic().show([], day(5))

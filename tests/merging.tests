@@ -1,5 +1,5 @@
 import consent { Catalog, Decision, Entry, Topic }
-import ./shop { day, named, said, shop, topic_names }
+import ./samples { day, named, said, shop, topic_names }
 
 // Asks about the digest, into which offers and news have been merged.
 fn digest(history: [Entry], channel: Str = "email") -> Decision {

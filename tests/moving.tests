@@ -1,5 +1,5 @@
 import consent { Decision, Entry, Topic }
-import ./shop { day, said, shop, topic_names }
+import ./samples { day, said, shop, topic_names }
 
 // Asks about tips, which moved from the account to marketing on day 5.
 fn tips(history: [Entry], channel: Str = "email") -> Decision {

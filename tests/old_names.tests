@@ -1,7 +1,7 @@
 // Entries that name a branch by a name that it had before a split or a merge, when topics move.
 
 import consent { Catalog, Topic }
-import ./shop { day, named, said, shop }
+import ./samples { day, named, said, shop }
 
 // The account became admin, and on day 5 tips moved from there to marketing.
 fn after_leaving() -> Catalog {

@@ -2,7 +2,7 @@
 // which topics require confirmation, and on the names by which those can be confirmed.
 
 import consent { Act, Catalog, Confirmation, Entry, Topic }
-import ./shop { day, said }
+import ./samples { day, said }
 
 // `needs` has the topics whose requirement of confirmation this one has or inherits. `stays` has
 // the requirements that each name was beneath while this topic, or what it came from, was in it.

@@ -1,5 +1,5 @@
 import consent { Decision, Row }
-import ./shop { day, said, shop }
+import ./samples { day, said, shop }
 
 fn outline(rows: [Row]) -> Text {
   rows.map(row => "{">".repeat(row.depth)}{row.name}={row.state}").join(" ")

@@ -1,5 +1,5 @@
 import consent { Topic }
-import ./shop { day, said, shop }
+import ./samples { day, said, shop }
 
 test "a pause holds from its date up to its end, and then the earlier choice is back" {
   yes = said(:accept, "news", 1)

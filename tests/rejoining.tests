@@ -1,8 +1,7 @@
 // Which acceptances are exceptions to a refusal of a branch that a topic joins.
 
 import consent { Catalog, Decision, Entry, Topic }
-import ./clinic { clinic }
-import ./shop { day, named, said }
+import ./samples { clinic, day, named, said }
 
 fn with_deals() -> Catalog {
   var catalog = clinic()

@@ -1,8 +1,7 @@
 // How an acceptance by a merged or renamed topic's new name bears on a refusal by an old one.
 
 import consent { Catalog, Decision, Entry, Topic }
-import ./clinic { clinic }
-import ./shop { day, named, said }
+import ./samples { clinic, day, named, said }
 
 fn after_merging(sources: [Str], into: Str) -> Catalog {
   var catalog = clinic()

@@ -1,7 +1,7 @@
 // Entries that name a branch that was split or merged, once all that replaced it has been emptied.
 
 import consent { Catalog, Topic }
-import ./shop { day, named, said, shop }
+import ./samples { day, named, said, shop }
 
 // Tips left the account on day 2. That became admin, which receipts left empty on day 4.
 fn renamed_and_emptied() -> Catalog {

@@ -1,8 +1,7 @@
 // Confirming a topic that has left a branch which requires it, and has come back.
 
 import consent { Catalog, Entry, Topic }
-import ./clinic { clinic }
-import ./shop { day, named, said, shop }
+import ./samples { clinic, day, named, said, shop }
 
 // The account is beneath health, which requires confirmation. Tips left for marketing on day 2.
 fn after_leaving() -> Catalog {

@@ -2,8 +2,7 @@
 
 import consent { Entry, Form, Problem, Save, Screen, Topic }
 import json
-import ./clinic { clinic, scopes }
-import ./shop { day, said }
+import ./samples { clinic, day, said, scopes }
 
 // Returns a form that's as the screen was shown, but for some changes.
 fn changed(screen: Screen, tick: [Str] = [], untick: [Str] = [], stop: [Str] = []) -> Form {

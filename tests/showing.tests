@@ -1,7 +1,6 @@
 import consent { Catalog, Decision, Entry, Heading, Screen, Topic }
 import json
-import ./clinic { clinic, scopes }
-import ./shop { day, said, shop }
+import ./samples { clinic, day, said, scopes, shop }
 
 fn outline(headings: [Heading]) -> Text {
   headings

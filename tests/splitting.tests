@@ -1,5 +1,5 @@
 import consent { Catalog, Topic }
-import ./shop { day, named, said, shop, topic_names }
+import ./samples { day, named, said, shop, topic_names }
 
 fn with_offers_split() -> Catalog {
   var catalog = shop()

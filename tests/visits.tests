@@ -4,7 +4,7 @@
 import consent { Act, Catalog, Decision, Entry, Form, Row, Save, Scope, Screen, Ticks, Topic }
 import json
 import ./lifetimes { Rounds, World, pick }
-import ./shop { day, said }
+import ./samples { day, said }
 
 // Days are counted from the screen, which is saved on day 2, so ties are common.
 type Offset = Int where -1 <= it <= 3
