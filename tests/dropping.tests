@@ -203,18 +203,6 @@ test "a refusal that's dated up to the drop gains no reach" {
     == :on_by_default
 }
 
-test "a topic that has left a dropped branch keeps its choices and its need for confirmation" {
-  var catalog = clinic()
-  for topic in named(["diet", "labs"]) { catalog.add_topic(topic, under: "health") }
-  catalog.move("diet", under: "account", at: day(3))
-  catalog.drop("health", at: day(5))
-  yes = said(:accept, "health", 1)
-  confirmation = said(:confirm, "health", 2)
-  expect catalog.decide([yes], "diet", "email", day(8)) == :unconfirmed(yes)
-  expect catalog.decide([yes, confirmation], "diet", "email", day(8))
-    == :confirmed(yes, confirmation)
-}
-
 test "a split branch is emptied once each part has been dropped or emptied, in either order" {
   var catalog = after_tips_left()
   catalog.add_topic(Topic { name: "alerts" }, under: "account")
@@ -233,4 +221,32 @@ test "a split branch is emptied once each part has been dropped or emptied, in e
 
   expect catalog.decide([no], "tips", "email", day(8)) == :refused(no)
   expect catalog.decide([said(:refuse, "account", 6)], "tips", "email", day(8)) == :on_by_default
+}
+
+test "a drop that's dated ahead blocks every move and drop before its date" {
+  var catalog = clinic()
+  catalog.drop("news", at: day(30))
+  expect catalog.move("tips", under: "marketing", at: day(6)) fails :out_of_order(day(30))
+  expect catalog.drop("health", at: day(6)) fails :out_of_order(day(30))
+}
+
+test "a backdated drop that empties a branch lets a refusal since then reach what had left it" {
+  var catalog = after_tips_left()
+  yes = said(:accept, "tips", 4)
+  no = said(:refuse, "account", 7)
+  expect catalog.decide([yes, no], "tips", "email", day(8)) == :accepted(yes)
+  var dated_today = copy catalog
+  catalog.drop("receipts", at: day(5))
+  dated_today.drop("receipts", at: day(8))
+  expect catalog.decide([yes, no], "tips", "email", day(8)) == :refused(no)
+  expect dated_today.decide([yes, no], "tips", "email", day(8)) == :accepted(yes)
+}
+
+test "dropping a topic's only subtopic retires that topic" {
+  var catalog = clinic()
+  catalog.add_topic(Topic { name: "beta" }, under: "tips")
+  catalog.drop("beta", at: day(5))
+  expect catalog.decide([], "tips", "email", day(7)) fails :emptied_topic("tips", day(5))
+  expect topic_names(catalog) == "all >marketing >>offers >>news >account >>receipts >health"
+  expect catalog.add_topic(Topic { name: "tips" }) fails :name_taken("tips")
 }

@@ -71,18 +71,6 @@ test "refusing a branch that still exists doesn't reach a topic that has left" {
   expect catalog.decide([no], "tips", "email", day(7)) == :on_by_default
 }
 
-test "confirming an emptied branch reaches nothing, and refusing it cancels a confirmation" {
-  var catalog = shop()
-  catalog.add_branch(Topic { name: "health", confirmation: :once }, above: "tips")
-  catalog.move("tips", under: "marketing", at: day(3))
-  yes = said(:accept, "tips", 4)
-  again = said(:accept, "tips", 7)
-  expect catalog.decide([yes, said(:confirm, "health", 5)], "tips", "email", day(8))
-    == :unconfirmed(yes)
-  history = [yes, said(:confirm, "tips", 5), said(:refuse, "health", 6), again]
-  expect catalog.decide(history, "tips", "email", day(8)) == :unconfirmed(again)
-}
-
 // The account has tips and billing, which has receipts.
 fn with_billing() -> Catalog {
   var catalog = shop()

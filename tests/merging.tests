@@ -36,17 +36,6 @@ test "a pause of one source holds for the merged topic" {
   expect digest([said(:accept, "all", 1), pause]) == :paused(pause)
 }
 
-test "a merged topic requires confirmation if a source did" {
-  var catalog = shop()
-  catalog.add_topic(Topic { name: "health", confirmation: :once }, under: "account")
-  catalog.merge(["tips", "health"], Topic { name: "advice", on_by_default: ["all"] })
-  yes = said(:accept, "advice", 1)
-  confirmation = said(:confirm, "advice", 3)
-  expect catalog.decide([], "advice", "email", day(2)) == :off_by_default
-  expect catalog.decide([yes, confirmation], "advice", "email", day(2)) == :unconfirmed(yes)
-  expect catalog.decide([yes, confirmation], "advice", "email", day(3)).is_yes()
-}
-
 test "splitting a merged topic again doesn't shake off a refusal" {
   var catalog = shop()
   catalog.merge(["receipts", "tips"], Topic { name: "help" })

@@ -68,19 +68,6 @@ test "a topic that moves back answers to its old branch again" {
   expect catalog.decide(history, "tips", "email", day(5)) == :accepted(yes)
 }
 
-test "a topic needs confirmation in a branch that requires it, and after leaving one" {
-  var catalog = shop()
-  catalog.add_topic(Topic { name: "health", confirmation: :once })
-  catalog.add_topic(Topic { name: "diet", on_by_default: ["all"] }, under: "health")
-  catalog.move("tips", under: "health", at: day(2))
-  catalog.move("diet", under: "account", at: day(2))
-  topic = each("tips", "diet")
-  yes = said(:accept, "all", 1)
-  expect catalog.decide([], topic, "email", day(3)) == :off_by_default
-  expect catalog.decide([yes], topic, "email", day(3)) == :unconfirmed(yes)
-  expect catalog.decide([yes, said(:confirm, topic, 3)], topic, "email", day(3)).is_yes()
-}
-
 test "topics from different branches are merged by moving one first" {
   var catalog = shop()
   catalog.move("tips", under: "marketing", at: day(5))

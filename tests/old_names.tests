@@ -4,7 +4,7 @@ import consent { Catalog, Topic }
 import ./samples { day, named, said, shop }
 
 // The account became admin, and on day 5 tips moved from there to marketing.
-fn after_leaving() -> Catalog {
+fn with_tips_out_of_admin() -> Catalog {
   var catalog = shop()
   catalog.merge(["account"], Topic { name: "admin" })
   catalog.move("tips", under: "marketing", at: day(5))
@@ -12,7 +12,7 @@ fn after_leaving() -> Catalog {
 }
 
 test "the old name of a branch that a topic has left can't turn it on" {
-  catalog = after_leaving()
+  catalog = with_tips_out_of_admin()
   no = said(:refuse, "marketing", each(1, 6))
   pause = said(:pause(day(20)), "marketing", 6)
   yes = said(:accept, "account", 7)
@@ -24,7 +24,7 @@ test "the old name of a branch that a topic has left can't turn it on" {
 }
 
 test "it can still turn it off, and what it said up to the move still counts" {
-  catalog = after_leaving()
+  catalog = with_tips_out_of_admin()
   no = said(:refuse, "account", each(1, 6))
   pause = said(:pause(day(20)), "account", 6)
   yes = said(:accept, "account", 5)
@@ -92,20 +92,6 @@ test "a move within a merged branch doesn't bring back a refusal that was lifted
   yes = said(:accept, "updates", each(2, 6))
   expect catalog.decide([said(:refuse, "account", 1), yes], "tips", "email", day(8))
     == :accepted(yes)
-}
-
-test "nor does it stop that branch from confirming a topic" {
-  var catalog = shop()
-  catalog.add_topic(Topic { name: "health", confirmation: :once })
-  catalog.add_topic(Topic { name: "diet" }, under: "health")
-  catalog.merge(["health"], Topic { name: "wellness" })
-  catalog.move("account", under: "wellness", at: day(3))
-  catalog.move("diet", under: "account", at: day(5))
-  on = each(1, 6)
-  yes = said(:accept, each("health", "wellness"), on)
-  confirmation = said(:confirm, each("health", "wellness"), on)
-  expect catalog.decide([yes, confirmation], "diet", "email", day(8))
-    == :confirmed(yes, confirmation)
 }
 
 test "a refusal of a split branch stands in a part that has moved into another" {

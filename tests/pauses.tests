@@ -1,5 +1,5 @@
-import consent { Topic }
-import ./samples { day, said, shop }
+import consent { Catalog, Topic }
+import ./samples { clinic, day, said, shop }
 
 test "a pause holds from its date up to its end, and then the earlier choice is back" {
   yes = said(:accept, "news", 1)
@@ -55,4 +55,27 @@ test "a resume doesn't end a pause of the same instant or a later one, or lift a
 
 test "a pause that ends before it starts has no effect" {
   expect shop().decide([said(:pause(day(1)), "all", 5)], "tips", "email", day(each(0..7))).is_yes()
+}
+
+fn with_tips_in_marketing() -> Catalog {
+  var catalog = clinic()
+  catalog.move("tips", under: "marketing", at: day(3))
+  catalog
+}
+
+test "a resume of the old branch before a move ends an earlier pause of the new one" {
+  catalog = with_tips_in_marketing()
+  pause = said(:pause(day(30)), "marketing", 1)
+  expect catalog.decide([pause, said(:resume, "account", 2)], "tips", "email", day(7))
+    == :on_by_default
+  expect catalog.decide([pause], "tips", "email", day(7)) == :paused(pause)
+}
+
+test "a resume of the old branch after a move leaves the topic paused, and one of the topic doesn't" {
+  catalog = with_tips_in_marketing()
+  pause = said(:pause(day(30)), "account", 1)
+  history = [pause, said(:resume, "account", 4), said(:resume, "tips", 8)]
+  expect catalog.decide(history, "receipts", "email", day(7)) == :on_by_default
+  expect catalog.decide(history, "tips", "email", day(7)) == :paused(pause)
+  expect catalog.decide(history, "tips", "email", day(8)) == :on_by_default
 }

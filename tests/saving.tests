@@ -258,3 +258,12 @@ test "a save's problems say why" {
   expect "{Problem.unknown_stop("nonsense", "all")}"
     == "the stop of nonsense by all has a name that isn't on the screen"
 }
+
+test "a stop accepts again each box beneath it that the page leaves ticked" {
+  screen = clinic().show([], day(5))
+  stops = scopes(["all by all"])
+  no = said(:refuse, "all", 7)
+  expect clinic().save([], screen, Form { ticked: screen.ticked(), stops }, day(7)).entries
+    == [no, said(:accept, "receipts", 7, "email"), said(:accept, "tips", 7, "email")]
+  expect clinic().save([], screen, Form { ticked: [], stops }, day(7)).entries == [no]
+}

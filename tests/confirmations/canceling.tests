@@ -1,15 +1,8 @@
 // Which refusals cancel a confirmation, where a topic has several sources or has been moved.
 
-import consent { Catalog, Decision, Entry, Topic }
-import ./samples { day, named, said, shop }
-
-// Health requires confirmation, and has been merged with tips into advice.
-fn with_advice() -> Catalog {
-  var catalog = shop()
-  catalog.add_topic(Topic { name: "health", confirmation: :once }, under: "account")
-  catalog.merge(["tips", "health"], Topic { name: "advice" })
-  catalog
-}
+import consent { Catalog, Entry, Topic }
+import ../samples { clinic, day, named, said, shop }
+import ./helpers { with_advice }
 
 // The account has been merged into personal with health, which requires confirmation.
 fn with_personal() -> Catalog {
@@ -120,4 +113,77 @@ test "merging two subtopics doesn't cost one of them a confirmation of their bra
 
   expect catalog.decide(history, "care", "email", day(4)) is :unconfirmed(_)
   expect catalog.decide(history, "care", "email", day(5)).is_yes()
+}
+
+test "merging two subtopics can cost a confirmation of their merged branch" {
+  var catalog = shop()
+  catalog.merge(["account"], Topic { name: "admin", confirmation: :once })
+  history = [
+    said(:accept, "admin", 1),
+    said(:confirm, "admin", 2),
+    said(:refuse, "tips", 3),
+    said(:accept, "tips", 4),
+    said(:confirm, "tips", 5),
+  ]
+
+  expect catalog.decide(history, "admin", "email", day(6)).is_yes()
+  catalog.merge(["receipts", "tips"], Topic { name: "help" })
+  expect catalog.decide(history, "help", "email", day(6)) is :unconfirmed(_)
+}
+
+test "a confirmation counts though another source stood refused at its date" {
+  catalog = with_advice()
+  confirmation = said(:confirm, "advice", 3)
+  again = said(:accept, "advice", 4)
+  history = [said(:accept, "advice", 1), said(:refuse, "tips", each(2, 3)), confirmation, again]
+  expect catalog.decide(history, "advice", "email", day(5)) == :confirmed(again, confirmation)
+}
+
+test "a confirmation by a name that was retired before the topic came is like that of one source" {
+  var catalog = shop()
+  catalog.merge(["marketing"], Topic { name: "health", confirmation: :once })
+  catalog.split("health", [Topic { name: "care" }], Map.of_pairs([
+    ("offers", "care"),
+    ("news", "care"),
+  ]))
+  catalog.add_topic(Topic { name: "legal" })
+  catalog.merge(["account"], Topic { name: "admin" })
+  catalog.move("legal", under: "admin", at: day(1))
+  catalog.move("legal", under: "care", at: day(2))
+  name = each("health", "care", "legal")
+  history = [
+    said(:accept, "legal", 3),
+    said(:confirm, name, 4),
+    said(:refuse, "account", 5),
+    said(:accept, "legal", 6),
+  ]
+
+  expect catalog.decide(history, "legal", "email", day(7)).is_yes() == (name == "health")
+}
+
+test "so is one of a merged branch that just one source came from" {
+  var catalog = shop()
+  catalog.merge(["account"], Topic { name: "admin", confirmation: :once })
+  catalog.move("tips", under: "marketing", at: day(3))
+  catalog.merge(["news", "tips"], Topic { name: "digest" })
+  history = [
+    said(:accept, "admin", 1),
+    said(:confirm, "admin", 2),
+    said(:refuse, "news", 4),
+    said(:accept, "news", 5),
+  ]
+
+  expect catalog.decide(history, "digest", "email", day(6)).is_yes()
+}
+
+test "a withdrawn refusal of a new branch cancels a moved topic's earlier confirmation" {
+  var catalog = clinic()
+  yes = said(:accept, "health", 1)
+  first = said(:confirm, "health", 2)
+  again = said(:accept, "marketing", 4)
+  history = [yes, first, said(:refuse, "marketing", 3), again, said(:confirm, "health", 8)]
+  expect catalog.decide(history, "health", "email", day(7)) == :confirmed(yes, first)
+  catalog.move("health", under: "marketing", at: day(5))
+  expect catalog.decide(history, "health", "email", day(7)) is :unconfirmed(_)
+  expect catalog.decide(history, "health", "email", day(8)) is :confirmed(_, _)
 }

@@ -1,96 +1,20 @@
-import consent { Catalog, Decision, Entry, Topic }
-import ./samples { clinic, day, named, said, shop }
+// Which confirmations meet a requirement, once a topic or its branch has been moved.
 
-// Health needs a confirmation every 30 days. Both it and its subtopics claim to be on by default.
-fn pharmacy() -> Catalog {
+import consent { Catalog, Topic }
+import ../samples { clinic, day, named, said, shop }
+import ./helpers { is_confirmed_by, pharmacy }
+
+test "a topic needs confirmation in a branch that requires it, and after leaving one" {
   var catalog = shop()
-  catalog.add_topic(Topic {
-    name: "health",
-    on_by_default: ["all"],
-    confirmation: :good_for(24h * 30),
-  })
-
-  catalog.add_topic(Topic { name: "refills", on_by_default: ["all"] }, under: "health")
-  catalog.add_topic(Topic { name: "trials", confirmation: :once }, under: "health")
-  catalog
-}
-
-fn ask(topic: Str, history: [Entry], on: Int) -> Decision {
-  pharmacy().decide(history, topic, "email", day(on))
-}
-
-test "a topic that requires confirmation is never on by default" {
-  expect ask(each("health", "refills", "trials"), [], 1) == :off_by_default
-}
-
-test "an acceptance waits for its confirmation, which expires and can be renewed" {
-  yes = said(:accept, each("all", "health", "refills"), 1)
-  first = said(:confirm, each("health", "refills"), 2)
-  second = said(:confirm, "health", 40)
-  history = [yes, first, second]
-  expect ask("refills", history, 1) == :unconfirmed(yes)
-  expect ask("refills", history, each(2, 31)) == :confirmed(yes, first)
-  expect ask("refills", history, each(32, 39)) == :expired(first)
-  expect ask("refills", history, 40) == :confirmed(yes, second)
-}
-
-test "a confirmation isn't an acceptance, and doesn't back up a later one" {
-  yes = said(:accept, "health", 3)
-  history = [said(:confirm, "health", 1), yes]
-  expect ask("refills", history, 2) == :off_by_default
-  expect ask("refills", history, 3) == :unconfirmed(yes)
-}
-
-test "accepting again keeps a confirmation, unless a refusal came between" {
-  confirmation = said(:confirm, "health", 1)
-  again = said(:accept, "health", 3)
-  history: List<Entry> = [said(:accept, "health", 1), confirmation, again]
-  expect ask("refills", history, 4) == :confirmed(again, confirmation)
-  expect ask("refills", history + [said(:refuse, "all", 2)], 4) == :unconfirmed(again)
-}
-
-test "an old confirmation link doesn't undo a refusal" {
-  no = said(:refuse, "all", 2)
-  history = [said(:accept, "health", 1), no, said(:confirm, "health", 3)]
-  expect ask("refills", history, 4) == :refused(no)
-}
-
-test "a confirmation of a broader topic, or on another channel, doesn't count" {
+  catalog.add_topic(Topic { name: "health", confirmation: :once })
+  catalog.add_topic(Topic { name: "diet", on_by_default: ["all"] }, under: "health")
+  catalog.move("tips", under: "health", at: day(2))
+  catalog.move("diet", under: "account", at: day(2))
+  topic = each("tips", "diet")
   yes = said(:accept, "all", 1)
-  other = each(said(:confirm, "all", 2), said(:confirm, "health", 2, "sms"))
-  expect ask("refills", [yes, other], 3) == :unconfirmed(yes)
-}
-
-test "a subtopic's own requirement comes on top of its parent's" {
-  yes = said(:accept, "health", 1)
-  own = said(:confirm, "trials", 2)
-  expect ask("trials", [yes, said(:confirm, "health", 2)], 3) == :unconfirmed(yes)
-  expect ask("trials", [yes, own], 3) == :confirmed(yes, own)
-  expect ask("trials", [yes, own], 32) == :expired(own)
-}
-
-test "a subtopic's missing confirmation is given before its parent's expired one" {
-  yes = said(:accept, "health", 1)
-  expect ask("trials", [yes, said(:confirm, "health", 2)], 32) == :unconfirmed(yes)
-}
-
-test "a confirmation that's needed once never expires" {
-  var catalog = shop()
-  catalog.add_topic(Topic { name: "partners", confirmation: :once })
-  history = [said(:accept, "partners", 1), said(:confirm, "partners", 2)]
-  expect catalog.decide(history, "partners", "all", day(1_000_000)).is_yes()
-}
-
-test "a confirmation has to be good for some time" {
-  var catalog = shop()
-  topic = Topic { name: "x", confirmation: :good_for(each(0s, -1s)) }
-  expect catalog.add_topic(topic) fails :expires_at_once("x")
-}
-
-// Whether someone who accepted everything gets a topic by confirming another on a given day.
-fn is_confirmed_by(catalog: Catalog, topic: Str, confirmed: Str, on: Int = 2) -> Bool {
-  history = [said(:accept, "all", 1), said(:confirm, confirmed, on)]
-  catalog.decide(history, topic, "email", day(9)) is :confirmed(_, _)
+  expect catalog.decide([], topic, "email", day(3)) == :off_by_default
+  expect catalog.decide([yes], topic, "email", day(3)) == :unconfirmed(yes)
+  expect catalog.decide([yes, said(:confirm, topic, 3)], topic, "email", day(3)).is_yes()
 }
 
 test "confirming a topic's old branch doesn't meet a requirement of its new one" {
@@ -264,4 +188,42 @@ test "a branch that can confirm a topic still can once it's been renamed" {
   catalog.move("help", under: "marketing", at: day(3))
   catalog.merge(["help"], Topic { name: "support" })
   expect is_confirmed_by(catalog, "refills", each("help", "support"), on: 4)
+}
+
+test "nor does it stop that branch from confirming a topic" {
+  var catalog = shop()
+  catalog.add_topic(Topic { name: "health", confirmation: :once })
+  catalog.add_topic(Topic { name: "diet" }, under: "health")
+  catalog.merge(["health"], Topic { name: "wellness" })
+  catalog.move("account", under: "wellness", at: day(3))
+  catalog.move("diet", under: "account", at: day(5))
+  on = each(1, 6)
+  yes = said(:accept, each("health", "wellness"), on)
+  confirmation = said(:confirm, each("health", "wellness"), on)
+  expect catalog.decide([yes, confirmation], "diet", "email", day(8))
+    == :confirmed(yes, confirmation)
+}
+
+test "a topic that has left a dropped branch keeps its choices and its need for confirmation" {
+  var catalog = clinic()
+  for topic in named(["diet", "labs"]) { catalog.add_topic(topic, under: "health") }
+  catalog.move("diet", under: "account", at: day(3))
+  catalog.drop("health", at: day(5))
+  yes = said(:accept, "health", 1)
+  confirmation = said(:confirm, "health", 2)
+  expect catalog.decide([yes], "diet", "email", day(8)) == :unconfirmed(yes)
+  expect catalog.decide([yes, confirmation], "diet", "email", day(8))
+    == :confirmed(yes, confirmation)
+}
+
+test "confirming an emptied branch reaches nothing, and refusing it cancels a confirmation" {
+  var catalog = shop()
+  catalog.add_branch(Topic { name: "health", confirmation: :once }, above: "tips")
+  catalog.move("tips", under: "marketing", at: day(3))
+  yes = said(:accept, "tips", 4)
+  again = said(:accept, "tips", 7)
+  expect catalog.decide([yes, said(:confirm, "health", 5)], "tips", "email", day(8))
+    == :unconfirmed(yes)
+  history = [yes, said(:confirm, "tips", 5), said(:refuse, "health", 6), again]
+  expect catalog.decide(history, "tips", "email", day(8)) == :unconfirmed(again)
 }

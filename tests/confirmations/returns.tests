@@ -1,10 +1,11 @@
 // Confirming a topic that has left a branch which requires it, and has come back.
 
 import consent { Catalog, Entry, Topic }
-import ./samples { clinic, day, named, said, shop }
+import ../samples { clinic, day, named, said, shop }
+import ./helpers { is_confirmed_by }
 
 // The account is beneath health, which requires confirmation. Tips left for marketing on day 2.
-fn after_leaving() -> Catalog {
+fn with_tips_away() -> Catalog {
   var catalog = shop()
   catalog.add_branch(Topic { name: "health", confirmation: :once }, above: "account")
   catalog.move("tips", under: "marketing", at: day(2))
@@ -12,7 +13,7 @@ fn after_leaving() -> Catalog {
 }
 
 // Health is called wellness, and tips came back to the account on day 3.
-fn after_returning() -> Catalog {
+fn with_tips_back() -> Catalog {
   var catalog = shop()
   catalog.add_branch(Topic { name: "health", confirmation: :once }, above: "account")
   catalog.merge(["health"], Topic { name: "wellness" })
@@ -21,38 +22,29 @@ fn after_returning() -> Catalog {
   catalog
 }
 
-// Whether someone who accepted everything gets tips by confirming a name on a given day.
-fn confirms_tips(catalog: Catalog, name: Str, on: Int) -> Bool {
-  yes = said(:accept, "all", 1)
-  confirmation = said(:confirm, name, on)
-  answer = catalog.decide([yes, confirmation], "tips", "email", day(9))
-  expect answer == :confirmed(yes, confirmation) or answer == :unconfirmed(yes)
-  answer.is_yes()
-}
-
 test "a topic that comes back is confirmed along with its branch" {
-  var catalog = after_leaving()
+  var catalog = with_tips_away()
   catalog.move("tips", under: "account", at: day(3))
-  expect confirms_tips(catalog, each("health", "account", "tips"), on: 4)
-  expect not confirms_tips(catalog, each("all", "marketing"), on: each(3, 4))
+  expect is_confirmed_by(catalog, "tips", each("health", "account", "tips"), on: 4)
+  expect not is_confirmed_by(catalog, "tips", each("all", "marketing"), on: each(3, 4))
 }
 
 test "so it is if that branch has been renamed, by today's name" {
-  catalog = after_returning()
-  expect confirms_tips(catalog, each("wellness", "account", "tips"), on: 4)
-  expect not confirms_tips(catalog, "health", on: 4)
+  catalog = with_tips_back()
+  expect is_confirmed_by(catalog, "tips", each("wellness", "account", "tips"), on: 4)
+  expect not is_confirmed_by(catalog, "tips", "health", on: 4)
 }
 
 test "a confirmation from before it left counts, and one from while it was away doesn't" {
-  catalog = after_returning()
-  expect confirms_tips(catalog, each("health", "wellness", "account"), on: 2)
-  expect not confirms_tips(catalog, each("wellness", "account"), on: 3)
+  catalog = with_tips_back()
+  expect is_confirmed_by(catalog, "tips", each("health", "wellness", "account"), on: 2)
+  expect not is_confirmed_by(catalog, "tips", each("wellness", "account"), on: 3)
   history = [said(:accept, "all", 1), said(:confirm, "account", 3)]
   expect catalog.decide(history, "receipts", "email", day(5)).is_yes()
 }
 
 test "it can come back beneath any branch that replaced the one that it left" {
-  var catalog = after_leaving()
+  var catalog = with_tips_away()
   catalog.add_topic(Topic { name: "legal" })
   catalog.add_topic(Topic { name: "terms" }, under: "legal")
   catalog.add_branch(Topic { name: "contracts" }, above: "terms")
@@ -60,39 +52,44 @@ test "it can come back beneath any branch that replaced the one that it left" {
   catalog.merge(["care", "legal"], Topic { name: "personal" })
   under = each("account", "contracts")
   catalog.move("tips", under, at: day(3))
-  expect confirms_tips(catalog, each("personal", under), on: 4)
+  expect is_confirmed_by(catalog, "tips", each("personal", under), on: 4)
 }
 
 test "a branch that brings it back confirms it, from then on" {
-  var catalog = after_leaving()
+  var catalog = with_tips_away()
   catalog.move("marketing", under: "account", at: day(4))
-  expect confirms_tips(catalog, each("health", "account", "marketing"), on: 5)
-  expect not confirms_tips(catalog, each("health", "account", "marketing"), on: each(3, 4))
+  expect is_confirmed_by(catalog, "tips", each("health", "account", "marketing"), on: 5)
+  expect not is_confirmed_by(
+    catalog,
+    "tips",
+    each("health", "account", "marketing"),
+    on: each(3, 4),
+  )
 }
 
 test "so do the names that come between them later, but only after the return" {
-  var catalog = after_returning()
+  var catalog = with_tips_back()
   catalog.merge(["wellness"], Topic { name: "care" })
   catalog.add_branch(Topic { name: "personal" }, above: "account")
   name = each("wellness", "care", "personal")
-  expect confirms_tips(catalog, name, on: 4)
-  expect not confirms_tips(catalog, name, on: 3)
+  expect is_confirmed_by(catalog, "tips", name, on: 4)
+  expect not is_confirmed_by(catalog, "tips", name, on: 3)
 }
 
 test "the confirmation outlasts further moves" {
-  var catalog = after_returning()
+  var catalog = with_tips_back()
   catalog.add_branch(Topic { name: "billing" }, above: "receipts")
   catalog.move("account", under: each("wellness", "all"), at: day(5))
   catalog.move("tips", under: each("billing", "marketing"), at: day(6))
-  expect confirms_tips(catalog, each("wellness", "account"), on: 4)
+  expect is_confirmed_by(catalog, "tips", each("wellness", "account"), on: 4)
 }
 
 test "a branch that it was in between two returns doesn't confirm it" {
-  var catalog = after_returning()
+  var catalog = with_tips_back()
   catalog.move("tips", under: "marketing", at: day(4))
   catalog.move("tips", under: "account", at: day(6))
-  expect not confirms_tips(catalog, each("marketing", "account", "wellness"), on: 5)
-  expect confirms_tips(catalog, each("account", "wellness"), on: each(4, 7))
+  expect not is_confirmed_by(catalog, "tips", each("marketing", "account", "wellness"), on: 5)
+  expect is_confirmed_by(catalog, "tips", each("account", "wellness"), on: each(4, 7))
 }
 
 test "nor does a newcomer's old branch, when it joins a branch that has come back" {
@@ -103,8 +100,8 @@ test "nor does a newcomer's old branch, when it joins a branch that has come bac
   catalog.move("deals", under: "all", at: day(2))
   catalog.move("deals", under: "marketing", at: day(3))
   catalog.move("tips", under: "deals", at: day(5))
-  expect not confirms_tips(catalog, each("account", "marketing", "wellness"), on: 4)
-  expect confirms_tips(catalog, each("deals", "marketing", "wellness"), on: 6)
+  expect not is_confirmed_by(catalog, "tips", each("account", "marketing", "wellness"), on: 4)
+  expect is_confirmed_by(catalog, "tips", each("deals", "marketing", "wellness"), on: 6)
 }
 
 test "it meets just that requirement, for as long as it allows and until a refusal" {
@@ -138,4 +135,17 @@ test "coming back to a branch lets an old confirmation of it meet a requirement 
   expect catalog.decide([yes, confirmation], "diet", "email", day(7))
     == :confirmed(yes, confirmation)
   expect beside.decide([yes, confirmation], "diet", "email", day(7)) == :unconfirmed(yes)
+}
+
+test "a merge of branches doesn't count as a topic's return" {
+  var catalog = shop()
+  catalog.add_branch(Topic { name: "health", confirmation: :once }, above: "account")
+  catalog.move("tips", under: "marketing", at: day(2))
+  catalog.merge(["marketing", "health"], Topic { name: "personal" })
+  yes = said(:accept, "all", 1)
+  history = [yes, said(:confirm, "personal", 4)]
+  expect catalog.decide(history, "receipts", "email", day(5)).is_yes()
+  expect catalog.decide(history, "tips", "email", day(5)) == :unconfirmed(yes)
+  for under in ["all", "personal"] { catalog.move("tips", under, at: day(3)) }
+  expect catalog.decide(history, "tips", "email", day(5)).is_yes()
 }
