@@ -28,7 +28,7 @@ test "renaming a branch doesn't turn on what was moved into it, and renaming tha
   expect is_on(catalog, "coupons")
 }
 
-test "nor does splitting it" {
+test "splitting a branch doesn't turn on what was moved into it" {
   var catalog = with_offers_in_account()
   parts = ["billing", "help"].map(name => Topic { name, on_by_default: ["all"] })
   homes = Map<Text, Text>.of_pairs([("receipts", "billing"), ("tips", "help"), ("offers", "help")])

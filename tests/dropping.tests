@@ -38,7 +38,7 @@ test "a dropped name can't be used again" {
   expect catalog.merge(["tips"], news) fails :name_taken("news")
 }
 
-test "nor can it be reorganized" {
+test "a dropped topic can't be reorganized" {
   var catalog = without(["news"])
   digest = Topic { name: "digest" }
   expect catalog.merge(["offers", "news"], digest) fails :dropped_topic("news", day(5))

@@ -110,7 +110,7 @@ test "refusing an emptied branch reaches all that has since been put beneath its
   expect catalog.decide([no, yes], topic, "email", day(8)) == :accepted(yes)
 }
 
-test "accepting a moved branch lifts the refusal for a subtopic that once left and came back" {
+test "accepting a moved branch lifts an emptied one's refusal for a subtopic that came back" {
   var catalog = with_billing()
   catalog.move("tips", under: "billing", at: day(1))
   catalog.move("receipts", under: "marketing", at: day(2))
@@ -157,7 +157,7 @@ test "a branch that a drop has emptied says so, and when" {
   expect complaint(catalog, "news") == "the topic news was dropped at {day(5)}"
 }
 
-test "so does one that a move has emptied, while its old name says that it was replaced" {
+test "a branch that a move has emptied says so, and its old name says that it was replaced" {
   var catalog = clinic()
   catalog.merge(["account"], Topic { name: "service" })
   catalog.move("tips", under: "marketing", at: day(3))

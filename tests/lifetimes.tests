@@ -468,7 +468,7 @@ fn World.empty(edit self, branch: Str) {
   }
 }
 
-test "so does every name that it has had" (rounds: Rounds, renamed: u8) {
+test "every name that an emptied branch has had works" (rounds: Rounds, renamed: u8) {
   var world = World.after(rounds)
   world.take_step(:rename(renamed))
   for name in world.topics().filter(name => world.old_names.has(name)) {
@@ -478,7 +478,7 @@ test "so does every name that it has had" (rounds: Rounds, renamed: u8) {
   world.expect_old_links_to_work()
 }
 
-test "so does every name of a topic that's dropped" (rounds: Rounds, dropped: [u8; 3]) {
+test "every name that a dropped topic has had works" (rounds: Rounds, dropped: [u8; 3]) {
   var world = World.after(rounds)
   for topic in dropped { world.take_step(:drop(topic)) }
   world.expect_old_links_to_work()

@@ -92,7 +92,7 @@ test "an exception for one source doesn't spread to the other when the merged to
     == :paused(pause)
 }
 
-test "nor does a confirmation of one source" {
+test "a confirmation of one source doesn't spread to the other when the merged topic moves" {
   catalog = help_moved("wellness")
   yes = said(:accept, "all", 1)
   history = [yes, said(:confirm, "tips", 2), said(:confirm, "receipts", 7)]

@@ -200,12 +200,12 @@ test "every history of three acceptances, refusals and confirmations gets the mo
   expect_agreement_on_triples([:accept, :refuse, :confirm], [:all, :strict_a], [:all, :sms])
 }
 
-test "so does every history of three acceptances and confirmations of nested requirements" {
+test "any three acceptances and confirmations of nested requirements get the model's answer" {
   leaf = each(Subject.once_a, Subject.daily)
   expect_agreement_on_triples([:accept, :confirm], [:all, :strict, :once, leaf], [:all])
 }
 
-test "so does every history of three acceptances, pauses and resumes" {
+test "every history of three acceptances, pauses and resumes gets the model's answer" {
   deeds: List<Deed> = [:accept, :pause(2), :pause(3), :pause(4), :resume]
   expect_agreement_on_triples(deeds, [:all, :plain_a], [:all])
 }

@@ -16,7 +16,7 @@ test "a moved topic keeps its default, and the choices about its old branch" {
   expect tips([said(:refuse, "all", 1), yes]) == :accepted(yes)
 }
 
-test "later choices about the old branch don't reach it, and those about the new one do" {
+test "later choices about a moved topic's old branch don't reach it, and those about the new do" {
   yes = said(:accept, "marketing", 6)
   expect tips([said(:refuse, "account", 6)]) == :on_by_default
   expect tips([said(:accept, "account", 6)], "sms") == :off_by_default
@@ -36,7 +36,7 @@ test "a refusal outlasts a move, whatever else the person says afterward" {
   expect tips([no, later]) == :refused(no)
 }
 
-test "an earlier acceptance of the new branch doesn't turn it on" {
+test "an earlier acceptance of the new branch doesn't turn a moved topic on" {
   no = said(:refuse, "all", 1)
   yes = said(:accept, "marketing", 2)
   expect tips([no, yes]) == :refused(no)
@@ -126,7 +126,7 @@ test "branches that keep changing places stay quick to ask about" {
   expect catalog.decide([no], each("tips", "news"), "email", day(50)) == :refused(no)
 }
 
-test "so do branches that are renamed each time" {
+test "branches that keep changing places and names stay quick to ask about" {
   var catalog = shop(), inner: Text = "account", outer: Text = "marketing"
   for round in 1..=30 {
     name = "name {round}"

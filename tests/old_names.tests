@@ -23,7 +23,7 @@ test "the old name of a branch that a topic has left can't turn it on" {
     == :paused(pause)
 }
 
-test "it can still turn it off, and what it said up to the move still counts" {
+test "the old name of a branch that a topic has left can turn it off, and counts up to the move" {
   catalog = with_tips_out_of_admin()
   no = said(:refuse, "account", each(1, 6))
   pause = said(:pause(day(20)), "account", 6)
@@ -60,7 +60,7 @@ test "an old name's refusal or pause reaches what's moved beneath a newcomer" {
   ).is_yes()
 }
 
-test "so does a refusal of a branch that the newcomer's parent has left" {
+test "a refusal of a branch that a newcomer's parent has left reaches what's moved beneath it" {
   var catalog = shop()
   catalog.add_topic(Topic { name: "legal", on_by_default: ["all"] })
   catalog.add_branch(Topic { name: "billing" }, above: "receipts")
@@ -70,7 +70,7 @@ test "so does a refusal of a branch that the newcomer's parent has left" {
   expect catalog.state([said(:refuse, "account", 1)], "billing", "email", day(5)) == :off
 }
 
-test "accepting one source of a merged newcomer doesn't lift that refusal" {
+test "accepting one source of a merged newcomer doesn't lift a refusal by its branch's old name" {
   var catalog = shop()
   catalog.add_topic(Topic { name: "legal", on_by_default: ["all"] })
   catalog.add_topic(Topic { name: "events" })

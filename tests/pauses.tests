@@ -28,7 +28,7 @@ test "a later, shorter pause doesn't cut a long one short" {
   expect shop().decide([long, short], "tips", "email", each(day(3), day(6))) == :paused(long)
 }
 
-test "nor is it cited in place of the long one, for a merged topic or a branch" {
+test "a merged topic or a branch cites a long pause, and not a later, shorter one" {
   var catalog = shop()
   long = said(:pause(day(30)), "tips", 1)
   short = said(:pause(day(5)), "receipts", 2)
@@ -71,7 +71,7 @@ test "a resume of the old branch before a move ends an earlier pause of the new 
   expect catalog.decide([pause], "tips", "email", day(7)) == :paused(pause)
 }
 
-test "a resume of the old branch after a move leaves the topic paused, and one of the topic doesn't" {
+test "a resume of the old branch after a move leaves a topic paused until it's resumed itself" {
   catalog = with_tips_in_marketing()
   pause = said(:pause(day(30)), "account", 1)
   history = [pause, said(:resume, "account", 4), said(:resume, "tips", 8)]

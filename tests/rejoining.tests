@@ -29,7 +29,7 @@ test "accepting a branch is no exception to a refusal within it, for a topic tha
   expect news(catalog, [no, yes, again], on: 8) == :accepted(again)
 }
 
-test "that holds whatever either branch is called, and whenever it was renamed" {
+test "accepting a branch is no exception to a refusal within it, whenever either was renamed" {
   var catalog = with_deals(), deals: Text = "deals", marketing: Text = "marketing"
   renamed_on = each(3, 5, 6)
   for on in [3, 5, 6] {
@@ -45,7 +45,7 @@ test "that holds whatever either branch is called, and whenever it was renamed" 
   expect news(catalog, [no, said(:accept, each("marketing", "promotions"), 2)]) == :refused(no)
 }
 
-test "and for a topic that goes from one part of a split to another" {
+test "accepting a split branch is no exception for a topic that goes from one part to another" {
   var catalog = with_deals()
   homes = Map<Text, Text>.of_pairs([("deals", "sales"), ("news", "letters")])
   catalog.split("marketing", named(["sales", "letters"]), homes)
@@ -54,7 +54,7 @@ test "and for a topic that goes from one part of a split to another" {
   expect news(catalog, [no, said(:accept, "marketing", 2)]) == :refused(no)
 }
 
-test "and for one that joins a branch which has come back" {
+test "accepting a branch is no exception for a topic that joins one which has come back to it" {
   var catalog = with_deals()
   catalog.add_branch(Topic { name: "letters" }, above: "news")
   catalog.move("letters", under: "account", at: day(3))
@@ -84,7 +84,7 @@ test "coming back to a branch keeps its exception to a refusal of one that used 
   expect news(catalog, [said(:refuse, "extras", 1), yes]) == :accepted(yes)
 }
 
-test "an acceptance lifts the refusal once its branch has become the narrower" {
+test "an acceptance lifts a refusal once the accepted branch has become the narrower" {
   var catalog = with_deals()
   catalog.add_topic(Topic { name: "events" }, under: "marketing")
   catalog.move("news", under: "account", at: day(3))

@@ -26,7 +26,7 @@ test "at the same instant a refusal of a source wins, unless the channel is narr
   expect ask(catalog, [no, by_email], "advice", "sms") == :refused(no)
 }
 
-test "so it does for a branch, whose subtopics are still narrower" {
+test "a refusal of a branch wins a tie with its new name, but not with a subtopic" {
   catalog = after_merging(["marketing"], "promotions")
   no = said(:refuse, "marketing", 2)
   history = [no, said(:accept, "promotions", 2), said(:accept, "offers", 2)]
@@ -34,13 +34,13 @@ test "so it does for a branch, whose subtopics are still narrower" {
   expect ask(catalog, history, "news") == :refused(no)
 }
 
-test "a later acceptance of the new name withdraws the refusal for good" {
+test "a later acceptance of a new name withdraws a refusal of the old one for good" {
   sources: List<Str> = if each(true, false) { ["offers", "news"] } else { ["news"] }
   history = [said(:refuse, "news", 1), said(:accept, "digest", 3)] + off_and_on()
   expect ask(after_merging(sources, "digest"), history, "digest") == :accepted(off_and_on()[1])
 }
 
-test "so it does for a branch, through any number of merges" {
+test "accepting a branch's new name withdraws a refusal for good, through any number of merges" {
   var catalog = after_merging(["marketing"], "promotions")
   if each(false, true) {
     catalog.merge(["promotions", "account"], Topic { name: "updates" })
@@ -71,7 +71,7 @@ test "an acceptance by an old name doesn't lift a refusal by the new one" {
     == :refused(no)
 }
 
-test "the new name withdraws the refusal for a topic that has come back, from then on" {
+test "a branch's new name withdraws a refusal of the old for a topic once that has come back" {
   var catalog = clinic(), account: Text = "account"
   renamed_on = each(2, 4, 5)
   for on in [2, 4, 5] {
@@ -88,7 +88,7 @@ test "the new name withdraws the refusal for a topic that has come back, from th
   expect ask(catalog, [no, said(:accept, "admin", 3)], "tips") == :refused(no)
 }
 
-test "it doesn't for one that had left that source, until it's moved back in" {
+test "a merged branch withdraws no refusal of a source that a topic left, until it's moved back" {
   var catalog = clinic()
   catalog.move("tips", under: "marketing", at: day(3))
   catalog.merge(["account", "marketing"], Topic { name: "personal" })
@@ -103,7 +103,7 @@ test "it doesn't for one that had left that source, until it's moved back in" {
   expect ask(catalog, [no, early, late], "tips") == :accepted(late)
 }
 
-test "nor for what's moved beneath such a topic" {
+test "a merged branch withdraws no refusal of a source for what's moved beneath a topic that left" {
   var catalog = clinic()
   catalog.add_branch(Topic { name: "help" }, above: "tips")
   catalog.move("help", under: "marketing", at: day(3))

@@ -22,14 +22,14 @@ test "refusing a renamed branch that's been emptied reaches what left before the
   expect catalog.decide(history, "receipts", "email", day(8)) == :refused(no)
 }
 
-test "so does pausing it" {
+test "pausing a renamed branch that's been emptied reaches what left before the renaming" {
   catalog = renamed_and_emptied()
   pause = said(:pause(day(9)), "account", 6)
   expect catalog.decide([pause], "tips", "email", day(8)) == :paused(pause)
   expect catalog.decide([pause], "tips", "email", day(9)) == :on_by_default
 }
 
-test "an earlier refusal doesn't, and nor does its successor's name or an acceptance" {
+test "an early refusal, the new name or an acceptance misses what left before a renaming" {
   catalog = renamed_and_emptied()
   no = each(said(:refuse, "account", 4), said(:refuse, "admin", 6))
   expect catalog.decide([no], "tips", "email", day(7)) == :on_by_default
@@ -61,7 +61,7 @@ test "a split branch is emptied along with the last of its parts" {
   expect catalog.decide([no], each("receipts", "alerts"), "email", day(8)) == :refused(no)
 }
 
-test "that holds through any number of replacements" {
+test "a branch is emptied along with its last successor, through any number of replacements" {
   var catalog = split_up()
   catalog.merge(["billing", "security"], Topic { name: "admin" })
   catalog.merge(["admin"], Topic { name: "profile" })
@@ -100,7 +100,7 @@ test "an emptied name turns nothing on, even if a move had ranked it above a bro
   expect catalog.decide(history, "news", "email", day(7)) == :paused(pause)
 }
 
-test "accepting a moved branch lifts the refusal for a subtopic that came back after a renaming" {
+test "accepting a moved branch lifts an emptied one's refusal for what came back after a renaming" {
   var catalog = shop()
   catalog.add_branch(Topic { name: "billing" }, above: "receipts")
   catalog.move("tips", under: "marketing", at: day(2))

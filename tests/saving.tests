@@ -148,7 +148,7 @@ test "a refusal holds nothing back if it's dated after the save, or not after th
     == Save { entries: [said(:accept, "news", 7, "email"), said(:accept, "tips", 7, "sms")] }
 }
 
-test "nor does one that has been lifted again" {
+test "a refusal since the screen holds nothing back if it has been lifted again" {
   catalog = clinic()
   screen = catalog.show([], day(5))
   history = [said(:refuse, "all", 6), said(:accept, "news", 6)]
@@ -166,7 +166,7 @@ test "a box that was shown ticked is held back, whatever has turned it off" {
     == Save { entries: [said(:refuse, "all", 7)], held_back: scopes(["tips by email"]) }
 }
 
-test "so is one that has become off by default" {
+test "a box that was shown ticked is held back if it has become off by default" {
   var catalog = clinic()
   catalog.add_branch(Topic { name: "care", confirmation: :once }, above: "health")
   screen = catalog.show([], day(5))

@@ -38,7 +38,7 @@ test "refusing one source cancels a confirmation of the merged topic, on that ch
   expect catalog.decide(history, "advice", "sms", day(5)) == :confirmed(again, second)
 }
 
-test "an earlier confirmation of the other source still counts, behind the one that it cancels" {
+test "an earlier confirmation of one source counts when that of the merged topic is canceled" {
   yes = said(:accept, "health", 1)
   confirmation = said(:confirm, "health", 2)
   canceled = said(:confirm, "advice", 3)
@@ -53,7 +53,7 @@ test "a confirmation of one source outlasts a refusal of the other" {
   expect with_advice().decide(history, "advice", "email", day(5)) == :confirmed(yes, confirmation)
 }
 
-test "what replaces a merged topic, or is added beneath it, loses its confirmation too" {
+test "refusing a source cancels confirmations of what replaces a merged topic or goes beneath it" {
   var catalog = with_advice()
   catalog.split("advice", named(["hints", "guides"]))
   catalog.add_topic(Topic { name: "videos" }, under: "guides")
@@ -64,7 +64,7 @@ test "what replaces a merged topic, or is added beneath it, loses its confirmati
   expect not is_canceled(catalog, "hints", "advice", "guides")
 }
 
-test "a further merge neither restores that confirmation nor costs one" {
+test "a further merge neither restores a canceled confirmation nor costs one" {
   var catalog = with_advice()
   catalog.merge(["advice", "receipts"], Topic { name: "help" })
   expect is_canceled(catalog, "help", "advice", "tips")
@@ -161,7 +161,7 @@ test "a confirmation by a name that was retired before the topic came is like th
   expect catalog.decide(history, "legal", "email", day(7)).is_yes() == (name == "health")
 }
 
-test "so is one of a merged branch that just one source came from" {
+test "a confirmation of a merged branch that just one source came from is like that source's own" {
   var catalog = shop()
   catalog.merge(["account"], Topic { name: "admin", confirmation: :once })
   catalog.move("tips", under: "marketing", at: day(3))

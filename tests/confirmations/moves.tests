@@ -27,14 +27,14 @@ test "confirming a topic's old branch doesn't meet a requirement of its new one"
   expect is_confirmed_by(catalog, "tips", "health", on: 6)
 }
 
-test "nor does confirming a former name of the old branch" {
+test "confirming a former name of a topic's old branch doesn't meet a requirement of its new one" {
   var catalog = pharmacy()
   catalog.merge(["account"], Topic { name: "admin" })
   catalog.move("tips", under: "health", at: day(5))
   expect not is_confirmed_by(catalog, "tips", each("account", "admin"), on: each(2, 6))
 }
 
-test "nor does it meet a requirement that came after the topic left" {
+test "confirming a topic's old branch doesn't meet a requirement that came after the topic left" {
   var catalog = shop()
   catalog.move("tips", under: "marketing", at: day(5))
   catalog.add_branch(Topic { name: "partners", confirmation: :once }, each("tips", "marketing"))
@@ -53,7 +53,7 @@ fn with_research(labs_left_on: Int) -> Catalog {
   catalog
 }
 
-test "nor one that a later branch brings from there, even if that left on the same day" {
+test "confirming an old branch doesn't meet a requirement that a later one brings from there" {
   var catalog = with_research(labs_left_on: each(5, 3))
   yes = said(:accept, "health", 1)
   first = said(:confirm, "health", 2)
@@ -66,7 +66,7 @@ test "nor one that a later branch brings from there, even if that left on the sa
   expect catalog.decide(history, "diet", "email", day(8)) == :confirmed(yes, second)
 }
 
-test "nor does it come to count when a subtopic moves on" {
+test "a confirmation of an old branch doesn't come to count when a subtopic moves on" {
   var catalog = pharmacy()
   catalog.add_branch(Topic { name: "billing" }, above: "receipts")
   catalog.move("billing", under: "health", at: day(4))
@@ -109,7 +109,7 @@ test "a confirmation of an old branch still meets the requirements that were abo
   expect is_confirmed_by(catalog, "refills", "medicine")
 }
 
-test "it does so even if the old branch got its requirement by a move of its own" {
+test "a confirmation of an old branch meets a requirement that it got by a move of its own" {
   var catalog = pharmacy()
   catalog.merge(["health"], Topic { name: "wellness" })
   catalog.move("account", under: "wellness", at: day(1))
@@ -141,7 +141,7 @@ test "a requirement that a branch inherited holds for what's moved beneath a new
   expect_tips_to_need_confirmation(catalog)
 }
 
-test "so does a requirement that the branch kept when it moved" {
+test "a requirement that a moved branch kept holds for what's moved beneath a newcomer to it" {
   var catalog = pharmacy()
   catalog.add_branch(Topic { name: "medicine" }, above: "refills")
   catalog.move("medicine", under: "all", at: day(2))
@@ -161,7 +161,7 @@ test "a confirmation from before a move doesn't count just because the branch wa
     == :off_by_default
 }
 
-test "nor because the branch brought its requirement from elsewhere" {
+test "a confirmation from before a move doesn't meet a requirement that the new branch brought" {
   var catalog = pharmacy()
   catalog.add_branch(Topic { name: "medicine" }, above: "refills")
   catalog.move("medicine", under: "all", at: day(3))
@@ -170,7 +170,7 @@ test "nor because the branch brought its requirement from elsewhere" {
   expect is_confirmed_by(catalog, "tips", "medicine", on: 6)
 }
 
-test "nor does a renaming let in an acceptance from before the topic joined a broader branch" {
+test "a renaming doesn't let in an acceptance from before a topic joined a broader branch" {
   var catalog = pharmacy()
   catalog.add_branch(Topic { name: "care" }, above: "health")
   catalog.merge(["health"], Topic { name: "wellness" })
@@ -190,7 +190,7 @@ test "a branch that can confirm a topic still can once it's been renamed" {
   expect is_confirmed_by(catalog, "refills", each("help", "support"), on: 4)
 }
 
-test "nor does it stop that branch from confirming a topic" {
+test "a move within a merged branch doesn't stop that branch from confirming a topic" {
   var catalog = shop()
   catalog.add_topic(Topic { name: "health", confirmation: :once })
   catalog.add_topic(Topic { name: "diet" }, under: "health")

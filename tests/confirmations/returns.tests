@@ -29,13 +29,13 @@ test "a topic that comes back is confirmed along with its branch" {
   expect not is_confirmed_by(catalog, "tips", each("all", "marketing"), on: each(3, 4))
 }
 
-test "so it is if that branch has been renamed, by today's name" {
+test "a topic that comes back to a renamed branch is confirmed by today's name" {
   catalog = with_tips_back()
   expect is_confirmed_by(catalog, "tips", each("wellness", "account", "tips"), on: 4)
   expect not is_confirmed_by(catalog, "tips", "health", on: 4)
 }
 
-test "a confirmation from before it left counts, and one from while it was away doesn't" {
+test "a confirmation from before a topic left counts, and one from while it was away doesn't" {
   catalog = with_tips_back()
   expect is_confirmed_by(catalog, "tips", each("health", "wellness", "account"), on: 2)
   expect not is_confirmed_by(catalog, "tips", each("wellness", "account"), on: 3)
@@ -43,7 +43,7 @@ test "a confirmation from before it left counts, and one from while it was away 
   expect catalog.decide(history, "receipts", "email", day(5)).is_yes()
 }
 
-test "it can come back beneath any branch that replaced the one that it left" {
+test "a topic can come back beneath any branch that replaced the one that it left" {
   var catalog = with_tips_away()
   catalog.add_topic(Topic { name: "legal" })
   catalog.add_topic(Topic { name: "terms" }, under: "legal")
@@ -55,7 +55,7 @@ test "it can come back beneath any branch that replaced the one that it left" {
   expect is_confirmed_by(catalog, "tips", each("personal", under), on: 4)
 }
 
-test "a branch that brings it back confirms it, from then on" {
+test "a branch that brings a topic back confirms it, from then on" {
   var catalog = with_tips_away()
   catalog.move("marketing", under: "account", at: day(4))
   expect is_confirmed_by(catalog, "tips", each("health", "account", "marketing"), on: 5)
@@ -67,7 +67,7 @@ test "a branch that brings it back confirms it, from then on" {
   )
 }
 
-test "so do the names that come between them later, but only after the return" {
+test "names that later come between a topic and its requirement confirm it after its return" {
   var catalog = with_tips_back()
   catalog.merge(["wellness"], Topic { name: "care" })
   catalog.add_branch(Topic { name: "personal" }, above: "account")
@@ -76,7 +76,7 @@ test "so do the names that come between them later, but only after the return" {
   expect not is_confirmed_by(catalog, "tips", name, on: 3)
 }
 
-test "the confirmation outlasts further moves" {
+test "a confirmation that follows a topic's return outlasts further moves" {
   var catalog = with_tips_back()
   catalog.add_branch(Topic { name: "billing" }, above: "receipts")
   catalog.move("account", under: each("wellness", "all"), at: day(5))
@@ -84,7 +84,7 @@ test "the confirmation outlasts further moves" {
   expect is_confirmed_by(catalog, "tips", each("wellness", "account"), on: 4)
 }
 
-test "a branch that it was in between two returns doesn't confirm it" {
+test "a branch that a topic was in between two returns doesn't confirm it" {
   var catalog = with_tips_back()
   catalog.move("tips", under: "marketing", at: day(4))
   catalog.move("tips", under: "account", at: day(6))
@@ -92,7 +92,7 @@ test "a branch that it was in between two returns doesn't confirm it" {
   expect is_confirmed_by(catalog, "tips", each("account", "wellness"), on: each(4, 7))
 }
 
-test "nor does a newcomer's old branch, when it joins a branch that has come back" {
+test "a newcomer's old branch doesn't confirm it when it joins a branch that has come back" {
   var catalog = shop()
   catalog.add_branch(Topic { name: "deals" }, above: "offers")
   catalog.add_branch(Topic { name: "health", confirmation: :once }, above: "marketing")
@@ -104,7 +104,7 @@ test "nor does a newcomer's old branch, when it joins a branch that has come bac
   expect is_confirmed_by(catalog, "tips", each("deals", "marketing", "wellness"), on: 6)
 }
 
-test "it meets just that requirement, for as long as it allows and until a refusal" {
+test "a confirmation after a return meets just its own requirement, until expiry or a refusal" {
   var catalog = shop()
   catalog.add_branch(Topic { name: "trials", confirmation: :once }, above: "account")
   catalog.add_branch(Topic { name: "health", confirmation: :good_for(48h) }, above: "trials")
@@ -122,7 +122,7 @@ test "it meets just that requirement, for as long as it allows and until a refus
     == :unconfirmed(again)
 }
 
-test "coming back to a branch lets an old confirmation of it meet a requirement that came meanwhile" {
+test "coming back to a branch lets its old confirmation meet a requirement that came meanwhile" {
   var catalog = clinic()
   for topic in named(["diet", "sleep"]) { catalog.add_topic(topic, under: "health") }
   catalog.move("diet", under: "all", at: day(3))
