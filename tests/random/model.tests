@@ -3,7 +3,7 @@
 // is a path, so "is beneath" is "starts with".
 
 import consent { Act, Catalog, Decision, Entry, Topic }
-import ./samples { day }
+import ../samples { day }
 
 table Subject | path: Str {
   all         | "/"
