@@ -3,8 +3,9 @@
 
 import consent { Act, Catalog, Decision, Entry, Form, Row, Save, Scope, Screen, Ticks, Topic }
 import json
-import ./lifetimes { Rounds, World, pick }
-import ./samples { day, said }
+import ../samples { day, said }
+import ./plumbing { pick }
+import ./steps { Rounds, world_after }
 
 // Days are counted from the screen, which is saved on day 2, so ties are common.
 type Offset = Int where -1 <= it <= 3
@@ -26,7 +27,7 @@ type Visit { catalog: Catalog, history: List<Entry>, screen: Screen, form: Form,
 const channels: List<Text> = ["all", "email", "phone", "sms", "push"]
 
 fn Visit.new(rounds: Rounds, plan: Plan) -> Visit {
-  world = World.after(rounds)
+  world = world_after(rounds)
   var catalog = copy world.catalog
   catalog.add_topic(Topic { name: "health", confirmation: :good_for(24h) })
   names = ["health"] + world.used_names
