@@ -1,7 +1,10 @@
 # consent
-A Stet package that decides whether a person wants a message, from their dated choices about trees of topics and channels. It cites the choice that's responsible, shows each branch as on, off or mixed, shows and saves a settings screen, and carries choices across when topics are split, merged, moved or dropped. It stores nothing and reads no clock.
+This Stet package tells you whether a person wants a message. You describe your topics and channels as two trees, and keep a list of the dated choices that each person has made. The package answers yes or no for a topic, a channel and a time, and cites the choice that's responsible. It can also show and save a settings screen, and it keeps people's choices working when you reorganize your topics. It stores nothing and reads no clock.
 
-Add it with `stet add DIR my/consent`, where DIR is this folder.
+Read [Limits](#limits) before you build a settings page or reorganize topics that people already get.
+
+## Asking whether to send
+Make a project with `stet new myapp tool empty`. In it, run `stet add DIR my/consent`, where DIR is this package's folder. Then put this in src/main.stet, and run it with `stet run`.
 
 ```stet
 import my/consent { Catalog, Entry, Topic }
@@ -25,31 +28,38 @@ fn main() {
   }
 }
 ```
-This prints `releases: true, because of releases` and `events: false, because of updates`. examples/newsletter.stet is a longer demo, and examples/newsletter.txt is what it prints.
+This person turned off all updates, and then turned releases back on. Events were added afterward, and the refusal covers them too. So the program prints:
+```
+releases: true, because of releases
+events: false, because of updates
+```
+For a longer demo, run `stet run examples/newsletter.stet` in this folder.
 
-## Histories
-A history is a list of entries in any order, which you keep. An `Entry` can be written as JSON. It names a topic and a channel, each a leaf or a branch, and both trees have the root `"all"`.
+### Histories
+A history is a list of entries in any order. You store it, and an `Entry` can be written as JSON. Each entry names a topic and a channel, which may be leaves or branches. Both trees have the root `"all"`.
 
 | Act | What it does |
 |-|-|
-| `:refuse` | Turns off everything beneath, and cancels the earlier acceptances and confirmations there. |
-| `:accept` | Turns on everything beneath, except what was refused more specifically. |
-| `:confirm` | Backs up an acceptance of a topic whose `confirmation` is `:once` or `:good_for(duration)`. Such a topic, and all beneath it, is never on by default. |
-| `:pause(until)` | Silences everything beneath for a time, and changes no choice. |
-| `:resume` | Ends earlier pauses for what it names. |
+| `:refuse` | It turns off everything beneath, and cancels the earlier acceptances and confirmations there. |
+| `:accept` | It turns on everything beneath, except what was refused more specifically. |
+| `:confirm` | It backs up an acceptance of a topic whose `confirmation` is `:once` or `:good_for(duration)`. Such a topic, and all beneath it, is never on by default. |
+| `:pause(until)` | It silences everything beneath for a time, and changes no choice. |
+| `:resume` | It ends earlier pauses for what it names. |
 
 With no choice to go by, a topic is on for the channels in its `on_by_default`, or else in that of the nearest topic above it that has one. NOTES.md settles ties and other fine points.
 
-## Questions
-| Call | What it returns |
+### Questions
+| Call | What it does |
 |-|-|
-| `decide(history, topic, channel, now)` | A `Decision`, which has `is_yes()` and `cited()`, and prints as a sentence. A branch gets a yes only if all beneath it does. |
-| `state(history, topic, channel, now)` | `:on`, `:off` or `:mixed`. |
-| `topic_overview(history, channel, now)` | The name, depth and state of every topic, in the order of an outline. `channel_overview` does the same for a topic's channels. |
-| `check_entry(entry)` | Nothing. Call it before you store an entry, since every question fails on a history with an unknown name, which may be a misspelled refusal. |
+| `decide(history, topic, channel, now)` | It returns a `Decision`, which has `is_yes()` and `cited()`, and prints as a sentence. A branch gets a yes only if all beneath it does. |
+| `state(history, topic, channel, now)` | It returns `:on`, `:off` or `:mixed`. |
+| `topic_overview(history, channel, now)` | It lists the name, depth and state of every topic, in the order of an outline. `channel_overview` does the same for a topic's channels. |
+| `check_entry(entry)` | It fails if an entry has an unknown name. Call it before you store one. Every question fails on a history with such a name, since it may be a misspelled refusal. |
+
+A call that fails gives a `Problem`, and changes nothing.
 
 ## Settings screens
-Build a settings page on `show` and `save`. The overviews say what would be sent, so they show a paused or unconfirmed topic as off.
+Build a settings page on `show` and `save`. A box is one leaf topic on one leaf channel, and it's ticked unless it's refused or off by default. The overviews don't suit such a page, because they say what would be sent, and so show a paused or unconfirmed topic as off.
 
 ```stet
 import json
@@ -85,57 +95,65 @@ fn main() {
 ```
 This shows `all` as mixed, marketing and its topics as ticked, and health as unticked. It then prints `refuse marketing`, `accept offers`, `accept health` and `please confirm health`.
 
-A box is one leaf topic on one leaf channel. It's ticked unless it's refused or off by default.
-
-| Call | What it returns |
+| Call | What it does |
 |-|-|
-| `catalog.show(history, now)` | A `Screen`, with its time `at`, the outlines `topics` and `channels`, and `boxes`, each with its `scope`, its `decision` and `is_ticked()`. It fails only on a history with an unknown name. |
-| `screen.ticks(topic, channel)` | `:ticked`, `:unticked` or `:mixed`, for the boxes beneath. It fails on a name that isn't on the screen. |
-| `screen.ticked()` | The ticked boxes, which are what an unchanged form lists. |
-| `catalog.save(history, screen, form, now)` | A `Save`, with the `entries` for you to store, and the boxes that were `held_back` or are `to_confirm`. |
+| `catalog.show(history, now)` | It returns a `Screen`, with its time `at`, the outlines `topics` and `channels`, and `boxes`. Each box has its `scope`, its `decision` and `is_ticked()`. |
+| `screen.ticks(topic, channel)` | It returns `:ticked`, `:unticked` or `:mixed`, for the boxes beneath. It fails on a name that isn't on the screen. |
+| `screen.ticked()` | It returns the ticked boxes, which are what an unchanged form lists. |
+| `catalog.save(history, screen, form, now)` | It returns a `Save`, with the `entries` for you to store, and the boxes that were `held_back` or are `to_confirm`. |
 
-A form lists every box that's ticked, and any stops. The entries are dated `now`, with the stops first, in the form's order, and then the boxes, in the screen's. Anything that's listed twice counts once.
-- A stop is a refusal by its own names, so it covers topics that are added later. A box that it names exactly counts as unticked.
-- A box that was shown ticked and is now unticked is refused, unless a stop turns it off.
-- A ticked box is accepted if it was shown unticked, or if a stop reaches it. No other box gets an entry.
-- An acceptance is held back if the history has the box unticked at `now`, and it either was shown ticked or is reached by a refusal that's dated after the screen, and not after `now`.
-- An accepted box is listed to confirm if it's then unconfirmed or expired. A stop cancels confirmations, as any refusal does.
-
-A save fails on the first of these: `:not_after_screen`, `:trees_changed`, `:not_a_box`, `:unknown_stop`, and an `:unknown_topic` or `:unknown_channel` in the history. After `:trees_changed`, show a new screen.
-
-**A screen's time and decisions are trusted,** so keep its JSON where the browser can't change it. Store a save's entries in the transaction that read the history, or an unsubscribe that arrives in between isn't seen.
-
-**For a box that was shown unticked, a refusal's date decides whether it holds the box back,** whenever it was stored. So if one is stored after the screen was shown but isn't dated after it, as with a coarse clock or a late import, ticking the box lifts it.
-
-Showing or saving 100,000 boxes takes 0.1 to 0.4 s on a history of 100 entries. As with an overview, the time grows with the boxes times the entries, and each stop counts as an entry.
+A form lists every box that's ticked, and any stops. A stop is a refusal of a topic and a channel, so it also covers topics that are added beneath them later. A save refuses what was unticked, and accepts what was newly ticked or is ticked beneath a stop. It holds back an acceptance if the box has been turned off since the screen was shown. If it fails with `:trees_changed`, show a new screen.
 
 ## Reorganizing
-Histories are never rewritten. The catalog remembers where each topic came from, so build it by making the same calls in the same order each time, and add each change at the end. A replaced name is retired and can't be used again, but entries may still name it, so old unsubscribe links keep working. Once a topic has left a branch, that branch's old names can only turn it off. A call that fails gives a `Problem`, and changes nothing.
+Histories are never rewritten. The catalog remembers where each topic came from, so build it by making the same calls in the same order each time, and add each change at the end.
 
 | Call | What it does |
 |-|-|
-| `split(source, parts, homes)` | Each part starts with all of the source's choices. For a branch, `homes` says which part gets each subtopic, and a split that leaves a part without one fails with `:empty_part`. A wholly new topic is added with `add_topic`, and not split off. |
-| `merge(sources, into)` | Merges siblings. Leaves become one that's on only where all of them were, and branches pool their subtopics. To merge topics from different branches, move them together first. Merging one topic alone renames it. The new name is no narrower than the old ones. |
-| `move(topic, under, at)` | Moves a topic into another branch. `at` is when people begin to see the new tree, since later choices about the old branch don't reach the topic while that branch exists. |
-| `add_branch(branch, above)` | Starts a new branch above a topic. |
-| `drop(topic, at)` | Drops a topic that's no longer sent, with all that's beneath it. `at` is when it closes. |
+| `split(source, parts, homes)` | It replaces a topic with parts that each start with all of its choices. For a branch, `homes` says which part gets each subtopic, and each part has to get one. Add a wholly new topic with `add_topic` instead. |
+| `merge(sources, into)` | It replaces siblings with one topic, or renames a single one. Leaves become one that's on only where all of them were, and branches pool their subtopics. To merge topics from different branches, move them together first. |
+| `move(topic, under, at)` | It moves a topic into another branch. `at` is when people begin to see the new tree. The topic keeps its default, and the choices that were made about its old branch up to then. |
+| `add_branch(branch, above)` | It starts a new branch above a topic. |
+| `drop(topic, at)` | It drops a topic that's no longer sent, with all that's beneath it. `at` is when it closes. |
 
-What's dropped is gone at once from every overview and screen, whatever time they're for, and a branch goes by the topics that remain. A screen that had it can't be saved. A question about it, or a change to it, fails with `:dropped_topic(name, at)`, which helps you find a sender that still uses it. Its name can't be used again, ticked or stopped, but entries of any date may still name it. A drop fails on the root, on a name that's unknown, retired or dropped, and with `:last_topic` if it would leave nothing but the root.
+A new topic inherits its sources' defaults unless it has its own, and always inherits their need for confirmation.
 
-Moves and drops go in one order of dates, and may share a date. One that's dated before the last of either fails with `:out_of_order`, or with `:before_last_move` if both are moves and no drop has the last one's date.
+A topic that's split, merged or dropped is retired, and so is a branch that a move or a drop leaves empty. Entries may still name a retired topic, so old unsubscribe links keep working, but its name can't be used again. A question about it, or a change to it, fails with `:retired_topic(name)`, `:dropped_topic(name, at)` or `:emptied_topic(name, at)`, which helps you find a sender that still uses it.
 
-A branch that a move leaves empty is retired too. A refusal or a pause that names it, dated after that move, reaches every topic that was ever moved out of it, all beneath those, and whatever replaces them. Accepting such a topic later lifts the refusal, and accepting its new branch doesn't. An acceptance, a confirmation or a resume that names the emptied branch after that move reaches nothing. A branch that a drop leaves empty is retired in the same way, at the drop's date, and a dropped branch counts as emptied too. A question about an emptied branch, or a change to it, fails with `:emptied_topic(name, at)`, which has the date of that move or drop. A name that was split or merged fails with `:retired_topic`, even once its successors are emptied.
+## Limits
+### On a settings page
+- **The page has to untick the boxes beneath a stop.** A box that's still ticked is saved as an exception to the stop, so "stop everything" would accept each of them again.
+- **A screen's time and decisions are trusted,** so keep its JSON where the browser can't change it.
+- **A save only sees the history that you give it.** Store its entries in the transaction that read the history, or an unsubscribe that arrives in between is missed.
+- **A refusal counts by its date, and not by when it was stored.** With a coarse clock or a late import, one may be stored after a screen was shown and not be dated after it. Ticking a box that was shown unticked then lifts it.
 
-A branch that was split or merged counts as emptied once every branch that replaced it has been emptied, through any number of replacements, at the date of the move or drop that empties the last. Its name gains no reach over topics that were only in another source of a merge, and its successors' names gain none at all. **Until then, its name doesn't reach the topics that left it before it was replaced,** so an old unsubscribe link misses those for as long as any successor is in use.
+### When you reorganize
+- **A requirement that you give to a replacement is a new one.** If you rename or split a topic and repeat its `confirmation`, everyone is unconfirmed until they confirm the new topic. Leave the setting out to keep both the requirement and the confirmations.
+- **Dropping a topic's only subtopic retires that topic,** even if it used to be a leaf that you still send. It leaves the overviews, questions about it fail, and its name stays taken. So add a trial topic beside a leaf and not beneath it, or add another subtopic before the drop.
+- **A resume goes by where a topic was at its date.** A resume of the old branch before a move ends even an earlier pause of the new branch. One after the move doesn't reach the topic, which stays paused until the pause ends or the topic is resumed by its own name or its new branch's.
+- **A move can cancel a confirmation.** If the person refused the new branch after they confirmed the topic, it becomes unconfirmed, even if they had withdrawn that refusal. Ask them to confirm it again.
+- **An old unsubscribe link can miss a topic that has left its branch.** A later refusal by the name that the branch had at the move doesn't reach that topic, unless the branch has been emptied or dropped by then. If the branch was split or merged after the topic left, that takes emptying or dropping every successor.
+- **A question about the past uses today's trees.** A topic is gone from every overview and screen as soon as you drop it, even if the drop's date is still ahead.
 
-**A move's date is trusted.** If it's earlier than people really saw the new tree, refusals of the old branch that were made in between can miss the moved topic. So is a drop's: a branch that it empties doesn't reach the topics that had left until that date has passed.
+### The dates of moves and drops
+- **Moves and drops go in one order of dates.** So after a drop that's dated ahead, each move or drop with an earlier date fails with `:out_of_order`. To avoid that, make the call on the day that the topic closes.
+- **A drop's date has effects of its own.** A branch that it drops or empties reaches the topics that had left it from that date on. So a backdated drop lets a refusal that's already stored turn off a topic that was on. With a drop that's dated ahead, the refusals up to its date never reach those topics.
+- **A move's date is trusted.** If it's earlier than people really saw the new tree, refusals of the old branch that were made in between can miss the moved topic.
 
-A new topic inherits its sources' defaults unless it has its own, and always inherits their need for confirmation. A moved topic keeps its default, whatever default is given to a branch that replaces its new one, or that's added directly above either.
+### Two known wrong answers
+In both, someone who should get a yes gets a no.
+- **Two moves at the same instant can lose an acceptance.** Say that a person refused deals and later accepted marketing, which holds both deals and news. If you move deals out of marketing and then news into deals, with one date, news is `:refused`, citing deals. To avoid it, date the second move at least 1 ms later. To mend it, rebuild the catalog with those dates, or have the person accept the topic by name.
+- **Moving one part of a split beneath the other can lose a confirmation or an acceptance** that names the branch which was split. A moved topic that was on is then `:unconfirmed`, or is `:refused` by a refusal that had been lifted. To avoid it, merge the parts or put them side by side in a new branch. Moving the part back doesn't mend it, so have the person confirm or accept the topic by name.
 
-A decision takes about 4 µs on a history of 100 entries, and 10 ms on one of 100,000. Splitting a topic and merging the parts again doubles the time and memory for that topic. Ten such rounds made a decision take 2 ms, and sixteen and a move took over 1 GB. Moves add up too: among 20 branches, 100 random moves and renamings of whole branches take under 0.1 s, and 400 take 15 to 20 s. A move that empties a branch looks at every topic, which takes about 0.3 ms for 10,000, and does so again for each former name that it empties. Emptying a branch that had been renamed 300 times, with 100 topics, took 3 s. A drop takes such a look for each topic that it drops, so one of 10,000 takes 0.2 ms, and a branch of 9,900 takes 3 s.
+### Speed and memory
+- A decision takes about 5 µs on a history of 100 entries, and 10 ms on one of 100,000.
+- An overview, a screen or a save takes time in proportion to the boxes times the entries, and each stop counts as an entry. For 100,000 boxes that's 0.1 to 0.4 s with 100 entries, and over a minute with an entry for every box.
+- Splitting a topic and merging the parts again doubles the time and memory for that topic. Ten such rounds made a decision take 3 ms, and sixteen and a move took over 1 GB. Moving a sub-branch up beside its parent and merging the two costs at least as much.
+- Moves add up. Among 20 branches, 100 random moves and renamings of whole branches take under 0.1 s, and 400 take 15 to 20 s.
+- Emptying a branch looks at every topic, which takes about 0.3 ms for 10,000, and does so again for each former name that it empties. Emptying a branch of 100 topics that had been renamed 300 times took 3 s.
+- A drop takes such a look for each topic that it drops, so dropping a branch of 9,900 topics takes 3 s. You pay for every change each time that you build the catalog.
 
 ## What's proved
-These hold for every history and time, and every catalog that the calls above can build, on calls that return. src/guarantees.stet, src/promises.stet, src/reasons.stet, src/dropping.stet and src/settings_proof.stet have the exact terms.
+In short, it's proved that a refusal or a pause turns off all that's beneath it, that nothing which needs a confirmation is sent without one, and that reorganizing lifts no refusal. The statements below give the conditions. They hold for every history and time, and every catalog that the calls above can build, on calls that return. The exact terms are the claims on those calls, and in src/guarantees.stet and src/settings_proof.stet.
 
 **What an entry reaches**
 - Both trees stay trees, and a question about a branch covers all of its leaves and no others.
@@ -163,7 +181,7 @@ These rules start from the entries, defaults and requirements that reach a topic
 - Once a move or a drop empties a branch, or it's dropped, a later refusal or pause that names it turns off each topic that was ever in it, and whatever replaces those, until an acceptance or a resume reaches them. Its later acceptances, confirmations and resumes reach nothing, and no later entry that names it turns a no into a yes. All of that outlasts further changes.
 - The same holds for each former name of that branch, once the last topic that has had it is emptied or dropped.
 - A drop that succeeds drops the topic and all beneath it, and nothing else. Every other leaf remains, and no branch becomes a leaf. One that fails changes nothing.
-- What's dropped stays dropped. Every question about it fails, and it's in no overview of topics and on no new screen.
+- What's dropped stays dropped, with the same date. Every question about it fails, and it's in no overview of topics and on no new screen.
 - A drop lifts no refusal of a topic that remains. For a person with no entry after the drop's date, every other leaf also keeps its yes or no, at every time.
 
 **Settings screens**
@@ -178,18 +196,19 @@ While a move's or a drop's date is still ahead, these are only tested.
 - A box that was shown ticked and then unticked is refused once the entries are stored, provided that no acceptance by a retired name is dated at the very instant of the save.
 
 ## What's only tested
-- That a change rearranges the tree as it was asked to, retires just the branches that it empties, and is refused just when it should be, changing nothing. That includes a split that leaves a part empty.
-- Which problem a dropped, emptied or replaced name gives, and its date. That a dropped name can't be used again, reorganized, ticked or stopped, that a screen which had it can't be saved, and that the other leaves keep their reasons as well as their answers.
-- Which former names a topic has had, and that such a name gains no reach before it's emptied, or over what was never in it.
-- Which topics count as merged, and that a confirmation of one source outlasts a refusal of another.
-- For an entry that's dated up to the last move or drop, or names a retired or dropped topic: what else it reaches, and which others it counts as narrower than. That includes which acceptances lift a refusal of an old or emptied branch, and that a retired name can't turn on a topic that has left, or lift a narrower refusal. It also includes that accepting a branch which a topic has come back to is no exception to a refusal of a narrower one that it joins.
-- That accepting a merged topic withdraws a refusal of a source for good, and for which moved topics. That a part of a split is narrower than its source.
-- Which requirements a confirmation of an old branch can meet, that one of a new branch has to come after the move, that a topic which comes back is confirmed with its branch, and that the subtopics of a new or replaced branch get its requirement.
-- That a topic has the default that it was given, and which default it has after a reorganization, as when the branch that it was moved into is replaced.
-- That acceptances, confirmations and the pauses of a former branch or source survive a reorganization.
-- Which leaf's reason and entry speak for a branch, which place's for a moved topic, which entry is cited in a tie or among nested requirements, and the order of an overview's rows.
-- That what was newly ticked is ticked once its acceptance is stored, and that a box that was left alone keeps its reason too. The rules about new refusals, boxes left alone and unticked boxes, for the saves that their proofs leave out, such as one dated up to the last move or drop.
-- A screen's outlines, its order and `ticks`. The order of a save's lists, that nothing is in one twice, which boxes are to be confirmed, and when a save fails. That a box gets no refusal if a stop turns it off, and that one which has become off by default is held back.
-- That calls return. Lookups of the catalog's own names are checked at run time, and would panic.
+The tests compare whole answers and random saves with plain models, and random reorganizations with a plain outline and a model of defaults. They also mix random choices with random reorganizations. Nothing but tests checks the following.
 
-The tests compare whole answers with a plain model, compare random reorganizations with a plain outline and a plain model of defaults, and mix random choices with random reorganizations. They compare random saves with a plain model, and check that merging and moving give the same answers in either order, and that accepting a renamed topic does what it would have without the renaming. REVIEWS.md has wrong answers that they missed, of which 3 and 6 are still open.
+- **Changes to the tree.** A change rearranges the tree as it was asked to, and retires just the branches that it empties. It's refused just when it should be, with the right problem and date, and then changes nothing.
+- **Retired names.** Each gives the right problem, and a dropped one can't be used again, reorganized, ticked or stopped. The catalog knows which former names a topic has had. Such a name gains no reach before it's emptied, or over what was never in it.
+- **Older entries.** An entry that's dated up to the last move or drop, or names a retired topic, reaches the right topics and counts as narrower than the right names, beyond what's proved above. That decides which acceptances lift a refusal of an old, emptied or rejoined branch. It also keeps a retired name from turning on a topic that has left, or lifting a narrower refusal.
+- **Merges and splits.** Accepting a merged topic withdraws a refusal of a source for good, and a part of a split is narrower than its source. Merging and moving give the same answers in either order.
+- **Confirmations after a reorganization.** A confirmation of an old, new or rejoined branch meets just the right requirements, and the subtopics of a new or replaced branch get its requirement. The right topics count as merged, and a confirmation of one source outlasts a refusal of another.
+- **Defaults.** A topic has the default that it was given, and has the right one after a reorganization.
+- **What survives.** Acceptances, confirmations and the pauses of a former branch or source survive a reorganization, apart from the cases under Limits and in NOTES.md. After a drop or a save, the other leaves keep their reasons as well as their answers.
+- **What's cited.** The right leaf speaks for a branch, and the right place for a moved topic. The right entry is cited in a tie, and among nested requirements.
+- **Screens and overviews.** Their rows are in the right order, and `ticks` is right. A screen that had a dropped topic can't be saved.
+- **Saves.** A save fails when it should, its lists are in order with nothing twice, and the right boxes are to be confirmed. What was newly ticked is ticked once it's stored. A box gets no refusal if a stop turns it off, and one that has become off by default is held back. The three proved rules about saves also hold for those that their proofs leave out.
+- **Panics.** Calls return. Lookups of the catalog's own names are checked at run time, and would panic.
+
+## Changing the package
+Run `stet test` as you work, and `stet prove --thorough` and `stet test --thorough --scripts` before a change lands. Start reading at src/catalog.stet. The comment at the top of src/lineage.stet explains how choices follow a topic through a reorganization, and src/rules.stet decides each answer. The tests in tests/ are filed by subject, and those in tests/random/ use generated inputs.

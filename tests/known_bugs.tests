@@ -53,3 +53,18 @@ test "moving one part of a split beneath the other can lose an acceptance, until
   expect catalog.decide(history, "news", "email", day(7)) == :refused(no)
   expect catalog.decide(history, "news", "email", day(8)) == :accepted(again)
 }
+
+test "the parts of a split keep a confirmation if they're merged, or put side by side" {
+  var catalog = with_parts(Topic { name: "research", confirmation: :once })
+  if each(true, false) {
+    catalog.merge(["deals", "research"], Topic { name: "updates" })
+  } else {
+    catalog.add_branch(Topic { name: "updates" }, above: "deals")
+    catalog.move("research", under: "updates", at: day(5))
+  }
+
+  yes = said(:accept, "marketing", 1)
+  confirmation = said(:confirm, "marketing", 2)
+  expect catalog.decide([yes, confirmation], "news", "email", day(7))
+    == :confirmed(yes, confirmation)
+}
