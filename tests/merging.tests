@@ -1,4 +1,4 @@
-import consent { Catalog, Decision, Entry, Topic }
+import consent { Catalog, Decision, Entry, Problem, Topic }
 import ./samples { day, named, said, shop, topic_names }
 
 // Asks about the digest, into which offers and news have been merged.
@@ -98,4 +98,12 @@ test "a confirmation of one source doesn't spread to the other when the merged t
   history = [yes, said(:confirm, "tips", 2), said(:confirm, "receipts", 7)]
   expect catalog.decide(history, "help", "email", day(6)) == :unconfirmed(yes)
   expect catalog.decide(history, "help", "email", day(7)).is_yes()
+}
+
+test "a merge's problems say why" {
+  expect "{Problem.listed_twice("news")}" == "the topic news is listed twice"
+  expect "{Problem.not_siblings("news", "tips")}"
+    == "news and tips have to be moved to one branch to be merged"
+  expect "{Problem.leaf_and_branch("legal", "account")}"
+    == "legal and account can't be merged, as only one has subtopics"
 }
