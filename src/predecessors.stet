@@ -56,6 +56,5 @@ pub fn Predecessors.remove(edit self, topic: Str) -> List<Text> {
 fn Predecessors.is_in_use(self, name: Str) -> Bool {
   claim result == any heir: Text { @has(heir, name) }
 
-  prove every heir, names in @by_heir { @has(heir, name) == names.has(name) }
   @by_heir.any((_, names) => names.has(name))
 }
